@@ -1,0 +1,44 @@
+// One file's trip over the network, whether it was recorded or estimated.
+
+// Whole milliseconds. A moment is counted from the start of the page's load.
+pub type Ms = Int where it >= 0
+
+// Positions in a recording's lists of files and of hosts.
+pub type FileId = Size
+pub type HostId = Size
+
+pub data Download {
+  key file: FileId,
+  host: HostId,
+  found: Ms,  // The browser discovers that it needs the file.
+  ready: Ms,  // It stops holding the file back, and would start if the host had room.
+  start: Ms,  // It takes one of the host's connections, which may have to be set up.
+  sent: Ms,   // The request goes out.
+  first_byte: Ms,
+  end: Ms,
+  released: Ms,  // The connection is free again, at the end or a moment after.
+} where found <= ready <= start <= sent <= first_byte < end <= released
+
+pub fn Download.occupies(self, host: HostId, moment: Int) -> Bool {
+  @host == host and @start <= moment < @released
+}
+
+// How many of a host's connections are taken at a moment.
+pub fn in_use(downloads: [Download], host: HostId, moment: Int) -> Size {
+  downloads.count(download => download.occupies(host, moment))
+}
+
+// The end of the last download, or 0 if there are none.
+pub fn finish(downloads: [Download]) -> Ms { downloads.map(download => download.end).max() else 0 }
+
+// Once all of a host's downloads have started, its connections only come free.
+pub proof fn use_only_falls(downloads: [Download], host: HostId, from: Int) {
+  require every download in downloads { download.host != host or download.start <= from }
+  claim every earlier: Ms {
+    every later: Ms {
+      if from <= earlier <= later {
+        in_use(downloads, host, later) <= in_use(downloads, host, earlier)
+      }
+    }
+  }
+}

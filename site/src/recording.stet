@@ -1,0 +1,116 @@
+// A page's load as it was recorded, with the facts about it that the estimate relies on.
+import ./download { Download, FileId, HostId, Ms, in_use, use_only_falls }
+
+pub type Kind = document | style | script | font | image | media | data
+
+pub data Resource {
+  url: Text,
+  name: Text,
+  kind: Kind,
+  bytes: Size,
+  // The files that asked for this one. The first is the one through which it was discovered.
+  askers: List<FileId>,
+  blocks_paint: Bool,
+  // If the table doesn't say when a file was discovered, that's taken to be when it was ready.
+  has_found_time: Bool,
+}
+
+pub data Host {
+  name: Text,
+  limit: Size,
+  // On HTTP/2 and HTTP/3, downloads share one connection, and the limit is on its streams.
+  is_multiplexed: Bool,
+  usual_setup: Ms,
+} where limit >= 1
+
+// No host ever has more downloads under way than its limit.
+pub spec fn keeps_limits(downloads: [Download], hosts: [Host]) -> Bool {
+  every host in 0..hosts.size {
+    every moment: Ms { in_use(downloads, host, moment) <= hosts[host].limit }
+  }
+}
+
+pub spec fn is_full(downloads: [Download], host: HostId, limit: Size, from: Int, to: Int) -> Bool {
+  every moment: Ms {
+    if from <= moment < to { in_use(downloads, host, moment) >= limit }
+  }
+}
+
+// A download that's ready waits only for as long as all of its host's connections are taken.
+pub spec fn waits_only_when_full(downloads: [Download], hosts: [Host]) -> Bool {
+  every it in downloads {
+    it.host < hosts.size and is_full(downloads, it.host, hosts[it.host].limit, it.ready, it.start)
+  }
+}
+
+// A file was discovered through an earlier one that had begun to arrive, unless nothing asked for
+// it.
+fn follows_finder(file: Resource, download: Download, downloads: [Download]) -> Bool {
+  finder = file.askers.first() else return true
+  finder < download.file < downloads.size and downloads[finder].first_byte <= download.found
+}
+
+// Each file has one download, and they're in the order that they started.
+fn is_consistent(files: [Resource], hosts: [Host], downloads: [Download]) -> Bool {
+  files.size == downloads.size
+    and (every id, it in downloads { it.file == id and it.host < hosts.size })
+    and (every id, it in downloads {
+      every earlier in 0..id { downloads[earlier].start <= it.start }
+    })
+    and files.all(file => file.askers.all(asker => asker < files.size))
+    and (every id, file in files { follows_finder(file, downloads[id], downloads) })
+}
+
+pub type Recording {
+  pub readonly files: List<Resource>,
+  pub readonly hosts: List<Host>,
+  pub readonly downloads: List<Download>,
+}
+  claim is_consistent(@files, @hosts, @downloads)
+  claim keeps_limits(@downloads, @hosts)
+  claim waits_only_when_full(@downloads, @hosts)
+
+// A host has been full from `since` up to the latest start on it.
+data Rush { since: Ms = 0, latest_start: Ms = 0 }
+
+// No table says when a download was ready, so this works it out from how long its host had been
+// full.
+pub fn Recording.new(
+  take files: List<Resource>,
+  take hosts: List<Host>,
+  given: [Download],
+) -> Recording {
+  require is_consistent(files, hosts, given)
+
+  var downloads = List<Download>()
+  var rushes = List.filled(hosts.size, Rush {})
+  for id, download in given {
+    invariant downloads.size == id and rushes.size == hosts.size
+    invariant every i, it in downloads {
+      it == Download { ..given[i], found: it.found, ready: it.ready } and it.found >= given[i].found
+    }
+
+    invariant keeps_limits(downloads, hosts) and waits_only_when_full(downloads, hosts)
+    invariant every it in downloads { it.start <= rushes[it.host].latest_start }
+    invariant every i, rush in rushes {
+      is_full(downloads, i, hosts[i].limit, rush.since, rush.latest_start)
+    }
+
+    (host, start) = (download.host, download.start)
+    limit = hosts[host].limit
+    if in_use(downloads, host, start) >= limit {
+      panic("a host's limit is below its recorded peak")
+    }
+
+    proof use_only_falls(downloads, host, rushes[host].latest_start)
+    was_full = start == rushes[host].latest_start or in_use(downloads, host, start - 1) >= limit
+    since = if was_full { rushes[host].since } else { start }
+    rushes[host] = Rush { since, latest_start: start }
+
+    ready = max(download.found, since)
+    found = if files[id].has_found_time { download.found } else { ready }
+    downloads.push(Download { ..download, found, ready })
+  }
+
+  Recording { files, hosts, downloads }
+}
