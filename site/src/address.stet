@@ -1,0 +1,47 @@
+// What a file's address says about it. People paste bare names and addresses with spaces, which a
+// strict parser would refuse, and nothing here is ever fetched.
+import ./recording { Kind }
+
+// The host is lowercase, and is empty for a name such as "app.js" or "/img/logo.png".
+pub fn split_host(url: Str) -> (Text, Text) {
+  plain = url.cut('#').0.cut('?').0
+  (scheme, some(rest)) = plain.cut_text("//") else return ("", plain)
+  if not scheme.is_empty() and not scheme.ends_with(":") { return ("", plain) }
+  (host, path) = rest.cut('/')
+  (host.lower_ascii(), "/{path else ""}")
+}
+
+// The last part of the path, or the host for a home page.
+pub fn short_name(url: Str) -> Text {
+  (host, path) = split_host(url)
+  if path.split('/').list().last_where(part => not part.is_empty()) is some(name) { return name }
+  if host.is_empty() { url } else { host }
+}
+
+// Reads a browser's name for a kind of file, or an extension.
+pub table kind_named(word: Str) -> Kind? {
+  "document" or "html" or "htm" or "iframe"    => :document
+  "stylesheet" or "style" or "css"             => :style
+  "script" or "javascript" or "js" or "mjs"    => :script
+  "font" or "woff2" or "woff" or "ttf" or "otf" => :font
+  "image" or "img" or "png" or "jpg" or "jpeg" => :image
+  "gif" or "svg" or "webp" or "avif" or "ico"  => :image
+  "media" or "video" or "audio" or "mp4" or "webm" => :media
+  "data" or "fetch" or "xhr" or "json" or "ping" => :data
+  else                                         => none
+}
+
+pub fn kind_by_extension(url: Str) -> Kind? {
+  (_, path) = split_host(url)
+  kind_named((try path.cut_last('.').1).lower_ascii())
+}
+
+expect split_host("https://CDN.example:8443/a/b.js?v=//2") == ("cdn.example:8443", "/a/b.js")
+expect split_host("//cdn.example") == ("cdn.example", "/")
+expect split_host("img//logo.png") == ("", "img//logo.png")
+expect short_name("https://shop.example/") == "shop.example"
+expect short_name("https://shop.example/sale/#top") == "sale"
+expect short_name("hero photo.jpg") == "hero photo.jpg"
+expect short_name("/") == "/"
+expect kind_by_extension("/Site.CSS?v=1.2") == :style
+expect kind_by_extension("https://example.js/") is none

@@ -1,0 +1,72 @@
+test "every column is read" {
+  sheet = read_sheet("""
+    url,asked by,size,found,start,setup,first byte,end,type,blocking,protocol,limit
+    /a,/ + b c.js,4 kB,10,20,30,60,1.5 s,Script,Yes,h2,9
+    First paint,700
+    """)
+  expect sheet.first_paint == 700
+  expect sheet.entries == [
+    Entry {
+      url: "/a",
+      asked_by: ["/", "b c.js"],
+      bytes: 4000,
+      found: 10,
+      start: 20,
+      setup: 30,
+      first_byte: 60,
+      end: 1500,
+      kind: :script,
+      blocks_paint: true,
+      is_multiplexed: true,
+      limit: 9,
+    },
+  ]
+}
+
+test "a table may come from a spreadsheet, Markdown or a browser" {
+  text = each(
+    "Name\tStatus\tStart (s)\tTime\tSize (kB)\r\na.js\t200\t0.1\t50 ms\t2\r\n\t\t\t\t\r\n",
+    "file;start;end;bytes;initiator\na.js;100,2;150;2,000;-",
+    "| url | start | end | size |\n|:--|--:|--|--|\n| a.js | 100 | 150 | 2 kB |",
+    "\nname, url, start, end, size\n\nA, \"a.js\", 100, 150, 2000,",
+  )
+  expect read_sheet(text)
+    == Sheet { entries: [Entry { url: "a.js", start: 100, end: 150, bytes: 2000 }] }
+}
+
+fn complaint(text: Str) -> Text {
+  _ = read_sheet(text) catch problem { return "{problem.line else 0}: {problem.message}" }
+  "accepted"
+}
+
+expect complaint(" \n") == "0: There's no table here yet."
+expect complaint("url,start,end\nfirst paint,5") == "0: There are no downloads under the header."
+
+expect complaint("file,size\na,1")
+  == "1: The first row has to name the columns, and it has no “start” or “end”."
+
+test "a bad row is refused, with its line and the reason" {
+  (row, reason) = each(
+    (",1,2", "This row doesn't name its file."),
+    ("b,,2", "This row has no start."),
+    ("b,1", "This row has no end."),
+    ("b,soon,2", "“soon” under “start” should be a time within the load, such as 250 or 1.2 s."),
+    ("b,5,4", "This download ends before it starts."),
+    ("b,5,9,6", "This download starts before it's found."),
+    ("b,5,9,,,10", "The first byte has to come between the start and the end."),
+    ("b,5,9,,6", "The connection's setup doesn't fit before the file arrives."),
+    ("b,5,9,,,,0", "“0” under “limit” should be a whole number above 0."),
+    (
+      "b,5,9,,,,,x",
+      "This row has more cells than the header. Put quotes around any cell that has a comma.",
+    ),
+    ("\"b,5,9", "The quotes in this row don't pair up."),
+    ("first-paint", "The first paint needs a time, as in “first paint, 1200”."),
+  )
+  expect complaint("url,start,end,found,setup,first byte,limit\na,0,1\n\n{row}") == "4: {reason}"
+}
+
+test "no text makes the reader panic" (text: Text) {
+  _ = complaint(text)
+  _ = complaint("url,start,end,size\n{text}")
+}
