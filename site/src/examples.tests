@@ -1,0 +1,41 @@
+// Loads that several files' tests share.
+import ./entry { Entry, Sheet }
+import ./load { Load, assemble }
+
+type Few = u8 where it <= 3
+type Brief = u8 where it <= 12
+
+// Few hosts, low limits and short times make ties, queues and cycles of askers common.
+pub data Sketch {
+  host: Bool,
+  askers: List<u8>,
+  gap: Brief,
+  held: Brief?,
+  setup: Few,
+  server: Few,
+  transfer: Brief,
+  kilobytes: u8,
+}
+
+pub fn sketched(sketches: [Sketch]) -> Load {
+  var entries = [Entry { url: "//a/0", start: 0, first_byte: 1, end: 4 }].list(), start = 1
+  for i, sketch in sketches {
+    start += sketch.gap / 2
+    first_byte = start + sketch.setup + sketch.server
+    entries.push(Entry {
+      url: "//{if sketch.host { "a" } else { "b" }}/{i + 1}",
+      asked_by: sketch.askers[..min(3, sketch.askers.size)].map(it => "{Int(it) % (i + 3)}"),
+      bytes: Int(sketch.kilobytes) * 1000,
+      found: sketch.held.map(held => max(0, start - held)),
+      start,
+      setup: sketch.setup,
+      first_byte,
+      end: first_byte + sketch.transfer,
+      kind: :style,
+      is_multiplexed: sketch.host and sketches.size % 2 == 0,
+      limit: 1,
+    })
+  }
+
+  assemble(Sheet { entries })
+}

@@ -1,0 +1,118 @@
+// Builds a recording from a table's rows, and fills in what the table leaves out.
+import ./address
+import ./askers { find_askers }
+import ./download { Download, FileId, Ms }
+import ./entry { Entry, Problem, Sheet }
+import ./hosts
+import ./recording { Recording, Resource }
+import ./sheet
+
+// `notes` tells the reader where the table was odd, and what was made of that.
+pub data Load { recording: Recording, recorded_paint: Ms?, notes: List<Text> }
+
+pub fn read_load(text: Str) -> Load fails Problem { assemble(sheet.read_sheet(text)) }
+
+pub fn assemble(table: Sheet) -> Load {
+  entries = table.entries.sorted_by(entry => entry.start)
+  var notes = List<Text>(), host_names = List<Text>()
+  var downloads = time_entries(entries, edit host_names)
+  hosts.bridge_handovers(edit downloads)
+
+  var files = List<Resource>()
+  for id, askers in find_askers(entries, downloads, edit notes) {
+    downloads[id] =
+      with_discovery(downloads[id], entries[id].found, askers.first().map(it => downloads[it]))
+    files.push(describe_file(id, entries[id], askers))
+  }
+
+  mark_blockers(edit files, entries, table.first_paint, edit notes)
+  var described = List<recording.Host>()
+  for id, name in host_names {
+    described.push(hosts.describe_host(id, name, entries, downloads, edit notes))
+  }
+
+  Load {
+    recording: Recording(files, described, downloads),
+    recorded_paint: table.first_paint,
+    notes,
+  }
+}
+
+// A file with no host is on the page's own. Every download takes at least a millisecond.
+fn time_entries(entries: [Entry], edit host_names: List<Text>) -> List<Download> {
+  var downloads = List<Download>()
+  for file, entry in entries {
+    var name = address.split_host(entry.url).0
+    if name.is_empty() { name = host_names.first() else "this site" }
+    if not host_names.has(name) { host_names.push(name) }
+    host = host_names.find(name) else panic("it was just added")
+
+    start = entry.start
+    end = max(entry.end, start + 1)
+    first_byte = min(entry.first_byte else (start + entry.setup), end - 1)
+    sent = min(start + entry.setup, first_byte)
+    downloads.push(Download {
+      file,
+      host,
+      found: start,
+      ready: start,
+      start,
+      sent,
+      first_byte,
+      end,
+      released: end,
+    })
+  }
+
+  downloads
+}
+
+// If the table gives no time, this is the earliest likely one, and the recording may move it later.
+fn with_discovery(download: Download, stated: Ms?, finder: Download?) -> Download {
+  var found = stated else 0
+  if finder is some(it) {
+    has_arrived = stated is none and it.end <= download.start
+    found = max(found, if has_arrived { it.end } else { it.first_byte })
+  }
+
+  Download { ..download, found, ready: found }
+}
+
+fn describe_file(id: FileId, entry: Entry, askers: [FileId]) -> Resource {
+  likely_kind: recording.Kind = if id == 0 { :document } else { :data }
+  Resource {
+    url: entry.url,
+    name: address.short_name(entry.url),
+    kind: entry.kind else address.kind_by_extension(entry.url) else likely_kind,
+    bytes: entry.bytes,
+    askers,
+    blocks_paint: false,
+    has_found_time: entry.found is not none,
+  }
+}
+
+// A table that marks any file is believed about them all. Otherwise the blockers are guessed.
+fn mark_blockers(edit files: List<Resource>, entries: [Entry], paint: Ms?, edit notes: List<Text>) {
+  is_marked = entries.any(entry => entry.blocks_paint is not none)
+  for id, entry in entries {
+    is_in_time = entry.end <= (paint else entry.end)
+    if entry.blocks_paint == true and not is_in_time {
+      notes.push("{files[id].name} is marked as blocking, but the page painted before it arrived.")
+    }
+
+    is_likely = id == 0 or (not is_marked and usually_blocks(id, files))
+    files[id].blocks_paint = is_in_time and (entry.blocks_paint else is_likely)
+  }
+}
+
+// These are the page and its redirects, the scripts that it names, and style sheets and their
+// imports.
+fn usually_blocks(id: FileId, files: [Resource]) -> Bool {
+  finder = files[files[id].askers.first() else return false]
+  finder.blocks_paint and match files[id].kind {
+    :document => files[..id].all(file => file.kind == :document)
+    :script => finder.kind == :document
+    :style => finder.kind is :document | :style
+    :font | :image | :media | :data => false
+  }
+}

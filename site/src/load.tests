@@ -1,0 +1,89 @@
+import ./examples { Sketch, sketched }
+
+fn names(load: Load, is_wanted: fn(Resource) -> Bool) -> List<Text> {
+  load.recording.files.filter(is_wanted).map(file => file.name)
+}
+
+test "rows are put in order, and askers are found by address, path or name" {
+  load = read_load("""
+    url,asked by,start,end
+    https://cdn.example/lib.js,/js/late.js + app.js:12,300,400
+    /js/late.js,https://shop.example/,500,600
+    /js/app.js,/,100,200
+    https://shop.example/,,0,100
+    """)
+  expect names(load, _ => true) == ["shop.example", "app.js", "lib.js", "late.js"]
+  expect load.recording.files.map(file => file.askers) == [[], [0], [1, 3], [0]]
+  expect load.recording.hosts.map(host => host.name) == ["shop.example", "cdn.example"]
+  expect load.recording.downloads.map(it => it.host) == [0, 0, 1, 0]
+  expect load.notes.is_empty()
+}
+
+test "an asker that's unknown, unclear or too late gets a note" {
+  load = read_load("""
+    url,asked by,start,end
+    /a/x.js,,0,10
+    /b/x.js,parser,20,30
+    early.js,late.js,40,50
+    late.js,x.js,60,70
+    """)
+  expect load.recording.files.map(file => file.askers) == [[], [], [], [0]]
+  expect load.notes == [
+    "x.js is asked for by “parser”, which isn't another file in the table.",
+    "early.js started before any file that asked for it had begun to arrive, so it's taken to load by itself.",
+    "Several files are called “x.js”. late.js is taken to mean /a/x.js.",
+  ]
+}
+
+test "a host's limit is the table's, or its protocol's, and never less than it was seen to run" {
+  load = read_load("""
+    url,start,setup,end,protocol,limit
+    //old/1,0,9,10
+    //new/1,0,0,10,h2
+    //busy/1,0,1,10,,2
+    //busy/2,0,8,10
+    //busy/3,0,3,10
+    //busy/4,10,0,20
+    """)
+  expect load.recording.hosts.map(it => (it.limit, it.usual_setup)) == [(6, 9), (100, 0), (3, 3)]
+  expect load.notes == ["busy ran 3 downloads at once, so its limit is taken to be 3 and not 2."]
+}
+
+test "a queue is seen through the short gaps in which a connection changes hands" {
+  load = read_load("""
+    url,asked by,start,end,limit
+    /,,0,100,1
+    a.png,/,102,200
+    b.png,/,205,300
+    c.png,/,306,400
+    """)
+  expect load.recording.downloads.map(it => it.found) == [0, 100, 100, 306]
+}
+
+const blockers = """
+  url,asked by,start,end,blocking
+  /,,0,100
+  a.css,/,100,200
+  b.css,a.css,200,300
+  c.js,/,100,200
+  d.js,c.js,200,300
+  e.png,/,100,200
+  f.js,/,100,900
+  """
+
+test "the page's style sheets and scripts are taken to block its paint, if they came in time" {
+  expect names(read_load(blockers), it => it.blocks_paint)
+    == ["/", "a.css", "c.js", "f.js", "b.css"]
+  painted = read_load("{blockers}\nfirst paint,300")
+  expect names(painted, it => it.blocks_paint) == ["/", "a.css", "c.js", "b.css"]
+}
+
+test "a table that marks its blockers is believed, unless the paint came first" {
+  load = read_load("{blockers},yes\ng.png,/,100,250,yes\nfirst paint,300")
+  expect names(load, it => it.blocks_paint) == ["/", "g.png"]
+  expect load.notes == ["f.js is marked as blocking, but the page painted before it arrived."]
+}
+
+test "any rows make a recording, with a download for each" (sketches: List<Sketch>) {
+  expect sketched(sketches).recording.downloads.size == sketches.size + 1
+}
