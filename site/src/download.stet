@@ -19,6 +19,8 @@ pub data Download {
   released: Ms,  // The connection is free again, at the end or a moment after.
 } where found <= ready <= start <= sent <= first_byte < end <= released
 
+pub fn Download.held(self) -> Ms { @ready - @found }
+
 pub fn Download.occupies(self, host: HostId, moment: Int) -> Bool {
   @host == host and @start <= moment < @released
 }

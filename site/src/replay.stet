@@ -1,0 +1,242 @@
+// Plays a recording again without some of its files. The spec's three rules are claimed here.
+import ./discovery { asked_at, is_found_at, is_wanted }
+import ./download { Download, FileId, HostId, Ms, in_use, use_only_falls }
+import ./recording { Recording, is_full, keeps_limits, waits_only_when_full }
+
+// Returns the estimated downloads, in the order that they start.
+pub fn replay(recording: Recording, struck: [FileId]) -> List<Download> {
+  // Every download is of a file that isn't struck out, and starts only after one that's earlier in
+  // the list has asked for it. So files that only ask for each other don't keep each other in.
+  claim every i, it in result {
+    not struck.has(it.file)
+      and is_found_at(recording, it.file, it.found, result[..i])
+      and it.found <= it.start
+  }
+
+  // Nothing else is removed, and nothing is downloaded twice.
+  claim every file in 0..recording.files.size {
+    if not struck.has(file) and is_wanted(recording, file, result) {
+      result.count(it => it.file == file) == 1
+    }
+  }
+
+  claim every it in result { it.host == recording.downloads[it.file].host }
+  claim keeps_limits(result, recording.hosts)
+  claim waits_only_when_full(result, recording.hosts)
+  claim if struck.is_empty() { result == recording.downloads }
+
+  var browser = Browser(recording, struck)
+  loop {
+    invariant identical(browser.recording, recording) and browser.struck == struck
+    invariant if struck.is_empty() { browser.is_on_track() }
+
+    if browser.next_to_start() is some(file) {
+      browser.start(file)
+    } else if not browser.wait() {
+      return browser.started
+    }
+  }
+}
+
+type Status = struck_out | undiscovered | found(Ms) | started
+
+type Browser {
+  recording: read Recording,
+  struck: [FileId],
+  statuses: List<Status>,
+  started: List<Download> = [],
+  now: Ms = 0,
+}
+  claim @statuses.size == @recording.files.size
+  claim every it in @started {
+    it.file < @statuses.size
+      and it.host == @recording.downloads[it.file].host
+      and it.start <= @now
+      and not @struck.has(it.file)
+  }
+  claim every i, it in @started { is_found_at(@recording, it.file, it.found, @started[..i]) }
+  claim keeps_limits(@started, @recording.hosts)
+  claim waits_only_when_full(@started, @recording.hosts)
+  claim every file, status in @statuses { (status is :struck_out) == @struck.has(file) }
+  claim every file, status in @statuses {
+    @started.count(it => it.file == file) == Int(status is :started)
+  }
+  claim every file, status in @statuses {
+    if status is :undiscovered { not is_wanted(@recording, file, @started) }
+  }
+  claim every file, status in @statuses {
+    if status is :found(moment) { is_found_at(@recording, file, moment, @started) }
+  }
+  claim every file, status in @statuses {
+    recorded = @recording.downloads[file]
+    limit = @recording.hosts[recorded.host].limit
+    if status is :found(moment) {
+      is_full(@started, recorded.host, limit, moment + recorded.held(), @now)
+    }
+  }
+
+fn Browser.new(recording: Recording, struck: [FileId]) -> Browser {
+  claim identical(result.recording, recording) and result.struck == struck
+  claim if struck.is_empty() { result.is_on_track() }
+
+  statuses = List.filled_by(recording.files.size, file => first_status(recording, struck, file))
+  Browser { recording, struck, statuses }
+}
+
+fn first_status(recording: Recording, struck: [FileId], file: FileId) -> Status {
+  if struck.has(file) { return :struck_out }
+  if recording.files[file].askers.is_empty() {
+    :found(recording.downloads[file].found)
+  } else {
+    :undiscovered
+  }
+}
+
+// So far it has done just what was recorded, and has found nothing sooner or later than it was.
+spec fn Browser.is_on_track(self) -> Bool {
+  (done, recorded) = (@started.size, @recording.downloads)
+  @struck.is_empty()
+    and done <= recorded.size
+    and @started == recorded[..done]
+    and (done == recorded.size or @now <= recorded[done].start)
+    and (every file, status in @statuses { (status is :started) == (file < done) })
+    and (every file in done..recorded.size {
+      is_due = (@recording.files[file].askers.first() else -1) < done
+      match @statuses[file] {
+        :found(moment) => if is_due {
+          moment == recorded[file].found
+        } else {
+          moment >= recorded[file].found
+        }
+        else => not is_due
+      }
+    })
+}
+
+// It's none unless the file has been found and hasn't started.
+fn Browser.ready_at(self, file: FileId) -> Ms? {
+  :found(moment) = @statuses[file] else return none
+  moment + @recording.downloads[file].held()
+}
+
+spec fn Browser.can_start(self, file: FileId) -> Bool {
+  if file >= @statuses.size { return false }
+  recorded = @recording.downloads[file]
+  @statuses[file] is :found(moment)
+    and moment + recorded.held() <= @now
+    and in_use(@started, recorded.host, @now) < @recording.hosts[recorded.host].limit
+}
+
+// Files that could start together keep their recorded order.
+fn Browser.next_to_start(self) -> FileId? {
+  claim if result is some(file) { @can_start(file) }
+  claim every earlier in 0..(result else @statuses.size) { not @can_start(earlier) }
+
+  // Counting a full host's connections again for each file in its queue would be slow.
+  var full_hosts = Set<HostId>()
+  for file in 0..@statuses.size {
+    invariant every host in 0..@recording.hosts.size {
+      if full_hosts.has(host) { in_use(@started, host, @now) >= @recording.hosts[host].limit }
+    }
+
+    ready = @ready_at(file) else continue
+    host = @recording.downloads[file].host
+    if ready > @now or full_hosts.has(host) { continue }
+    if in_use(@started, host, @now) < @recording.hosts[host].limit { return file }
+    full_hosts.add(host)
+  }
+
+  none
+}
+
+fn Browser.start(edit self, file: FileId) {
+  proved require @can_start(file) and (every earlier in 0..file { not @can_start(earlier) })
+  claim identical(@recording, old @recording) and @struck == old @struck
+  claim if (old self).is_on_track() { @is_on_track() }
+
+  proof starts_as_recorded(self, file)
+  :found(found) = @statuses[file] else never
+  download = moved(@recording.downloads[file], found, @now)
+  proof use_only_falls(@started, download.host, @now)
+  @statuses[file] = :started
+  @statuses = List.filled_by(
+    @statuses.size,
+    other => after_asking(@recording, other, @statuses[other], download),
+  )
+  @started.push(download)
+}
+
+fn moved(recorded: Download, found: Ms, start: Ms) -> Download {
+  shift = start - recorded.start
+  Download {
+    ..recorded,
+    found,
+    ready: found + recorded.held(),
+    start,
+    sent: recorded.sent + shift,
+    first_byte: recorded.first_byte + shift,
+    end: recorded.end + shift,
+    released: recorded.released + shift,
+  }
+}
+
+fn after_asking(recording: Recording, file: FileId, status: Status, asker: Download) -> Status {
+  if not recording.files[file].askers.has(asker.file) { return status }
+  match status {
+    :undiscovered => :found(asked_at(recording, file, asker))
+    :found(moment) => :found(min(moment, asked_at(recording, file, asker)))
+    :struck_out | :started => status
+  }
+}
+
+// Moves on to when a file is next ready or a connection is next freed. Returns false if neither
+// will happen again.
+fn Browser.wait(edit self) -> Bool {
+  proved require every file in 0..@statuses.size { not @can_start(file) }
+  claim identical(@recording, old @recording) and @struck == old @struck
+  claim if not result {
+    every status in @statuses { status is not :found(_) }
+  }
+
+  claim if (old self).is_on_track() { @is_on_track() }
+
+  @now = @next_change() else return false
+  true
+}
+
+spec fn Browser.is_quiet_before(self, next: Ms?) -> Bool {
+  (every it in @started {
+    it.released <= @now or (next is some(then) and then <= it.released)
+  })
+    and (every file, status in @statuses {
+      if status is :found(moment) {
+        ready = moment + @recording.downloads[file].held()
+        ready <= @now or (next is some(then) and then <= ready)
+      } else {
+        true
+      }
+    })
+}
+
+fn Browser.next_change(self) -> Ms? {
+  claim @is_quiet_before(result)
+  claim if result is some(next) { next > @now }
+
+  var next: Ms? = none
+  for download in @started {
+    if download.released > @now { next = min(download.released, next else download.released) }
+  }
+
+  for file in 0..@statuses.size {
+    if @ready_at(file) is some(ready) and ready > @now { next = min(ready, next else ready) }
+  }
+
+  next
+}
+
+proof fn starts_as_recorded(browser: Browser, file: FileId) {
+  require browser.can_start(file) and (every earlier in 0..file { not browser.can_start(earlier) })
+  claim if browser.is_on_track() {
+    file == browser.started.size and browser.now == browser.recording.downloads[file].start
+  }
+}
