@@ -2,12 +2,29 @@
 import ./download { Download, FileId, Ms }
 import ./recording { Recording }
 
-// When `asker`, at its estimated times, asks for a file. It keeps the delay that was recorded.
-pub fn asked_at(recording: Recording, file: FileId, asker: Download) -> Ms {
-  require file < recording.files.size and asker.file < recording.files.size
+pub type Status = struck_out | undiscovered | found(Ms) | started
 
-  // Nothing can be asked for by a file that hasn't begun to arrive.
-  claim result >= asker.first_byte
+pub fn first_status(recording: Recording, struck: [FileId], file: FileId) -> Status {
+  if struck.has(file) { return :struck_out }
+  if recording.files[file].askers.is_empty() {
+    :found(recording.downloads[file].found)
+  } else {
+    :undiscovered
+  }
+}
+
+pub fn after_asking(recording: Recording, file: FileId, status: Status, asker: Download) -> Status {
+  if not recording.files[file].askers.has(asker.file) { return status }
+  match status {
+    :undiscovered => :found(asked_at(recording, file, asker))
+    :found(moment) => :found(min(moment, asked_at(recording, file, asker)))
+    :struck_out | :started => status
+  }
+}
+
+// When `asker`, at its estimated times, asks for a file. It keeps the delay that was recorded.
+fn asked_at(recording: Recording, file: FileId, asker: Download) -> Ms {
+  require file < recording.files.size and asker.file < recording.files.size
 
   found = recording.downloads[file].found
   recorded = recording.downloads[asker.file]
@@ -18,6 +35,16 @@ pub fn asked_at(recording: Recording, file: FileId, asker: Download) -> Ms {
   }
 
   asker.end + max(0, found - recorded.end)
+}
+
+// A file that was found partway through its finder is found as far into it again, or at its end if
+// that's sooner. Otherwise it's found once the asker has arrived, after any recorded delay.
+spec fn asks_at(recording: Recording, file: FileId, asker: Download, moment: Ms) -> Bool {
+  if file >= recording.files.size or asker.file >= recording.files.size { return false }
+  (found, recorded) = (recording.downloads[file].found, recording.downloads[asker.file])
+  if found >= recorded.end { return moment - asker.end == found - recorded.end }
+  if recording.files[file].askers.first() != asker.file { return moment == asker.end }
+  moment - asker.first_byte == min(found - recorded.first_byte, asker.end - asker.first_byte)
 }
 
 // One of `downloads` asks for the file at that moment. A file that nothing asks for, such as the
@@ -32,7 +59,7 @@ pub spec fn is_found_at(
   askers = recording.files[file].askers
   if askers.is_empty() { return moment == recording.downloads[file].found }
   any asker in downloads {
-    askers.has(asker.file) and asked_at(recording, file, asker) == moment
+    askers.has(asker.file) and asks_at(recording, file, asker, moment)
   }
 }
 
@@ -42,4 +69,32 @@ pub spec fn is_wanted(recording: Recording, file: FileId, downloads: [Download])
 
   askers = recording.files[file].askers
   askers.is_empty() or (any asker in downloads { askers.has(asker.file) })
+}
+
+// Every download is of a file that isn't struck out, from its own host, and starts only after one
+// that's earlier in the list has asked for it. So files can't keep each other in by a cycle.
+pub spec fn has_only_what_is_asked_for(
+  downloads: [Download],
+  recording: Recording,
+  struck: [FileId],
+) -> Bool {
+  every i, it in downloads {
+    not struck.has(it.file)
+      and is_found_at(recording, it.file, it.found, downloads[..i])
+      and it.found <= it.start
+      and it.host == recording.downloads[it.file].host
+  }
+}
+
+// Every file that's still asked for, and isn't struck out, is downloaded exactly once.
+pub spec fn has_all_that_is_asked_for(
+  downloads: [Download],
+  recording: Recording,
+  struck: [FileId],
+) -> Bool {
+  every file in 0..recording.files.size {
+    if not struck.has(file) and is_wanted(recording, file, downloads) {
+      downloads.count(it => it.file == file) == 1
+    }
+  }
 }

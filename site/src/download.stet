@@ -20,6 +20,18 @@ pub data Download {
 } where found <= ready <= start <= sent <= first_byte < end <= released
 
 pub fn Download.held(self) -> Ms { @ready - @found }
+pub fn Download.setup(self) -> Ms { @sent - @start }
+pub fn Download.server_time(self) -> Ms { @first_byte - @sent }
+pub fn Download.transfer(self) -> Ms { @end - @first_byte }
+
+// The same download at another time, with another setup, and with `saving` taken off its transfer.
+pub fn Download.moved(self, found: Ms, start: Ms, setup: Ms, saving: Ms) -> Download {
+  sent = start + setup
+  first_byte = sent + @server_time()
+  end = first_byte + max(1, @transfer() - saving)
+  released = end + (@released - @end)
+  Download { ..self, found, ready: found + @held(), start, sent, first_byte, end, released }
+}
 
 pub fn Download.occupies(self, host: HostId, moment: Int) -> Bool {
   @host == host and @start <= moment < @released

@@ -1,44 +1,34 @@
-// Plays a recording again without some of its files. The spec's three rules are claimed here.
-import ./discovery { asked_at, is_found_at, is_wanted }
+// Plays a recording again without some of its files, in a model of a browser.
+import ./discovery { Status, after_asking, first_status, is_found_at, is_wanted }
 import ./download { Download, FileId, HostId, Ms, in_use, use_only_falls }
 import ./recording { Recording, is_full, keeps_limits, waits_only_when_full }
+import ./setup { estimated_setup }
 
-// Returns the estimated downloads, in the order that they start.
-pub fn replay(recording: Recording, struck: [FileId]) -> List<Download> {
-  // Every download is of a file that isn't struck out, and starts only after one that's earlier in
-  // the list has asked for it. So files that only ask for each other don't keep each other in.
-  claim every i, it in result {
-    not struck.has(it.file)
-      and is_found_at(recording, it.file, it.found, result[..i])
-      and it.found <= it.start
-  }
-
-  // Nothing else is removed, and nothing is downloaded twice.
-  claim every file in 0..recording.files.size {
-    if not struck.has(file) and is_wanted(recording, file, result) {
-      result.count(it => it.file == file) == 1
-    }
-  }
-
-  claim every it in result { it.host == recording.downloads[it.file].host }
-  claim keeps_limits(result, recording.hosts)
-  claim waits_only_when_full(result, recording.hosts)
-  claim if struck.is_empty() { result == recording.downloads }
+// Returns the estimated downloads, in the order that they start. `savings` has the time that's
+// taken off each file's transfer.
+pub fn replay(recording: Recording, struck: [FileId], savings: [Ms]) -> List<Download> {
+  require savings.size == recording.files.size
+  claim discovery.has_only_what_is_asked_for(result, recording, struck)
+  claim discovery.has_all_that_is_asked_for(result, recording, struck)
+  claim keeps_limits(result, recording.hosts) and waits_only_when_full(result, recording.hosts)
+  claim if changes_nothing(struck, savings) { result == recording.downloads }
 
   var browser = Browser(recording, struck)
   loop {
     invariant identical(browser.recording, recording) and browser.struck == struck
-    invariant if struck.is_empty() { browser.is_on_track() }
+    invariant if changes_nothing(struck, savings) { browser.is_on_track() }
 
     if browser.next_to_start() is some(file) {
-      browser.start(file)
+      browser.start(file, savings[file])
     } else if not browser.wait() {
       return browser.started
     }
   }
 }
 
-type Status = struck_out | undiscovered | found(Ms) | started
+spec fn changes_nothing(struck: [FileId], savings: [Ms]) -> Bool {
+  struck.is_empty() and (every ms in savings { ms == 0 })
+}
 
 type Browser {
   recording: read Recording,
@@ -81,15 +71,6 @@ fn Browser.new(recording: Recording, struck: [FileId]) -> Browser {
 
   statuses = List.filled_by(recording.files.size, file => first_status(recording, struck, file))
   Browser { recording, struck, statuses }
-}
-
-fn first_status(recording: Recording, struck: [FileId], file: FileId) -> Status {
-  if struck.has(file) { return :struck_out }
-  if recording.files[file].askers.is_empty() {
-    :found(recording.downloads[file].found)
-  } else {
-    :undiscovered
-  }
 }
 
 // So far it has done just what was recorded, and has found nothing sooner or later than it was.
@@ -149,14 +130,17 @@ fn Browser.next_to_start(self) -> FileId? {
   none
 }
 
-fn Browser.start(edit self, file: FileId) {
+fn Browser.start(edit self, file: FileId, saving: Ms) {
   proved require @can_start(file) and (every earlier in 0..file { not @can_start(earlier) })
   claim identical(@recording, old @recording) and @struck == old @struck
-  claim if (old self).is_on_track() { @is_on_track() }
+  claim if (old self).is_on_track() and saving == 0 { @is_on_track() }
 
   proof starts_as_recorded(self, file)
   :found(found) = @statuses[file] else never
-  download = moved(@recording.downloads[file], found, @now)
+  recorded = @recording.downloads[file]
+  setup = estimated_setup(@recording, recorded, @started, @now)
+  download = recorded.moved(found, @now, setup, saving)
+
   proof use_only_falls(@started, download.host, @now)
   @statuses[file] = :started
   @statuses = List.filled_by(
@@ -164,29 +148,6 @@ fn Browser.start(edit self, file: FileId) {
     other => after_asking(@recording, other, @statuses[other], download),
   )
   @started.push(download)
-}
-
-fn moved(recorded: Download, found: Ms, start: Ms) -> Download {
-  shift = start - recorded.start
-  Download {
-    ..recorded,
-    found,
-    ready: found + recorded.held(),
-    start,
-    sent: recorded.sent + shift,
-    first_byte: recorded.first_byte + shift,
-    end: recorded.end + shift,
-    released: recorded.released + shift,
-  }
-}
-
-fn after_asking(recording: Recording, file: FileId, status: Status, asker: Download) -> Status {
-  if not recording.files[file].askers.has(asker.file) { return status }
-  match status {
-    :undiscovered => :found(asked_at(recording, file, asker))
-    :found(moment) => :found(min(moment, asked_at(recording, file, asker)))
-    :struck_out | :started => status
-  }
 }
 
 // Moves on to when a file is next ready or a connection is next freed. Returns false if neither

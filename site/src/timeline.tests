@@ -1,11 +1,17 @@
 import ./examples { Sketch, sketched }
 import ./load { read_load }
+import ./recording { Recording }
+
+fn strike(name: Str, load: Load) -> Timeline {
+  estimate(load, [
+    load.recording.files.find_where(file => file.name == name) else panic("no such file"),
+  ])
+}
 
 // Each download that's left, as its name, start and end.
 fn without(name: Str, table: Str) -> List<Text> {
-  recording = read_load(table).recording
-  struck = recording.files.find_where(file => file.name == name) else panic("no such file")
-  replay(recording, [struck]).map(it => "{recording.files[it.file].name} {it.start}-{it.end}")
+  load = read_load(table)
+  strike(name, load).downloads.map(it => "{load.recording.files[it.file].name} {it.start}-{it.end}")
 }
 
 const shared_library = """
@@ -47,9 +53,57 @@ test "a queue moves up, and a page that's read as it arrives asks at the same po
   expect without("big.png", table) == ["/ 0-100", "frame.html 100-197", "ad.png 157-177"]
 }
 
-test "with nothing struck out, the replay is the recording" (sketches: List<Sketch>) {
-  recording = sketched(sketches).recording
-  expect replay(recording, []) == recording.downloads
+test "the next download sets up the connection that a struck one had opened" {
+  table = """
+    url,asked by,start,setup,end,protocol
+    /,,0,0,100
+    //cdn/a.js,/,100,80,200,{each("h2", "http/1.1")}
+    //cdn/b.js,/,300,0,350
+    //cdn/c.js,/,500,0,550
+    """
+  expect without("a.js", table) == ["/ 0-100", "b.js 300-430", "c.js 500-550"]
+}
+
+test "a download that now finds an open connection free skips its setup" {
+  table = """
+    url,asked by,start,setup,end
+    /,,0,60,100
+    a.js,/,100,0,200
+    b.js,/,100,60,260
+    """
+  expect without("a.js", table) == ["/ 0-100", "b.js 100-200"]
+}
+
+test "a struck file's bandwidth goes to the others, but only while the line was busy" {
+  table = """
+    url,asked by,start,end,size
+    /,,0,100,0
+    film.mp4,/,100,500,300 kB
+    app.js,/,100,500,100 kB
+    ping,/,600,700,1 kB
+    pong,/,600,700,1 kB
+    """
+  expect without("film.mp4", table)[1] == "app.js 100-200"
+  expect without("ping", table)[3] == "pong 600-700"
+}
+
+test "the paint follows the last file that still blocks it" {
+  load = read_load("""
+    url,asked by,start,end,blocking
+    /,,0,100
+    a.css,/,100,200,yes
+    b.js,/,100,300,yes
+    ads.js,/,100,900
+    lib.js,b.js + ads.js,300,400,yes
+    first paint,450
+    """)
+  paints = ["a.css", "lib.js", "b.js", "ads.js", "/"].map(name => strike(name, load).first_paint)
+  expect paints == [450, 350, 250, 450, none]
+}
+
+test "with nothing struck out, the estimate is the recording" (sketches: List<Sketch>) {
+  load = sketched(sketches)
+  expect estimate(load, []) == recorded(load)
 }
 
 // Follows the askers until nothing more turns up, with no thought of time.
@@ -65,10 +119,11 @@ fn plain_survivors(recording: Recording, struck: [FileId]) -> List<FileId> {
   kept.sorted()
 }
 
-test "a replay ends, and keeps the rules" (sketches: List<Sketch>, first: u8, second: u8) {
-  recording = sketched(sketches).recording
+test "an estimate ends, and keeps the rules" (sketches: List<Sketch>, first: u8, second: u8) {
+  load = sketched(sketches)
+  recording = load.recording
   struck = [first, second].map(it => FileId((Int(it) + 1) % recording.files.size))
-  downloads = replay(recording, struck)
+  downloads = estimate(load, struck).downloads
   expect downloads.map(it => it.file).sorted() == plain_survivors(recording, struck)
   for download in downloads {
     askers = recording.files[download.file].askers

@@ -1,0 +1,84 @@
+// How fast bytes arrived. A table doesn't say how a file's bytes were spread between its first and
+// its last, so they're taken to come evenly.
+import ./download { Download, FileId, Ms }
+import ./recording { Recording, Resource }
+
+// A stretch of time in which `rate` bytes arrive each millisecond.
+pub data Flow { from: Ms, to: Ms, rate: F64 }
+
+// The line counts as busy from this share of its usual rate.
+const busy_share = 0.7
+
+// The flows follow one another with no gaps, from the first byte of all to the last.
+pub fn flows(files: [Resource], downloads: [Download]) -> List<Flow> {
+  edges = downloads.flat_map(it => [it.first_byte, it.end]).sorted()
+  var found = List<Flow>()
+  for i in 1..edges.size {
+    (from, to) = (edges[i - 1], edges[i])
+    if from < to {
+      found.push(Flow { from, to, rate: rate_at(files, downloads, from) })
+    }
+  }
+
+  found
+}
+
+pub fn rate_at(files: [Resource], downloads: [Download], moment: Ms) -> F64 {
+  bytes_between(files, downloads, moment, moment + 1)
+}
+
+pub fn bytes_between(files: [Resource], downloads: [Download], from: Ms, to: Ms) -> F64 {
+  var bytes = 0.0
+  for it in downloads {
+    overlap = min(to, it.end) - max(from, it.first_byte)
+    if overlap > 0 {
+      bytes += F64(files[it.file].bytes) * F64(overlap) / F64(it.transfer())
+    }
+  }
+
+  bytes
+}
+
+// For each file, how much sooner it would arrive if only `kept` were downloaded. While the line was
+// busy, the share that the others had goes to those that are left. At other times something else
+// was the limit, so nothing is gained.
+pub fn time_freed(recording: Recording, kept: [FileId]) -> List<Ms> {
+  claim result.size == recording.downloads.size
+  claim if (every it in recording.downloads { kept.has(it.file) }) {
+    every ms in result { ms == 0 }
+  }
+
+  removed = recording.downloads.filter(it => not kept.has(it.file))
+  if removed.is_empty() { return List.filled(recording.downloads.size, Ms(0)) }
+
+  all = flows(recording.files, recording.downloads)
+  threshold = busy_share * usual_rate(all)
+  busy = all.filter(flow => flow.rate > 0.0 and flow.rate >= threshold)
+  shares = busy.map(flow => (flow, rate_at(recording.files, removed, flow.from) / flow.rate))
+  recording.downloads.map(it => gain(it, shares))
+}
+
+fn gain(download: Download, shares: [(Flow, F64)]) -> Ms {
+  var ms = 0.0
+  for (flow, share) in shares {
+    ms += share * F64(max(0, min(flow.to, download.end) - max(flow.from, download.first_byte)))
+  }
+
+  ms.round().to_int_clamped(0, download.transfer())
+}
+
+// Half of all the bytes came at this rate or less. A brief spike doesn't move it, as it would the
+// peak.
+pub fn usual_rate(all: [Flow]) -> F64 {
+  var left = all.sum(flow => flow.bytes()) / 2.0
+  var slowest_first = all.list()
+  slowest_first.sort_with((a, b) => a.rate < b.rate)
+  for flow in slowest_first {
+    left -= flow.bytes()
+    if left <= 0.0 { return flow.rate }
+  }
+
+  0.0
+}
+
+fn Flow.bytes(self) -> F64 { @rate * F64(@to - @from) }

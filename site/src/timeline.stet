@@ -1,0 +1,49 @@
+// A whole load with its headline figures, as it was recorded or as it's estimated.
+import ./bandwidth
+import ./discovery { has_all_that_is_asked_for, has_only_what_is_asked_for }
+import ./download { Download, FileId, Ms, finish }
+import ./load { Load }
+import ./paint
+import ./recording { keeps_limits, waits_only_when_full }
+import ./replay { replay }
+
+pub data Timeline { downloads: List<Download>, first_paint: Ms?, finish: Ms, bytes: Int }
+
+pub fn recorded(load: Load) -> Timeline { timeline(load, load.recording.downloads) }
+
+// The load without the struck files. These claims are the rules in SPEC.md.
+pub fn estimate(load: Load, struck: [FileId]) -> Timeline {
+  claim has_only_what_is_asked_for(result.downloads, load.recording, struck)
+  claim has_all_that_is_asked_for(result.downloads, load.recording, struck)
+  claim keeps_limits(result.downloads, load.recording.hosts)
+  claim waits_only_when_full(result.downloads, load.recording.hosts)
+  claim if struck.is_empty() {
+    result.downloads == load.recording.downloads and result == recorded(load)
+  }
+
+  // However discovery is modeled, a file never starts before a byte has come of one that asks for
+  // it.
+  claim every it in result.downloads {
+    askers = load.recording.files[it.file].askers
+    askers.is_empty()
+      or (any asker in result.downloads { askers.has(asker.file) and asker.first_byte <= it.start })
+  }
+
+  // The first replay shows which files go, and the second gives their bandwidth to the rest.
+  recording = load.recording
+  kept = replay(recording, struck, List.filled(recording.files.size, Ms(0))).map(it => it.file)
+  timeline(load, replay(recording, struck, bandwidth.time_freed(recording, kept)))
+}
+
+fn timeline(load: Load, downloads: [Download]) -> Timeline {
+  Timeline {
+    downloads,
+    first_paint: paint.first_paint(load.recording, load.recorded_paint, downloads),
+    finish: finish(downloads),
+    bytes: downloads.sum(it => load.recording.files[it.file].bytes),
+  }
+}
+
+pub fn Timeline.download_of(self, file: FileId) -> Download? {
+  @downloads.first_where(it => it.file == file)
+}
