@@ -1,0 +1,107 @@
+// Says in words why a download waited, and what would shorten that.
+import ./download { Download, FileId }
+import ./recording { Recording }
+import ./units { ms }
+import ./waits { Cause }
+
+pub data Explanation { reason: Text, advice: Text }
+
+pub fn explain(recording: Recording, id: FileId, cause: Cause) -> Explanation {
+  download = recording.downloads[id]
+  match cause {
+    :discovery => explain_discovery(recording, download)
+    :queue => explain_queue(recording, download)
+    :setup => explain_setup(recording, download)
+  }
+}
+
+// The files through which this one was discovered, from the first down to itself.
+pub fn chain_to(recording: Recording, id: FileId) -> List<FileId> {
+  var chain: List<FileId> = [id]
+  while recording.files[chain[0]].askers.first() is some(finder) { chain.insert(0, finder) }
+  chain
+}
+
+fn explain_discovery(recording: Recording, download: Download) -> Explanation {
+  finder = recording.files[download.file].askers.first() else return Explanation {
+    reason: "The table doesn't show what asked for it at {ms(download.found)}.",
+    advice: "Name its asker in the table, and it will move with that file.",
+  }
+
+  (name, arrived) = (recording.files[finder].name, recording.downloads[finder].end)
+  delay = download.found - arrived
+  reason = if delay < 0 {
+    "The browser came across it partway through {name}."
+  } else if delay == 0 {
+    "Nothing asked for it until {name} had arrived, at {ms(arrived)}."
+  } else {
+    "{name} had to arrive first, at {ms(arrived)}, and asked for it {ms(delay)} later."
+  }
+
+  advice = if finder == 0 {
+    "If it matters, name it nearer the top of the page."
+  } else {
+    "If it matters, preload it from the page, so that it needn't wait for {name}."
+  }
+
+  Explanation { reason, advice }
+}
+
+fn explain_queue(recording: Recording, download: Download) -> Explanation {
+  host = recording.hosts[download.host]
+  held = "For {ms(download.held())} the host had room, so the browser itself was holding it back."
+  if download.ready == download.start {
+    return Explanation { reason: held, advice: "If it matters, raise its fetchpriority." }
+  }
+
+  slots = if host.is_multiplexed {
+    host.limit.with_noun("stream", "streams")
+  } else {
+    host.limit.with_noun("connection", "connections")
+  }
+
+  var reason = "{host.name} was at its limit of {slots} for {ms(download.start - download.ready)}"
+  if recording.downloads.first_where(
+    it => it.host == download.host and it.released == download.start
+  ) is some(previous) {
+    reason += ", until {recording.files[previous.file].name} finished"
+  }
+
+  Explanation {
+    reason: if download.held() > 0 { "{held} Then {reason}." } else { "{reason}." },
+    advice: if host.is_multiplexed {
+      "Ask this host for fewer files at once."
+    } else {
+      "Serve this host over HTTP/2, or load the files ahead of it lazily."
+    },
+  }
+}
+
+fn explain_setup(recording: Recording, download: Download) -> Explanation {
+  host = recording.hosts[download.host]
+  opener = recording.downloads[..download.file].first_where(it => it.host == download.host)
+    else return Explanation {
+      reason: "It's the first download from {host.name}, so the browser had to look that up and connect.",
+      advice: if download.file == 0 {
+        "A server that's nearer to the reader would connect sooner."
+      } else {
+        "Preconnect to this host, or serve the file from one that's already connected."
+      },
+    }
+
+  if host.is_multiplexed and download.start < opener.sent {
+    return Explanation {
+      reason: "It shares the connection that was still being opened for {recording.files[opener.file].name}.",
+      advice: "Preconnect to {host.name}.",
+    }
+  }
+
+  Explanation {
+    reason: "The browser opened another connection to {host.name} for it.",
+    advice: if host.is_multiplexed {
+      "Check whether a crossorigin setting keeps it off the first connection."
+    } else {
+      "Over HTTP/2, this host's files would share one connection."
+    },
+  }
+}

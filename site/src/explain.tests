@@ -1,0 +1,54 @@
+import ./load { read_load }
+import ./samples { Sample }
+import ./waits { earliest_discovery, waits_of }
+
+const table = """
+  url,asked by,found,start,setup,first byte,end,limit,protocol
+  //shop/,,0,0,30,50,100,2
+  a.css,shop,60,60,20,150,200
+  b.png,shop,100,100,0,150,400
+  c.png,shop,100,202,0,250,300
+  //cdn/d.css,a.css,215,215,40,260,270,,h2
+  //cdn/e.css,a.css,220,220,35,260,270,,h2
+  f.png,d.css,310,330,0,340,500
+  g.png,,320,400,0,410,420
+  """
+
+fn story(id: FileId) -> List<Text> {
+  recording = read_load(table).recording
+  waits_of(recording.downloads[id], earliest_discovery(recording))
+    .map(it => "{it.cause.name} {it.from}-{it.to}: {explain(recording, id, it.cause).reason}")
+}
+
+test "each wait has its cause and its reason" {
+  expect story(0) == [
+    "setup 0-30: It's the first download from shop, so the browser had to look that up and connect.",
+  ]
+  expect story(1) == [
+    "discovery 50-60: The browser came across it partway through shop.",
+    "setup 60-80: The browser opened another connection to shop for it.",
+  ]
+  expect story(3) == [
+    "discovery 50-100: Nothing asked for it until shop had arrived, at 100 ms.",
+    "queue 100-202: shop was at its limit of 2 connections for 102 ms, until a.css finished.",
+  ]
+  expect story(5) == [
+    "discovery 50-220: a.css had to arrive first, at 200 ms, and asked for it 20 ms later.",
+    "setup 220-255: It shares the connection that was still being opened for d.css.",
+  ]
+}
+
+test "a host that had room isn't blamed" {
+  expect story(6)[1]
+    == "queue 310-330: For 20 ms the host had room, so the browser itself was holding it back."
+  expect story(7) == [
+    "discovery 50-320: The table doesn't show what asked for it at 320 ms.",
+    "queue 320-400: For 10 ms the host had room, so the browser itself was holding it back. Then shop was at its limit of 2 connections for 70 ms, until b.png finished.",
+  ]
+}
+
+expect chain_to(read_load(table).recording, 6) == [0, 1, 4, 6]
+
+test "the samples read with nothing odd in them" {
+  for sample in Sample.all { expect read_load(sample.text).notes.is_empty() }
+}
