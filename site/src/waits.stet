@@ -3,9 +3,9 @@ import ./download { Download, Ms }
 import ./recording { Recording }
 
 pub table Cause | label: Str                      | short_label: Str {
-  discovery     | "Late discovery"                | "found late"
-  queue         | "Waiting for a free connection" | "no free connection"
-  setup         | "Connection setup"              | "setup"
+  discovery     | "Late discovery"                | "Late"
+  queue         | "Waiting for a free connection" | "Waiting"
+  setup         | "Connection setup"              | "Setup"
 }
 
 pub data Wait { key cause: Cause, from: Ms, to: Ms } where from < to

@@ -1,0 +1,66 @@
+// The waterfall, between its ruler and its bandwidth strip.
+import /site/src/study
+import /site/src/units
+import /site/src/viewport
+import /site/src/waits { Cause }
+import ./rows { FileName, Track }
+import ./strip { Strip, StripCaption }
+
+pub view Chart() {
+  task measure_plot { await viewport.follow_width("#tracks") }
+
+  <div class="chart" id="chart">
+    <div class="band ruler">
+      <div class="gutter"><span>"File"</span><span>"Size"</span></div>
+      <Plot id="ruler">
+        for tick in viewport.ticks {
+          <span class="tick" style.left="{viewport.shown.percent(tick)}%">{units.ms(tick)}</span>
+        }
+      </Plot>
+    </div>
+    <div class="band downloads">
+      <ul class="gutter" aria-label="Files">
+        for download in study.recorded.downloads row_height 26 { <FileName id={download.file}/> }
+      </ul>
+      <Plot id="tracks">
+        for download in study.recorded.downloads row_height 26 { <Track download={download}/> }
+      </Plot>
+    </div>
+    <div class="band strip">
+      <div class="gutter"><StripCaption/></div>
+      <Plot id="strip"><Strip/></Plot>
+    </div>
+  </div>
+}
+
+// A part of the chart that has time along it, and the lines that run through them all.
+view Plot(id: HtmlName, children: view()) {
+  <div class="plot" id={id}>
+    for tick in viewport.ticks {
+      <div class="line grid" style.left="{viewport.shown.percent(tick)}%"></div>
+    }
+    <div class="drawing">children()</div>
+    if study.recorded.first_paint is some(paint) {
+      <Line moment={paint} class="paint">"First paint"</Line>
+    }
+  </div>
+}
+
+view Line(moment: Int, class: HtmlName, children: view()) {
+  if viewport.shown.has(moment) {
+    left = viewport.shown.percent(moment)
+    <div class="line {class}" class.flipped={left > 70.0} style.left="{left}%">
+      <span class="flag">children()</span>
+    </div>
+  }
+}
+
+pub view Legend() {
+  <ul class="legend" aria-label="Legend">
+    for cause in Cause.all {
+      <li><span class="swatch {cause.name}"></span>{cause.label}</li>
+    }
+    <li><span class="swatch server"></span>"Server"</li>
+    <li><span class="swatch transfer"></span>"Download"</li>
+  </ul>
+}

@@ -1,0 +1,87 @@
+// One download's row in the waterfall: its name on the left, and its bars on the right.
+import icons { Icon }
+import /site/src/download { Download, FileId }
+import /site/src/recording { Kind }
+import /site/src/study
+import /site/src/units
+import /site/src/viewport
+import /site/src/waits { Wait, waits_of }
+
+const pixels_per_letter = 5.8
+
+pub view FileName(id: FileId) {
+  file = study.recording.files.get(id) else return
+
+  <li class="file">
+    <KindIcon kind={file.kind}/>
+    <span class="name">{file.name}</span>
+    if file.blocks_paint {
+      <span
+        class="blocker"
+        role="img"
+        aria-label="Blocks the first paint"
+        data-tip="Blocks the first paint"
+      ></span>
+    }
+    <span class="size">{units.size(file.bytes)}</span>
+  </li>
+}
+
+pub view KindIcon(kind: Kind) {
+  match kind {
+    :document => <Icon name={icons.file_text}/>
+    :style => <Icon name={icons.paintbrush}/>
+    :script => <Icon name={icons.code}/>
+    :font => <Icon name={icons.case_sensitive}/>
+    :image => <Icon name={icons.image}/>
+    :media => <Icon name={icons.film}/>
+    :data => <Icon name={icons.database}/>
+  }
+}
+
+pub view Track(download: Download) {
+  <div class="track" data-file={download.file}>
+    for wait in waits_of(download, study.earliest_discovery) { <WaitBar wait={wait}/> }
+    <Bar
+      from={download.sent}
+      to={download.first_byte}
+      class="server"
+      data-tip="Waiting for the server: {units.ms(download.server_time())}"
+    />
+    <Bar
+      from={download.first_byte}
+      to={download.end}
+      class="transfer"
+      data-tip="Downloading: {units.ms(download.transfer())}"
+    />
+  </div>
+}
+
+view WaitBar(wait: Wait) {
+  pixels = (viewport.shown.place(wait.from, wait.to)?.width else 0.0) * viewport.plot_width / 100.0
+
+  <Bar
+    from={wait.from}
+    to={wait.to}
+    class="wait {wait.cause.name}"
+    data-tip="{wait.cause.label}: {units.ms(wait.length())}"
+  >
+    if fitting_label(wait, pixels) is some(label) { <span>{label}</span> }
+  </Bar>
+}
+
+// The most that can be said about a wait in the room that its bar has.
+fn fitting_label(wait: Wait, pixels: F64) -> Text? {
+  time = units.ms(wait.length())
+  labels: List<Text> = [
+    "{wait.cause.label} {time}",
+    "{wait.cause.short_label} {time}",
+    wait.cause.short_label,
+  ]
+  labels.first_where(label => F64(label.size + 1) * pixels_per_letter <= pixels)
+}
+
+pub view Bar(from: Int, to: Int, children: view(), ...div) {
+  place = viewport.shown.place(from, to) else return
+  <div class="bar" style.left="{place.left}%" style.width="{place.width}%" ...>children()</div>
+}

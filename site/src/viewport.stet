@@ -1,0 +1,17 @@
+// What part of the load the chart shows.
+import page
+import ./frame { Frame, whole }
+import ./study
+
+const pixels_per_tick = 80.0
+
+pub var plot_width = 800.0
+
+pub live shown = Frame.around(max(study.recorded.finish, study.recorded.first_paint else 0))
+pub live ticks = @shown.ticks(whole(@plot_width / pixels_per_tick))
+
+pub fn follow_width(selector: Str) {
+  await page.watch_rect(selector, box => if box is some(it) and it.width > 0.0 {
+    @plot_width = it.width
+  })
+}
