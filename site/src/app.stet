@@ -1,15 +1,22 @@
 import icons { Icon }
+import widgets/dialog
+import widgets/toasts
 import widgets/tooltips
 import ./ui/chart { Chart, Legend }
+import ./ui/sources { Sources }
 
 view Page() {
-  <div class="app">
+  <div class="app" on.paste={sources.take_paste(event.text)}>
     <header class="top">
       <h1><Icon name={icons.chart_no_axes_gantt}/>"Page Load Waterfall"</h1>
+      <p>"See why each download waited, then strike one out to preview the load without it."</p>
+      <Sources/>
     </header>
     <main>
       <section class="stage"><Chart/><Legend/></section>
     </main>
     <tooltips.Tooltips/>
+    <toasts.ToastList/>
+    <dialog.ConfirmDialog/>
   </div>
 }

@@ -1,15 +1,52 @@
 // The load that's open.
+import ./entry { Problem }
 import ./load { Load, read_load }
 import ./samples { Sample }
 import ./timeline
 import ./waits
 
-pub var current: Load = read_sample(:news)
+const storage_key = "table"
 
+// `sample` is none for the person's own table.
+type Opened { sample: Sample?, load: Load }
+
+// This isn't a storage.slot, since another tab's table mustn't replace the one being studied here.
+pub var own_table = Storage.get(:local, storage_key) else ""
+var opened = own_or_sample(@own_table)
+
+pub live sample = @opened.sample
+pub live current = @opened.load
 pub live recording = @current.recording
 pub live recorded = timeline.recorded(@current)
 pub live earliest_discovery = waits.earliest_discovery(@recording)
 
-fn read_sample(sample: Sample) -> Load {
-  read_load(sample.text) catch _ { panic("the samples are tested") }
+pub fn open_sample(choice: Sample) { open(read_sample(choice)) }
+
+pub fn reopen_own_table() { open(own_or_sample(@own_table)) }
+
+// Returns false if the table is open, but the browser wouldn't keep it for next time.
+pub fn open_table(text: Str) -> Bool fails Problem {
+  open(Opened { sample: none, load: read_load(text) })
+  @own_table = text
+  Storage.set(:local, storage_key, text)
+}
+
+pub fn forget_own_table() {
+  @own_table = ""
+  _ = Storage.set(:local, storage_key, none)
+  open_sample(@sample else :news)
+}
+
+fn open(take next: Opened) { @opened = next }
+
+fn own_or_sample(text: Str) -> Opened {
+  load = read_load(text) catch _ { return read_sample(:news) }
+  Opened { sample: none, load }
+}
+
+fn read_sample(choice: Sample) -> Opened {
+  Opened {
+    sample: choice,
+    load: read_load(choice.text) catch _ { panic("the samples are tested") },
+  }
 }

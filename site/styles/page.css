@@ -6,3 +6,11 @@
 .top h1 svg { box-sizing: content-box; padding: 5px; border-radius: 7px; background: var(--transfer); color: var(--background) }
 
 .stage { display: flex; flex-direction: column; height: 100%; min-width: 0 }
+.top > p { flex: 1; min-width: 0; margin: 0; overflow: hidden; color: var(--muted-foreground); font-size: 13px; text-overflow: ellipsis; white-space: nowrap }
+.sources small { display: block; color: var(--muted-foreground) }
+
+.editor { --code-min-height: 11rem; --code-max-height: 36vh; width: min(54rem, 100vw - 24px); max-width: none }
+.editor form { grid-template-columns: minmax(0, 1fr); max-width: none }
+.column-guide { display: grid; grid-template-columns: auto 1fr; gap: 4px 16px; margin: 0; padding-top: 12px; border-top: 1px solid var(--border); font-size: 12.5px }
+.column-guide dt { margin: 0; color: var(--foreground); font-family: var(--font-mono, monospace); font-size: 12px }
+.column-guide dd { margin: 0; color: var(--muted-foreground) }

@@ -1,0 +1,137 @@
+// Choosing what to study: a sample, or a table of the person's own.
+import icons { Icon }
+import uploads
+import extra/code_view
+import widgets/dialog
+import widgets/menus
+import widgets/toasts
+import /site/src/entry { Problem }
+import /site/src/samples { Sample }
+import /site/src/study
+import ./column_guide { ColumnGuide, example_table }
+
+var is_editing = false
+
+// The draft outlasts the dialog, so that closing it by mistake loses nothing.
+var draft = study.own_table
+var problem: Problem? = none
+
+// A table that's pasted anywhere on the page opens at once, or else shows what's wrong with it.
+pub fn take_paste(text: Str) {
+  if @is_editing or not text.trim().has('\n') { return }
+  @draft = text
+  submit()
+}
+
+fn submit() {
+  is_kept = study.open_table(@draft) catch found {
+    (@problem, @is_editing) = (found, true)
+    return
+  }
+
+  (@problem, @is_editing) = (none, false)
+  if not is_kept {
+    toasts.show("This browser wouldn't keep your table for next time.", kind: :warning)
+  }
+}
+
+fn replace_draft(text: Str) { (@draft, @problem) = (text, none) }
+
+action open_file(file: File) {
+  restart if running
+
+  text = await Files.read_text(file) else {
+    @problem = Problem { message: "{Files.name(file)} isn't a text file." }
+    return
+  }
+
+  replace_draft(text)
+  submit()
+}
+
+action forget() {
+  skip if running
+
+  if await dialog.confirm(
+    "Forget your table?",
+    detail: "It's kept only in this browser.",
+    accept: "Forget",
+    is_destructive: true,
+  ) {
+    study.forget_own_table()
+    replace_draft("")
+  }
+}
+
+pub view Sources() {
+  <menus.Menu id="source" aria-label="Choose a load" popup_class="sources">
+    view label() {
+      {study.sample?.title else "Your table"} <Icon name={icons.chevron_down}/>
+    }
+    for sample in Sample.all {
+      <menus.RadioItem
+        checked={study.sample == sample}
+        aria-label={sample.title}
+        on.click={study.open_sample(sample)}
+      >
+        <span>{sample.title}<small>"Sample: {sample.trouble}"</small></span>
+      </menus.RadioItem>
+    }
+    if not study.own_table.is_empty() {
+      <menus.RadioItem checked={study.sample is none} on.click={study.reopen_own_table()}>
+        "Your table"
+      </menus.RadioItem>
+      <menus.MenuItem on.click={forget()}>"Forget your table"</menus.MenuItem>
+    }
+  </menus.Menu>
+  <button class="primary" on.click={@is_editing = true}>
+    <Icon name={icons.clipboard_paste}/>"Paste a table"
+  </button>
+  if @is_editing { <Editor/> }
+}
+
+view Editor() {
+  live marks: List<code_view.Mark> = if @problem?.line is some(line) {
+    [code_view.Mark { line, start: 0, end: @draft.lines().get(line - 1)?.size else 0 }]
+  } else {
+    []
+  }
+
+  <dialog.Dialog class="editor" aria-label="Your downloads" on.close={@is_editing = false}>
+    <form on.submit={submit()}>
+      <hgroup>
+        <h2>"Your downloads"</h2>
+        <p>"Paste CSV, or cells from a spreadsheet. Nothing leaves this browser."</p>
+      </hgroup>
+      <uploads.DropZone on.files={for file in value { open_file(file) }}>
+        <code_view.CodeField
+          aria-label="Table of downloads"
+          autofocus
+          value={edit @draft}
+          marks={@marks}
+          indent={"\t"}
+          placeholder="url, asked by, size, start, end"
+          on.input={@problem = none}
+        />
+      </uploads.DropZone>
+      if @problem is some(it) {
+        <p class="alert danger" role="alert">
+          if it.line is some(line) { "Line {line}: {it.message}" } else { {it.message} }
+        </p>
+      }
+      <div class="row">
+        <uploads.FileButton multiple={false} on.files={for file in value { open_file(file) }}>
+          "Open a file"
+        </uploads.FileButton>
+        if @draft.is_blank() {
+          <button type="button" on.click={replace_draft(example_table)}>
+            "Fill in an example"
+          </button>
+        }
+        <button type="button" class="ghost end" on.click={@is_editing = false}>"Cancel"</button>
+        <button class="primary">"Draw the waterfall"</button>
+      </div>
+      <ColumnGuide/>
+    </form>
+  </dialog.Dialog>
+}

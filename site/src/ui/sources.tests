@@ -1,0 +1,71 @@
+import test_tabs { css, open_tab, role }
+import ./steps { file_names, open_with, small_site }
+
+with test_tabs
+
+const field = "Table of downloads"
+
+test "a mistake is pointed out, the draft is kept, and the mended table is drawn" {
+  tab = open_tab("/")
+  tab.click("Paste a table")
+  tab.type(field, "url,start,end\na.js,0,10\nb.js,30,20")
+  tab.click("Draw the waterfall")
+  expect tab.texts(css(".editor .alert")) == ["Line 3: This download ends before it starts."]
+
+  tab.click("Cancel")
+  expect file_names(tab)[0] == "courier.example"
+  tab.click("Paste a table")
+  tab.type(field, "{tab.value(field)}0")
+  expect tab.count(css(".editor .alert")) == 0
+  tab.click("Draw the waterfall")
+  expect file_names(tab) == ["a.js", "b.js"]
+}
+
+test "the example can be drawn as it is" {
+  tab = open_tab("/")
+  tab.click("Paste a table")
+  tab.click("Fill in an example")
+  tab.click("Draw the waterfall")
+  expect file_names(tab) == ["/", "site.css", "app.js", "chat.js", "shared.js"]
+}
+
+test "a bad table that's pasted on the page opens the editor" {
+  tab = open_with("hello\nthere")
+  expect tab.value(field) == "hello\nthere" and tab.has_text(css(".editor .alert"), "Line 1")
+}
+
+test "a table outlasts a look at a sample and a reload, until it's forgotten" {
+  tab = open_with(small_site)
+  tab.click("Choose a load")
+  tab.click("Pottery shop")
+  expect file_names(tab)[0] == "kilnworks.example" and tab.texts(css("#source")) == ["Pottery shop"]
+  tab.click("Choose a load")
+  tab.click("Your table")
+  expect file_names(tab)[0] == "shop"
+  tab.reload()
+  expect file_names(tab)[0] == "shop"
+
+  tab.click("Choose a load")
+  tab.click("Forget your table")
+  tab.click("Forget")
+  expect file_names(tab)[0] == "courier.example" and tab.stored(:local, "table") is none
+}
+
+test "a table that can't be kept is still drawn, with a warning" {
+  tab = open_tab("/")
+  tab.set_storage_full(true)
+  tab.paste(css("h1"), small_site)
+  expect file_names(tab)[0] == "shop"
+  expect tab.is_visible("This browser wouldn't keep your table for next time.")
+}
+
+test "a dropped file is opened, unless it isn't text" {
+  tab = open_tab("/")
+  tab.add_file("photo.png", "image/png", [0xff, 0xfe, 0xff])
+  tab.add_file("site.csv", "text/csv", small_site.bytes)
+  tab.click("Paste a table")
+  tab.drop_files(css(".drop-zone"), ["photo.png"])
+  expect tab.texts(css(".editor .alert")) == ["photo.png isn't a text file."]
+  tab.drop_files(css(".drop-zone"), ["site.csv"])
+  expect file_names(tab).size == 7
+}
