@@ -4,6 +4,7 @@ import widgets/toasts
 import widgets/tooltips
 import ./ui/chart { Chart, Legend }
 import ./ui/sources { Sources }
+import ./ui/summary { Summary }
 
 view Page() {
   <div class="app" on.paste={sources.take_paste(event.text)}>
@@ -12,6 +13,7 @@ view Page() {
       <p>"See why each download waited, then strike one out to preview the load without it."</p>
       <Sources/>
     </header>
+    <Summary/>
     <main>
       <section class="stage"><Chart/><Legend/></section>
     </main>

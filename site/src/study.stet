@@ -1,4 +1,5 @@
-// The load that's open.
+// The load that's open, and what has been struck out of it.
+import ./download { FileId }
 import ./entry { Problem }
 import ./load { Load, read_load }
 import ./samples { Sample }
@@ -13,12 +14,28 @@ type Opened { sample: Sample?, load: Load }
 // This isn't a storage.slot, since another tab's table mustn't replace the one being studied here.
 pub var own_table = Storage.get(:local, storage_key) else ""
 var opened = own_or_sample(@own_table)
+pub var struck = List<FileId>()
 
 pub live sample = @opened.sample
 pub live current = @opened.load
 pub live recording = @current.recording
 pub live recorded = timeline.recorded(@current)
 pub live earliest_discovery = waits.earliest_discovery(@recording)
+
+pub live paint_label: Text = if @current.recorded_paint is none {
+  "First paint (guessed)"
+} else {
+  "First paint"
+}
+
+pub live is_estimating = not @struck.is_empty()
+pub live estimate = timeline.estimate(@current, @struck)
+
+pub fn toggle_strike(id: FileId) {
+  if @struck.has(id) { @struck.retain(other => other != id) } else { @struck.push(id) }
+}
+
+pub fn put_all_back() { @struck.clear() }
 
 pub fn open_sample(choice: Sample) { open(read_sample(choice)) }
 
@@ -37,7 +54,10 @@ pub fn forget_own_table() {
   open_sample(@sample else :news)
 }
 
-fn open(take next: Opened) { @opened = next }
+fn open(take next: Opened) {
+  @opened = next
+  @struck.clear()
+}
 
 fn own_or_sample(text: Str) -> Opened {
   load = read_load(text) catch _ { return read_sample(:news) }

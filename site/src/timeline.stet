@@ -47,3 +47,5 @@ fn timeline(load: Load, downloads: [Download]) -> Timeline {
 pub fn Timeline.download_of(self, file: FileId) -> Download? {
   @downloads.first_where(it => it.file == file)
 }
+
+pub fn Timeline.last_moment(self) -> Ms { max(@finish, @first_paint else 0) }

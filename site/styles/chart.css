@@ -26,6 +26,11 @@
 .file .name { overflow: hidden; text-overflow: ellipsis; white-space: nowrap }
 .file .size { margin-left: auto; color: var(--muted-foreground); font-size: 11px; white-space: nowrap }
 .blocker { flex: none; width: 6px; height: 6px; background: var(--paint); rotate: 45deg }
+.strike { display: grid; flex: none; place-items: center; width: 24px; height: 22px; min-height: 0; padding: 0; border: 1px solid var(--border); border-radius: 5px }
+.strike:hover { border-color: var(--foreground) }
+.strike[aria-pressed=true] { border-color: transparent; background: var(--foreground) }
+.strike[aria-pressed=true] svg { color: var(--background) }
+.file.removed :is(.name, .size) { color: var(--muted-foreground); text-decoration: line-through }
 
 .track { position: relative }
 .bar { position: absolute; top: 4px; height: 15px; min-width: 1px }
@@ -42,6 +47,13 @@
 :is(.bar, .swatch).setup { background: color-mix(in srgb, var(--cause) 36%, var(--background)) }
 :is(.bar, .swatch).server { background: var(--server) }
 :is(.bar, .swatch).transfer { border-radius: 0 3px 3px 0; background: var(--transfer) }
+
+/* The estimate is drawn first and a little lower, so that it shows from behind the recorded bar. */
+:is(.bar, .swatch).estimated { border: 1px solid var(--estimate); border-radius: 3px; background: color-mix(in srgb, var(--estimate) 28%, var(--background)) }
+.bar.estimated { top: 12px; height: 13px }
+.track.removed .bar { opacity: 0.3; filter: grayscale(1) }
+.line.estimated-paint { --line: var(--estimate); border-left-style: dashed }
+.strip .estimated { fill: color-mix(in srgb, var(--estimate) 28%, transparent); stroke: var(--estimate) }
 
 /* The bandwidth strip */
 .strip { position: sticky; bottom: 0; z-index: 2; height: 76px; border-top: 1px solid var(--border) }

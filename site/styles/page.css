@@ -5,6 +5,18 @@
 .top h1 { display: flex; align-items: center; gap: 8px; margin: 0; font-size: 1rem; white-space: nowrap }
 .top h1 svg { box-sizing: content-box; padding: 5px; border-radius: 7px; background: var(--transfer); color: var(--background) }
 
+.summary { display: flex; align-items: center; gap: 8px 32px; padding: 10px 16px; border-bottom: 1px solid var(--border) }
+.summary dl { display: flex; flex-wrap: wrap; gap: 8px 36px; margin: 0 }
+.figure { white-space: nowrap }
+.figure dt { margin: 0; color: var(--muted-foreground); font-size: 12px }
+.figure dd { margin: 0; font-size: 22px; font-weight: 650; line-height: 28px }
+.figure .was { color: var(--muted-foreground); font-size: 14px; font-weight: 400; line-height: 1 }
+.figure dt .change { margin-left: 4px; font-weight: 600 }
+.better .change { color: var(--estimate) }
+.worse .change { color: var(--destructive) }
+.struck-files { display: flex; flex: 1 1 12rem; flex-wrap: wrap; align-items: center; justify-content: end; gap: 4px 6px; max-height: 4.5rem; overflow: auto; font-size: 12px }
+.struck-files s { max-width: 12rem; overflow: hidden; text-overflow: ellipsis }
+
 .stage { display: flex; flex-direction: column; height: 100%; min-width: 0 }
 .top > p { flex: 1; min-width: 0; margin: 0; overflow: hidden; color: var(--muted-foreground); font-size: 13px; text-overflow: ellipsis; white-space: nowrap }
 .sources small { display: block; color: var(--muted-foreground) }

@@ -6,6 +6,10 @@ import /site/src/waits { Cause }
 import ./rows { FileName, Track }
 import ./strip { Strip, StripCaption }
 
+// These are in pixels.
+const label_width = 52.0
+const flag_width = 130.0
+
 pub view Chart() {
   task measure_plot { await viewport.follow_width("#tracks") }
 
@@ -14,6 +18,7 @@ pub view Chart() {
       <div class="gutter"><span>"File"</span><span>"Size"</span></div>
       <Plot id="ruler">
         for tick in viewport.ticks {
+          if viewport.pixels_after(tick) < label_width { continue }
           <span class="tick" style.left="{viewport.shown.percent(tick)}%">{units.ms(tick)}</span>
         }
       </Plot>
@@ -41,15 +46,24 @@ view Plot(id: HtmlName, children: view()) {
     }
     <div class="drawing">children()</div>
     if study.recorded.first_paint is some(paint) {
-      <Line moment={paint} class="paint">"First paint"</Line>
+      <Line moment={paint} class="paint" away_from={study.estimate.first_paint else paint}>
+        {study.paint_label}
+      </Line>
+      if study.estimate.first_paint is some(estimated) and estimated != paint {
+        <Line moment={estimated} class="estimated-paint" away_from={paint}>"Estimated"</Line>
+      }
     }
   </div>
 }
 
-view Line(moment: Int, class: HtmlName, children: view()) {
+// Its flag points away from another line's, if there's room on that side.
+view Line(moment: Int, class: HtmlName, away_from: Int, children: view()) {
   if viewport.shown.has(moment) {
     left = viewport.shown.percent(moment)
-    <div class="line {class}" class.flipped={left > 70.0} style.left="{left}%">
+    room_after = viewport.pixels_after(moment)
+    has_room_before = viewport.plot_width - room_after > label_width
+    is_flipped = has_room_before and (moment < away_from or room_after < flag_width)
+    <div class="line {class}" class.flipped={is_flipped} style.left="{left}%">
       <span class="flag">children()</span>
     </div>
   }
@@ -62,5 +76,7 @@ pub view Legend() {
     }
     <li><span class="swatch server"></span>"Server"</li>
     <li><span class="swatch transfer"></span>"Download"</li>
+    <li><span class="blocker"></span>"Blocks the paint"</li>
+    if study.is_estimating { <li><span class="swatch estimated"></span>"Estimate"</li> }
   </ul>
 }

@@ -12,7 +12,16 @@ const pixels_per_letter = 5.8
 pub view FileName(id: FileId) {
   file = study.recording.files.get(id) else return
 
-  <li class="file">
+  <li class="file" class.removed={study.estimate.download_of(id) is none}>
+    <button
+      class="plain strike"
+      aria-label="Strike out {file.name}"
+      aria-pressed={study.struck.has(id)}
+      data-tip={if study.struck.has(id) { "Put back" } else { "Strike out" }}
+      on.click={study.toggle_strike(id)}
+    >
+      <Icon name={icons.strikethrough}/>
+    </button>
     <KindIcon kind={file.kind}/>
     <span class="name">{file.name}</span>
     if file.blocks_paint {
@@ -40,7 +49,17 @@ pub view KindIcon(kind: Kind) {
 }
 
 pub view Track(download: Download) {
-  <div class="track" data-file={download.file}>
+  estimated = study.estimate.download_of(download.file)
+
+  <div class="track" class.removed={estimated is none} data-file={download.file}>
+    if study.is_estimating and estimated is some(it) {
+      <Bar
+        from={it.start}
+        to={it.end}
+        class="estimated"
+        data-tip="Estimated to end at {units.ms(it.end)}: {units.time_change(download.end, it.end)}"
+      />
+    }
     for wait in waits_of(download, study.earliest_discovery) { <WaitBar wait={wait}/> }
     <Bar
       from={download.sent}

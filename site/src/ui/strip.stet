@@ -6,6 +6,7 @@ import /site/src/units
 import /site/src/viewport
 
 live recorded = flows(study.recording.files, study.recorded.downloads)
+live estimated = flows(study.recording.files, study.estimate.downloads)
 
 pub view StripCaption() {
   <strong>"Bandwidth"</strong>
@@ -13,9 +14,12 @@ pub view StripCaption() {
 }
 
 pub view Strip() {
-  top = peak(@recorded)
+  top = max(peak(@recorded), peak(@estimated))
 
   <svg viewBox="0 0 100 100" preserveAspectRatio="none" role="img" aria-label="Bandwidth over time">
+    if study.is_estimating {
+      <polygon class="estimated" points={outline(@estimated, viewport.shown, top)}/>
+    }
     <polygon class="recorded" points={outline(@recorded, viewport.shown, top)}/>
   </svg>
   if top == 0.0 { <p>"Give the table a size column to see the bandwidth."</p> }

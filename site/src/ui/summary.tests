@@ -1,0 +1,72 @@
+import test_tabs { BrowserTab, css }
+import ./steps { open_with, small_site, times_of }
+
+with test_tabs
+
+fn figures(tab: BrowserTab) -> List<Text> { tab.texts(css(".figure")) }
+
+const as_recorded: List<Text> = [
+  "First paint 750 ms",
+  "Fully loaded 1,000 ms",
+  "Size 605 kB",
+  "Downloads 7",
+]
+
+// site.css takes app.js's connection at once, and lib.js has to wait for late.js to ask for it.
+// app.js had a third of the line for 300 ms, so film.mp4 gains 100.
+test "striking out a file draws the estimate, and putting it back takes that away" {
+  tab = open_with(small_site)
+  expect figures(tab) == as_recorded
+
+  tab.click("Strike out app.js")
+  expect figures(tab) == [
+    "First paint 350 ms sooner 750 ms → 400 ms",
+    "Fully loaded 250 ms later 1,000 ms → 1,250 ms",
+    "Size 155 kB less 605 kB → 450 kB",
+    "Downloads 2 fewer 7 → 5",
+  ]
+  expect tab.texts(css(".file.removed .name")) == ["app.js", "ad.png"]
+  expect tab.count(css(".track .estimated")) == 5
+  expect times_of(tab, "[data-file='1'] .estimated") == [100, 500]
+  expect times_of(tab, "[data-file='3'] .estimated") == [200, 350]
+  expect times_of(tab, "[data-file='4'] .estimated") == [1000, 1250]
+  expect times_of(tab, "[data-file='4'] .transfer") == [750, 850]
+  expect times_of(tab, "#tracks .estimated-paint")[0] == 400
+
+  tab.click("Put back app.js")
+  expect figures(tab) == as_recorded
+    and tab.count(css(".estimated, .estimated-paint, .removed")) == 0
+}
+
+test "a shared file goes once all of its askers have" {
+  tab = open_with(small_site)
+  tab.click("Strike out late.js")
+  expect tab.texts(css(".file.removed .name")) == ["late.js"]
+  tab.click("Strike out app.js")
+  expect tab.texts(css(".file.removed .name")) == ["app.js", "lib.js", "ad.png", "late.js"]
+  tab.click("Put all back")
+  expect figures(tab) == as_recorded
+}
+
+test "striking out the page leaves nothing, and a second press undoes that" {
+  tab = open_with(small_site)
+  tab.click("Strike out shop")
+  expect figures(tab)[0] == "First paint no page 750 ms → never"
+    and tab.count(css(".file.removed")) == 7
+  tab.click("Strike out shop")
+  expect figures(tab) == as_recorded
+}
+
+test "the strip draws the estimate on the recording's scale" {
+  tab = open_with("url,size,start,first byte,end\na,13 kB,0,260,520\nb,40 kB,0,900,1000")
+  tab.click("Strike out b")
+  expect tab.attribute(css("#strip .estimated"), "points") == "25,100 25,87.5 50,87.5 50,100"
+  expect figures(tab)[0] == "First paint (guessed) no change 520 ms → 520 ms"
+}
+
+test "what's struck out doesn't carry over to another load" {
+  tab = open_with(small_site)
+  tab.click("Strike out late.js")
+  tab.paste(css("h1"), "url,start,end\na,0,10")
+  expect figures(tab)[3] == "Downloads 1"
+}
