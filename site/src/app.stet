@@ -1,13 +1,22 @@
 import icons { Icon }
 import widgets/dialog
+import widgets/shortcuts
 import widgets/toasts
 import widgets/tooltips
 import ./ui/chart { Chart, Legend }
+import ./ui/commands
 import ./ui/sources { Sources }
 import ./ui/summary { Summary }
+import ./ui/toolbar { Toolbar }
 
 view Page() {
-  <div class="app" on.paste={sources.take_paste(event.text)}>
+  var keys = shortcuts.Listener()
+
+  <div
+    class="app"
+    on.paste={sources.take_paste(event.text)}
+    on.keydown={if @keys.press(event, commands.all) is some(action) { commands.run(action) }}
+  >
     <header class="top">
       <h1><Icon name={icons.chart_no_axes_gantt}/>"Page Load Waterfall"</h1>
       <p>"See why each download waited, then strike one out to preview the load without it."</p>
@@ -15,7 +24,7 @@ view Page() {
     </header>
     <Summary/>
     <main>
-      <section class="stage"><Chart/><Legend/></section>
+      <section class="stage"><Toolbar/><Chart/><Legend/></section>
     </main>
     <tooltips.Tooltips/>
     <toasts.ToastList/>

@@ -7,10 +7,26 @@ pub data Place { left: F64, width: F64 }
 
 const shortest_length = 10.0
 
-// Shows everything up to `last`, with a little room after it.
-pub fn Frame.around(last: Int) -> Frame {
-  Frame { from: 0.0, length: max(shortest_length, (F64(last) * 1.04).round()) }
+// Shows this time with a little room on each side, though none before 0.
+pub fn Frame.around(first: Int, last: Int) -> Frame {
+  margin = (F64(last - first) * 0.04).round()
+  from = max(0.0, F64(first) - margin)
+  Frame { from, length: max(shortest_length, F64(last) + margin - from) }
 }
+
+// The nearest frame that's inside `bounds`.
+pub fn Frame.within(self, bounds: Frame) -> Frame {
+  length = min(@length, bounds.length)
+  Frame { from: max(bounds.from, min(@from, bounds.to() - length)), length }
+}
+
+// The moment that's `pivot` of the way across stays where it is.
+pub fn Frame.zoomed(self, scale: F64, pivot: F64) -> Frame {
+  length = max(shortest_length, @length / scale)
+  Frame { from: @from + (@length - length) * pivot, length }
+}
+
+pub fn Frame.slid(self, widths: F64) -> Frame { Frame { ..self, from: @from + @length * widths } }
 
 pub fn Frame.to(self) -> F64 { @from + @length }
 

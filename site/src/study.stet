@@ -22,6 +22,8 @@ pub live recording = @current.recording
 pub live recorded = timeline.recorded(@current)
 pub live earliest_discovery = waits.earliest_discovery(@recording)
 
+pub live first_paint = @recorded.first_paint else panic("a recording has its page")
+
 pub live paint_label: Text = if @current.recorded_paint is none {
   "First paint (guessed)"
 } else {

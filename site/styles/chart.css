@@ -1,7 +1,8 @@
 .chart { --gutter: 15.5rem; display: flex; flex: 1; flex-direction: column; min-height: 0; overflow: hidden auto; border-block: 1px solid var(--border); scroll-padding-block: 48px 80px }
 .band { display: grid; flex: none; grid-template-columns: var(--gutter) minmax(0, 1fr); background: var(--background) }
 .gutter { margin: 0; padding: 0; border-right: 1px solid var(--border); list-style: none }
-.plot { position: relative; overflow: clip; user-select: none }
+.plot { position: relative; overflow: clip; touch-action: pan-y; user-select: none }
+.ruler .plot { cursor: grab }
 .drawing { position: relative; height: 100% }
 
 /* The ruler */

@@ -26,3 +26,7 @@
 .column-guide { display: grid; grid-template-columns: auto 1fr; gap: 4px 16px; margin: 0; padding-top: 12px; border-top: 1px solid var(--border); font-size: 12.5px }
 .column-guide dt { margin: 0; color: var(--foreground); font-family: var(--font-mono, monospace); font-size: 12px }
 .column-guide dd { margin: 0; color: var(--muted-foreground) }
+
+.toolbar { display: flex; align-items: center; gap: 4px 12px; padding: 6px 8px }
+.zoom { display: flex; flex: none; align-items: center; gap: 2px; margin-left: auto }
+.help p { margin: 0 0 12px }

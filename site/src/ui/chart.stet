@@ -3,6 +3,7 @@ import /site/src/study
 import /site/src/units
 import /site/src/viewport
 import /site/src/waits { Cause }
+import ./plot_pointers
 import ./rows { FileName, Track }
 import ./strip { Strip, StripCaption }
 
@@ -40,20 +41,31 @@ pub view Chart() {
 
 // A part of the chart that has time along it, and the lines that run through them all.
 view Plot(id: HtmlName, children: view()) {
-  <div class="plot" id={id}>
+  <div
+    class="plot"
+    id={id}
+    on.pointerdown={plot_pointers.press(event)}
+    on.pointermove={plot_pointers.move(event)}
+    on.pointerup={plot_pointers.lift(event)}
+    on.pointercancel={plot_pointers.cancel(event)}
+    on.wheel={plot_pointers.turn_wheel(event)}
+  >
     for tick in viewport.ticks {
       <div class="line grid" style.left="{viewport.shown.percent(tick)}%"></div>
     }
     <div class="drawing">children()</div>
-    if study.recorded.first_paint is some(paint) {
-      <Line moment={paint} class="paint" away_from={study.estimate.first_paint else paint}>
-        {study.paint_label}
-      </Line>
-      if study.estimate.first_paint is some(estimated) and estimated != paint {
-        <Line moment={estimated} class="estimated-paint" away_from={paint}>"Estimated"</Line>
-      }
-    }
+    <PaintLines/>
   </div>
+}
+
+view PaintLines() {
+  recorded = study.first_paint
+  estimated = study.estimate.first_paint else recorded
+
+  <Line moment={recorded} class="paint" away_from={estimated}>{study.paint_label}</Line>
+  if estimated != recorded {
+    <Line moment={estimated} class="estimated-paint" away_from={recorded}>"Estimated"</Line>
+  }
 }
 
 // Its flag points away from another line's, if there's room on that side.

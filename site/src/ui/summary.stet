@@ -11,7 +11,7 @@ pub view Summary() {
     <dl aria-live="polite">
       <TimeFigure
         label={study.paint_label}
-        recorded={recorded.first_paint else 0}
+        recorded={study.first_paint}
         estimated={estimate.first_paint}
       />
       <TimeFigure
