@@ -1,7 +1,7 @@
 .chart { --gutter: 15.5rem; display: flex; flex: 1; flex-direction: column; min-height: 0; overflow: hidden auto; border-block: 1px solid var(--border); scroll-padding-block: 48px 80px }
 .band { display: grid; flex: none; grid-template-columns: var(--gutter) minmax(0, 1fr); background: var(--background) }
 .gutter { margin: 0; padding: 0; border-right: 1px solid var(--border); list-style: none }
-.plot { position: relative; overflow: clip; touch-action: pan-y; user-select: none }
+.plot { position: relative; overflow: clip; cursor: crosshair; touch-action: pan-y; user-select: none }
 .ruler .plot { cursor: grab }
 .drawing { position: relative; height: 100% }
 
@@ -19,7 +19,7 @@
 .ruler .flag { display: block; position: absolute; top: 0; left: -1px; padding: 2px 7px; border-radius: 0 0 5px; background: var(--line); color: var(--background); font-weight: 600; white-space: nowrap }
 .ruler .flipped .flag { right: 0; left: auto; border-radius: 0 0 0 5px }
 
-/* The rows. Their height is also the `row_height` in chart.stet. */
+/* The rows. Their height is also `row_pixels` in plot_pointers.stet. */
 .downloads { flex: 1 0 auto }
 .file, .track { height: 26px; margin: 0 }
 .file { display: flex; align-items: center; gap: 6px; padding: 0 10px 0 8px; font-size: 12.5px }
@@ -55,6 +55,8 @@
 .track.removed .bar { opacity: 0.3; filter: grayscale(1) }
 .line.estimated-paint { --line: var(--estimate); border-left-style: dashed }
 .strip .estimated { fill: color-mix(in srgb, var(--estimate) 28%, transparent); stroke: var(--estimate) }
+
+.bar.measured { top: 0; height: 100%; border-inline: 1px solid var(--transfer); background: color-mix(in srgb, var(--transfer) 13%, transparent); pointer-events: none }
 
 /* The bandwidth strip */
 .strip { position: sticky; bottom: 0; z-index: 2; height: 76px; border-top: 1px solid var(--border) }

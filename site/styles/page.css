@@ -30,3 +30,6 @@
 .toolbar { display: flex; align-items: center; gap: 4px 12px; padding: 6px 8px }
 .zoom { display: flex; flex: none; align-items: center; gap: 2px; margin-left: auto }
 .help p { margin: 0 0 12px }
+.readout { display: flex; align-items: center; gap: 2px; min-width: 0; padding-left: 8px; color: var(--muted-foreground); font-size: 13px }
+.readout p { margin: 0 4px; line-height: 15px }
+.readout strong { color: var(--foreground) }

@@ -3,8 +3,9 @@ import /site/src/study
 import /site/src/units
 import /site/src/viewport
 import /site/src/waits { Cause }
-import ./plot_pointers
-import ./rows { FileName, Track }
+import ./measuring
+import ./plot_pointers { Band }
+import ./rows { Bar, FileName, Track }
 import ./strip { Strip, StripCaption }
 
 // These are in pixels.
@@ -17,7 +18,7 @@ pub view Chart() {
   <div class="chart" id="chart">
     <div class="band ruler">
       <div class="gutter"><span>"File"</span><span>"Size"</span></div>
-      <Plot id="ruler">
+      <Plot band={:ruler}>
         for tick in viewport.ticks {
           if viewport.pixels_after(tick) < label_width { continue }
           <span class="tick" style.left="{viewport.shown.percent(tick)}%">{units.ms(tick)}</span>
@@ -28,24 +29,24 @@ pub view Chart() {
       <ul class="gutter" aria-label="Files">
         for download in study.recorded.downloads row_height 26 { <FileName id={download.file}/> }
       </ul>
-      <Plot id="tracks">
+      <Plot band={:tracks}>
         for download in study.recorded.downloads row_height 26 { <Track download={download}/> }
       </Plot>
     </div>
     <div class="band strip">
       <div class="gutter"><StripCaption/></div>
-      <Plot id="strip"><Strip/></Plot>
+      <Plot band={:strip}><Strip/></Plot>
     </div>
   </div>
 }
 
 // A part of the chart that has time along it, and the lines that run through them all.
-view Plot(id: HtmlName, children: view()) {
+view Plot(band: Band, children: view()) {
   <div
     class="plot"
-    id={id}
-    on.pointerdown={plot_pointers.press(event)}
-    on.pointermove={plot_pointers.move(event)}
+    id={band.name}
+    on.pointerdown={plot_pointers.press(band, event)}
+    on.pointermove={plot_pointers.move(band, event)}
     on.pointerup={plot_pointers.lift(event)}
     on.pointercancel={plot_pointers.cancel(event)}
     on.wheel={plot_pointers.turn_wheel(event)}
@@ -54,6 +55,7 @@ view Plot(id: HtmlName, children: view()) {
       <div class="line grid" style.left="{viewport.shown.percent(tick)}%"></div>
     }
     <div class="drawing">children()</div>
+    if measuring.span is some(it) { <Bar from={it.from} to={it.to} class="measured"/> }
     <PaintLines/>
   </div>
 }

@@ -2,14 +2,17 @@
 import widgets/shortcuts
 import /site/src/study
 import /site/src/viewport
+import ./measuring
 
-pub table Action | label: Str          | keys: Str {
-  zoom_in        | "Zoom in"           | "plus"
-  zoom_out       | "Zoom out"          | "-"
-  show_all       | "Whole load"        | "0"
-  zoom_to_paint  | "Up to first paint" | "p"
-  earlier        | "Show earlier"      | "["
-  later          | "Show later"        | "]"
+pub table Action   | label: Str                  | keys: Str {
+  zoom_in          | "Zoom in"                   | "plus"
+  zoom_out         | "Zoom out"                  | "-"
+  show_all         | "Whole load"                | "0"
+  zoom_to_paint    | "Up to first paint"         | "p"
+  earlier          | "Show earlier"              | "["
+  later            | "Show later"                | "]"
+  measure_to_paint | "Measure up to first paint" | "m"
+  clear            | "Clear the measurement"     | "escape"
 }
 
 pub const all: List<shortcuts.Command<Action>> =
@@ -23,5 +26,7 @@ pub fn run(action: Action) {
     :zoom_to_paint => viewport.show(0, study.first_paint)
     :earlier => viewport.slide_by(-0.25)
     :later => viewport.slide_by(0.25)
+    :measure_to_paint => measuring.measure(0, study.first_paint)
+    :clear => measuring.clear()
   }
 }

@@ -4,9 +4,11 @@ import widgets/menus
 import widgets/shortcuts
 import /site/src/viewport
 import ./commands { Action }
+import ./measuring { Readout }
 
 pub view Toolbar() {
   <div class="toolbar">
+    <Readout/>
     <div class="zoom" role="group" aria-label="Zoom">
       <ActionButton action={:zoom_out} class="icon" disabled={not viewport.is_zoomed}>
         <Icon name={icons.zoom_out}/>
@@ -29,7 +31,7 @@ view Help() {
   <menus.Popover class="small ghost icon" aria-label="Help" popup_label="Help" popup_class="help">
     view label() { <Icon name={icons.keyboard}/> }
     <p>
-      "To zoom, pinch, or hold Ctrl and turn the wheel. To move along, drag the ruler or scroll sideways."
+      "To zoom, pinch, or hold Ctrl and turn the wheel. To move along, drag the ruler, drag with Shift held, or scroll sideways."
     </p>
     <shortcuts.Sheet commands={commands.all}/>
   </menus.Popover>
