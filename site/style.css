@@ -1,6 +1,8 @@
 @import "stet/look";
 @import "./styles/page.css";
 @import "./styles/chart.css";
+@import "./styles/inspector.css";
+@import "./styles/narrow.css";
 
 @palette { color: #2f5d9e; gray: cool; buttons: ink }
 

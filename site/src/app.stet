@@ -3,11 +3,10 @@ import widgets/dialog
 import widgets/shortcuts
 import widgets/toasts
 import widgets/tooltips
-import ./ui/chart { Chart, Legend }
 import ./ui/commands
 import ./ui/sources { Sources }
 import ./ui/summary { Summary }
-import ./ui/toolbar { Toolbar }
+import ./ui/workspace { Workspace }
 
 view Page() {
   var keys = shortcuts.Listener()
@@ -23,9 +22,7 @@ view Page() {
       <Sources/>
     </header>
     <Summary/>
-    <main>
-      <section class="stage"><Toolbar/><Chart/><Legend/></section>
-    </main>
+    <Workspace/>
     <tooltips.Tooltips/>
     <toasts.ToastList/>
     <dialog.ConfirmDialog/>

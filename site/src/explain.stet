@@ -1,6 +1,7 @@
 // Says in words why a download waited, and what would shorten that.
 import ./download { Download, FileId }
 import ./recording { Recording }
+import ./timeline { Timeline }
 import ./units { ms }
 import ./waits { Cause }
 
@@ -104,4 +105,24 @@ fn explain_setup(recording: Recording, download: Download) -> Explanation {
       "Over HTTP/2, this host's files would share one connection."
     },
   }
+}
+
+// What becomes of a file in an estimate.
+pub fn explain_fate(
+  recording: Recording,
+  id: FileId,
+  struck: [FileId],
+  estimate: Timeline,
+) -> Text {
+  if struck.has(id) { return "It's struck out of the estimate." }
+  download = estimate.download_of(id)
+    else return "It's gone from the estimate, since nothing that's left asks for it."
+  change = units.time_change(recording.downloads[id].end, download.end)
+  arrival = "In the estimate it arrives at {ms(download.end)} ({change})."
+
+  askers = recording.files[id].askers
+  survivor =
+    askers.first_where(asker => estimate.download_of(asker) is not none) else return arrival
+  if survivor == askers[0] { return arrival }
+  "It stays, since {recording.files[survivor].name} still asks for it. {arrival}"
 }

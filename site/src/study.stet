@@ -15,6 +15,7 @@ type Opened { sample: Sample?, load: Load }
 pub var own_table = Storage.get(:local, storage_key) else ""
 var opened = own_or_sample(@own_table)
 pub var struck = List<FileId>()
+pub var selected: FileId? = none
 
 pub live sample = @opened.sample
 pub live current = @opened.load
@@ -24,14 +25,14 @@ pub live earliest_discovery = waits.earliest_discovery(@recording)
 
 pub live first_paint = @recorded.first_paint else panic("a recording has its page")
 
-pub live paint_label: Text = if @current.recorded_paint is none {
-  "First paint (guessed)"
-} else {
-  "First paint"
-}
-
 pub live is_estimating = not @struck.is_empty()
 pub live estimate = timeline.estimate(@current, @struck)
+
+pub fn select(id: FileId?) { @selected = id }
+
+pub fn toggle_selection(id: FileId) {
+  select(if @selected == id { none } else { id })
+}
 
 pub fn toggle_strike(id: FileId) {
   if @struck.has(id) { @struck.retain(other => other != id) } else { @struck.push(id) }
@@ -58,6 +59,7 @@ pub fn forget_own_table() {
 
 fn open(take next: Opened) {
   @opened = next
+  @selected = none
   @struck.clear()
 }
 

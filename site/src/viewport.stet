@@ -4,7 +4,7 @@ import extra/gestures { Motion }
 import ./frame { Frame, whole }
 import ./study
 
-const pixels_per_tick = 80.0
+const pixels_per_tick = 70.0
 
 pub var plot_width = 800.0
 

@@ -21,8 +21,12 @@
 
 /* The rows. Their height is also `row_pixels` in plot_pointers.stet. */
 .downloads { flex: 1 0 auto }
-.file, .track { height: 26px; margin: 0 }
+.file, .track { height: 26px; margin: 0; background: var(--row) }
 .file { display: flex; align-items: center; gap: 6px; padding: 0 10px 0 8px; font-size: 12.5px }
+.file .choose { display: flex; flex: 1; align-items: center; justify-content: start; gap: 6px; min-width: 0; height: 100%; min-height: 0; padding: 0; background: none; outline-offset: -2px }
+:is(.file, .track):hover { --row: color-mix(in srgb, var(--transfer) 6%, transparent) }
+:is(.file, .track).selected { --row: color-mix(in srgb, var(--transfer) 14%, transparent) }
+.file.selected .name { font-weight: 600 }
 .file svg { flex: none; width: 14px; height: 14px; color: var(--muted-foreground) }
 .file .name { overflow: hidden; text-overflow: ellipsis; white-space: nowrap }
 .file .size { margin-left: auto; color: var(--muted-foreground); font-size: 11px; white-space: nowrap }
@@ -43,7 +47,7 @@
 .wait { color: var(--ink) }
 :is(.bar, .swatch).discovery { border-right: 2px solid var(--cause); background: repeating-linear-gradient(90deg, var(--cause) 0 2px, transparent 2px 5px) center / 100% 2px no-repeat }
 .bar.discovery { justify-content: end }
-.bar.discovery span { padding: 1px 4px; border-radius: 3px; background: var(--row, var(--background)) }
+.bar.discovery span { padding: 1px 4px; border-radius: 3px; background: var(--background) }
 :is(.bar, .swatch).queue { background: repeating-linear-gradient(135deg, color-mix(in srgb, var(--cause) 30%, var(--background)) 0 3px, color-mix(in srgb, var(--cause) 16%, var(--background)) 3px 6px) }
 :is(.bar, .swatch).setup { background: color-mix(in srgb, var(--cause) 36%, var(--background)) }
 :is(.bar, .swatch).server { background: var(--server) }
@@ -56,6 +60,8 @@
 .line.estimated-paint { --line: var(--estimate); border-left-style: dashed }
 .strip .estimated { fill: color-mix(in srgb, var(--estimate) 28%, transparent); stroke: var(--estimate) }
 
+.connector { position: absolute; margin: 11px 0 0 -2px; border-left: 2px solid var(--discovery); pointer-events: none }
+.connector::before { content: ""; position: absolute; top: -4px; left: -5px; width: 8px; height: 8px; border-radius: 50%; background: var(--discovery) }
 .bar.measured { top: 0; height: 100%; border-inline: 1px solid var(--transfer); background: color-mix(in srgb, var(--transfer) 13%, transparent); pointer-events: none }
 
 /* The bandwidth strip */

@@ -1,16 +1,18 @@
 // The waterfall, between its ruler and its bandwidth strip.
+import /site/src/download { FileId }
+import /site/src/explain { chain_to }
 import /site/src/study
 import /site/src/units
 import /site/src/viewport
 import /site/src/waits { Cause }
 import ./measuring
-import ./plot_pointers { Band }
+import ./plot_pointers { Band, row_pixels }
 import ./rows { Bar, FileName, Track }
 import ./strip { Strip, StripCaption }
 
 // These are in pixels.
 const label_width = 52.0
-const flag_width = 130.0
+const flag_width = 72.0
 
 pub view Chart() {
   task measure_plot { await viewport.follow_width("#tracks") }
@@ -31,6 +33,7 @@ pub view Chart() {
       </ul>
       <Plot band={:tracks}>
         for download in study.recorded.downloads row_height 26 { <Track download={download}/> }
+        if study.selected is some(id) { <Connectors id={id}/> }
       </Plot>
     </div>
     <div class="band strip">
@@ -47,7 +50,7 @@ view Plot(band: Band, children: view()) {
     id={band.name}
     on.pointerdown={plot_pointers.press(band, event)}
     on.pointermove={plot_pointers.move(band, event)}
-    on.pointerup={plot_pointers.lift(event)}
+    on.pointerup={plot_pointers.lift(band, event)}
     on.pointercancel={plot_pointers.cancel(event)}
     on.wheel={plot_pointers.turn_wheel(event)}
   >
@@ -60,11 +63,26 @@ view Plot(band: Band, children: view()) {
   </div>
 }
 
+// Traces a file's discovery, with a line down from each file in its chain to the next.
+view Connectors(id: FileId) {
+  for file in chain_to(study.recording, id) {
+    finder = study.recording.files[file].askers.first() else continue
+    found = study.recorded.downloads[file].found
+    if not viewport.shown.has(found) { continue }
+    <div
+      class="connector"
+      style.left="{viewport.shown.percent(found)}%"
+      style.top="{finder * row_pixels}px"
+      style.height="{(file - finder) * row_pixels}px"
+    ></div>
+  }
+}
+
 view PaintLines() {
   recorded = study.first_paint
   estimated = study.estimate.first_paint else recorded
 
-  <Line moment={recorded} class="paint" away_from={estimated}>{study.paint_label}</Line>
+  <Line moment={recorded} class="paint" away_from={estimated}>"First paint"</Line>
   if estimated != recorded {
     <Line moment={estimated} class="estimated-paint" away_from={recorded}>"Estimated"</Line>
   }
@@ -75,7 +93,7 @@ view Line(moment: Int, class: HtmlName, away_from: Int, children: view()) {
   if viewport.shown.has(moment) {
     left = viewport.shown.percent(moment)
     room_after = viewport.pixels_after(moment)
-    has_room_before = viewport.plot_width - room_after > label_width
+    has_room_before = viewport.plot_width - room_after > flag_width
     is_flipped = has_room_before and (moment < away_from or room_after < flag_width)
     <div class="line {class}" class.flipped={is_flipped} style.left="{left}%">
       <span class="flag">children()</span>

@@ -2,6 +2,7 @@
 import extra/gestures
 import /site/src/download { Ms }
 import /site/src/frame { whole }
+import /site/src/study
 import /site/src/viewport
 import ./measuring { Span }
 
@@ -35,9 +36,12 @@ pub fn move(band: Band, event: PointerEvent) {
   }
 }
 
-pub fn lift(event: PointerEvent) {
-  @pointers.lift(event)
+pub fn lift(band: Band, event: PointerEvent) {
+  is_tap = @pointers.lift(event)
   @drag = :slides
+  if is_tap and row_under(band, event) is some(row) {
+    if row < study.recording.files.size { study.toggle_selection(row) } else { study.select(none) }
+  }
 }
 
 pub fn cancel(event: PointerEvent) {

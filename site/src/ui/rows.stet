@@ -12,7 +12,11 @@ const pixels_per_letter = 5.8
 pub view FileName(id: FileId) {
   file = study.recording.files.get(id) else return
 
-  <li class="file" class.removed={study.estimate.download_of(id) is none}>
+  <li
+    class="file"
+    class.selected={study.selected == id}
+    class.removed={study.estimate.download_of(id) is none}
+  >
     <button
       class="plain strike"
       aria-label="Strike out {file.name}"
@@ -22,17 +26,24 @@ pub view FileName(id: FileId) {
     >
       <Icon name={icons.strikethrough}/>
     </button>
-    <KindIcon kind={file.kind}/>
-    <span class="name">{file.name}</span>
-    if file.blocks_paint {
-      <span
-        class="blocker"
-        role="img"
-        aria-label="Blocks the first paint"
-        data-tip="Blocks the first paint"
-      ></span>
-    }
-    <span class="size">{units.size(file.bytes)}</span>
+    <button
+      class="plain choose"
+      aria-label="Explain {file.name}"
+      aria-pressed={study.selected == id}
+      on.click={study.toggle_selection(id)}
+    >
+      <KindIcon kind={file.kind}/>
+      <span class="name">{file.name}</span>
+      if file.blocks_paint {
+        <span
+          class="blocker"
+          role="img"
+          aria-label="Blocks the first paint"
+          data-tip="Blocks the first paint"
+        ></span>
+      }
+      <span class="size">{units.size(file.bytes)}</span>
+    </button>
   </li>
 }
 
@@ -51,7 +62,12 @@ pub view KindIcon(kind: Kind) {
 pub view Track(download: Download) {
   estimated = study.estimate.download_of(download.file)
 
-  <div class="track" class.removed={estimated is none} data-file={download.file}>
+  <div
+    class="track"
+    class.selected={study.selected == download.file}
+    class.removed={estimated is none}
+    data-file={download.file}
+  >
     if study.is_estimating and estimated is some(it) {
       <Bar
         from={it.start}

@@ -10,7 +10,9 @@ pub view Summary() {
   <section class="summary" aria-label="Summary">
     <dl aria-live="polite">
       <TimeFigure
-        label={study.paint_label}
+        label={
+          if study.current.recorded_paint is none { "First paint (guessed)" } else { "First paint" }
+        }
         recorded={study.first_paint}
         estimated={estimate.first_paint}
       />

@@ -1,0 +1,23 @@
+.inspector { display: flex; flex-direction: column; gap: 16px; height: 100%; padding: 14px 16px 20px; overflow: auto; outline: none; background: var(--sidebar); font-size: 13px; overflow-wrap: anywhere }
+.inspector :is(h2, h3, p, ul) { margin: 0 }
+.inspector header { display: grid; grid-template-columns: 1fr auto; align-items: center }
+.inspector header p { grid-column: 1 / -1; color: var(--muted-foreground) }
+.inspector .address { max-height: 4.5em; overflow: auto; font-size: 12px }
+.inspector h2 { font-size: 17px }
+.inspector h3 { color: var(--muted-foreground); font-size: 12px; font-weight: 500; letter-spacing: 0 }
+.inspector section { display: grid; gap: 8px; padding-top: 12px; border-top: 1px solid var(--border) }
+.inspector .link { font-size: inherit; text-align: start; white-space: normal }
+
+.phase { display: flex; align-items: center; gap: 8px; font-weight: 600 }
+.phase b { margin-left: auto; white-space: nowrap }
+.explained p { padding-left: 28px }
+.fate { padding: 8px 10px; border-radius: 6px; background: color-mix(in srgb, var(--estimate) 14%, transparent) }
+
+.file-list { display: flex; flex-wrap: wrap; gap: 2px 12px; padding: 0; list-style: none }
+.file-list li { margin: 0 }
+.chain { column-gap: 5px }
+.chain li:not(:last-child)::after { content: "→"; margin-left: 5px; color: var(--muted-foreground) }
+
+.notes { flex: none; padding: 8px 10px; border: 0; border-radius: 6px; background: var(--warning-soft) }
+.notes summary { padding: 0; color: var(--warning) }
+.notes ul { padding: 4px 0 0 16px }
