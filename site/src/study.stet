@@ -3,6 +3,7 @@ import ./download { FileId }
 import ./entry { Problem }
 import ./load { Load, read_load }
 import ./samples { Sample }
+import ./suggestions { Suggestion }
 import ./timeline
 import ./waits
 
@@ -16,6 +17,9 @@ pub var own_table = Storage.get(:local, storage_key) else ""
 var opened = own_or_sample(@own_table)
 pub var struck = List<FileId>()
 pub var selected: FileId? = none
+
+// This is none while the files are still being tried.
+pub var suggested: List<Suggestion>? = none
 
 pub live sample = @opened.sample
 pub live current = @opened.load
@@ -61,6 +65,23 @@ fn open(take next: Opened) {
   @opened = next
   @selected = none
   @struck.clear()
+  suggest()
+}
+
+task suggest_at_first { suggest() }
+
+action suggest() {
+  restart if running
+
+  @suggested = none
+  var tried = List<Suggestion>()
+  for file in suggestions.candidates(@recording) {
+    // The page stays responsive between tries.
+    await sleep(1ms)
+    tried.push(suggestions.try_without(@current, file))
+  }
+
+  @suggested = suggestions.best(tried)
 }
 
 fn own_or_sample(text: Str) -> Opened {

@@ -21,3 +21,9 @@
 .notes { flex: none; padding: 8px 10px; border: 0; border-radius: 6px; background: var(--warning-soft) }
 .notes summary { padding: 0; color: var(--warning) }
 .notes ul { padding: 4px 0 0 16px }
+
+.suggestion { display: flex; flex-wrap: wrap; justify-content: start; gap: 0 12px; width: 100%; padding: 6px 10px; border: 1px solid var(--border); border-radius: 7px; background: var(--card); color: var(--muted-foreground); font-size: 12px; text-align: start }
+.suggestion strong { display: flex; align-items: center; justify-content: space-between; width: 100%; color: var(--foreground); font-size: 13px; white-space: normal }
+.suggestion svg { width: 14px; height: 14px; color: var(--muted-foreground) }
+.suggestion:hover, .suggestion[aria-pressed=true] { border-color: var(--estimate) }
+.suggestion[aria-pressed=true] strong { text-decoration: line-through }

@@ -1,7 +1,9 @@
 // What stands out in a load. It's shown while no file is selected.
+import icons { Icon }
 import /site/src/explain { chain_to }
 import /site/src/paint
 import /site/src/study
+import /site/src/units
 import /site/src/waits { Cause }
 import ./details { FileLink, FileList, Phase }
 
@@ -22,6 +24,39 @@ pub view Overview() {
     <h3>"The longest wait of each kind"</h3>
     for cause in Cause.all { <LongestWait cause={cause}/> }
   </section>
+  <section>
+    <h3>"Worth striking out, each by itself"</h3>
+    <Suggestions/>
+  </section>
+}
+
+view Suggestions() {
+  if study.suggested is some(found) {
+    for it in found {
+      name = study.recording.files[it.file].name
+      <button
+        class="plain suggestion"
+        aria-label="Try without {name}"
+        aria-pressed={study.struck.has(it.file)}
+        on.click={study.toggle_strike(it.file)}
+      >
+        <strong>{name}<Icon name={icons.strikethrough}/></strong>
+        <Gain label="Paint" gain={it.paint_gain}/>
+        <Gain label="Loaded" gain={it.finish_gain}/>
+      </button>
+    }
+    if found.is_empty() {
+      <p class="muted">"No one file seems to make a difference."</p>
+    }
+  } else {
+    <p class="muted">"Trying the likeliest files…"</p>
+  }
+}
+
+view Gain(label: Str, gain: Int) {
+  <span class.better={gain > 0} class.worse={gain < 0}>
+    " {label}: " <span class="change">{units.time_change(gain, 0)}</span>
+  </span>
 }
 
 view Notes() {

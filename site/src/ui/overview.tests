@@ -1,0 +1,30 @@
+import test_tabs { css, wait }
+import ./steps { open_with }
+
+// Each file has a host of its own and no bytes, so only the chains decide what's gained.
+const chains = """
+  url,asked by,start,end,blocking
+  //a/,,0,100,yes
+  //b/b.css,a,100,200,yes
+  //c/c.js,a,100,400,yes
+  //d/d.js,c.js,400,500,yes
+  //e/e.png,a,100,600
+  //f/f.png,a,100,900
+  """
+
+test "the files that are worth striking out are ranked, and can be struck from there"
+    with test_tabs {
+  tab = open_with(chains)
+  wait(1s)
+  expect tab.texts(css(".suggestion")) == [
+    "c.js Paint: 300 ms sooner Loaded: no change",
+    "d.js Paint: 100 ms sooner Loaded: no change",
+    "f.png Paint: no change Loaded: 300 ms sooner",
+  ]
+  tab.click("Try without c.js")
+  expect tab.texts(css(".file.removed .name")) == ["c.js", "d.js"]
+
+  tab.paste(css("h1"), "url,start,end\na,0,9")
+  wait(1s)
+  expect tab.is_visible("No one file seems to make a difference.")
+}
