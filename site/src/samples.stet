@@ -4,7 +4,7 @@ const shop_table: Str = embed "samples/shop.csv"
 const app_table: Str = embed "samples/app.csv"
 
 pub table Sample | title: Str        | trouble: Str                               | text: Str {
-  news           | "Local newspaper" | "other people's scripts hold up the paint" | news_table
-  shop           | "Pottery shop"    | "too many photos for six connections"      | shop_table
-  app            | "Dashboard app"   | "each script discovers the next"           | app_table
+  news           | "Local newspaper" | "Other people's scripts hold up the paint" | news_table
+  shop           | "Pottery shop"    | "Too many photos for six connections"      | shop_table
+  app            | "Dashboard app"   | "Each script discovers the next"           | app_table
 }

@@ -19,6 +19,7 @@
 
 .stage { display: flex; flex-direction: column; height: 100%; min-width: 0 }
 .top > p { flex: 1; min-width: 0; margin: 0; overflow: hidden; color: var(--muted-foreground); font-size: 13px; text-overflow: ellipsis; white-space: nowrap }
+.sources [role^=menuitem] { padding-block: 6px }
 .sources small { display: block; color: var(--muted-foreground) }
 
 .editor { --code-min-height: 11rem; --code-max-height: 36vh; width: min(54rem, 100vw - 24px); max-width: none }

@@ -6,6 +6,7 @@ import widgets/dialog
 import widgets/menus
 import widgets/toasts
 import /site/src/entry { Problem }
+import /site/src/har
 import /site/src/samples { Sample }
 import /site/src/study
 import ./column_guide { ColumnGuide, example_table }
@@ -18,13 +19,13 @@ var problem: Problem? = none
 
 // A table that's pasted anywhere on the page opens at once, or else shows what's wrong with it.
 pub fn take_paste(text: Str) {
-  if @is_editing or not text.trim().has('\n') { return }
+  if @is_editing or not (text.trim().has('\n') or har.is_har(text)) { return }
   @draft = text
   submit()
 }
 
 fn submit() {
-  is_kept = study.open_table(@draft) catch found {
+  is_kept = open_draft() catch found {
     (@problem, @is_editing) = (found, true)
     return
   }
@@ -33,6 +34,11 @@ fn submit() {
   if not is_kept {
     toasts.show("This browser wouldn't keep your table for next time.", kind: :warning)
   }
+}
+
+fn open_draft() -> Bool fails Problem {
+  if har.is_har(@draft) { @draft = har.to_table(@draft) }
+  study.open_table(@draft)
 }
 
 fn replace_draft(text: Str) { (@draft, @problem) = (text, none) }
@@ -66,7 +72,9 @@ action forget() {
 pub view Sources() {
   <menus.Menu id="source" aria-label="Choose a load" popup_class="sources">
     view label() {
-      {study.sample?.title else "Your table"} <Icon name={icons.chevron_down}/>
+      if study.sample is some(open) { "Sample: {open.title}" } else { "Your table" } <Icon
+        name={icons.chevron_down}
+      />
     }
     for sample in Sample.all {
       <menus.RadioItem
@@ -74,7 +82,7 @@ pub view Sources() {
         aria-label={sample.title}
         on.click={study.open_sample(sample)}
       >
-        <span>{sample.title}<small>"Sample: {sample.trouble}"</small></span>
+        <span>{sample.title}<small>{sample.trouble}</small></span>
       </menus.RadioItem>
     }
     if not study.own_table.is_empty() {
@@ -101,7 +109,9 @@ view Editor() {
     <form on.submit={submit()}>
       <hgroup>
         <h2>"Your downloads"</h2>
-        <p>"Paste CSV, or cells from a spreadsheet. Nothing leaves this browser."</p>
+        <p>
+          "Paste CSV, a spreadsheet's cells, or a HAR file from your browser's Network panel. " "Nothing is uploaded."
+        </p>
       </hgroup>
       <uploads.DropZone on.files={for file in value { open_file(file) }}>
         <code_view.CodeField

@@ -38,7 +38,8 @@ test "a table outlasts a look at a sample and a reload, until it's forgotten" {
   tab = open_with(small_site)
   tab.click("Choose a load")
   tab.click("Pottery shop")
-  expect file_names(tab)[0] == "kilnworks.example" and tab.texts(css("#source")) == ["Pottery shop"]
+  expect file_names(tab)[0] == "kilnworks.example"
+    and tab.texts(css("#source")) == ["Sample: Pottery shop"]
   tab.click("Choose a load")
   tab.click("Your table")
   expect file_names(tab)[0] == "shop"
@@ -68,4 +69,14 @@ test "a dropped file is opened, unless it isn't text" {
   expect tab.texts(css(".editor .alert")) == ["photo.png isn't a text file."]
   tab.drop_files(css(".drop-zone"), ["site.csv"])
   expect file_names(tab).size == 7
+}
+
+test "a HAR file is drawn, and only its table is kept" {
+  request = `"request": {"url": "https://a/b.js", "cookies": [{"value": "secret"}]}`
+  began = `"startedDateTime": "2027-01-08T10:00:00Z"`
+  tab = open_with(
+    `{"log": {"entries": [{` + "{request}, {began}" + `, "timings": {"receive": 40}}]}}`
+  )
+  expect file_names(tab) == ["b.js"]
+  expect (tab.stored(:local, "table") else "").lines()[1..] == ["https://a/b.js,,0,0,0,0,0,40,,"]
 }

@@ -1,0 +1,141 @@
+// Turns a HAR file, as a browser's Network panel exports it, into a table. Headers, cookies and
+// bodies are left behind, and the person gets something that she can edit.
+import csv
+import json
+import time
+import url
+import ./address
+import ./cells
+import ./entry { Problem }
+
+// Its moments are in milliseconds from the file's earliest request.
+data Request {
+  url: Text,
+  asked_by: Text,
+  bytes: Int,
+  found: F64,
+  start: F64,
+  sent: F64,
+  first_byte: F64,
+  end: F64,
+  kind: Text,
+  protocol: Text,
+}
+
+const header: List<Text> = [
+  "url", "asked by", "size", "found", "start", "setup", "first byte", "end", "type", "protocol",
+]
+
+pub fn is_har(text: Str) -> Bool { text.trim().starts_with("\{") }
+
+pub fn to_table(text: Str) -> Text fails Problem {
+  file = json.parse(text) catch _ {
+    fail Problem { message: "This looks like a HAR file, but it's damaged or cut short." }
+  }
+
+  log = file.at("log")
+  var requests = read_requests(log)
+  share_setups(edit requests)
+
+  var writer = csv.Writer.for_programs(',', line_ending: :lf)
+  writer.write_row(header)
+  for request in requests { writer.write_row(request.cells()) }
+  if log.at("pages").item(0).at("pageTimings").at("_startRender").as_float() is some(paint)
+      and paint > 0.0 {
+    writer.write_row(["first paint", paint.to_fixed(0)])
+  }
+
+  writer.take_text()
+}
+
+// A log may go on over several pages, and only its first is read.
+fn read_requests(log: json.Node) -> List<Request> fails Problem {
+  none_found = Problem { message: "This isn't a HAR file with any downloads in it." }
+  page = log.at("pages").item(0).at("id").as_text()
+  var entries = List<(json.Node, Moment)>()
+  for entry in log.at("entries").as_list() else fail none_found {
+    began = time.parse(text_at(entry, "startedDateTime")) else continue
+    is_on_page = page is none or (entry.at("pageref").as_text() else page) == page
+    if is_on_page and url_of(entry).starts_with("http") { entries.push((entry, began)) }
+  }
+
+  origin = entries.map(it => it.1).min() else fail none_found
+  redirects = Map.of(entries, ((entry, _)) => (redirect_of(entry), url_of(entry)))
+  entries.map(((entry, began)) => read_request(entry, F64((began - origin).ms()), redirects))
+}
+
+fn read_request(entry: json.Node, found: F64, redirects: Map<Text, Text>) -> Request {
+  response = entry.at("response")
+  start = found + phase(entry, "blocked")
+  sent = start + phase(entry, "dns") + phase(entry, "connect")
+  first_byte = sent + phase(entry, "send") + phase(entry, "wait")
+  Request {
+    url: url_of(entry),
+    asked_by: redirects.get(url_of(entry)) else initiator_of(entry),
+    bytes: max(
+      0,
+      response.at("_transferSize").as_int() else response.at("bodySize").as_int() else 0,
+    ),
+    found,
+    start,
+    sent,
+    first_byte,
+    end: first_byte + phase(entry, "receive"),
+    kind: text_at(entry, "_resourceType"),
+    protocol: text_at(response, "httpVersion"),
+  }
+}
+
+// A phase that didn't happen is written as -1.
+fn phase(entry: json.Node, name: Str) -> F64 {
+  max(0.0, entry.at("timings").at(name).as_float() else 0.0)
+}
+
+fn text_at(node: json.Node, name: Str) -> Text { node.at(name).as_text() else "" }
+
+fn url_of(entry: json.Node) -> Text { text_at(entry.at("request"), "url") }
+
+fn redirect_of(entry: json.Node) -> Text {
+  target = text_at(entry.at("response"), "redirectURL")
+  if target.is_empty() { "" } else { url.resolve(url_of(entry), target) else target }
+}
+
+// WebPageTest gives an address, and Chrome gives one or a script's stack. Others have only a
+// referrer.
+fn initiator_of(entry: json.Node) -> Text {
+  initiator = entry.at("_initiator")
+  if (initiator.as_text() else initiator.at("url").as_text()) is some(named) { return named }
+
+  var stack = initiator.at("stack")
+  while stack.has_value() {
+    script = text_at(stack.at("callFrames").item(0), "url")
+    if not script.is_empty() { return script }
+    stack = stack.at("parent")
+  }
+
+  for field in entry.at("request").at("headers").as_list() else return "" {
+    if text_at(field, "name").equals_no_case_ascii("referer") { return text_at(field, "value") }
+  }
+
+  ""
+}
+
+// A HAR file calls a request blocked while another is opening the connection that they'll share.
+// That wait is really for the connection's setup.
+fn share_setups(edit requests: List<Request>) {
+  var openings = Map<Text, (F64, F64)>()
+  for edit request in requests {
+    if not cells.is_multiplexed(request.protocol) { continue }
+    (began, opened) =
+      openings.get_or_insert(address.split_host(request.url).0, (request.start, request.sent))
+    if began < opened and request.found < opened and request.start >= began {
+      request.start = max(request.found, began)
+    }
+  }
+}
+
+fn Request.cells(self) -> List<Text> {
+  setup = @sent.round() - @start.round()
+  times = [@found, @start, setup, @first_byte, @end].map(ms => ms.round().to_fixed(0))
+  [@url, @asked_by, "{@bytes}"] + times + [@kind, @protocol]
+}

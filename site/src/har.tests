@@ -1,0 +1,67 @@
+import ./load { read_load }
+
+fn entry(
+  ms: Str,
+  link: Str,
+  timings: Str,
+  more: Str = "",
+  response: Str = "",
+  headers: Str = "",
+) -> Text {
+  """
+    \{{more} "startedDateTime": "2027-01-08T10:00:00.{ms}+01:00", "timings": \{{timings}},
+    "request": \{"url": "{link}", "headers": [{headers}]},
+    "response": \{{response} "httpVersion": "h2", "bodySize": -1}}
+    """
+}
+
+test "a browser's export becomes a table" {
+  entries = [
+    entry(
+      "100",
+      "https://a/",
+      `"blocked": 2, "dns": 10, "connect": 30, "ssl": 20, "wait": 8`,
+      response: `"redirectURL": "/en",`,
+    ),
+    entry(
+      "150",
+      "https://a/en",
+      `"dns": -1, "send": 0.4, "wait": 49.4, "receive": 20`,
+      more: `"_resourceType": "document",`,
+      response: `"_transferSize": 900,`,
+    ),
+    entry(
+      "210",
+      "https://b/x,y.js",
+      `"connect": 50, "wait": 10, "receive": 10`,
+      more: `"_initiator": {"url": "https://a/en"},`,
+    ),
+    entry(
+      "215",
+      "https://b/z.css",
+      `"blocked": 46, "wait": 9, "receive": 5`,
+      headers: `{"name": "Referer", "value": "https://a/en"}`,
+    ),
+    entry(
+      "300",
+      "https://b/api",
+      `"blocked": 7, "wait": 3`,
+      more: `"_initiator": {"stack": {"callFrames": [], "parent": {"callFrames": [{"url": "https://b/x,y.js"}]}}},`,
+    ),
+    entry("310", "data:image/png,", ""),
+    entry("900", "https://a/next", "", more: `"pageref": "two",`),
+  ]
+  pages = `[{"id": "one", "pageTimings": {"_startRender": 190}}]`
+  table = to_table("\{\"log\": \{\"pages\": {pages}, \"entries\": [{entries.join(",")}]}}")
+  expect table.lines()[1..] == [
+    "https://a/,,0,0,2,40,50,50,,h2",
+    "https://a/en,https://a/,900,50,50,0,100,120,document,h2",
+    `"https://b/x,y.js",https://a/en,0,110,110,50,170,180,,h2`,
+    "https://b/z.css,https://a/en,0,115,115,46,170,175,,h2",
+    `https://b/api,"https://b/x,y.js",0,200,207,0,210,210,,h2`,
+    "first paint,190",
+  ]
+  expect read_load(table).recording.files.map(it => it.askers) == [[], [0], [1], [1], [2]]
+}
+
+expect to_table(each(`{"log": `, `{}`, `{"log": {"entries": [3]}}`)) fails Problem { .. }
