@@ -32,5 +32,15 @@
 .zoom { display: flex; flex: none; align-items: center; gap: 2px; margin-left: auto }
 .help p { margin: 0 0 12px }
 .readout { display: flex; align-items: center; gap: 2px; min-width: 0; padding-left: 8px; color: var(--muted-foreground); font-size: 13px }
-.readout p { margin: 0 4px; line-height: 15px }
+/* The readout never makes the toolbar taller, which would move the chart under a drag. */
+.readout p { max-height: 30px; margin: -4px 4px; overflow: hidden; line-height: 15px }
 .readout strong { color: var(--foreground) }
+
+.toolbar [role=tablist] { flex: none; margin: -6px 0 -6px 8px; border: 0; box-shadow: none }
+.display { display: flex; flex: 1; flex-direction: column; min-height: 0; margin: 0; padding: 0 }
+.numbers { display: flex; flex-direction: column; gap: 10px; min-height: 0; padding: 10px 16px; border-top: 1px solid var(--border) }
+.numbers > :first-child { flex: none }
+.numbers > :last-child { min-height: 0; max-height: 80dvh }
+.numbers td { padding-block: 4px; font-size: 13px }
+.numbers .link { display: block; max-width: 14rem; overflow: hidden; text-overflow: ellipsis }
+.numbers small { display: block; font-size: 11px; color: var(--muted-foreground) }

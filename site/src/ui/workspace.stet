@@ -1,8 +1,10 @@
 // The chart and the inspector, side by side where there's room.
 import extra/panes { Pane, Panes }
+import widgets/tabs
 import /site/src/study
 import ./chart { Chart, Legend }
 import ./details { Details }
+import ./numbers { Numbers }
 import ./overview { Overview }
 import ./toolbar { Toolbar }
 
@@ -13,6 +15,11 @@ const layout = [
   Pane { label: "Waterfall", least: 600 },
   Pane { label: "Explanations", size: 340, least: 290, most: 600 },
 ]
+
+table Display | label: Str {
+  waterfall   | "Waterfall"
+  numbers     | "Numbers"
+}
 
 pub view Workspace() {
   var is_wide = Window.matches_media(wide_screen)
@@ -39,7 +46,28 @@ pub view Workspace() {
 }
 
 view Stage() {
-  <section class="stage"><Toolbar/><Chart/><Legend/></section>
+  var display = Display.waterfall
+
+  <section class="stage">
+    <div class="toolbar">
+      <tabs.Tabs
+        id="display"
+        aria-label="Show as"
+        items={Display.all}
+        selected={@display}
+        on.select={@display = value}
+      >
+        view label(choice) { {choice.label} }
+      </tabs.Tabs>
+      if @display == :waterfall { <Toolbar/> }
+    </div>
+    <tabs.Panel id="display" class="display">
+      match @display {
+        :waterfall => { <Chart/><Legend/> }
+        :numbers => <Numbers/>
+      }
+    </tabs.Panel>
+  </section>
 }
 
 view Inspector() {

@@ -1,0 +1,27 @@
+import test_tabs { css }
+import ./steps { open_with, small_site, times_of }
+
+test "the numbers match the table, and can be searched and sorted" with test_tabs {
+  tab = open_with(small_site)
+  tab.click("Strike out app.js")
+  tab.click("Numbers")
+  expect tab.texts(css("tbody tr:has(button)"))[3]
+    == "site.css shop 20 kB 100 ms 350 ms 0 ms 700 ms 350 ms"
+  tab.type("Find a file or a host", "cdn")
+  tab.click(css("th button", text: "Arrived"))
+  test_tabs.wait(1s)
+  expect tab.texts(css("tbody tr:has(button)")) == [
+    "ad.png cdn 5.0 kB 620 ms 0 ms 0 ms 800 ms gone",
+    "lib.js cdn 10 kB 500 ms 0 ms 100 ms 850 ms 1,250 ms",
+  ]
+  tab.click(css("tbody button", text: "lib.js"))
+  tab.click("Waterfall")
+  expect times_of(tab, ".selected .transfer") == [750, 850]
+}
+
+test "the numbers follow a smaller table that's opened under them" with test_tabs {
+  tab = open_with(small_site)
+  tab.click("Numbers")
+  tab.paste(css("h1"), "url,start,end\na,0,9")
+  expect tab.texts(css("tbody tr:has(button)")) == ["a this site 0 B 0 ms 0 ms 0 ms 9 ms 9 ms"]
+}
