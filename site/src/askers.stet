@@ -6,22 +6,29 @@ import ./entry { Entry }
 // The files that go by each name, in the order that they started.
 type Directory = Map<Text, List<FileId>>
 
+// Times that disagree by no more than this were only rounded differently.
+const rounding_ms = 2
+
 // Returns each file's askers, with the one that it was discovered through first.
 pub fn find_askers(
   entries: [Entry],
-  downloads: [Download],
+  edit downloads: List<Download>,
   edit notes: List<Text>,
 ) -> List<List<FileId>> {
   directory = make_directory(entries)
   var all = List<List<FileId>>()
   for id, entry in entries {
     var askers = named_askers(id, entries, directory, edit notes)
-    askers.sort_by(asker => (not is_in_time(downloads[asker], downloads[id]), downloads[asker].end))
-    if askers.first() is some(finder) and not is_in_time(downloads[finder], downloads[id]) {
-      notes.push(
-        "{address.short_name(entry.url)} started before any file that asked for it had begun to arrive, so it's taken to load by itself."
-      )
-      askers.clear()
+    askers.sort_by(it => (it > id, downloads[it].first_byte > entry.start, downloads[it].end))
+    if askers.first() is some(finder) {
+      if finder < id {
+        arrive_before(entry, edit downloads[finder], edit notes)
+      } else {
+        notes.push(
+          "{address.short_name(entry.url)} started before any file that asked for it, so it's taken to load by itself."
+        )
+        askers.clear()
+      }
     }
 
     all.push(askers)
@@ -30,8 +37,16 @@ pub fn find_askers(
   all
 }
 
-fn is_in_time(asker: Download, download: Download) -> Bool {
-  asker.file < download.file and asker.first_byte <= download.start
+// Something of the finder must have come by the time that `entry` started, if only an early hint.
+fn arrive_before(entry: Entry, edit finder: Download, edit notes: List<Text>) {
+  if finder.first_byte > entry.start + rounding_ms {
+    notes.push(
+      "{address.short_name(entry.url)} started before its asker's first byte, so that byte is taken to have come by then."
+    )
+  }
+
+  first_byte = min(finder.first_byte, entry.start)
+  finder = Download { ..finder, sent: min(finder.sent, first_byte), first_byte }
 }
 
 fn named_askers(
@@ -42,7 +57,7 @@ fn named_askers(
 ) -> List<FileId> {
   own_name = address.short_name(entries[id].url)
   var askers = List<FileId>()
-  for name in entries[id].asked_by {
+  for name in entries[id].asked_by.flat_map(written => names_in(written, directory)) {
     matches = look_up(name, entries, directory).filter(other => other != id)
     asker = matches.first() else {
       notes.push("{own_name} is asked for by “{name}”, which isn't another file in the table.")
@@ -59,6 +74,14 @@ fn named_askers(
   }
 
   askers
+}
+
+// People list files in many ways, but an address may have any of those marks in it too.
+fn names_in(written: Str, directory: Directory) -> List<Text> {
+  var spaced = Text(written)
+  for mark in [",", ";", "|", "+"] { spaced = spaced.replace(mark, " ") }
+  parts = spaced.split(' ').list().filter(it => not it.is_empty()).map(it => Text(it))
+  if directory.has(written) or not parts.any(it => directory.has(it)) { [written] } else { parts }
 }
 
 fn make_directory(entries: [Entry]) -> Directory {

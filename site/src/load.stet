@@ -19,7 +19,8 @@ pub fn assemble(table: Sheet) -> Load {
   hosts.bridge_handovers(edit downloads)
 
   var files = List<Resource>()
-  for id, askers in find_askers(entries, downloads, edit notes) {
+  all_askers = find_askers(entries, edit downloads, edit notes)
+  for id, askers in all_askers {
     downloads[id] =
       with_discovery(downloads[id], entries[id].found, askers.first().map(it => downloads[it]))
     files.push(describe_file(id, entries[id], askers))

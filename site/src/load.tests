@@ -30,9 +30,22 @@ test "an asker that's unknown, unclear or too late gets a note" {
   expect load.recording.files.map(file => file.askers) == [[], [], [], [0]]
   expect load.notes == [
     "x.js is asked for by “parser”, which isn't another file in the table.",
-    "early.js started before any file that asked for it had begun to arrive, so it's taken to load by itself.",
+    "early.js started before any file that asked for it, so it's taken to load by itself.",
     "Several files are called “x.js”. late.js is taken to mean /a/x.js.",
   ]
+}
+
+test "a file that started before its asker's first byte still depends on it" {
+  load = read_load("url,asked by,start,setup,first byte,end\n/,,0,60,80,100\na.css,/,50,0,90,95")
+  expect load.recording.files[1].askers == [0] and load.recording.downloads[0].first_byte == 50
+  expect load.notes
+    == ["a.css started before its asker's first byte, so that byte is taken to have come by then."]
+}
+
+test "several askers can be listed in any usual way" {
+  list = each("a + b", "a+b", "a; b", "a b", "a|b", `"a, b"`)
+  load = read_load("url,asked by,start,end\na,,0,1\nb,,0,2\nc,{list},5,9")
+  expect load.recording.files[2].askers == [0, 1]
 }
 
 test "a host's limit is the table's, or its protocol's, and never less than it was seen to run" {
