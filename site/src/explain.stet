@@ -36,7 +36,13 @@ fn explain_discovery(recording: Recording, download: Download) -> Explanation {
   } else if delay == 0 {
     "Nothing asked for it until {name} had arrived, at {ms(arrived)}."
   } else {
-    "{name} had to arrive first, at {ms(arrived)}, and asked for it {ms(delay)} later."
+    asked = if recording.files[download.file].has_found_time {
+      "asked"
+    } else {
+      "seems to have asked"
+    }
+
+    "{name} had to arrive first, at {ms(arrived)}, and {asked} for it {ms(delay)} later."
   }
 
   advice = if finder == 0 {

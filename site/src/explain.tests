@@ -47,6 +47,12 @@ test "a host that had room isn't blamed" {
   ]
 }
 
+test "a time of discovery that was inferred isn't stated as a fact" {
+  recording = read_load("url,asked by,start,end\na,,0,10\nb,a,30,40").recording
+  expect explain(recording, 1, :discovery).reason
+    .ends_with("seems to have asked for it 20 ms later.")
+}
+
 expect chain_to(read_load(table).recording, 6) == [0, 1, 4, 6]
 
 test "the samples read with nothing odd in them" {

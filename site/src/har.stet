@@ -26,6 +26,9 @@ const header: List<Text> = [
   "url", "asked by", "size", "found", "start", "setup", "first byte", "end", "type", "protocol",
 ]
 
+// A request that starts later than this after its connection opened was waiting for something else.
+const sharing_ms = 20.0
+
 pub fn is_har(text: Str) -> Bool { text.trim().starts_with("\{") }
 
 pub fn to_table(text: Str) -> Text fails Problem {
@@ -128,7 +131,7 @@ fn share_setups(edit requests: List<Request>) {
     if not cells.is_multiplexed(request.protocol) { continue }
     (began, opened) =
       openings.get_or_insert(address.split_host(request.url).0, (request.start, request.sent))
-    if began < opened and request.found < opened and request.start >= began {
+    if began < opened and request.found < opened and began <= request.start <= opened + sharing_ms {
       request.start = max(request.found, began)
     }
   }

@@ -109,8 +109,11 @@ fn mark_blockers(edit files: List<Resource>, entries: [Entry], paint: Ms?, edit 
 // These are the page and its redirects, the scripts that it names, and style sheets and their
 // imports.
 fn usually_blocks(id: FileId, files: [Resource]) -> Bool {
-  finder = files[files[id].askers.first() else return false]
-  finder.blocks_paint and match files[id].kind {
+  finder_id = files[id].askers.first() else return false
+  finder = files[finder_id]
+
+  // A long page may be painted before its own end, but not before its style sheets.
+  (finder_id == 0 or finder.blocks_paint) and match files[id].kind {
     :document => files[..id].all(file => file.kind == :document)
     :script => finder.kind == :document
     :style => finder.kind is :document | :style

@@ -91,6 +91,11 @@ test "the page's style sheets and scripts are taken to block its paint, if they 
   expect names(painted, it => it.blocks_paint) == ["/", "a.css", "c.js", "b.css"]
 }
 
+test "a page that was painted as it arrived still has its blockers" {
+  load = read_load("url,asked by,start,end\n/,,0,900\na.css,/,50,200\nfirst paint,250")
+  expect names(load, it => it.blocks_paint) == ["a.css"]
+}
+
 test "a table that marks its blockers is believed, unless the paint came first" {
   load = read_load("{blockers},yes\ng.png,/,100,250,yes\nfirst paint,300")
   expect names(load, it => it.blocks_paint) == ["/", "g.png"]

@@ -42,10 +42,19 @@ data Heading { position: Size, label: Text, unit: Text }
 
 type Row { headings: read Map<Column, Heading>, cells: [Text], line: Size }
 
+// The work grows with the square of the rows, and at this many an estimate takes about a second.
+const most_rows = 3000
+
 pub fn read_sheet(pasted: Str) -> Sheet fails Problem {
   lines = split_cells(pasted)
   (header_line, labels) = lines.first() else fail Problem { message: "There's no table here yet." }
   headings = read_headings(labels, header_line)
+  if lines.size - 1 > most_rows {
+    fail Problem {
+      message: "This page can work with up to {most_rows.with_commas()} rows. Leave out the later ones.",
+      line: lines[most_rows + 1].0,
+    }
+  }
 
   var sheet = Sheet { entries: [] }
   for (line, texts) in lines[1..] {
@@ -56,7 +65,7 @@ pub fn read_sheet(pasted: Str) -> Sheet fails Problem {
       )
     }
 
-    if squeeze(row.cell(:url) else "") is "firstpaint" | "firstcontentfulpaint" {
+    if row.is_paint() {
       sheet.first_paint = row.paint_time()
     } else {
       sheet.entries.push(row.entry())
@@ -169,10 +178,16 @@ fn disorder(entry: Entry) -> Str? {
   none
 }
 
+// The row may be typed just as the guide has it, whatever the table's columns and separator.
+fn Row.is_paint(self) -> Bool {
+  @cells.any(cell => squeeze(cell.cut(',').0) is "firstpaint" | "firstcontentfulpaint")
+}
+
 // The paint's row has just one time, which may be in any column.
 fn Row.paint_time(self) -> Ms fails Problem {
   unit = @headings.get(:start)?.unit else ""
-  @cells.filter_map(cell => cells.read_time(cell.trim(), unit)).max()
+  texts: List<Text> = if @cells is [only] { [only.cut(',').1 else ""] } else { @cells }
+  texts.filter_map(cell => cells.read_time(cell.trim(), unit)).max()
     else fail @problem("The first paint needs a time, as in “first paint, 1200”.")
 }
 

@@ -34,6 +34,11 @@ test "a table may come from a spreadsheet, Markdown or a browser" {
     == Sheet { entries: [Entry { url: "a.js", start: 100, end: 150, bytes: 2000 }] }
 }
 
+test "the paint's row can be added to any table just as the guide has it" {
+  table = each("start,end,url\n0,9,a", "url\tstart\tend\na\t0\t9", "url;start;end\na;0;9")
+  expect read_sheet("{table}\nfirst paint, 1200").first_paint == 1200
+}
+
 fn complaint(text: Str) -> Text {
   _ = read_sheet(text) catch problem { return "{problem.line else 0}: {problem.message}" }
   "accepted"
@@ -44,6 +49,9 @@ expect complaint("url,start,end\nfirst paint,5") == "0: There are no downloads u
 
 expect complaint("file,size\na,1")
   == "1: The first row has to name the columns, and it has no “start” or “end”."
+
+expect complaint("url,start,end" + "\na,0,1".repeat(3000)) == "accepted"
+expect complaint("url,start,end" + "\na,0,1".repeat(3001)).starts_with("3002: This page can work")
 
 test "a bad row is refused, with its line and the reason" {
   (row, reason) = each(
