@@ -4,6 +4,7 @@
   .top, .summary, .toolbar { flex-wrap: wrap }
   .top h1 { margin-right: auto }
   .top > p { display: none }
+  .toolbar { row-gap: 12px }
   .struck-files { justify-content: start }
   .chart { flex: none; max-height: 80dvh }
   .readout { order: 1; width: 100%; height: 32px }

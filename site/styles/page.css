@@ -28,7 +28,7 @@
 .column-guide dt { margin: 0; color: var(--foreground); font-family: var(--font-mono, monospace); font-size: 12px }
 .column-guide dd { margin: 0; color: var(--muted-foreground) }
 
-.toolbar { display: flex; align-items: center; gap: 4px 12px; padding: 6px 8px }
+.toolbar { display: flex; align-items: center; gap: 4px 12px; min-height: 40px; padding: 6px 8px }
 .zoom { display: flex; flex: none; align-items: center; gap: 2px; margin-left: auto }
 .help p { margin: 0 0 12px }
 .readout { display: flex; align-items: center; gap: 2px; min-width: 0; padding-left: 8px; color: var(--muted-foreground); font-size: 13px }

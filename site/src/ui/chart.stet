@@ -17,6 +17,12 @@ const flag_width = 72.0
 pub view Chart() {
   task measure_plot { await viewport.follow_width("#tracks") }
 
+  task start_at_top {
+    restart on study.current
+
+    Window.scroll("chart", 0, 0)
+  }
+
   <div class="chart" id="chart">
     <div class="band ruler">
       <div class="gutter"><span>"File"</span><span>"Size"</span></div>

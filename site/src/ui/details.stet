@@ -44,7 +44,9 @@ pub view Details(id: FileId) {
   </section>
   <section>
     <h3>"Until it had arrived, at {ms(download.end)}"</h3>
-    <Phase class="server" time={download.server_time()}>"Waiting for the server"</Phase>
+    if download.server_time() > 0 {
+      <Phase class="server" time={download.server_time()}>"Waiting for the server"</Phase>
+    }
     <Phase class="transfer" time={download.transfer()}>
       "Downloading {units.size(file.bytes)}"
     </Phase>

@@ -7,17 +7,15 @@ import ./commands { Action }
 import ./measuring { Readout }
 
 pub view Toolbar() {
-  <div class="toolbar">
-    <Readout/>
-    <div class="zoom" role="group" aria-label="Zoom">
-      <ActionButton action={:zoom_out} class="icon" disabled={not viewport.is_zoomed}>
-        <Icon name={icons.zoom_out}/>
-      </ActionButton>
-      <ActionButton action={:zoom_in} class="icon"><Icon name={icons.zoom_in}/></ActionButton>
-      <ActionButton action={:zoom_to_paint}/>
-      <ActionButton action={:show_all} disabled={not viewport.is_zoomed}/>
-      <Help/>
-    </div>
+  <Readout/>
+  <div class="zoom" role="group" aria-label="Zoom">
+    <ActionButton action={:zoom_out} class="icon" disabled={not viewport.is_zoomed}>
+      <Icon name={icons.zoom_out}/>
+    </ActionButton>
+    <ActionButton action={:zoom_in} class="icon"><Icon name={icons.zoom_in}/></ActionButton>
+    <ActionButton action={:zoom_to_paint}/>
+    <ActionButton action={:show_all} disabled={not viewport.is_zoomed}/>
+    <Help/>
   </div>
 }
 
