@@ -186,7 +186,7 @@ fn Row.is_paint(self) -> Bool {
 // The paint's row has just one time, which may be in any column.
 fn Row.paint_time(self) -> Ms fails Problem {
   unit = @headings.get(:start)?.unit else ""
-  texts: List<Text> = if @cells is [only] { [only.cut(',').1 else ""] } else { @cells }
+  texts: List<Text> = if @cells is [only] { [only.cut(',').1 else ""] } else { copy @cells }
   texts.filter_map(cell => cells.read_time(cell.trim(), unit)).max()
     else fail @problem("The first paint needs a time, as in “first paint, 1200”.")
 }

@@ -1,4 +1,4 @@
-.chart { --gutter: 15.5rem; display: flex; flex: 1; flex-direction: column; min-height: 0; overflow: hidden auto; border-block: 1px solid var(--border); scroll-padding-block: 48px 80px }
+.chart { --gutter: 15.5rem; display: flex; flex: 1; flex-direction: column; min-height: 0; overflow: hidden auto; border-block: 1px solid var(--border); scroll-padding-block: 60px 80px }
 .band { display: grid; flex: none; grid-template-columns: var(--gutter) minmax(0, 1fr); background: var(--background) }
 .gutter { margin: 0; padding: 0; border-right: 1px solid var(--border); list-style: none }
 .plot { position: relative; overflow: clip; cursor: crosshair; touch-action: pan-y; user-select: none }
@@ -6,18 +6,18 @@
 .drawing { position: relative; height: 100% }
 
 /* The ruler */
-.ruler { position: sticky; top: 0; z-index: 2; height: 44px; border-bottom: 1px solid var(--border); color: var(--muted-foreground); font-size: 11px }
+.ruler { position: sticky; top: 0; z-index: 2; height: 56px; border-bottom: 1px solid var(--border); color: var(--muted-foreground); font-size: 11px }
 .ruler .gutter { display: flex; align-items: end; justify-content: space-between; padding: 0 10px 3px 16px }
 .tick { position: absolute; bottom: 3px; padding-left: 4px; white-space: nowrap }
 
 /* Lines run through all three bands, and have a flag only in the ruler. */
 .line { position: absolute; inset-block: 0; border-left: 1.5px solid var(--line); pointer-events: none }
 .line.grid { border-left: 1px solid color-mix(in srgb, var(--border) 65%, transparent) }
-.ruler .line.grid { top: 24px }
+.ruler .line.grid { top: 38px }
 .line.paint { --line: var(--paint) }
 .flag { display: none }
-.ruler .flag { display: block; position: absolute; top: 0; left: -1px; padding: 2px 7px; border-radius: 0 0 5px; background: var(--line); color: var(--background); font-weight: 600; white-space: nowrap }
-.ruler .flipped .flag { right: 0; left: auto; border-radius: 0 0 0 5px }
+.ruler .flag { display: block; position: absolute; top: 0; left: -1px; padding: 0 7px; line-height: 18px; border-radius: 0 4px 4px 0; background: var(--line); color: var(--background); font-weight: 600; white-space: nowrap }
+.ruler .flipped .flag { right: 0; left: auto; border-radius: 4px 0 0 4px }
 
 /* The rows. Their height is also `row_pixels` in plot_pointers.stet. */
 .downloads { flex: 1 0 auto }
@@ -58,6 +58,7 @@
 .bar.estimated { top: 12px; height: 13px }
 .track.removed .bar { opacity: 0.3; filter: grayscale(1) }
 .line.estimated-paint { --line: var(--estimate); border-left-style: dashed }
+.ruler .estimated-paint { top: 19px }
 .strip .estimated { fill: color-mix(in srgb, var(--estimate) 28%, transparent); stroke: var(--estimate) }
 
 .connector { position: absolute; margin: 11px 0 0 -2px; border-left: 2px solid var(--discovery); pointer-events: none }

@@ -14,7 +14,7 @@
 .figure dt .change { margin-left: 4px; font-weight: 600 }
 .better .change { color: var(--estimate) }
 .worse .change { color: var(--destructive) }
-.struck-files { display: flex; flex: 1 1 12rem; flex-wrap: wrap; align-items: center; justify-content: end; gap: 4px 6px; max-height: 4.5rem; overflow: auto; font-size: 12px }
+.struck-files { display: flex; flex: 1 1 12rem; flex-wrap: wrap; align-items: center; justify-content: end; gap: 4px 6px; min-height: 32px; max-height: 4.5rem; overflow: auto; font-size: 13px }
 .struck-files s { max-width: 12rem; overflow: hidden; text-overflow: ellipsis }
 
 .stage { display: flex; flex-direction: column; height: 100%; min-width: 0 }

@@ -85,26 +85,22 @@ view Connectors(id: FileId) {
 }
 
 view PaintLines() {
-  recorded = study.first_paint
-  estimated = study.estimate.first_paint else recorded
-
-  <Line moment={recorded} class="paint" away_from={estimated}>"First paint"</Line>
-  if estimated != recorded {
-    <Line moment={estimated} class="estimated-paint" away_from={recorded}>"Estimated"</Line>
+  <Line moment={study.first_paint} class="paint">"First paint"</Line>
+  if study.estimate.first_paint is some(estimated) and estimated != study.first_paint {
+    <Line moment={estimated} class="estimated-paint">"Estimated"</Line>
   }
 }
 
-// Its flag points away from another line's, if there's room on that side.
-view Line(moment: Int, class: HtmlName, away_from: Int, children: view()) {
-  if viewport.shown.has(moment) {
-    left = viewport.shown.percent(moment)
-    room_after = viewport.pixels_after(moment)
-    has_room_before = viewport.plot_width - room_after > flag_width
-    is_flipped = has_room_before and (moment < away_from or room_after < flag_width)
-    <div class="line {class}" class.flipped={is_flipped} style.left="{left}%">
-      <span class="flag">children()</span>
-    </div>
-  }
+view Line(moment: Int, children: view(), ...div) {
+  if not viewport.shown.has(moment) { return }
+  <div
+    class="line"
+    class.flipped={viewport.pixels_after(moment) < flag_width}
+    style.left="{viewport.shown.percent(moment)}%"
+    ...
+  >
+    <span class="flag">children()</span>
+  </div>
 }
 
 pub view Legend() {

@@ -22,6 +22,7 @@ pub view FileName(id: FileId) {
       aria-label="Strike out {file.name}"
       aria-pressed={study.struck.has(id)}
       data-tip={if study.struck.has(id) { "Put back" } else { "Strike out" }}
+      data-tip-side="right"
       on.click={study.toggle_strike(id)}
     >
       <Icon name={icons.strikethrough}/>

@@ -36,7 +36,13 @@ pub view Summary() {
         gain={removed}
       />
     </dl>
-    if study.is_estimating { <StruckFiles/> }
+    if study.is_estimating {
+      <StruckFiles/>
+    } else {
+      <div class="struck-files muted">
+        "Press "<Icon name={icons.strikethrough}/>" beside a file to strike it out."
+      </div>
+    }
   </section>
 }
 
