@@ -72,7 +72,8 @@ pub spec fn is_wanted(recording: Recording, file: FileId, downloads: [Download])
 }
 
 // Every download is of a file that isn't struck out, from its own host, and starts only after one
-// that's earlier in the list has asked for it. So files can't keep each other in by a cycle.
+// that's earlier in the list has asked for it. So files can't keep each other in by a cycle. The
+// browser holds each back for just as long as it did in the recording.
 pub spec fn has_only_what_is_asked_for(
   downloads: [Download],
   recording: Recording,
@@ -82,6 +83,7 @@ pub spec fn has_only_what_is_asked_for(
     not struck.has(it.file)
       and is_found_at(recording, it.file, it.found, downloads[..i])
       and it.found <= it.start
+      and it.held() == recording.downloads[it.file].held()
       and it.host == recording.downloads[it.file].host
   }
 }

@@ -30,6 +30,7 @@ spec fn changes_nothing(struck: [FileId], savings: [Ms]) -> Bool {
   struck.is_empty() and (every ms in savings { ms == 0 })
 }
 
+// Its clock only moves forward, and each download starts at `now`.
 type Browser {
   recording: read Recording,
   struck: [FileId],
@@ -41,6 +42,7 @@ type Browser {
   claim every it in @started {
     it.file < @statuses.size
       and it.host == @recording.downloads[it.file].host
+      and it.held() == @recording.downloads[it.file].held()
       and it.start <= @now
       and not @struck.has(it.file)
   }

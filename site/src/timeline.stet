@@ -29,6 +29,15 @@ pub fn estimate(load: Load, struck: [FileId]) -> Timeline {
       or (any asker in result.downloads { askers.has(asker.file) and asker.first_byte <= it.start })
   }
 
+  // However connections are counted, no more downloads are under way on a host than it allows.
+  claim every id, host in load.recording.hosts {
+    every moment: Ms {
+      result.downloads.count(it => it.host == id and it.start <= moment < it.end) <= host.limit
+    }
+  } by {
+    download.under_way_is_in_use(result.downloads, id)
+  }
+
   // The first replay shows which files go, and the second gives their bandwidth to the rest.
   recording = load.recording
   kept = replay(recording, struck, List.filled(recording.files.size, Ms(0))).map(it => it.file)
