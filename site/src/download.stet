@@ -56,10 +56,3 @@ pub proof fn use_only_falls(downloads: [Download], host: HostId, from: Int) {
     }
   }
 }
-
-pub proof fn under_way_is_in_use(downloads: [Download], host: HostId) {
-  claim every moment: Ms {
-    downloads.count(it => it.host == host and it.start <= moment < it.end)
-      <= in_use(downloads, host, moment)
-  }
-}

@@ -34,8 +34,6 @@ pub fn estimate(load: Load, struck: [FileId]) -> Timeline {
     every moment: Ms {
       result.downloads.count(it => it.host == id and it.start <= moment < it.end) <= host.limit
     }
-  } by {
-    download.under_way_is_in_use(result.downloads, id)
   }
 
   // The first replay shows which files go, and the second gives their bandwidth to the rest.
