@@ -64,4 +64,11 @@ test "a browser's export becomes a table" {
   expect read_load(table).recording.files.map(it => it.askers) == [[], [0], [1], [1], [2]]
 }
 
+test "a request that's blocked long after its connection has opened isn't waiting for setup" {
+  first = entry("000", "https://a/1", `"connect": 50`)
+  second = entry("010", "https://a/2", `"blocked": 300`)
+  table = to_table("\{\"log\": \{\"entries\": [{first}, {second}]}}")
+  expect table.lines()[2] == "https://a/2,,0,10,310,0,310,310,,h2"
+}
+
 expect to_table(each(`{"log": `, `{}`, `{"log": {"entries": [3]}}`)) fails Problem { .. }

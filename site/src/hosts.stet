@@ -47,7 +47,8 @@ pub fn describe_host(
     )
   }
 
-  setups = own.map(it => Ms(it.sent - it.start)).filter(ms => ms > 0).sorted()
-  usual_setup = setups.get(setups.size / 2) else 0
+  // On a shared connection, the shorter setups are of downloads that joined it partway.
+  setups = own.map(it => it.setup()).filter(ms => ms > 0).sorted()
+  usual_setup = (if is_multiplexed { setups.last() } else { setups.get(setups.size / 2) }) else 0
   Host { name, limit: max(expected, peak), is_multiplexed, usual_setup }
 }

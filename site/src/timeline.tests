@@ -64,6 +64,28 @@ test "the next download sets up the connection that a struck one had opened" {
   expect without("a.js", table) == ["/ 0-100", "b.js 300-430", "c.js 500-550"]
 }
 
+test "downloads that share a connection wait for whichever now opens it" {
+  table = """
+    url,asked by,start,setup,end,protocol
+    /,,0,0,100
+    //cdn/a.js,/,100,80,200,h2
+    //cdn/b.js,/,300,0,350
+    //cdn/c.js,/,320,0,330
+    """
+  expect without("a.js", table) == ["/ 0-100", "b.js 300-430", "c.js 320-390"]
+}
+
+test "a shared connection takes as long to open, whoever had joined it partway" {
+  table = """
+    url,asked by,start,setup,end,protocol
+    /,,0,0,100
+    //cdn/a.js,/,100,80,200,h2
+    //cdn/b.js,/,160,20,200
+    //cdn/c.js,/,170,10,200
+    """
+  expect without("a.js", table) == ["/ 0-100", "b.js 160-260", "c.js 170-260"]
+}
+
 test "a download that now finds an open connection free skips its setup" {
   table = """
     url,asked by,start,setup,end
