@@ -53,7 +53,7 @@ The rest is only tested: that an estimate ends without a panic; reading a table 
 includes finding each file's askers and each host's limit; how much setup and transfer time an
 estimate moves, and its first paint; the explanations and suggestions; and all that's drawn. The page
 tests read the bars back against the ruler. HAR files are tested only with hand-written entries.
-Zooming by Ctrl and the wheel was tried by hand, since a test can't send that. No estimate has been
+Zooming by Ctrl and the wheel was tried just once, outside the tests, which can't send it. No estimate has been
 compared with a real site's second load.
 
 ## What it assumes

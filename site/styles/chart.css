@@ -61,6 +61,9 @@
 .ruler .estimated-paint { top: 19px }
 .strip .estimated { fill: color-mix(in srgb, var(--estimate) 28%, transparent); stroke: var(--estimate) }
 
+/* A bar that goes on past the edge mustn't look as if it ended there. */
+.track .bar.runs-on { border-right: 0; border-radius: 0 }
+
 .connector { position: absolute; margin: 11px 0 0 -2px; border-left: 2px solid var(--discovery); pointer-events: none }
 .connector::before { content: ""; position: absolute; top: -4px; left: -5px; width: 8px; height: 8px; border-radius: 50%; background: var(--discovery) }
 .bar.measured { top: 0; height: 100%; border-inline: 1px solid var(--transfer); background: color-mix(in srgb, var(--transfer) 13%, transparent); pointer-events: none }

@@ -119,5 +119,13 @@ fn fitting_label(wait: Wait, pixels: F64) -> Text? {
 
 pub view Bar(from: Int, to: Int, children: view(), ...div) {
   place = viewport.shown.place(from, to) else return
-  <div class="bar" style.left="{place.left}%" style.width="{place.width}%" ...>children()</div>
+  <div
+    class="bar"
+    class.runs-on={not viewport.shown.has(to)}
+    style.left="{place.left}%"
+    style.width="{place.width}%"
+    ...
+  >
+    children()
+  </div>
 }
