@@ -29,6 +29,28 @@ test "a file that something else asks for stays, and waits to be asked for" {
     == ["/ 0-100", "map.js 100-500", "lib.js 500-580", "lib.css 590-680"]
 }
 
+const library_twice = """
+  url,asked by,start,end
+  /,,0,100
+  chat.js,/,100,200
+  map.js,/,100,600
+  lib.js,chat.js,200,300
+  lib.js,map.js,600,700
+  tiles.json,lib.js,710,800
+  """
+
+test "a file stays until every copy of its asker has gone" {
+  expect without("chat.js", library_twice)
+    == ["/ 0-100", "map.js 100-600", "lib.js 600-700", "tiles.json 710-800"]
+  expect without("map.js", library_twice)
+    == ["/ 0-100", "chat.js 100-200", "lib.js 200-300", "tiles.json 710-800"]
+
+  load = read_load(library_twice)
+  expect load.notes.is_empty()
+  expect estimate(load, [1, 2]).downloads.map(it => it.file) == [0]
+  expect estimate(load, [3]).downloads.map(it => it.file) == [0, 1, 2, 4, 5]
+}
+
 test "without the page, there's nothing" { expect without("/", shared_library).is_empty() }
 
 test "files that only ask for each other go together" {
