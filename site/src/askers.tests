@@ -1,0 +1,63 @@
+import ./load { read_load }
+import ./timeline { estimate }
+
+type Folder = js | lib
+type Name = app | map
+
+// With so few addresses, rows often have the same one, or the same name.
+data Address { folder: Folder, name: Name }
+
+type Form = whole | path | short
+data Mention { address: Address, form: Form, has_line: Bool }
+type Mentions = List<Mention> where it.size <= 2
+data Row { address: Address, asked_by: Mentions, length: u8 }
+type Rows = List<Row> where it.size <= 16
+
+fn Address.written(self, form: Form) -> Text {
+  front = match form {
+    :whole => "https://shop.example/{@folder.name}/"
+    :path => "/{@folder.name}/"
+    :short => ""
+  }
+
+  "{front}{@name.name}.js"
+}
+
+fn table_of(rows: [Row]) -> Text {
+  var table = "url,asked by,start,duration"
+  for id, row in rows {
+    askers =
+      row.asked_by.map(it => it.address.written(it.form) + if it.has_line { ":12" } else { "" })
+    table += "\n{row.address.written(:whole)},\"{askers.join(" + ")}\",{id * 50},{row.length}"
+  }
+
+  table
+}
+
+fn Mention.fits(self, other: Address) -> Bool {
+  other.name == @address.name and (@form == :short or other.folder == @address.folder)
+}
+
+// Each mention means the first address that it fits, and so every other row with that address.
+fn plain_askers(rows: [Row], id: FileId) -> List<FileId> {
+  others = List.filled_by(rows.size, it => FileId(it)).filter(it => it != id)
+  addresses = others.map(it => rows[it].address)
+  meant = rows[id].asked_by.filter_map(mention => addresses.first_where(it => mention.fits(it)))
+  askers = others.filter(it => meant.has(rows[it].address))
+  if askers.any(it => it < id) { askers } else { [] }
+}
+
+test "a file's askers are all the rows that it names, and it stays while any of them does" (
+  rows: Rows,
+  choice: u8,
+) {
+  if rows.is_empty() { return }
+  load = read_load(table_of(rows))
+  struck = FileId(Int(choice) % rows.size)
+  left = estimate(load, [struck]).downloads.map(it => it.file)
+  for id, file in load.recording.files {
+    askers = plain_askers(rows, id)
+    expect file.askers.sorted() == askers
+    expect left.has(id) == (id != struck and (askers.is_empty() or askers.any(it => left.has(it))))
+  }
+}
