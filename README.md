@@ -69,6 +69,9 @@ The spec leaves these open, so they're this page's choices.
   room, its explanation says that the browser held it back.
 - A host has 6 connections, or 100 streams on HTTP/2 and HTTP/3, unless the table gives a `limit`.
   If the recording ran more at once, that's the limit, and the page says so.
+- When an asker means an address that several rows have, each of them is an asker, apart from the
+  asked-for row itself. So a download stays while any copy of its asker does. Each row is still
+  struck out by itself. A name that fits different addresses means the first of them, with a note.
 - An asker that isn't in the table is ignored. A file that started before all of its askers loads
   by itself. The page notes each of these.
 - With no `blocking` column, the page, its scripts, its style sheets and their imports block the

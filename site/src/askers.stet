@@ -64,13 +64,15 @@ fn named_askers(
       continue
     }
 
-    if matches.any(other => entries[other].url != entries[asker].url) {
+    // The table can't say which download of an address did the asking, so they all count.
+    copies = matches.filter(other => entries[other].url == entries[asker].url)
+    if copies.size < matches.size {
       notes.push(
         "Several files are called “{name}”. {own_name} is taken to mean {entries[asker].url}."
       )
     }
 
-    if not askers.has(asker) { askers.push(asker) }
+    if not askers.has(asker) { askers.extend(copies) }
   }
 
   askers

@@ -2,6 +2,16 @@
 import ./entry { Entry, Sheet }
 import ./load { Load, assemble }
 
+pub const library_twice = """
+  url,asked by,start,end
+  /,,0,100
+  chat.js,/,100,200
+  map.js,/,100,600
+  lib.js,chat.js,200,300
+  lib.js,map.js,600,700
+  tiles.json,lib.js,710,800
+  """
+
 type Few = u8 where it <= 3
 type Brief = u8 where it <= 12
 

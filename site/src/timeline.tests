@@ -1,4 +1,4 @@
-import ./examples { Sketch, sketched }
+import ./examples { Sketch, library_twice, sketched }
 import ./load { read_load }
 import ./recording { Recording }
 
@@ -28,16 +28,6 @@ test "a file that something else asks for stays, and waits to be asked for" {
   expect without("chat.js", shared_library)
     == ["/ 0-100", "map.js 100-500", "lib.js 500-580", "lib.css 590-680"]
 }
-
-const library_twice = """
-  url,asked by,start,end
-  /,,0,100
-  chat.js,/,100,200
-  map.js,/,100,600
-  lib.js,chat.js,200,300
-  lib.js,map.js,600,700
-  tiles.json,lib.js,710,800
-  """
 
 test "a file stays until every copy of its asker has gone" {
   expect without("chat.js", library_twice)

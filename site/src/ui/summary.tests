@@ -1,4 +1,5 @@
 import test_tabs { BrowserTab, css }
+import /site/src/examples { library_twice }
 import ./steps { open_with, small_site, times_of }
 
 with test_tabs
@@ -46,6 +47,14 @@ test "a shared file goes once all of its askers have" {
   expect tab.texts(css(".file.removed .name")) == ["app.js", "lib.js", "ad.png", "late.js"]
   tab.click("Put all back")
   expect figures(tab) == as_recorded
+}
+
+test "one copy of an asker is enough to keep what it asks for" {
+  tab = open_with(library_twice)
+  tab.click("Strike out chat.js")
+  expect tab.texts(css(".file.removed .name")) == ["chat.js", "lib.js"]
+  expect figures(tab)[3] == "Downloads 2 fewer 6 → 4"
+  expect times_of(tab, "[data-file='5'] .estimated") == [710, 800]
 }
 
 test "striking out the page leaves nothing, and a second press undoes that" {
