@@ -13,8 +13,23 @@ pub fn first_status(recording: Recording, struck: [FileId], file: FileId) -> Sta
   }
 }
 
-pub fn after_asking(recording: Recording, file: FileId, status: Status, asker: Download) -> Status {
-  if not recording.files[file].askers.has(asker.file) { return status }
+// `asker` has started, and asks for each of its files.
+pub fn ask(recording: Recording, asker: Download, edit statuses: List<Status>) {
+  require statuses.size == recording.files.size
+
+  asked = recording.asks_for[asker.file]
+  for at, file in asked {
+    invariant statuses.size == recording.files.size
+    invariant every id, was in old statuses {
+      statuses[id]
+        == if asked[..at].has(id) { after_asking(recording, id, was, asker) } else { was }
+    }
+
+    statuses[file] = after_asking(recording, file, statuses[file], asker)
+  }
+}
+
+fn after_asking(recording: Recording, file: FileId, status: Status, asker: Download) -> Status {
   match status {
     :undiscovered => :found(asked_at(recording, file, asker))
     :found(moment) => :found(min(moment, asked_at(recording, file, asker)))

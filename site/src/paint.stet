@@ -23,17 +23,17 @@ fn unblocked_at(recording: Recording, downloads: [Download]) -> Ms? {
 
 // The download that the paint had to wait for longest.
 pub fn last_blocker(recording: Recording, downloads: [Download]) -> Download? {
-  var blockers = List<Download>()
+  var blockers = Set<FileId>()
   for download in downloads {
-    if still_blocks(recording, download.file, blockers) { blockers.push(download) }
+    if still_blocks(recording, download.file, blockers) { blockers.add(download.file) }
   }
 
-  blockers.max_by(it => it.end)
+  downloads.filter(it => blockers.has(it.file)).max_by(it => it.end)
 }
 
 // A file that blocked the paint on behalf of another doesn't once no blocker asks for it.
-fn still_blocks(recording: Recording, id: FileId, blockers: [Download]) -> Bool {
+fn still_blocks(recording: Recording, id: FileId, blockers: Set<FileId>) -> Bool {
   file = recording.files[id]
   is_for_another = file.askers.first() is some(finder) and recording.files[finder].blocks_paint
-  file.blocks_paint and (not is_for_another or blockers.any(it => file.askers.has(it.file)))
+  file.blocks_paint and (not is_for_another or file.askers.any(asker => blockers.has(asker)))
 }

@@ -61,12 +61,46 @@ fn is_consistent(files: [Resource], hosts: [Host], downloads: [Download]) -> Boo
     and (every id, file in files { follows_finder(file, downloads[id], downloads) })
 }
 
+spec fn mirrors_askers(asks_for: [List<FileId>], files: [Resource]) -> Bool {
+  every asker, asked in asks_for {
+    every id: FileId {
+      asked.has(id) == (id < files.size and files[id].askers.has(asker))
+    }
+  }
+}
+
+fn invert_askers(files: [Resource]) -> List<List<FileId>> {
+  claim result.size == files.size and mirrors_askers(result, files)
+
+  var asks_for = List.filled(files.size, List<FileId>())
+  for id, file in files {
+    invariant asks_for.size == files.size and mirrors_askers(asks_for, files[..id])
+
+    spec before = asks_for
+    for at, asker in file.askers {
+      invariant asks_for.size == files.size
+      invariant every i, asked in asks_for {
+        every other: FileId {
+          asked.has(other) == (before[i].has(other) or (other == id and file.askers[..at].has(i)))
+        }
+      }
+
+      asks_for[asker].push(id)
+    }
+  }
+
+  asks_for
+}
+
 pub type Recording {
   pub readonly files: List<Resource>,
   pub readonly hosts: List<Host>,
   pub readonly downloads: List<Download>,
+  // The files that each one asks for. A file may have thousands of askers, too many to search.
+  pub readonly asks_for: List<List<FileId>>,
 }
   claim is_consistent(@files, @hosts, @downloads)
+  claim @asks_for.size == @files.size and mirrors_askers(@asks_for, @files)
   claim keeps_limits(@downloads, @hosts)
   claim waits_only_when_full(@downloads, @hosts)
 
@@ -112,5 +146,6 @@ pub fn Recording.new(
     downloads.push(Download { ..download, found, ready })
   }
 
-  Recording { files, hosts, downloads }
+  asks_for = invert_askers(files)
+  Recording { files, hosts, downloads, asks_for }
 }

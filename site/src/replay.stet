@@ -1,5 +1,5 @@
 // Plays a recording again without some of its files, in a model of a browser.
-import ./discovery { Status, after_asking, first_status, is_found_at, is_wanted }
+import ./discovery { Status, ask, first_status, is_found_at, is_wanted }
 import ./download { Download, FileId, HostId, Ms, in_use, use_only_falls }
 import ./recording { Recording, is_full, keeps_limits, waits_only_when_full }
 import ./setup { estimated_setup }
@@ -145,10 +145,7 @@ fn Browser.start(edit self, file: FileId, saving: Ms) {
 
   proof use_only_falls(@started, download.host, @now)
   @statuses[file] = :started
-  @statuses = List.filled_by(
-    @statuses.size,
-    other => after_asking(@recording, other, @statuses[other], download),
-  )
+  ask(@recording, download, edit @statuses)
   @started.push(download)
 }
 

@@ -41,6 +41,14 @@ test "a file stays until every copy of its asker has gone" {
   expect estimate(load, [3]).downloads.map(it => it.file) == [0, 1, 2, 4, 5]
 }
 
+test "in the largest table, the last of 1,500 copies keeps what they ask for" {
+  set_time_limit(120s)
+  load = read_load(
+    "url,asked by,start,end" + "\npoll.js,,0,10".repeat(1500) + "\na.png,poll.js,10,20".repeat(1500)
+  )
+  expect estimate(load, List.filled_by(1499, id => FileId(id))).downloads.size == 1501
+}
+
 test "without the page, there's nothing" { expect without("/", shared_library).is_empty() }
 
 test "files that only ask for each other go together" {

@@ -69,16 +69,13 @@ pub view Phase(time: Int, children: view(), ...span) {
 }
 
 view Relatives(id: FileId) {
-  files = study.recording.files
-  askers = files[id].askers
-  asked_for =
-    study.recorded.downloads.map(it => it.file).filter(other => files[other].askers.has(id))
+  askers = study.recording.files[id].askers
 
   if not askers.is_empty() {
     <FileList title="Discovered through" class="chain" ids={chain_to(study.recording, askers[0])}/>
     <FileList title="Also asked for by" ids={askers[1..]}/>
   }
-  <FileList title="Asks for" ids={asked_for}/>
+  <FileList title="Asks for" ids={study.recording.asks_for[id]}/>
 }
 
 pub view FileList(title: Str, ids: [FileId], ...ul) {
