@@ -129,6 +129,34 @@ test "a struck file's bandwidth goes to the others, but only while the line was 
   expect without("ping", table)[3] == "pong 600-700"
 }
 
+test "small files that were waiting for their servers barely move" {
+  table = """
+    url,asked by,size,start,end
+    /,,10 kB,0,200
+    hero.jpg,/,1 MB,200,1200
+    site.css,/,5 kB,200,500
+    fonts.css,site.css,1 kB,500,800
+    //api.example/stock.json,/,1 kB,200,1100
+    first paint,850
+    """
+  expect without("hero.jpg", table)
+    == ["/ 0-200", "site.css 200-495", "stock.json 200-1099", "fonts.css 495-794"]
+  expect strike("hero.jpg", read_load(table)).first_paint == 844
+}
+
+test "the cap grows with each removed download, and is only for a row with no first byte" {
+  table = """
+    url,asked by,size,start,end,first byte
+    /,,0,0,100
+    a.jpg,/,150 kB,100,500
+    b.jpg,/,150 kB,100,500
+    app.js,/,100 kB,100,500
+    """
+  expect without("a.jpg", table) == ["/ 0-100", "b.jpg 100-350", "app.js 100-400"]
+  expect estimate(read_load(table), [1, 2]).download_of(3)?.end == 300
+  expect estimate(read_load("{table},100"), [1, 2]).download_of(3)?.end == 200
+}
+
 test "the paint follows the last file that still blocks it" {
   load = read_load("""
     url,asked by,start,end,blocking
