@@ -1,4 +1,6 @@
-import ./load { read_load }
+import ./entry { Entry, Sheet }
+import ./load { Load, assemble, read_load }
+import ./timeline { estimate }
 
 // The line runs at 1,000 bytes a ms, and then at 800 and 600, with a brief spike to 5,000 at the
 // end.
@@ -17,4 +19,53 @@ test "the line is busy near its usual rate, which a spike doesn't move" {
   expect usual_rate(flows(recording.files, recording.downloads)) == 1000.0
   expect time_freed(recording, [0, 1, 3, 5])[1] == 50
   expect time_freed(recording, [0, 1, 3, 5])[3] == 0
+}
+
+// Coarse times make transfers that only touch as common as those that overlap.
+type Ticks = u8 where it <= 6
+
+data Row { asker: u8, gap: Ticks, setup: Ticks, transfer: Ticks, bytes: u16, has_first_byte: Bool }
+
+fn load_of(rows: [Row]) -> Load {
+  var entries = [Entry { url: "0", start: 0, end: 1 }].list(), start = 0
+  for row in rows {
+    start += 50 * Int(row.gap / 3)
+    setup = 50 * Int(row.setup / 3)
+    entries.push(Entry {
+      url: "{entries.size}",
+      asked_by: ["{Int(row.asker) % entries.size}"],
+      bytes: row.bytes,
+      start,
+      setup,
+      first_byte: if row.has_first_byte { start + setup } else { none },
+      end: start + setup + 50 * Int(row.transfer),
+    })
+  }
+
+  assemble(Sheet { entries })
+}
+
+test "a row with no first byte gains as if it had one, up to its cap" (
+  rows: List<Row>,
+  choices: [u8],
+) {
+  load = load_of(rows)
+  (files, recorded) = (load.recording.files, load.recording.downloads)
+  struck = choices[..min(2, choices.size)].map(it => FileId(rows.size - Int(it) % files.size))
+  estimated = estimate(load, struck)
+  uncapped = estimate(load_of(rows.map(row => Row { ..row, has_first_byte: true })), struck)
+  removed = recorded.filter(it => estimated.download_of(it.file) is none)
+  rate = usual_rate(flows(files, recorded))
+  for i, row in rows {
+    was = recorded[i + 1]
+    now = estimated.download_of(was.file) else continue
+    at_best = uncapped.download_of(was.file) else panic("the same files stay")
+    var due = F64(was.transfer() - at_best.transfer())
+    if not row.has_first_byte and rate > 0.0 {
+      beside = removed.count(it => it.first_byte < was.end and was.first_byte < it.end)
+      due = min(due, F64(Int(row.bytes) * beside) / rate)
+    }
+
+    expect F64(was.transfer() - now.transfer()) == due.round()
+  }
 }
