@@ -86,6 +86,10 @@ The spec leaves these open, so they're this page's choices.
 - While the line ran at 70% or more of its usual rate, the removed files' share of it goes to the
   rest. Downloads that move aren't slowed by those that they now overlap, so the estimated bandwidth
   can be more than the line would carry.
+- A row with no `first byte` may have spent most of its time waiting for its server, so its gain from
+  freed bandwidth has a cap, which is a guess. The cap is the time that its own bytes take at the
+  line's usual rate, times the number of removed downloads whose transfer overlapped its own in the
+  recording. The gain is rounded to the nearest millisecond last.
 - The paint comes as long after its last blocker as it did. The time that a removed script took to
   run isn't known, and nor is whether the page works without it.
 

@@ -52,19 +52,31 @@ pub fn time_freed(recording: Recording, kept: [FileId]) -> List<Ms> {
   if removed.is_empty() { return List.filled(recording.downloads.size, Ms(0)) }
 
   all = flows(recording.files, recording.downloads)
-  threshold = busy_share * usual_rate(all)
-  busy = all.filter(flow => flow.rate > 0.0 and flow.rate >= threshold)
+  usual = usual_rate(all)
+  busy = all.filter(flow => flow.rate > 0.0 and flow.rate >= busy_share * usual)
   shares = busy.map(flow => (flow, rate_at(recording.files, removed, flow.from) / flow.rate))
-  recording.downloads.map(it => gain(it, shares))
+  recording.downloads.map(it => {
+    file = recording.files[it.file]
+    var ms = gain(it, shares)
+    if ms > 0.0 and not file.has_first_byte { ms = min(ms, cap(it, file.bytes, removed, usual)) }
+    ms.round().to_int_clamped(0, it.transfer())
+  })
 }
 
-fn gain(download: Download, shares: [(Flow, F64)]) -> Ms {
+fn gain(download: Download, shares: [(Flow, F64)]) -> F64 {
   var ms = 0.0
   for (flow, share) in shares {
     ms += share * F64(max(0, min(flow.to, download.end) - max(flow.from, download.first_byte)))
   }
 
-  ms.round().to_int_clamped(0, download.transfer())
+  ms
+}
+
+// With no first byte, most of a transfer may have been a wait for the server. So each removed
+// download beside it is guessed to have cost it no more than its own bytes take at `rate`.
+fn cap(download: Download, bytes: Size, removed: [Download], rate: F64) -> F64 {
+  beside = removed.count(it => it.first_byte < download.end and download.first_byte < it.end)
+  F64(bytes * beside) / rate
 }
 
 // Half of all the bytes came at this rate or less. A brief spike doesn't move it, as it would the

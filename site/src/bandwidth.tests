@@ -5,13 +5,13 @@ import ./timeline { estimate }
 // The line runs at 1,000 bytes a ms, and then at 800 and 600, with a brief spike to 5,000 at the
 // end.
 const stages = """
-  url,start,end,size
-  a,0,1000,1000 kB
-  b,1000,1100,40 kB
-  c,1000,1100,40 kB
-  d,1100,1200,30 kB
-  e,1100,1200,30 kB
-  f,1200,1210,50 kB
+  url,start,first byte,end,size
+  a,0,0,1000,1000 kB
+  b,1000,1000,1100,40 kB
+  c,1000,1000,1100,40 kB
+  d,1100,1100,1200,30 kB
+  e,1100,1100,1200,30 kB
+  f,1200,1200,1210,50 kB
   """
 
 test "the line is busy near its usual rate, which a spike doesn't move" {

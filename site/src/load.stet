@@ -89,6 +89,7 @@ fn describe_file(id: FileId, entry: Entry, askers: [FileId]) -> Resource {
     askers,
     blocks_paint: false,
     has_found_time: entry.found is not none,
+    has_first_byte: entry.first_byte is not none,
   }
 }
 

@@ -13,6 +13,8 @@ pub data Resource {
   blocks_paint: Bool,
   // If the table doesn't say when a file was discovered, that's taken to be when it was ready.
   has_found_time: Bool,
+  // If it doesn't give the first byte, the transfer includes the wait for the server.
+  has_first_byte: Bool,
 }
 
 pub data Host {

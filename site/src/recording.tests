@@ -9,6 +9,7 @@ fn file(has_found_time: Bool) -> Resource {
     askers: [],
     blocks_paint: false,
     has_found_time,
+    has_first_byte: true,
   }
 }
 

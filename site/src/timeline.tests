@@ -118,12 +118,12 @@ test "a download that now finds an open connection free skips its setup" {
 
 test "a struck file's bandwidth goes to the others, but only while the line was busy" {
   table = """
-    url,asked by,start,end,size
-    /,,0,100,0
-    film.mp4,/,100,500,300 kB
-    app.js,/,100,500,100 kB
-    ping,/,600,700,1 kB
-    pong,/,600,700,1 kB
+    url,asked by,start,first byte,end,size
+    /,,0,0,100,0
+    film.mp4,/,100,100,500,300 kB
+    app.js,/,100,100,500,100 kB
+    ping,/,600,600,700,1 kB
+    pong,/,600,600,700,1 kB
     """
   expect without("film.mp4", table)[1] == "app.js 100-200"
   expect without("ping", table)[3] == "pong 600-700"
