@@ -1,3 +1,4 @@
+import ./examples { Fetch, deferred_script, har_of }
 import ./load { read_load }
 
 fn entry(
@@ -72,3 +73,12 @@ test "a request that's blocked long after its connection has opened isn't waitin
 }
 
 expect to_table(each(`{"log": `, `{}`, `{"log": {"entries": [3]}}`)) fails Problem { .. }
+
+fn blockers(table: Str) -> List<Text> {
+  read_load(table).recording.files.filter(it => it.blocks_paint).map(it => it.name)
+}
+
+test "scripts and style sheets of low priority aren't guessed to block the paint" {
+  table = to_table(har_of(deferred_script)) + each("", "first paint,3000")
+  expect blockers(table) == ["shop", "theme.css", "ab.js"]
+}

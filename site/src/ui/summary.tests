@@ -1,5 +1,5 @@
 import test_tabs { BrowserTab, css }
-import /site/src/examples { library_twice }
+import /site/src/examples { Fetch, deferred_script, har_of, library_twice }
 import ./steps { open_with, small_site, times_of }
 
 with test_tabs
@@ -78,4 +78,19 @@ test "what's struck out doesn't carry over to another load" {
   tab.click("Strike out late.js")
   tab.paste(css("h1"), "url,start,end\na,0,10")
   expect figures(tab)[3] == "Downloads 1"
+}
+
+test "a HAR file's guessed paint doesn't wait for a deferred script, even after a reload" {
+  tab = open_with(har_of(deferred_script))
+  expect figures(tab)[0] == "First paint (guessed) 800 ms"
+  tab.reload()
+  expect figures(tab)[0] == "First paint (guessed) 800 ms"
+  tab.click("Strike out app.js")
+  expect figures(tab)[0] == "First paint (guessed) no change 800 ms → 800 ms"
+  tab.click("Put back app.js")
+  tab.click("Strike out ab.js")
+  expect figures(tab)[0] == "First paint (guessed) 300 ms sooner 800 ms → 500 ms"
+
+  tab.paste(css("h1"), har_of(deferred_script.map(it => Fetch { ..it, priority: none })))
+  expect figures(tab)[0] == "First paint (guessed) 2,900 ms"
 }
