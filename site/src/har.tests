@@ -82,3 +82,47 @@ test "scripts and style sheets of low priority aren't guessed to block the paint
   table = to_table(har_of(deferred_script)) + each("", "first paint,3000")
   expect blockers(table) == ["shop", "theme.css", "ab.js"]
 }
+
+type Extension = html | js | css | png
+
+table Priority | written: Str?   | is_low: Bool {
+  missing      | none            | false
+  very_high    | "VeryHigh"      | false
+  medium       | "Medium"        | false
+  unknown      | "Lowish, maybe" | false
+  low          | "Low"           | true
+  very_low     | "VeryLow"       | true
+  lowest       | "Lowest"        | true
+  small        | "verylow"       | true
+  capitals     | "LOW"           | true
+}
+
+data DrawnFile { extension: Extension, priority: Priority, asker: u8 }
+type DrawnFiles = List<DrawnFile> where it.size <= 12
+
+test "priorities take away just the low scripts and style sheets, and what blocked for them" (
+  drawn: DrawnFiles,
+  paint: u8?,
+) {
+  var fetches = List<Fetch>()
+  for id, it in drawn {
+    fetches.push(Fetch {
+      path: "{id}.{it.extension.name}",
+      priority: it.priority.written.map(name => Text(name)),
+      start: id * 10,
+      end: id * 10 + 10,
+      asker: if id == 0 { none } else { fetches[Int(it.asker) % id].path },
+    })
+  }
+
+  if fetches.is_empty() { return }
+  paint_row = paint.map(ms => "first paint,{ms}") else ""
+  files = read_load(to_table(har_of(fetches)) + paint_row).recording.files
+  usual = blockers(to_table(har_of(fetches.map(it => Fetch { ..it, priority: none }))) + paint_row)
+  for id, file in files {
+    is_deferred = drawn[id].priority.is_low and drawn[id].extension is :js | :css
+    finder = file.askers.first() else 0
+    is_needed = finder == 0 or files[finder].blocks_paint
+    expect file.blocks_paint == (usual.has(file.name) and not is_deferred and is_needed)
+  }
+}
