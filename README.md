@@ -77,6 +77,10 @@ The spec leaves these open, so they're this page's choices.
 - With no `blocking` column, the page, its scripts, its style sheets and their imports block the
   paint, if they arrived before it. With no `first paint` row, the paint is guessed to come as the
   last of them arrives.
+- A script or style sheet whose HAR entry has a `_priority` of Low, VeryLow or Lowest, in any letter
+  case, is never guessed to block the paint, and so nor is an import that's found through it. That's
+  a guess too: async and deferred scripts usually get those priorities. They're kept in the table's
+  `browser priority` column, and a yes under `blocking` overrules them.
 - A file's bytes arrive evenly, from its first to its last.
 
 **Of an estimate**

@@ -49,6 +49,10 @@ pub fn is_multiplexed(protocol: Str) -> Bool {
   ["h2", "h3", "http/2", "http/3", "quic"].any(prefix => name.starts_with(prefix))
 }
 
+pub fn is_low_priority(priority: Str) -> Bool {
+  priority.lower_ascii() is "low" | "verylow" | "lowest"
+}
+
 const number_bytes = ascii_set("0123456789.,")
 
 fn read_amount(cell: Str, usual_unit: Str) -> (F64, Text)? {

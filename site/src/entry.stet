@@ -13,6 +13,7 @@ pub data Entry {
   end: Ms,
   kind: Kind? = none,
   blocks_paint: Bool? = none,
+  is_low_priority: Bool = false,
   is_multiplexed: Bool = false,
   limit: Limit? = none,
 }

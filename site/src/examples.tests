@@ -63,6 +63,7 @@ pub fn har_of(fetches: [Fetch]) -> Text {
       "timings": \{"receive": {it.end - it.start}}}
       """
   })
+
   "\{\"log\": \{\"entries\": [{entries.join(",")}]}}"
 }
 

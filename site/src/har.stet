@@ -20,10 +20,12 @@ data Request {
   end: F64,
   kind: Text,
   protocol: Text,
+  priority: Text,
 }
 
 const header: List<Text> = [
   "url", "asked by", "size", "found", "start", "setup", "first byte", "end", "type", "protocol",
+  "browser priority",
 ]
 
 // A request that starts later than this after its connection opened was waiting for something else.
@@ -40,9 +42,11 @@ pub fn to_table(text: Str) -> Text fails Problem {
   var requests = read_requests(log)
   share_setups(edit requests)
 
+  // Not every browser gives priorities, and then the last column is left out.
+  width = if requests.all(it => it.priority.is_empty()) { header.size - 1 } else { header.size }
   var writer = csv.Writer.for_programs(',', line_ending: :lf)
-  writer.write_row(header)
-  for request in requests { writer.write_row(request.cells()) }
+  writer.write_row(header[..width])
+  for request in requests { writer.write_row(request.cells()[..width]) }
   if log.at("pages").item(0).at("pageTimings").at("_startRender").as_float() is some(paint)
       and paint > 0.0 {
     writer.write_row(["first paint", paint.to_fixed(0)])
@@ -86,6 +90,7 @@ fn read_request(entry: json.Node, found: F64, redirects: Map<Text, Text>) -> Req
     end: first_byte + phase(entry, "receive"),
     kind: text_at(entry, "_resourceType"),
     protocol: text_at(response, "httpVersion"),
+    priority: text_at(entry, "_priority"),
   }
 }
 
@@ -140,5 +145,5 @@ fn share_setups(edit requests: List<Request>) {
 fn Request.cells(self) -> List<Text> {
   setup = @sent.round() - @start.round()
   times = [@found, @start, setup, @first_byte, @end].map(ms => ms.round().to_fixed(0))
-  [@url, @asked_by, "{@bytes}"] + times + [@kind, @protocol]
+  [@url, @asked_by, "{@bytes}"] + times + [@kind, @protocol, @priority]
 }

@@ -102,7 +102,9 @@ fn mark_blockers(edit files: List<Resource>, entries: [Entry], paint: Ms?, edit 
       notes.push("{files[id].name} is marked as blocking, but the page painted before it arrived.")
     }
 
-    is_likely = id == 0 or (not is_marked and usually_blocks(id, files))
+    // Browsers give a low priority to async and deferred scripts, and to style sheets for print.
+    is_deferred = entry.is_low_priority and files[id].kind is :script | :style
+    is_likely = not is_deferred and (id == 0 or (not is_marked and usually_blocks(id, files)))
     files[id].blocks_paint = is_in_time and (entry.blocks_paint else is_likely)
   }
 }

@@ -102,6 +102,11 @@ test "a table that marks its blockers is believed, unless the paint came first" 
   expect load.notes == ["f.js is marked as blocking, but the page painted before it arrived."]
 }
 
+test "a mark counts for more than a low priority" {
+  load = read_load("url,asked by,start,end,browser priority,blocking\n/,,0,9\na.js,/,9,20,Low,yes")
+  expect names(load, it => it.blocks_paint) == ["/", "a.js"]
+}
+
 test "any rows make a recording, with a download for each" (sketches: List<Sketch>) {
   expect sketched(sketches).recording.downloads.size == sketches.size + 1
 }

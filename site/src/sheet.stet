@@ -17,6 +17,7 @@ type Column =
   | duration
   | kind
   | blocking
+  | priority
   | protocol
   | limit
 
@@ -32,6 +33,7 @@ table column_named(heading: Str) -> Column? {
   "duration" or "time"                      => :duration
   "type" or "kind"                          => :kind
   "blocking" or "renderblocking"            => :blocking
+  "browserpriority"                         => :priority
   "protocol"                                => :protocol
   "limit" or "connections"                  => :limit
   else                                      => none
@@ -154,6 +156,7 @@ fn Row.entry(self) -> Entry fails Problem {
       "yes or no",
       (cell, _) => cells.read_yes_or_no(cell.lower_ascii()),
     ),
+    is_low_priority: cells.is_low_priority(@cell(:priority) else ""),
     is_multiplexed: cells.is_multiplexed(@cell(:protocol) else ""),
     limit: @value(:limit, "a whole number above 0", (cell, _) => Limit.of(try cell.to_int())),
   }

@@ -1,7 +1,7 @@
 test "every column is read" {
   sheet = read_sheet("""
-    url,asked by,size,found,start,setup,first byte,end,type,blocking,protocol,limit
-    /a,/ + b c.js,4 kB,10,20,30,60,1.5 s,Script,Yes,h2,9
+    url,asked by,size,found,start,setup,first byte,end,type,blocking,protocol,limit,browser priority
+    /a,/ + b c.js,4 kB,10,20,30,60,1.5 s,Script,Yes,h2,9,Low
     First paint,700
     """)
   expect sheet.first_paint == 700
@@ -17,6 +17,7 @@ test "every column is read" {
       end: 1500,
       kind: :script,
       blocks_paint: true,
+      is_low_priority: true,
       is_multiplexed: true,
       limit: 9,
     },

@@ -24,6 +24,10 @@ const columns: List<(Text, Text)> = [
     "Yes for a file that holds up the first paint, and script, style, image and so on.",
   ),
   (
+    "browser priority",
+    "From a HAR file. A script or style sheet that's Low, VeryLow or Lowest isn't guessed to block the paint.",
+  ),
+  (
     "protocol, limit",
     "A host has 6 connections, or 100 streams on h2 and h3, unless you give its limit.",
   ),
