@@ -61,3 +61,26 @@ test "a file's askers are all the rows that it names, and it stays while any of 
     expect left.has(id) == (id != struck and (askers.is_empty() or askers.any(it => left.has(it))))
   }
 }
+
+const two_versions = """
+  url,asked by,start,end
+  https://shop.example/,,0,100
+  https://shop.example/js/app.js?v=3,/,100,200
+  https://shop.example/js/app.js?v=4,/,100,250
+  a.json,app.js?v=4,260,300
+  b.json,/js/app.js?v=4:12,260,300
+  """
+
+test "a name or a path with a query means the row that has that query" {
+  load = read_load(two_versions)
+  expect load.notes == []
+  expect estimate(load, [2]).downloads.map(it => it.file) == [0, 1]
+  expect estimate(load, [1]).downloads.map(it => it.file) == [0, 2, 3, 4]
+}
+
+test "an asker is unknown if no row has its query" {
+  load = read_load(two_versions.replace("a.json,app.js?v=4", "a.json,app.js?v=5"))
+  expect load.notes
+    == ["a.json is asked for by “app.js?v=5”, which isn't another file in the table."]
+  expect load.recording.files[3].askers.is_empty()
+}
