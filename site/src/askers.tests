@@ -4,8 +4,15 @@ import ./timeline { estimate }
 type Folder = js | lib
 type Name = app | map
 
+table Query | written: Str {
+  absent    | ""
+  version   | "?v=4"
+  longer    | "?v=41"
+  marked    | "?family=A+B/C:400"
+}
+
 // With so few addresses, rows often have the same one, or the same name.
-data Address { folder: Folder, name: Name }
+data Address { folder: Folder, name: Name, query: Query }
 
 type Form = whole | path | short
 data Mention { address: Address, form: Form, has_line: Bool }
@@ -20,7 +27,7 @@ fn Address.written(self, form: Form) -> Text {
     :short => ""
   }
 
-  "{front}{@name.name}.js"
+  "{front}{@name.name}.js{@query.written}"
 }
 
 fn table_of(rows: [Row]) -> Text {
@@ -35,7 +42,10 @@ fn table_of(rows: [Row]) -> Text {
 }
 
 fn Mention.fits(self, other: Address) -> Bool {
-  other.name == @address.name and (@form == :short or other.folder == @address.folder)
+  takes_any_query = @address.query == :absent and @form != :whole
+  other.name == @address.name
+    and (@form == :short or other.folder == @address.folder)
+    and (takes_any_query or other.query == @address.query)
 }
 
 // Each mention means the first address that it fits, and so every other row with that address.
@@ -83,4 +93,10 @@ test "an asker is unknown if no row has its query" {
   expect load.notes
     == ["a.json is asked for by “app.js?v=5”, which isn't another file in the table."]
   expect load.recording.files[3].askers.is_empty()
+}
+
+test "a query that looks like a list is one asker, with or without a line" {
+  asker = each("app.js?v=4,5", "app.js?v=4,5:12")
+  load = read_load("{two_versions}\n\"/js/app.js?v=4,5#top\",/,300,400\nc.json,\"{asker}\",400,500")
+  expect load.recording.files[6].askers == [5] and load.notes.is_empty()
 }
