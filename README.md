@@ -69,6 +69,9 @@ The spec leaves these open, so they're this page's choices.
   room, its explanation says that the browser held it back.
 - A host has 6 connections, or 100 streams on HTTP/2 and HTTP/3, unless the table gives a `limit`.
   If the recording ran more at once, that's the limit, and the page says so.
+- An asker is a whole address, a path or a short name, and a line number may follow, as in
+  `app.js:12`. A path or a short name with a query, as in `app.js?v=4`, means the rows that have that
+  path or name and exactly that query. If no row has that query, the asker is unknown.
 - When an asker means an address that several rows have, each of them is an asker, apart from the
   asked-for row itself. So a download stays while any copy of its asker does. Each row is still
   struck out by itself. A name that fits different addresses means the first of them, with a note.

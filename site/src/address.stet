@@ -18,6 +18,8 @@ pub fn short_name(url: Str) -> Text {
   if host.is_empty() { url } else { host }
 }
 
+pub fn query(url: Str) -> Str? { url.cut('#').0.cut('?').1 }
+
 // Reads a browser's name for a kind of file, or an extension.
 pub table kind_named(word: Str) -> Kind? {
   "document" or "html" or "htm" or "iframe"    => :document
@@ -43,5 +45,6 @@ expect short_name("https://shop.example/") == "shop.example"
 expect short_name("https://shop.example/sale/#top") == "sale"
 expect short_name("hero photo.jpg") == "hero photo.jpg"
 expect short_name("/") == "/"
+expect query("/a.js?v=4?5#top") == "v=4?5" and query("/a.js#top?v=4") is none
 expect kind_by_extension("/Site.CSS?v=1.2") == :style
 expect kind_by_extension("https://example.js/") is none

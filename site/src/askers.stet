@@ -83,25 +83,33 @@ fn names_in(written: Str, directory: Directory) -> List<Text> {
   var spaced = Text(written)
   for mark in [",", ";", "|", "+"] { spaced = spaced.replace(mark, " ") }
   parts = spaced.split(' ').list().filter(it => not it.is_empty()).map(it => Text(it))
-  if directory.has(written) or not parts.any(it => directory.has(it)) { [written] } else { parts }
+  is_one_name = directory.has(without_line(written, directory))
+  if is_one_name or not parts.any(it => directory.has(it)) { [written] } else { parts }
 }
 
 fn make_directory(entries: [Entry]) -> Directory {
   var directory = Directory()
   for id, entry in entries {
-    names: List<Text> = [entry.url, address.split_host(entry.url).1, address.short_name(entry.url)]
+    (path, short) = (address.split_host(entry.url).1, address.short_name(entry.url))
+    var names: List<Text> = [entry.url, path, short]
+    if address.query(entry.url) is some(query) { names += ["{path}?{query}", "{short}?{query}"] }
     for name in Set.of(names) { directory.get_or_insert(name, []).push(id) }
   }
 
   directory
 }
 
-// A whole address wins over a path or a short name. Browsers add a line, as in "app.js:12".
+// A whole address wins over a path or a short name.
 fn look_up(name: Str, entries: [Entry], directory: Directory) -> List<FileId> {
-  (before, line) = name.cut_last(':')
-  has_line = not directory.has(name) and (line else "").to_int() is not none
-  wanted = if has_line { before } else { name }
+  wanted = without_line(name, directory)
   matches = directory.get(wanted) else return []
   exact = matches.filter(id => entries[id].url == wanted)
   if exact.is_empty() { matches } else { exact }
+}
+
+// Browsers add a line, as in "app.js:12".
+fn without_line(name: Str, directory: Directory) -> Str {
+  (before, line) = name.cut_last(':')
+  has_line = not directory.has(name) and (line else "").to_int() is not none
+  if has_line { before } else { name }
 }
