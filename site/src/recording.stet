@@ -76,11 +76,8 @@ fn invert_askers(files: [Resource]) -> List<List<FileId>> {
 
   var asks_for = List.filled(files.size, List<FileId>())
   for id, file in files {
-    invariant asks_for.size == files.size and mirrors_askers(asks_for, files[..id])
-
     spec before = asks_for
     for at, asker in file.askers {
-      invariant asks_for.size == files.size
       invariant every i, asked in asks_for {
         every other: FileId {
           asked.has(other) == (before[i].has(other) or (other == id and file.askers[..at].has(i)))
