@@ -50,11 +50,12 @@ The first four are the claims on `estimate` in site/src/timeline.stet.
 That a recording is in order and fits its hosts' limits is checked each time that one is built.
 
 The rest is only tested: that an estimate ends without a panic; reading a table or a HAR file, which
-includes finding each file's askers and each host's limit; how much setup and transfer time an
-estimate moves, and its first paint; the explanations and suggestions; and all that's drawn. The page
-tests read the bars back against the ruler. HAR files are tested only with hand-written entries.
-Zooming by Ctrl and the wheel was tried just once, outside the tests, which can't send it. No estimate has been
-compared with a real site's second load.
+includes finding each file's askers and their copies, the paint's blockers and each host's limit; how
+much setup and transfer time an estimate moves, the cap on that, and its first paint; the explanations
+and suggestions; and all that's drawn. Askers, priorities and the cap are also tested on generated
+loads. The page tests read the bars back against the ruler. HAR files are tested only with made-up
+entries. Zooming by Ctrl and the wheel was tried just once, outside the tests, which can't send it.
+No estimate has been compared with a real site's second load.
 
 ## What it assumes
 
