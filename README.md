@@ -39,7 +39,7 @@ The first four are the claims on `estimate` in site/src/timeline.stet.
    struck out stays if it loads by itself or a remaining file asks for it, and goes otherwise. Files
    that only ask for each other go together.
 2. **No download starts before it's discovered,** or before the first byte of some file that asks
-   for it, if it has askers.
+   for it, if it has askers. It's discovered as soon as any remaining file asks for it.
 3. **No host has more downloads under way than its limit.** And once a file is discovered, it's held
    back only as long as it was in the recording, and then only while its host is full.
 4. **With nothing struck out, the estimate matches the recording** in every time of every download.

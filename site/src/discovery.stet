@@ -78,6 +78,24 @@ pub spec fn is_found_at(
   }
 }
 
+// None of `downloads` asks for the file before that moment.
+pub spec fn is_unknown_before(
+  recording: Recording,
+  file: FileId,
+  moment: Ms,
+  downloads: [Download],
+) -> Bool {
+  every sooner: Ms {
+    if sooner < moment { not is_found_at(recording, file, sooner, downloads) }
+  }
+}
+
+// A file with several askers is found through the one that asks soonest, wherever that is in the
+// list.
+pub spec fn finds_each_at_first_asking(downloads: [Download], recording: Recording) -> Bool {
+  every it in downloads { is_unknown_before(recording, it.file, it.found, downloads) }
+}
+
 // The file loads by itself, or one of `downloads` asks for it.
 pub spec fn is_wanted(recording: Recording, file: FileId, downloads: [Download]) -> Bool {
   require file < recording.files.size

@@ -1,5 +1,5 @@
 // Plays a recording again without some of its files, in a model of a browser.
-import ./discovery { Status, ask, first_status, is_found_at, is_wanted }
+import ./discovery { Status, ask, first_status, is_found_at, is_unknown_before, is_wanted }
 import ./download { Download, FileId, HostId, Ms, in_use, use_only_falls }
 import ./recording { Recording, is_full, keeps_limits, waits_only_when_full }
 import ./setup { estimated_setup }
@@ -10,6 +10,7 @@ pub fn replay(recording: Recording, struck: [FileId], savings: [Ms]) -> List<Dow
   require savings.size == recording.files.size
   claim discovery.has_only_what_is_asked_for(result, recording, struck)
   claim discovery.has_all_that_is_asked_for(result, recording, struck)
+  claim discovery.finds_each_at_first_asking(result, recording)
   claim keeps_limits(result, recording.hosts) and waits_only_when_full(result, recording.hosts)
   claim if changes_nothing(struck, savings) { result == recording.downloads }
 
@@ -47,6 +48,7 @@ type Browser {
       and not @struck.has(it.file)
   }
   claim every i, it in @started { is_found_at(@recording, it.file, it.found, @started[..i]) }
+  claim discovery.finds_each_at_first_asking(@started, @recording)
   claim keeps_limits(@started, @recording.hosts)
   claim waits_only_when_full(@started, @recording.hosts)
   claim every file, status in @statuses { (status is :struck_out) == @struck.has(file) }
@@ -58,6 +60,9 @@ type Browser {
   }
   claim every file, status in @statuses {
     if status is :found(moment) { is_found_at(@recording, file, moment, @started) }
+  }
+  claim every file, status in @statuses {
+    if status is :found(moment) { is_unknown_before(@recording, file, moment, @started) }
   }
   claim every file, status in @statuses {
     recorded = @recording.downloads[file]

@@ -15,6 +15,7 @@ pub fn recorded(load: Load) -> Timeline { timeline(load, load.recording.download
 pub fn estimate(load: Load, struck: [FileId]) -> Timeline {
   claim has_only_what_is_asked_for(result.downloads, load.recording, struck)
   claim has_all_that_is_asked_for(result.downloads, load.recording, struck)
+  claim discovery.finds_each_at_first_asking(result.downloads, load.recording)
   claim keeps_limits(result.downloads, load.recording.hosts)
   claim waits_only_when_full(result.downloads, load.recording.hosts)
   claim if struck.is_empty() {

@@ -29,6 +29,19 @@ test "a file that something else asks for stays, and waits to be asked for" {
     == ["/ 0-100", "map.js 100-500", "lib.js 500-580", "lib.css 590-680"]
 }
 
+test "of the askers that are left, the one that asks soonest counts, though it started later" {
+  table = """
+    url,asked by,start,end
+    /,,0,100
+    chat.js,/,100,200
+    map.js,/,100,500
+    menu.js,/,150,400
+    film.js,/,160,600
+    lib.js,chat.js + map.js + menu.js + film.js,220,300
+    """
+  expect without("chat.js", table).last() == "lib.js 400-480"
+}
+
 test "a file stays until every copy of its asker has gone" {
   expect without("chat.js", library_twice)
     == ["/ 0-100", "map.js 100-600", "lib.js 600-700", "tiles.json 710-800"]
