@@ -91,6 +91,9 @@ The spec leaves these open, so they're this page's choices.
 - A file is asked for as long after its asker as it was in the recording. It can come later than it
   did, if only a slower asker is left, and then it no longer blocks the paint for one that has gone.
 - If the download that opened a connection goes, the next one pays for the setup.
+- The line's rate at a moment is the sum of the rates of the transfers then under way, from all
+  hosts. Its **usual rate** is the lowest rate such that at least half of the recording's bytes came
+  at that rate or less. So idle time doesn't lower it, and a brief spike doesn't raise it.
 - While the line ran at 70% or more of its usual rate, the removed files' share of it goes to the
   rest. Downloads that move aren't slowed by those that they now overlap, so the estimated bandwidth
   can be more than the line would carry.

@@ -48,6 +48,11 @@ pub fn time_freed(recording: Recording, kept: [FileId]) -> List<Ms> {
     every ms in result { ms == 0 }
   }
 
+  spec rate = usual_rate(flows(recording.files, recording.downloads))
+  claim every id, it in recording.downloads {
+    may_gain(recording.files[id], result[id], removed_beside(recording, it, kept), rate)
+  }
+
   removed = recording.downloads.filter(it => not kept.has(it.file))
   if removed.is_empty() { return List.filled(recording.downloads.size, Ms(0)) }
 
@@ -56,27 +61,43 @@ pub fn time_freed(recording: Recording, kept: [FileId]) -> List<Ms> {
   busy = all.filter(flow => flow.rate > 0.0 and flow.rate >= busy_share * usual)
   shares = busy.map(flow => (flow, rate_at(recording.files, removed, flow.from) / flow.rate))
   recording.downloads.map(it => {
+    beside = removed.count(other => other.first_byte < it.end and it.first_byte < other.end)
+    prove beside == removed_beside(recording, it, kept)
+    if beside == 0 { return 0 }
     file = recording.files[it.file]
-    var ms = gain(it, shares)
-    if ms > 0.0 and not file.has_first_byte { ms = min(ms, cap(it, file.bytes, removed, usual)) }
-    ms.round().to_int_clamped(0, it.transfer())
+    ms = gain(it, shares)
+    if file.has_first_byte { ms } else { min(ms, cap(file.bytes, beside, usual)) }
   })
 }
 
-fn gain(download: Download, shares: [(Flow, F64)]) -> F64 {
+// How many downloads that aren't kept had a transfer that overlapped this one's in the recording.
+pub spec fn removed_beside(recording: Recording, recorded: Download, kept: [FileId]) -> Size {
+  recording.downloads.count(
+    it => not kept.has(it.file)
+      and max(it.first_byte, recorded.first_byte) < min(it.end, recorded.end)
+  )
+}
+
+// A file gains nothing unless a removed download ran beside it. If its row has no first byte, it
+// gains no more for each of those than the time that its own bytes take at `rate`, rounded last.
+pub spec fn may_gain(file: Resource, ms: Int, beside: Size, rate: F64) -> Bool {
+  if beside == 0 { return ms == 0 }
+  file.has_first_byte or ms <= (F64(file.bytes * beside) / rate).round().to_int_clamped(0)
+}
+
+fn gain(download: Download, shares: [(Flow, F64)]) -> Ms {
   var ms = 0.0
   for (flow, share) in shares {
     ms += share * F64(max(0, min(flow.to, download.end) - max(flow.from, download.first_byte)))
   }
 
-  ms
+  ms.round().to_int_clamped(0, download.transfer())
 }
 
 // With no first byte, most of a transfer may have been a wait for the server. So each removed
 // download beside it is guessed to have cost it no more than its own bytes take at `rate`.
-fn cap(download: Download, bytes: Size, removed: [Download], rate: F64) -> F64 {
-  beside = removed.count(it => it.first_byte < download.end and download.first_byte < it.end)
-  F64(bytes * beside) / rate
+fn cap(bytes: Size, beside: Size, rate: F64) -> Ms {
+  (F64(bytes * beside) / rate).round().to_int_clamped(0)
 }
 
 // Half of all the bytes came at this rate or less. A brief spike doesn't move it, as it would the

@@ -69,3 +69,47 @@ test "a row with no first byte gains as if it had one, up to its cap" (
     expect F64(was.transfer() - now.transfer()) == due.round()
   }
 }
+
+// Whole rates keep the model's comparisons exact.
+type Rate = u8 where it <= 10
+data Steady { from: Ticks, length: Ticks, rate: Rate, is_kept: Bool }
+type Steadies = List<Steady> where it.size <= 8
+
+fn steady_rate(transfers: [Steady], moment: Int) -> Int {
+  transfers.filter(it => it.from <= moment / 10 <= it.from + it.length).sum(it => Int(it.rate))
+}
+
+test "the usual rate and the gains agree with a count of each millisecond" (drawn: Steadies) {
+  transfers = drawn.sorted_by(it => it.from)
+  entries = transfers.map(it => {
+    (start, length) = (10 * Int(it.from), 10 * Int(it.length) + 10)
+    Entry { url: "a", bytes: length * it.rate, start, first_byte: start, end: start + length }
+  })
+
+  recording = assemble(Sheet { entries }).recording
+
+  rates = List.filled_by(130, moment => steady_rate(transfers, moment))
+  usual = rates.filter(rate => 2 * rates.filter(it => it <= rate).sum() >= rates.sum()).min() else 0
+  expect usual_rate(flows(recording.files, recording.downloads)) == F64(usual)
+
+  kept = recording.downloads.map(it => it.file).filter(id => transfers[id].is_kept)
+  freed = time_freed(recording, kept)
+  removed = transfers.filter(it => not it.is_kept)
+  for id in kept {
+    var due = 0.0
+    for moment in entries[id].start..entries[id].end {
+      if rates[moment] > 0 and 100 * rates[moment] >= 70 * usual {
+        due += F64(steady_rate(removed, moment)) / F64(rates[moment])
+      }
+    }
+
+    // A sum that ends in exactly a half may round either way.
+    expect (F64(freed[id]) - due).abs() <= 0.500001
+  }
+}
+
+test "the line is busy from exactly 70% of its usual rate" {
+  (size, freed) = each(("35000", 50), ("34999", 0))
+  recording = read_load(stages.replace("40 kB", size)).recording
+  expect time_freed(recording, [0, 1, 3, 5])[1] == freed
+}

@@ -133,3 +133,30 @@ pub spec fn has_all_that_is_asked_for(
     }
   }
 }
+
+// The two rules above settle which files stay, whatever their times.
+pub proof fn same_files_stay(
+  one: [Download],
+  other: [Download],
+  recording: Recording,
+  struck: [FileId],
+) {
+  require has_only_what_is_asked_for(one, recording, struck)
+  require has_all_that_is_asked_for(other, recording, struck)
+  claim every it in one {
+    any same in other { same.file == it.file }
+  }
+
+  if one.size > 0 {
+    same_files_stay(one[..one.size - 1], other, recording, struck)
+  }
+}
+
+pub proof fn askers_come_first(downloads: [Download], recording: Recording, struck: [FileId]) {
+  require has_only_what_is_asked_for(downloads, recording, struck)
+  claim every it in downloads {
+    askers = recording.files[it.file].askers
+    askers.is_empty()
+      or (any asker in downloads { askers.has(asker.file) and asker.first_byte <= it.start })
+  }
+}

@@ -33,6 +33,13 @@ pub fn Download.moved(self, found: Ms, start: Ms, setup: Ms, saving: Ms) -> Down
   Download { ..self, found, ready: found + @held(), start, sent, first_byte, end, released }
 }
 
+// From its request on, it takes as long as `recorded` did, apart from the saving on its transfer.
+pub spec fn Download.is_move_of(self, recorded: Download, saving: Ms) -> Bool {
+  @first_byte - @sent == recorded.first_byte - recorded.sent
+    and @end - @first_byte == max(1, recorded.end - recorded.first_byte - saving)
+    and @released - @end == recorded.released - recorded.end
+}
+
 pub fn Download.occupies(self, host: HostId, moment: Int) -> Bool {
   @host == host and @start <= moment < @released
 }

@@ -12,11 +12,19 @@ pub fn replay(recording: Recording, struck: [FileId], savings: [Ms]) -> List<Dow
   claim discovery.has_all_that_is_asked_for(result, recording, struck)
   claim discovery.finds_each_at_first_asking(result, recording)
   claim keeps_limits(result, recording.hosts) and waits_only_when_full(result, recording.hosts)
+  claim every it in result {
+    it.is_move_of(recording.downloads[it.file], savings[it.file])
+  }
+
   claim if changes_nothing(struck, savings) { result == recording.downloads }
 
   var browser = Browser(recording, struck)
   loop {
     invariant identical(browser.recording, recording) and browser.struck == struck
+    invariant every it in browser.started {
+      it.is_move_of(recording.downloads[it.file], savings[it.file])
+    }
+
     invariant if changes_nothing(struck, savings) { browser.is_on_track() }
 
     if browser.next_to_start() is some(file) {
@@ -140,6 +148,10 @@ fn Browser.next_to_start(self) -> FileId? {
 fn Browser.start(edit self, file: FileId, saving: Ms) {
   proved require @can_start(file) and (every earlier in 0..file { not @can_start(earlier) })
   claim identical(@recording, old @recording) and @struck == old @struck
+  claim @started.last() is some(it)
+    and @started == old @started + [it]
+    and it.file == file
+    and it.is_move_of(@recording.downloads[file], saving)
   claim if (old self).is_on_track() and saving == 0 { @is_on_track() }
 
   proof starts_as_recorded(self, file)

@@ -1,5 +1,5 @@
 // A whole load with its headline figures, as it was recorded or as it's estimated.
-import ./bandwidth
+import ./bandwidth { may_gain, removed_beside }
 import ./discovery { has_all_that_is_asked_for, has_only_what_is_asked_for }
 import ./download { Download, FileId, Ms, finish }
 import ./load { Load }
@@ -37,10 +37,35 @@ pub fn estimate(load: Load, struck: [FileId]) -> Timeline {
     }
   }
 
+  // A server takes just as long as it did, and a transfer never takes longer.
+  claim every it in result.downloads {
+    was = load.recording.downloads[it.file]
+    it.server_time() == was.server_time() and it.transfer() <= was.transfer()
+  }
+
+  // A transfer gains only from the removed downloads beside it, and never more than its cap.
+  spec rate = bandwidth.usual_rate(bandwidth.flows(load.recording.files, load.recording.downloads))
+  claim every it in result.downloads {
+    was = load.recording.downloads[it.file]
+    beside = removed_beside(load.recording, was, result.downloads.map(left => left.file))
+    may_gain(load.recording.files[it.file], was.transfer() - it.transfer(), beside, rate)
+  }
+
   // The first replay shows which files go, and the second gives their bandwidth to the rest.
   recording = load.recording
-  kept = replay(recording, struck, List.filled(recording.files.size, Ms(0))).map(it => it.file)
-  timeline(load, replay(recording, struck, bandwidth.time_freed(recording, kept)))
+  first = replay(recording, struck, List.filled(recording.files.size, Ms(0)))
+  kept = first.map(it => it.file)
+  second = replay(recording, struck, bandwidth.time_freed(recording, kept))
+  proof discovery.askers_come_first(second, recording, struck)
+  proof discovery.same_files_stay(first, second, recording, struck)
+  proof discovery.same_files_stay(second, first, recording, struck)
+  prove every file: FileId { kept.has(file) == second.map(left => left.file).has(file) }
+  prove every was in recording.downloads {
+    removed_beside(recording, was, kept)
+      == removed_beside(recording, was, second.map(left => left.file))
+  }
+
+  timeline(load, second)
 }
 
 fn timeline(load: Load, downloads: [Download]) -> Timeline {
