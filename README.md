@@ -76,6 +76,13 @@ The spec leaves these open, so they're this page's choices.
 - When an asker means an address that several rows have, each of them is an asker, apart from the
   asked-for row itself. So a download stays while any copy of its asker does. Each row is still
   struck out by itself. A name that fits different addresses means the first of them, with a note.
+- A file was **discovered through** one of the askers that started before it, its *finder*. That's
+  the first to end of those that had begun to arrive by its `found` time. If there's no such time or
+  no such asker, it's the first to end of those that had begun by its start, or else of them all. Of
+  askers that end together, it's the one that's named first.
+- A file can't come before its finder's first byte. An earlier `found` time is moved up to that
+  byte. If the file even started before it, the byte is moved back to that start, with a note if
+  that's by more than 2 ms.
 - An asker that isn't in the table is ignored. A file that started before all of its askers loads
   by itself. The page notes each of these.
 - With no `blocking` column, the page, its scripts, its style sheets and their imports block the

@@ -19,7 +19,7 @@ pub fn find_askers(
   var all = List<List<FileId>>()
   for id, entry in entries {
     var askers = named_askers(id, entries, directory, edit notes)
-    askers.sort_by(it => (it > id, downloads[it].first_byte > entry.start, downloads[it].end))
+    askers.sort_by(it => (lateness(downloads[it], id, entry), downloads[it].end))
     if askers.first() is some(finder) {
       if finder < id {
         arrive_before(entry, edit downloads[finder], edit notes)
@@ -35,6 +35,13 @@ pub fn find_askers(
   }
 
   all
+}
+
+// The lower this is, the less the table's times have to bend for `asker` to be the file's finder.
+fn lateness(asker: Download, id: FileId, entry: Entry) -> Int {
+  if asker.file > id { return 3 }
+  if asker.first_byte > entry.start { return 2 }
+  if asker.first_byte > (entry.found else entry.start) { 1 } else { 0 }
 }
 
 // Something of the finder must have come by the time that `entry` started, if only an early hint.

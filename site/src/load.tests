@@ -42,6 +42,17 @@ test "a file that started before its asker's first byte still depends on it" {
     == ["a.css started before its asker's first byte, so that byte is taken to have come by then."]
 }
 
+test "a file keeps its time of discovery if any of its askers had begun to arrive by then" {
+  recording = read_load("""
+    url,asked by,found,start,first byte,end
+    /,,0,0,50,500
+    app.js,/,60,60,200,250
+    lib.js,app.js + /,100,300,350,400
+    """).recording
+  expect recording.downloads[2].found == 100
+  expect recording.files[2].askers == [0, 1]
+}
+
 test "several askers can be listed in any usual way" {
   list = each("a + b", "a+b", "a; b", "a b", "a|b", `"a, b"`)
   load = read_load("url,asked by,start,end\na,,0,1\nb,,0,2\nc,{list},5,9")
