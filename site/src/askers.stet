@@ -2,6 +2,7 @@
 import ./address
 import ./download { Download, FileId }
 import ./entry { Entry }
+import ./faithful
 
 // The files that go by each name, in the order that they started.
 type Directory = Map<Text, List<FileId>>
@@ -15,6 +16,20 @@ pub fn find_askers(
   edit downloads: List<Download>,
   edit notes: List<Text>,
 ) -> List<List<FileId>> {
+  proved require faithful.has_times_of(downloads, entries)
+  claim result.size == entries.size and faithful.has_times_of(downloads, entries)
+  claim every id, it in downloads {
+    was = (old downloads)[id]
+    it.host == was.host and it.released == was.released
+  }
+
+  claim every id, it in downloads {
+    it.first_byte == (old downloads)[id].first_byte
+      or (any other, askers in result {
+        askers.first() == id and entries[other].start == it.first_byte
+      })
+  }
+
   directory = make_directory(entries)
   var all = List<List<FileId>>()
   for id, entry in entries {

@@ -22,5 +22,15 @@ pub type Limit = Size where it >= 1
 
 pub data Sheet { entries: List<Entry>, first_paint: Ms? = none }
 
+// Rows that start together stay in the order that they were written.
+pub fn Sheet.in_order(self) -> List<Entry> {
+  claim is_permutation(result, @entries)
+  claim every id, it in result {
+    every earlier in 0..id { result[earlier].start <= it.start }
+  }
+
+  @entries.sorted_by(entry => entry.start)
+}
+
 // Why a text can't be used. Lines are counted from 1.
 pub data Problem { message: Text, line: Size? = none }

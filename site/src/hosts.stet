@@ -13,6 +13,11 @@ const handover_ms = 5
 // Keeps a connection taken through its handover. Without this, a busy host would seem to have room
 // for a moment after each download, and no long wait could be blamed on its limit.
 pub fn bridge_handovers(edit downloads: List<Download>) {
+  claim downloads.size == (old downloads).size
+  claim every id, it in downloads {
+    it == Download { ..(old downloads)[id], released: it.released }
+  }
+
   var unclaimed = List<Size>()
   for next in 0..downloads.size {
     (host, start) = (downloads[next].host, downloads[next].start)
@@ -36,6 +41,8 @@ pub fn describe_host(
   downloads: [Download],
   edit notes: List<Text>,
 ) -> Host {
+  claim result.name == name
+
   own = downloads.filter(it => it.host == id)
   is_multiplexed = own.any(it => entries[it.file].is_multiplexed)
   usual = if is_multiplexed { usual_streams } else { usual_connections }

@@ -3,6 +3,7 @@ import ./address
 import ./askers { find_askers }
 import ./download { Download, FileId, Ms }
 import ./entry { Entry, Problem, Sheet }
+import ./faithful
 import ./hosts
 import ./recording { Recording, Resource }
 import ./sheet
@@ -12,15 +13,46 @@ pub data Load { recording: Recording, recorded_paint: Ms?, notes: List<Text> }
 
 pub fn read_load(text: Str) -> Load fails Problem { assemble(sheet.read_sheet(text)) }
 
+// These claims tie the recording, from which the estimate's proofs start, to the table.
 pub fn assemble(table: Sheet) -> Load {
-  entries = table.entries.sorted_by(entry => entry.start)
+  spec rows = table.in_order()
+  claim result.recorded_paint == table.first_paint
+  claim faithful.has_files_of(result.recording.files, rows)
+  claim faithful.has_times_of(result.recording.downloads, rows)
+  claim faithful.has_first_bytes_of(result.recording.downloads, result.recording.files, rows)
+  claim faithful.has_found_times_of(result.recording.downloads, result.recording.files, rows)
+  claim faithful.has_hosts_of(
+    result.recording.downloads,
+    result.recording.hosts.map(it => it.name),
+    rows,
+  )
+
+  entries = table.in_order()
   var notes = List<Text>(), host_names = List<Text>()
   var downloads = time_entries(entries, edit host_names)
   hosts.bridge_handovers(edit downloads)
 
   var files = List<Resource>()
   all_askers = find_askers(entries, edit downloads, edit notes)
+  spec timed = downloads
   for id, askers in all_askers {
+    invariant faithful.has_files_of(files, entries[..id])
+    invariant every i, file in files { file.askers == all_askers[i] }
+    invariant downloads.size == timed.size
+    invariant every i, it in downloads {
+      it == Download { ..timed[i], found: it.found, ready: it.ready }
+    }
+
+    invariant every i in 0..id {
+      if entries[i].found is some(stated) {
+        if all_askers[i].first() is some(finder) {
+          finder < timed.size and downloads[i].found == max(stated, timed[finder].first_byte)
+        } else {
+          downloads[i].found == stated
+        }
+      }
+    }
+
     downloads[id] =
       with_discovery(downloads[id], entries[id].found, askers.first().map(it => downloads[it]))
     files.push(describe_file(id, entries[id], askers))
@@ -29,6 +61,8 @@ pub fn assemble(table: Sheet) -> Load {
   mark_blockers(edit files, entries, table.first_paint, edit notes)
   var described = List<recording.Host>()
   for id, name in host_names {
+    invariant described.map(it => it.name) == host_names[..id]
+
     described.push(hosts.describe_host(id, name, entries, downloads, edit notes))
   }
 
@@ -41,8 +75,18 @@ pub fn assemble(table: Sheet) -> Load {
 
 // A file with no host is on the page's own. Every download takes at least a millisecond.
 fn time_entries(entries: [Entry], edit host_names: List<Text>) -> List<Download> {
+  proved require host_names.is_empty()
+  claim faithful.has_times_of(result, entries)
+  claim faithful.has_hosts_of(result, host_names, entries)
+  claim every id, it in result {
+    it.first_byte == faithful.stated_first_byte(entries[id]) and it.released == it.end
+  }
+
   var downloads = List<Download>()
   for file, entry in entries {
+    invariant faithful.has_hosts_of(downloads, host_names, entries[..file])
+    invariant if file == 0 { host_names.is_empty() } else { downloads[0].host == 0 }
+
     var name = address.split_host(entry.url).0
     if name.is_empty() { name = host_names.first() else "this site" }
     if not host_names.has(name) { host_names.push(name) }
@@ -95,6 +139,11 @@ fn describe_file(id: FileId, entry: Entry, askers: [FileId]) -> Resource {
 
 // A table that marks any file is believed about them all. Otherwise the blockers are guessed.
 fn mark_blockers(edit files: List<Resource>, entries: [Entry], paint: Ms?, edit notes: List<Text>) {
+  claim files.size == (old files).size
+  claim every id, file in files {
+    identical(file, Resource { ..(old files)[id], blocks_paint: file.blocks_paint })
+  }
+
   is_marked = entries.any(entry => entry.blocks_paint is not none)
   for id, entry in entries {
     is_in_time = entry.end <= (paint else entry.end)

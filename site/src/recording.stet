@@ -114,6 +114,11 @@ pub fn Recording.new(
   given: [Download],
 ) -> Recording {
   require is_consistent(files, hosts, given)
+  claim identical(result.files, old files) and identical(result.hosts, old hosts)
+  claim every id, it in result.downloads {
+    it == Download { ..given[id], found: it.found, ready: it.ready }
+      and it.found == if result.files[id].has_found_time { given[id].found } else { it.ready }
+  }
 
   var downloads = List<Download>()
   var rushes = List.filled(hosts.size, Rush {})

@@ -1,0 +1,75 @@
+// What it means for a recording to say what its table does. `rows` are in the order that they
+// started, so each has its file's position.
+import ./address
+import ./download { Download }
+import ./entry { Entry }
+import ./recording { Resource }
+
+pub spec fn has_files_of(files: [Resource], rows: [Entry]) -> Bool {
+  files.size == rows.size
+    and (every id, file in files {
+      file.url == rows[id].url
+        and file.bytes == rows[id].bytes
+        and file.has_found_time == (rows[id].found is not none)
+        and file.has_first_byte == (rows[id].first_byte is not none)
+    })
+}
+
+// With none given, it comes as the request goes out. A transfer takes at least a millisecond.
+pub spec fn stated_first_byte(row: Entry) -> Int {
+  min(row.first_byte else (row.start + row.setup), max(row.start, row.end - 1))
+}
+
+// A first byte may be sooner than its row says, and then it cuts the setup short.
+pub spec fn has_times_of(downloads: [Download], rows: [Entry]) -> Bool {
+  downloads.size == rows.size
+    and (every id, it in downloads {
+      it.file == id
+        and it.start == rows[id].start
+        and it.sent == min(rows[id].start + rows[id].setup, it.first_byte)
+        and it.first_byte <= stated_first_byte(rows[id])
+        and it.end == max(rows[id].end, rows[id].start + 1)
+    })
+}
+
+// A first byte is its row's, unless a file that was discovered through it had already started.
+pub spec fn has_first_bytes_of(downloads: [Download], files: [Resource], rows: [Entry]) -> Bool {
+  downloads.size == files.size == rows.size
+    and (every id, it in downloads {
+      it.first_byte == stated_first_byte(rows[id])
+        or (any other, file in files {
+          file.askers.first() == id and rows[other].start == it.first_byte
+        })
+    })
+}
+
+// A file was found when its row says, or at its finder's first byte if that's later. If the row
+// doesn't say, it was never held back.
+pub spec fn has_found_times_of(downloads: [Download], files: [Resource], rows: [Entry]) -> Bool {
+  downloads.size == files.size == rows.size
+    and (every id, it in downloads {
+      match (rows[id].found, files[id].askers.first()) {
+        (some(stated), some(finder)) =>
+          finder < id and it.found == max(stated, downloads[finder].first_byte)
+        (some(stated), none) => it.found == stated
+        (none, _) => it.found == it.ready
+      }
+    })
+}
+
+// A row that names no host is on the page's.
+pub spec fn host_name(row: Entry, page: Entry) -> Str {
+  (own, pages) = (address.split_host(row.url).0, address.split_host(page.url).0)
+  if own != "" { own } else if pages != "" { pages } else { "this site" }
+}
+
+// Each download is on the host that its row names, and no host is listed twice.
+pub spec fn has_hosts_of(downloads: [Download], names: [Text], rows: [Entry]) -> Bool {
+  downloads.size == rows.size
+    and (every id, it in downloads {
+      it.host < names.size and names[it.host] == host_name(rows[id], rows[0])
+    })
+    and (every id, name in names {
+      every earlier in 0..id { names[earlier] != name }
+    })
+}

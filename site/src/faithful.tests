@@ -1,0 +1,86 @@
+// The claims begin at a table's rows. These tests begin at its text.
+import ./load { read_load }
+import ./download { Ms }
+
+table Site   | written: Str                 | host: Str {
+  unnamed    | ""                           | ""
+  shop       | "https://shop.example/"      | "shop.example"
+  capitals   | "//SHOP.example/img/"        | "shop.example"
+  other_port | "https://shop.example:8443/" | "shop.example:8443"
+}
+
+type Few = u8 where it <= 3
+type Brief = u8 where it <= 20
+type Askers = List<u8> where it.size <= 3
+
+// The rows come in any order, and short times make ties and queues common.
+data Row {
+  site: Site,
+  askers: Askers,
+  bytes: u16,
+  held: Brief?,
+  begins: Brief,
+  setup: Few,
+  server: Brief?,
+  transfer: Brief,
+  is_h2: Bool,
+  limit: Few,
+}
+
+type Rows = List<Row> where 1 <= it.size <= 12
+
+fn Row.start(self) -> Int { 3 * Int(@begins) }
+fn Row.found(self) -> Int? { max(0, @start() - (try @held)) }
+fn Row.first_byte(self) -> Int? { @start() + @setup + (try @server) }
+fn Row.end(self) -> Int { @start() + @setup + (@server else 0) + @transfer }
+
+fn cell(number: Int?) -> Text { number.map(it => "{it}") else "" }
+
+// Each file is named after its line.
+fn table_of(rows: [Row]) -> Text {
+  var table = "url,asked by,size,found,start,setup,first byte,end,protocol,limit"
+  for line, it in rows {
+    askers = it.askers.map(asker => "f{Int(asker) % rows.size}").join(" + ")
+    table += "\n{it.site.written}f{line},{askers},{it.bytes},"
+    table += "{cell(it.found())},{it.start()},{it.setup},{cell(it.first_byte())},{it.end()},"
+    table += if it.is_h2 { "h2," } else { "http/1.1," }
+    if it.limit > 0 { table += "{it.limit}" }
+  }
+
+  table
+}
+
+// Each row with its line, in the order that they started.
+fn in_order(rows: [Row]) -> List<(Int, Row)> {
+  List
+    .filled_by(rows.size, line => (Int(line), rows[line]))
+    .sorted_by(((line, row)) => (row.start(), line))
+}
+
+test "a recording has its table's files, times, hosts and paint" (rows: Rows, paint: u8?) {
+  load = read_load(table_of(rows) + (paint.map(ms => "\nfirst paint,{ms}") else ""))
+  (files, downloads) = (load.recording.files, load.recording.downloads)
+  expect load.recorded_paint == paint.map(ms => Ms(ms))
+  expect files.map(it => it.name) == in_order(rows).map(((line, _)) => "f{line}")
+
+  page = in_order(rows)[0].1
+  for id, (_, row) in in_order(rows) {
+    it = downloads[id]
+    expect files[id].bytes == row.bytes
+    expect it.start == row.start() and it.end == max(row.end(), row.start() + 1)
+
+    var first_byte = min(row.end() - row.transfer, it.end - 1)
+    for other in downloads {
+      if files[other.file].askers.first() == id { first_byte = min(first_byte, other.start) }
+    }
+
+    expect it.first_byte == first_byte and it.sent == min(row.start() + row.setup, first_byte)
+    if row.found() is some(stated) {
+      expect it.found
+        == max(stated, files[id].askers.first().map(finder => downloads[finder].first_byte) else 0)
+    }
+
+    named = [row.site.host, page.site.host].first_where(host => host != "") else "this site"
+    expect load.recording.hosts[it.host].name == named
+  }
+}
