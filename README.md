@@ -68,8 +68,14 @@ The spec leaves these open, so they're this page's choices.
   started, or earlier if its host had been full until then.
 - A file that had been found but not started was waiting for a free connection. If its host had
   room, its explanation says that the browser held it back.
-- A host has 6 connections, or 100 streams on HTTP/2 and HTTP/3, unless the table gives a `limit`.
-  If the recording ran more at once, that's the limit, and the page says so.
+- A host is an address's name and port, in any letter case. A row with none is on the page's host.
+- A host has 6 connections, or 100 streams if any of its rows is on HTTP/2 or HTTP/3. If its rows
+  give a `limit`, it has the largest of those instead. If the recording ran more at once, that's the
+  limit, and the page says so.
+- A connection can take up to **5 ms to change hands.** If a download starts that soon after another
+  on its host ended, the connection counts as taken in between, so a queue isn't broken by the gap.
+  Of several such connections, it takes the one that came free first, and each is taken only once.
+  In an estimate, a download keeps its connection for as long after its end as it did.
 - An asker is a whole address, a path or a short name, and a line number may follow, as in
   `app.js:12`. A path or a short name with a query, as in `app.js?v=4`, means the rows that have that
   path or name and exactly that query. If no row has that query, the asker is unknown.

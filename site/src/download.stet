@@ -49,6 +49,15 @@ pub fn in_use(downloads: [Download], host: HostId, moment: Int) -> Size {
   downloads.count(download => download.occupies(host, moment))
 }
 
+// Unlike `in_use`, this goes by a table's own times, and leaves out handovers.
+pub spec fn under_way(downloads: [Download], host: HostId, moment: Int) -> Size {
+  downloads.count(it => it.host == host and it.start <= moment < it.end)
+}
+
+pub spec fn was_as_busy(downloads: [Download], host: HostId, count: Int) -> Bool {
+  any moment: Ms { under_way(downloads, host, moment) >= count }
+}
+
 // The end of the last download, or 0 if there are none.
 pub fn finish(downloads: [Download]) -> Ms { downloads.map(download => download.end).max() else 0 }
 

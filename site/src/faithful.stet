@@ -1,9 +1,9 @@
 // What it means for a recording to say what its table does. `rows` are in the order that they
 // started, so each has its file's position.
 import ./address
-import ./download { Download }
+import ./download { Download, HostId, was_as_busy }
 import ./entry { Entry }
-import ./recording { Resource }
+import ./recording { Host, Resource }
 
 pub spec fn has_files_of(files: [Resource], rows: [Entry]) -> Bool {
   files.size == rows.size
@@ -72,4 +72,33 @@ pub spec fn has_hosts_of(downloads: [Download], names: [Text], rows: [Entry]) ->
     and (every id, name in names {
       every earlier in 0..id { names[earlier] != name }
     })
+}
+
+// A host's limit is the largest that its rows give, or else its protocol's. It's higher only if
+// that many of its downloads were under way at once.
+pub spec fn has_limit_of(host: Host, id: HostId, downloads: [Download], rows: [Entry]) -> Bool {
+  if downloads.size != rows.size { return false }
+  is_shared = any i, row in rows { downloads[i].host == id and row.is_multiplexed }
+  if host.is_multiplexed != is_shared { return false }
+
+  was_reached = was_as_busy(downloads, id, host.limit)
+  if (every i, row in rows { downloads[i].host != id or row.limit is none }) {
+    usual = if is_shared { 100 } else { 6 }
+    return host.limit == usual or (host.limit > usual and was_reached)
+  }
+
+  (every i, row in rows { downloads[i].host != id or (row.limit else 1) <= host.limit })
+    and (was_reached
+      or (any i, row in rows {
+        downloads[i].host == id and row.limit is some(limit) and limit == host.limit
+      }))
+}
+
+// A connection is free at its download's end, or within 5 ms as another on that host starts.
+pub spec fn has_brief_handovers(downloads: [Download]) -> Bool {
+  every it in downloads {
+    it.released == it.end
+      or (it.released <= it.end + 5
+        and (any next in downloads { next.host == it.host and next.start == it.released }))
+  }
 }

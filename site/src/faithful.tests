@@ -1,6 +1,6 @@
 // The claims begin at a table's rows. These tests begin at its text.
-import ./load { read_load }
 import ./download { Ms }
+import ./load { read_load }
 
 table Site   | written: Str                 | host: Str {
   unnamed    | ""                           | ""
@@ -83,4 +83,40 @@ test "a recording has its table's files, times, hosts and paint" (rows: Rows, pa
     named = [row.site.host, page.site.host].first_where(host => host != "") else "this site"
     expect load.recording.hosts[it.host].name == named
   }
+}
+
+test "a host has its rows' limit, or else the most that they ran at once" (rows: Rows) {
+  recording = read_load(table_of(rows)).recording
+  for id, host in recording.hosts {
+    own = recording.downloads.filter(it => it.host == id).map(it => in_order(rows)[it.file].1)
+    expect host.is_multiplexed == own.any(it => it.is_h2)
+
+    var limit = own.map(it => Int(it.limit)).max() else panic("a host has a row")
+    if limit == 0 {
+      limit = if host.is_multiplexed { 100 } else { 6 }
+    }
+
+    for moment in 0..=60 {
+      limit = max(limit, own.count(it => it.start() == moment or it.start() < moment < it.end()))
+    }
+
+    expect host.limit == limit
+  }
+}
+
+test "a download takes the connection that has been idle longest, up to 5 ms" (rows: Rows) {
+  downloads = read_load(table_of(rows)).recording.downloads
+  var handed_over = Map<Int, Ms>()
+  for next in downloads {
+    for idle in reverse 0..=5 {
+      previous = downloads.first_where(
+        it => it.host == next.host and it.end + idle == next.start and not handed_over.has(it.file)
+      ) else continue
+      handed_over[previous.file] = next.start
+      break
+    }
+  }
+
+  expect downloads.map(it => it.released)
+    == downloads.map(it => handed_over.get(it.file) else it.end)
 }

@@ -1,7 +1,10 @@
 // Works out each host's connections from the downloads that used them.
-import ./download { Download, HostId, Ms, in_use }
+import ./download { Download, HostId, Ms, in_use, under_way, was_as_busy }
 import ./entry { Entry }
+import ./faithful
 import ./recording { Host }
+
+part proofs/hosts
 
 // Browsers open six connections to a host, and servers usually allow 100 streams on a shared one.
 const usual_connections = 6
@@ -13,6 +16,14 @@ const handover_ms = 5
 // Keeps a connection taken through its handover. Without this, a busy host would seem to have room
 // for a moment after each download, and no long wait could be blamed on its limit.
 pub fn bridge_handovers(edit downloads: List<Download>) {
+  proved require every id, it in downloads {
+    it.file == id
+      and it.released == it.end
+      and (every earlier in 0..id { downloads[earlier].start <= it.start })
+  }
+
+  claim faithful.has_brief_handovers(downloads)
+  claim never_adds_to_peak(downloads)
   claim downloads.size == (old downloads).size
   claim every id, it in downloads {
     it == Download { ..(old downloads)[id], released: it.released }
@@ -20,6 +31,14 @@ pub fn bridge_handovers(edit downloads: List<Download>) {
 
   var unclaimed = List<Size>()
   for next in 0..downloads.size {
+    invariant every id in unclaimed { id < next }
+    invariant next == downloads.size
+      or is_settled(downloads[..next], unclaimed, downloads[next].start)
+    invariant downloads[next..] == (old downloads)[next..]
+    invariant reserves_within_peak(downloads[..next], unclaimed, old downloads)
+
+    spec done = downloads[..next]
+    spec waiting = unclaimed
     (host, start) = (downloads[next].host, downloads[next].start)
     just_ended = unclaimed.filter(
       id => downloads[id].host == host and start - handover_ms <= downloads[id].end <= start
@@ -27,9 +46,30 @@ pub fn bridge_handovers(edit downloads: List<Download>) {
     if just_ended.min_by(id => downloads[id].end) is some(previous) {
       downloads[previous].released = start
       unclaimed.retain(id => id != previous)
+      proof claiming_keeps_peak(
+        done,
+        waiting,
+        downloads[..next],
+        unclaimed,
+        previous,
+        start,
+        old downloads,
+      )
+    } else {
+      proof only_running_reserve(done, unclaimed, old downloads, downloads[next])
     }
 
+    proof starting_takes_one(downloads[..next], unclaimed, old downloads, downloads[next])
     unclaimed.push(next)
+  }
+
+  proof use_is_reserved(downloads, unclaimed, old downloads)
+}
+
+// Handovers never make a host seem busier than it was at some moment.
+spec fn never_adds_to_peak(downloads: [Download]) -> Bool {
+  every it in downloads {
+    was_as_busy(downloads, it.host, in_use(downloads, it.host, it.start))
   }
 }
 
@@ -41,13 +81,17 @@ pub fn describe_host(
   downloads: [Download],
   edit notes: List<Text>,
 ) -> Host {
-  claim result.name == name
+  proved require faithful.has_times_of(downloads, entries) and never_adds_to_peak(downloads)
+  claim result.name == name and faithful.has_limit_of(result, id, downloads, entries)
 
   own = downloads.filter(it => it.host == id)
   is_multiplexed = own.any(it => entries[it.file].is_multiplexed)
   usual = if is_multiplexed { usual_streams } else { usual_connections }
   expected = own.filter_map(it => entries[it.file].limit).max() else usual
   peak = own.map(it => in_use(own, id, it.start)).max() else 0
+  prove every it in own { in_use(own, id, it.start) == in_use(downloads, id, it.start) }
+  prove peak == 0 or was_as_busy(downloads, id, peak)
+  prove is_multiplexed == (any i, row in entries { downloads[i].host == id and row.is_multiplexed })
   if peak > expected {
     notes.push(
       "{name} ran {peak} downloads at once, so its limit is taken to be {peak} and not {expected}."

@@ -26,6 +26,11 @@ pub fn assemble(table: Sheet) -> Load {
     result.recording.hosts.map(it => it.name),
     rows,
   )
+  claim every id, host in result.recording.hosts {
+    faithful.has_limit_of(host, id, result.recording.downloads, rows)
+  }
+
+  claim faithful.has_brief_handovers(result.recording.downloads)
 
   entries = table.in_order()
   var notes = List<Text>(), host_names = List<Text>()
