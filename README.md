@@ -103,7 +103,16 @@ The spec leaves these open, so they're this page's choices.
 **Of an estimate**
 - A file is asked for as long after its asker as it was in the recording. It can come later than it
   did, if only a slower asker is left, and then it no longer blocks the paint for one that has gone.
-- If the download that opened a connection goes, the next one pays for the setup.
+- A host's **usual setup** is the median of its recorded setups that are above 0, and the longer of
+  the middle two if there's an even number. On HTTP/2 and HTTP/3 it's the longest, since the shorter
+  ones joined a connection partway. With none recorded, it's 0.
+- A download is expected to take the usual setup, or none if a connection is idle. One is idle if
+  more of the host's earlier downloads had a setup than now have a connection, so one that the table
+  doesn't show being opened isn't counted. On HTTP/2 and HTTP/3, the host's first download is expected
+  to take the usual setup, and the others to wait for what's left of that one's.
+- If a download's expected setup is the same as in the recording, it keeps its recorded setup.
+  Otherwise it takes the expected one. So if the download that opened a connection goes, the one
+  that reused it pays.
 - The line's rate at a moment is the sum of the rates of the transfers then under way, from all
   hosts. Its **usual rate** is the lowest rate such that at least half of the recording's bytes came
   at that rate or less. So idle time doesn't lower it, and a brief spike doesn't raise it.

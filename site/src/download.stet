@@ -58,6 +58,12 @@ pub spec fn was_as_busy(downloads: [Download], host: HostId, count: Int) -> Bool
   any moment: Ms { under_way(downloads, host, moment) >= count }
 }
 
+pub spec fn is_in_order(downloads: [Download]) -> Bool {
+  every i, it in downloads {
+    every earlier in 0..i { downloads[earlier].start <= it.start }
+  }
+}
+
 // The end of the last download, or 0 if there are none.
 pub fn finish(downloads: [Download]) -> Ms { downloads.map(download => download.end).max() else 0 }
 

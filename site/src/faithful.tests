@@ -120,3 +120,16 @@ test "a download takes the connection that has been idle longest, up to 5 ms" (r
   expect downloads.map(it => it.released)
     == downloads.map(it => handed_over.get(it.file) else it.end)
 }
+
+test "a host's usual setup is its longest if it's shared, and otherwise its median" (rows: Rows) {
+  recording = read_load(table_of(rows)).recording
+  for id, host in recording.hosts {
+    setups = recording.downloads
+      .filter(it => it.host == id)
+      .map(it => it.sent - it.start)
+      .filter(ms => ms > 0)
+    past_half = setups.filter(ms => 2 * setups.count(other => other <= ms) > setups.size)
+    expect host.usual_setup
+      == ((if host.is_multiplexed { setups.max() } else { past_half.min() }) else 0)
+  }
+}

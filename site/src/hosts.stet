@@ -2,7 +2,7 @@
 import ./download { Download, HostId, Ms, in_use, under_way, was_as_busy }
 import ./entry { Entry }
 import ./faithful
-import ./recording { Host }
+import ./recording { Host, has_seen_setup }
 
 part proofs/hosts
 
@@ -83,6 +83,7 @@ pub fn describe_host(
 ) -> Host {
   proved require faithful.has_times_of(downloads, entries) and never_adds_to_peak(downloads)
   claim result.name == name and faithful.has_limit_of(result, id, downloads, entries)
+  claim has_seen_setup(result, id, downloads)
 
   own = downloads.filter(it => it.host == id)
   is_multiplexed = own.any(it => entries[it.file].is_multiplexed)
@@ -98,8 +99,27 @@ pub fn describe_host(
     )
   }
 
-  // On a shared connection, the shorter setups are of downloads that joined it partway.
-  setups = own.map(it => it.setup()).filter(ms => ms > 0).sorted()
-  usual_setup = (if is_multiplexed { setups.last() } else { setups.get(setups.size / 2) }) else 0
-  Host { name, limit: max(expected, peak), is_multiplexed, usual_setup }
+  setups = own.map(it => it.setup())
+  prove every it in downloads { it.host != id or setups.has(it.setup()) }
+  prove every ms in setups {
+    any it in downloads { it.host == id and it.setup() == ms }
+  }
+
+  Host {
+    name,
+    limit: max(expected, peak),
+    is_multiplexed,
+    usual_setup: usual_setup(setups, is_multiplexed),
+  }
+}
+
+// On a shared connection, the shorter setups are of downloads that joined it partway.
+fn usual_setup(setups: [Ms], is_multiplexed: Bool) -> Ms {
+  claim result == 0 or setups.has(result)
+  claim if result == 0 or is_multiplexed {
+    every ms in setups { ms <= result }
+  }
+
+  sorted = setups.filter(ms => ms > 0).sorted()
+  (if is_multiplexed { sorted.last() } else { sorted.get(sorted.size / 2) }) else 0
 }

@@ -45,6 +45,18 @@ pub spec fn waits_only_when_full(downloads: [Download], hosts: [Host]) -> Bool {
   }
 }
 
+// A host's usual setup is one that it was seen to take, or 0 if it took none. On a shared
+// connection, it's the longest.
+pub spec fn has_seen_setup(host: Host, id: HostId, downloads: [Download]) -> Bool {
+  is_seen = any it in downloads { it.host == id and it.setup() == host.usual_setup }
+  is_longest = every it in downloads { it.host != id or it.setup() <= host.usual_setup }
+  if host.usual_setup == 0 {
+    is_longest
+  } else {
+    is_seen and (is_longest or not host.is_multiplexed)
+  }
+}
+
 // A file was discovered through an earlier one that had begun to arrive, unless nothing asked for
 // it.
 fn follows_finder(file: Resource, download: Download, downloads: [Download]) -> Bool {
@@ -100,6 +112,7 @@ pub type Recording {
 }
   claim is_consistent(@files, @hosts, @downloads)
   claim @asks_for.size == @files.size and mirrors_askers(@asks_for, @files)
+  claim every id, host in @hosts { has_seen_setup(host, id, @downloads) }
   claim keeps_limits(@downloads, @hosts)
   claim waits_only_when_full(@downloads, @hosts)
 
@@ -114,6 +127,7 @@ pub fn Recording.new(
   given: [Download],
 ) -> Recording {
   require is_consistent(files, hosts, given)
+  proved require every id, host in hosts { has_seen_setup(host, id, given) }
   claim identical(result.files, old files) and identical(result.hosts, old hosts)
   claim every id, it in result.downloads {
     it == Download { ..given[id], found: it.found, ready: it.ready }

@@ -1,8 +1,8 @@
 // Plays a recording again without some of its files, in a model of a browser.
 import ./discovery { Status, ask, first_status, is_found_at, is_unknown_before, is_wanted }
-import ./download { Download, FileId, HostId, Ms, in_use, use_only_falls }
+import ./download { Download, FileId, HostId, Ms, in_use, is_in_order, use_only_falls }
 import ./recording { Recording, is_full, keeps_limits, waits_only_when_full }
-import ./setup { estimated_setup }
+import ./setup { estimated_setup, has_due_setups }
 
 // Returns the estimated downloads, in the order that they start. `savings` has the time that's
 // taken off each file's transfer.
@@ -11,6 +11,7 @@ pub fn replay(recording: Recording, struck: [FileId], savings: [Ms]) -> List<Dow
   claim discovery.has_only_what_is_asked_for(result, recording, struck)
   claim discovery.has_all_that_is_asked_for(result, recording, struck)
   claim discovery.finds_each_at_first_asking(result, recording)
+  claim is_in_order(result) and has_due_setups(result, recording)
   claim keeps_limits(result, recording.hosts) and waits_only_when_full(result, recording.hosts)
   claim every it in result {
     it.is_move_of(recording.downloads[it.file], savings[it.file])
@@ -57,6 +58,7 @@ type Browser {
   }
   claim every i, it in @started { is_found_at(@recording, it.file, it.found, @started[..i]) }
   claim discovery.finds_each_at_first_asking(@started, @recording)
+  claim is_in_order(@started) and has_due_setups(@started, @recording)
   claim keeps_limits(@started, @recording.hosts)
   claim waits_only_when_full(@started, @recording.hosts)
   claim every file, status in @statuses { (status is :struck_out) == @struck.has(file) }

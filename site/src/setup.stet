@@ -1,5 +1,5 @@
 // Who pays for setting up a connection, once the downloads that did so have moved or gone.
-import ./download { Download, HostId, Ms, in_use }
+import ./download { Download, FileId, HostId, Ms, in_use, is_in_order }
 import ./recording { Host, Recording }
 
 // A download keeps its recorded setup if it finds its host as it did then. Browsers open and reuse
@@ -11,9 +11,12 @@ pub fn estimated_setup(
   start: Ms,
 ) -> Ms {
   require recorded.file < recording.downloads.size and recorded.host < recording.hosts.size
+  proved require recorded == recording.downloads[recorded.file]
   claim if earlier == recording.downloads[..recorded.file] and start == recorded.start {
     result == recorded.setup()
   }
+
+  claim result == setup_due(recording, recorded.file, earlier, start)
 
   host = recording.hosts[recorded.host]
   then = likely_setup(host, recorded.host, recording.downloads[..recorded.file], recorded.start)
@@ -29,4 +32,67 @@ fn likely_setup(host: Host, id: HostId, earlier: [Download], start: Ms) -> Ms {
 
   opened = earlier.count(it => it.host == id and it.setup() > 0)
   if opened > in_use(earlier, id, start) { 0 } else { host.usual_setup }
+}
+
+// How long a download would wait for a connection, if it started after `earlier`.
+spec fn wait_to_connect(host: Host, id: HostId, earlier: [Download], start: Ms) -> Int {
+  opener = earlier.first_where(it => it.host == id) else return host.usual_setup
+  if host.is_multiplexed { return max(start, opener.sent) - start }
+  idle = earlier.count(it => it.host == id and it.start < it.sent) - in_use(earlier, id, start)
+  if idle > 0 { 0 } else { host.usual_setup }
+}
+
+// A file's setup is that wait, unless it would have been the same in the recording.
+pub spec fn setup_due(recording: Recording, file: FileId, earlier: [Download], start: Ms) -> Int {
+  was = recording.downloads.get(file) else return 0
+  host = recording.hosts[was.host]
+  wait = wait_to_connect(host, was.host, earlier, start)
+  is_same = wait == wait_to_connect(host, was.host, recording.downloads[..file], was.start)
+  if is_same { was.sent - was.start } else { wait }
+}
+
+pub spec fn has_due_setups(downloads: [Download], recording: Recording) -> Bool {
+  every i, it in downloads {
+    it.file < recording.downloads.size
+      and it.host == recording.downloads[it.file].host
+      and it.setup() == setup_due(recording, it.file, downloads[..i], it.start)
+  }
+}
+
+pub proof fn setups_are_bounded(downloads: [Download], recording: Recording) {
+  require has_due_setups(downloads, recording) and is_in_order(downloads)
+  claim every it in downloads {
+    it.setup() <= max(recording.downloads[it.file].setup(), recording.hosts[it.host].usual_setup)
+  }
+
+  if downloads.size > 0 {
+    setups_are_bounded(downloads[..downloads.size - 1], recording)
+  }
+}
+
+// In the recording, a connection had been set up on this download's host, and none was in use.
+pub spec fn reused_connection(recording: Recording, was: Download) -> Bool {
+  (any it in recording.downloads {
+    it.file < was.file and it.host == was.host and it.setup() > 0
+  })
+    and (every it in recording.downloads {
+      it.file >= was.file or it.host != was.host or it.released <= was.start
+    })
+}
+
+// A download that reused a connection, and is now the first on its host, has to open one.
+pub spec fn opens_each_host(downloads: [Download], recording: Recording) -> Bool {
+  every i, it in downloads {
+    is_first = every earlier in downloads[..i] { earlier.host != it.host }
+    if is_first
+        and recording.downloads.get(it.file) is some(was)
+        and reused_connection(recording, was) {
+      it.setup() == recording.hosts[was.host].usual_setup and it.setup() > 0
+    }
+  }
+}
+
+pub proof fn first_download_connects(downloads: [Download], recording: Recording) {
+  require has_due_setups(downloads, recording)
+  claim opens_each_host(downloads, recording)
 }

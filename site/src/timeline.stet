@@ -6,6 +6,7 @@ import ./load { Load }
 import ./paint
 import ./recording { keeps_limits, waits_only_when_full }
 import ./replay { replay }
+import ./setup
 
 pub data Timeline { downloads: List<Download>, first_paint: Ms?, finish: Ms, bytes: Int }
 
@@ -37,6 +38,16 @@ pub fn estimate(load: Load, struck: [FileId]) -> Timeline {
     }
   }
 
+  claim setup.has_due_setups(result.downloads, load.recording)
+
+  // However setup is modeled, it's not saved just by striking out the download that paid for it.
+  // Nor does it grow past the host's usual setup, which is one that was recorded.
+  claim setup.opens_each_host(result.downloads, load.recording)
+  claim every it in result.downloads {
+    it.setup()
+      <= max(load.recording.downloads[it.file].setup(), load.recording.hosts[it.host].usual_setup)
+  }
+
   // A server takes just as long as it did, and a transfer never takes longer.
   claim every it in result.downloads {
     was = load.recording.downloads[it.file]
@@ -56,6 +67,8 @@ pub fn estimate(load: Load, struck: [FileId]) -> Timeline {
   first = replay(recording, struck, List.filled(recording.files.size, Ms(0)))
   kept = first.map(it => it.file)
   second = replay(recording, struck, bandwidth.time_freed(recording, kept))
+  proof setup.setups_are_bounded(second, recording)
+  proof setup.first_download_connects(second, recording)
   proof discovery.askers_come_first(second, recording, struck)
   proof discovery.same_files_stay(first, second, recording, struck)
   proof discovery.same_files_stay(second, first, recording, struck)
