@@ -102,7 +102,9 @@ The spec leaves these open, so they're this page's choices.
 
 **Of an estimate**
 - A file is asked for as long after its asker as it was in the recording. It can come later than it
-  did, if only a slower asker is left, and then it no longer blocks the paint for one that has gone.
+  did, if only a slower asker is left.
+- A blocker whose finder is a blocker too holds up the paint on that file's behalf. It goes on doing
+  so just as long as some remaining blocker asks for it, whichever of them starts first.
 - A host's **usual setup** is the median of its recorded setups that are above 0, and the longer of
   the middle two if there's an even number. On HTTP/2 and HTTP/3 it's the longest, since the shorter
   ones joined a connection partway. With none recorded, it's 0.

@@ -23,17 +23,28 @@ fn unblocked_at(recording: Recording, downloads: [Download]) -> Ms? {
 
 // The download that the paint had to wait for longest.
 pub fn last_blocker(recording: Recording, downloads: [Download]) -> Download? {
-  var blockers = Set<FileId>()
-  for download in downloads {
-    if still_blocks(recording, download.file, blockers) { blockers.add(download.file) }
-  }
-
-  downloads.filter(it => blockers.has(it.file)).max_by(it => it.end)
+  blocking = Set.of(blockers(recording, downloads))
+  downloads.filter(it => blocking.has(it.file)).max_by(it => it.end)
 }
 
-// A file that blocked the paint on behalf of another doesn't once no blocker asks for it.
-fn still_blocks(recording: Recording, id: FileId, blockers: Set<FileId>) -> Bool {
-  file = recording.files[id]
-  is_for_another = file.askers.first() is some(finder) and recording.files[finder].blocks_paint
-  file.blocks_paint and (not is_for_another or file.askers.any(asker => blockers.has(asker)))
+// A file that blocked the paint on behalf of another doesn't once no blocker asks for it. That
+// blocker may start after it, so one pass over the downloads wouldn't do.
+pub fn blockers(recording: Recording, downloads: [Download]) -> List<FileId> {
+  marked = downloads.map(it => it.file).filter(id => recording.files[id].blocks_paint)
+  var found = marked.filter(id => not is_for_another(recording, id))
+  var unasked = Set.of(marked.filter(id => is_for_another(recording, id)))
+  var done = 0
+  while done < found.size and not unasked.is_empty() {
+    for asked in recording.asks_for[found[done]] {
+      if unasked.swap_remove(asked) { found.push(asked) }
+    }
+
+    done += 1
+  }
+
+  found
+}
+
+fn is_for_another(recording: Recording, id: FileId) -> Bool {
+  recording.files[id].askers.first() is some(finder) and recording.files[finder].blocks_paint
 }

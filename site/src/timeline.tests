@@ -184,6 +184,19 @@ test "the paint follows the last file that still blocks it" {
   expect paints == [450, 350, 250, 450, none]
 }
 
+test "a file still blocks the paint for a blocker that starts after it" {
+  load = read_load("""
+    url,asked by,start,end,blocking
+    /,,0,100
+    chat.js,/,100,200,yes
+    ads.js,/,100,200
+    menu.js,/,{each(190, 210)},300,yes
+    lib.js,chat.js + ads.js + menu.js,200,900,yes
+    first paint,950
+    """)
+  expect strike("chat.js", load).first_paint == 950
+}
+
 test "with nothing struck out, the estimate is the recording" (sketches: List<Sketch>) {
   load = sketched(sketches)
   expect estimate(load, []) == recorded(load)
