@@ -125,8 +125,9 @@ The spec leaves these open, so they're this page's choices.
   freed bandwidth has a cap, which is a guess. The cap is the time that its own bytes take at the
   line's usual rate, times the number of removed downloads whose transfer overlapped its own in the
   recording. The gain is rounded to the nearest millisecond last.
-- The paint comes as long after its last blocker as it did. The time that a removed script took to
-  run isn't known, and nor is whether the page works without it.
+- The paint comes as long after its last blocker as it did, or after the page's first byte if that's
+  later. The time that a removed script took to run isn't known, and nor is whether the page works
+  without it.
 
 ## The code
 

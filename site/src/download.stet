@@ -65,7 +65,12 @@ pub spec fn is_in_order(downloads: [Download]) -> Bool {
 }
 
 // The end of the last download, or 0 if there are none.
-pub fn finish(downloads: [Download]) -> Ms { downloads.map(download => download.end).max() else 0 }
+pub fn finish(downloads: [Download]) -> Ms {
+  claim every it in downloads { it.end <= result }
+  claim result == 0 or (any it in downloads { it.end == result })
+
+  downloads.map(download => download.end).max() else 0
+}
 
 // Once all of a host's downloads have started, its connections only come free.
 pub proof fn use_only_falls(downloads: [Download], host: HostId, from: Int) {

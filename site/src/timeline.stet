@@ -4,7 +4,7 @@ import ./discovery { has_all_that_is_asked_for, has_only_what_is_asked_for }
 import ./download { Download, FileId, Ms, finish }
 import ./load { Load }
 import ./paint
-import ./recording { keeps_limits, waits_only_when_full }
+import ./recording { Recording, keeps_limits, waits_only_when_full }
 import ./replay { replay }
 import ./setup
 
@@ -62,6 +62,28 @@ pub fn estimate(load: Load, struck: [FileId]) -> Timeline {
     may_gain(load.recording.files[it.file], was.transfer() - it.transfer(), beside, rate)
   }
 
+  // The paint moves just as the last thing that it needs does, and there's none without the page.
+  spec blocking = paint.blockers(load.recording, result.downloads)
+  spec then = paint.last_needed(
+    load.recording.downloads,
+    paint.blockers(load.recording, load.recording.downloads),
+  )
+  spec delay = (load.recorded_paint else then) - then
+  claim (result.first_paint is none) == (struck.has(0) or load.recording.files.is_empty())
+  claim if result.first_paint is some(painted) {
+    painted == max(0, paint.last_needed(result.downloads, blocking) + delay)
+  }
+
+  // However the paint is modeled, it doesn't come before what it needs unless the table's did. Nor
+  // does it come longer after the whole load than it did after its last blocker.
+  claim if result.first_paint is some(painted) and delay >= 0 {
+    painted <= result.finish + delay
+      and (every it in result.downloads {
+        (it.file != 0 or it.first_byte <= painted)
+          and (not blocking.has(it.file) or it.end <= painted)
+      })
+  }
+
   // The first replay shows which files go, and the second gives their bandwidth to the rest.
   recording = load.recording
   first = replay(recording, struck, List.filled(recording.files.size, Ms(0)))
@@ -69,6 +91,7 @@ pub fn estimate(load: Load, struck: [FileId]) -> Timeline {
   second = replay(recording, struck, bandwidth.time_freed(recording, kept))
   proof setup.setups_are_bounded(second, recording)
   proof setup.first_download_connects(second, recording)
+  proof page_stays_unless_struck(second, recording, struck)
   proof discovery.askers_come_first(second, recording, struck)
   proof discovery.same_files_stay(first, second, recording, struck)
   proof discovery.same_files_stay(second, first, recording, struck)
@@ -95,3 +118,13 @@ pub fn Timeline.download_of(self, file: FileId) -> Download? {
 }
 
 pub fn Timeline.last_moment(self) -> Ms { max(@finish, @first_paint else 0) }
+
+proof fn page_stays_unless_struck(downloads: [Download], recording: Recording, struck: [FileId]) {
+  require has_only_what_is_asked_for(downloads, recording, struck)
+  require has_all_that_is_asked_for(downloads, recording, struck)
+  claim paint.has_one_page(downloads)
+  claim (every it in downloads { it.file != 0 }) == (struck.has(0) or recording.files.is_empty())
+
+  prove recording.files.is_empty() or recording.files[0].askers.is_empty()
+  prove downloads.count(it => it.file == 0) <= 1
+}

@@ -1,6 +1,5 @@
 import ./examples { Sketch, library_twice, sketched }
 import ./load { read_load }
-import ./recording { Recording }
 
 fn strike(name: Str, load: Load) -> Timeline {
   estimate(load, [
