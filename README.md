@@ -65,7 +65,8 @@ The spec leaves these open, so they're this page's choices.
 - The first download to start is the page. Times are rounded to whole milliseconds, and a download
   takes at least one.
 - Discovery is late from the page's first byte on. With no `found` time, a file was found when it
-  started, or earlier if its host had been full until then.
+  started, or earlier if its host had been full until then. That's never before its finder's end,
+  or if it had started by then, before its finder's first byte.
 - A file that had been found but not started was waiting for a free connection. If its host had
   room, its explanation says that the browser held it back.
 - A host is an address's name and port, in any letter case. A row with none is on the page's host.

@@ -30,11 +30,20 @@ pub fn find_askers(
       })
   }
 
+  claim every id, askers in result {
+    faithful.has_likeliest_finder(id, askers, downloads, entries)
+  }
+
   directory = make_directory(entries)
   var all = List<List<FileId>>()
   for id, entry in entries {
+    invariant faithful.has_times_of(downloads, entries)
+    invariant every i, chosen in all {
+      faithful.has_likeliest_finder(i, chosen, downloads, entries)
+    }
+
     var askers = named_askers(id, entries, directory, edit notes)
-    askers.sort_by(it => (lateness(downloads[it], id, entry), downloads[it].end))
+    put_finder_first(edit askers, id, entry, downloads)
     if askers.first() is some(finder) {
       if finder < id {
         arrive_before(entry, edit downloads[finder], edit notes)
@@ -46,17 +55,30 @@ pub fn find_askers(
       }
     }
 
+    prove every i, chosen in all { faithful.has_likeliest_finder(i, chosen, downloads, entries) }
+    prove faithful.has_likeliest_finder(id, askers, downloads, entries)
     all.push(askers)
   }
 
   all
 }
 
+fn put_finder_first(edit askers: List<FileId>, id: FileId, entry: Entry, downloads: [Download]) {
+  require askers.all(it => it < downloads.size)
+  claim is_permutation(askers, old askers)
+  claim every asker in askers {
+    (finder, other) = (downloads[askers[0]], downloads[asker])
+    (lateness(finder, id, entry), finder.end) <= (lateness(other, id, entry), other.end)
+  }
+
+  askers.sort_by(it => (lateness(downloads[it], id, entry), downloads[it].end))
+}
+
 // The lower this is, the less the table's times have to bend for `asker` to be the file's finder.
 fn lateness(asker: Download, id: FileId, entry: Entry) -> Int {
-  if asker.file > id { return 3 }
-  if asker.first_byte > entry.start { return 2 }
-  if asker.first_byte > (entry.found else entry.start) { 1 } else { 0 }
+  if asker.file >= id { return 3 }
+  if asker.first_byte <= (entry.found else entry.start) { return 0 }
+  if asker.first_byte <= entry.start { 1 } else { 2 }
 }
 
 // Something of the finder must have come by the time that `entry` started, if only an early hint.

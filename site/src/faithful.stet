@@ -1,9 +1,9 @@
 // What it means for a recording to say what its table does. `rows` are in the order that they
 // started, so each has its file's position.
 import ./address
-import ./download { Download, HostId, was_as_busy }
+import ./download { Download, FileId, HostId, Ms, was_as_busy }
 import ./entry { Entry }
-import ./recording { Host, Resource }
+import ./recording { Host, Resource, had_room_before }
 
 pub spec fn has_files_of(files: [Resource], rows: [Entry]) -> Bool {
   files.size == rows.size
@@ -53,6 +53,60 @@ pub spec fn has_found_times_of(downloads: [Download], files: [Resource], rows: [
           finder < id and it.found == max(stated, downloads[finder].first_byte)
         (some(stated), none) => it.found == stated
         (none, _) => it.found == it.ready
+      }
+    })
+}
+
+// If any earlier asker had begun to arrive when the row says that it was found, then so had its
+// finder, which ended no later. So the row keeps that time.
+pub spec fn has_likeliest_finder(
+  id: FileId,
+  askers: [FileId],
+  downloads: [Download],
+  rows: [Entry],
+) -> Bool {
+  finder = askers.first() else return true
+  if not (finder < id < rows.size and downloads.size == rows.size) { return false }
+  found = rows[id].found else rows[id].start
+  every asker in askers {
+    if asker < id and stated_first_byte(rows[asker]) <= found {
+      downloads[finder].first_byte <= found and downloads[finder].end <= downloads[asker].end
+    }
+  }
+}
+
+// With no time in its row, a file isn't found before its finder's end, or if it had started by
+// then, before its finder's first byte.
+pub spec fn earliest_guess(askers: [FileId], start: Ms, downloads: [Download]) -> Ms {
+  first = askers.first() else return 0
+  finder = downloads.get(first) else return 0
+  if finder.end <= start { finder.end } else { finder.first_byte }
+}
+
+// It's found later than that only if its host had room a moment before. So no part of a queue is
+// put down to late discovery.
+pub spec fn has_guessed_found_times(
+  downloads: [Download],
+  files: [Resource],
+  hosts: [Host],
+) -> Bool {
+  downloads.size == files.size
+    and (every id, it in downloads {
+      earliest = earliest_guess(files[id].askers, it.start, downloads)
+      files[id].has_found_time
+        or it.found == earliest
+        or (it.found > earliest and had_room_before(downloads, hosts, it.host, it.found))
+    })
+}
+
+// Only a file that had arrived by the paint blocks it, and a row that says yes or no is believed.
+pub spec fn has_blockers_of(files: [Resource], rows: [Entry], paint: Ms?) -> Bool {
+  files.size == rows.size
+    and (every id, row in rows {
+      if paint is some(painted) and row.end > painted {
+        not files[id].blocks_paint
+      } else {
+        row.blocks_paint is none or row.blocks_paint == files[id].blocks_paint
       }
     })
 }

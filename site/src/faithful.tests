@@ -1,5 +1,4 @@
 // The claims begin at a table's rows. These tests begin at its text.
-import ./download { Ms }
 import ./load { read_load }
 
 table Site   | written: Str                 | host: Str {
@@ -131,5 +130,26 @@ test "a host's usual setup is its longest if it's shared, and otherwise its medi
     past_half = setups.filter(ms => 2 * setups.count(other => other <= ms) > setups.size)
     expect host.usual_setup
       == ((if host.is_multiplexed { setups.max() } else { past_half.min() }) else 0)
+  }
+}
+
+test "a file's finder is the first to end of the askers that could have been" (rows: Rows) {
+  recording = read_load(table_of(rows)).recording
+  ordered = in_order(rows)
+  ends = ordered.map(((_, row)) => max(row.end(), row.start() + 1))
+  var first_bytes =
+    List.filled_by(rows.size, id => min(ordered[id].1.end() - ordered[id].1.transfer, ends[id] - 1))
+  for id, (_, row) in ordered {
+    var likeliest = row.askers
+      .filter_map(asker => ordered.find_where(((line, _)) => line == Int(asker) % rows.size))
+      .filter(asker => asker < id)
+    for moment in [row.start(), row.found() else row.start()] {
+      begun = likeliest.filter(asker => first_bytes[asker] <= moment)
+      if not begun.is_empty() { likeliest = begun }
+    }
+
+    finder = likeliest.min_by(asker => ends[asker])
+    expect recording.files[id].askers.first() == finder
+    if finder is some(it) { first_bytes[it] = min(first_bytes[it], row.start()) }
   }
 }

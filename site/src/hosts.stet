@@ -67,9 +67,37 @@ pub fn bridge_handovers(edit downloads: List<Download>) {
 }
 
 // Handovers never make a host seem busier than it was at some moment.
-spec fn never_adds_to_peak(downloads: [Download]) -> Bool {
+pub spec fn never_adds_to_peak(downloads: [Download]) -> Bool {
   every it in downloads {
     was_as_busy(downloads, it.host, in_use(downloads, it.host, it.start))
+  }
+}
+
+// What's known of connections lasts while a download's other times are filled in.
+pub proof fn same_connections(before: [Download], after: [Download]) {
+  require before.size == after.size
+  require every id, it in after {
+    was = before[id]
+    it.host == was.host
+      and it.start == was.start
+      and it.end == was.end
+      and it.released == was.released
+  }
+
+  claim every host: HostId {
+    every moment: Ms {
+      under_way(after, host, moment) == under_way(before, host, moment)
+    }
+  }
+
+  claim if never_adds_to_peak(before) { never_adds_to_peak(after) }
+  claim if faithful.has_brief_handovers(before) { faithful.has_brief_handovers(after) }
+
+  prove every host: HostId {
+    every moment: Ms {
+      under_way(after, host, moment) == under_way(before, host, moment)
+        and in_use(after, host, moment) == in_use(before, host, moment)
+    }
   }
 }
 

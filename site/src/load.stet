@@ -30,39 +30,26 @@ pub fn assemble(table: Sheet) -> Load {
     faithful.has_limit_of(host, id, result.recording.downloads, rows)
   }
 
+  claim every id, file in result.recording.files {
+    faithful.has_likeliest_finder(id, file.askers, result.recording.downloads, rows)
+  }
+
+  claim faithful.has_guessed_found_times(
+    result.recording.downloads, result.recording.files, result.recording.hosts,
+  )
+  claim faithful.has_blockers_of(result.recording.files, rows, table.first_paint)
   claim faithful.has_brief_handovers(result.recording.downloads)
 
   entries = table.in_order()
   var notes = List<Text>(), host_names = List<Text>()
   var downloads = time_entries(entries, edit host_names)
   hosts.bridge_handovers(edit downloads)
-
-  var files = List<Resource>()
+  spec bridged = downloads
   all_askers = find_askers(entries, edit downloads, edit notes)
-  spec timed = downloads
-  for id, askers in all_askers {
-    invariant faithful.has_files_of(files, entries[..id])
-    invariant every i, file in files { file.askers == all_askers[i] }
-    invariant downloads.size == timed.size
-    invariant every i, it in downloads {
-      it == Download { ..timed[i], found: it.found, ready: it.ready }
-    }
+  time_discoveries(edit downloads, entries, all_askers)
+  proof hosts.same_connections(bridged, downloads)
 
-    invariant every i in 0..id {
-      if entries[i].found is some(stated) {
-        if all_askers[i].first() is some(finder) {
-          finder < timed.size and downloads[i].found == max(stated, timed[finder].first_byte)
-        } else {
-          downloads[i].found == stated
-        }
-      }
-    }
-
-    downloads[id] =
-      with_discovery(downloads[id], entries[id].found, askers.first().map(it => downloads[it]))
-    files.push(describe_file(id, entries[id], askers))
-  }
-
+  var files = List.filled_by(entries.size, id => describe_file(id, entries[id], all_askers[id]))
   mark_blockers(edit files, entries, table.first_paint, edit notes)
   var described = List<recording.Host>()
   for id, name in host_names {
@@ -71,11 +58,9 @@ pub fn assemble(table: Sheet) -> Load {
     described.push(hosts.describe_host(id, name, entries, downloads, edit notes))
   }
 
-  Load {
-    recording: Recording(files, described, downloads),
-    recorded_paint: table.first_paint,
-    notes,
-  }
+  made = Recording(files, described, downloads)
+  proof hosts.same_connections(downloads, made.downloads)
+  Load { recording: made, recorded_paint: table.first_paint, notes }
 }
 
 // A file with no host is on the page's own. Every download takes at least a millisecond.
@@ -117,6 +102,28 @@ fn time_entries(entries: [Entry], edit host_names: List<Text>) -> List<Download>
   downloads
 }
 
+fn time_discoveries(edit downloads: List<Download>, entries: [Entry], all_askers: [List<FileId>]) {
+  require downloads.size == entries.size == all_askers.size
+  claim downloads.size == entries.size
+  claim every id, it in downloads {
+    found = if entries[id].found is some(stated) {
+      max(stated, all_askers[id].first().map(finder => (old downloads)[finder].first_byte) else 0)
+    } else {
+      faithful.earliest_guess(all_askers[id], it.start, old downloads)
+    }
+
+    it == Download { ..(old downloads)[id], found: it.found, ready: it.found } and it.found == found
+  }
+
+  downloads = List.filled_by(downloads.size, id => {
+    with_discovery(
+      downloads[id],
+      entries[id].found,
+      all_askers[id].first().map(it => downloads[it]),
+    )
+  })
+}
+
 // If the table gives no time, this is the earliest likely one, and the recording may move it later.
 fn with_discovery(download: Download, stated: Ms?, finder: Download?) -> Download {
   var found = stated else 0
@@ -144,7 +151,8 @@ fn describe_file(id: FileId, entry: Entry, askers: [FileId]) -> Resource {
 
 // A table that marks any file is believed about them all. Otherwise the blockers are guessed.
 fn mark_blockers(edit files: List<Resource>, entries: [Entry], paint: Ms?, edit notes: List<Text>) {
-  claim files.size == (old files).size
+  proved require files.size == entries.size
+  claim faithful.has_blockers_of(files, entries, paint)
   claim every id, file in files {
     identical(file, Resource { ..(old files)[id], blocks_paint: file.blocks_paint })
   }

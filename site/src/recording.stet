@@ -45,6 +45,15 @@ pub spec fn waits_only_when_full(downloads: [Download], hosts: [Host]) -> Bool {
   }
 }
 
+pub spec fn had_room_before(
+  downloads: [Download],
+  hosts: [Host],
+  host: HostId,
+  moment: Ms,
+) -> Bool {
+  host < hosts.size and in_use(downloads, host, moment - 1) < hosts[host].limit
+}
+
 // A host's usual setup is one that it was seen to take, or 0 if it took none. On a shared
 // connection, it's the longest.
 pub spec fn has_seen_setup(host: Host, id: HostId, downloads: [Download]) -> Bool {
@@ -134,6 +143,12 @@ pub fn Recording.new(
       and it.found == if result.files[id].has_found_time { given[id].found } else { it.ready }
   }
 
+  claim every id, it in result.downloads {
+    it.ready >= given[id].found
+      and (it.ready == given[id].found
+        or had_room_before(result.downloads, result.hosts, it.host, it.ready))
+  }
+
   var downloads = List<Download>()
   var rushes = List.filled(hosts.size, Rush {})
   for id, download in given {
@@ -146,6 +161,15 @@ pub fn Recording.new(
     invariant every it in downloads { it.start <= rushes[it.host].latest_start }
     invariant every i, rush in rushes {
       is_full(downloads, i, hosts[i].limit, rush.since, rush.latest_start)
+    }
+
+    invariant every i, rush in rushes {
+      had_room_before(downloads, hosts, i, rush.since)
+        and (id == given.size or rush.since <= given[id].start)
+    }
+
+    invariant every i, it in downloads {
+      it.ready == given[i].found or had_room_before(downloads, hosts, it.host, it.ready)
     }
 
     (host, start) = (download.host, download.start)
