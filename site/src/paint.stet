@@ -61,6 +61,7 @@ pub fn blockers(recording: Recording, downloads: [Download]) -> List<FileId> {
   var unasked = Set.of(marked.filter(id => is_for_another(recording, id)))
   var done = 0
   while done < found.size and not unasked.is_empty() {
+    decreases found.size + unasked.size - done
     invariant done <= found.size
     invariant is_split(marked, found, unasked, recording)
     invariant every asker in found[..done] {
@@ -71,6 +72,7 @@ pub fn blockers(recording: Recording, downloads: [Download]) -> List<FileId> {
     spec (earlier, waiting) = (found, unasked)
     for at, asked in asked_for {
       invariant is_split(marked, found, unasked, recording)
+      invariant found.size + unasked.size == earlier.size + waiting.size
       invariant earlier.size <= found.size and found[..earlier.size] == earlier
       invariant every id: FileId {
         if unasked.has(id) { waiting.has(id) and not asked_for[..at].has(id) }

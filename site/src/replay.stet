@@ -21,6 +21,7 @@ pub fn replay(recording: Recording, struck: [FileId], savings: [Ms]) -> List<Dow
 
   var browser = Browser(recording, struck)
   loop {
+    decreases (browser.unstarted(), max(0, browser.last_change() - browser.now))
     invariant identical(browser.recording, recording) and browser.struck == struck
     invariant every it in browser.started {
       it.is_move_of(recording.downloads[it.file], savings[it.file])
@@ -154,6 +155,7 @@ fn Browser.start(edit self, file: FileId, saving: Ms) {
     and @started == old @started + [it]
     and it.file == file
     and it.is_move_of(@recording.downloads[file], saving)
+  claim @unstarted() < (old self).unstarted()
   claim if (old self).is_on_track() and saving == 0 { @is_on_track() }
 
   proof starts_as_recorded(self, file)
@@ -178,9 +180,26 @@ fn Browser.wait(edit self) -> Bool {
   }
 
   claim if (old self).is_on_track() { @is_on_track() }
+  claim @statuses == old @statuses and @started == old @started
+  claim if result { old @now < @now <= @last_change() }
 
   @now = @next_change() else return false
   true
+}
+
+spec fn Browser.unstarted(self) -> Size { @statuses.count(status => status is not :started) }
+
+// Unless another download starts, nothing happens after this.
+spec fn Browser.last_change(self) -> Int {
+  claim every it in @started { it.released <= result }
+  claim every file, status in @statuses {
+    if status is :found(moment) { moment + @recording.downloads[file].held() <= result }
+  }
+
+  found =
+    @statuses.map(status => if status is :found(moment) { moment } else { Ms(0) }).max() else 0
+  held = @recording.downloads.map(it => it.held()).max() else 0
+  max(found + held, @started.map(it => it.released).max() else 0)
 }
 
 spec fn Browser.is_quiet_before(self, next: Ms?) -> Bool {
@@ -199,7 +218,7 @@ spec fn Browser.is_quiet_before(self, next: Ms?) -> Bool {
 
 fn Browser.next_change(self) -> Ms? {
   claim @is_quiet_before(result)
-  claim if result is some(next) { next > @now }
+  claim if result is some(next) { @now < next <= @last_change() }
 
   var next: Ms? = none
   for download in @started {

@@ -14,6 +14,7 @@ pub fn recorded(load: Load) -> Timeline { timeline(load, load.recording.download
 
 // The load without the struck files. These claims are the rules in SPEC.md.
 pub fn estimate(load: Load, struck: [FileId]) -> Timeline {
+  claim terminates
   claim has_only_what_is_asked_for(result.downloads, load.recording, struck)
   claim has_all_that_is_asked_for(result.downloads, load.recording, struck)
   claim discovery.finds_each_at_first_asking(result.downloads, load.recording)
