@@ -128,7 +128,8 @@ fn names_in(written: Str, directory: Directory) -> List<Text> {
   for mark in [",", ";", "|", "+"] { spaced = spaced.replace(mark, " ") }
   parts = spaced.split(' ').list().filter(it => not it.is_empty()).map(it => Text(it))
   is_one_name = directory.has(without_line(written, directory))
-  if is_one_name or not parts.any(it => directory.has(it)) { [written] } else { parts }
+  has_known_part = parts.any(it => directory.has(without_line(it, directory)))
+  if is_one_name or not has_known_part { [written] } else { parts }
 }
 
 fn make_directory(entries: [Entry]) -> Directory {

@@ -54,7 +54,7 @@ test "a file keeps its time of discovery if any of its askers had begun to arriv
 }
 
 test "several askers can be listed in any usual way" {
-  list = each("a + b", "a+b", "a; b", "a b", "a|b", `"a, b"`)
+  list = each("a + b", "a+b", "a; b", "a b", "a|b", `"a, b"`, "a:1; b:2", "a:1 b:2")
   load = read_load("url,asked by,start,end\na,,0,1\nb,,0,2\nc,{list},5,9")
   expect load.recording.files[2].askers == [0, 1]
 }
