@@ -90,6 +90,9 @@ The spec leaves these open, so they're this page's choices.
 - A file can't come before its finder's first byte. An earlier `found` time is moved up to that
   byte. If the file even started before it, the byte is moved back to that start, with a note if
   that's by more than 2 ms.
+- In a HAR file, a redirect is the asker of one download of its target, the one that began nearest
+  to its end. Where there's a choice, that's not one that began before it or that another redirect
+  led to. Other downloads of that address keep their own askers.
 - An asker that isn't in the table is ignored. A file that started before all of its askers loads
   by itself. The page notes each of these.
 - With no `blocking` column, the page, its scripts, its style sheets and their imports block the

@@ -12,6 +12,7 @@ import ./entry { Problem }
 data Request {
   url: Text,
   asked_by: Text,
+  redirects_to: Text,
   bytes: Int,
   found: F64,
   start: F64,
@@ -40,6 +41,7 @@ pub fn to_table(text: Str) -> Text fails Problem {
 
   log = file.at("log")
   var requests = read_requests(log)
+  follow_redirects(edit requests)
   share_setups(edit requests)
 
   // Not every browser gives priorities, and then the last column is left out.
@@ -67,18 +69,18 @@ fn read_requests(log: json.Node) -> List<Request> fails Problem {
   }
 
   origin = entries.map(it => it.1).min() else fail none_found
-  redirects = Map.of(entries, ((entry, _)) => (redirect_of(entry), url_of(entry)))
-  entries.map(((entry, began)) => read_request(entry, F64((began - origin).ms()), redirects))
+  entries.map(((entry, began)) => read_request(entry, F64((began - origin).ms())))
 }
 
-fn read_request(entry: json.Node, found: F64, redirects: Map<Text, Text>) -> Request {
+fn read_request(entry: json.Node, found: F64) -> Request {
   response = entry.at("response")
   start = found + phase(entry, "blocked")
   sent = start + phase(entry, "dns") + phase(entry, "connect")
   first_byte = sent + phase(entry, "send") + phase(entry, "wait")
   Request {
     url: url_of(entry),
-    asked_by: redirects.get(url_of(entry)) else initiator_of(entry),
+    asked_by: initiator_of(entry),
+    redirects_to: redirect_of(entry),
     bytes: max(
       0,
       response.at("_transferSize").as_int() else response.at("bodySize").as_int() else 0,
@@ -106,6 +108,28 @@ fn url_of(entry: json.Node) -> Text { text_at(entry.at("request"), "url") }
 fn redirect_of(entry: json.Node) -> Text {
   target = text_at(entry.at("response"), "redirectURL")
   if target.is_empty() { "" } else { url.resolve(url_of(entry), target) else target }
+}
+
+// A redirect led to one request for its target, and any others had askers of their own. That's the
+// nearest to its end, preferring those that didn't begin before it and that no other led to.
+fn follow_redirects(edit requests: List<Request>) {
+  var led_by = Map<Size, List<Text>>()
+  for from, redirect in requests {
+    if redirect.redirects_to.is_empty() { continue }
+    var targets = List<Size>()
+    for id, it in requests {
+      if id != from and it.url == redirect.redirects_to { targets.push(id) }
+    }
+
+    next = targets.min_by(id => {
+      began = requests[id].found
+      (began < redirect.found, led_by.has(id), (began - redirect.end).abs())
+    }) else continue
+
+    led_by.get_or_insert(next, []).push(redirect.url)
+  }
+
+  for id, urls in led_by { requests[id].asked_by = urls.join(" + ") }
 }
 
 // WebPageTest gives an address, and Chrome gives one or a script's stack. Others have only a

@@ -1,5 +1,7 @@
+import ./download { FileId }
 import ./examples { Fetch, deferred_script, har_of }
 import ./load { read_load }
+import ./timeline { estimate }
 
 fn entry(
   ms: Str,
@@ -70,6 +72,58 @@ test "a request that's blocked long after its connection has opened isn't waitin
   second = entry("010", "https://a/2", `"blocked": 300`)
   table = to_table("\{\"log\": \{\"entries\": [{first}, {second}]}}")
   expect table.lines()[2] == "https://a/2,,0,10,310,0,310,310,,h2"
+}
+
+test "two redirects to one address each ask for their own download of it, or share the only one" {
+  redirect = `"redirectURL": "/lib.js",`
+  entries = [
+    entry("000", "https://a/", `"wait": 50`),
+    entry("100", "https://a/old.js", `"wait": 50`, response: redirect),
+    entry("150", "https://a/lib.js", `"wait": 50`),
+    entry("300", "https://a/latest.js", `"wait": 50`, response: redirect),
+    entry("350", "https://a/lib.js", `"wait": 50`),
+  ]
+  expect left_without([1], entries) == [0, 3, 4]
+  expect left_without([3], entries) == [0, 1, 2]
+  expect left_without([1], entries[..4]) == [0, 3, 2]
+  expect left_without([1, 3], entries) == [0]
+}
+
+test "a file that the page asks for itself stays without a redirect to it" {
+  by_page = `"_initiator": "https://a/",`
+  entries = [
+    entry("000", "https://a/", `"wait": 50`),
+    entry(
+      "100",
+      "https://a/old.js",
+      `"wait": 50`,
+      more: by_page,
+      response: `"redirectURL": "/lib.js",`,
+    ),
+    entry("150", "https://a/lib.js", `"wait": 50`, more: by_page),
+    entry("300", "https://a/lib.js", `"wait": 50`, more: by_page),
+  ]
+  expect left_without([1], entries) == [0, 3]
+  expect left_without([1], entries[..3]) == [0]
+}
+
+test "redirects that end together don't take the same download, or one that began before them" {
+  redirect = `"redirectURL": "/lib.js",`
+  entries = [
+    entry("095", "https://a/lib.js", `"wait": 50`),
+    entry("100", "https://a/old.js", `"wait": 5`, response: redirect),
+    entry("100", "https://a/latest.js", `"wait": 5`, response: redirect),
+    entry("900", "https://a/lib.js", `"wait": 50`),
+    entry("150", "https://a/lib.js", `"wait": 50`),
+    entry("160", "https://a/lib.js", `"wait": 50`),
+  ]
+  expect left_without([1], entries) == [0, 2, 4, 5]
+  expect left_without([1, 2], entries) == [0, 5]
+}
+
+fn left_without(struck: [FileId], entries: [Text]) -> List<FileId> {
+  load = read_load(to_table("\{\"log\": \{\"entries\": [{entries.join(",")}]}}"))
+  estimate(load, struck).downloads.map(it => it.file)
 }
 
 expect to_table(each(`{"log": `, `{}`, `{"log": {"entries": [3]}}`)) fails Problem { .. }
