@@ -78,7 +78,7 @@ The spec leaves these open, so they're this page's choices.
   Of several such connections, it takes the one that came free first, and each is taken only once.
   In an estimate, a download keeps its connection for as long after its end as it did.
 - An asker is a whole address, a path or a short name, and a line number may follow, as in
-  `app.js:12`. A path or a short name with a query, as in `app.js?v=4`, means the rows that have that
+  `app.js:12`. A whole address wins. A path or a short name with a query, as in `app.js?v=4`, means the rows that have that
   path or name and exactly that query. If no row has that query, the asker is unknown.
 - When an asker means an address that several rows have, each of them is an asker, apart from the
   asked-for row itself. So a download stays while any copy of its asker does. Each row is still
@@ -102,6 +102,8 @@ The spec leaves these open, so they're this page's choices.
   case, is never guessed to block the paint, and so nor is an import that's found through it. That's
   a guess too: async and deferred scripts usually get those priorities. They're kept in the table's
   `browser priority` column, and a yes under `blocking` overrules them.
+- A HAR file calls a request blocked while another opens their shared connection. If it's let go
+  within 20 ms of the opening, that wait is taken to be setup.
 - A file's bytes arrive evenly, from its first to its last.
 
 **Of an estimate**

@@ -100,3 +100,8 @@ test "a query that looks like a list is one asker, with or without a line" {
   load = read_load("{two_versions}\n\"/js/app.js?v=4,5#top\",/,300,400\nc.json,\"{asker}\",400,500")
   expect load.recording.files[6].askers == [5] and load.notes.is_empty()
 }
+
+test "a whole address wins over an earlier row's short name" {
+  load = read_load("url,asked by,start,end\n/old/app.js,,0,10\napp.js,,10,20\na.json,app.js,20,30")
+  expect load.recording.files[2].askers == [1] and load.notes.is_empty()
+}

@@ -122,8 +122,34 @@ test "redirects that end together don't take the same download, or one that bega
 }
 
 fn left_without(struck: [FileId], entries: [Text]) -> List<FileId> {
-  load = read_load(to_table("\{\"log\": \{\"entries\": [{entries.join(",")}]}}"))
-  estimate(load, struck).downloads.map(it => it.file)
+  estimate(read_load(table_of(entries)), struck).downloads.map(it => it.file)
+}
+
+fn table_of(entries: [Text]) -> Text {
+  to_table("\{\"log\": \{\"entries\": [{entries.join(",")}]}}")
+}
+
+test "a request shares a setup if it's let go within 20 ms of that, on a shared connection" {
+  (protocol, blocked, start, setup) =
+    each(("h2", 60, 10, 60), ("h2", 61, 71, 0), ("http/1.1", 60, 70, 0))
+  entries = [
+    entry("000", "https://a/1", `"connect": 50`),
+    entry("010", "https://a/2", "\"blocked\": {blocked}, \"receive\": 5"),
+  ]
+  second = read_load(table_of(entries.map(it => it.replace("h2", protocol)))).recording.downloads[1]
+  expect second.start == start and second.setup() == setup
+}
+
+test "times count from the earliest request, wherever that is in the file" {
+  table =
+    table_of([entry("300", "https://a/2", `"wait": 5`), entry("100", "https://a/1", `"wait": 5`)])
+  expect read_load(table).recording.downloads.map(it => it.start) == [0, 200]
+}
+
+test "a size is what was transferred, or else the body's" {
+  (response, bytes) = each(("", 700), (`"_transferSize": 900,`, 900))
+  table = table_of([entry("000", "https://a/", "", response: response).replace(": -1", ": 700")])
+  expect read_load(table).recording.files[0].bytes == bytes
 }
 
 expect to_table(each(`{"log": `, `{}`, `{"log": {"entries": [3]}}`)) fails Problem { .. }

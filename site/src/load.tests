@@ -42,6 +42,12 @@ test "a file that started before its asker's first byte still depends on it" {
     == ["a.css started before its asker's first byte, so that byte is taken to have come by then."]
 }
 
+test "a first byte that's moved by up to 2 ms gets no note" {
+  (start, notes) = each((78, 0), (77, 1))
+  load = read_load("url,asked by,start,first byte,end\n/,,0,80,100\na.css,/,{start},90,95")
+  expect load.recording.downloads[0].first_byte == start and load.notes.size == notes
+}
+
 test "a file keeps its time of discovery if any of its askers had begun to arrive by then" {
   recording = read_load("""
     url,asked by,found,start,first byte,end
@@ -102,6 +108,23 @@ test "the page's style sheets and scripts are taken to block its paint, if they 
   expect names(painted, it => it.blocks_paint) == ["/", "a.css", "c.js", "b.css"]
 }
 
+test "the page's redirect blocks the paint, but a frame or a script's style sheet doesn't" {
+  load = read_load("""
+    url,asked by,start,end
+    /,,0,50
+    en.html,/,50,100
+    app.js,en.html,100,200
+    frame.html,en.html,110,300
+    widget.css,app.js,200,300
+    """)
+  expect names(load, it => it.blocks_paint) == ["/", "en.html", "app.js"]
+}
+
+test "a row's type counts for more than its extension" {
+  load = read_load("url,asked by,start,end,type\n/,,0,9\na.js,/,9,20,fetch\nb.json,/,9,20,script")
+  expect names(load, it => it.blocks_paint) == ["/", "b.json"]
+}
+
 test "a page that was painted as it arrived still has its blockers" {
   load = read_load("url,asked by,start,end\n/,,0,900\na.css,/,50,200\nfirst paint,250")
   expect names(load, it => it.blocks_paint) == ["a.css"]
@@ -116,6 +139,27 @@ test "a table that marks its blockers is believed, unless the paint came first" 
 test "a mark counts for more than a low priority" {
   load = read_load("url,asked by,start,end,browser priority,blocking\n/,,0,9\na.js,/,9,20,Low,yes")
   expect names(load, it => it.blocks_paint) == ["/", "a.js"]
+}
+
+test "any times that the reader lets through make a recording" {
+  times: List<Text> = ["", "0", "1", "2", "3", "4"]
+  var accepted = 0
+  for found in times {
+    for setup in times {
+      for first_byte in times {
+        for end in times {
+          row = "{found},2,{setup},{first_byte},{end}"
+          table = "url,asked by,found,start,setup,first byte,end\na,,{row}\nb,a,{row}"
+          load = read_load(table) catch _ { continue }
+          expect load.recording.files[1].askers == [0]
+          accepted += 1
+        }
+      }
+    }
+  }
+
+  // Four of the found times are in order, and 34 ways to choose the rest.
+  expect accepted == 4 * 34
 }
 
 test "any rows make a recording, with a download for each" (sketches: List<Sketch>) {

@@ -63,6 +63,7 @@ test "a bad row is refused, with its line and the reason" {
     ("b,5,4", "This download ends before it starts."),
     ("b,5,9,6", "This download starts before it's found."),
     ("b,5,9,,,10", "The first byte has to come between the start and the end."),
+    ("b,5,9,,,4", "The first byte has to come between the start and the end."),
     ("b,5,9,,6", "The connection's setup doesn't fit before the file arrives."),
     ("b,5,9,,,,0", "“0” under “limit” should be a whole number above 0."),
     (
@@ -73,6 +74,10 @@ test "a bad row is refused, with its line and the reason" {
     ("first-paint", "The first paint needs a time, as in “first paint, 1200”."),
   )
   expect complaint("url,start,end,found,setup,first byte,limit\na,0,1\n\n{row}") == "4: {reason}"
+}
+
+test "a setup may run over by the millisecond that rounding can add" {
+  expect complaint("url,start,end,setup\na,5,9,5") == "accepted"
 }
 
 test "no text makes the reader panic" (text: Text) {
