@@ -183,7 +183,9 @@ fn Browser.wait(edit self) -> Bool {
   claim @statuses == old @statuses and @started == old @started
   claim if result { old @now < @now <= @last_change() }
 
-  @now = @next_change() else return false
+  next = @next_change() else return false
+  proof waits_as_recorded(self, next)  // Without this, the search only just finds the proof.
+  @now = next
   true
 }
 
@@ -236,5 +238,23 @@ proof fn starts_as_recorded(browser: Browser, file: FileId) {
   require browser.can_start(file) and (every earlier in 0..file { not browser.can_start(earlier) })
   claim if browser.is_on_track() {
     file == browser.started.size and browser.now == browser.recording.downloads[file].start
+  }
+}
+
+// The next download's host had room at its recorded start, so the clock can't skip that moment.
+proof fn waits_as_recorded(browser: Browser, next: Ms) {
+  require browser.is_quiet_before(next) and not browser.can_start(browser.started.size)
+  claim if browser.is_on_track()
+      and browser.recording.downloads.get(browser.started.size) is some(due) {
+    next <= due.start
+  }
+
+  (started, recorded) = (browser.started, browser.recording.downloads)
+  if browser.is_on_track() and recorded.get(started.size) is some(due) {
+    prove browser.statuses[started.size] == :found(due.found)
+    prove in_use(started, due.host, due.start) < in_use(recorded, due.host, due.start)
+    prove if due.start < next {
+      in_use(started, due.host, due.start) == in_use(started, due.host, browser.now)
+    }
   }
 }
