@@ -37,11 +37,6 @@ pub fn find_askers(
   directory = make_directory(entries)
   var all = List<List<FileId>>()
   for id, entry in entries {
-    invariant faithful.has_times_of(downloads, entries)
-    invariant every i, chosen in all {
-      faithful.has_likeliest_finder(i, chosen, downloads, entries)
-    }
-
     var askers = named_askers(id, entries, directory, edit notes)
     put_finder_first(edit askers, id, entry, downloads)
     if askers.first() is some(finder) {
@@ -55,8 +50,6 @@ pub fn find_askers(
       }
     }
 
-    prove every i, chosen in all { faithful.has_likeliest_finder(i, chosen, downloads, entries) }
-    prove faithful.has_likeliest_finder(id, askers, downloads, entries)
     all.push(askers)
   }
 

@@ -31,10 +31,11 @@ pub fn bridge_handovers(edit downloads: List<Download>) {
 
   var unclaimed = List<Size>()
   for next in 0..downloads.size {
-    invariant every id in unclaimed { id < next }
     invariant next == downloads.size
       or is_settled(downloads[..next], unclaimed, downloads[next].start)
     invariant downloads[next..] == (old downloads)[next..]
+
+    // This is why handovers don't add to the peak. proofs/hosts.stet has the argument.
     invariant reserves_within_peak(downloads[..next], unclaimed, old downloads)
 
     spec done = downloads[..next]
@@ -92,13 +93,6 @@ pub proof fn same_connections(before: [Download], after: [Download]) {
 
   claim if never_adds_to_peak(before) { never_adds_to_peak(after) }
   claim if faithful.has_brief_handovers(before) { faithful.has_brief_handovers(after) }
-
-  prove every host: HostId {
-    every moment: Ms {
-      under_way(after, host, moment) == under_way(before, host, moment)
-        and in_use(after, host, moment) == in_use(before, host, moment)
-    }
-  }
 }
 
 // `entries` has the row for each of `downloads`.

@@ -251,10 +251,6 @@ proof fn waits_as_recorded(browser: Browser, next: Ms) {
 
   (started, recorded) = (browser.started, browser.recording.downloads)
   if browser.is_on_track() and recorded.get(started.size) is some(due) {
-    prove browser.statuses[started.size] == :found(due.found)
     prove in_use(started, due.host, due.start) < in_use(recorded, due.host, due.start)
-    prove if due.start < next {
-      in_use(started, due.host, due.start) == in_use(started, due.host, browser.now)
-    }
   }
 }

@@ -125,7 +125,4 @@ proof fn page_stays_unless_struck(downloads: [Download], recording: Recording, s
   require has_all_that_is_asked_for(downloads, recording, struck)
   claim paint.has_one_page(downloads)
   claim (every it in downloads { it.file != 0 }) == (struck.has(0) or recording.files.is_empty())
-
-  prove recording.files.is_empty() or recording.files[0].askers.is_empty()
-  prove downloads.count(it => it.file == 0) <= 1
 }

@@ -54,13 +54,6 @@ proof fn claiming_keeps_peak(
         <= reserved(done, unclaimed, host, moment)
           - Int(host == done[previous].host and moment == now)
     }
-  } by {
-    count_differs_at(
-      after,
-      previous,
-      it => is_reserving(it, left, host, moment),
-      it => is_reserving(it, unclaimed, host, moment),
-    )
   }
 }
 
@@ -82,11 +75,8 @@ proof fn only_running_reserve(
 
   claim was_as_busy(given, next.host, reserved(done, unclaimed, next.host, next.start) + 1)
 
-  prove reserved(done, unclaimed, next.host, next.start) == under_way(done, next.host, next.start)
   prove under_way(done, next.host, next.start)
     == under_way(given[..done.size], next.host, next.start)
-  prove under_way(given[..done.size], next.host, next.start)
-    < under_way(given, next.host, next.start)
 }
 
 proof fn starting_takes_one(
@@ -107,9 +97,6 @@ proof fn starting_takes_one(
   } by {
     prove reserved(done, unclaimed + [next.file], host, moment)
       == reserved(done, unclaimed, host, moment)
-    prove if moment >= next.start {
-      reserved(done, unclaimed, host, moment) <= reserved(done, unclaimed, host, next.start)
-    }
   }
 }
 
