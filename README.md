@@ -32,38 +32,78 @@ other columns.
 
 ## The rules
 
-These are proved for every recording and any files struck out, whenever the code returns an answer.
-The first four are the claims on `estimate` in site/src/timeline.stet.
+These are proved for all rows and any files struck out, whenever the code returns an answer. "What
+it assumes" defines their terms.
 
-1. **Striking out removes exactly the downloads that nothing else asked for.** A file that isn't
+**A recording says what its table's rows do.** These are the claims on `assemble` in
+site/src/load.stet, which site/src/faithful.stet spells out.
+
+1. **Each row is one download,** with its address, size, start, setup, first byte and end, and the
+   paint is the table's. Those times bend in just two ways: a transfer takes at least a millisecond,
+   and a finder's first byte comes by the start of what it found. Either can cut a setup short.
+2. **A row's `found` time is kept,** unless it's before the first byte of all of its earlier askers.
+   A row with none gets the guess that's described below.
+3. **Each download is on the host that its row names, and each host has its rows' limit,** or else
+   its protocol's. A limit is higher only if the table's own times ran that many at once. A
+   connection stays taken for at most 5 ms after a download's end, and only up to another's start.
+
+**An estimate follows from its recording.** These are the claims on `estimate` in
+site/src/timeline.stet, which is also proved never to run forever.
+
+4. **Striking out removes exactly the downloads that nothing else asked for.** A file that isn't
    struck out stays if it loads by itself or a remaining file asks for it, and goes otherwise. Files
    that only ask for each other go together.
-2. **No download starts before it's discovered,** or before the first byte of some file that asks
+5. **No download starts before it's discovered,** or before the first byte of some file that asks
    for it, if it has askers. It's discovered as soon as any remaining file asks for it.
-3. **No host has more downloads under way than its limit.** And once a file is discovered, it's held
+6. **No host has more downloads under way than its limit.** And once a file is discovered, it's held
    back only as long as it was in the recording, and then only while its host is full.
-4. **With nothing struck out, the estimate matches the recording** in every time of every download.
+7. **With nothing struck out, the estimate matches the recording** in every time of every download.
    That's no special case in the code. The same replay runs, and comes out the same.
-5. **Each moment that a file waits,** from the page's first byte until its request goes out, has
-   exactly one of the three labels (site/src/waits.stet).
+8. **A setup follows the rule below,** and is at most the longer of the download's recorded setup and
+   its host's usual one, which was itself recorded. If a download found a connection open and its
+   host idle, and is now the first on that host, it pays the usual setup.
+9. **A row with no first byte never gains more from freed bandwidth than its cap.** No row gains
+   anything unless a removed download's transfer overlapped its own. A transfer never gets longer,
+   and a server takes just as long as it did.
+10. **The first paint moves just as the last thing that it needs does,** though not to before 0, and
+    there's none only if the page is struck out. It never comes before the page's first byte or a
+    remaining blocker's end, unless the recorded paint came before one of those.
+
+And in both, **each moment that a file waits,** from the page's first byte until its request goes
+out, has exactly one of the three labels (site/src/waits.stet).
+
+### Where the proofs stop
 
 That a recording is in order and fits its hosts' limits is checked each time that one is built.
 
-The rest is only tested: that an estimate ends without a panic; reading a table or a HAR file, which
-includes finding each file's askers and their copies, the paint's blockers and each host's limit; how
-much setup and transfer time an estimate moves, the cap on that, and its first paint; the explanations
-and suggestions; and all that's drawn. Askers, priorities and the cap are also tested on generated
-loads. The page tests read the bars back against the ruler. HAR files are tested only with made-up
-entries. Zooming by Ctrl and the wheel was tried just once, outside the tests, which can't send it.
-No estimate has been compared with a real site's second load.
+These are only tested, with examples and against plain models on generated loads:
+
+- Reading a table's text into rows, and a row's host from its address.
+- Which rows an asker's name means, and their copies. Rules 2, 4 and 5 are about the askers that
+  were found.
+- Which asker is the finder, if there's a tie or none had begun to arrive in time.
+- Which connections change hands, within rule 3's bound.
+- That the usual setup is the median, on a host that isn't on HTTP/2 or HTTP/3.
+- The line's usual rate, and how much a transfer gains within rule 9's bounds. The cap is proved for
+  the rate that the code found.
+
+These are only tested too: that nothing panics; reading a HAR file; guessing which files block the
+paint; the notes, explanations and suggestions; and all that's drawn. Rule 10 starts from the
+recording's blockers. Of those, it's proved just that a row which ends after the paint isn't one, and
+that any other row's yes or no is believed.
+
+The page tests read the bars back against the ruler. HAR files are tested only with made-up entries.
+Zooming by Ctrl and the wheel was tried just once, outside the tests, which can't send it. No
+estimate has been compared with a real site's second load.
 
 ## What it assumes
 
 The spec leaves these open, so they're this page's choices.
 
 **Of a table**
-- The first download to start is the page. Times are rounded to whole milliseconds, and a download
-  takes at least one.
+- The first download to start is the page. Rows that start together keep their order.
+- Times are rounded to whole milliseconds, and a transfer takes at least one. With no `first byte`,
+  it begins as the request goes out.
 - Discovery is late from the page's first byte on. With no `found` time, a file was found when it
   started, or earlier if its host had been full until then. That's never before its finder's end,
   or if it had started by then, before its finder's first byte.
@@ -95,9 +135,10 @@ The spec leaves these open, so they're this page's choices.
   led to. Other downloads of that address keep their own askers.
 - An asker that isn't in the table is ignored. A file that started before all of its askers loads
   by itself. The page notes each of these.
-- With no `blocking` column, the page, its scripts, its style sheets and their imports block the
-  paint, if they arrived before it. With no `first paint` row, the paint is guessed to come as the
-  last of them arrives.
+- If no row says yes or no under `blocking`, the page, its redirects, its scripts, its style sheets
+  and their imports block the paint, if they arrived by then. Once any row does, the blank ones don't
+  block it, apart from the page. With no `first paint` row, the paint is guessed to come as the last
+  blocker arrives.
 - A script or style sheet whose HAR entry has a `_priority` of Low, VeryLow or Lowest, in any letter
   case, is never guessed to block the paint, and so nor is an import that's found through it. That's
   a guess too: async and deferred scripts usually get those priorities. They're kept in the table's
@@ -107,8 +148,11 @@ The spec leaves these open, so they're this page's choices.
 - A file's bytes arrive evenly, from its first to its last.
 
 **Of an estimate**
-- A file is asked for as long after its asker as it was in the recording. It can come later than it
+- Each asker asks for a file as long after its own end as the file was found in the recording. If it
+  was found before that end, its finder asks as far into its transfer again, or at its end if that's
+  sooner, and any other asker asks at its end. The soonest counts. So a file can come later than it
   did, if only a slower asker is left.
+- Files that could take the same connection keep their recorded order.
 - A blocker whose finder is a blocker too holds up the paint on that file's behalf. It goes on doing
   so just as long as some remaining blocker asks for it, whichever of them starts first.
 - A host's **usual setup** is the median of its recorded setups that are above 0, and the longer of
@@ -139,7 +183,8 @@ The spec leaves these open, so they're this page's choices.
 
 site/src has the rules, which have no vars or views, apart from the state in `study` and `viewport`
 and the page in `app`. A text goes through `har`, `sheet` and `load` to become a `Recording`.
-`replay` plays that again, with `discovery`, `setup` and `bandwidth`. site/src/ui has the views.
+`replay` plays that again, with `discovery`, `setup` and `bandwidth`, and `paint` places the first
+paint. `faithful` and site/src/proofs are only for the proofs. site/src/ui has the views.
 
 It uses Stet's look, data_table, panes, code_view, gestures, uploads, icons, dialog, menus, tabs,
 toasts, tooltips and shortcuts. It leaves out these, which might have fitted:
