@@ -41,8 +41,8 @@ site/src/load.stet, which site/src/faithful.stet spells out.
 1. **Each row is one download,** with its address, size, start, setup, first byte and end, and the
    paint is the table's. Those times bend in just two ways: a transfer takes at least a millisecond,
    and a finder's first byte comes by the start of what it found. Either can cut a setup short.
-2. **A row's `found` time is kept,** unless it's before the first byte of all of its earlier askers.
-   A row with none gets the guess that's described below.
+2. **A row's `found` time is kept,** unless it has askers and none that's earlier had begun to arrive
+   by then. A row with no such time gets the guess that's described below.
 3. **Each download is on the host that its row names, and each host has its rows' limit,** or else
    its protocol's. A limit is higher only if the table's own times ran that many at once. A
    connection stays taken for at most 5 ms after a download's end, and only up to another's start.

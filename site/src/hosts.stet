@@ -1,5 +1,5 @@
 // Works out each host's connections from the downloads that used them.
-import ./download { Download, HostId, Ms, in_use, under_way, was_as_busy }
+import ./download { Download, HostId, Ms, in_use, is_in_order, under_way, was_as_busy }
 import ./entry { Entry }
 import ./faithful
 import ./recording { Host, has_seen_setup }
@@ -16,12 +16,8 @@ const handover_ms = 5
 // Keeps a connection taken through its handover. Without this, a busy host would seem to have room
 // for a moment after each download, and no long wait could be blamed on its limit.
 pub fn bridge_handovers(edit downloads: List<Download>) {
-  proved require every id, it in downloads {
-    it.file == id
-      and it.released == it.end
-      and (every earlier in 0..id { downloads[earlier].start <= it.start })
-  }
-
+  proved require is_in_order(downloads)
+  proved require every id, it in downloads { it.file == id and it.released == it.end }
   claim faithful.has_brief_handovers(downloads)
   claim never_adds_to_peak(downloads)
   claim downloads.size == (old downloads).size

@@ -114,6 +114,7 @@ pub spec fn are_the_blockers(
     })
 }
 
+// Each marked file has been found to be needed, or else waits for a blocker to ask for it.
 spec fn is_split(
   marked: [FileId],
   found: [FileId],
@@ -154,6 +155,7 @@ pub spec fn has_one_page(downloads: [Download]) -> Bool {
   }
 }
 
+// The recorded paint is measured from the last of all the files that block it.
 pub proof fn all_block_in_the_recording(recording: Recording, blocking: [FileId]) {
   require are_the_blockers(blocking, recording, recording.downloads)
   claim every id, file in recording.files { blocking.has(id) == file.blocks_paint }

@@ -12,7 +12,7 @@ pub data Timeline { downloads: List<Download>, first_paint: Ms?, finish: Ms, byt
 
 pub fn recorded(load: Load) -> Timeline { timeline(load, load.recording.downloads) }
 
-// The load without the struck files. These claims are the rules in SPEC.md.
+// The load without the struck files. These claims are the rules in SPEC.md and README.md.
 pub fn estimate(load: Load, struck: [FileId]) -> Timeline {
   claim terminates
   claim has_only_what_is_asked_for(result.downloads, load.recording, struck)
