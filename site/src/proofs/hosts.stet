@@ -54,6 +54,14 @@ proof fn claiming_keeps_peak(
         <= reserved(done, unclaimed, host, moment)
           - Int(host == done[previous].host and moment == now)
     }
+  } by {
+    // Only the claimed connection counts differently.
+    count_differs_at(
+      after,
+      previous,
+      it => is_reserving(it, left, host, moment),
+      it => is_reserving(it, unclaimed, host, moment),
+    )
   }
 }
 
@@ -97,6 +105,11 @@ proof fn starting_takes_one(
   } by {
     prove reserved(done, unclaimed + [next.file], host, moment)
       == reserved(done, unclaimed, host, moment)
+
+    // After the latest start, the count only falls.
+    prove if moment >= next.start {
+      reserved(done, unclaimed, host, moment) <= reserved(done, unclaimed, host, next.start)
+    }
   }
 }
 
