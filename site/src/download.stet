@@ -50,7 +50,7 @@ pub fn in_use(downloads: [Download], host: HostId, moment: Int) -> Size {
 }
 
 // Unlike `in_use`, this goes by a table's own times, and leaves out handovers.
-pub spec fn under_way(downloads: [Download], host: HostId, moment: Int) -> Size {
+pub spec fn under_way(downloads: [Download], host: HostId, moment: Int) -> Int {
   downloads.count(it => it.host == host and it.start <= moment < it.end)
 }
 

@@ -9,7 +9,7 @@ spec fn is_reserving(it: Download, unclaimed: [Size], host: HostId, moment: Int)
     and (moment < it.released or (unclaimed.has(it.file) and moment <= it.end + handover_ms))
 }
 
-spec fn reserved(done: [Download], unclaimed: [Size], host: HostId, moment: Int) -> Size {
+spec fn reserved(done: [Download], unclaimed: [Size], host: HostId, moment: Int) -> Int {
   done.count(it => is_reserving(it, unclaimed, host, moment))
 }
 
