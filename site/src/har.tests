@@ -206,3 +206,13 @@ test "priorities take away just the low scripts and style sheets, and what block
     expect file.blocks_paint == (usual.has(file.name) and not is_deferred and is_needed)
   }
 }
+
+// Chromium's own export of a small HTTP/1.1 site, less its headers and its server's address. The
+// first request is redirected to /en/#top. The page was painted at 368 ms, soon after app.js came.
+const real_export: Str = embed "recorded/chromium.har"
+
+test "a real export's redirect leads to its page, whose style sheet and script block the paint" {
+  load = read_load(to_table(real_export))
+  expect estimate(load, [0]).downloads.map(it => it.file) == []
+  expect estimate(load, []).first_paint == 333
+}
