@@ -1,0 +1,66 @@
+import ./har
+import ./load { read_load }
+
+// The ways in which one address can be written.
+data Spelling {
+  has_capitals: Bool,
+  has_user: Bool,
+  has_port: Bool,
+  has_slash: Bool,
+  has_fragment: Bool,
+}
+
+table Place | written: Str {
+  home      | ""
+  search    | "?q=a@b"
+  script    | "js/App.js"
+  versioned | "js/App.js?v=1"
+}
+
+fn Spelling.of(self, place: Place, is_secure: Bool) -> Text {
+  var url: Text = if is_secure { "https://" } else { "http://" }
+  if @has_user { url += "ann:pw@" }
+  url += "shop.example"
+  if @has_capitals { url = url.upper_ascii() }
+  if @has_port {
+    url += if is_secure { ":443" } else { ":80" }
+  }
+
+  if @has_slash or place is :script | :versioned { url += "/" }
+  url + place.written + if @has_fragment { "#/map" } else { "" }
+}
+
+test "an address is the same asker on the same host, however it's spelled" (
+  place: Place,
+  is_secure: Bool,
+  first: Spelling,
+  second: Spelling,
+  mention: Spelling,
+) {
+  load = read_load("""
+    url,asked by,start,end
+    "{first.of(place, is_secure)}",,0,10
+    "{second.of(place, is_secure)}",,10,20
+    a.png,"{mention.of(place, is_secure)}",20,30
+    b.png,"{mention.of(place, is_secure)}; a.png",30,40
+    """)
+  expect load.recording.files.map(it => it.askers) == [[], [], [0, 1], [0, 1, 2]]
+  expect load.recording.hosts.map(it => it.name) == ["shop.example"] and load.notes == []
+}
+
+test "a redirect leads to its target, however that's spelled" (
+  place: Place,
+  is_secure: Bool,
+  target: Spelling,
+  request: Spelling,
+) {
+  table = har.to_table("""
+    \{"log": \{"entries": [
+      \{"startedDateTime": "2027-01-08T10:00:00Z", "request": \{"url": "https://old.example/"},
+        "response": \{"redirectURL": "{target.of(place, is_secure)}"}},
+      \{"startedDateTime": "2027-01-08T10:00:01Z",
+        "request": \{"url": "{request.of(place, is_secure)}"}}
+    ]}}
+    """)
+  expect read_load(table).recording.files.map(it => it.askers) == [[], [0]]
+}
