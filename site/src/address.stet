@@ -7,8 +7,17 @@ pub fn split_host(url: Str) -> (Text, Text) {
   plain = url.cut('#').0.cut('?').0
   (scheme, some(rest)) = plain.cut_text("//") else return ("", plain)
   if not scheme.is_empty() and not scheme.ends_with(":") { return ("", plain) }
-  (host, path) = rest.cut('/')
-  (host.lower_ascii(), "/{path else ""}")
+  (authority, path) = rest.cut('/')
+  host = authority.cut_last('@').1 else authority
+  default_port = if scheme.equals_no_case_ascii("http:") { ":80" } else { ":443" }
+  ((host.strip_suffix(default_port) else host).lower_ascii(), "/{path else ""}")
+}
+
+// Every spelling of an address has the same normal form, so compare addresses by this.
+pub fn normal(url: Str) -> Text {
+  (host, path) = split_host(url)
+  front = if host.is_empty() { "" } else { "{url.cut_text("//").0.lower_ascii()}//{host}" }
+  front + path + (query(url).map(it => "?{it}") else "")
 }
 
 // The last part of the path, or the host for a home page.

@@ -4,8 +4,9 @@ import ./download { Download, FileId }
 import ./entry { Entry }
 import ./faithful
 
-// The files that go by each name, in the order that they started.
-type Directory = Map<Text, List<FileId>>
+// Each file's address in its normal form, and the files that go by each name, in the order that
+// they started.
+type Directory { addresses: List<Text>, files: Map<Text, List<FileId>> }
 
 // Times that disagree by no more than this were only rounded differently.
 const rounding_ms = 2
@@ -95,14 +96,14 @@ fn named_askers(
   own_name = address.short_name(entries[id].url)
   var askers = List<FileId>()
   for name in entries[id].asked_by.flat_map(written => names_in(written, directory)) {
-    matches = look_up(name, entries, directory).filter(other => other != id)
+    matches = look_up(name, directory).filter(other => other != id)
     asker = matches.first() else {
       notes.push("{own_name} is asked for by “{name}”, which isn't another file in the table.")
       continue
     }
 
     // The table can't say which download of an address did the asking, so they all count.
-    copies = matches.filter(other => entries[other].url == entries[asker].url)
+    copies = matches.filter(other => directory.addresses[other] == directory.addresses[asker])
     if copies.size < matches.size {
       notes.push(
         "Several files are called “{name}”. {own_name} is taken to mean {entries[asker].url}."
@@ -117,31 +118,42 @@ fn named_askers(
 
 // People list files in many ways, but an address may have any of those marks in it too.
 fn names_in(written: Str, directory: Directory) -> List<Text> {
-  var spaced = Text(written)
-  for mark in [",", ";", "|", "+"] { spaced = spaced.replace(mark, " ") }
-  parts = spaced.split(' ').list().filter(it => not it.is_empty()).map(it => Text(it))
+  // An address is known whatever its fragment is, even if that's really the rest of a list.
   is_one_name = directory.has(without_line(written, directory))
-  has_known_part = parts.any(it => directory.has(without_line(it, directory)))
-  if is_one_name or not has_known_part { [written] } else { parts }
+    and not names_a_file("#{written.cut('#').1 else ""}", directory)
+  if is_one_name or not names_a_file(written, directory) { [written] } else { parts_of(written) }
+}
+
+fn names_a_file(list: Str, directory: Directory) -> Bool {
+  parts_of(list).any(it => directory.has(without_line(it, directory)))
+}
+
+fn parts_of(list: Str) -> List<Text> {
+  var spaced = Text(list)
+  for mark in [",", ";", "|", "+"] { spaced = spaced.replace(mark, " ") }
+  spaced.split(' ').list().filter(it => not it.is_empty()).map(it => Text(it))
 }
 
 fn make_directory(entries: [Entry]) -> Directory {
-  var directory = Directory()
-  for id, entry in entries {
-    (path, short) = (address.split_host(entry.url).1, address.short_name(entry.url))
-    var names: List<Text> = [entry.url, path, short]
-    if address.query(entry.url) is some(query) { names += ["{path}?{query}", "{short}?{query}"] }
-    for name in Set.of(names) { directory.get_or_insert(name, []).push(id) }
+  addresses = entries.map(entry => address.normal(entry.url))
+  var files = Map<Text, List<FileId>>()
+  for id, url in addresses {
+    (path, short) = (address.split_host(url).1, address.short_name(url))
+    var names: List<Text> = [url, path, short]
+    if address.query(url) is some(query) { names += ["{path}?{query}", "{short}?{query}"] }
+    for name in Set.of(names) { files.get_or_insert(name, []).push(id) }
   }
 
-  directory
+  Directory { addresses, files }
 }
 
+fn Directory.has(self, name: Str) -> Bool { @files.has(address.normal(name)) }
+
 // A whole address wins over a path or a short name.
-fn look_up(name: Str, entries: [Entry], directory: Directory) -> List<FileId> {
-  wanted = without_line(name, directory)
-  matches = directory.get(wanted) else return []
-  exact = matches.filter(id => entries[id].url == wanted)
+fn look_up(name: Str, directory: Directory) -> List<FileId> {
+  wanted = address.normal(without_line(name, directory))
+  matches = directory.files.get(wanted) else return []
+  exact = matches.filter(id => directory.addresses[id] == wanted)
   if exact.is_empty() { matches } else { exact }
 }
 

@@ -103,11 +103,15 @@ fn phase(entry: json.Node, name: Str) -> F64 {
 
 fn text_at(node: json.Node, name: Str) -> Text { node.at(name).as_text() else "" }
 
-fn url_of(entry: json.Node) -> Text { text_at(entry.at("request"), "url") }
+fn url_of(entry: json.Node) -> Text { address.normal(text_at(entry.at("request"), "url")) }
 
 fn redirect_of(entry: json.Node) -> Text {
   target = text_at(entry.at("response"), "redirectURL")
-  if target.is_empty() { "" } else { url.resolve(url_of(entry), target) else target }
+  if target.is_empty() {
+    ""
+  } else {
+    address.normal(url.resolve(url_of(entry), target) else target)
+  }
 }
 
 // A redirect led to one request for its target, and any others had askers of their own. That's the

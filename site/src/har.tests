@@ -207,7 +207,7 @@ test "priorities take away just the low scripts and style sheets, and what block
   }
 }
 
-// Chromium's own export of a small HTTP/1.1 site, less its headers and its server's address. The
+// Chromium's own export of a small HTTP/1.1 site, less most headers and its server's address. The
 // first request is redirected to /en/#top. The page was painted at 368 ms, soon after app.js came.
 const real_export: Str = embed "recorded/chromium.har"
 
