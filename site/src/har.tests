@@ -216,3 +216,12 @@ test "a real export's redirect leads to its page, whose style sheet and script b
   expect estimate(load, [0]).downloads.map(it => it.file) == []
   expect estimate(load, []).first_paint == 333
 }
+
+// p9.gif was queued behind six others. Loaded again without hero.gif, the site was 188 ms quicker.
+test "a real export's queue is put down to its host's six connections, and moves up" {
+  load = read_load(to_table(real_export))
+  expect load.recording.hosts.map(it => it.limit) == [6] and load.notes == []
+  expect load.recording.files[4].name == "hero.gif" and load.recording.files[12].name == "p9.gif"
+  expect load.recording.downloads[12].start - load.recording.downloads[12].ready == 298
+  expect estimate(load, [4]).download_of(12)?.start == 436
+}
