@@ -225,3 +225,41 @@ test "a real export's queue is put down to its host's six connections, and moves
   expect load.recording.downloads[12].start - load.recording.downloads[12].ready == 298
   expect estimate(load, [4]).download_of(12)?.start == 436
 }
+
+// A picture that the page asks for at once. Its end is reported `lag` ms after it really came.
+type Lag = u8 where it <= 15
+type Length = u8 where 20 <= it <= 80
+data Picture { length: Length, lag: Lag }
+type Pictures = List<Picture> where 7 <= it.size <= 30
+
+// What a browser exports after fetching them over six connections.
+fn over_six_connections(pictures: [Picture]) -> List<Text> {
+  var free_at = List.filled(6, 0), entries = List<Text>()
+  for id, it in pictures {
+    start = free_at.min() else panic("there are six")
+    connection = free_at.find(start) else panic("it's one of them")
+    free_at[connection] = start + it.length
+    timings = "\"blocked\": {start}, \"wait\": {it.length - 5}, \"receive\": {5 + it.lag}"
+    more = "\"_connectionId\": \"{connection + 1}\","
+    entries.push(entry("000", "https://a/{id}.png", timings, more: more).replace("h2", "http/1.1"))
+  }
+
+  entries
+}
+
+test "a queue for six connections is seen as that, however late the ends are reported" (
+  pictures: Pictures,
+) {
+  load = read_load(table_of(over_six_connections(pictures)))
+  expect load.recording.hosts[0].limit == 6 and load.notes == []
+  for id, it in load.recording.downloads {
+    expect it.held() == 0 and 0 <= it.end - it.start - pictures[id].length <= pictures[id].lag
+  }
+}
+
+test "downloads that share a connection, or don't name one, keep their ends" (pictures: Pictures) {
+  (written, instead) = each(("http/1.1", "h2"), ("_connectionId", "connection"))
+  entries = over_six_connections(pictures).map(it => it.replace(written, instead))
+  expect read_load(table_of(entries)).recording.downloads.map(it => it.end - it.start)
+    == pictures.map(it => Int(it.length + it.lag))
+}
