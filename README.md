@@ -147,6 +147,8 @@ The spec leaves these open, so they're this page's choices.
   `browser priority` column, and a yes under `blocking` overrules them.
 - A HAR file calls a request blocked while another opens their shared connection. If it's let go
   within 20 ms of the opening, that wait is taken to be setup.
+- Chromium reports a download's end a little late. So on HTTP/1, a HAR entry ends by the time that
+  the next with its `_connectionId` starts.
 - A file's bytes arrive evenly, from its first to its last.
 
 **Of an estimate**

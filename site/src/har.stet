@@ -22,6 +22,7 @@ data Request {
   kind: Text,
   protocol: Text,
   priority: Text,
+  connection: Text,
 }
 
 const header: List<Text> = [
@@ -43,6 +44,7 @@ pub fn to_table(text: Str) -> Text fails Problem {
   var requests = read_requests(log)
   follow_redirects(edit requests)
   share_setups(edit requests)
+  end_before_reuse(edit requests)
 
   // Not every browser gives priorities, and then the last column is left out.
   width = if requests.all(it => it.priority.is_empty()) { header.size - 1 } else { header.size }
@@ -93,6 +95,8 @@ fn read_request(entry: json.Node, found: F64) -> Request {
     kind: text_at(entry, "_resourceType"),
     protocol: text_at(response, "httpVersion"),
     priority: text_at(entry, "_priority"),
+    // The standard field, "connection", often has just the server's port.
+    connection: text_at(entry, "_connectionId"),
   }
 }
 
@@ -162,13 +166,31 @@ fn share_setups(edit requests: List<Request>) {
   var openings = Map<Text, (F64, F64)>()
   for edit request in requests {
     if not cells.is_multiplexed(request.protocol) { continue }
-    (began, opened) =
-      openings.get_or_insert(address.split_host(request.url).0, (request.start, request.sent))
+    (began, opened) = openings.get_or_insert(request.host(), (request.start, request.sent))
     if began < opened and request.found < opened and began <= request.start <= opened + sharing_ms {
       request.start = max(request.found, began)
     }
   }
 }
+
+// Chromium reports an end a little late, when the connection may have gone on to the next request.
+// Left like that, a host would seem to have more connections than it does.
+fn end_before_reuse(edit requests: List<Request>) {
+  var last_on = Map<(Text, Text), Int>()
+  for id in List.filled_by(requests.size, it => Int(it)).sorted_by(it => requests[it].start) {
+    next = requests[id]
+    if next.connection is "" | "0" or cells.is_multiplexed(next.protocol) { continue }
+    connection = (next.host(), next.connection)
+    if last_on.get(connection) is some(previous) { requests[previous].end_by(next.start) }
+    last_on[connection] = id
+  }
+}
+
+fn Request.end_by(edit self, moment: F64) {
+  (@sent, @first_byte, @end) = (min(@sent, moment), min(@first_byte, moment), min(@end, moment))
+}
+
+fn Request.host(self) -> Text { address.split_host(@url).0 }
 
 fn Request.cells(self) -> List<Text> {
   setup = @sent.round() - @start.round()

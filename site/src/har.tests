@@ -222,7 +222,7 @@ test "a real export's queue is put down to its host's six connections, and moves
   load = read_load(to_table(real_export))
   expect load.recording.hosts.map(it => it.limit) == [6] and load.notes == []
   expect load.recording.files[4].name == "hero.gif" and load.recording.files[12].name == "p9.gif"
-  expect load.recording.downloads[12].start - load.recording.downloads[12].ready == 298
+  expect load.recording.downloads[12].start - load.recording.downloads[12].ready == 299
   expect estimate(load, [4]).download_of(12)?.start == 436
 }
 
