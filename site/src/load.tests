@@ -165,3 +165,15 @@ test "any times that the reader lets through make a recording" {
 test "any rows make a recording, with a download for each" (sketches: List<Sketch>) {
   expect sketched(sketches).recording.downloads.size == sketches.size + 1
 }
+
+test "a file from the cache doesn't take one of its host's connections" {
+  load = read_load("""
+    url,asked by,size,start,end,limit
+    /,,9 kB,0,100,1
+    a.png,/,9 kB,100,200
+    logo.png,/,(memory cache),100,100
+    b.png,/,9 kB,200,300
+    """)
+  expect load.recording.hosts[0].limit == 1 and load.notes == []
+  expect load.recording.downloads[3].found == 100
+}
