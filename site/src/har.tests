@@ -263,3 +263,35 @@ test "downloads that share a connection, or don't name one, keep their ends" (pi
   expect read_load(table_of(entries)).recording.downloads.map(it => it.end - it.start)
     == pictures.map(it => Int(it.length + it.lag))
 }
+
+// An entry that never reached the network.
+table Bypass | fields: Str               | response: Str                        | phase: Str {
+  memory     | `"_fromCache": "memory",` | `"status": 200,`                     | "receive"
+  disk       | `"_fromCache": "disk", "_connectionId": "1",` | `"status": 200,` | "wait"
+  canceled   | ""                        | `"status": 0,`                       | "blocked"
+}
+
+fn network_part(entries: [Text]) -> List<(Text, Size, List<Int>)> {
+  recording = read_load(table_of(entries)).recording
+  recording.downloads.filter(it => recording.files[it.file].name.ends_with(".png")).map(it => {
+    times: List<Int> = [it.found, it.ready, it.start, it.sent, it.end]
+    (recording.files[it.file].name, recording.hosts[it.host].limit, times)
+  })
+}
+
+test "what never reached the network changes no other download's waits or limit" (
+  pictures: Pictures,
+  others: List<(Bypass, u8, Lag)>,
+) {
+  sent = over_six_connections(pictures)
+  unsent = others.map(((it, began, length)) => {
+    timings = "\"{it.phase}\": {length}"
+    entry(began.zero_pad(3), "https://a/icon", timings, more: it.fields, response: it.response)
+      .replace("h2", "http/1.1")
+  })
+
+  expect network_part(unsent + sent) == network_part(sent)
+  expect read_load(table_of(unsent + sent)).notes == []
+  expect read_load(table_of(unsent + sent)).recording.files.size
+    == pictures.size + others.count(it => it.0 != :canceled)
+}
