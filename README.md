@@ -44,7 +44,7 @@ site/src/load.stet, which site/src/faithful.stet spells out.
 2. **A row's `found` time is kept,** unless it has askers and none that's earlier had begun to arrive
    by then. A row with no such time gets the guess that's described below.
 3. **Each download is on the host that its row names, and each host has its rows' limit,** or else
-   its protocol's. A limit is higher only if the table's own times ran that many at once. A
+   its protocol's. A file from the cache is on none of them. A limit is higher only if the table's own times ran that many at once. A
    connection stays taken for at most 5 ms after a download's end, and only up to another's start.
 
 **An estimate follows from its recording.** These are the claims on `estimate` in
@@ -115,6 +115,9 @@ The spec leaves these open, so they're this page's choices.
 - A host has 6 connections, or 100 streams if any of its rows is on HTTP/2 or HTTP/3. If its rows
   give a `limit`, it has the largest of those instead. If the recording ran more at once, that's the
   limit, and the page says so.
+- A row with "cache" in its size takes no connection. It's on a host of its own, "browser cache",
+  which has no limit. A HAR file's cached entries become such rows. Those that were canceled unsent
+  are left out, and so are those of any page but its first.
 - A connection can take up to **5 ms to change hands.** If a download starts that soon after another
   on its host ended, the connection counts as taken in between, so a queue isn't broken by the gap.
   Of several such connections, it takes the one that came free first, and each is taken only once.

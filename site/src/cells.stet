@@ -31,12 +31,15 @@ pub fn read_time(cell: Str, usual_unit: Str = "") -> Ms? {
 }
 
 pub fn read_bytes(cell: Str, usual_unit: Str = "") -> Size? {
-  if cell.lower_ascii().contains("cache") { return 0 }
+  if is_cached(cell) { return 0 }
   (number, unit) = try read_amount(cell, usual_unit)
   bytes = number * (try bytes_in(unit))
   if bytes > most_bytes { return none }
   Size.of(try bytes.round().to_int())
 }
+
+// Browsers write "(disk cache)" and the like in place of a size.
+pub fn is_cached(size: Str) -> Bool { size.lower_ascii().contains("cache") }
 
 pub table read_yes_or_no(lowercase: Str) -> Bool? {
   "yes" or "y" or "true" or "1" or "blocking" => true

@@ -6,6 +6,7 @@ pub data Entry {
   url: Text,
   asked_by: List<Text> = [],
   bytes: Size = 0,
+  is_cached: Bool = false,
   found: Ms? = none,
   start: Ms,
   setup: Ms = 0,

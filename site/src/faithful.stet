@@ -3,7 +3,7 @@
 import ./address
 import ./download { Download, FileId, HostId, Ms, was_as_busy }
 import ./entry { Entry }
-import ./recording { Host, Resource, had_room_before }
+import ./recording { Host, Resource, cache_host, had_room_before }
 
 pub spec fn has_files_of(files: [Resource], rows: [Entry]) -> Bool {
   files.size == rows.size
@@ -113,6 +113,7 @@ pub spec fn has_blockers_of(files: [Resource], rows: [Entry], paint: Ms?) -> Boo
 
 // A row that names no host is on the page's.
 pub spec fn host_name(row: Entry, page: Entry) -> Str {
+  if row.is_cached { return cache_host }
   (own, pages) = (address.split_host(row.url).0, address.split_host(page.url).0)
   if own != "" { own } else if pages != "" { pages } else { "this site" }
 }
@@ -134,6 +135,7 @@ pub spec fn has_limit_of(host: Host, id: HostId, downloads: [Download], rows: [E
   if downloads.size != rows.size { return false }
   is_shared = any i, row in rows { downloads[i].host == id and row.is_multiplexed }
   if host.is_multiplexed != is_shared { return false }
+  if host.name == cache_host { return host.limit >= rows.size }
 
   was_reached = was_as_busy(downloads, id, host.limit)
   if (every i, row in rows { downloads[i].host != id or row.limit is none }) {

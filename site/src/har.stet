@@ -13,7 +13,7 @@ data Request {
   url: Text,
   asked_by: Text,
   redirects_to: Text,
-  bytes: Int,
+  size: Text,
   found: F64,
   start: F64,
   sent: F64,
@@ -67,7 +67,7 @@ fn read_requests(log: json.Node) -> List<Request> fails Problem {
   for entry in log.at("entries").as_list() else fail none_found {
     began = time.parse(text_at(entry, "startedDateTime")) else continue
     is_on_page = page is none or (entry.at("pageref").as_text() else page) == page
-    if is_on_page and url_of(entry).starts_with("http") { entries.push((entry, began)) }
+    if is_on_page and is_download(entry) { entries.push((entry, began)) }
   }
 
   origin = entries.map(it => it.1).min() else fail none_found
@@ -83,10 +83,7 @@ fn read_request(entry: json.Node, found: F64) -> Request {
     url: url_of(entry),
     asked_by: initiator_of(entry),
     redirects_to: redirect_of(entry),
-    bytes: max(
-      0,
-      response.at("_transferSize").as_int() else response.at("bodySize").as_int() else 0,
-    ),
+    size: size_of(entry),
     found,
     start,
     sent,
@@ -98,6 +95,20 @@ fn read_request(entry: json.Node, found: F64) -> Request {
     // The standard field, "connection", often has just the server's port.
     connection: text_at(entry, "_connectionId"),
   }
+}
+
+fn size_of(entry: json.Node) -> Text {
+  if entry.at("_fromCache").as_text() is some(cache) { return "({cache} cache)" }
+  response = entry.at("response")
+  bytes = response.at("_transferSize").as_int() else response.at("bodySize").as_int() else 0
+  "{max(0, bytes)}"
+}
+
+// A request that was canceled or blocked before it had a connection isn't one.
+fn is_download(entry: json.Node) -> Bool {
+  is_unsent = entry.at("response").at("status").as_int() == 0
+    and ["dns", "connect", "send", "wait", "receive"].all(name => phase(entry, name) == 0.0)
+  url_of(entry).starts_with("http") and not is_unsent
 }
 
 // A phase that didn't happen is written as -1.
@@ -179,7 +190,8 @@ fn end_before_reuse(edit requests: List<Request>) {
   var last_on = Map<(Text, Text), Int>()
   for id in List.filled_by(requests.size, it => Int(it)).sorted_by(it => requests[it].start) {
     next = requests[id]
-    if next.connection is "" | "0" or cells.is_multiplexed(next.protocol) { continue }
+    if cells.is_cached(next.size) or cells.is_multiplexed(next.protocol) { continue }
+    if next.connection is "" | "0" { continue }
     connection = (next.host(), next.connection)
     if last_on.get(connection) is some(previous) { requests[previous].end_by(next.start) }
     last_on[connection] = id
@@ -195,5 +207,5 @@ fn Request.host(self) -> Text { address.split_host(@url).0 }
 fn Request.cells(self) -> List<Text> {
   setup = @sent.round() - @start.round()
   times = [@found, @start, setup, @first_byte, @end].map(ms => ms.round().to_fixed(0))
-  [@url, @asked_by, "{@bytes}"] + times + [@kind, @protocol, @priority]
+  [@url, @asked_by, @size] + times + [@kind, @protocol, @priority]
 }

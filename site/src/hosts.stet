@@ -2,7 +2,7 @@
 import ./download { Download, HostId, Ms, in_use, is_in_order, under_way, was_as_busy }
 import ./entry { Entry }
 import ./faithful
-import ./recording { Host, has_seen_setup }
+import ./recording { Host, cache_host, has_seen_setup }
 
 part proofs/hosts
 
@@ -106,7 +106,8 @@ pub fn describe_host(
   own = downloads.filter(it => it.host == id)
   is_multiplexed = own.any(it => entries[it.file].is_multiplexed)
   usual = if is_multiplexed { usual_streams } else { usual_connections }
-  expected = own.filter_map(it => entries[it.file].limit).max() else usual
+  stated = own.filter_map(it => entries[it.file].limit).max()
+  expected: Size = if name == cache_host { max(1, entries.size) } else { stated else usual }
   peak = own.map(it => in_use(own, id, it.start)).max() else 0
   prove every it in own { in_use(own, id, it.start) == in_use(downloads, id, it.start) }
   prove peak == 0 or was_as_busy(downloads, id, peak)

@@ -5,7 +5,7 @@ import ./download { Download, FileId, Ms }
 import ./entry { Entry, Problem, Sheet }
 import ./faithful
 import ./hosts
-import ./recording { Recording, Resource }
+import ./recording { Recording, Resource, cache_host }
 import ./sheet
 
 // `notes` tells the reader where the table was odd, and what was made of that.
@@ -63,7 +63,7 @@ pub fn assemble(table: Sheet) -> Load {
   Load { recording: made, recorded_paint: table.first_paint, notes }
 }
 
-// A file with no host is on the page's own. Every download takes at least a millisecond.
+// Every download takes at least a millisecond.
 fn time_entries(entries: [Entry], edit host_names: List<Text>) -> List<Download> {
   proved require host_names.is_empty()
   claim faithful.has_times_of(result, entries)
@@ -75,10 +75,8 @@ fn time_entries(entries: [Entry], edit host_names: List<Text>) -> List<Download>
   var downloads = List<Download>()
   for file, entry in entries {
     invariant faithful.has_hosts_of(downloads, host_names, entries[..file])
-    invariant if file == 0 { host_names.is_empty() } else { downloads[0].host == 0 }
 
-    var name = address.split_host(entry.url).0
-    if name.is_empty() { name = host_names.first() else "this site" }
+    name = host_of(entry, entries[0])
     if not host_names.has(name) { host_names.push(name) }
     host = host_names.find(name) else panic("it was just added")
 
@@ -100,6 +98,14 @@ fn time_entries(entries: [Entry], edit host_names: List<Text>) -> List<Download>
   }
 
   downloads
+}
+
+// A file with no host is on the page's own.
+fn host_of(entry: Entry, page: Entry) -> Text {
+  if entry.is_cached { return cache_host }
+  var name = address.split_host(entry.url).0
+  if name.is_empty() { name = address.split_host(page.url).0 }
+  if name.is_empty() { "this site" } else { name }
 }
 
 fn time_discoveries(edit downloads: List<Download>, entries: [Entry], all_askers: [List<FileId>]) {

@@ -17,6 +17,9 @@ pub data Resource {
   has_first_byte: Bool,
 }
 
+// Files from the cache take no connection, so they have a host of their own, with room for them all.
+pub const cache_host = "browser cache"
+
 pub data Host {
   name: Text,
   limit: Size,

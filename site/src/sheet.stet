@@ -145,6 +145,7 @@ fn Row.entry(self) -> Entry fails Problem {
       "a size such as 5120 or 48 kB",
       (cell, unit) => cells.read_bytes(cell, unit),
     ) else 0,
+    is_cached: cells.is_cached(@cell(:size) else ""),
     found: @time(:found),
     start,
     setup: @time(:setup) else 0,
