@@ -295,3 +295,12 @@ test "what never reached the network changes no other download's waits or limit"
   expect read_load(table_of(unsent + sent)).recording.files.size
     == pictures.size + others.count(it => it.0 != :canceled)
 }
+
+test "a request shares a setup, though an earlier one came from the cache" {
+  recording = read_load(table_of([
+    entry("000", "https://a/1", "", more: `"_fromCache": "memory",`),
+    entry("005", "https://a/2", `"connect": 150`),
+    entry("010", "https://a/3", `"blocked": 146, "wait": 5`),
+  ])).recording
+  expect recording.downloads[2].start == 10 and recording.downloads[2].setup() == 146
+}
