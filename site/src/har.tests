@@ -304,3 +304,21 @@ test "a request shares a setup, though an earlier one came from the cache" {
   ])).recording
   expect recording.downloads[2].start == 10 and recording.downloads[2].setup() == 146
 }
+
+test "all who wait for a shared connection wait for setup, wherever its opener is listed" (
+  others: List<(Length, Bool)>,
+  place: u8,
+) {
+  var entries = others.map(((began, is_cached)) => if is_cached {
+    entry((began - 20).zero_pad(3), "https://a/kept", "", more: `"_fromCache": "disk",`)
+  } else {
+    entry(began.zero_pad(3), "https://a/new", "\"blocked\": {101 - began}")
+  })
+
+  entries.insert(Int(place) % (others.size + 1), entry("010", "https://a/new", `"connect": 90`))
+  recording = read_load(table_of(entries)).recording
+  for it in recording.downloads {
+    expect it.start == it.found
+    expect (it.setup() > 0) == (recording.files[it.file].name == "new")
+  }
+}
