@@ -175,7 +175,8 @@ fn initiator_of(entry: json.Node) -> Text {
 // That wait is really for the connection's setup.
 fn share_setups(edit requests: List<Request>) {
   var openings = Map<Text, (F64, F64)>()
-  for edit request in requests {
+  for id in connected_in_order(requests) {
+    edit request = requests[id]
     if not cells.is_multiplexed(request.protocol) { continue }
     (began, opened) = openings.get_or_insert(request.host(), (request.start, request.sent))
     if began < opened and request.found < opened and began <= request.start <= opened + sharing_ms {
@@ -188,14 +189,21 @@ fn share_setups(edit requests: List<Request>) {
 // Left like that, a host would seem to have more connections than it does.
 fn end_before_reuse(edit requests: List<Request>) {
   var last_on = Map<(Text, Text), Int>()
-  for id in List.filled_by(requests.size, it => Int(it)).sorted_by(it => requests[it].start) {
+  for id in connected_in_order(requests) {
     next = requests[id]
-    if cells.is_cached(next.size) or cells.is_multiplexed(next.protocol) { continue }
-    if next.connection is "" | "0" { continue }
+    if next.connection is "" | "0" or cells.is_multiplexed(next.protocol) { continue }
     connection = (next.host(), next.connection)
     if last_on.get(connection) is some(previous) { requests[previous].end_by(next.start) }
     last_on[connection] = id
   }
+}
+
+// The positions of the requests that took a connection, in the order that they did.
+fn connected_in_order(requests: [Request]) -> List<Int> {
+  List
+    .filled_by(requests.size, id => Int(id))
+    .filter(id => not cells.is_cached(requests[id].size))
+    .sorted_by(id => requests[id].start)
 }
 
 fn Request.end_by(edit self, moment: F64) {
