@@ -128,6 +128,16 @@ test "a download that now finds an open connection free skips its setup" {
   expect without("a.js", table) == ["/ 0-100", "b.js 100-200"]
 }
 
+test "a connection that was open before the load isn't set up again" {
+  table = """
+    url,asked by,start,setup,end
+    /,,0,0,200
+    a.js,/,100,80,300
+    b.css,/,400,0,450
+    """
+  expect without("a.js", table) == ["/ 0-200", "b.css 400-450"]
+}
+
 test "a struck file's bandwidth goes to the others, but only while the line was busy" {
   table = """
     url,asked by,start,first byte,end,size
