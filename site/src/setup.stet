@@ -80,14 +80,33 @@ pub spec fn reused_connection(recording: Recording, was: Download) -> Bool {
     })
 }
 
-// A download that reused a connection, and is now the first on its host, has to open one.
+// A download that reused a connection, and is now the first on its host, has to open one, unless
+// one was open before the load.
 pub spec fn opens_each_host(downloads: [Download], recording: Recording) -> Bool {
   every i, it in downloads {
     is_first = every earlier in downloads[..i] { earlier.host != it.host }
     if is_first
         and recording.downloads.get(it.file) is some(was)
-        and reused_connection(recording, was) {
+        and reused_connection(recording, was)
+        and not was_connected(recording, was.host) {
       it.setup() == recording.hosts[was.host].usual_setup and it.setup() > 0
+    }
+  }
+}
+
+// The host's first request in the recording went out at once.
+pub spec fn was_connected(recording: Recording, host: HostId) -> Bool {
+  recording.downloads.first_where(it => it.host == host) is some(first)
+    and first.sent == first.start
+}
+
+// On such a host, a download that runs alone never takes longer to connect than it did.
+pub spec fn keeps_open_connections(downloads: [Download], recording: Recording) -> Bool {
+  every i, it in downloads {
+    if was_connected(recording, it.host)
+        and in_use(downloads[..i], it.host, it.start) == 0
+        and recording.downloads.get(it.file) is some(was) {
+      it.setup() <= was.setup()
     }
   }
 }
@@ -95,4 +114,5 @@ pub spec fn opens_each_host(downloads: [Download], recording: Recording) -> Bool
 pub proof fn first_download_connects(downloads: [Download], recording: Recording) {
   require has_due_setups(downloads, recording)
   claim opens_each_host(downloads, recording)
+  claim keeps_open_connections(downloads, recording)
 }

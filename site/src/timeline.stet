@@ -49,6 +49,9 @@ pub fn estimate(load: Load, struck: [FileId]) -> Timeline {
       <= max(load.recording.downloads[it.file].setup(), load.recording.hosts[it.host].usual_setup)
   }
 
+  // Nor is a connection that was open before the load paid for.
+  claim setup.keeps_open_connections(result.downloads, load.recording)
+
   // A server takes just as long as it did, and a transfer never takes longer.
   claim every it in result.downloads {
     was = load.recording.downloads[it.file]

@@ -1,0 +1,38 @@
+import ./entry { Entry, Sheet }
+import ./load { assemble }
+import ./timeline { estimate }
+
+type Ticks = u8 where it <= 9
+type Few = u8 where it <= 3
+
+// There are too few to queue, and they have no bytes, so only their setups can change.
+data Request { begins: Ticks, length: Ticks, is_struck: Bool }
+type Requests = List<Request> where it.size <= 6
+
+// What a browser does with `open` connections to begin with, if another takes 30 ms to set up.
+fn fetched(requests: [Request], open: Int, is_multiplexed: Bool) -> List<Entry> {
+  var usable_at = List.filled(open, 0), entries = List<Entry>()
+  for it in requests {
+    start = 20 * Int(it.begins)
+    connection = usable_at.find_where(at => is_multiplexed or at <= start) else usable_at.size
+    if connection == usable_at.size { usable_at.push(start + 30) }
+    setup = max(0, usable_at[connection] - start)
+    end = start + setup + 10 + 10 * Int(it.length)
+    if not is_multiplexed { usable_at[connection] = end }
+    entries.push(Entry { url: "a", start, setup, end, is_multiplexed })
+  }
+
+  entries
+}
+
+test "an estimate has the setups of a second load, however many connections were open at first" (
+  drawn: Requests,
+  open: Few,
+  is_multiplexed: Bool,
+) {
+  requests = drawn.sorted_by(it => it.begins)
+  load = assemble(Sheet { entries: fetched(requests, open, is_multiplexed) })
+  struck = load.recording.downloads.map(it => it.file).filter(id => requests[id].is_struck)
+  again = fetched(requests.filter(it => not it.is_struck), open, is_multiplexed)
+  expect estimate(load, struck).downloads.map(it => it.setup()) == again.map(it => it.setup)
+}
