@@ -61,7 +61,8 @@ site/src/timeline.stet, which is also proved never to run forever.
    That's no special case in the code. The same replay runs, and comes out the same.
 8. **A setup follows the rule below,** and is at most the longer of the download's recorded setup and
    its host's usual one, which was itself recorded. If a download found a connection open and its
-   host idle, and is now the first on that host, it pays the usual setup.
+   host idle, and is now the first on that host, it pays the usual setup, unless the host was
+   already connected. On a host that was, a download that runs alone never pays more than it did.
 9. **A row with no first byte never gains more from freed bandwidth than its cap.** No row gains
    anything unless a removed download's transfer overlapped its own. A transfer never gets longer,
    and a server takes just as long as it did.
@@ -165,10 +166,12 @@ The spec leaves these open, so they're this page's choices.
 - A host's **usual setup** is the median of its recorded setups that are above 0, and the longer of
   the middle two if there's an even number. On HTTP/2 and HTTP/3 it's the longest, since the shorter
   ones joined a connection partway. With none recorded, it's 0.
+- A host was **already connected** if its first recorded download had no setup. Its **unseen
+  connections** are the most that it ever had in use beyond those that had been set up by then.
 - A download is expected to take the usual setup, or none if a connection is idle. One is idle if
-  more of the host's earlier downloads had a setup than now have a connection, so one that the table
-  doesn't show being opened isn't counted. On HTTP/2 and HTTP/3, the host's first download is expected
-  to take the usual setup, and the others to wait for what's left of that one's.
+  the host's earlier setups and unseen connections are more than it now has in use. On HTTP/2 and
+  HTTP/3, a download is expected to wait for what's left of the first one's setup, or not at all if
+  the host was already connected. On a host that wasn't, the first is expected to take the usual setup.
 - If a download's expected setup is the same as in the recording, it keeps its recorded setup.
   Otherwise it takes the expected one. So if the download that opened a connection goes, the one
   that reused it pays.

@@ -129,7 +129,19 @@ pub fn describe_host(
     limit: max(expected, peak),
     is_multiplexed,
     usual_setup: usual_setup(setups, is_multiplexed),
+    unseen_connections: count_unseen(own, id),
   }
+}
+
+// The most connections that a host ever had in use, beyond those that had been set up by then.
+fn count_unseen(own: [Download], id: HostId) -> Size {
+  var opened = 0, unseen: Size = 0
+  for at, it in own {
+    if it.setup() > 0 { opened += 1 }
+    unseen = max(unseen, in_use(own[..at + 1], id, it.start) - opened)
+  }
+
+  unseen
 }
 
 // On a shared connection, the shorter setups are of downloads that joined it partway.

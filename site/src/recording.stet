@@ -26,6 +26,8 @@ pub data Host {
   // On HTTP/2 and HTTP/3, downloads share one connection, and the limit is on its streams.
   is_multiplexed: Bool,
   usual_setup: Ms,
+  // The connections that were used, though the table doesn't show them being opened.
+  unseen_connections: Size = 0,
 } where limit >= 1
 
 // No host ever has more downloads under way than its limit.

@@ -18,36 +18,41 @@ pub fn estimated_setup(
 
   claim result == setup_due(recording, recorded.file, earlier, start)
 
-  host = recording.hosts[recorded.host]
-  then = likely_setup(host, recorded.host, recording.downloads[..recorded.file], recorded.start)
-  now = likely_setup(host, recorded.host, earlier, start)
+  then =
+    likely_setup(recording, recorded.host, recording.downloads[..recorded.file], recorded.start)
+  now = likely_setup(recording, recorded.host, earlier, start)
   if now == then { recorded.setup() } else { now }
 }
 
-fn likely_setup(host: Host, id: HostId, earlier: [Download], start: Ms) -> Ms {
-  if host.is_multiplexed {
-    opener = earlier.first_where(it => it.host == id) else return host.usual_setup
-    return max(0, opener.sent - start)
-  }
+fn likely_setup(recording: Recording, id: HostId, earlier: [Download], start: Ms) -> Ms {
+  (host, taken) = (recording.hosts[id], in_use(earlier, id, start))
+  began_open = recording.downloads.first_where(it => it.host == id)?.setup() == 0
+  if began_open and (host.is_multiplexed or taken == 0) { return 0 }
 
-  opened = earlier.count(it => it.host == id and it.setup() > 0)
-  if opened > in_use(earlier, id, start) { 0 } else { host.usual_setup }
+  opener = earlier.first_where(it => it.host == id) else return host.usual_setup
+  if host.is_multiplexed { return max(0, opener.sent - start) }
+  opened = host.unseen_connections + earlier.count(it => it.host == id and it.setup() > 0)
+  if opened > taken { 0 } else { host.usual_setup }
 }
 
 // How long a download would wait for a connection, if it started after `earlier`.
-spec fn wait_to_connect(host: Host, id: HostId, earlier: [Download], start: Ms) -> Int {
+spec fn wait_to_connect(recording: Recording, id: HostId, earlier: [Download], start: Ms) -> Int {
+  host = recording.hosts.get(id) else return 0
+  if was_connected(recording, id) and (host.is_multiplexed or in_use(earlier, id, start) == 0) {
+    return 0
+  }
+
   opener = earlier.first_where(it => it.host == id) else return host.usual_setup
   if host.is_multiplexed { return max(start, opener.sent) - start }
   idle = earlier.count(it => it.host == id and it.start < it.sent) - in_use(earlier, id, start)
-  if idle > 0 { 0 } else { host.usual_setup }
+  if idle + host.unseen_connections > 0 { 0 } else { host.usual_setup }
 }
 
 // A file's setup is that wait, unless it would have been the same in the recording.
 pub spec fn setup_due(recording: Recording, file: FileId, earlier: [Download], start: Ms) -> Int {
   was = recording.downloads.get(file) else return 0
-  host = recording.hosts[was.host]
-  wait = wait_to_connect(host, was.host, earlier, start)
-  is_same = wait == wait_to_connect(host, was.host, recording.downloads[..file], was.start)
+  wait = wait_to_connect(recording, was.host, earlier, start)
+  is_same = wait == wait_to_connect(recording, was.host, recording.downloads[..file], was.start)
   if is_same { was.sent - was.start } else { wait }
 }
 
