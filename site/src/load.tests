@@ -120,6 +120,16 @@ test "the page's redirect blocks the paint, but a frame or a script's style shee
   expect names(load, it => it.blocks_paint) == ["/", "en.html", "app.js"]
 }
 
+test "a redirect's target is the page, though it has no extension" {
+  load = read_load("url,asked by,start,end\n/,,0,50\n/en/,/,50,200\nsite.css,/en/,200,900")
+  expect names(load, it => it.blocks_paint) == ["/", "en", "site.css"]
+}
+
+test "a frame isn't a redirect just because it starts first" {
+  load = read_load("url,asked by,start,end\n/,,0,50\nad.html,/,50,900\nsite.css,/,60,200")
+  expect names(load, it => it.blocks_paint) == ["/", "site.css"]
+}
+
 test "a row's type counts for more than its extension" {
   load = read_load("url,asked by,start,end,type\n/,,0,9\na.js,/,9,20,fetch\nb.json,/,9,20,script")
   expect names(load, it => it.blocks_paint) == ["/", "b.json"]

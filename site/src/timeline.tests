@@ -63,6 +63,11 @@ test "in the largest table, the last of 1,500 copies keeps what they ask for" {
 
 test "without the page, there's nothing" { expect without("/", shared_library).is_empty() }
 
+test "there's no paint without the page that a redirect leads to" {
+  load = read_load("url,asked by,start,end\n/,,0,50\nen.html,/,50,200\nsite.css,en.html,200,900")
+  expect strike("en.html", load).first_paint is none
+}
+
 test "files that only ask for each other go together" {
   table = """
     url,asked by,start,end
