@@ -1,0 +1,49 @@
+import ./load { Load, read_load }
+import ./suggestions { candidates }
+import ./timeline { estimate }
+
+type Extension = html | js | css | png
+data Asset { extension: Extension, asker: u8, length: u8 }
+type Assets = List<Asset> where it.size <= 6
+
+// Each says whether that address has an extension.
+type Redirects = List<Bool> where it.size <= 3
+
+// Each redirect takes 100 ms. The page ends with a style sheet, so it can't be taken for another.
+fn site(redirects: [Bool], assets: [Asset], length: u8, paint: u8?) -> Load {
+  var table = "url,asked by,start,duration", page = "/", asker = ""
+  for hop, has_extension in redirects {
+    table += "\n{page},{asker},{100 * hop},100"
+    (asker, page) = (page, "/hop{hop}{if has_extension { ".html" } else { "/" }}")
+  }
+
+  from = 100 * redirects.size
+  table += "\n{page},{asker},{from},{length}"
+  var urls: List<Text> = [page]
+  for id, it in assets {
+    url = "//host{id}/{id}.{it.extension.name}"
+    table += "\n{url},{urls[Int(it.asker) % urls.size]},{from + 10 + 10 * id},{it.length}"
+    urls.push(url)
+  }
+
+  table += "\n//cdn/site.css,{page},{from + 80},10"
+  read_load(table + (paint.map(ms => "\nfirst paint,{from + ms}") else ""))
+}
+
+test "redirects ahead of a page only delay its paint, whatever is struck out" (
+  redirects: Redirects,
+  assets: Assets,
+  length: u8,
+  paint: u8?,
+) {
+  (direct, moved) = (site([], assets, length, paint), site(redirects, assets, length, paint))
+  hops = redirects.size
+  for id in 0..hops { expect estimate(moved, [id]).first_paint is none }
+  for id, file in direct.recording.files {
+    expect id == 0 or file.kind != :document or not file.blocks_paint
+    expect estimate(moved, [id + hops]).first_paint.map(ms => ms - 100 * hops)
+      == estimate(direct, [id]).first_paint.map(ms => Int(ms))
+  }
+
+  expect candidates(moved.recording) == candidates(direct.recording).map(id => FileId(id + hops))
+}
