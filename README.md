@@ -67,10 +67,10 @@ site/src/timeline.stet, which is also proved never to run forever.
    anything unless a removed download's transfer overlapped its own. A transfer never gets longer,
    and a server takes just as long as it did.
 10. **The first paint moves just as the last thing that it needs does,** though not to before 0, and
-    there's none only if the page is struck out. It never comes before the page's first byte or a
+    there's none just if the page is gone. It never comes before the page's first byte or a
     remaining blocker's end, unless the recorded paint came before one of those.
 
-And in both, **each moment that a file waits,** from the page's first byte until its request goes
+And in both, **each moment that a file waits,** from the load's first byte until its request goes
 out, has exactly one of the three labels (site/src/waits.stet).
 
 ### Where the proofs stop
@@ -102,10 +102,13 @@ estimate has been compared with a real site's second load.
 The spec leaves these open, so they're this page's choices.
 
 **Of a table**
-- The first download to start is the page. Rows that start together keep their order.
+- Rows that start together keep their order.
+- The first download to start is the **page**, unless it's a redirect. It's taken for one if the next
+  download is a document that's found through it, and no other file depends on it alone. A row with no
+  type or extension counts as a document if a script or a style sheet is found through it.
 - Times are rounded to whole milliseconds, and a transfer takes at least one. With no `first byte`,
   it begins as the request goes out.
-- Discovery is late from the page's first byte on. With no `found` time, a file was found when it
+- Discovery is late from the first download's first byte on. With no `found` time, a file was found when it
   started, or earlier if its host had been full until then. That's never before its finder's end,
   or if it had started by then, before its finder's first byte.
 - A file that had been found but not started was waiting for a free connection. If its host had

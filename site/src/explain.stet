@@ -45,7 +45,9 @@ fn explain_discovery(recording: Recording, download: Download) -> Explanation {
     "{name} had to arrive first, at {ms(arrived)}, and {asked} for it {ms(delay)} later."
   }
 
-  advice = if finder == 0 {
+  advice = if download.file <= recording.page {
+    "Link straight to the page, so that there's no redirect."
+  } else if finder <= recording.page {
     "If it matters, name it nearer the top of the page."
   } else {
     "If it matters, preload it from the page, so that it needn't wait for {name}."

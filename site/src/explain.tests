@@ -58,3 +58,9 @@ expect chain_to(read_load(table).recording, 6) == [0, 1, 4, 6]
 test "the samples read with nothing odd in them" {
   for sample in Sample.all { expect read_load(sample.text).notes.is_empty() }
 }
+
+test "a page that came by a redirect isn't told to preload itself" {
+  recording = read_load("url,asked by,start,end\n/,,0,9\na.html,/,10,20\nb,a.html,30,40").recording
+  expect explain(recording, 1, :discovery).advice.ends_with("so that there's no redirect.")
+  expect explain(recording, 2, :discovery).advice.ends_with("nearer the top of the page.")
+}

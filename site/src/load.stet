@@ -5,6 +5,7 @@ import ./download { Download, FileId, Ms }
 import ./entry { Entry, Problem, Sheet }
 import ./faithful
 import ./hosts
+import ./landing { find_page }
 import ./recording { Recording, Resource, cache_host }
 import ./sheet
 
@@ -49,8 +50,10 @@ pub fn assemble(table: Sheet) -> Load {
   time_discoveries(edit downloads, entries, all_askers)
   proof hosts.same_connections(bridged, downloads)
 
-  var files = List.filled_by(entries.size, id => describe_file(id, entries[id], all_askers[id]))
-  mark_blockers(edit files, entries, table.first_paint, edit notes)
+  page = find_page(entries.map(known_kind), all_askers)
+  var files =
+    List.filled_by(entries.size, id => describe_file(id, entries[id], all_askers[id], page))
+  mark_blockers(edit files, entries, page, table.first_paint, edit notes)
   var described = List<recording.Host>()
   for id, name in host_names {
     invariant described.map(it => it.name) == host_names[..id]
@@ -58,7 +61,7 @@ pub fn assemble(table: Sheet) -> Load {
     described.push(hosts.describe_host(id, name, entries, downloads, edit notes))
   }
 
-  made = Recording(files, described, downloads)
+  made = Recording(files, described, downloads, page: page)
   proof hosts.same_connections(downloads, made.downloads)
   Load { recording: made, recorded_paint: table.first_paint, notes }
 }
@@ -141,12 +144,16 @@ fn with_discovery(download: Download, stated: Ms?, finder: Download?) -> Downloa
   Download { ..download, found, ready: found }
 }
 
-fn describe_file(id: FileId, entry: Entry, askers: [FileId]) -> Resource {
-  likely_kind: recording.Kind = if id == 0 { :document } else { :data }
+fn known_kind(entry: Entry) -> recording.Kind? {
+  entry.kind else address.kind_by_extension(entry.url)
+}
+
+fn describe_file(id: FileId, entry: Entry, askers: [FileId], page: FileId) -> Resource {
+  likely_kind: recording.Kind = if id <= page { :document } else { :data }
   Resource {
     url: entry.url,
     name: address.short_name(entry.url),
-    kind: entry.kind else address.kind_by_extension(entry.url) else likely_kind,
+    kind: known_kind(entry) else likely_kind,
     bytes: entry.bytes,
     askers,
     blocks_paint: false,
@@ -156,7 +163,13 @@ fn describe_file(id: FileId, entry: Entry, askers: [FileId]) -> Resource {
 }
 
 // A table that marks any file is believed about them all. Otherwise the blockers are guessed.
-fn mark_blockers(edit files: List<Resource>, entries: [Entry], paint: Ms?, edit notes: List<Text>) {
+fn mark_blockers(
+  edit files: List<Resource>,
+  entries: [Entry],
+  page: FileId,
+  paint: Ms?,
+  edit notes: List<Text>,
+) {
   proved require files.size == entries.size
   claim faithful.has_blockers_of(files, entries, paint)
   claim every id, file in files {
@@ -172,22 +185,21 @@ fn mark_blockers(edit files: List<Resource>, entries: [Entry], paint: Ms?, edit 
 
     // Browsers give a low priority to async and deferred scripts, and to style sheets for print.
     is_deferred = entry.is_low_priority and files[id].kind is :script | :style
-    is_likely = not is_deferred and (id == 0 or (not is_marked and usually_blocks(id, files)))
+    is_likely =
+      not is_deferred and (id <= page or (not is_marked and usually_blocks(id, files, page)))
     files[id].blocks_paint = is_in_time and (entry.blocks_paint else is_likely)
   }
 }
 
-// These are the page and its redirects, the scripts that it names, and style sheets and their
-// imports.
-fn usually_blocks(id: FileId, files: [Resource]) -> Bool {
+// These are the scripts and style sheets that the page names, and those style sheets' imports.
+fn usually_blocks(id: FileId, files: [Resource], page: FileId) -> Bool {
   finder_id = files[id].askers.first() else return false
   finder = files[finder_id]
 
   // A long page may be painted before its own end, but not before its style sheets.
-  (finder_id == 0 or finder.blocks_paint) and match files[id].kind {
-    :document => files[..id].all(file => file.kind == :document)
+  (finder_id <= page or finder.blocks_paint) and match files[id].kind {
     :script => finder.kind == :document
     :style => finder.kind is :document | :style
-    :font | :image | :media | :data => false
+    :document | :font | :image | :media | :data => false
   }
 }

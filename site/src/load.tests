@@ -125,6 +125,12 @@ test "a redirect's target is the page, though it has no extension" {
   expect names(load, it => it.blocks_paint) == ["/", "en", "site.css"]
 }
 
+test "redirects can come back to the first address, and data alone isn't a page" {
+  head = "url,asked by,start,end,type\n/,,0,50\n/login,/,50,100"
+  expect read_load("{head}\n/,/login,100,200,document\nsite.css,/,200,300").recording.page == 2
+  expect read_load("{head}\nface.png,/login,100,200").recording.page == 0
+}
+
 test "a frame isn't a redirect just because it starts first" {
   load = read_load("url,asked by,start,end\n/,,0,50\nad.html,/,50,900\nsite.css,/,60,200")
   expect names(load, it => it.blocks_paint) == ["/", "site.css"]

@@ -6,36 +6,38 @@ import ./recording { Recording }
 // it's guessed to come at once. There's no paint without the page itself.
 pub fn first_paint(recording: Recording, recorded_paint: Ms?, downloads: [Download]) -> Ms? {
   claim if downloads == recording.downloads
-      and not downloads.is_empty()
+      and recording.page < downloads.size
       and recorded_paint is not none {
     result == recorded_paint
   }
 
   claim (result is none)
-    == (recording.downloads.is_empty() or (every it in downloads { it.file != 0 }))
-  spec was_due = last_needed(recording.downloads, blockers(recording, recording.downloads))
-  claim if result is some(painted) and has_one_page(downloads) {
+    == (recording.page >= recording.downloads.size
+      or (every it in downloads { it.file != recording.page }))
+  spec was_due =
+    last_needed(recording.page, recording.downloads, blockers(recording, recording.downloads))
+  claim if result is some(painted) and has_one_page(recording.page, downloads) {
     painted == max(
       0,
-      last_needed(downloads, blockers(recording, downloads))
+      last_needed(recording.page, downloads, blockers(recording, downloads))
         + (recorded_paint else was_due)
         - was_due,
     )
   }
 
-  prove has_one_page(recording.downloads)
+  prove has_one_page(recording.page, recording.downloads)
   then = try unblocked_at(recording, recording.downloads)
   now = try unblocked_at(recording, downloads)
   max(0, (recorded_paint else then) + now - then)
 }
 
 fn unblocked_at(recording: Recording, downloads: [Download]) -> Ms? {
-  claim (result is none) == (every it in downloads { it.file != 0 })
-  claim if result is some(moment) and has_one_page(downloads) {
-    moment == last_needed(downloads, blockers(recording, downloads))
+  claim (result is none) == (every it in downloads { it.file != recording.page })
+  claim if result is some(moment) and has_one_page(recording.page, downloads) {
+    moment == last_needed(recording.page, downloads, blockers(recording, downloads))
   }
 
-  page = try downloads.first_where(it => it.file == 0)
+  page = try downloads.first_where(it => it.file == recording.page)
   max(page.first_byte, last_blocker(recording, downloads)?.end else 0)
 }
 
@@ -127,20 +129,20 @@ spec fn is_split(
 }
 
 // When the page had begun to arrive, and all of `blocking` had arrived.
-pub spec fn last_needed(downloads: [Download], blocking: [FileId]) -> Ms {
+pub spec fn last_needed(page: FileId, downloads: [Download], blocking: [FileId]) -> Ms {
   claim every it in downloads {
-    (it.file != 0 or it.first_byte <= result) and (not blocking.has(it.file) or it.end <= result)
+    (it.file != page or it.first_byte <= result) and (not blocking.has(it.file) or it.end <= result)
   }
 
   claim result == 0
     or (any it in downloads {
-      (it.file == 0 and it.first_byte == result) or (blocking.has(it.file) and it.end == result)
+      (it.file == page and it.first_byte == result) or (blocking.has(it.file) and it.end == result)
     })
 
   downloads
       .map(it => if blocking.has(it.file) {
         it.end
-      } else if it.file == 0 {
+      } else if it.file == page {
         it.first_byte
       } else {
         Ms(0)
@@ -149,9 +151,9 @@ pub spec fn last_needed(downloads: [Download], blocking: [FileId]) -> Ms {
     else 0
 }
 
-pub spec fn has_one_page(downloads: [Download]) -> Bool {
+pub spec fn has_one_page(page: FileId, downloads: [Download]) -> Bool {
   every i, it in downloads {
-    every earlier in 0..i { it.file != 0 or downloads[earlier].file != 0 }
+    every earlier in 0..i { it.file != page or downloads[earlier].file != page }
   }
 }
 

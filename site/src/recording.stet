@@ -17,7 +17,8 @@ pub data Resource {
   has_first_byte: Bool,
 }
 
-// Files from the cache take no connection, so they have a host of their own, with room for them all.
+// Files from the cache take no connection, so they have a host of their own, with room for them
+// all.
 pub const cache_host = "browser cache"
 
 pub data Host {
@@ -117,16 +118,24 @@ fn invert_askers(files: [Resource]) -> List<List<FileId>> {
   asks_for
 }
 
+// Each file up to the page was discovered through the one before it.
+spec fn leads_to(page: FileId, files: [Resource]) -> Bool {
+  every id in 0..page { id + 1 < files.size and files[id + 1].askers.first() == id }
+}
+
 pub type Recording {
   pub readonly files: List<Resource>,
   pub readonly hosts: List<Host>,
   pub readonly downloads: List<Download>,
   // The files that each one asks for. A file may have thousands of askers, too many to search.
   pub readonly asks_for: List<List<FileId>>,
+  // The files before this one are the redirects that led to it.
+  pub readonly page: FileId,
 }
   claim is_consistent(@files, @hosts, @downloads)
   claim @asks_for.size == @files.size and mirrors_askers(@asks_for, @files)
   claim every id, host in @hosts { has_seen_setup(host, id, @downloads) }
+  claim leads_to(@page, @files)
   claim keeps_limits(@downloads, @hosts)
   claim waits_only_when_full(@downloads, @hosts)
 
@@ -139,9 +148,11 @@ pub fn Recording.new(
   take files: List<Resource>,
   take hosts: List<Host>,
   given: [Download],
+  page: FileId = 0,
 ) -> Recording {
   require is_consistent(files, hosts, given)
   proved require every id, host in hosts { has_seen_setup(host, id, given) }
+  proved require leads_to(page, files)
   claim identical(result.files, old files) and identical(result.hosts, old hosts)
   claim every id, it in result.downloads {
     it == Download { ..given[id], found: it.found, ready: it.ready }
@@ -194,5 +205,5 @@ pub fn Recording.new(
   }
 
   asks_for = invert_askers(files)
-  Recording { files, hosts, downloads, asks_for }
+  Recording { files, hosts, downloads, asks_for, page }
 }

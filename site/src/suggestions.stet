@@ -12,7 +12,7 @@ pub data Suggestion { key file: FileId, paint_gain: Int, finish_gain: Int }
 const work_allowed = 1_000_000
 const fewest_tries = 8
 
-// The files to try, with the likeliest first. The page itself isn't one.
+// The files to try, with the likeliest first. The page and its redirects aren't among them.
 pub fn candidates(recording: Recording) -> List<FileId> {
   files = recording.files
 
@@ -22,7 +22,7 @@ pub fn candidates(recording: Recording) -> List<FileId> {
     if file.askers.first() is some(finder) { weights[finder] += weights[id] }
   }
 
-  var ids = recording.downloads.map(it => it.file).filter(id => id != 0)
+  var ids = recording.downloads.map(it => it.file).filter(id => id > recording.page)
   ids.sort_by(id => (not files[id].blocks_paint, -weights[id]))
   ids.truncate(max(fewest_tries, work_allowed / max(1, files.size * files.size)))
   ids

@@ -68,14 +68,21 @@ pub fn estimate(load: Load, struck: [FileId]) -> Timeline {
 
   // The paint moves just as the last thing that it needs does, and there's none without the page.
   spec blocking = paint.blockers(load.recording, result.downloads)
+  spec page = load.recording.page
   spec then = paint.last_needed(
+    page,
     load.recording.downloads,
     paint.blockers(load.recording, load.recording.downloads),
   )
   spec delay = (load.recorded_paint else then) - then
-  claim (result.first_paint is none) == (struck.has(0) or load.recording.files.is_empty())
+  claim (result.first_paint is none) == (every it in result.downloads { it.file != page })
+  claim if struck.has(page) { result.first_paint is none }
+  claim if result.first_paint is none {
+    load.recording.files.is_empty() or (any id in struck { id <= page })
+  }
+
   claim if result.first_paint is some(painted) {
-    painted == max(0, paint.last_needed(result.downloads, blocking) + delay)
+    painted == max(0, paint.last_needed(page, result.downloads, blocking) + delay)
   }
 
   // However the paint is modeled, it doesn't come before what it needs unless the table's did. Nor
@@ -83,7 +90,7 @@ pub fn estimate(load: Load, struck: [FileId]) -> Timeline {
   claim if result.first_paint is some(painted) and delay >= 0 {
     painted <= result.finish + delay
       and (every it in result.downloads {
-        (it.file != 0 or it.first_byte <= painted)
+        (it.file != page or it.first_byte <= painted)
           and (not blocking.has(it.file) or it.end <= painted)
       })
   }
@@ -126,6 +133,16 @@ pub fn Timeline.last_moment(self) -> Ms { max(@finish, @first_paint else 0) }
 proof fn page_stays_unless_struck(downloads: [Download], recording: Recording, struck: [FileId]) {
   require has_only_what_is_asked_for(downloads, recording, struck)
   require has_all_that_is_asked_for(downloads, recording, struck)
-  claim paint.has_one_page(downloads)
-  claim (every it in downloads { it.file != 0 }) == (struck.has(0) or recording.files.is_empty())
+  claim paint.has_one_page(recording.page, downloads)
+
+  spec is_spared = not recording.files.is_empty() and (every id in struck { id > recording.page })
+  claim if is_spared {
+    any it in downloads { it.file == recording.page }
+  }
+
+  if is_spared {
+    prove every id in 0..recording.page + 1 {
+      any it in downloads { it.file == id }
+    }
+  }
 }

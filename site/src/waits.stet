@@ -12,7 +12,7 @@ pub data Wait { key cause: Cause, from: Ms, to: Ms } where from < to
 
 pub fn Wait.length(self) -> Ms { @to - @from }
 
-// Nothing can be discovered before the page's first byte, so discovery is late from then on.
+// Nothing can be discovered before the first download's first byte, so it's late from then on.
 pub fn earliest_discovery(recording: Recording) -> Ms {
   recording.downloads.first()?.first_byte else 0
 }
