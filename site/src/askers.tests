@@ -105,3 +105,9 @@ test "a whole address wins over an earlier row's short name" {
   load = read_load("url,asked by,start,end\n/old/app.js,,0,10\napp.js,,10,20\na.json,app.js,20,30")
   expect load.recording.files[2].askers == [1] and load.notes.is_empty()
 }
+
+test "a file goes with an asker that started in the same millisecond, on a later line" {
+  load = read_load("url,asked by,start,end\n/,,0,100\na.json,app.js,100,300\napp.js,/,100,100")
+  expect load.recording.files.map(it => it.name) == ["/", "app.js", "a.json"] and load.notes == []
+  expect estimate(load, [1]).downloads.map(it => it.file) == [0]
+}
