@@ -111,3 +111,28 @@ test "a file goes with an asker that started in the same millisecond, on a later
   expect load.recording.files.map(it => it.name) == ["/", "app.js", "a.json"] and load.notes == []
   expect estimate(load, [1]).downloads.map(it => it.file) == [0]
 }
+
+// Each is asked for by an earlier one, and may start with it.
+data Branch { asker: u8, is_later: Bool, line: u8 }
+type Branches = List<Branch> where 1 <= it.size <= 10
+
+test "the order of a table's lines doesn't change what goes with a file" (
+  branches: Branches,
+  choice: u8,
+) {
+  struck = Int(choice) % branches.size
+  var starts = List<Int>(), lines = List<(u8, Text)>(), left = List<Text>()
+  for id, it in branches {
+    asker = if id == 0 { none } else { some(Int(it.asker) % id) }
+    starts.push(asker.map(other => starts[other] + Int(it.is_later)) else 0)
+    asked_by = asker.map(other => "f{other}") else ""
+    lines.push((it.line, "f{id},{asked_by},{starts[id]},50"))
+    if id != struck and (id == 0 or left.has(asked_by)) { left.push("f{id}") }
+  }
+
+  load = read_load("url,asked by,start,end\n{lines.sorted().map(it => it.1).join("\n")}")
+  names = load.recording.files.map(it => it.name)
+  estimated = estimate(load, [names.find("f{struck}") else panic("it has a row")])
+  expect estimated.downloads.map(it => names[it.file]).sorted() == left.sorted()
+  expect names[0] == "f0" and load.notes == []
+}
