@@ -102,7 +102,8 @@ estimate has been compared with a real site's second load.
 The spec leaves these open, so they're this page's choices.
 
 **Of a table**
-- Rows that start together keep their order.
+- Rows that start together keep their order, except that a row isn't left ahead of all its askers.
+  It's moved to just after the first of them.
 - The first download to start is the **page**, unless it's a redirect. It's taken for one if the next
   download is a document that's found through it, and no other file depends on it alone. A row with no
   type or extension counts as a document if a script or a style sheet is found through it.

@@ -57,6 +57,34 @@ pub fn find_askers(
   all
 }
 
+// A row whose earliest askers started when it did has to follow one of them. This gives each row
+// its turn, which is put off until one has had its own. Rows that only ask for each other come
+// last.
+pub fn break_ties(entries: [Entry]) -> List<Int> {
+  directory = make_directory(entries)
+  last = Int(entries.size)
+  var turns = List.filled(entries.size, last), next = 0
+  var waiting_for = List.filled(entries.size, List<FileId>()), notes = List<Text>()
+  for id, entry in entries {
+    askers = named_askers(id, entries, directory, edit notes)
+      .filter(it => entries[it].start <= entry.start)
+    if not askers.is_empty() and askers.all(it => turns[it] == last) {
+      for asker in askers { waiting_for[asker].push(id) }
+      continue
+    }
+
+    var due: List<FileId> = [id]
+    while due.pop() is some(row) {
+      if turns[row] != last { continue }
+      turns[row] = next
+      next += 1
+      due.extend(waiting_for[row].reversed())
+    }
+  }
+
+  turns
+}
+
 fn put_finder_first(edit askers: List<FileId>, id: FileId, entry: Entry, downloads: [Download]) {
   require askers.all(it => it < downloads.size)
   claim is_permutation(askers, old askers)

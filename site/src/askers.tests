@@ -126,11 +126,11 @@ test "the order of a table's lines doesn't change what goes with a file" (
     asker = if id == 0 { none } else { some(Int(it.asker) % id) }
     starts.push(asker.map(other => starts[other] + Int(it.is_later)) else 0)
     asked_by = asker.map(other => "f{other}") else ""
-    lines.push((it.line, "f{id},{asked_by},{starts[id]},50"))
+    lines.push((it.line, "f{id},{asked_by},{starts[id]},50,h2"))
     if id != struck and (id == 0 or left.has(asked_by)) { left.push("f{id}") }
   }
 
-  load = read_load("url,asked by,start,end\n{lines.sorted().map(it => it.1).join("\n")}")
+  load = read_load("url,asked by,start,end,protocol\n{lines.sorted().map(it => it.1).join("\n")}")
   names = load.recording.files.map(it => it.name)
   estimated = estimate(load, [names.find("f{struck}") else panic("it has a row")])
   expect estimated.downloads.map(it => names[it.file]).sorted() == left.sorted()

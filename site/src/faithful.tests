@@ -49,18 +49,36 @@ fn table_of(rows: [Row]) -> Text {
   table
 }
 
-// Each row with its line, in the order that they started.
+// Each row with its line, in the recording's order, which the next test checks.
 fn in_order(rows: [Row]) -> List<(Int, Row)> {
-  List
-    .filled_by(rows.size, line => (Int(line), rows[line]))
-    .sorted_by(((line, row)) => (row.start(), line))
+  read_load(table_of(rows)).recording.files.map(file => {
+    line = file.name.replace("f", "").to_int() else panic("it's named after its line")
+    (line, rows[line])
+  })
+}
+
+test "rows are in order of their starts and then their lines, unless one waits for its asker" (
+  rows: Rows,
+) {
+  lines = in_order(rows).map(it => it.0)
+  expect lines.sorted() == List.filled_by(rows.size, line => Int(line))
+  expect lines.map(it => rows[it].start()) == rows.map(it => it.start()).sorted()
+
+  var unmoved = List<Int>()
+  for line in lines.sorted_by(it => (rows[it].start(), it)) {
+    askers = rows[line].askers
+      .map(it => Int(it) % rows.size)
+      .filter(it => it != line and rows[it].start() <= rows[line].start())
+    if askers.is_empty() or askers.any(it => unmoved.has(it)) { unmoved.push(line) }
+  }
+
+  expect lines.filter(it => unmoved.has(it)) == unmoved
 }
 
 test "a recording has its table's files, times, hosts and paint" (rows: Rows, paint: u8?) {
   load = read_load(table_of(rows) + (paint.map(ms => "\nfirst paint,{ms}") else ""))
   (files, downloads) = (load.recording.files, load.recording.downloads)
   expect load.recorded_paint == paint.map(ms => Ms(ms))
-  expect files.map(it => it.name) == in_order(rows).map(((line, _)) => "f{line}")
 
   page = in_order(rows)[0].1
   for id, (_, row) in in_order(rows) {
@@ -86,8 +104,9 @@ test "a recording has its table's files, times, hosts and paint" (rows: Rows, pa
 
 test "a host has its rows' limit, or else the most that they ran at once" (rows: Rows) {
   recording = read_load(table_of(rows)).recording
+  ordered = in_order(rows)
   for id, host in recording.hosts {
-    own = recording.downloads.filter(it => it.host == id).map(it => in_order(rows)[it.file].1)
+    own = recording.downloads.filter(it => it.host == id).map(it => ordered[it.file].1)
     expect host.is_multiplexed == own.any(it => it.is_h2)
 
     var limit = own.map(it => Int(it.limit)).max() else panic("a host has a row")
