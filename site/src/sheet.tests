@@ -40,6 +40,15 @@ test "the paint's row can be added to any table just as the guide has it" {
   expect read_sheet("{table}\nfirst paint, 1200").first_paint == 1200
 }
 
+test "a paint's time isn't cut in two at a comma" {
+  expect read_sheet("url,start,end\na,0,9\nfirst paint, 1,705 ms") fails Problem { .. }
+}
+
+test "a download isn't taken for the paint because of a remark beside it" {
+  sheet = read_sheet("url,start,end,delays\n/,0,100\nsite.css,100,400,first paint")
+  expect sheet.entries.size == 2 and sheet.first_paint is none
+}
+
 fn complaint(text: Str) -> Text {
   _ = read_sheet(text) catch problem { return "{problem.line else 0}: {problem.message}" }
   "accepted"
