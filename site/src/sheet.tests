@@ -41,12 +41,36 @@ test "the paint's row can be added to any table just as the guide has it" {
 }
 
 test "a paint's time isn't cut in two at a comma" {
-  expect read_sheet("url,start,end\na,0,9\nfirst paint, 1,705 ms") fails Problem { .. }
+  time = each("1,705 ms", "1,000", "1,001")
+  expect read_sheet("url,start,end\na,0,9\nfirst paint, {time}") fails Problem { .. }
 }
 
 test "a download isn't taken for the paint because of a remark beside it" {
   sheet = read_sheet("url,start,end,delays\n/,0,100\nsite.css,100,400,first paint")
   expect sheet.entries.size == 2 and sheet.first_paint is none
+}
+
+test "a paint's row is read as it's written or else refused, and takes no download with it" (
+  paint: u16,
+  number: u16,
+) {
+  separator = each(",", "\t", ";", "|")
+  time = each("{paint}", "{Int(paint).with_commas()} ms")
+  rows = each(
+    "first paint, {time}",
+    "first paint, {time}~~~~",
+    "{number}~first-paint~{time}~0",
+    "{number}~First Paint~{time}~{time}",
+    "~first-contentful-paint~{time}",
+    "~first-paint~{time}\n~first-contentful-paint~70000",
+  )
+  table = "number~url~start~end~remark~a~b\n1~a.css~0~9~first paint\n{rows}".replace("~", separator)
+  sheet = read_sheet(table) catch _ {
+    expect separator == "," and time.has(',')
+    return
+  }
+
+  expect sheet == Sheet { entries: [Entry { url: "a.css", start: 0, end: 9 }], first_paint: paint }
 }
 
 fn complaint(text: Str) -> Text {
