@@ -39,6 +39,14 @@ table column_named(heading: Str) -> Column? {
   else                                      => none
 }
 
+type Paint = first | contentful
+
+table paint_named(label: Str) -> Paint? {
+  "firstpaint"           => :first
+  "firstcontentfulpaint" => :contentful
+  else                   => none
+}
+
 // `unit` is what the heading has in parentheses, as in "Size (kB)".
 data Heading { position: Size, label: Text, unit: Text }
 
@@ -58,7 +66,7 @@ pub fn read_sheet(pasted: Str) -> Sheet fails Problem {
     }
   }
 
-  var sheet = Sheet { entries: [] }
+  var sheet = Sheet { entries: [] }, contentful_paint: Ms? = none
   for (line, texts) in lines[1..] {
     row = Row { headings, cells: texts, line }
     if texts.size > labels.size and texts[labels.size..].any(text => not text.is_blank()) {
@@ -67,13 +75,14 @@ pub fn read_sheet(pasted: Str) -> Sheet fails Problem {
       )
     }
 
-    if row.is_paint() {
-      sheet.first_paint = row.paint_time()
-    } else {
-      sheet.entries.push(row.entry())
+    match row.paint_label() {
+      some((:first, at)) => sheet.first_paint = row.paint_time(at)
+      some((:contentful, at)) => contentful_paint = row.paint_time(at)
+      none => sheet.entries.push(row.entry())
     }
   }
 
+  if sheet.first_paint is none { sheet.first_paint = contentful_paint }
   if sheet.entries.is_empty() {
     fail Problem { message: "There are no downloads under the header." }
   }
@@ -182,16 +191,37 @@ fn disorder(entry: Entry) -> Str? {
   none
 }
 
-// The row may be typed just as the guide has it, whatever the table's columns and separator.
-fn Row.is_paint(self) -> Bool {
-  @cells.any(cell => squeeze(cell.cut(',').0) is "firstpaint" | "firstcontentfulpaint")
+// A paint is named in place of a file, or else first in a row that's typed as the guide has it.
+// Returns the label's position too.
+fn Row.paint_label(self) -> (Paint, Size)? {
+  for at in [
+    try @cells.find_where(cell => not cell.is_blank()),
+    try @headings.get(:url)?.position,
+  ] {
+    if paint_named(squeeze((try @cells.get(at)).cut(',').0)) is some(paint) { return (paint, at) }
+  }
+
+  none
 }
 
-// The paint's row has just one time, which may be in any column.
-fn Row.paint_time(self) -> Ms fails Problem {
+// The time may be under the start or the end, or anywhere after the label. It may be given twice,
+// or beside a 0.
+fn Row.paint_time(self, label_at: Size) -> Ms fails Problem {
   unit = @headings.get(:start)?.unit else ""
-  texts: List<Text> = if @cells is [only] { [only.cut(',').1 else ""] } else { copy @cells }
-  texts.filter_map(cell => cells.read_time(cell.trim(), unit)).max()
+  var texts: List<Text> = [
+    @cells[label_at].cut(',').1 else "",
+    @cell(:start) else "",
+    @cell(:end) else "",
+  ]
+  texts.extend(@cells[label_at + 1..])
+  texts = texts.map(it => Text(it.trim())).filter(it => cells.read_time(it, unit) is not none)
+  if Set.of(texts.filter(it => it is not "0" | "0 ms")).size > 1 {
+    fail @problem(
+      "The first paint needs just one time, with no comma in it, as in “first paint, 1200”."
+    )
+  }
+
+  texts.filter_map(it => cells.read_time(it, unit)).max()
     else fail @problem("The first paint needs a time, as in “first paint, 1200”.")
 }
 
