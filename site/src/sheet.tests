@@ -35,6 +35,17 @@ test "a table may come from a spreadsheet, Markdown or a browser" {
     == Sheet { entries: [Entry { url: "a.js", start: 100, end: 150, bytes: 2000 }] }
 }
 
+test "a decimal comma with three places isn't taken for thousands" {
+  sheet = read_sheet("url;start (s);end (s)\n/;0,000;0,380\na.js;0,395;1,100")
+  expect sheet.entries.map(it => it.end) == [380, 1100]
+  expect read_sheet("url;start;end\n/;0;1234,567").entries[0].end == 1235
+}
+
+test "a unit may follow a space that doesn't break, as in a browser's Network panel" {
+  expect read_sheet("url\tstart\tend\tsize\na\t0\t120\u{a0}ms\t1.2\u{a0}kB").entries
+    == [Entry { url: "a", start: 0, end: 120, bytes: 1200 }]
+}
+
 test "the paint's row can be added to any table just as the guide has it" {
   table = each("start,end,url\n0,9,a", "url\tstart\tend\na\t0\t9", "url;start;end\na;0;9")
   expect read_sheet("{table}\nfirst paint, 1200").first_paint == 1200
