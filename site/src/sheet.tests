@@ -46,6 +46,42 @@ test "a unit may follow a space that doesn't break, as in a browser's Network pa
     == [Entry { url: "a", start: 0, end: 120, bytes: 1200 }]
 }
 
+table Notation | point: Str | space: Str {
+  english      | "."        | " "
+  browser      | "."        | "\u{a0}"
+  german       | ","        | ""
+  french       | ","        | "\u{202f}"
+}
+
+test "times and sizes are read back in whichever notation a table has them" (
+  notation: Notation,
+  rows: List<(u16, u16, u16)>,
+  paint: u16,
+) {
+  entries = [Entry { url: "a", start: 0, end: 0 }].list()
+    + rows[..min(9, rows.size)].map(((start, length, bytes)) => Entry {
+      url: "a",
+      start,
+      end: Int(start) + length,
+      bytes,
+    })
+
+  is_whole = each(false, true)
+  var table = "url;start;end;size"
+  for it in entries {
+    amounts: List<(Int, Text)> = [(it.start, "s"), (it.end, "s"), (it.bytes, "kB")]
+    table += "\na;" + amounts.map(((n, unit)) => notation.write(n, unit, is_whole)).join(";")
+  }
+
+  table += "\nfirst paint;{notation.write(paint, "s", is_whole)}"
+  expect read_sheet(table) == Sheet { entries, first_paint: paint }
+}
+
+fn Notation.write(self, number: Int, thousand: Str, is_whole: Bool) -> Text {
+  if is_whole { return number.with_commas() }
+  "{number / 1000}{@point}{(number % 1000).zero_pad(3)}{@space}{thousand}"
+}
+
 test "the paint's row can be added to any table just as the guide has it" {
   table = each("start,end,url\n0,9,a", "url\tstart\tend\na\t0\t9", "url;start;end\na;0;9")
   expect read_sheet("{table}\nfirst paint, 1200").first_paint == 1200
