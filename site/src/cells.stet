@@ -1,4 +1,5 @@
 // Reads a table's cells as people and browsers write them.
+import unicode
 import ./download { Ms }
 
 // A larger time is a clock's, and isn't counted from the start of a load.
@@ -22,17 +23,26 @@ table bytes_in(unit: Str) -> F64? {
   else                 => none
 }
 
+// What a comma in a number means. If it may be either, it separates thousands where it can.
+pub type Comma = decimal | either
+
+// One number whose comma can only be a decimal mark settles that for those that go with it.
+pub fn comma_in(column: [Text]) -> Comma {
+  numbers = column.map(cell => Text(split_amount(cell).0))
+  if numbers.any(it => it.has(',') and not may_be_grouped(it)) { :decimal } else { :either }
+}
+
 // `usual_unit` is the one in the column's heading, for a cell that has none.
-pub fn read_time(cell: Str, usual_unit: Str = "") -> Ms? {
-  (number, unit) = try read_amount(cell, usual_unit)
+pub fn read_time(cell: Str, usual_unit: Str = "", comma: Comma = :either) -> Ms? {
+  (number, unit) = try read_amount(cell, usual_unit, comma)
   ms = number * (try ms_in(unit))
   if ms > longest_ms { return none }
   Ms.of(try ms.round().to_int())
 }
 
-pub fn read_bytes(cell: Str, usual_unit: Str = "") -> Size? {
+pub fn read_bytes(cell: Str, usual_unit: Str = "", comma: Comma = :either) -> Size? {
   if is_cached(cell) { return 0 }
-  (number, unit) = try read_amount(cell, usual_unit)
+  (number, unit) = try read_amount(cell, usual_unit, comma)
   bytes = number * (try bytes_in(unit))
   if bytes > most_bytes { return none }
   Size.of(try bytes.round().to_int())
@@ -58,18 +68,25 @@ pub fn is_low_priority(priority: Str) -> Bool {
 
 const number_bytes = ascii_set("0123456789.,")
 
-fn read_amount(cell: Str, usual_unit: Str) -> (F64, Text)? {
-  length = cell.bytes.skip(0, number_bytes)
-  number = try plain_number(try cell.slice(0, length)).to_float()
-  unit = (try cell.slice(length, cell.size)).trim()
+fn read_amount(cell: Str, usual_unit: Str, comma: Comma) -> (F64, Text)? {
+  (written, unit) = split_amount(cell)
+  is_grouped = may_be_grouped(written) and (comma == :either or written.has('.'))
+  number = try written.replace(",", if is_grouped { "" } else { "." }).to_float()
   (number, (if unit.is_empty() { usual_unit } else { unit }).lower_ascii())
 }
 
-// Commas are thousands separators where they can be, as in 1,250, and otherwise a decimal mark.
-fn plain_number(number: Str) -> Text {
+fn split_amount(cell: Str) -> (Str, Str) {
+  amount = unicode.trim(cell)
+  number = amount.first_bytes(amount.bytes.skip(0, number_bytes))
+  (number, unicode.trim(amount.strip_prefix(number) else panic("it begins with its number")))
+}
+
+fn may_be_grouped(number: Str) -> Bool {
   groups = number.cut('.').0.split(',').list()
-  is_grouped = groups.size > 1 and groups[0] != "0" and groups[1..].all(group => group.size == 3)
-  number.replace(",", if is_grouped { "" } else { "." })
+  groups.size > 1
+    and 1 <= groups[0].size <= 3
+    and groups[0] != "0"
+    and groups[1..].all(group => group.size == 3)
 }
 
 expect read_time("120") == 120 and read_time("119.6 ms") == 120 and read_time("1.25s") == 1250

@@ -48,7 +48,7 @@ table paint_named(label: Str) -> Paint? {
 }
 
 // `unit` is what the heading has in parentheses, as in "Size (kB)".
-data Heading { position: Size, label: Text, unit: Text }
+data Heading { position: Size, label: Text, unit: Text, comma: cells.Comma = :either }
 
 type Row { headings: read Map<Column, Heading>, cells: [Text], line: Size }
 
@@ -58,7 +58,7 @@ const most_rows = 3000
 pub fn read_sheet(pasted: Str) -> Sheet fails Problem {
   lines = split_cells(pasted)
   (header_line, labels) = lines.first() else fail Problem { message: "There's no table here yet." }
-  headings = read_headings(labels, header_line)
+  var headings = read_headings(labels, header_line)
   if lines.size - 1 > most_rows {
     fail Problem {
       message: "This page can work with up to {most_rows.with_commas()} rows. Leave out the later ones.",
@@ -66,6 +66,7 @@ pub fn read_sheet(pasted: Str) -> Sheet fails Problem {
     }
   }
 
+  settle_commas(edit headings, lines[1..])
   var sheet = Sheet { entries: [] }, contentful_paint: Ms? = none
   for (line, texts) in lines[1..] {
     row = Row { headings, cells: texts, line }
@@ -137,6 +138,20 @@ fn read_headings(labels: [Text], line: Size) -> Map<Column, Heading> fails Probl
   headings
 }
 
+// A table's times are taken to be written alike, and so are its sizes.
+fn settle_commas(edit headings: Map<Column, Heading>, lines: [(Size, List<Text>)]) {
+  groups: List<List<Column>> = [[:found, :start, :setup, :first_byte, :end, :duration], [:size]]
+  for alike in groups {
+    positions = alike.filter_map(column => headings.get(column)?.position)
+    comma = cells.comma_in(
+      lines.flat_map(((_, texts)) => positions.map(at => Text(texts.get(at) else "")))
+    )
+    for column in alike {
+      if edit headings.get(column) is some(heading) { heading.comma = comma }
+    }
+  }
+}
+
 fn Row.entry(self) -> Entry fails Problem {
   url = @cell(:url) else fail @problem("This row doesn't name its file.")
   start = @time(:start) else fail @problem("This row has no start.")
@@ -152,7 +167,7 @@ fn Row.entry(self) -> Entry fails Problem {
     bytes: @value(
       :size,
       "a size such as 5120 or 48 kB",
-      (cell, unit) => cells.read_bytes(cell, unit),
+      (cell, heading) => cells.read_bytes(cell, heading.unit, heading.comma),
     ) else 0,
     is_cached: cells.is_cached(@cell(:size) else ""),
     found: @time(:found),
@@ -207,21 +222,21 @@ fn Row.paint_label(self) -> (Paint, Size)? {
 // The time may be under the start or the end, or anywhere after the label. It may be given twice,
 // or beside a 0.
 fn Row.paint_time(self, label_at: Size) -> Ms fails Problem {
-  unit = @headings.get(:start)?.unit else ""
+  start = @headings.get(:start) else panic("every table has a start")
   var texts: List<Text> = [
     @cells[label_at].cut(',').1 else "",
     @cell(:start) else "",
     @cell(:end) else "",
   ]
   texts.extend(@cells[label_at + 1..])
-  texts = texts.map(it => Text(it.trim())).filter(it => cells.read_time(it, unit) is not none)
+  texts = texts.map(it => Text(it.trim())).filter(it => start.read_time(it) is not none)
   if Set.of(texts.filter(it => it is not "0" | "0 ms")).size > 1 {
     fail @problem(
       "The first paint needs just one time, with no comma in it, as in “first paint, 1200”."
     )
   }
 
-  texts.filter_map(it => cells.read_time(it, unit)).max()
+  texts.filter_map(it => start.read_time(it)).max()
     else fail @problem("The first paint needs a time, as in “first paint, 1200”.")
 }
 
@@ -231,19 +246,20 @@ fn Row.cell(self, column: Column) -> Str? {
   if text is "" | "-" | "–" | "—" { none } else { text }
 }
 
-fn Row.value<T>(self, column: Column, expected: Str, parse: fn(Str, Str) -> T?) -> T?
+fn Row.value<T>(self, column: Column, expected: Str, parse: fn(Str, Heading) -> T?) -> T?
     fails Problem {
   (heading, cell) = (try @headings.get(column), try @cell(column))
-  parse(cell, heading.unit)
-    else fail @problem("“{cell}” under “{heading.label}” should be {expected}.")
+  parse(cell, heading) else fail @problem("“{cell}” under “{heading.label}” should be {expected}.")
 }
 
 fn Row.time(self, column: Column) -> Ms? fails Problem {
   @value(
     column,
     "a time within the load, such as 250 or 1.2 s",
-    (cell, unit) => cells.read_time(cell, unit),
+    (cell, heading) => heading.read_time(cell),
   )
 }
+
+fn Heading.read_time(self, cell: Str) -> Ms? { cells.read_time(cell, @unit, @comma) }
 
 fn Row.problem(self, message: Str) -> Problem { Problem { message, line: @line } }
