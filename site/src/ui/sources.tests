@@ -80,3 +80,14 @@ test "a HAR file is drawn, and only its table is kept" {
   expect file_names(tab) == ["b.js"]
   expect (tab.stored(:local, "table") else "").lines()[1..] == ["https://a/b.js,,0,0,0,0,0,40,,"]
 }
+
+test "a stray paste doesn't wipe out a draft" {
+  tab = open_tab("/")
+  tab.click("Paste a table")
+  tab.type(field, "url,start,end\na.js,0,")
+  tab.click("Cancel")
+  tab.paste(css("h1"), "milk\neggs")
+  tab.press("escape")
+  tab.click("Paste a table")
+  expect tab.value(field) == "url,start,end\na.js,0,"
+}
