@@ -91,3 +91,38 @@ test "a stray paste doesn't wipe out a draft" {
   tab.click("Paste a table")
   expect tab.value(field) == "url,start,end\na.js,0,"
 }
+
+type Mishap = paste_list | paste_table | drop_file | reload | sample | other_draws | other_forgets
+
+test "neither a table nor a draft is lost unless the person agrees" {
+  set_time_limit(120s)
+  (saved, typed, stray) = ("url,start,end\na,0,1", "url,start,end\nb,0,", "url,start,end\nc,0,1")
+  other = open_with(small_site)
+  tab = open_tab("/")
+  tab.click("Paste a table")
+  tab.type(field, saved)
+  tab.click("Draw the waterfall")
+  tab.click("Paste a table")
+  tab.type(field, typed)
+  tab.click("Cancel")
+
+  match each(Mishap.all) {
+    :paste_list => tab.paste(css("h1"), "milk\neggs")
+    :paste_table => tab.paste(css("h1"), stray)
+    :drop_file => {
+      tab.add_file("site.csv", "text/csv", stray.bytes)
+      tab.click("Paste a table")
+      tab.drop_files(css(".drop-zone"), ["site.csv"])
+    }
+    :reload => tab.reload()
+    :sample => for label in ["Choose a load", "Pottery shop"] { tab.click(label) }
+    :other_draws => for label in ["Paste a table", "Draw the waterfall"] { other.click(label) }
+    :other_forgets => for label in ["Choose a load", "Forget your table", "Forget"] {
+      other.click(label)
+    }
+  }
+
+  for _ in 0..2 { tab.press("escape") }
+  tab.click("Paste a table")
+  expect tab.stored(:local, "table") == saved and tab.value(field) == typed
+}
