@@ -13,7 +13,8 @@ It's written in Stet, whose pages are experimental. It has been tried only in Ch
 ## Using it
 
 - **Open** one of three made-up samples, or paste a table or a HAR file anywhere on the page. Your
-  table is kept in this browser until you choose "Forget your table".
+  table is kept in this browser until you forget it, edit it or agree to replace it. An edit that
+  you haven't drawn yet is kept until its tab closes.
 - **Choose a row** to read why it waited, and to trace how it was discovered.
 - **Drag** across the chart to measure. The ends snap to the row's edges and to the first paint.
 - **Zoom** with the buttons, a pinch, or Ctrl and the wheel. The keyboard button lists the keys.

@@ -1,5 +1,5 @@
 import test_tabs { css, open_tab, wait }
-import ./ui/steps { file_names, open_with }
+import ./ui/steps { file_names, open_with, replace_with }
 
 test "the page opens on a sample, with its waits labeled" with test_tabs {
   tab = open_tab("/")
@@ -34,7 +34,7 @@ test "a long load is estimated, and scrolls to the file that's chosen" with test
     (tab.bounding_box(css(".file.selected")), tab.bounding_box(css(".track.selected")))
   expect name.y == track.y and name.overlaps(tab.bounding_box(css("#chart")))
 
-  tab.paste(css("h1"), long_queue(300))
+  replace_with(tab, long_queue(300))
   wait(100ms)
   expect file_names(tab)[0] == "/"
 }

@@ -24,7 +24,8 @@ pub type Limit = Size where it >= 1
 
 pub data Sheet { entries: List<Entry>, first_paint: Ms? = none }
 
-// Rows that start together stay in the order that they were written, unless one has to follow its asker.
+// Rows that start together stay in the order that they were written, unless one has to follow its
+// asker.
 pub fn Sheet.in_order(self) -> List<Entry> {
   claim is_permutation(result, @entries)
   claim every id, it in result {

@@ -55,9 +55,14 @@ pub fn open_table(text: Str) -> Bool fails Problem {
   Storage.set(:local, storage_key, text)
 }
 
+// Whether another tab has saved a table that this one hasn't seen.
+pub fn is_outdated() -> Bool {
+  (Storage.get(:local, storage_key) else @own_table) != @own_table
+}
+
 pub fn forget_own_table() {
+  if not is_outdated() { _ = Storage.set(:local, storage_key, none) }
   @own_table = ""
-  _ = Storage.set(:local, storage_key, none)
   open_sample(@sample else :news)
 }
 

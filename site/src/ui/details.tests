@@ -1,5 +1,5 @@
 import test_tabs { BrowserTab, css, wait }
-import ./steps { open_with, point_to, small_site, times_of }
+import ./steps { open_with, point_to, replace_with, small_site, times_of }
 
 with test_tabs
 
@@ -77,7 +77,7 @@ test "the details say what becomes of each file in the estimate" {
 test "another table closes the details, and shows its notes" {
   tab = open_with(small_site)
   tab.click("Explain late.js")
-  tab.paste(css("h1"), "url,asked by,start,end\na,b,0,9")
+  replace_with(tab, "url,asked by,start,end\na,b,0,9")
   expect tab.texts(css(".notes li"))
     == ["a is asked for by “b”, which isn't another file in the table."]
 }

@@ -1,5 +1,5 @@
 import test_tabs { BrowserTab, css }
-import ./steps { open_with, point_to, small_site, times_of }
+import ./steps { open_with, point_to, replace_with, small_site, times_of }
 
 with test_tabs
 
@@ -64,6 +64,6 @@ test "a drag that's interrupted puts the earlier measurement back" {
 test "Escape or another load clears the measurement" {
   tab = open_with(small_site)
   tab.press("m")
-  if each(true, false) { tab.press("escape") } else { tab.paste(css("h1"), "url,start,end\na,0,9") }
+  if each(true, false) { tab.press("escape") } else { replace_with(tab, "url,start,end\na,0,9") }
   expect readout(tab) == hint
 }

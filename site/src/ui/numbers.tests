@@ -1,5 +1,5 @@
 import test_tabs { css }
-import ./steps { open_with, small_site, times_of }
+import ./steps { open_with, replace_with, small_site, times_of }
 
 test "the numbers match the table, and can be searched and sorted" with test_tabs {
   tab = open_with(small_site)
@@ -22,6 +22,6 @@ test "the numbers match the table, and can be searched and sorted" with test_tab
 test "the numbers follow a smaller table that's opened under them" with test_tabs {
   tab = open_with(small_site)
   tab.click("Numbers")
-  tab.paste(css("h1"), "url,start,end\na,0,9")
+  replace_with(tab, "url,start,end\na,0,9")
   expect tab.texts(css("tbody tr:has(button)")) == ["a this site 0 B 0 ms 0 ms 0 ms 9 ms 9 ms"]
 }

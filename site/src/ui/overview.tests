@@ -1,5 +1,5 @@
 import test_tabs { css, wait }
-import ./steps { open_with }
+import ./steps { open_with, replace_with }
 
 // Each file has a host of its own and no bytes, so only the chains decide what's gained.
 const chains = """
@@ -24,7 +24,7 @@ test "the files that are worth striking out are ranked, and can be struck from t
   tab.click("Try without c.js")
   expect tab.texts(css(".file.removed .name")) == ["c.js", "d.js"]
 
-  tab.paste(css("h1"), "url,start,end\na,0,9")
+  replace_with(tab, "url,start,end\na,0,9")
   wait(1s)
   expect tab.is_visible("No one file seems to make a difference.")
 }

@@ -11,20 +11,57 @@ import /site/src/samples { Sample }
 import /site/src/study
 import ./column_guide { ColumnGuide, example_table }
 
+const draft_key = "draft"
+
 var is_editing = false
 
-// The draft outlasts the dialog, so that closing it by mistake loses nothing.
-var draft = study.own_table
+// The draft outlasts the dialog and a reload, so that neither loses anything.
+var draft = Storage.get(:session, draft_key) else study.own_table
 var problem: Problem? = none
 
-// A table that's pasted anywhere on the page opens at once, or else shows what's wrong with it.
+task keep_draft {
+  restart on @draft, study.own_table
+
+  // A HAR file may have cookies in it, so it's never stored.
+  is_worth_keeping = @draft != study.own_table and not har.is_har(@draft)
+  _ = Storage.set(:session, draft_key, if is_worth_keeping { @draft } else { none })
+}
+
+// A table that's pasted anywhere on the page is opened, or else shows what's wrong with it.
 pub fn take_paste(text: Str) {
-  if @is_editing or not (text.trim().has('\n') or har.is_har(text)) { return }
-  @draft = text
+  if not @is_editing and (text.trim().has('\n') or har.is_har(text)) { offer(text) }
+}
+
+// Any text from outside the editor's field comes this way, since it may replace the person's work.
+action offer(text: Text) {
+  skip if running
+
+  has_work = [@draft, study.own_table].any(it => not it.is_blank() and it != text)
+  if has_work
+      and not await may_replace("This page keeps only one, so your changes to it will go too.") {
+    return
+  }
+
+  replace_draft(text)
   submit()
 }
 
-fn submit() {
+fn may_replace(detail: Str) -> Bool {
+  await dialog.confirm(
+    "Replace your table?",
+    detail: detail,
+    accept: "Replace",
+    is_destructive: true,
+  )
+}
+
+action submit() {
+  skip if running
+
+  if study.is_outdated() and not await may_replace("Another tab has saved a different one.") {
+    return
+  }
+
   is_kept = open_draft() catch found {
     (@problem, @is_editing) = (found, true)
     return
@@ -51,8 +88,7 @@ action open_file(file: File) {
     return
   }
 
-  replace_draft(text)
-  submit()
+  offer(text)
 }
 
 action forget() {

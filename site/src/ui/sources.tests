@@ -126,3 +126,10 @@ test "neither a table nor a draft is lost unless the person agrees" {
   tab.click("Paste a table")
   expect tab.stored(:local, "table") == saved and tab.value(field) == typed
 }
+
+test "a HAR file that can't be read isn't stored as a draft" {
+  tab = open_with(`{"log": {"cookie": "secret"`)
+  expect tab.has_text(css(".editor .alert"), "damaged") and tab.stored(:session, "draft") is none
+  tab.type(field, "url")
+  expect tab.stored(:session, "draft") == "url"
+}

@@ -22,6 +22,11 @@ pub fn open_with(table: Str) -> BrowserTab {
   tab
 }
 
+pub fn replace_with(tab: BrowserTab, table: Str) {
+  tab.paste(css("h1"), table)
+  tab.click("Replace")
+}
+
 pub fn file_names(tab: BrowserTab) -> List<Text> { tab.texts(css(".file .name")) }
 
 // The ruler's first tick, where that is on the screen, and how many pixels a millisecond takes.

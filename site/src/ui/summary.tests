@@ -1,6 +1,6 @@
 import test_tabs { BrowserTab, css }
 import /site/src/examples { Fetch, deferred_script, har_of, library_twice }
-import ./steps { open_with, small_site, times_of }
+import ./steps { open_with, replace_with, small_site, times_of }
 
 with test_tabs
 
@@ -76,7 +76,7 @@ test "the strip draws the estimate on the recording's scale" {
 test "what's struck out doesn't carry over to another load" {
   tab = open_with(small_site)
   tab.click("Strike out late.js")
-  tab.paste(css("h1"), "url,start,end\na,0,10")
+  replace_with(tab, "url,start,end\na,0,10")
   expect figures(tab)[3] == "Downloads 1"
 }
 
@@ -91,6 +91,6 @@ test "a HAR file's guessed paint doesn't wait for a deferred script, even after 
   tab.click("Strike out ab.js")
   expect figures(tab)[0] == "First paint (guessed) 300 ms sooner 800 ms → 500 ms"
 
-  tab.paste(css("h1"), har_of(deferred_script.map(it => Fetch { ..it, priority: none })))
+  replace_with(tab, har_of(deferred_script.map(it => Fetch { ..it, priority: none })))
   expect figures(tab)[0] == "First paint (guessed) 2,900 ms"
 }

@@ -1,5 +1,5 @@
 import test_tabs { BrowserTab, css }
-import ./steps { open_with, point_to, small_site, times_of }
+import ./steps { open_with, point_to, replace_with, small_site, times_of }
 
 with test_tabs
 
@@ -30,7 +30,7 @@ test "dragging the ruler slides the chart, and another load starts whole" {
   tab.point_at(css("#ruler"), width / 4.0, 30.0)
   tab.pointer_up()
   expect shown(tab) == [390, 910]
-  tab.paste(css("h1"), "url,start,end\na,0,2000")
+  replace_with(tab, "url,start,end\na,0,2000")
   expect shown(tab) == [0, 2080]
 }
 
