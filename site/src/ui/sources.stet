@@ -91,6 +91,13 @@ action open_file(file: File) {
   offer(text)
 }
 
+// An earlier version of this page may have saved a table that this one refuses.
+fn reopen() {
+  study.reopen_own_table() catch found {
+    toasts.show("Your table needs mending, under “Paste a table”. {found.message}", kind: :error)
+  }
+}
+
 action forget() {
   skip if running
 
@@ -122,7 +129,7 @@ pub view Sources() {
       </menus.RadioItem>
     }
     if not study.own_table.is_empty() {
-      <menus.RadioItem checked={study.sample is none} on.click={study.reopen_own_table()}>
+      <menus.RadioItem checked={study.sample is none} on.click={reopen()}>
         "Your table"
       </menus.RadioItem>
       <menus.MenuItem on.click={forget()}>"Forget your table"</menus.MenuItem>
@@ -173,6 +180,11 @@ view Editor() {
           <button type="button" on.click={replace_draft(example_table)}>
             "Fill in an example"
           </button>
+          if not study.own_table.is_empty() {
+            <button type="button" on.click={replace_draft(study.own_table)}>
+              "Fill in your table"
+            </button>
+          }
         }
         <button type="button" class="ghost end" on.click={@is_editing = false}>"Cancel"</button>
         <button class="primary">"Draw the waterfall"</button>

@@ -133,3 +133,16 @@ test "a HAR file that can't be read isn't stored as a draft" {
   tab.type(field, "url")
   expect tab.stored(:session, "draft") == "url"
 }
+
+test "a saved table that can't be read says so, and can be put back in the editor" {
+  tab = open_tab("/")
+  tab.store(:local, "table", "url,start,end\na,9,0")
+  tab.reload()
+  tab.click("Choose a load")
+  tab.click("Your table")
+  expect tab.has_text(css("body"), "This download ends before it starts.")
+  tab.click("Paste a table")
+  tab.type(field, "")
+  tab.click("Fill in your table")
+  expect tab.value(field) == "url,start,end\na,9,0"
+}
