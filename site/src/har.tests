@@ -322,3 +322,11 @@ test "all who wait for a shared connection wait for setup, wherever its opener i
     expect (it.setup() > 0) == (recording.files[it.file].name == "new")
   }
 }
+
+test "a damaged export is refused or estimated, and nothing panics" (at: u16, instead: Text) {
+  parts = real_export.split(':').list().map(it => Text(it))
+  var damaged = copy parts
+  damaged[Int(at) % parts.size] = each(instead, "9", "-", "1e9") + parts[Int(at) % parts.size]
+  load = read_load(to_table(damaged.join(":"))) catch _ { return }
+  expect estimate(load, []).downloads == load.recording.downloads
+}
