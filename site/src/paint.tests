@@ -47,3 +47,8 @@ test "redirects ahead of a page only delay its paint, whatever is struck out" (
 
   expect candidates(moved.recording) == candidates(direct.recording).map(id => FileId(id + hops))
 }
+
+test "a script that takes no time doesn't put the paint before the page's first byte" {
+  load = read_load("url,asked by,start,end\n/,,100,200\na.js,/,110,110\nfirst paint,110")
+  expect estimate(load, [1]).first_paint == 110
+}
