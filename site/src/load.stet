@@ -39,6 +39,10 @@ pub fn assemble(table: Sheet) -> Load {
     result.recording.downloads, result.recording.files, result.recording.hosts,
   )
   claim faithful.has_blockers_of(result.recording.files, rows, table.first_paint)
+  claim every id, it in result.recording.downloads {
+    not result.recording.files[id].blocks_paint or it.end <= (table.first_paint else it.end)
+  }
+
   claim faithful.has_brief_handovers(result.recording.downloads)
 
   entries = table.in_order()

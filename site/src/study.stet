@@ -46,7 +46,9 @@ pub fn put_all_back() { @struck.clear() }
 
 pub fn open_sample(choice: Sample) { open(read_sample(choice)) }
 
-pub fn reopen_own_table() fails Problem { open(Opened { sample: none, load: read_load(@own_table) }) }
+pub fn reopen_own_table() fails Problem {
+  open(Opened { sample: none, load: read_load(@own_table) })
+}
 
 // Returns false if the table is open, but the browser wouldn't keep it for next time.
 pub fn open_table(text: Str) -> Bool fails Problem {
