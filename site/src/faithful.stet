@@ -103,7 +103,7 @@ pub spec fn has_guessed_found_times(
 pub spec fn has_blockers_of(files: [Resource], rows: [Entry], paint: Ms?) -> Bool {
   files.size == rows.size
     and (every id, row in rows {
-      if paint is some(painted) and row.end > painted {
+      if paint is some(painted) and max(row.end, row.start + 1) > painted {
         not files[id].blocks_paint
       } else {
         row.blocks_paint is none or row.blocks_paint == files[id].blocks_paint

@@ -182,7 +182,7 @@ fn mark_blockers(
 
   is_marked = entries.any(entry => entry.blocks_paint is not none)
   for id, entry in entries {
-    is_in_time = entry.end <= (paint else entry.end)
+    is_in_time = paint.map(painted => entry.start < painted and entry.end <= painted) else true
     if entry.blocks_paint == true and not is_in_time {
       notes.push("{files[id].name} is marked as blocking, but the page painted before it arrived.")
     }
