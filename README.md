@@ -10,6 +10,29 @@ It's written in Stet, whose pages are experimental. It has been tried only in Ch
     stet prove --thorough
     stet test --thorough --scripts    # the page tests need Chromium
 
+## Questions for the owner
+
+The spec doesn't settle these. Each has been tried, and left as it is.
+
+1. **Should a wait that the browser chose shrink with its cause?** Chromium holds pictures back until
+   a blocking script has come. An estimate keeps that wait when the script is struck out.
+2. **Should a handover be allowed more than 5 ms?** A busy computer takes longer. Its queue is then
+   put down to the browser, and doesn't move up. A HAR file's connection ids could settle this.
+3. **Should an estimate keep within the line's speed?** Downloads that move aren't slowed by those
+   that they now overlap, so on the pottery shop the peak can be 19% above the recorded one.
+4. **Should a row with a first byte but no size gain bandwidth?** It counts as 0 bytes, so a second's
+   transfer beside a struck picture shrinks to 1 ms. It could keep its time instead.
+5. **Should an unknown asker keep a file?** One that's asked for by `chat.js + parser` goes with
+   chat.js, though with `parser` alone it would load by itself. Both get a note.
+6. **Should a script or style sheet with no asker be guessed to block the paint?** It isn't, so with
+   just `url`, `start` and `end`, the paint is guessed at the page's end.
+7. **Are these the right hosts?** `http://a` and `https://a` are one, though they share no
+   connections. `cdn.example/a.js`, with no `//`, is a path on the page's host.
+8. **Should the keyboard measure any stretch?** It measures only up to the recorded paint, from 0 or
+   from a file's discovery.
+9. **Is 3,000 rows too many?** 300 open at once. With 3,000, an estimate takes up to 4 seconds, and
+   the suggestions make the page stutter for up to half a minute.
+
 ## Using it
 
 - **Open** one of three made-up samples, or paste a table or a HAR file anywhere on the page. Your
@@ -84,6 +107,9 @@ These are only tested, with examples and against plain models on generated loads
 - Which rows an asker's name means, and their copies. Rules 2, 4 and 5 are about the askers that
   were found.
 - Which asker is the finder, if there's a tie or none had begun to arrive in time.
+- The order of rows that start together, and which file is the page after a redirect. Rule 10 is
+  about the page that was found.
+- How many unseen connections a host has. Rule 8 is proved for the number that was found.
 - Which connections change hands, within rule 3's bound.
 - That the usual setup is the median, on a host that isn't on HTTP/2 or HTTP/3.
 - The line's usual rate, and how much a transfer gains within rule 9's bounds. The cap is proved for
@@ -94,9 +120,13 @@ paint; the notes, explanations and suggestions; and all that's drawn. Rule 10 st
 recording's blockers. Of those, it's proved just that a row which ends after the paint isn't one, and
 that any other row's yes or no is believed.
 
-The page tests read the bars back against the ruler. HAR files are tested only with made-up entries.
-Zooming by Ctrl and the wheel was tried just once, outside the tests, which can't send it. No
-estimate has been compared with a real site's second load.
+The page tests read the bars back against the ruler. HAR files are tested with made-up entries and
+one real export from Chromium, but none from another browser or from a site with a service worker.
+Zooming by Ctrl and the wheel was tried only outside the tests, which can't send it.
+
+Estimates have been compared with real second loads of just one small local site. Without its largest
+picture, it finished at 972 ms, and the estimate said 962. Without its script, it painted about
+100 ms sooner, as estimated, and finished about 70 ms sooner, which the estimate missed (question 1).
 
 ## What it assumes
 
@@ -110,6 +140,10 @@ The spec leaves these open, so they're this page's choices.
   type or extension counts as a document if a script or a style sheet is found through it.
 - Times are rounded to whole milliseconds, and a transfer takes at least one. With no `first byte`,
   it begins as the request goes out.
+- A comma in a number separates thousands where it can, unless another of the table's times has one
+  that can only be a decimal mark. Sizes are judged the same way, apart from the times.
+- The paint's row gives one time, in the start's unit unless it has its own. A `first contentful paint`
+  row counts only if there's no `first paint` row.
 - Discovery is late from the first download's first byte on. With no `found` time, a file was found when it
   started, or earlier if its host had been full until then. That's never before its finder's end,
   or if it had started by then, before its finder's first byte.

@@ -52,7 +52,7 @@ data Heading { position: Size, label: Text, unit: Text, comma: cells.Comma = :ei
 
 type Row { headings: read Map<Column, Heading>, cells: [Text], line: Size }
 
-// The work grows with the square of the rows, and at this many an estimate takes about a second.
+// The work grows with the square of the rows, and at this many an estimate takes seconds.
 const most_rows = 3000
 
 pub fn read_sheet(pasted: Str) -> Sheet fails Problem {
