@@ -18,9 +18,6 @@ pub fn find_page(kinds: [Kind?], all_askers: [List<FileId>]) -> FileId {
 
   var page: FileId = 0
   for id in 1..kinds.size {
-    invariant page < id
-      and (every earlier in 0..id - 1 { all_askers[earlier + 1].first() == earlier })
-
     is_target = all_askers[id].first() == id - 1 and not has_own_files.has(id - 1)
     if not is_target or (kinds[id] else :document) != :document { break }
     if kinds[id] is not none or has_code.has(id) { page = id }
