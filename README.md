@@ -12,7 +12,7 @@ It's written in Stet, whose pages are experimental. It has been tried only in Ch
 
 ## Questions for the owner
 
-The spec doesn't settle these. Each has been tried, and left as it is.
+The spec doesn't settle these, so each is left as it is.
 
 1. **Should a wait that the browser chose shrink with its cause?** Chromium holds pictures back until
    a blocking script has come. An estimate keeps that wait when the script is struck out.
@@ -68,8 +68,9 @@ site/src/load.stet, which site/src/faithful.stet spells out.
 2. **A row's `found` time is kept,** unless it has askers and none that's earlier had begun to arrive
    by then. A row with no such time gets the guess that's described below.
 3. **Each download is on the host that its row names, and each host has its rows' limit,** or else
-   its protocol's. A file from the cache is on none of them. A limit is higher only if the table's own times ran that many at once. A
-   connection stays taken for at most 5 ms after a download's end, and only up to another's start.
+   its protocol's. A file from the cache is on none of them. A limit is higher only if the table's
+   own times ran that many at once. A connection stays taken for at most 5 ms after a download's
+   end, and only up to another's start.
 
 **An estimate follows from its recording.** These are the claims on `estimate` in
 site/src/timeline.stet, which is also proved never to run forever.
