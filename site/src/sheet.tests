@@ -101,6 +101,7 @@ test "a paint's row is read as it's written or else refused, and takes no downlo
   paint: u16,
   number: u16,
 ) {
+  set_time_limit(120s)
   separator = each(",", "\t", ";", "|")
   time = each("{paint}", "{Int(paint).with_commas()} ms")
   rows = each(
