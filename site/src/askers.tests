@@ -136,3 +136,20 @@ test "the order of a table's lines doesn't change what goes with a file" (
   expect estimated.downloads.map(it => names[it.file]).sorted() == left.sorted()
   expect names[0] == "f0" and load.notes == []
 }
+
+fn menu_asked_by(askers: Str) -> Text {
+  "url,asked by,start,end\n/,,0,100\nchat.js,/,100,200\nmenu.json,\"{askers}\",210,300"
+}
+
+test "a file stays if one of its askers isn't in the table" {
+  load = read_load(menu_asked_by(each("chat.js + parser", "parser + chat.js", "parser")))
+  expect estimate(load, [1]).download_of(2).map(it => [it.start, it.end]) == [210, 300]
+  expect load.notes == [
+    "menu.json is asked for by “parser”, which isn't another file in the table, so it's taken to load by itself.",
+  ]
+}
+
+test "stray words don't keep a file, and nor does its own name" {
+  askers = each("chat.js:12 (fetch)", "chat.js, parser", "chat.js + menu.json")
+  expect estimate(read_load(menu_asked_by(askers)), [1]).downloads.map(it => it.file) == [0]
+}
