@@ -15,7 +15,7 @@ table Query | written: Str {
 data Address { folder: Folder, name: Name, query: Query }
 
 type Form = whole | path | short
-data Mention { address: Address, form: Form, has_line: Bool }
+data Mention { address: Address, form: Form, has_line: Bool, has_remark: Bool }
 type Mentions = List<Mention> where it.size <= 2
 data Row { address: Address, asked_by: Mentions, length: u8 }
 type Rows = List<Row> where it.size <= 16
@@ -30,11 +30,19 @@ fn Address.written(self, form: Form) -> Text {
   "{front}{@name.name}.js{@query.written}"
 }
 
+fn Mention.written(self) -> Text {
+  var words = @address.written(@form)
+  if @has_line { words += ":12" }
+
+  // A remark would make a list of a query that has a plus in it.
+  if @has_remark and @address.query != :marked { words += " (fetch)" }
+  words
+}
+
 fn table_of(rows: [Row]) -> Text {
   var table = "url,asked by,start,duration"
   for id, row in rows {
-    askers =
-      row.asked_by.map(it => it.address.written(it.form) + if it.has_line { ":12" } else { "" })
+    askers = row.asked_by.map(it => it.written())
     table += "\n{row.address.written(:whole)},\"{askers.join(" + ")}\",{id * 50},{row.length}"
   }
 
@@ -48,8 +56,10 @@ fn Mention.fits(self, other: Address) -> Bool {
     and (takes_any_query or other.query == @address.query)
 }
 
-// Each mention means the first address that it fits, and so every other row with that address.
+// Each mention means the first address that it fits, and so every other row with that address. One
+// that fits no row can't be struck out, so the file doesn't depend on the rest.
 fn plain_askers(rows: [Row], id: FileId) -> List<FileId> {
+  if rows[id].asked_by.any(mention => not rows.any(it => mention.fits(it.address))) { return [] }
   others = List.filled_by(rows.size, it => FileId(it)).filter(it => it != id)
   addresses = others.map(it => rows[it].address)
   meant = rows[id].asked_by.filter_map(mention => addresses.first_where(it => mention.fits(it)))
