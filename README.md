@@ -22,8 +22,6 @@ The spec doesn't settle these, so each is left as it is.
    that they now overlap, so on the pottery shop the peak can be 19% above the recorded one.
 4. **Should a row with a first byte but no size gain bandwidth?** It counts as 0 bytes, so a second's
    transfer beside a struck picture shrinks to 1 ms. It could keep its time instead.
-5. **Should an unknown asker keep a file?** One that's asked for by `chat.js + parser` goes with
-   chat.js, though with `parser` alone it would load by itself. Both get a note.
 6. **Should a script or style sheet with no asker be guessed to block the paint?** It isn't, so with
    just `url`, `start` and `end`, the paint is guessed at the page's end.
 7. **Are these the right hosts?** `http://a` and `https://a` are one, though they share no
@@ -179,8 +177,10 @@ The spec leaves these open, so they're this page's choices.
 - In a HAR file, a redirect is the asker of one download of its target, the one that began nearest
   to its end. Where there's a choice, that's not one that began before it or that another redirect
   led to. Other downloads of that address keep their own askers.
-- An asker that isn't in the table is ignored. A file that started before all of its askers loads
-  by itself. The page notes each of these.
+- A file **loads by itself** if it has no askers, if it started before all of them, or if one of
+  those that are joined by ` + ` names no row, as in `chat.js + parser`. The page notes the last two.
+  Stray words beside a known name, as in `chat.js:12 (fetch)`, aren't another asker, and nor is the
+  row's own name.
 - If no row says yes or no under `blocking`, the page, its redirects, its scripts, its style sheets
   and their imports block the paint, if they arrived by then. Once any row does, the blank ones don't
   block it, apart from the page. With no `first paint` row, the paint is guessed to come as the last

@@ -122,6 +122,16 @@ fn named_askers(
   edit notes: List<Text>,
 ) -> List<FileId> {
   own_name = address.short_name(entries[id].url)
+
+  // An asker that has no row can't be struck out, so the file doesn't depend on its others.
+  unknown = entries[id].asked_by.filter(written => not is_known(written, directory))
+  for name in unknown {
+    notes.push(
+      "{own_name} is asked for by “{name}”, which isn't another file in the table, so it's taken to load by itself."
+    )
+  }
+
+  if not unknown.is_empty() { return [] }
   var askers = List<FileId>()
   for name in entries[id].asked_by.flat_map(written => names_in(written, directory)) {
     matches = look_up(name, directory).filter(other => other != id)
@@ -142,6 +152,10 @@ fn named_askers(
   }
 
   askers
+}
+
+fn is_known(written: Str, directory: Directory) -> Bool {
+  directory.has(without_line(written, directory)) or names_a_file(written, directory)
 }
 
 // People list files in many ways, but an address may have any of those marks in it too.

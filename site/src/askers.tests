@@ -100,8 +100,9 @@ test "a name or a path with a query means the row that has that query" {
 
 test "an asker is unknown if no row has its query" {
   load = read_load(two_versions.replace("a.json,app.js?v=4", "a.json,app.js?v=5"))
-  expect load.notes
-    == ["a.json is asked for by “app.js?v=5”, which isn't another file in the table."]
+  expect load.notes == [
+    "a.json is asked for by “app.js?v=5”, which isn't another file in the table, so it's taken to load by itself.",
+  ]
   expect load.recording.files[3].askers.is_empty()
 }
 

@@ -29,7 +29,7 @@ test "an asker that's unknown, unclear or too late gets a note" {
     """)
   expect load.recording.files.map(file => file.askers) == [[], [], [], [0]]
   expect load.notes == [
-    "x.js is asked for by “parser”, which isn't another file in the table.",
+    "x.js is asked for by “parser”, which isn't another file in the table, so it's taken to load by itself.",
     "early.js started before any file that asked for it, so it's taken to load by itself.",
     "Several files are called “x.js”. late.js is taken to mean /a/x.js.",
   ]

@@ -78,8 +78,9 @@ test "another table closes the details, and shows its notes" {
   tab = open_with(small_site)
   tab.click("Explain late.js")
   replace_with(tab, "url,asked by,start,end\na,b,0,9")
-  expect tab.texts(css(".notes li"))
-    == ["a is asked for by “b”, which isn't another file in the table."]
+  expect tab.texts(css(".notes li")) == [
+    "a is asked for by “b”, which isn't another file in the table, so it's taken to load by itself.",
+  ]
 }
 
 test "the page fits a phone" {
