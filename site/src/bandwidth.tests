@@ -113,3 +113,15 @@ test "the line is busy from exactly 70% of its usual rate" {
   recording = read_load(stages.replace("40 kB", size)).recording
   expect time_freed(recording, [0, 1, 3, 5])[1] == freed
 }
+
+test "a download with no size gains nothing, though it has a first byte" {
+  load = read_load("""
+    url,asked by,size,start,first byte,end
+    /,,10 kB,0,50,100
+    hero.jpg,/,1 MB,100,150,1150
+    app.js,/,{each("", "0", "(disk cache)")},100,150,1150
+    first paint,1200
+    """)
+  estimated = estimate(load, [1])
+  expect estimated.download_of(2)?.end == 1150 and estimated.first_paint == 1200
+}
