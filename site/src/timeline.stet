@@ -58,6 +58,12 @@ pub fn estimate(load: Load, struck: [FileId]) -> Timeline {
     it.server_time() == was.server_time() and it.transfer() <= was.transfer()
   }
 
+  // However bandwidth is shared, a download with no bytes has no use for more.
+  claim every it in result.downloads {
+    load.recording.files[it.file].bytes > 0
+      or it.transfer() == load.recording.downloads[it.file].transfer()
+  }
+
   // A transfer gains only from the removed downloads beside it, and never more than its cap.
   spec rate = bandwidth.usual_rate(bandwidth.flows(load.recording.files, load.recording.downloads))
   claim every it in result.downloads {
