@@ -20,8 +20,6 @@ The spec doesn't settle these, so each is left as it is.
    put down to the browser, and doesn't move up. A HAR file's connection ids could settle this.
 3. **Should an estimate keep within the line's speed?** Downloads that move aren't slowed by those
    that they now overlap, so on the pottery shop the peak can be 19% above the recorded one.
-4. **Should a row with a first byte but no size gain bandwidth?** It counts as 0 bytes, so a second's
-   transfer beside a struck picture shrinks to 1 ms. It could keep its time instead.
 6. **Should a script or style sheet with no asker be guessed to block the paint?** It isn't, so with
    just `url`, `start` and `end`, the paint is guessed at the page's end.
 7. **Are these the right hosts?** `http://a` and `https://a` are one, though they share no
@@ -86,9 +84,9 @@ site/src/timeline.stet, which is also proved never to run forever.
    its host's usual one, which was itself recorded. If a download found a connection open and its
    host idle, and is now the first on that host, it pays the usual setup, unless the host was
    already connected. On a host that was, a download that runs alone never pays more than it did.
-9. **A row with no first byte never gains more from freed bandwidth than its cap.** No row gains
-   anything unless a removed download's transfer overlapped its own. A transfer never gets longer,
-   and a server takes just as long as it did.
+9. **A download with no bytes keeps its transfer time,** and a row with no first byte never gains
+   more from freed bandwidth than its cap. No row gains anything unless a removed download's transfer
+   overlapped its own. A transfer never gets longer, and a server takes just as long as it did.
 10. **The first paint moves just as the last thing that it needs does,** though not to before 0, and
     there's none just if the page is gone. It never comes before the page's first byte or a
     remaining blocker's end, unless the recorded paint came before one of those.
@@ -193,7 +191,8 @@ The spec leaves these open, so they're this page's choices.
   within 20 ms of the opening, that wait is taken to be setup.
 - Chromium reports a download's end a little late. So on HTTP/1, a HAR entry ends by the time that
   the next with its `_connectionId` starts.
-- A file's bytes arrive evenly, from its first to its last.
+- A file's bytes arrive evenly, from its first to its last. It has none if its size is blank, 0 or
+  from the cache.
 
 **Of an estimate**
 - Each asker asks for a file as long after its own end as the file was found in the recording. If it
@@ -219,8 +218,8 @@ The spec leaves these open, so they're this page's choices.
   hosts. Its **usual rate** is the lowest rate such that at least half of the recording's bytes came
   at that rate or less. So idle time doesn't lower it, and a brief spike doesn't raise it.
 - While the line ran at 70% or more of its usual rate, the removed files' share of it goes to the
-  rest. Downloads that move aren't slowed by those that they now overlap, so the estimated bandwidth
-  can be more than the line would carry.
+  rest, apart from those with no bytes. Downloads that move aren't slowed by those that they now
+  overlap.
 - A row with no `first byte` may have spent most of its time waiting for its server, so its gain from
   freed bandwidth has a cap, which is a guess. The cap is the time that its own bytes take at the
   line's usual rate, times the number of removed downloads whose transfer overlapped its own in the

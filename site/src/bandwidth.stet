@@ -63,8 +63,8 @@ pub fn time_freed(recording: Recording, kept: [FileId]) -> List<Ms> {
   recording.downloads.map(it => {
     beside = removed.count(other => other.first_byte < it.end and it.first_byte < other.end)
     prove beside == removed_beside(recording, it, kept)
-    if beside == 0 { return 0 }
     file = recording.files[it.file]
+    if beside == 0 or file.bytes == 0 { return 0 }
     ms = gain(it, shares)
     if file.has_first_byte { ms } else { min(ms, cap(file.bytes, beside, usual)) }
   })
@@ -78,10 +78,11 @@ pub spec fn removed_beside(recording: Recording, recorded: Download, kept: [File
   )
 }
 
-// A file gains nothing unless a removed download ran beside it. If its row has no first byte, it
-// gains no more for each of those than the time that its own bytes take at `rate`, rounded last.
+// A file gains nothing unless it has bytes and a removed download ran beside it. If its row has no
+// first byte, it gains no more for each of those than the time that its own bytes take at `rate`,
+// rounded last.
 pub spec fn may_gain(file: Resource, ms: Int, beside: Size, rate: F64) -> Bool {
-  if beside == 0 { return ms == 0 }
+  if beside == 0 or file.bytes == 0 { return ms == 0 }
   file.has_first_byte or ms <= (F64(file.bytes * beside) / rate).round().to_int_clamped(0)
 }
 

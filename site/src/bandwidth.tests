@@ -98,7 +98,7 @@ test "the usual rate and the gains agree with a count of each millisecond" (draw
   for id in kept {
     var due = 0.0
     for moment in entries[id].start..entries[id].end {
-      if rates[moment] > 0 and 100 * rates[moment] >= 70 * usual {
+      if transfers[id].rate > 0 and 100 * rates[moment] >= 70 * usual {
         due += F64(steady_rate(removed, moment)) / F64(rates[moment])
       }
     }
