@@ -52,3 +52,18 @@ test "a script that takes no time doesn't put the paint before the page's first 
   load = read_load("url,asked by,start,end\n/,,100,200\na.js,/,110,110\nfirst paint,110")
   expect estimate(load, [1]).first_paint == 110
 }
+
+const plainest = """
+  url,start,end
+  /,0,100
+  site.css,100,900
+  app.js,100,600
+  hero.jpg,100,1500
+  """
+
+test "in a table with no askers, the scripts and style sheets block the paint" {
+  expect estimate(read_load(plainest), []).first_paint == 900
+
+  painted = read_load("{plainest}\nfirst paint,950")
+  expect estimate(painted, [1]).first_paint == 650 and estimate(painted, [3]).first_paint == 950
+}
