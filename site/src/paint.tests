@@ -67,3 +67,45 @@ test "in a table with no askers, the scripts and style sheets block the paint" {
   painted = read_load("{plainest}\nfirst paint,950")
   expect estimate(painted, [1]).first_paint == 650 and estimate(painted, [3]).first_paint == 950
 }
+
+// The ways in which a file comes to load by itself. last.png starts after all the rest.
+table Alone     | asked_by: Str {
+  blank         | ""
+  unknown       | "parser"
+  partly_known  | "/ + parser"
+  started_first | "last.png"
+}
+
+// With no `asker`, it's one of the page's own files.
+data Part { extension: Extension, asker: u8?, alone: Alone, length: u8, is_low: Bool, mark: Bool? }
+type Parts = List<Part> where it.size <= 6
+
+// The page's own files either name it as their asker, or load by themselves.
+fn page_of(parts: [Part], names_page: Bool, is_redirected: Bool, paint: u8?) -> Load {
+  var table = "url,asked by,start,duration,browser priority,blocking", page = "/"
+  if is_redirected { (table, page) = ("{table}\n/,,0,5", "/en.html") }
+  table += "\n{page},{if is_redirected { "/" } else { "" }},5,20\nlogo.png,{page},6,9"
+  var urls = List<Text>()
+  for id, it in parts {
+    var asker = if names_page { page } else { Text(it.alone.asked_by) }
+    if it.asker is some(choice) and id > 0 { asker = urls[Int(choice) % id] }
+    urls.push("{id}.{it.extension.name}")
+    table += "\n{urls[id]},{asker},{10 + id},{it.length},{if it.is_low { "Low" } else { "" }},"
+    table += it.mark.map(blocks => "{blocks}") else ""
+  }
+
+  read_load("{table}\nlast.png,{page},50,9" + (paint.map(ms => "\nfirst paint,{ms}") else ""))
+}
+
+test "a file that loads by itself blocks the paint just if it would for the page" (
+  drawn: Parts,
+  is_redirected: Bool,
+  paint: u8?,
+) {
+  parts = each(drawn, drawn.map(it => Part { ..it, mark: none }))
+  alone = page_of(parts, false, is_redirected, paint)
+  asked = page_of(parts, true, is_redirected, paint)
+  expect alone.recording.files.map(it => it.blocks_paint)
+    == asked.recording.files.map(it => it.blocks_paint)
+  expect estimate(alone, []).first_paint == estimate(asked, []).first_paint
+}
