@@ -20,8 +20,6 @@ The spec doesn't settle these, so each is left as it is.
    put down to the browser, and doesn't move up. A HAR file's connection ids could settle this.
 3. **Should an estimate keep within the line's speed?** Downloads that move aren't slowed by those
    that they now overlap, so on the pottery shop the peak can be 19% above the recorded one.
-6. **Should a script or style sheet with no asker be guessed to block the paint?** It isn't, so with
-   just `url`, `start` and `end`, the paint is guessed at the page's end.
 7. **Are these the right hosts?** `http://a` and `https://a` are one, though they share no
    connections. `cdn.example/a.js`, with no `//`, is a path on the page's host.
 8. **Should the keyboard measure any stretch?** It measures only up to the recorded paint, from 0 or
@@ -180,9 +178,9 @@ The spec leaves these open, so they're this page's choices.
   Stray words beside a known name, as in `chat.js:12 (fetch)`, aren't another asker, and nor is the
   row's own name.
 - If no row says yes or no under `blocking`, the page, its redirects, its scripts, its style sheets
-  and their imports block the paint, if they arrived by then. Once any row does, the blank ones don't
-  block it, apart from the page. With no `first paint` row, the paint is guessed to come as the last
-  blocker arrives.
+  and their imports block the paint, if they arrived by then. A script or style sheet that loads by
+  itself counts as the page's. Once any row says yes or no, the blank ones don't block it, apart from
+  the page. With no `first paint` row, the paint is guessed to come as the last blocker arrives.
 - A script or style sheet whose HAR entry has a `_priority` of Low, VeryLow or Lowest, in any letter
   case, is never guessed to block the paint, and so nor is an import that's found through it. That's
   a guess too: async and deferred scripts usually get those priorities. They're kept in the table's

@@ -195,9 +195,10 @@ fn mark_blockers(
   }
 }
 
-// These are the scripts and style sheets that the page names, and those style sheets' imports.
+// These are the scripts and style sheets that the page names, and those style sheets' imports. One
+// that loads by itself counts as the page's.
 fn usually_blocks(id: FileId, files: [Resource], page: FileId) -> Bool {
-  finder_id = files[id].askers.first() else return false
+  finder_id = files[id].askers.first() else page
   finder = files[finder_id]
 
   // A long page may be painted before its own end, but not before its style sheets.
