@@ -64,3 +64,24 @@ test "a page that came by a redirect isn't told to preload itself" {
   expect explain(recording, 1, :discovery).advice.ends_with("so that there's no redirect.")
   expect explain(recording, 2, :discovery).advice.ends_with("nearer the top of the page.")
 }
+
+test "a queue moves up through handovers of 20 ms, and a longer gap is the browser's" {
+  (start, reason, moved) = each(
+    (
+      920,
+      "this site was at its limit of 1 connection for 820 ms, until b.jpg finished.",
+      [512, 892],
+    ),
+    (921, "For 821 ms the host had room, so the browser itself was holding it back.", [921, 1300]),
+  )
+  load = read_load("""
+    url,asked by,found,start,end,limit
+    /,,0,0,100,1
+    a.jpg,/,100,100,500
+    b.jpg,/,100,508,900
+    c.jpg,/,100,{start},1300
+    """)
+  expect explain(load.recording, 3, :queue).reason == reason
+  expect timeline.estimate(load, [1]).downloads.map(it => [Int(it.start), it.end])
+    == [[0, 100], [100, 492], moved]
+}
