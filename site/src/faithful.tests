@@ -122,11 +122,11 @@ test "a host has its rows' limit, or else the most that they ran at once" (rows:
   }
 }
 
-test "a download takes the connection that has been idle longest, up to 5 ms" (rows: Rows) {
+test "a download takes the connection that has been idle longest, up to 20 ms" (rows: Rows) {
   downloads = read_load(table_of(rows)).recording.downloads
   var handed_over = Map<Int, Ms>()
   for next in downloads {
-    for idle in reverse 0..=5 {
+    for idle in reverse 0..=20 {
       previous = downloads.first_where(
         it => it.host == next.host and it.end + idle == next.start and not handed_over.has(it.file)
       ) else continue

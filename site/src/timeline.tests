@@ -243,3 +243,29 @@ test "an estimate ends, and keeps the rules" (sketches: List<Sketch>, first: u8,
     expect beside <= recording.hosts[download.host].limit
   }
 }
+
+// A picture's connection takes `handover` ms to pass to the next.
+type Handover = u8 where it <= 20
+data Picture { length: u8, handover: Handover, is_struck: Bool }
+
+// What a browser does with pictures that are all found at once, if it has one connection.
+fn queued(pictures: [Picture]) -> Load {
+  var table = "url,asked by,found,start,duration,limit\n/,,0,0,100,1", start = 100
+  for it in pictures {
+    table += "\na.png,/,100,{start},{Int(it.length) + 1}"
+    start += Int(it.length) + 1 + it.handover
+  }
+
+  read_load(table)
+}
+
+test "a queue moves up as it would in a second load, however slow its handovers" (
+  pictures: List<Picture>,
+) {
+  load = queued(pictures)
+  struck = load.recording.downloads[1..].map(it => it.file).filter(id => pictures[id - 1].is_struck)
+  again = queued(pictures.filter(it => not it.is_struck)).recording
+  expect load.recording.downloads.all(it => it.held() == 0)
+  expect estimate(load, struck).downloads.map(it => (it.start, it.end))
+    == again.downloads.map(it => (it.start, it.end))
+}
