@@ -16,8 +16,6 @@ The spec doesn't settle these, so each is left as it is.
 
 1. **Should a wait that the browser chose shrink with its cause?** Chromium holds pictures back until
    a blocking script has come. An estimate keeps that wait when the script is struck out.
-2. **Should a handover be allowed more than 5 ms?** A busy computer takes longer. Its queue is then
-   put down to the browser, and doesn't move up. A HAR file's connection ids could settle this.
 3. **Should an estimate keep within the line's speed?** Downloads that move aren't slowed by those
    that they now overlap, so on the pottery shop the peak can be 19% above the recorded one.
 7. **Are these the right hosts?** `http://a` and `https://a` are one, though they share no
@@ -63,7 +61,7 @@ site/src/load.stet, which site/src/faithful.stet spells out.
    by then. A row with no such time gets the guess that's described below.
 3. **Each download is on the host that its row names, and each host has its rows' limit,** or else
    its protocol's. A file from the cache is on none of them. A limit is higher only if the table's
-   own times ran that many at once. A connection stays taken for at most 5 ms after a download's
+   own times ran that many at once. A connection stays taken for at most 20 ms after a download's
    end, and only up to another's start.
 
 **An estimate follows from its recording.** These are the claims on `estimate` in
@@ -153,7 +151,7 @@ The spec leaves these open, so they're this page's choices.
 - A row with "cache" in its size takes no connection. It's on a host of its own, "browser cache",
   which has no limit. A HAR file's cached entries become such rows. Those that were canceled unsent
   are left out, and so are those of any page but its first.
-- A connection can take up to **5 ms to change hands.** If a download starts that soon after another
+- A connection can take up to **20 ms to change hands.** If a download starts that soon after another
   on its host ended, the connection counts as taken in between, so a queue isn't broken by the gap.
   Of several such connections, it takes the one that came free first, and each is taken only once.
   In an estimate, a download keeps its connection for as long after its end as it did.

@@ -150,11 +150,11 @@ pub spec fn has_limit_of(host: Host, id: HostId, downloads: [Download], rows: [E
       }))
 }
 
-// A connection is free at its download's end, or within 5 ms as another on that host starts.
+// A connection is free at its download's end, or within 20 ms as another on that host starts.
 pub spec fn has_brief_handovers(downloads: [Download]) -> Bool {
   every it in downloads {
     it.released == it.end
-      or (it.released <= it.end + 5
+      or (it.released <= it.end + 20
         and (any next in downloads { next.host == it.host and next.start == it.released }))
   }
 }

@@ -11,7 +11,7 @@ const usual_connections = 6
 const usual_streams = 100
 
 // A browser takes up to this long to pass a connection on to the next download.
-const handover_ms = 5
+const handover_ms = 20
 
 // Keeps a connection taken through its handover. Without this, a busy host would seem to have room
 // for a moment after each download, and no long wait could be blamed on its limit.

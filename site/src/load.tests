@@ -84,10 +84,10 @@ test "a queue is seen through the short gaps in which a connection changes hands
     url,asked by,start,end,limit
     /,,0,100,1
     a.png,/,102,200
-    b.png,/,205,300
-    c.png,/,306,400
+    b.png,/,220,300
+    c.png,/,321,400
     """)
-  expect load.recording.downloads.map(it => it.found) == [0, 100, 100, 306]
+  expect load.recording.downloads.map(it => it.found) == [0, 100, 100, 321]
 }
 
 const blockers = """
