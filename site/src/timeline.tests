@@ -143,6 +143,17 @@ test "a connection that was open before the load isn't set up again" {
   expect without("a.js", table) == ["/ 0-200", "b.css 400-450"]
 }
 
+test "a connection that's only changing hands doesn't make a download open another" {
+  table = """
+    url,start,setup,end
+    a.png,20,0,50
+    b.png,40,30,100
+    c.png,80,0,90
+    d.png,120,0,130
+    """
+  expect without("a.png", table) == ["b.png 40-70", "c.png 80-90", "d.png 120-130"]
+}
+
 test "a struck file's bandwidth goes to the others, but only while the line was busy" {
   table = """
     url,asked by,start,first byte,end,size
