@@ -1,5 +1,5 @@
 // Who pays for setting up a connection, once the downloads that did so have moved or gone.
-import ./download { Download, FileId, HostId, Ms, in_use, is_in_order }
+import ./download { Download, FileId, HostId, Ms, in_use, is_in_order, under_way }
 import ./recording { Host, Recording }
 
 // A download keeps its recorded setup if it finds its host as it did then. Browsers open and reuse
@@ -109,7 +109,7 @@ pub spec fn was_connected(recording: Recording, host: HostId) -> Bool {
 pub spec fn keeps_open_connections(downloads: [Download], recording: Recording) -> Bool {
   every i, it in downloads {
     if was_connected(recording, it.host)
-        and in_use(downloads[..i], it.host, it.start) == 0
+        and under_way(downloads[..i], it.host, it.start) == 0
         and recording.downloads.get(it.file) is some(was) {
       it.setup() <= was.setup()
     }
