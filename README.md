@@ -204,9 +204,10 @@ The spec leaves these open, so they're this page's choices.
 - A host was **already connected** if its first recorded download had no setup. Its **unseen
   connections** are the most that it ever had in use beyond those that had been set up by then.
 - A download is expected to take the usual setup, or none if a connection is idle. One is idle if
-  the host's earlier setups and unseen connections are more than it now has in use. On HTTP/2 and
-  HTTP/3, a download is expected to wait for what's left of the first one's setup, or not at all if
-  the host was already connected. On a host that wasn't, the first is expected to take the usual setup.
+  the host's earlier setups and unseen connections are more than its downloads now under way, so one
+  that's only changing hands counts as idle. On HTTP/2 and HTTP/3, a download is expected to wait for
+  what's left of the first one's setup, or not at all if the host was already connected. On a host
+  that wasn't, the first is expected to take the usual setup.
 - If a download's expected setup is the same as in the recording, it keeps its recorded setup.
   Otherwise it takes the expected one. So if the download that opened a connection goes, the one
   that reused it pays.

@@ -1,5 +1,5 @@
 // Who pays for setting up a connection, once the downloads that did so have moved or gone.
-import ./download { Download, FileId, HostId, Ms, in_use, is_in_order, under_way }
+import ./download { Download, FileId, HostId, Ms, is_in_order, under_way }
 import ./recording { Host, Recording }
 
 // A download keeps its recorded setup if it finds its host as it did then. Browsers open and reuse
@@ -25,7 +25,10 @@ pub fn estimated_setup(
 }
 
 fn likely_setup(recording: Recording, id: HostId, earlier: [Download], start: Ms) -> Ms {
-  (host, taken) = (recording.hosts[id], in_use(earlier, id, start))
+  host = recording.hosts[id]
+
+  // A connection that's only changing hands is about to be free, so no other is opened for that.
+  taken = earlier.count(it => it.host == id and it.start <= start < it.end)
   began_open = recording.downloads.first_where(it => it.host == id)?.setup() == 0
   if began_open and (host.is_multiplexed or taken == 0) { return 0 }
 
@@ -38,13 +41,13 @@ fn likely_setup(recording: Recording, id: HostId, earlier: [Download], start: Ms
 // How long a download would wait for a connection, if it started after `earlier`.
 spec fn wait_to_connect(recording: Recording, id: HostId, earlier: [Download], start: Ms) -> Int {
   host = recording.hosts.get(id) else return 0
-  if was_connected(recording, id) and (host.is_multiplexed or in_use(earlier, id, start) == 0) {
+  if was_connected(recording, id) and (host.is_multiplexed or under_way(earlier, id, start) == 0) {
     return 0
   }
 
   opener = earlier.first_where(it => it.host == id) else return host.usual_setup
   if host.is_multiplexed { return max(start, opener.sent) - start }
-  idle = earlier.count(it => it.host == id and it.start < it.sent) - in_use(earlier, id, start)
+  idle = earlier.count(it => it.host == id and it.start < it.sent) - under_way(earlier, id, start)
   if idle + host.unseen_connections > 0 { 0 } else { host.usual_setup }
 }
 
@@ -75,13 +78,13 @@ pub proof fn setups_are_bounded(downloads: [Download], recording: Recording) {
   }
 }
 
-// In the recording, a connection had been set up on this download's host, and none was in use.
+// In the recording, a connection had been set up on this download's host, and no other was under way.
 pub spec fn reused_connection(recording: Recording, was: Download) -> Bool {
   (any it in recording.downloads {
     it.file < was.file and it.host == was.host and it.setup() > 0
   })
     and (every it in recording.downloads {
-      it.file >= was.file or it.host != was.host or it.released <= was.start
+      it.file >= was.file or it.host != was.host or it.end <= was.start
     })
 }
 
