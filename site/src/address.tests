@@ -64,3 +64,23 @@ test "a redirect leads to its target, however that's spelled" (
     """)
   expect read_load(table).recording.files.map(it => it.askers) == [[], [0]]
 }
+
+fn host_names(table: Str) -> List<Text> {
+  recording = read_load(table).recording
+  recording.downloads.map(it => recording.hosts[it.host].name)
+}
+
+test "a row with no host is on the page's, and not on its redirect's" {
+  table = """
+    url,asked by,start,setup,end
+    https://shop.example/,,0,40,100
+    https://www.shop.example/,https://shop.example/,100,120,400
+    app.js,https://www.shop.example/,400,0,500
+    """
+  expect host_names(table) == ["shop.example", "www.shop.example", "www.shop.example"]
+}
+
+test "a redirect to a path stays on its host" {
+  table = "url,asked by,start,end\nhttps://shop.example/,,0,10\n/en/,/,10,20\napp.js,/en/,20,30"
+  expect host_names(table) == ["shop.example", "shop.example", "shop.example"]
+}
