@@ -111,18 +111,29 @@ pub spec fn has_blockers_of(files: [Resource], rows: [Entry], paint: Ms?) -> Boo
     })
 }
 
+// A page that names no host is on that of the redirect that led to it.
+spec fn page_host(rows: [Entry], page: FileId) -> Str {
+  named = rows.get(page).map(row => address.split_host(row.url).0) else ""
+  if named != "" { named } else if page > 0 { page_host(rows, page - 1) } else { "this site" }
+}
+
 // A row that names no host is on the page's.
-pub spec fn host_name(row: Entry, page: Entry) -> Str {
+pub spec fn host_name(row: Entry, rows: [Entry], page: FileId) -> Str {
   if row.is_cached { return cache_host }
-  (own, pages) = (address.split_host(row.url).0, address.split_host(page.url).0)
-  if own != "" { own } else if pages != "" { pages } else { "this site" }
+  own = address.split_host(row.url).0
+  if own != "" { own } else { page_host(rows, page) }
 }
 
 // Each download is on the host that its row names, and no host is listed twice.
-pub spec fn has_hosts_of(downloads: [Download], names: [Text], rows: [Entry]) -> Bool {
+pub spec fn has_hosts_of(
+  downloads: [Download],
+  names: [Text],
+  rows: [Entry],
+  page: FileId,
+) -> Bool {
   downloads.size == rows.size
     and (every id, it in downloads {
-      it.host < names.size and names[it.host] == host_name(rows[id], rows[0])
+      it.host < names.size and names[it.host] == host_name(rows[id], rows, page)
     })
     and (every id, name in names {
       every earlier in 0..id { names[earlier] != name }

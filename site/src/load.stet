@@ -26,6 +26,7 @@ pub fn assemble(table: Sheet) -> Load {
     result.recording.downloads,
     result.recording.hosts.map(it => it.name),
     rows,
+    result.recording.page,
   )
   claim every id, host in result.recording.hosts {
     faithful.has_limit_of(host, id, result.recording.downloads, rows)
@@ -74,14 +75,14 @@ pub fn assemble(table: Sheet) -> Load {
 fn time_entries(entries: [Entry], edit host_names: List<Text>) -> List<Download> {
   proved require host_names.is_empty()
   claim faithful.has_times_of(result, entries)
-  claim faithful.has_hosts_of(result, host_names, entries)
+  claim faithful.has_hosts_of(result, host_names, entries, 0)
   claim every id, it in result {
     it.first_byte == faithful.stated_first_byte(entries[id]) and it.released == it.end
   }
 
   var downloads = List<Download>()
   for file, entry in entries {
-    invariant faithful.has_hosts_of(downloads, host_names, entries[..file])
+    invariant faithful.has_hosts_of(downloads, host_names, entries[..file], 0)
 
     name = host_of(entry, entries[0])
     if not host_names.has(name) { host_names.push(name) }

@@ -78,7 +78,8 @@ pub proof fn setups_are_bounded(downloads: [Download], recording: Recording) {
   }
 }
 
-// In the recording, a connection had been set up on this download's host, and no other was under way.
+// In the recording, a connection had been set up on this download's host, and no other was under
+// way.
 pub spec fn reused_connection(recording: Recording, was: Download) -> Bool {
   (any it in recording.downloads {
     it.file < was.file and it.host == was.host and it.setup() > 0
