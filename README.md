@@ -143,8 +143,8 @@ The spec leaves these open, so they're this page's choices.
 - A file that had been found but not started was waiting for a free connection. If its host had
   room, its explanation says that the browser held it back.
 - A host is an address's name, in any letter case, with its port unless that's the default. A row
-  with none is on the page's host. An address is the same with or without a fragment, a user's name
-  or a home page's slash.
+  with none is on the page's host. A page with none is on that of the redirect that led to it.
+- An address is the same with or without a fragment, a user's name or a home page's slash.
 - A host has 6 connections, or 100 streams if any of its rows is on HTTP/2 or HTTP/3. If its rows
   give a `limit`, it has the largest of those instead. If the recording ran more at once, that's the
   limit, and the page says so.

@@ -80,7 +80,7 @@ test "a recording has its table's files, times, hosts and paint" (rows: Rows, pa
   (files, downloads) = (load.recording.files, load.recording.downloads)
   expect load.recorded_paint == paint.map(ms => Ms(ms))
 
-  page = in_order(rows)[0].1
+  leading = in_order(rows)[..load.recording.page + 1].reversed().map(it => it.1.site.host)
   for id, (_, row) in in_order(rows) {
     it = downloads[id]
     expect files[id].bytes == row.bytes
@@ -97,7 +97,7 @@ test "a recording has its table's files, times, hosts and paint" (rows: Rows, pa
         == max(stated, files[id].askers.first().map(finder => downloads[finder].first_byte) else 0)
     }
 
-    named = [row.site.host, page.site.host].first_where(host => host != "") else "this site"
+    named = ([row.site.host].list() + leading).first_where(host => host != "") else "this site"
     expect load.recording.hosts[it.host].name == named
   }
 }

@@ -47,15 +47,15 @@ pub fn assemble(table: Sheet) -> Load {
   claim faithful.has_brief_handovers(result.recording.downloads)
 
   entries = table.in_order()
-  var notes = List<Text>(), host_names = List<Text>()
-  var downloads = time_entries(entries, edit host_names)
+  var notes = List<Text>(), downloads = time_entries(entries)
+  all_askers = find_askers(entries, edit downloads, edit notes)
+  page = find_page(entries.map(known_kind), all_askers)
+  host_names = place_on_hosts(edit downloads, entries, page)
   hosts.bridge_handovers(edit downloads)
   spec bridged = downloads
-  all_askers = find_askers(entries, edit downloads, edit notes)
   time_discoveries(edit downloads, entries, all_askers)
   proof hosts.same_connections(bridged, downloads)
 
-  page = find_page(entries.map(known_kind), all_askers)
   var files =
     List.filled_by(entries.size, id => describe_file(id, entries[id], all_askers[id], page))
   mark_blockers(edit files, entries, page, table.first_paint, edit notes)
@@ -71,30 +71,22 @@ pub fn assemble(table: Sheet) -> Load {
   Load { recording: made, recorded_paint: table.first_paint, notes }
 }
 
-// Every download takes at least a millisecond.
-fn time_entries(entries: [Entry], edit host_names: List<Text>) -> List<Download> {
-  proved require host_names.is_empty()
+// Every download takes at least a millisecond. Its host has to wait until the page is known.
+fn time_entries(entries: [Entry]) -> List<Download> {
   claim faithful.has_times_of(result, entries)
-  claim faithful.has_hosts_of(result, host_names, entries, 0)
   claim every id, it in result {
     it.first_byte == faithful.stated_first_byte(entries[id]) and it.released == it.end
   }
 
   var downloads = List<Download>()
   for file, entry in entries {
-    invariant faithful.has_hosts_of(downloads, host_names, entries[..file], 0)
-
-    name = host_of(entry, entries[0])
-    if not host_names.has(name) { host_names.push(name) }
-    host = host_names.find(name) else panic("it was just added")
-
     start = entry.start
     end = max(entry.end, start + 1)
     first_byte = min(entry.first_byte else (start + entry.setup), end - 1)
     sent = min(start + entry.setup, first_byte)
     downloads.push(Download {
       file,
-      host,
+      host: 0,
       found: start,
       ready: start,
       start,
@@ -108,12 +100,38 @@ fn time_entries(entries: [Entry], edit host_names: List<Text>) -> List<Download>
   downloads
 }
 
-// A file with no host is on the page's own.
-fn host_of(entry: Entry, page: Entry) -> Text {
-  if entry.is_cached { return cache_host }
-  var name = address.split_host(entry.url).0
-  if name.is_empty() { name = address.split_host(page.url).0 }
-  if name.is_empty() { "this site" } else { name }
+// Returns the hosts' names.
+fn place_on_hosts(edit downloads: List<Download>, entries: [Entry], page: FileId) -> List<Text> {
+  proved require downloads.size == entries.size
+  claim faithful.has_hosts_of(downloads, result, entries, page)
+  claim every id, it in downloads { it == Download { ..(old downloads)[id], host: it.host } }
+
+  var names = List<Text>()
+  for id, name in hosts_of(entries, page) {
+    if not names.has(name) { names.push(name) }
+    downloads[id].host = names.find(name) else panic("it was just added")
+  }
+
+  names
+}
+
+// The name of each row's host. A row that gives none is on the page's.
+fn hosts_of(entries: [Entry], page: FileId) -> List<Text> {
+  claim result.size == entries.size
+  claim every id, name in result { name == faithful.host_name(entries[id], entries, page) }
+
+  home = page_host(entries, page)
+  entries.map(entry => {
+    if entry.is_cached { return Text(cache_host) }
+    own = address.split_host(entry.url).0
+    if own.is_empty() { home } else { own }
+  })
+}
+
+// A redirect to a path stays on its host.
+fn page_host(entries: [Entry], page: FileId) -> Text {
+  named = entries[..min(page + 1, entries.size)].map(it => address.split_host(it.url).0)
+  named.last_where(it => not it.is_empty()) else "this site"
 }
 
 fn time_discoveries(edit downloads: List<Download>, entries: [Entry], all_askers: [List<FileId>]) {

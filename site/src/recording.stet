@@ -154,6 +154,7 @@ pub fn Recording.new(
   proved require every id, host in hosts { has_seen_setup(host, id, given) }
   proved require leads_to(page, files)
   claim identical(result.files, old files) and identical(result.hosts, old hosts)
+  claim result.page == page
   claim every id, it in result.downloads {
     it == Download { ..given[id], found: it.found, ready: it.ready }
       and it.found == if result.files[id].has_found_time { given[id].found } else { it.ready }
