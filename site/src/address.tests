@@ -1,5 +1,6 @@
 import ./har
 import ./load { read_load }
+import ./timeline
 
 // The ways in which one address can be written.
 data Spelling {
@@ -83,4 +84,21 @@ test "a row with no host is on the page's, and not on its redirect's" {
 test "a redirect to a path stays on its host" {
   table = "url,asked by,start,end\nhttps://shop.example/,,0,10\n/en/,/,10,20\napp.js,/en/,20,30"
   expect host_names(table) == ["shop.example", "shop.example", "shop.example"]
+}
+
+test "an address that begins with a host's name is on that host" {
+  load = read_load("""
+    url,asked by,start,setup,end
+    shop.example/,,0,50,100
+    cdn.example/a.js,shop.example/,100,80,300
+    cdn.example/b.js,shop.example/,400,0,500
+    """)
+  expect load.recording.hosts.map(it => it.name) == ["shop.example", "cdn.example"]
+  expect timeline.estimate(load, [1]).download_of(2).map(it => [it.start, it.sent, it.end])
+    == [400, 480, 580]
+}
+
+test "a path is on the page's host, though it has a dot in it" {
+  path = each("v1.2/a.js", "../a.js", "/cdn.example/a.js", "a.js", "a.js?from=cdn.example/b")
+  expect host_names("url,start,end\n//shop/,0,10\n{path},10,20") == ["shop", "shop"]
 }
