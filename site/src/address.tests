@@ -102,3 +102,43 @@ test "a path is on the page's host, though it has a dot in it" {
   path = each("v1.2/a.js", "../a.js", "/cdn.example/a.js", "a.js", "a.js?from=cdn.example/b")
   expect host_names("url,start,end\n//shop/,0,10\n{path},10,20") == ["shop", "shop"]
 }
+
+// The parts of a name between its dots.
+table Label | written: Str | can_end_host: Bool {
+  empty     | ""           | false
+  letter    | "a"          | false
+  number    | "12"         | false
+  version   | "v1"         | false
+  dashed    | "my-js"      | false
+  accented  | "é"          | false
+  country   | "uk"         | true
+  capitals  | "Example"    | true
+  cyrillic  | "рф"         | true
+}
+
+type Labels = List<Label> where 1 <= it.size <= 3
+
+table Port | written: Str | is_number: Bool {
+  absent   | ""           | true
+  other    | ":8080"      | true
+  word     | ":x"         | false
+}
+
+test "an address is read as if it began with // just if its first part looks like a host" (
+  labels: Labels,
+  port: Port,
+  asker_has_slashes: Bool,
+) {
+  front = labels.map(it => it.written).join(".") + port.written
+  url = "{front}/{each("", "js/a.js?v=1", "a.js?via=//b.example/", "via/https://b.example/a.js")}"
+  is_host = labels.size > 1 and labels[labels.size - 1].can_end_host and port.is_number
+  (row, asker) = match (is_host, asker_has_slashes) {
+    (true, true) => (url, "//{url}")
+    (true, false) => ("//{url}", url)
+    (false, _) => (url, url)
+  }
+
+  table = "url,asked by,start,end\n//shop/en,,0,10\n{row},//shop/en,10,20\nb.png,{asker}:12,20,30"
+  expect host_names(table) == ["shop", if is_host { front.lower_ascii() } else { "shop" }, "shop"]
+  expect read_load(table).recording.files[2].askers == [1]
+}
