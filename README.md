@@ -144,6 +144,9 @@ The spec leaves these open, so they're this page's choices.
   room, its explanation says that the browser held it back.
 - A host is an address's name, in any letter case, with its port unless that's the default. A row
   with none is on the page's host. A page with none is on that of the redirect that led to it.
+- An address whose part before the first slash ends in a dot and two or more letters, with or without
+  a port, is read as if it began with `//`, as a row or as an asker. So `cdn.example/a.js` has a host,
+  and `v1.2/a.js`, `../a.js` and `/cdn.example/a.js` are paths.
 - An address is the same with or without a fragment, a user's name or a home page's slash.
 - A host has 6 connections, or 100 streams if any of its rows is on HTTP/2 or HTTP/3. If its rows
   give a `limit`, it has the largest of those instead. If the recording ran more at once, that's the

@@ -1,22 +1,41 @@
 // What a file's address says about it. People paste bare names and addresses with spaces, which a
 // strict parser would refuse, and nothing here is ever fetched.
+import unicode
 import ./recording { Kind }
 
 // The host is lowercase, and is empty for a name such as "app.js" or "/img/logo.png".
 pub fn split_host(url: Str) -> (Text, Text) {
-  plain = url.cut('#').0.cut('?').0
-  (scheme, some(rest)) = plain.cut_text("//") else return ("", plain)
-  if not scheme.is_empty() and not scheme.ends_with(":") { return ("", plain) }
+  (scheme, rest) = split_scheme(url) else return ("", without_query(url))
   (authority, path) = rest.cut('/')
   host = authority.cut_last('@').1 else authority
-  default_port = if scheme.equals_no_case_ascii("http:") { ":80" } else { ":443" }
+  default_port = if scheme == "http:" { ":80" } else { ":443" }
   ((host.strip_suffix(default_port) else host).lower_ascii(), "/{path else ""}")
 }
+
+// The scheme is lowercase and has its colon, unless it's empty. The rest begins with the host. It's
+// none for an address with no host.
+fn split_scheme(url: Str) -> (Text, Str)? {
+  plain = without_query(url)
+  (front, some(rest)) = plain.cut('/') else return none
+  if looks_like_host(front) { return ("", plain) }
+  if not front.is_empty() and not front.ends_with(":") { return none }
+  (front.lower_ascii(), try rest.strip_prefix("/"))
+}
+
+// It ends in a dot and two or more letters, with or without a port.
+fn looks_like_host(front: Str) -> Bool {
+  (ending, port) = (front.cut_last('.').1 else return false).cut(':')
+  ending.char_count() >= 2
+    and ending.chars.all(unicode.is_letter)
+    and (port else "0").bytes.parse_digits(10) is not none
+}
+
+fn without_query(url: Str) -> Str { url.cut('#').0.cut('?').0 }
 
 // Every spelling of an address has the same normal form, so compare addresses by this.
 pub fn normal(url: Str) -> Text {
   (host, path) = split_host(url)
-  front = if host.is_empty() { "" } else { "{url.cut_text("//").0.lower_ascii()}//{host}" }
+  front = if host.is_empty() { "" } else { "{split_scheme(url)?.0 else ""}//{host}" }
   front + path + (query(url).map(it => "?{it}") else "")
 }
 
