@@ -85,3 +85,19 @@ test "a queue moves up through handovers of 20 ms, and a longer gap is the brows
   expect timeline.estimate(load, [1]).downloads.map(it => [Int(it.start), it.end])
     == [[0, 100], [100, 492], moved]
 }
+
+test "a redirect to https leads to another host, whose setup is its first" {
+  recording = read_load("""
+    url,asked by,start,setup,end,protocol
+    http://shop.example/,,0,40,100,http/1.1
+    https://shop.example/en,http://shop.example/,100,120,400,h2
+    //shop.example/app.js,https://shop.example/en,400,0,500,h2
+    """).recording
+  expect recording.hosts.map(it => "{it.name} {it.limit}")
+    == ["http://shop.example 6", "shop.example 100"]
+  expect recording.downloads.map(it => it.host) == [0, 1, 1]
+
+  explanation = explain(recording, 1, :setup)
+  expect explanation.reason.starts_with("It's the first download from shop.example,")
+  expect recording.downloads[1].setup() == 120 and not explanation.advice.contains("crossorigin")
+}

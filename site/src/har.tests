@@ -140,6 +140,16 @@ test "a request shares a setup if it's let go within 20 ms of that, on a shared 
   expect second.start == start and second.setup() == setup
 }
 
+test "a request over http shares no setup and no connection with one over https" {
+  (protocol, first_timings) = each(("h2", `"connect": 50`), ("http/1.1", `"wait": 90`))
+  entries = [
+    entry("000", "http://a/1", first_timings, more: `"_connectionId": "7",`),
+    entry("010", "https://a/2", `"blocked": 45, "wait": 5`, more: `"_connectionId": "7",`),
+  ]
+  downloads = read_load(table_of(entries.map(it => it.replace("h2", protocol)))).recording.downloads
+  expect downloads[0].end == (if protocol == "h2" { 50 } else { 90 }) and downloads[1].start == 55
+}
+
 test "times count from the earliest request, wherever that is in the file" {
   table =
     table_of([entry("300", "https://a/2", `"wait": 5`), entry("100", "https://a/1", `"wait": 5`)])
