@@ -142,3 +142,61 @@ test "an address is read as if it began with // just if its first part looks lik
   expect host_names(table) == ["shop", if is_host { front.lower_ascii() } else { "shop" }, "shop"]
   expect read_load(table).recording.files[2].askers == [1]
 }
+
+table Scheme | written: Str | is_http: Bool? {
+  http       | "http://"    | true
+  shouted    | "HTTP://"    | true
+  https      | "https://"   | false
+  slashes    | "//"         | none
+  bare       | ""           | none
+}
+
+type Domain = shop | cdn
+type PortNumber = Int where it == 80 or it == 443
+data Site { scheme: Scheme, domain: Domain, port: PortNumber? }
+
+// With no site, its address is a path.
+data Visit { site: Site?, is_cached: Bool }
+type Redirects = List<Visit> where it.size <= 2
+type Visits = List<Visit> where it.size <= 5
+
+fn Site.written(self) -> Text {
+  "{@scheme.written}{@domain.name}.example{@port.map(it => ":{it}") else ""}"
+}
+
+// The host's name, and whether it's on http.
+fn Site.resolved(self, is_page_http: Bool) -> (Text, Bool) {
+  is_http = @scheme.is_http else is_page_http
+  port = @port else return ("{@domain.name}.example", is_http)
+  ("{@domain.name}.example{if (port == 80) == is_http { "" } else { ":{port}" }}", is_http)
+}
+
+test "rows share a host just if they share a scheme, a name and a port" (
+  redirects: Redirects,
+  page: Visit,
+  files: Visits,
+) {
+  leading = redirects + [page]
+  visits = leading + files
+  var table = "url,asked by,size,start,duration"
+  for id, it in visits {
+    asker = if id == 0 { "" } else { "{min(id - 1, redirects.size)}.html" }
+    name = "{id}.{if id < leading.size { "html" } else { "png" }}"
+    table += "\n{it.site?.written() else ""}/{name},{asker},"
+    table += "{if it.is_cached { "cache" } else { "1" }},{10 * id},10"
+  }
+
+  home = leading.filter_map(it => it.site).last()?.resolved(false) else (Text("this site"), false)
+  hosts = visits.map(it => if it.is_cached {
+    (Text("browser cache"), false)
+  } else {
+    it.site?.resolved(home.1) else home
+  })
+
+  expect host_names(table)
+    == hosts.map(((name, is_http)) => if is_http and hosts.has((name, false)) {
+      "http://{name}"
+    } else {
+      name
+    })
+}
