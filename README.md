@@ -18,8 +18,6 @@ The spec doesn't settle these, so each is left as it is.
    a blocking script has come. An estimate keeps that wait when the script is struck out.
 3. **Should an estimate keep within the line's speed?** Downloads that move aren't slowed by those
    that they now overlap, so on the pottery shop the peak can be 19% above the recorded one.
-7. **Are these the right hosts?** `http://a` and `https://a` are one, though they share no
-   connections. `cdn.example/a.js`, with no `//`, is a path on the page's host.
 8. **Should the keyboard measure any stretch?** It measures only up to the recorded paint, from 0 or
    from a file's discovery.
 9. **Is 3,000 rows too many?** 300 open at once. With 3,000, an estimate takes up to 4 seconds, and
@@ -144,6 +142,9 @@ The spec leaves these open, so they're this page's choices.
   room, its explanation says that the browser held it back.
 - A host is an address's name, in any letter case, with its port unless that's the default. A row
   with none is on the page's host. A page with none is on that of the redirect that led to it.
+- http and https on one name are separate hosts. Where both occur, the http one is named like
+  `http://shop.example`. For its host, an address with neither takes the page's scheme, or https if
+  the page has none.
 - An address whose part before the first slash ends in a dot and two or more letters, with or without
   a port, is read as if it began with `//`, as a row or as an asker. So `cdn.example/a.js` has a host,
   and `v1.2/a.js`, `../a.js` and `/cdn.example/a.js` are paths.

@@ -3,13 +3,24 @@
 import unicode
 import ./recording { Kind }
 
-// The host is lowercase, and is empty for a name such as "app.js" or "/img/logo.png".
-pub fn split_host(url: Str) -> (Text, Text) {
-  (scheme, rest) = split_scheme(url) else return ("", without_query(url))
-  (authority, path) = rest.cut('/')
+// Where an address connects. The name is lowercase, and has its port unless that's the default.
+pub data Origin { name: Text, is_http: Bool = false }
+
+// It's none for a name such as "app.js" or "/img/logo.png". An address that says neither http nor
+// https takes its page's scheme.
+pub fn origin(url: Str, is_page_http: Bool = false) -> Origin? {
+  (scheme, rest) = try split_scheme(url)
+  is_http = scheme == "http:" or (is_page_http and scheme != "https:")
+  authority = rest.cut('/').0
   host = authority.cut_last('@').1 else authority
-  default_port = if scheme == "http:" { ":80" } else { ":443" }
-  ((host.strip_suffix(default_port) else host).lower_ascii(), "/{path else ""}")
+  name = (host.strip_suffix(if is_http { ":80" } else { ":443" }) else host).lower_ascii()
+  if name.is_empty() { none } else { Origin { name, is_http } }
+}
+
+// The host's name, which is empty if there's none, and the path.
+pub fn split_host(url: Str) -> (Text, Text) {
+  (_, rest) = split_scheme(url) else return ("", without_query(url))
+  (origin(url)?.name else "", "/{rest.cut('/').1 else ""}")
 }
 
 // The scheme is lowercase and has its colon, unless it's empty. The rest begins with the host. It's

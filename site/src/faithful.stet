@@ -1,6 +1,6 @@
 // What it means for a recording to say what its table does. `rows` are in the order that they
 // started, so each has its file's position.
-import ./address
+import ./address { Origin }
 import ./download { Download, FileId, HostId, Ms, was_as_busy }
 import ./entry { Entry }
 import ./recording { Host, Resource, cache_host, had_room_before }
@@ -112,16 +112,23 @@ pub spec fn has_blockers_of(files: [Resource], rows: [Entry], paint: Ms?) -> Boo
 }
 
 // A page that names no host is on that of the redirect that led to it.
-spec fn page_host(rows: [Entry], page: FileId) -> Str {
-  named = rows.get(page).map(row => address.split_host(row.url).0) else ""
-  if named != "" { named } else if page > 0 { page_host(rows, page - 1) } else { "this site" }
+pub spec fn page_origin(rows: [Entry], page: FileId) -> Origin {
+  if rows.get(page) is some(row) and address.origin(row.url) is some(named) { return named }
+  if page > 0 { page_origin(rows, page - 1) } else { Origin { name: "this site", is_http: false } }
 }
 
-// A row that names no host is on the page's.
+// A row takes the page's host or scheme if it names none.
+spec fn origin_of(row: Entry, page: Origin) -> Origin {
+  if row.is_cached { return Origin { name: cache_host, is_http: false } }
+  address.origin(row.url, is_page_http: page.is_http) else page
+}
+
+// Where http and https both occur on one name, the http host's name says so.
 pub spec fn host_name(row: Entry, rows: [Entry], page: FileId) -> Str {
-  if row.is_cached { return cache_host }
-  own = address.split_host(row.url).0
-  if own != "" { own } else { page_host(rows, page) }
+  home = page_origin(rows, page)
+  own = origin_of(row, home)
+  has_https = any other in rows { origin_of(other, home) == Origin { ..own, is_http: false } }
+  if own.is_http and has_https { "http://{own.name}" } else { own.name }
 }
 
 // Each download is on the host that its row names, and no host is listed twice.

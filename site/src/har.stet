@@ -4,7 +4,7 @@ import csv
 import json
 import time
 import url
-import ./address
+import ./address { Origin }
 import ./cells
 import ./entry { Problem }
 
@@ -174,7 +174,7 @@ fn initiator_of(entry: json.Node) -> Text {
 // A HAR file calls a request blocked while another is opening the connection that they'll share.
 // That wait is really for the connection's setup.
 fn share_setups(edit requests: List<Request>) {
-  var openings = Map<Text, (F64, F64)>()
+  var openings = Map<Origin?, (F64, F64)>()
   for id in connected_in_order(requests) {
     edit request = requests[id]
     if not cells.is_multiplexed(request.protocol) { continue }
@@ -188,7 +188,7 @@ fn share_setups(edit requests: List<Request>) {
 // Chromium reports an end a little late, when the connection may have gone on to the next request.
 // Left like that, a host would seem to have more connections than it does.
 fn end_before_reuse(edit requests: List<Request>) {
-  var last_on = Map<(Text, Text), Int>()
+  var last_on = Map<(Origin?, Text), Int>()
   for id in connected_in_order(requests) {
     next = requests[id]
     if next.connection is "" | "0" or cells.is_multiplexed(next.protocol) { continue }
@@ -210,7 +210,7 @@ fn Request.end_by(edit self, moment: F64) {
   (@sent, @first_byte, @end) = (min(@sent, moment), min(@first_byte, moment), min(@end, moment))
 }
 
-fn Request.host(self) -> Text { address.split_host(@url).0 }
+fn Request.host(self) -> Origin? { address.origin(@url) }
 
 fn Request.cells(self) -> List<Text> {
   setup = @sent.round() - @start.round()

@@ -1,5 +1,5 @@
 // Builds a recording from a table's rows, and fills in what the table leaves out.
-import ./address
+import ./address { Origin }
 import ./askers { find_askers }
 import ./download { Download, FileId, Ms }
 import ./entry { Entry, Problem, Sheet }
@@ -115,23 +115,37 @@ fn place_on_hosts(edit downloads: List<Download>, entries: [Entry], page: FileId
   names
 }
 
-// The name of each row's host. A row that gives none is on the page's.
+// The name of each row's host. Its scheme shows only where that tells two hosts apart.
 fn hosts_of(entries: [Entry], page: FileId) -> List<Text> {
   claim result.size == entries.size
   claim every id, name in result { name == faithful.host_name(entries[id], entries, page) }
 
-  home = page_host(entries, page)
-  entries.map(entry => {
-    if entry.is_cached { return Text(cache_host) }
-    own = address.split_host(entry.url).0
-    if own.is_empty() { home } else { own }
+  home = page_origin(entries, page)
+  origins = entries.map(entry => if entry.is_cached {
+    Origin { name: cache_host }
+  } else {
+    address.origin(entry.url, is_page_http: home.is_http) else home
+  })
+
+  all = Set.of(origins)
+  origins.map(it => if it.is_http and all.has(Origin { name: it.name }) {
+    "http://{it.name}"
+  } else {
+    it.name
   })
 }
 
 // A redirect to a path stays on its host.
-fn page_host(entries: [Entry], page: FileId) -> Text {
-  named = entries[..min(page + 1, entries.size)].map(it => address.split_host(it.url).0)
-  named.last_where(it => not it.is_empty()) else "this site"
+fn page_origin(entries: [Entry], page: FileId) -> Origin {
+  claim result == faithful.page_origin(entries, page)
+
+  for id in reverse 0..=page {
+    invariant faithful.page_origin(entries, page) == faithful.page_origin(entries, max(0, id))
+
+    if entries.get(id) is some(entry) and address.origin(entry.url) is some(named) { return named }
+  }
+
+  Origin { name: "this site" }
 }
 
 fn time_discoveries(edit downloads: List<Download>, entries: [Entry], all_askers: [List<FileId>]) {
