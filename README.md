@@ -190,7 +190,8 @@ The spec leaves these open, so they're this page's choices.
 - A HAR file calls a request blocked while another opens their shared connection. If it's let go
   within 20 ms of the opening, that wait is taken to be setup.
 - Chromium reports a download's end a little late. So on HTTP/1, a HAR entry ends by the time that
-  the next with its `_connectionId` starts.
+  the next with its `_connectionId` starts. An id of "0" is no connection, so entries with that id,
+  or with none, keep their ends.
 - A file's bytes arrive evenly, from its first to its last. It has none if its size is blank, 0 or
   from the cache.
 

@@ -191,6 +191,8 @@ fn end_before_reuse(edit requests: List<Request>) {
   var last_on = Map<(Origin?, Text), Int>()
   for id in connected_in_order(requests) {
     next = requests[id]
+
+    // An id of "0" is no connection.
     if next.connection is "" | "0" or cells.is_multiplexed(next.protocol) { continue }
     connection = (next.host(), next.connection)
     if last_on.get(connection) is some(previous) { requests[previous].end_by(next.start) }

@@ -268,10 +268,24 @@ test "a queue for six connections is seen as that, however late the ends are rep
 }
 
 test "downloads that share a connection, or don't name one, keep their ends" (pictures: Pictures) {
-  (written, instead) = each(("http/1.1", "h2"), ("_connectionId", "connection"))
+  (written, instead) = each(
+    ("http/1.1", "h2"),
+    ("_connectionId", "connection"),
+    ("_connectionId", `_connectionId": "0", "connection`),
+  )
   entries = over_six_connections(pictures).map(it => it.replace(written, instead))
   expect read_load(table_of(entries)).recording.downloads.map(it => it.end - it.start)
     == pictures.map(it => Int(it.length + it.lag))
+}
+
+test "downloads whose connection is 0 don't cut each other short" {
+  entries = [
+    entry("000", "https://a/", `"wait": 100`, more: `"_connectionId": "7",`),
+    entry("100", "https://a/a.js", `"wait": 400`, more: `"_connectionId": "0",`),
+    entry("200", "https://a/b.js", `"wait": 100`, more: `"_connectionId": "0",`),
+  ]
+  recording = read_load(table_of(entries.map(it => it.replace("h2", "http/1.1")))).recording
+  expect recording.downloads.map(it => it.end) == [100, 500, 300]
 }
 
 // An entry that never reached the network.
