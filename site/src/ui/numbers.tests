@@ -25,3 +25,18 @@ test "the numbers follow a smaller table that's opened under them" with test_tab
   replace_with(tab, "url,start,end\na,0,9")
   expect tab.texts(css("tbody tr:has(button)")) == ["a this site 0 B 0 ms 0 ms 0 ms 9 ms 9 ms"]
 }
+
+test "the numbers give each file's host, and a queue with a slow handover" with test_tabs {
+  tab = open_with("""
+    url,asked by,found,start,end,limit
+    http://shop.example/,,0,0,100
+    https://shop.example/en,http://shop.example/,100,100,400,1
+    app.js,/en,200,420,500
+    cdn.example/a.png,/en,400,400,600
+    """)
+  tab.click("Numbers")
+  expect tab.texts(css("tbody small"))
+    == ["http://shop.example", "shop.example", "cdn.example", "shop.example"]
+  tab.click(css("tbody button", text: "app.js"))
+  expect tab.has_text(css(".explained"), "shop.example was at its limit of 1 connection for 220 ms")
+}

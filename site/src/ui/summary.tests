@@ -94,3 +94,23 @@ test "a HAR file's guessed paint doesn't wait for a deferred script, even after 
   replace_with(tab, har_of(deferred_script.map(it => Fetch { ..it, priority: none })))
   expect figures(tab)[0] == "First paint (guessed) 2,900 ms"
 }
+
+test "a table with no askers has its paint guessed from its style sheet" {
+  tab = open_with("url,start,end\n/,0,100\nsite.css,100,900\napp.js,100,600\nhero.jpg,100,1500")
+  expect figures(tab)[0] == "First paint (guessed) 900 ms"
+  tab.click("Strike out site.css")
+  expect figures(tab)[0] == "First paint (guessed) 300 ms sooner 900 ms → 600 ms"
+}
+
+test "a file with an unknown asker and no size is left as it was" {
+  tab = open_with("""
+    url,asked by,size,start,first byte,end
+    /,,10 kB,0,50,100
+    chat.js,/,1 MB,100,150,1150
+    menu.json,chat.js + parser,,200,250,1100
+    """)
+  tab.click("Strike out chat.js")
+  expect tab.texts(css(".file.removed .name")) == ["chat.js"]
+  expect times_of(tab, "[data-file='2'] .estimated") == [200, 1100]
+  expect tab.has_text(css(".notes li"), "so it's taken to load by itself.")
+}
