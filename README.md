@@ -10,18 +10,36 @@ It's written in Stet, whose pages are experimental. It has been tried only in Ch
     stet prove --thorough
     stet test --thorough --scripts    # the page tests need Chromium
 
-## Questions for the owner
+## Limits
 
-The spec doesn't settle these, so each is left as it is.
+**An estimate can point the wrong way when a struck script had held other files back.** One real
+reload painted 228 ms later, where the estimate said 239 ms sooner.
 
-1. **Should a wait that the browser chose shrink with its cause?** Chromium holds pictures back until
-   a blocking script has come. An estimate keeps that wait when the script is struck out.
-3. **Should an estimate keep within the line's speed?** Downloads that move aren't slowed by those
-   that they now overlap, so on the pottery shop the peak can be 19% above the recorded one.
-8. **Should the keyboard measure any stretch?** It measures only up to the recorded paint, from 0 or
-   from a file's discovery.
-9. **Is 3,000 rows too many?** 300 open at once. With 3,000, an estimate takes up to 4 seconds, and
-   the suggestions make the page stutter for up to half a minute.
+- **A browser's hold keeps its length.** Chromium holds pictures back until a blocking script has
+  come, and an estimate keeps that wait when the script is struck out.
+- **An estimate may exceed the line's peak.** Downloads that move aren't slowed by those that they now
+  overlap, so on the pottery shop the peak can be 19% above the recorded one.
+- **The keyboard measures only up to the recorded paint,** from 0 or from a file's discovery.
+- **A table has at most 3,000 rows.** 300 open at once. With 3,000, an estimate takes up to 4 seconds,
+  and the suggestions make the page stutter for up to half a minute.
+- **A HAR redirect is taken to be the only asker of one download of its target.** If the page asked
+  for that same download too, it still goes with the redirect.
+
+These are the limits of the guesses that "What it assumes" describes.
+
+- **An unknown asker keeps a file,** even if it's a misspelling of a struck one. An asker's scheme has
+  to match, so `cdn.example/a.js` is unknown if its row has `https://`. The page notes each of these.
+- **A download with no size gains no bandwidth,** and frees none, though it may really have been large.
+- **A script or style sheet that loads by itself is guessed to block the paint,** though it may have
+  been async, or added by another script. A `blocking` column or a low priority corrects that.
+- **A handover is guessed from the times alone.** Any gap of up to 20 ms is taken for one, even by
+  chance. After a longer gap, the whole wait is put down to the browser, and doesn't move up. So is
+  that of a queue's last files, if a connection that nothing takes comes free during their handover.
+- **A host with no `//` is guessed from its spelling.** `chart.js/dist/a.js` is put on a host called
+  chart.js. `localhost:3000/a.js`, `10.0.0.1/a.js` and a `shop.example` with no slash are taken for
+  paths. Begin a path with `/`, and a host with `//`, to be sure.
+- **A row with no host or scheme takes the page's,** so it's misplaced if the wrong download is taken
+  for the page, or if the page's own address leaves out its `http:`.
 
 ## Using it
 
@@ -57,10 +75,11 @@ site/src/load.stet, which site/src/faithful.stet spells out.
    and a finder's first byte comes by the start of what it found. Either can cut a setup short.
 2. **A row's `found` time is kept,** unless it has askers and none that's earlier had begun to arrive
    by then. A row with no such time gets the guess that's described below.
-3. **Each download is on the host that its row names, and each host has its rows' limit,** or else
-   its protocol's. A file from the cache is on none of them. A limit is higher only if the table's
-   own times ran that many at once. A connection stays taken for at most 20 ms after a download's
-   end, and only up to another's start.
+3. **Each download is on the host that its row names,** or on the page's if it names none. http and
+   https on one name are two hosts, and a file from the cache is on none of them. **Each host has its
+   rows' limit,** or else its protocol's. A limit is higher only if the table's own times ran that
+   many at once. A connection stays taken for at most 20 ms after a download's end, and only up to
+   another's start.
 
 **An estimate follows from its recording.** These are the claims on `estimate` in
 site/src/timeline.stet, which is also proved never to run forever.
@@ -94,12 +113,13 @@ That a recording is in order and fits its hosts' limits is checked each time tha
 
 These are only tested, with examples and against plain models on generated loads:
 
-- Reading a table's text into rows, and a row's host from its address.
-- Which rows an asker's name means, and their copies. Rules 2, 4 and 5 are about the askers that
-  were found.
+- Reading a table's text into rows, such as a blank size into no bytes, and reading a host's name and
+  scheme from an address.
+- Which rows an asker's name means, their copies, and that an unknown asker makes a file load by
+  itself. Rules 2, 4 and 5 are about the askers that were found.
 - Which asker is the finder, if there's a tie or none had begun to arrive in time.
-- The order of rows that start together, and which file is the page after a redirect. Rule 10 is
-  about the page that was found.
+- The order of rows that start together, and which file is the page after a redirect. Rules 3 and 10
+  are about the page that was found.
 - How many unseen connections a host has. Rule 8 is proved for the number that was found.
 - Which connections change hands, within rule 3's bound.
 - That the usual setup is the median, on a host that isn't on HTTP/2 or HTTP/3.
@@ -115,9 +135,10 @@ The page tests read the bars back against the ruler. HAR files are tested with m
 one real export from Chromium, but none from another browser or from a site with a service worker.
 Zooming by Ctrl and the wheel was tried only outside the tests, which can't send it.
 
-Estimates have been compared with real second loads of just one small local site. Without its largest
-picture, it finished at 972 ms, and the estimate said 962. Without its script, it painted about
-100 ms sooner, as estimated, and finished about 70 ms sooner, which the estimate missed (question 1).
+Estimates have been compared with very few real second loads. Without its largest picture, one small
+local site finished at 972 ms, and the estimate said 962. Without its script, it painted about 100 ms
+sooner, as estimated, and finished about 70 ms sooner, which the estimate missed. "Limits" has a
+reload for which the estimate pointed the wrong way.
 
 ## What it assumes
 
