@@ -15,7 +15,10 @@ const columns: List<(Text, Text)> = [
     "url, start, end",
     "The only ones that you need. Times are in ms from the start of the load, unless they say s. A duration can stand in for the end.",
   ),
-  ("asked by", "The file that asked for this one. Join several with a plus, as in a.js + b.js. If one of them isn't in the table, the file loads by itself."),
+  (
+    "asked by",
+    "The file that asked for this one. Join several with a plus, as in a.js + b.js. If one of them isn't in the table, the file loads by itself.",
+  ),
   ("size", "In bytes, kB or MB."),
   ("setup", "How long the connection took to open, after the start."),
   ("found, first byte", "When the file was discovered, and when it began to arrive."),
