@@ -167,6 +167,9 @@ fn Browser.start(edit self, file: FileId, saving: Ms) {
   proof use_only_falls(@started, download.host, @now)
   @statuses[file] = :started
   ask(@recording, download, edit @statuses)
+
+  // Without this, only the longer search finds the proof.
+  prove every id, status in @statuses { (status is :struck_out) == @struck.has(id) }
   @started.push(download)
 }
 
