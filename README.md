@@ -1,8 +1,8 @@
 # Page Load Waterfall
 
 A waterfall of a web page's downloads. It labels each wait before a request as late discovery,
-waiting for a free connection or connection setup, and previews the load with files struck out.
-It runs in the browser, and sends nothing anywhere.
+waiting for a free connection or connection setup. It previews the load with files struck out,
+preloaded or shrunk, and with hosts preconnected. It runs in the browser, and sends nothing anywhere.
 
 It's written in Stet, whose pages are experimental. It has been tried only in Chromium.
 
@@ -19,6 +19,8 @@ reload painted 228 ms later, where the estimate said 239 ms sooner.
   come, and an estimate keeps that wait when the script is struck out.
 - **An estimate may exceed the line's peak.** Downloads that move aren't slowed by those that they now
   overlap, so on the pottery shop the peak can be 19% above the recorded one.
+- **An estimate with a preload is a best case,** and the page calls it one. A preloaded file isn't
+  taken to slow other transfers, though on a busy line it would.
 - **The keyboard measures only up to the recorded paint,** from 0 or from a file's discovery.
 - **A table has at most 3,000 rows.** 300 open at once. With 3,000, an estimate takes up to 4 seconds,
   and the suggestions make the page stutter for up to half a minute.
@@ -51,6 +53,10 @@ These are the limits of the guesses that "What it assumes" describes.
 - **Zoom** with the buttons, a pinch, or Ctrl and the wheel. The keyboard button lists the keys.
 - **Strike out** a file with the button beside its name. The estimate is drawn in green behind the
   recording, and the side panel suggests files to try.
+- **Preload, preconnect or shrink** from a file's details. These fixes combine with each other and
+  with strikes, in any order. Each is marked on its rows and listed with the struck files, where it
+  can be undone. One whose file or host is gone stays listed, and works again when that's put back.
+  Opening another load clears them. The side panel suggests up to three.
 
 A table needs `url`, `start` and `end`, and may have up to 3,000 rows. "Paste a table" lists the
 other columns.
@@ -250,6 +256,37 @@ The spec leaves these open, so they're this page's choices.
 - The paint comes as long after its last blocker as it did, or after the page's first byte if that's
   later. The time that a removed script took to run isn't known, and nor is whether the page works
   without it.
+
+**Of a fix**
+- Three things always hold. A preloaded file asks for nothing before it's needed, and a paint that it
+  blocks doesn't come before then. Fixes never add or remove a download. And with any mix of fixes
+  and strikes, no download starts before it's discovered or exceeds its host's limit.
+- Preloads and preconnects begin at the **hint time**: the page's first byte in the estimate, or its
+  end if its row gives no first byte. Without the page, they do nothing.
+- Any file but the page and its redirects can be **preloaded**. It's discovered at the hint time,
+  unless it's found sooner anyway. Its hold, its setup and its host's limit are as for any file.
+- A file is **needed** when it would have been discovered with no preload of its own, in the same
+  estimate. For the files that it asks for, and for the paint, its first byte and its end count as
+  no earlier than that. A preloaded file is still removed if nothing that's left asks for it.
+- Any host with a recorded setup can be **preconnected** to, apart from the page's and the browser's
+  cache. One connection opens at the hint time, and takes the host's usual setup. It isn't a
+  download, and doesn't count against the limit.
+- The host's first download waits only for what's left of that, and never longer than it would
+  have. If it starts before the page does, the preconnect doesn't help it.
+- For the host's other downloads, that connection counts as one that has been set up. If the first
+  download began a setup at the hint time or later, that's the same connection. Otherwise it's one
+  more, from the moment that its setup is over.
+- Any file with bytes can be **shrunk** to a size above 0 and below its recorded one. The size is
+  read like a table's cell, and a bare number is bytes, whatever the open table's heading says.
+- The saved share of the recorded transfer is cut from its end, rounded to the nearest millisecond,
+  leaving at least one. With no `first byte`, the **cut** is at most the time that the saved bytes
+  take at the line's usual rate, rounded likewise.
+- The part that's cut off frees bandwidth like a removed download that ran for that time at the
+  file's recorded rate. What's left gains like any transfer, as a file of the new size.
+- The **suggested fixes** come from preloading each file that blocks the paint, and preconnecting to
+  each of their hosts. They're the three that by themselves bring the paint forward most, if they do
+  at all. In a tie, preloads come first, and then the recorded order. A large load gets fewer tries,
+  which go first to the chain that the paint waited for.
 
 ## The code
 
