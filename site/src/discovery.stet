@@ -1,20 +1,87 @@
-// When a file is discovered, once the files that ask for it have moved.
-import ./download { Download, FileId, Ms }
+// When a file is needed, once the files that ask for it have moved.
+import ./download { Arrival, Download, FileId, Ms, arrivals_of }
 import ./recording { Recording }
 
-pub type Status = struck_out | undiscovered | found(Ms) | started
+// A file is `used` once it has started and is needed, and has asked for its own files.
+pub type Status = struck_out | unasked | needed(Ms) | used(Ms)
 
-pub fn first_status(recording: Recording, struck: [FileId], file: FileId) -> Status {
+// What the page has asked for so far. `arrivals` has the files that are used.
+pub type Needs {
+  pub readonly recording: read Recording,
+  pub readonly struck: [FileId],
+  pub readonly statuses: List<Status>,
+  pub readonly arrivals: List<Arrival> = [],
+}
+  claim @statuses.size == @recording.files.size
+  claim every it in @arrivals {
+    it.file < @statuses.size and @statuses[it.file] == :used(it.needed)
+  }
+  claim has_only_what_is_asked_for(@arrivals, @recording, @struck)
+  claim needs_each_at_first_asking(@arrivals, @recording)
+  claim every file, status in @statuses { (status is :struck_out) == @struck.has(file) }
+  claim every file, status in @statuses {
+    @arrivals.count(it => it.file == file) == Int(status is :used(_))
+  }
+  claim every file, status in @statuses {
+    if status is :unasked { not is_wanted(@recording, file, @arrivals) }
+  }
+  claim every file, status in @statuses {
+    if status is :needed(moment) { is_needed_at(@recording, file, moment, @arrivals) }
+  }
+  claim every file, status in @statuses {
+    if status is :needed(moment) { is_unasked_before(@recording, file, moment, @arrivals) }
+  }
+
+pub fn Needs.new(recording: Recording, struck: [FileId]) -> Needs {
+  claim identical(result.recording, recording) and result.struck == struck
+  claim result.arrivals.is_empty() and (every status in result.statuses { status is not :used(_) })
+  claim if struck.is_empty() { result.is_on_track() }
+
+  statuses = List.filled_by(recording.files.size, file => first_status(recording, struck, file))
+  Needs { recording, struck, statuses }
+}
+
+fn first_status(recording: Recording, struck: [FileId], file: FileId) -> Status {
   if struck.has(file) { return :struck_out }
   if recording.files[file].askers.is_empty() {
-    :found(recording.downloads[file].found)
+    :needed(recording.downloads[file].found)
   } else {
-    :undiscovered
+    :unasked
   }
 }
 
-// `asker` has started, and asks for each of its files.
-pub fn ask(recording: Recording, asker: Download, edit statuses: List<Status>) {
+// The page has used just what it did in the recording, and needs nothing sooner or later.
+pub spec fn Needs.is_on_track(self) -> Bool {
+  (done, recorded) = (@arrivals.size, @recording.downloads)
+  @struck.is_empty()
+    and done <= recorded.size
+    and (every id, it in @arrivals { it == recorded[id].arrival(recorded[id].found) })
+    and (every file, status in @statuses { (status is :used(_)) == (file < done) })
+    and (every file in done..recorded.size {
+      is_due = (@recording.files[file].askers.first() else -1) < done
+      match @statuses[file] {
+        :needed(moment) => if is_due {
+          moment == recorded[file].found
+        } else {
+          moment >= recorded[file].found
+        }
+        else => not is_due
+      }
+    })
+}
+
+// The download's file is needed, and asks for each of its own files.
+pub fn Needs.use(edit self, download: Download) {
+  proved require download.file < @statuses.size and @statuses[download.file] is :needed(_)
+
+  :needed(moment) = @statuses[download.file] else never
+  arrival = download.arrival(moment)
+  @statuses[download.file] = :used(moment)
+  ask(@recording, arrival, edit @statuses)
+  @arrivals.push(arrival)
+}
+
+fn ask(recording: Recording, asker: Arrival, edit statuses: List<Status>) {
   require statuses.size == recording.files.size
 
   asked = recording.asks_for[asker.file]
@@ -29,16 +96,16 @@ pub fn ask(recording: Recording, asker: Download, edit statuses: List<Status>) {
   }
 }
 
-fn after_asking(recording: Recording, file: FileId, status: Status, asker: Download) -> Status {
+fn after_asking(recording: Recording, file: FileId, status: Status, asker: Arrival) -> Status {
   match status {
-    :undiscovered => :found(asked_at(recording, file, asker))
-    :found(moment) => :found(min(moment, asked_at(recording, file, asker)))
-    :struck_out | :started => status
+    :unasked => :needed(asked_at(recording, file, asker))
+    :needed(moment) => :needed(min(moment, asked_at(recording, file, asker)))
+    :struck_out | :used(_) => status
   }
 }
 
 // When `asker`, at its estimated times, asks for a file. It keeps the delay that was recorded.
-fn asked_at(recording: Recording, file: FileId, asker: Download) -> Ms {
+fn asked_at(recording: Recording, file: FileId, asker: Arrival) -> Ms {
   require file < recording.files.size and asker.file < recording.files.size
 
   found = recording.downloads[file].found
@@ -52,9 +119,9 @@ fn asked_at(recording: Recording, file: FileId, asker: Download) -> Ms {
   asker.end + max(0, found - recorded.end)
 }
 
-// A file that was found partway through its finder is found as far into it again, or at its end if
-// that's sooner. Otherwise it's found once the asker has arrived, after any recorded delay.
-spec fn asks_at(recording: Recording, file: FileId, asker: Download, moment: Ms) -> Bool {
+// A file that was found partway through its finder is asked for as far into it again, or at its end
+// if that's sooner. Otherwise it's asked for once the asker has arrived, after any recorded delay.
+spec fn asks_at(recording: Recording, file: FileId, asker: Arrival, moment: Ms) -> Bool {
   if file >= recording.files.size or asker.file >= recording.files.size { return false }
   (found, recorded) = (recording.downloads[file].found, recording.downloads[asker.file])
   if found >= recorded.end { return moment - asker.end == found - recorded.end }
@@ -62,82 +129,76 @@ spec fn asks_at(recording: Recording, file: FileId, asker: Download, moment: Ms)
   moment - asker.first_byte == min(found - recorded.first_byte, asker.end - asker.first_byte)
 }
 
-// One of `downloads` asks for the file at that moment. A file that nothing asks for, such as the
-// page itself, is found when it was in the recording.
-pub spec fn is_found_at(
+// One of `arrivals` asks for the file at that moment. A file that nothing asks for, such as the
+// page itself, is needed when it was found in the recording.
+pub spec fn is_needed_at(
   recording: Recording,
   file: FileId,
   moment: Ms,
-  downloads: [Download],
+  arrivals: [Arrival],
 ) -> Bool {
   if file >= recording.files.size { return false }
   askers = recording.files[file].askers
   if askers.is_empty() { return moment == recording.downloads[file].found }
-  any asker in downloads {
+  any asker in arrivals {
     askers.has(asker.file) and asks_at(recording, file, asker, moment)
   }
 }
 
-// None of `downloads` asks for the file before that moment.
-pub spec fn is_unknown_before(
+// None of `arrivals` asks for the file before that moment.
+pub spec fn is_unasked_before(
   recording: Recording,
   file: FileId,
   moment: Ms,
-  downloads: [Download],
+  arrivals: [Arrival],
 ) -> Bool {
   every sooner: Ms {
-    if sooner < moment { not is_found_at(recording, file, sooner, downloads) }
+    if sooner < moment { not is_needed_at(recording, file, sooner, arrivals) }
   }
 }
 
-// A file with several askers is found through the one that asks soonest, wherever that is in the
-// list.
-pub spec fn finds_each_at_first_asking(downloads: [Download], recording: Recording) -> Bool {
-  every it in downloads { is_unknown_before(recording, it.file, it.found, downloads) }
+// A file with several askers is needed by the one that asks soonest, wherever that is in the list.
+pub spec fn needs_each_at_first_asking(arrivals: [Arrival], recording: Recording) -> Bool {
+  every it in arrivals { is_unasked_before(recording, it.file, it.needed, arrivals) }
 }
 
-// The file loads by itself, or one of `downloads` asks for it.
-pub spec fn is_wanted(recording: Recording, file: FileId, downloads: [Download]) -> Bool {
+// The file loads by itself, or one of `arrivals` asks for it.
+pub spec fn is_wanted(recording: Recording, file: FileId, arrivals: [Arrival]) -> Bool {
   require file < recording.files.size
 
   askers = recording.files[file].askers
-  askers.is_empty() or (any asker in downloads { askers.has(asker.file) })
+  askers.is_empty() or (any asker in arrivals { askers.has(asker.file) })
 }
 
-// Every download is of a file that isn't struck out, from its own host, and starts only after one
-// that's earlier in the list has asked for it. So files can't keep each other in by a cycle. The
-// browser holds each back for just as long as it did in the recording.
+// Every file that arrives isn't struck out, and is needed when one that's earlier in the list asks
+// for it. So files can't keep each other in by a cycle.
 pub spec fn has_only_what_is_asked_for(
-  downloads: [Download],
+  arrivals: [Arrival],
   recording: Recording,
   struck: [FileId],
 ) -> Bool {
-  every i, it in downloads {
-    not struck.has(it.file)
-      and is_found_at(recording, it.file, it.found, downloads[..i])
-      and it.found <= it.start
-      and it.held() == recording.downloads[it.file].held()
-      and it.host == recording.downloads[it.file].host
+  every i, it in arrivals {
+    not struck.has(it.file) and is_needed_at(recording, it.file, it.needed, arrivals[..i])
   }
 }
 
-// Every file that's still asked for, and isn't struck out, is downloaded exactly once.
+// Every file that's still asked for, and isn't struck out, arrives exactly once.
 pub spec fn has_all_that_is_asked_for(
-  downloads: [Download],
+  arrivals: [Arrival],
   recording: Recording,
   struck: [FileId],
 ) -> Bool {
   every file in 0..recording.files.size {
-    if not struck.has(file) and is_wanted(recording, file, downloads) {
-      downloads.count(it => it.file == file) == 1
+    if not struck.has(file) and is_wanted(recording, file, arrivals) {
+      arrivals.count(it => it.file == file) == 1
     }
   }
 }
 
 // The two rules above settle which files stay, whatever their times.
 pub proof fn same_files_stay(
-  one: [Download],
-  other: [Download],
+  one: [Arrival],
+  other: [Arrival],
   recording: Recording,
   struck: [FileId],
 ) {
@@ -152,11 +213,35 @@ pub proof fn same_files_stay(
   }
 }
 
-pub proof fn askers_come_first(downloads: [Download], recording: Recording, struck: [FileId]) {
-  require has_only_what_is_asked_for(downloads, recording, struck)
-  claim every it in downloads {
+pub proof fn askers_come_first(arrivals: [Arrival], recording: Recording, struck: [FileId]) {
+  require has_only_what_is_asked_for(arrivals, recording, struck)
+  claim every it in arrivals {
     askers = recording.files[it.file].askers
     askers.is_empty()
-      or (any asker in downloads { askers.has(asker.file) and asker.first_byte <= it.start })
+      or (any asker in arrivals { askers.has(asker.file) and asker.first_byte <= it.needed })
+  }
+}
+
+// Each download is from its own host, and is found when it's needed. The browser holds it back for
+// just as long as it did in the recording.
+pub spec fn finds_each_in_time(
+  downloads: [Download],
+  arrivals: [Arrival],
+  recording: Recording,
+) -> Bool {
+  every it in downloads {
+    it.file < recording.files.size
+      and it.host == recording.downloads[it.file].host
+      and it.held() == recording.downloads[it.file].held()
+      and (any arrival in arrivals {
+        arrival == it.arrival(arrival.needed) and it.found == arrival.needed
+      })
+  }
+}
+
+// Each file has as many downloads as arrivals.
+pub spec fn are_paired(downloads: [Download], arrivals: [Arrival]) -> Bool {
+  every file: FileId {
+    downloads.count(it => it.file == file) == arrivals.count(it => it.file == file)
   }
 }

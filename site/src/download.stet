@@ -40,6 +40,23 @@ pub spec fn Download.is_move_of(self, recorded: Download, saving: Ms) -> Bool {
     and @released - @end == recorded.released - recorded.end
 }
 
+// A download as it counts for the files that it asks for, and for the paint.
+pub data Arrival { key file: FileId, needed: Ms, first_byte: Ms, end: Ms }
+  where needed <= first_byte <= end
+
+// Nothing is done with a file before it's needed, however early it came.
+pub fn Download.arrival(self, needed: Ms) -> Arrival {
+  claim result.file == @file and result.needed == needed
+  claim result.first_byte == max(@first_byte, needed) and result.end == max(@end, needed)
+
+  Arrival { file: @file, needed, first_byte: max(@first_byte, needed), end: max(@end, needed) }
+}
+
+// In a recording, each file was needed when it was found.
+pub fn arrivals_of(recorded: [Download]) -> List<Arrival> {
+  recorded.map(it => it.arrival(it.found))
+}
+
 pub fn Download.occupies(self, host: HostId, moment: Int) -> Bool {
   @host == host and @start <= moment < @released
 }

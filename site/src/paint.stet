@@ -1,64 +1,64 @@
 // When the page first shows something.
-import ./download { Download, FileId, Ms }
+import ./download { Arrival, FileId, Ms, arrivals_of }
 import ./recording { Recording }
 
 // The paint comes as long after its last blocker as it did in the recording. If none was recorded,
 // it's guessed to come at once. There's no paint without the page itself.
-pub fn first_paint(recording: Recording, recorded_paint: Ms?, downloads: [Download]) -> Ms? {
-  claim if downloads == recording.downloads
-      and recording.page < downloads.size
+pub fn first_paint(recording: Recording, recorded_paint: Ms?, arrivals: [Arrival]) -> Ms? {
+  claim if arrivals == arrivals_of(recording.downloads)
+      and recording.page < arrivals.size
       and recorded_paint is not none {
     result == recorded_paint
   }
 
   claim (result is none)
-    == (recording.page >= recording.downloads.size
-      or (every it in downloads { it.file != recording.page }))
-  spec was_due =
-    last_needed(recording.page, recording.downloads, blockers(recording, recording.downloads))
-  claim if result is some(painted) and has_one_page(recording.page, downloads) {
+    == (recording.page >= recording.files.size
+      or (every it in arrivals { it.file != recording.page }))
+  spec recorded = arrivals_of(recording.downloads)
+  spec was_due = last_needed(recording.page, recorded, blockers(recording, recorded))
+  claim if result is some(painted) and has_one_page(recording.page, arrivals) {
     painted == max(
       0,
-      last_needed(recording.page, downloads, blockers(recording, downloads))
+      last_needed(recording.page, arrivals, blockers(recording, arrivals))
         + (recorded_paint else was_due)
         - was_due,
     )
   }
 
-  prove has_one_page(recording.page, recording.downloads)
-  then = try unblocked_at(recording, recording.downloads)
-  now = try unblocked_at(recording, downloads)
+  prove has_one_page(recording.page, recorded)
+  then = try unblocked_at(recording, arrivals_of(recording.downloads))
+  now = try unblocked_at(recording, arrivals)
   max(0, (recorded_paint else then) + now - then)
 }
 
-fn unblocked_at(recording: Recording, downloads: [Download]) -> Ms? {
-  claim (result is none) == (every it in downloads { it.file != recording.page })
-  claim if result is some(moment) and has_one_page(recording.page, downloads) {
-    moment == last_needed(recording.page, downloads, blockers(recording, downloads))
+fn unblocked_at(recording: Recording, arrivals: [Arrival]) -> Ms? {
+  claim (result is none) == (every it in arrivals { it.file != recording.page })
+  claim if result is some(moment) and has_one_page(recording.page, arrivals) {
+    moment == last_needed(recording.page, arrivals, blockers(recording, arrivals))
   }
 
-  page = try downloads.first_where(it => it.file == recording.page)
-  max(page.first_byte, last_blocker(recording, downloads)?.end else 0)
+  page = try arrivals.first_where(it => it.file == recording.page)
+  max(page.first_byte, last_blocker(recording, arrivals)?.end else 0)
 }
 
-// The download that the paint had to wait for longest.
-pub fn last_blocker(recording: Recording, downloads: [Download]) -> Download? {
-  spec ids = blockers(recording, downloads)
-  claim if result is some(last) { downloads.has(last) and ids.has(last.file) }
-  claim every it in downloads {
+// The file that the paint had to wait for longest.
+pub fn last_blocker(recording: Recording, arrivals: [Arrival]) -> Arrival? {
+  spec ids = blockers(recording, arrivals)
+  claim if result is some(last) { arrivals.has(last) and ids.has(last.file) }
+  claim every it in arrivals {
     if ids.has(it.file) { result is some(last) and it.end <= last.end }
   }
 
-  blocking = Set.of(blockers(recording, downloads))
-  downloads.filter(it => blocking.has(it.file)).max_by(it => it.end)
+  blocking = Set.of(blockers(recording, arrivals))
+  arrivals.filter(it => blocking.has(it.file)).max_by(it => it.end)
 }
 
 // A file that blocked the paint on behalf of another doesn't once no blocker asks for it. That
-// blocker may start after it, so one pass over the downloads wouldn't do.
-pub fn blockers(recording: Recording, downloads: [Download]) -> List<FileId> {
-  claim are_the_blockers(result, recording, downloads)
+// blocker may start after it, so one pass over the files wouldn't do.
+pub fn blockers(recording: Recording, arrivals: [Arrival]) -> List<FileId> {
+  claim are_the_blockers(result, recording, arrivals)
 
-  marked = downloads.map(it => it.file).filter(id => recording.files[id].blocks_paint)
+  marked = arrivals.map(it => it.file).filter(id => recording.files[id].blocks_paint)
   var found = marked.filter(id => not is_for_another(recording, id))
   var unasked = Set.of(marked.filter(id => is_for_another(recording, id)))
   var done = 0
@@ -102,16 +102,16 @@ spec fn is_needed(recording: Recording, id: FileId, blocking: [FileId]) -> Bool 
       or (any asker in blocking { file.askers.has(asker) }))
 }
 
-// They're exactly the downloads that are needed, and they don't keep each other in by a cycle.
+// They're exactly the files that are needed, and they don't keep each other in by a cycle.
 pub spec fn are_the_blockers(
   blocking: [FileId],
   recording: Recording,
-  downloads: [Download],
+  arrivals: [Arrival],
 ) -> Bool {
   (every i, id in blocking {
-    is_needed(recording, id, blocking[..i]) and (any it in downloads { it.file == id })
+    is_needed(recording, id, blocking[..i]) and (any it in arrivals { it.file == id })
   })
-    and (every it in downloads {
+    and (every it in arrivals {
       blocking.has(it.file) or not is_needed(recording, it.file, blocking)
     })
 }
@@ -129,17 +129,17 @@ spec fn is_split(
 }
 
 // When the page had begun to arrive, and all of `blocking` had arrived.
-pub spec fn last_needed(page: FileId, downloads: [Download], blocking: [FileId]) -> Ms {
-  claim every it in downloads {
+pub spec fn last_needed(page: FileId, arrivals: [Arrival], blocking: [FileId]) -> Ms {
+  claim every it in arrivals {
     (it.file != page or it.first_byte <= result) and (not blocking.has(it.file) or it.end <= result)
   }
 
   claim result == 0
-    or (any it in downloads {
+    or (any it in arrivals {
       (it.file == page and it.first_byte == result) or (blocking.has(it.file) and it.end == result)
     })
 
-  downloads
+  arrivals
       .map(it => if blocking.has(it.file) {
         it.end
       } else if it.file == page {
@@ -151,15 +151,15 @@ pub spec fn last_needed(page: FileId, downloads: [Download], blocking: [FileId])
     else 0
 }
 
-pub spec fn has_one_page(page: FileId, downloads: [Download]) -> Bool {
-  every i, it in downloads {
-    every earlier in 0..i { it.file != page or downloads[earlier].file != page }
+pub spec fn has_one_page(page: FileId, arrivals: [Arrival]) -> Bool {
+  every i, it in arrivals {
+    every earlier in 0..i { it.file != page or arrivals[earlier].file != page }
   }
 }
 
 // The recorded paint is measured from the last of all the files that block it.
 pub proof fn all_block_in_the_recording(recording: Recording, blocking: [FileId]) {
-  require are_the_blockers(blocking, recording, recording.downloads)
+  require are_the_blockers(blocking, recording, arrivals_of(recording.downloads))
   claim every id, file in recording.files { blocking.has(id) == file.blocks_paint }
 
   prove every id in 0..recording.files.size { blocking.has(id) == recording.files[id].blocks_paint }

@@ -1,28 +1,37 @@
 // Plays a recording again without some of its files, in a model of a browser.
-import ./discovery { Status, ask, first_status, is_found_at, is_unknown_before, is_wanted }
-import ./download { Download, FileId, HostId, Ms, in_use, is_in_order, use_only_falls }
+import ./discovery { Needs }
+import ./download {
+  Arrival, Download, FileId, HostId, Ms, arrivals_of, in_use, is_in_order, use_only_falls,
+}
 import ./recording { Recording, is_full, keeps_limits, waits_only_when_full }
 import ./setup { estimated_setup, has_due_setups }
 
-// Returns the estimated downloads, in the order that they start. `savings` has the time that's
-// taken off each file's transfer.
-pub fn replay(recording: Recording, struck: [FileId], savings: [Ms]) -> List<Download> {
+// The downloads are in the order that they start, and the arrivals in the order that they're used.
+pub data Played { downloads: List<Download>, arrivals: List<Arrival> }
+
+// `savings` has the time that's taken off each file's transfer.
+pub fn replay(recording: Recording, struck: [FileId], savings: [Ms]) -> Played {
   require savings.size == recording.files.size
-  claim discovery.has_only_what_is_asked_for(result, recording, struck)
-  claim discovery.has_all_that_is_asked_for(result, recording, struck)
-  claim discovery.finds_each_at_first_asking(result, recording)
-  claim is_in_order(result) and has_due_setups(result, recording)
-  claim keeps_limits(result, recording.hosts) and waits_only_when_full(result, recording.hosts)
-  claim every it in result {
+  claim discovery.has_only_what_is_asked_for(result.arrivals, recording, struck)
+  claim discovery.has_all_that_is_asked_for(result.arrivals, recording, struck)
+  claim discovery.needs_each_at_first_asking(result.arrivals, recording)
+  claim discovery.finds_each_in_time(result.downloads, result.arrivals, recording)
+  claim discovery.are_paired(result.downloads, result.arrivals)
+  claim is_in_order(result.downloads) and has_due_setups(result.downloads, recording)
+  claim keeps_limits(result.downloads, recording.hosts)
+    and waits_only_when_full(result.downloads, recording.hosts)
+  claim every it in result.downloads {
     it.is_move_of(recording.downloads[it.file], savings[it.file])
   }
 
-  claim if changes_nothing(struck, savings) { result == recording.downloads }
+  claim if changes_nothing(struck, savings) {
+    result.downloads == recording.downloads and result.arrivals == arrivals_of(recording.downloads)
+  }
 
   var browser = Browser(recording, struck)
   loop {
     decreases (browser.unstarted(), max(0, browser.last_change() - browser.now))
-    invariant identical(browser.recording, recording) and browser.struck == struck
+    invariant identical(browser.recording, recording) and browser.needs.struck == struck
     invariant every it in browser.started {
       it.is_move_of(recording.downloads[it.file], savings[it.file])
     }
@@ -32,7 +41,7 @@ pub fn replay(recording: Recording, struck: [FileId], savings: [Ms]) -> List<Dow
     if browser.next_to_start() is some(file) {
       browser.start(file, savings[file])
     } else if not browser.wait() {
-      return browser.started
+      return Played { downloads: browser.started, arrivals: browser.needs.arrivals }
     }
   }
 }
@@ -42,86 +51,48 @@ spec fn changes_nothing(struck: [FileId], savings: [Ms]) -> Bool {
 }
 
 // Its clock only moves forward, and each download starts at `now`.
-type Browser {
-  recording: read Recording,
-  struck: [FileId],
-  statuses: List<Status>,
-  started: List<Download> = [],
-  now: Ms = 0,
-}
-  claim @statuses.size == @recording.files.size
-  claim every it in @started {
-    it.file < @statuses.size
-      and it.host == @recording.downloads[it.file].host
-      and it.held() == @recording.downloads[it.file].held()
-      and it.start <= @now
-      and not @struck.has(it.file)
-  }
-  claim every i, it in @started { is_found_at(@recording, it.file, it.found, @started[..i]) }
-  claim discovery.finds_each_at_first_asking(@started, @recording)
+type Browser { recording: read Recording, needs: Needs, started: List<Download> = [], now: Ms = 0 }
+  claim identical(@needs.recording, @recording)
+  claim every it in @started { it.start <= @now }
+  claim discovery.finds_each_in_time(@started, @needs.arrivals, @recording)
+  claim discovery.are_paired(@started, @needs.arrivals)
   claim is_in_order(@started) and has_due_setups(@started, @recording)
   claim keeps_limits(@started, @recording.hosts)
   claim waits_only_when_full(@started, @recording.hosts)
-  claim every file, status in @statuses { (status is :struck_out) == @struck.has(file) }
-  claim every file, status in @statuses {
-    @started.count(it => it.file == file) == Int(status is :started)
-  }
-  claim every file, status in @statuses {
-    if status is :undiscovered { not is_wanted(@recording, file, @started) }
-  }
-  claim every file, status in @statuses {
-    if status is :found(moment) { is_found_at(@recording, file, moment, @started) }
-  }
-  claim every file, status in @statuses {
-    if status is :found(moment) { is_unknown_before(@recording, file, moment, @started) }
-  }
-  claim every file, status in @statuses {
+  claim every file, status in @needs.statuses {
     recorded = @recording.downloads[file]
     limit = @recording.hosts[recorded.host].limit
-    if status is :found(moment) {
+    if status is :needed(moment) {
       is_full(@started, recorded.host, limit, moment + recorded.held(), @now)
     }
   }
 
 fn Browser.new(recording: Recording, struck: [FileId]) -> Browser {
-  claim identical(result.recording, recording) and result.struck == struck
+  claim identical(result.recording, recording) and result.needs.struck == struck
   claim if struck.is_empty() { result.is_on_track() }
 
-  statuses = List.filled_by(recording.files.size, file => first_status(recording, struck, file))
-  Browser { recording, struck, statuses }
+  Browser { recording, needs: Needs(recording, struck) }
 }
 
-// So far it has done just what was recorded, and has found nothing sooner or later than it was.
+// So far it has done just what was recorded.
 spec fn Browser.is_on_track(self) -> Bool {
   (done, recorded) = (@started.size, @recording.downloads)
-  @struck.is_empty()
-    and done <= recorded.size
+  @needs.is_on_track()
+    and done == @needs.arrivals.size
     and @started == recorded[..done]
     and (done == recorded.size or @now <= recorded[done].start)
-    and (every file, status in @statuses { (status is :started) == (file < done) })
-    and (every file in done..recorded.size {
-      is_due = (@recording.files[file].askers.first() else -1) < done
-      match @statuses[file] {
-        :found(moment) => if is_due {
-          moment == recorded[file].found
-        } else {
-          moment >= recorded[file].found
-        }
-        else => not is_due
-      }
-    })
 }
 
 // It's none unless the file has been found and hasn't started.
 fn Browser.ready_at(self, file: FileId) -> Ms? {
-  :found(moment) = @statuses[file] else return none
+  :needed(moment) = @needs.statuses[file] else return none
   moment + @recording.downloads[file].held()
 }
 
 spec fn Browser.can_start(self, file: FileId) -> Bool {
-  if file >= @statuses.size { return false }
+  if file >= @needs.statuses.size { return false }
   recorded = @recording.downloads[file]
-  @statuses[file] is :found(moment)
+  @needs.statuses[file] is :needed(moment)
     and moment + recorded.held() <= @now
     and in_use(@started, recorded.host, @now) < @recording.hosts[recorded.host].limit
 }
@@ -129,11 +100,11 @@ spec fn Browser.can_start(self, file: FileId) -> Bool {
 // Files that could start together keep their recorded order.
 fn Browser.next_to_start(self) -> FileId? {
   claim if result is some(file) { @can_start(file) }
-  claim every earlier in 0..(result else @statuses.size) { not @can_start(earlier) }
+  claim every earlier in 0..(result else @needs.statuses.size) { not @can_start(earlier) }
 
   // Counting a full host's connections again for each file in its queue would be slow.
   var full_hosts = Set<HostId>()
-  for file in 0..@statuses.size {
+  for file in 0..@needs.statuses.size {
     invariant every host in 0..@recording.hosts.size {
       if full_hosts.has(host) { in_use(@started, host, @now) >= @recording.hosts[host].limit }
     }
@@ -150,7 +121,7 @@ fn Browser.next_to_start(self) -> FileId? {
 
 fn Browser.start(edit self, file: FileId, saving: Ms) {
   proved require @can_start(file) and (every earlier in 0..file { not @can_start(earlier) })
-  claim identical(@recording, old @recording) and @struck == old @struck
+  claim identical(@recording, old @recording) and @needs.struck == old @needs.struck
   claim @started.last() is some(it)
     and @started == old @started + [it]
     and it.file == file
@@ -159,31 +130,27 @@ fn Browser.start(edit self, file: FileId, saving: Ms) {
   claim if (old self).is_on_track() and saving == 0 { @is_on_track() }
 
   proof starts_as_recorded(self, file)
-  :found(found) = @statuses[file] else never
+  :needed(found) = @needs.statuses[file] else never
   recorded = @recording.downloads[file]
   setup = estimated_setup(@recording, recorded, @started, @now)
   download = recorded.moved(found, @now, setup, saving)
 
   proof use_only_falls(@started, download.host, @now)
-  @statuses[file] = :started
-  ask(@recording, download, edit @statuses)
-
-  // Without this, only the longer search finds the proof.
-  prove every id, status in @statuses { (status is :struck_out) == @struck.has(id) }
+  @needs.use(download)
   @started.push(download)
 }
 
 // Moves on to when a file is next ready or a connection is next freed. Returns false if neither
 // will happen again.
 fn Browser.wait(edit self) -> Bool {
-  proved require every file in 0..@statuses.size { not @can_start(file) }
-  claim identical(@recording, old @recording) and @struck == old @struck
+  proved require every file in 0..@needs.statuses.size { not @can_start(file) }
+  claim identical(@recording, old @recording) and @needs.struck == old @needs.struck
   claim if not result {
-    every status in @statuses { status is not :found(_) }
+    every status in @needs.statuses { status is not :needed(_) }
   }
 
   claim if (old self).is_on_track() { @is_on_track() }
-  claim @statuses == old @statuses and @started == old @started
+  claim @needs.statuses == old @needs.statuses and @started == old @started
   claim if result { old @now < @now <= @last_change() }
 
   next = @next_change() else return false
@@ -192,17 +159,19 @@ fn Browser.wait(edit self) -> Bool {
   true
 }
 
-spec fn Browser.unstarted(self) -> Size { @statuses.count(status => status is not :started) }
+spec fn Browser.unstarted(self) -> Size { @needs.statuses.count(status => status is not :used(_)) }
 
 // Unless another download starts, nothing happens after this.
 spec fn Browser.last_change(self) -> Int {
   claim every it in @started { it.released <= result }
-  claim every file, status in @statuses {
-    if status is :found(moment) { moment + @recording.downloads[file].held() <= result }
+  claim every file, status in @needs.statuses {
+    if status is :needed(moment) { moment + @recording.downloads[file].held() <= result }
   }
 
-  found =
-    @statuses.map(status => if status is :found(moment) { moment } else { Ms(0) }).max() else 0
+  found = @needs.statuses
+      .map(status => if status is :needed(moment) { moment } else { Ms(0) })
+      .max()
+    else 0
   held = @recording.downloads.map(it => it.held()).max() else 0
   max(found + held, @started.map(it => it.released).max() else 0)
 }
@@ -211,8 +180,8 @@ spec fn Browser.is_quiet_before(self, next: Ms?) -> Bool {
   (every it in @started {
     it.released <= @now or (next is some(then) and then <= it.released)
   })
-    and (every file, status in @statuses {
-      if status is :found(moment) {
+    and (every file, status in @needs.statuses {
+      if status is :needed(moment) {
         ready = moment + @recording.downloads[file].held()
         ready <= @now or (next is some(then) and then <= ready)
       } else {
@@ -230,7 +199,7 @@ fn Browser.next_change(self) -> Ms? {
     if download.released > @now { next = min(download.released, next else download.released) }
   }
 
-  for file in 0..@statuses.size {
+  for file in 0..@needs.statuses.size {
     if @ready_at(file) is some(ready) and ready > @now { next = min(ready, next else ready) }
   }
 

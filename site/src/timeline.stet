@@ -1,23 +1,34 @@
 // A whole load with its headline figures, as it was recorded or as it's estimated.
 import ./bandwidth { may_gain, removed_beside }
 import ./discovery { has_all_that_is_asked_for, has_only_what_is_asked_for }
-import ./download { Download, FileId, Ms, finish }
+import ./download { Arrival, Download, FileId, Ms, arrivals_of, finish }
 import ./load { Load }
 import ./paint
 import ./recording { Recording, keeps_limits, waits_only_when_full }
-import ./replay { replay }
+import ./replay { Played, replay }
 import ./setup
 
-pub data Timeline { downloads: List<Download>, first_paint: Ms?, finish: Ms, bytes: Int }
+pub data Timeline {
+  downloads: List<Download>,
+  arrivals: List<Arrival>,
+  first_paint: Ms?,
+  finish: Ms,
+  bytes: Int,
+}
 
-pub fn recorded(load: Load) -> Timeline { timeline(load, load.recording.downloads) }
+pub fn recorded(load: Load) -> Timeline {
+  downloads = load.recording.downloads
+  timeline(load, Played { downloads, arrivals: arrivals_of(downloads) })
+}
 
 // The load without the struck files. These claims are the rules in SPEC.md and README.md.
 pub fn estimate(load: Load, struck: [FileId]) -> Timeline {
   claim terminates
-  claim has_only_what_is_asked_for(result.downloads, load.recording, struck)
-  claim has_all_that_is_asked_for(result.downloads, load.recording, struck)
-  claim discovery.finds_each_at_first_asking(result.downloads, load.recording)
+  claim has_only_what_is_asked_for(result.arrivals, load.recording, struck)
+  claim has_all_that_is_asked_for(result.arrivals, load.recording, struck)
+  claim discovery.needs_each_at_first_asking(result.arrivals, load.recording)
+  claim discovery.finds_each_in_time(result.downloads, result.arrivals, load.recording)
+  claim discovery.are_paired(result.downloads, result.arrivals)
   claim keeps_limits(result.downloads, load.recording.hosts)
   claim waits_only_when_full(result.downloads, load.recording.hosts)
   claim if struck.is_empty() {
@@ -73,13 +84,10 @@ pub fn estimate(load: Load, struck: [FileId]) -> Timeline {
   }
 
   // The paint moves just as the last thing that it needs does, and there's none without the page.
-  spec blocking = paint.blockers(load.recording, result.downloads)
+  spec blocking = paint.blockers(load.recording, result.arrivals)
   spec page = load.recording.page
-  spec then = paint.last_needed(
-    page,
-    load.recording.downloads,
-    paint.blockers(load.recording, load.recording.downloads),
-  )
+  spec as_recorded = arrivals_of(load.recording.downloads)
+  spec then = paint.last_needed(page, as_recorded, paint.blockers(load.recording, as_recorded))
   spec delay = (load.recorded_paint else then) - then
   claim (result.first_paint is none) == (every it in result.downloads { it.file != page })
   claim if struck.has(page) { result.first_paint is none }
@@ -88,7 +96,7 @@ pub fn estimate(load: Load, struck: [FileId]) -> Timeline {
   }
 
   claim if result.first_paint is some(painted) {
-    painted == max(0, paint.last_needed(page, result.downloads, blocking) + delay)
+    painted == max(0, paint.last_needed(page, result.arrivals, blocking) + delay)
   }
 
   // However the paint is modeled, it doesn't come before what it needs unless the table's did. Nor
@@ -104,27 +112,32 @@ pub fn estimate(load: Load, struck: [FileId]) -> Timeline {
   // The first replay shows which files go, and the second gives their bandwidth to the rest.
   recording = load.recording
   first = replay(recording, struck, List.filled(recording.files.size, Ms(0)))
-  kept = first.map(it => it.file)
+  kept = first.arrivals.map(it => it.file)
   second = replay(recording, struck, bandwidth.time_freed(recording, kept))
-  proof setup.setups_are_bounded(second, recording)
-  proof setup.first_download_connects(second, recording)
-  proof page_stays_unless_struck(second, recording, struck)
-  proof discovery.askers_come_first(second, recording, struck)
-  proof discovery.same_files_stay(first, second, recording, struck)
-  proof discovery.same_files_stay(second, first, recording, struck)
-  prove every file: FileId { kept.has(file) == second.map(left => left.file).has(file) }
+  proof setup.setups_are_bounded(second.downloads, recording)
+  proof setup.first_download_connects(second.downloads, recording)
+  proof page_stays_unless_struck(second.arrivals, recording, struck)
+  proof discovery.askers_come_first(second.arrivals, recording, struck)
+  proof discovery.same_files_stay(first.arrivals, second.arrivals, recording, struck)
+  proof discovery.same_files_stay(second.arrivals, first.arrivals, recording, struck)
+  prove every file: FileId {
+    kept.has(file) == second.downloads.map(left => left.file).has(file)
+  }
+
   prove every was in recording.downloads {
     removed_beside(recording, was, kept)
-      == removed_beside(recording, was, second.map(left => left.file))
+      == removed_beside(recording, was, second.downloads.map(left => left.file))
   }
 
   timeline(load, second)
 }
 
-fn timeline(load: Load, downloads: [Download]) -> Timeline {
+fn timeline(load: Load, played: Played) -> Timeline {
+  Played { downloads, arrivals } = played
   Timeline {
     downloads,
-    first_paint: paint.first_paint(load.recording, load.recorded_paint, downloads),
+    arrivals,
+    first_paint: paint.first_paint(load.recording, load.recorded_paint, arrivals),
     finish: finish(downloads),
     bytes: downloads.sum(it => load.recording.files[it.file].bytes),
   }
@@ -136,19 +149,19 @@ pub fn Timeline.download_of(self, file: FileId) -> Download? {
 
 pub fn Timeline.last_moment(self) -> Ms { max(@finish, @first_paint else 0) }
 
-proof fn page_stays_unless_struck(downloads: [Download], recording: Recording, struck: [FileId]) {
-  require has_only_what_is_asked_for(downloads, recording, struck)
-  require has_all_that_is_asked_for(downloads, recording, struck)
-  claim paint.has_one_page(recording.page, downloads)
+proof fn page_stays_unless_struck(arrivals: [Arrival], recording: Recording, struck: [FileId]) {
+  require has_only_what_is_asked_for(arrivals, recording, struck)
+  require has_all_that_is_asked_for(arrivals, recording, struck)
+  claim paint.has_one_page(recording.page, arrivals)
 
   spec is_spared = not recording.files.is_empty() and (every id in struck { id > recording.page })
   claim if is_spared {
-    any it in downloads { it.file == recording.page }
+    any it in arrivals { it.file == recording.page }
   }
 
   if is_spared {
     prove every id in 0..recording.page + 1 {
-      any it in downloads { it.file == id }
+      any it in arrivals { it.file == id }
     }
   }
 }

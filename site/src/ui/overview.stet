@@ -13,7 +13,7 @@ pub view Overview() {
     <p>"Choose any row to have its waits explained."</p>
   </header>
   <Notes/>
-  if paint.last_blocker(study.recording, study.recorded.downloads) is some(blocker) {
+  if paint.last_blocker(study.recording, study.recorded.arrivals) is some(blocker) {
     <FileList
       title="The first paint waited for this chain"
       class="chain"
