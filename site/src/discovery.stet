@@ -1,5 +1,6 @@
 // When a file is needed, once the files that ask for it have moved.
 import ./download { Arrival, Download, FileId, Ms, arrivals_of }
+import ./fixes { hint_time }
 import ./recording { Recording }
 
 // A file is `used` once it has started and is needed, and has asked for its own files.
@@ -222,20 +223,34 @@ pub proof fn askers_come_first(arrivals: [Arrival], recording: Recording, struck
   }
 }
 
-// Each download is from its own host, and is found when it's needed. The browser holds it back for
-// just as long as it did in the recording.
+// Each download is found when it's needed, or at the hint time if it's preloaded and that's sooner.
 pub spec fn finds_each_in_time(
   downloads: [Download],
   arrivals: [Arrival],
   recording: Recording,
+  preloaded: [FileId],
 ) -> Bool {
+  every it in downloads {
+    every arrival in arrivals {
+      if arrival.file == it.file {
+        arrival == it.arrival(arrival.needed)
+          and it.found
+            == if preloaded.has(it.file) and hint_time(recording, downloads) is some(hint) {
+              min(hint, arrival.needed)
+            } else {
+              arrival.needed
+            }
+      }
+    }
+  }
+}
+
+// Each download is from its own host, and the browser holds it back for just as long as it did.
+pub spec fn keeps_hosts_and_holds(downloads: [Download], recording: Recording) -> Bool {
   every it in downloads {
     it.file < recording.files.size
       and it.host == recording.downloads[it.file].host
       and it.held() == recording.downloads[it.file].held()
-      and (any arrival in arrivals {
-        arrival == it.arrival(arrival.needed) and it.found == arrival.needed
-      })
   }
 }
 

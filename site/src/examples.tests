@@ -12,6 +12,23 @@ pub const library_twice = """
   tiles.json,lib.js,710,800
   """
 
+pub const script_chain = """
+  url,asked by,start,end,blocking
+  /,,0,100,yes
+  main.js,/,100,400,yes
+  view.js,main.js,410,600,yes
+  data.json,view.js,620,700,yes
+  first paint,750
+  """
+
+pub const late_font = """
+  url,asked by,found,start,first byte,end,limit
+  /,,0,0,60,200,2
+  site.css,/,80,80,150,300
+  font.woff2,site.css,300,300,350,450
+  first paint,320
+  """
+
 type Few = u8 where it <= 3
 type Brief = u8 where it <= 12
 

@@ -4,8 +4,14 @@ import ./recording { Recording }
 
 // The paint comes as long after its last blocker as it did in the recording. If none was recorded,
 // it's guessed to come at once. There's no paint without the page itself.
-pub fn first_paint(recording: Recording, recorded_paint: Ms?, arrivals: [Arrival]) -> Ms? {
-  claim if arrivals == arrivals_of(recording.downloads)
+pub fn first_paint(
+  recording: Recording,
+  recorded_paint: Ms?,
+  arrivals: [Arrival],
+  preloaded: [FileId],
+) -> Ms? {
+  claim if preloaded.is_empty()
+      and arrivals == arrivals_of(recording.downloads)
       and recording.page < arrivals.size
       and recorded_paint is not none {
     result == recorded_paint
@@ -18,7 +24,7 @@ pub fn first_paint(recording: Recording, recorded_paint: Ms?, arrivals: [Arrival
   spec was_due = last_needed(recording.page, recorded, blockers(recording, recorded))
   claim if result is some(painted) and has_one_page(recording.page, arrivals) {
     painted == max(
-      0,
+      last_preload_needed(recording, arrivals, preloaded),
       last_needed(recording.page, arrivals, blockers(recording, arrivals))
         + (recorded_paint else was_due)
         - was_due,
@@ -28,7 +34,27 @@ pub fn first_paint(recording: Recording, recorded_paint: Ms?, arrivals: [Arrival
   prove has_one_page(recording.page, recorded)
   then = try unblocked_at(recording, arrivals_of(recording.downloads))
   now = try unblocked_at(recording, arrivals)
-  max(0, (recorded_paint else then) + now - then)
+
+  // A paint that was before its page's first byte stays as far ahead of what it needs, but no
+  // preload may take it ahead of the need itself.
+  max(last_preload_needed(recording, arrivals, preloaded), (recorded_paint else then) + now - then)
+}
+
+// When the last of the preloaded files that block the paint is needed, or 0 if there are none.
+pub fn last_preload_needed(recording: Recording, arrivals: [Arrival], preloaded: [FileId]) -> Ms {
+  spec ids = blockers(recording, arrivals)
+  claim every it in arrivals {
+    if preloaded.has(it.file) and ids.has(it.file) { it.needed <= result }
+  }
+
+  claim result == 0
+    or (any it in arrivals {
+      preloaded.has(it.file) and ids.has(it.file) and it.needed == result
+    })
+
+  blocking = blockers(recording, arrivals)
+  arrivals.filter(it => preloaded.has(it.file) and blocking.has(it.file)).map(it => it.needed).max()
+    else 0
 }
 
 fn unblocked_at(recording: Recording, arrivals: [Arrival]) -> Ms? {

@@ -1,22 +1,36 @@
-// Plays a recording again without some of its files, in a model of a browser.
+// Plays a recording again without some of its files, or with fixes, in a model of a browser.
 import ./discovery { Needs }
 import ./download {
   Arrival, Download, FileId, HostId, Ms, arrivals_of, in_use, is_in_order, use_only_falls,
 }
+import ./fixes { hint_time }
 import ./recording { Recording, is_full, keeps_limits, waits_only_when_full }
 import ./setup { estimated_setup, has_due_setups }
 
 // The downloads are in the order that they start, and the arrivals in the order that they're used.
 pub data Played { downloads: List<Download>, arrivals: List<Arrival> }
 
-// `savings` has the time that's taken off each file's transfer.
-pub fn replay(recording: Recording, struck: [FileId], savings: [Ms]) -> Played {
+// `savings` has the time that's taken off each file's transfer. A preloaded file is downloaded even
+// if nothing asks for it, and then has no arrival.
+pub fn replay(
+  recording: Recording,
+  struck: [FileId],
+  preloaded: [FileId],
+  savings: [Ms],
+) -> Played {
   require savings.size == recording.files.size
+  require every file in preloaded { file < recording.files.size }
   claim discovery.has_only_what_is_asked_for(result.arrivals, recording, struck)
   claim discovery.has_all_that_is_asked_for(result.arrivals, recording, struck)
   claim discovery.needs_each_at_first_asking(result.arrivals, recording)
-  claim discovery.finds_each_in_time(result.downloads, result.arrivals, recording)
-  claim discovery.are_paired(result.downloads, result.arrivals)
+  claim discovery.finds_each_in_time(result.downloads, result.arrivals, recording, preloaded)
+  claim discovery.keeps_hosts_and_holds(result.downloads, recording)
+  claim if (every file in preloaded {
+    any it in result.arrivals { it.file == file }
+  }) {
+    discovery.are_paired(result.downloads, result.arrivals)
+  }
+
   claim is_in_order(result.downloads) and has_due_setups(result.downloads, recording)
   claim keeps_limits(result.downloads, recording.hosts)
     and waits_only_when_full(result.downloads, recording.hosts)
@@ -24,11 +38,11 @@ pub fn replay(recording: Recording, struck: [FileId], savings: [Ms]) -> Played {
     it.is_move_of(recording.downloads[it.file], savings[it.file])
   }
 
-  claim if changes_nothing(struck, savings) {
+  claim if changes_nothing(struck, preloaded, savings) {
     result.downloads == recording.downloads and result.arrivals == arrivals_of(recording.downloads)
   }
 
-  var browser = Browser(recording, struck)
+  var browser = Browser(recording, struck, preloaded)
   loop {
     decreases (browser.unstarted(), max(0, browser.last_change() - browser.now))
     invariant identical(browser.recording, recording) and browser.needs.struck == struck
@@ -36,26 +50,38 @@ pub fn replay(recording: Recording, struck: [FileId], savings: [Ms]) -> Played {
       it.is_move_of(recording.downloads[it.file], savings[it.file])
     }
 
-    invariant if changes_nothing(struck, savings) { browser.is_on_track() }
+    invariant if changes_nothing(struck, preloaded, savings) { browser.is_on_track() }
 
-    if browser.next_to_start() is some(file) {
+    if preloaded.first_where(file => browser.can_use(file)) is some(file) {
+      browser.use(file)
+    } else if browser.next_to_start() is some(file) {
       browser.start(file, savings[file])
+
+      // Any other file was found because it's needed.
+      if not preloaded.has(file) { browser.use(file) }
     } else if not browser.wait() {
       return Played { downloads: browser.started, arrivals: browser.needs.arrivals }
     }
   }
 }
 
-spec fn changes_nothing(struck: [FileId], savings: [Ms]) -> Bool {
-  struck.is_empty() and (every ms in savings { ms == 0 })
+spec fn changes_nothing(struck: [FileId], preloaded: [FileId], savings: [Ms]) -> Bool {
+  struck.is_empty() and preloaded.is_empty() and (every ms in savings { ms == 0 })
 }
 
 // Its clock only moves forward, and each download starts at `now`.
-type Browser { recording: read Recording, needs: Needs, started: List<Download> = [], now: Ms = 0 }
+type Browser {
+  recording: read Recording,
+  preloaded: [FileId],
+  needs: Needs,
+  started: List<Download> = [],
+  by_file: List<Download?>,
+  hint: Ms? = none,
+  now: Ms = 0,
+}
   claim identical(@needs.recording, @recording)
   claim every it in @started { it.start <= @now }
-  claim discovery.finds_each_in_time(@started, @needs.arrivals, @recording)
-  claim discovery.are_paired(@started, @needs.arrivals)
+  claim discovery.keeps_hosts_and_holds(@started, @recording)
   claim is_in_order(@started) and has_due_setups(@started, @recording)
   claim keeps_limits(@started, @recording.hosts)
   claim waits_only_when_full(@started, @recording.hosts)
@@ -67,11 +93,12 @@ type Browser { recording: read Recording, needs: Needs, started: List<Download> 
     }
   }
 
-fn Browser.new(recording: Recording, struck: [FileId]) -> Browser {
+fn Browser.new(recording: Recording, struck: [FileId], preloaded: [FileId]) -> Browser {
   claim identical(result.recording, recording) and result.needs.struck == struck
   claim if struck.is_empty() { result.is_on_track() }
 
-  Browser { recording, needs: Needs(recording, struck) }
+  by_file = List<Download?>.filled(recording.files.size, none)
+  Browser { recording, preloaded, needs: Needs(recording, struck), by_file }
 }
 
 // So far it has done just what was recorded.
@@ -83,17 +110,33 @@ spec fn Browser.is_on_track(self) -> Bool {
     and (done == recorded.size or @now <= recorded[done].start)
 }
 
+// When the file is discovered, as far as is known by now.
+fn Browser.found_at(self, file: FileId) -> Ms? {
+  hint = if @preloaded.has(file) { @hint } else { none }
+  match @needs.statuses[file] {
+    :struck_out => none
+    :unasked => hint
+    :needed(moment) | :used(moment) => min(moment, hint else moment)
+  }
+}
+
 // It's none unless the file has been found and hasn't started.
 fn Browser.ready_at(self, file: FileId) -> Ms? {
-  :needed(moment) = @needs.statuses[file] else return none
-  moment + @recording.downloads[file].held()
+  if @by_file[file] is not none { return none }
+  (try @found_at(file)) + @recording.downloads[file].held()
 }
+
+fn Browser.can_use(self, file: FileId) -> Bool {
+  @by_file[file] is not none and @needs.statuses[file] is :needed(moment) and moment <= @now
+}
+
+fn Browser.use(edit self, file: FileId) { @needs.use(@by_file[file] else panic("it has started")) }
 
 spec fn Browser.can_start(self, file: FileId) -> Bool {
   if file >= @needs.statuses.size { return false }
   recorded = @recording.downloads[file]
-  @needs.statuses[file] is :needed(moment)
-    and moment + recorded.held() <= @now
+  @ready_at(file) is some(ready)
+    and ready <= @now
     and in_use(@started, recorded.host, @now) < @recording.hosts[recorded.host].limit
 }
 
@@ -130,18 +173,19 @@ fn Browser.start(edit self, file: FileId, saving: Ms) {
   claim if (old self).is_on_track() and saving == 0 { @is_on_track() }
 
   proof starts_as_recorded(self, file)
-  :needed(found) = @needs.statuses[file] else never
+  found = @found_at(file) else never
   recorded = @recording.downloads[file]
   setup = estimated_setup(@recording, recorded, @started, @now)
   download = recorded.moved(found, @now, setup, saving)
 
   proof use_only_falls(@started, download.host, @now)
-  @needs.use(download)
   @started.push(download)
+  @by_file[file] = download
+  if file == @recording.page { @hint = hint_time(@recording, @started) }
 }
 
-// Moves on to when a file is next ready or a connection is next freed. Returns false if neither
-// will happen again.
+// Moves on to when a file is next ready, a preloaded one is next needed or a connection is next
+// freed. Returns false if none of those will happen again.
 fn Browser.wait(edit self) -> Bool {
   proved require every file in 0..@needs.statuses.size { not @can_start(file) }
   claim identical(@recording, old @recording) and @needs.struck == old @needs.struck
@@ -201,6 +245,12 @@ fn Browser.next_change(self) -> Ms? {
 
   for file in 0..@needs.statuses.size {
     if @ready_at(file) is some(ready) and ready > @now { next = min(ready, next else ready) }
+  }
+
+  for file in @preloaded {
+    if @needs.statuses[file] is :needed(moment) and moment > @now {
+      next = min(moment, next else moment)
+    }
   }
 
   next

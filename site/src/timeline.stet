@@ -2,6 +2,7 @@
 import ./bandwidth { may_gain, removed_beside }
 import ./discovery { has_all_that_is_asked_for, has_only_what_is_asked_for }
 import ./download { Arrival, Download, FileId, Ms, arrivals_of, finish }
+import ./fixes { Fix }
 import ./load { Load }
 import ./paint
 import ./recording { Recording, keeps_limits, waits_only_when_full }
@@ -18,29 +19,48 @@ pub data Timeline {
 
 pub fn recorded(load: Load) -> Timeline {
   downloads = load.recording.downloads
-  timeline(load, Played { downloads, arrivals: arrivals_of(downloads) })
+  timeline(load, Played { downloads, arrivals: arrivals_of(downloads) }, [])
 }
 
-// The load without the struck files. These claims are the rules in SPEC.md and README.md.
-pub fn estimate(load: Load, struck: [FileId]) -> Timeline {
+// The load without the struck files, and with the fixes. These claims are the rules in SPEC.md and
+// README.md.
+pub fn estimate(load: Load, struck: [FileId], fixes: [Fix] = []) -> Timeline {
+  require every fix in fixes { fix.suits(load.recording) }
   claim terminates
   claim has_only_what_is_asked_for(result.arrivals, load.recording, struck)
   claim has_all_that_is_asked_for(result.arrivals, load.recording, struck)
   claim discovery.needs_each_at_first_asking(result.arrivals, load.recording)
-  claim discovery.finds_each_in_time(result.downloads, result.arrivals, load.recording)
+  spec preloads = result.arrivals.map(it => it.file).filter(file => fixes.has(:preload(file)))
+  claim discovery.finds_each_in_time(result.downloads, result.arrivals, load.recording, preloads)
+  claim discovery.keeps_hosts_and_holds(result.downloads, load.recording)
   claim discovery.are_paired(result.downloads, result.arrivals)
   claim keeps_limits(result.downloads, load.recording.hosts)
   claim waits_only_when_full(result.downloads, load.recording.hosts)
-  claim if struck.is_empty() {
+  claim if struck.is_empty() and fixes.is_empty() {
     result.downloads == load.recording.downloads and result == recorded(load)
   }
 
-  // However discovery is modeled, a file never starts before a byte has come of one that asks for
-  // it.
+  // However discovery is modeled, a file never starts before one that asks for it is needed and a
+  // byte of that has come, unless it's preloaded and a byte of the page has.
   claim every it in result.downloads {
     askers = load.recording.files[it.file].askers
     askers.is_empty()
-      or (any asker in result.downloads { askers.has(asker.file) and asker.first_byte <= it.start })
+      or (any asker in result.downloads {
+        askers.has(asker.file)
+          and asker.first_byte <= it.start
+          and (any used in result.arrivals { used.file == asker.file and used.needed <= it.start })
+      })
+      or (fixes.has(:preload(it.file))
+        and (any page in result.downloads {
+          page.file == load.recording.page and page.first_byte <= it.start
+        }))
+  }
+
+  // Nor is any file needed before one that asks for it, so a preloaded one asks for nothing early.
+  claim every it in result.arrivals {
+    askers = load.recording.files[it.file].askers
+    askers.is_empty()
+      or (any asker in result.arrivals { askers.has(asker.file) and asker.needed <= it.needed })
   }
 
   // However connections are counted, no more downloads are under way on a host than it allows.
@@ -96,24 +116,42 @@ pub fn estimate(load: Load, struck: [FileId]) -> Timeline {
   }
 
   claim if result.first_paint is some(painted) {
-    painted == max(0, paint.last_needed(page, result.arrivals, blocking) + delay)
+    painted == max(
+      paint.last_preload_needed(load.recording, result.arrivals, preloads),
+      paint.last_needed(page, result.arrivals, blocking) + delay,
+    )
   }
 
   // However the paint is modeled, it doesn't come before what it needs unless the table's did. Nor
-  // does it come longer after the whole load than it did after its last blocker.
+  // does it come longer after the whole load, or a preloaded file's need, than it did after its
+  // last blocker.
   claim if result.first_paint is some(painted) and delay >= 0 {
-    painted <= result.finish + delay
+    (painted <= result.finish + delay
+        or (any it in result.arrivals {
+          fixes.has(:preload(it.file)) and painted == it.needed + delay
+        }))
       and (every it in result.downloads {
         (it.file != page or it.first_byte <= painted)
           and (not blocking.has(it.file) or it.end <= painted)
       })
   }
 
-  // The first replay shows which files go, and the second gives their bandwidth to the rest.
+  // Whatever the table's paint did, it never comes before a preloaded blocker is needed.
+  claim every it in result.arrivals {
+    if fixes.has(:preload(it.file))
+        and blocking.has(it.file)
+        and result.first_paint is some(painted) {
+      it.needed <= painted
+    }
+  }
+
+  // The first replay shows which files go. The second gives their bandwidth to the rest, and has
+  // the fixes.
   recording = load.recording
-  first = replay(recording, struck, List.filled(recording.files.size, Ms(0)))
+  first = replay(recording, struck, [], List.filled(recording.files.size, Ms(0)))
   kept = first.arrivals.map(it => it.file)
-  second = replay(recording, struck, bandwidth.time_freed(recording, kept))
+  preloaded = kept.filter(file => fixes.has(:preload(file)))
+  second = replay(recording, struck, preloaded, bandwidth.time_freed(recording, kept))
   proof setup.setups_are_bounded(second.downloads, recording)
   proof setup.first_download_connects(second.downloads, recording)
   proof page_stays_unless_struck(second.arrivals, recording, struck)
@@ -129,15 +167,15 @@ pub fn estimate(load: Load, struck: [FileId]) -> Timeline {
       == removed_beside(recording, was, second.downloads.map(left => left.file))
   }
 
-  timeline(load, second)
+  timeline(load, second, preloaded)
 }
 
-fn timeline(load: Load, played: Played) -> Timeline {
+fn timeline(load: Load, played: Played, preloaded: [FileId]) -> Timeline {
   Played { downloads, arrivals } = played
   Timeline {
     downloads,
     arrivals,
-    first_paint: paint.first_paint(load.recording, load.recorded_paint, arrivals),
+    first_paint: paint.first_paint(load.recording, load.recorded_paint, arrivals, preloaded),
     finish: finish(downloads),
     bytes: downloads.sum(it => load.recording.files[it.file].bytes),
   }

@@ -1,0 +1,90 @@
+import ./examples { late_font, script_chain }
+import ./load { read_load }
+import ./timeline { Timeline, estimate }
+
+fn fixed(table: Str, fixes: [Fix], struck: [FileId] = []) -> Timeline {
+  estimate(read_load(table), struck, fixes)
+}
+
+// Each download's start and end, in the table's order.
+fn runs(timeline: Timeline) -> List<Text> {
+  timeline.downloads.sorted_by(it => it.file).map(it => "{it.start}-{it.end}")
+}
+
+fn needed(timeline: Timeline) -> List<Ms> {
+  timeline.arrivals.sorted_by(it => it.file).map(it => it.needed)
+}
+
+test "a preloaded file comes early, and asks for nothing until it's needed" {
+  one = fixed(script_chain, [:preload(2)])
+  expect runs(one) == ["0-100", "100-400", "100-290", "430-510"]
+  expect needed(one) == [0, 100, 410, 430] and one.first_paint == 560
+
+  both = fixed(script_chain, [:preload(2), :preload(3)])
+  expect runs(both) == ["0-100", "100-400", "100-290", "100-180"]
+  expect needed(both) == [0, 100, 410, 430] and both.first_paint == 480 and both.finish == 400
+  expect fixed(script_chain, [:preload(3)]).first_paint == 670
+}
+
+test "a preloaded file goes if nothing that's left asks for it" {
+  left = fixed(script_chain, [:preload(2)], struck: [1])
+  expect runs(left) == ["0-100"] and left.first_paint == 150
+}
+
+test "a preload can take the connection that a blocker had" {
+  crowded = fixed(late_font, [:preload(2)])
+  expect runs(crowded) == ["0-200", "200-420", "60-210"] and crowded.first_paint == 440
+}
+
+test "the page and its redirects can't be preloaded, and the hint time is the page's" {
+  table = """
+    url,asked by,start,first byte,end
+    /,,0,40,50
+    en.html,/,50,120,200
+    site.css,en.html,200,250,300
+    """
+  recording = read_load(table).recording
+  expect [0, 1, 2, 3].map(id => Fix.preload(FileId(id)).suits(recording))
+    == [false, false, true, false]
+  expect runs(fixed(table, [:preload(2)]))[2] == "120-220"
+}
+
+test "a preloaded file keeps its hold, and a sooner discovery" {
+  table = """
+    url,asked by,found,start,end
+    /,,0,0,100
+    a.css,/,40,40,90
+    b.png,a.css,200,230,300
+    """
+  expect runs(fixed(table, [:preload(1), :preload(2)])) == ["0-100", "40-90", "130-200"]
+}
+
+test "a file that loads by itself is preloaded only while there's a page" {
+  table = "url,start,end\n/,0,100\na.js,300,400"
+  expect runs(fixed(table, [:preload(1)])) == ["0-100", "100-200"]
+  expect fixed(table, [:preload(1)]).first_paint == 300
+  expect runs(fixed(table, [:preload(1)], struck: [0])) == ["300-400"]
+}
+
+test "a preloaded file that's read as it comes in asks as far past its need, or at its end" {
+  table = """
+    url,asked by,start,first byte,end
+    /,,0,50,100
+    feed.json,/,200,210,500
+    a.png,feed.json,240,250,260
+    b.png,feed.json,450,460,470
+    """
+  expect runs(fixed(table, [:preload(1)])) == ["0-100", "50-350", "230-250", "350-370"]
+}
+
+test "a paint that was before the page's first byte still waits for a preloaded blocker's need" {
+  table = """
+    url,asked by,start,first byte,end,blocking
+    /,,0,200,210
+    a.js,,10,10,20,no
+    b.js,,10,10,900,no
+    lib.js,a.js + b.js,20,20,30,yes
+    first paint,50
+    """
+  expect fixed(table, [:preload(3)], struck: [1]).first_paint == 900
+}
