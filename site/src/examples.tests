@@ -29,6 +29,15 @@ pub const late_font = """
   first paint,320
   """
 
+pub const three_hosts = """
+  url,asked by,start,setup,first byte,end,protocol
+  //shop.example/,,0,50,100,150
+  //cdn.example/a.js,shop.example,160,100,300,400,h2
+  //cdn.example/b.js,shop.example,200,60,300,500,h2
+  //api.example/c.json,b.js,500,120,650,700
+  //api.example/d.json,c.json,730,0,760,800
+  """
+
 type Few = u8 where it <= 3
 type Brief = u8 where it <= 12
 

@@ -1,4 +1,4 @@
-import ./examples { late_font, script_chain }
+import ./examples { late_font, script_chain, three_hosts }
 import ./load { read_load }
 import ./timeline { Timeline, estimate }
 
@@ -9,6 +9,10 @@ fn fixed(table: Str, fixes: [Fix], struck: [FileId] = []) -> Timeline {
 // Each download's start and end, in the table's order.
 fn runs(timeline: Timeline) -> List<Text> {
   timeline.downloads.sorted_by(it => it.file).map(it => "{it.start}-{it.end}")
+}
+
+fn setups(timeline: Timeline) -> List<Ms> {
+  timeline.downloads.sorted_by(it => it.file).map(it => it.setup())
 }
 
 fn needed(timeline: Timeline) -> List<Ms> {
@@ -87,4 +91,53 @@ test "a paint that was before the page's first byte still waits for a preloaded 
     first paint,50
     """
   expect fixed(table, [:preload(3)], struck: [1]).first_paint == 900
+}
+
+test "a host's first download waits only for what's left of a preconnect" {
+  cdn = fixed(three_hosts, [:preconnect(1)])
+  expect setups(cdn) == [50, 40, 0, 120, 0]
+  expect runs(cdn) == ["0-150", "160-340", "200-440", "440-640", "670-740"] and cdn.finish == 740
+
+  api = fixed(three_hosts, [:preconnect(2)])
+  expect setups(api) == [50, 100, 60, 0, 0] and runs(api)[3..] == ["500-580", "610-680"]
+}
+
+test "a preconnect opens just one connection" {
+  one = fixed(three_hosts.replace(",h2", "").replace("200,60", "200,100"), [:preconnect(1)])
+  expect setups(one)[1..3] == [40, 100] and runs(one)[1..3] == ["160-340", "200-500"]
+}
+
+test "only a host with a recorded setup can be preconnected to, and not the page's or the cache" {
+  recording = read_load("""
+    url,start,setup,end,size
+    //shop/,0,50,100
+    //cdn/a.js,100,50,200
+    //open/b.js,100,0,200
+    //cdn/c.js,100,5,200,(disk cache)
+    """).recording
+  expect [0, 1, 2, 3, 4].filter(id => Fix.preconnect(HostId(id)).suits(recording)) == [1]
+}
+
+test "a preconnect never makes the first download wait longer, and does nothing without the page" {
+  table = """
+    url,start,setup,end
+    //shop/,0,0,100
+    //cdn/a.js,{each(60, 110)},30,300
+    //cdn/b.js,200,90,400
+    //font/c.woff2,500,80,600
+    """
+  both: List<Fix> = [:preconnect(1), :preconnect(2)]
+  expect setups(fixed(table, both))[1] == 30 and setups(fixed(table, both))[3] == 0
+  expect fixed(table, both, struck: [0]) == fixed(table, [], struck: [0])
+}
+
+test "a preconnected connection that the first download didn't need is idle once it's set up" {
+  (start, setup) = each((179, 80), (180, 0))
+  first = each("100,0", "50,80")
+  table = "url,start,setup,end\n//shop/,0,0,100\n//cdn/a.js,{first},400\n//cdn/b.js,{start},80,400"
+  expect setups(fixed(table, [:preconnect(1)]))[2] == setup
+}
+
+test "a preloaded file on a preconnected host waits out the whole setup" {
+  expect setups(fixed(three_hosts, [:preload(4), :preconnect(2)]))[3..] == [0, 120]
 }

@@ -16,6 +16,7 @@ pub fn replay(
   recording: Recording,
   struck: [FileId],
   preloaded: [FileId],
+  preconnected: [HostId],
   savings: [Ms],
 ) -> Played {
   require savings.size == recording.files.size
@@ -31,18 +32,18 @@ pub fn replay(
     discovery.are_paired(result.downloads, result.arrivals)
   }
 
-  claim is_in_order(result.downloads) and has_due_setups(result.downloads, recording)
+  claim is_in_order(result.downloads) and has_due_setups(result.downloads, recording, preconnected)
   claim keeps_limits(result.downloads, recording.hosts)
     and waits_only_when_full(result.downloads, recording.hosts)
   claim every it in result.downloads {
     it.is_move_of(recording.downloads[it.file], savings[it.file])
   }
 
-  claim if changes_nothing(struck, preloaded, savings) {
+  claim if changes_nothing(struck, preloaded, preconnected, savings) {
     result.downloads == recording.downloads and result.arrivals == arrivals_of(recording.downloads)
   }
 
-  var browser = Browser(recording, struck, preloaded)
+  var browser = Browser(recording, struck, preloaded, preconnected)
   loop {
     decreases (browser.unstarted(), max(0, browser.last_change() - browser.now))
     invariant identical(browser.recording, recording) and browser.needs.struck == struck
@@ -50,7 +51,7 @@ pub fn replay(
       it.is_move_of(recording.downloads[it.file], savings[it.file])
     }
 
-    invariant if changes_nothing(struck, preloaded, savings) { browser.is_on_track() }
+    invariant if changes_nothing(struck, preloaded, preconnected, savings) { browser.is_on_track() }
 
     if preloaded.first_where(file => browser.can_use(file)) is some(file) {
       browser.use(file)
@@ -65,14 +66,23 @@ pub fn replay(
   }
 }
 
-spec fn changes_nothing(struck: [FileId], preloaded: [FileId], savings: [Ms]) -> Bool {
-  struck.is_empty() and preloaded.is_empty() and (every ms in savings { ms == 0 })
+spec fn changes_nothing(
+  struck: [FileId],
+  preloaded: [FileId],
+  preconnected: [HostId],
+  savings: [Ms],
+) -> Bool {
+  struck.is_empty()
+    and preloaded.is_empty()
+    and preconnected.is_empty()
+    and (every ms in savings { ms == 0 })
 }
 
 // Its clock only moves forward, and each download starts at `now`.
 type Browser {
   recording: read Recording,
   preloaded: [FileId],
+  preconnected: [HostId],
   needs: Needs,
   started: List<Download> = [],
   by_file: List<Download?>,
@@ -82,7 +92,7 @@ type Browser {
   claim identical(@needs.recording, @recording)
   claim every it in @started { it.start <= @now }
   claim discovery.keeps_hosts_and_holds(@started, @recording)
-  claim is_in_order(@started) and has_due_setups(@started, @recording)
+  claim is_in_order(@started) and has_due_setups(@started, @recording, @preconnected)
   claim keeps_limits(@started, @recording.hosts)
   claim waits_only_when_full(@started, @recording.hosts)
   claim every file, status in @needs.statuses {
@@ -93,12 +103,17 @@ type Browser {
     }
   }
 
-fn Browser.new(recording: Recording, struck: [FileId], preloaded: [FileId]) -> Browser {
+fn Browser.new(
+  recording: Recording,
+  struck: [FileId],
+  preloaded: [FileId],
+  preconnected: [HostId],
+) -> Browser {
   claim identical(result.recording, recording) and result.needs.struck == struck
   claim if struck.is_empty() { result.is_on_track() }
 
   by_file = List<Download?>.filled(recording.files.size, none)
-  Browser { recording, preloaded, needs: Needs(recording, struck), by_file }
+  Browser { recording, preloaded, preconnected, needs: Needs(recording, struck), by_file }
 }
 
 // So far it has done just what was recorded.
@@ -175,7 +190,8 @@ fn Browser.start(edit self, file: FileId, saving: Ms) {
   proof starts_as_recorded(self, file)
   found = @found_at(file) else never
   recorded = @recording.downloads[file]
-  setup = estimated_setup(@recording, recorded, @started, @now)
+  hint = if @preconnected.has(recorded.host) { @hint } else { none }
+  setup = estimated_setup(@recording, recorded, @started, @now, hint)
   download = recorded.moved(found, @now, setup, saving)
 
   proof use_only_falls(@started, download.host, @now)

@@ -2,7 +2,7 @@
 import ./bandwidth { may_gain, removed_beside }
 import ./discovery { has_all_that_is_asked_for, has_only_what_is_asked_for }
 import ./download { Arrival, Download, FileId, Ms, arrivals_of, finish }
-import ./fixes { Fix }
+import ./fixes { Fix, preconnected_hosts }
 import ./load { Load }
 import ./paint
 import ./recording { Recording, keeps_limits, waits_only_when_full }
@@ -70,11 +70,11 @@ pub fn estimate(load: Load, struck: [FileId], fixes: [Fix] = []) -> Timeline {
     }
   }
 
-  claim setup.has_due_setups(result.downloads, load.recording)
+  claim setup.has_due_setups(result.downloads, load.recording, preconnected_hosts(fixes))
 
   // However setup is modeled, it's not saved just by striking out the download that paid for it.
   // Nor does it grow past the host's usual setup, which is one that was recorded.
-  claim setup.opens_each_host(result.downloads, load.recording)
+  claim setup.opens_each_host(result.downloads, load.recording, preconnected_hosts(fixes))
   claim every it in result.downloads {
     it.setup()
       <= max(load.recording.downloads[it.file].setup(), load.recording.hosts[it.host].usual_setup)
@@ -148,12 +148,13 @@ pub fn estimate(load: Load, struck: [FileId], fixes: [Fix] = []) -> Timeline {
   // The first replay shows which files go. The second gives their bandwidth to the rest, and has
   // the fixes.
   recording = load.recording
-  first = replay(recording, struck, [], List.filled(recording.files.size, Ms(0)))
+  first = replay(recording, struck, [], [], List.filled(recording.files.size, Ms(0)))
   kept = first.arrivals.map(it => it.file)
   preloaded = kept.filter(file => fixes.has(:preload(file)))
-  second = replay(recording, struck, preloaded, bandwidth.time_freed(recording, kept))
-  proof setup.setups_are_bounded(second.downloads, recording)
-  proof setup.first_download_connects(second.downloads, recording)
+  preconnected = preconnected_hosts(fixes)
+  second = replay(recording, struck, preloaded, preconnected, bandwidth.time_freed(recording, kept))
+  proof setup.setups_are_bounded(second.downloads, recording, preconnected)
+  proof setup.first_download_connects(second.downloads, recording, preconnected)
   proof page_stays_unless_struck(second.arrivals, recording, struck)
   proof discovery.askers_come_first(second.arrivals, recording, struck)
   proof discovery.same_files_stay(first.arrivals, second.arrivals, recording, struck)
