@@ -1,6 +1,7 @@
 // How fast bytes arrived. A table doesn't say how a file's bytes were spread between its first and
 // its last, so they're taken to come evenly.
 import ./download { Download, FileId, Ms }
+import ./fixes { Fix, new_size, size_with }
 import ./recording { Recording, Resource }
 
 // A stretch of time in which `rate` bytes arrive each millisecond.
@@ -39,51 +40,141 @@ pub fn bytes_between(files: [Resource], downloads: [Download], from: Ms, to: Ms)
   bytes
 }
 
-// For each file, how much sooner it would arrive if only `kept` were downloaded. While the line was
-// busy, the share that the others had goes to those that are left. At other times something else
-// was the limit, so nothing is gained.
-pub fn time_freed(recording: Recording, kept: [FileId]) -> List<Ms> {
+// For each file, how much sooner it would arrive if only `kept` were downloaded, at their new
+// sizes. A shrunk file has the end of its transfer cut off. While the line was busy, the share that
+// those ends and the other files had goes to what's left. At other times something else was the
+// limit, so nothing is gained.
+pub fn time_freed(recording: Recording, kept: [FileId], fixes: [Fix] = []) -> List<Ms> {
+  require every fix in fixes { fix.suits(recording) }
   claim result.size == recording.downloads.size
-  claim if (every it in recording.downloads { kept.has(it.file) }) {
+  claim if fixes.is_empty() and (every it in recording.downloads { kept.has(it.file) }) {
     every ms in result { ms == 0 }
   }
 
   spec rate = usual_rate(flows(recording.files, recording.downloads))
   claim every id, it in recording.downloads {
-    may_gain(recording.files[id], result[id], removed_beside(recording, it, kept), rate)
+    may_save(recording, it, result[id], kept, fixes, rate)
   }
 
-  removed = recording.downloads.filter(it => not kept.has(it.file))
-  if removed.is_empty() { return List.filled(recording.downloads.size, Ms(0)) }
+  if recording.downloads.all(it => kept.has(it.file) and new_size(fixes, it.file) is none) {
+    return List.filled(recording.downloads.size, Ms(0))
+  }
 
   all = flows(recording.files, recording.downloads)
   usual = usual_rate(all)
-  busy = all.filter(flow => flow.rate > 0.0 and flow.rate >= busy_share * usual)
-  shares = busy.map(flow => (flow, rate_at(recording.files, removed, flow.from) / flow.rate))
+  cuts = recording.downloads.map(
+    it => cut(recording.files[it.file], it, size_with(fixes, recording, it.file), usual)
+  )
+  freed = recording.downloads
+    .map(it => Flow {
+      from: if kept.has(it.file) { it.end - cuts[it.file] } else { it.first_byte },
+      to: it.end,
+      rate: F64(recording.files[it.file].bytes) / F64(it.transfer()),
+    })
+    .filter(part => part.from < part.to)
+
+  var busy = all.filter(flow => flow.rate > 0.0 and flow.rate >= busy_share * usual)
+  for it in recording.downloads {
+    if cuts[it.file] > 0 { busy = split_at(busy, it.end - cuts[it.file]) }
+  }
+
+  shares = busy.map(flow => (flow, rate_of(freed, flow.from) / flow.rate))
   recording.downloads.map(it => {
-    beside = removed.count(other => other.first_byte < it.end and it.first_byte < other.end)
-    prove beside == removed_beside(recording, it, kept)
-    file = recording.files[it.file]
-    if beside == 0 or file.bytes == 0 { return 0 }
-    ms = gain(it, shares)
-    if file.has_first_byte { ms } else { min(ms, cap(file.bytes, beside, usual)) }
+    left = Download { ..it, end: it.end - cuts[it.file] }
+    beside = freed.count(part => part.from < left.end and left.first_byte < part.to)
+    bytes = size_with(fixes, recording, it.file)
+    if beside == 0 or bytes == 0 { return cuts[it.file] }
+    ms = gain(left, shares)
+    cuts[it.file]
+      + if recording.files[it.file].has_first_byte {
+        ms
+      } else {
+        min(ms, cap(bytes, beside, usual))
+      }
   })
 }
 
-// How many downloads that aren't kept had a transfer that overlapped this one's in the recording.
-pub spec fn removed_beside(recording: Recording, recorded: Download, kept: [FileId]) -> Size {
-  recording.downloads.count(
-    it => not kept.has(it.file)
-      and max(it.first_byte, recorded.first_byte) < min(it.end, recorded.end)
-  )
+// What's cut from the end of a file's transfer if it's shrunk to `bytes`. With no first byte, most
+// of that transfer may have been a wait for the server, which a smaller file has too.
+fn cut(file: Resource, recorded: Download, bytes: Size, rate: F64) -> Ms {
+  if bytes >= file.bytes { return 0 }
+  saved = file.bytes - bytes
+  share = min((recorded.transfer() * saved + file.bytes / 2) / file.bytes, recorded.transfer() - 1)
+  if file.has_first_byte { share } else { min(share, cap(saved, 1, rate)) }
 }
 
-// A file gains nothing unless it has bytes and a removed download ran beside it. If its row has no
-// first byte, it gains no more for each of those than the time that its own bytes take at `rate`,
-// rounded last.
-pub spec fn may_gain(file: Resource, ms: Int, beside: Size, rate: F64) -> Bool {
-  if beside == 0 or file.bytes == 0 { return ms == 0 }
-  file.has_first_byte or ms <= (F64(file.bytes * beside) / rate).round().to_int_clamped(0)
+// The saved share of the transfer, to the nearest millisecond, but less than all of it. If the row
+// has no first byte, it's no more than the time that the saved bytes take at `rate`.
+pub spec fn cut_due(recording: Recording, recorded: Download, fixes: [Fix], rate: F64) -> Int {
+  file = recording.files.get(recorded.file) else return 0
+  bytes = new_size(fixes, recorded.file) else return 0
+  if bytes >= file.bytes { return 0 }
+  (saved, transfer) = (file.bytes - bytes, recorded.end - recorded.first_byte)
+  share = min(transfer - 1, (2 * transfer * saved + file.bytes) / (2 * file.bytes))
+  if file.has_first_byte {
+    share
+  } else {
+    min(share, (F64(saved) / rate).round().to_int_clamped(0))
+  }
+}
+
+// How many downloads that aren't kept, or ends that are cut off, overlapped what's left of this
+// one's transfer in the recording.
+pub spec fn freed_beside(
+  recording: Recording,
+  recorded: Download,
+  kept: [FileId],
+  fixes: [Fix],
+  rate: F64,
+) -> Size {
+  end = recorded.end - cut_due(recording, recorded, fixes, rate)
+  recording.downloads.count(it => {
+    from = if kept.has(it.file) {
+      it.end - cut_due(recording, it, fixes, rate)
+    } else {
+      it.first_byte
+    }
+
+    max(from, recorded.first_byte) < min(it.end, end)
+  })
+}
+
+// A file saves its cut, and gains nothing more unless it has bytes and some were freed beside it.
+// If its row has no first byte, it gains no more for each download that freed them than the time
+// that its own bytes now take at `rate`, rounded last.
+pub spec fn may_save(
+  recording: Recording,
+  recorded: Download,
+  ms: Int,
+  kept: [FileId],
+  fixes: [Fix],
+  rate: F64,
+) -> Bool {
+  file = recording.files.get(recorded.file) else return false
+  bytes = new_size(fixes, recorded.file) else file.bytes
+  gained = ms - cut_due(recording, recorded, fixes, rate)
+  beside = freed_beside(recording, recorded, kept, fixes, rate)
+  if beside == 0 or bytes == 0 { return gained == 0 }
+  gained >= 0
+    and (file.has_first_byte or gained <= (F64(bytes * beside) / rate).round().to_int_clamped(0))
+}
+
+fn split_at(all: [Flow], moment: Ms) -> List<Flow> {
+  all.flat_map(it => if it.from < moment < it.to {
+    [Flow { ..it, to: moment }, Flow { ..it, from: moment }].list()
+  } else {
+    [it].list()
+  })
+}
+
+// The parts may overlap.
+fn rate_of(parts: [Flow], moment: Ms) -> F64 {
+  var rate = 0.0
+  for part in parts {
+    if part.from <= moment < part.to { rate += part.rate }
+  }
+
+  rate
 }
 
 fn gain(download: Download, shares: [(Flow, F64)]) -> Ms {

@@ -38,6 +38,13 @@ pub const three_hosts = """
   //api.example/d.json,c.json,730,0,760,800
   """
 
+pub const heavy_pair = """
+  url,asked by,size,start,first byte,end
+  /,,10 kB,0,50,100
+  hero.jpg,/,500 kB,100,200,1200
+  app.js,/,500 kB,100,200,1200
+  """
+
 type Few = u8 where it <= 3
 type Brief = u8 where it <= 12
 

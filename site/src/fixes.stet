@@ -2,7 +2,7 @@
 import ./download { Download, FileId, HostId, Ms }
 import ./recording { Recording, cache_host }
 
-pub type Fix = preload(FileId) | preconnect(HostId)
+pub type Fix = preload(FileId) | preconnect(HostId) | shrink(file: FileId, bytes: Size)
 
 // Whether this load can take the fix.
 pub fn Fix.suits(self, recording: Recording) -> Bool {
@@ -12,6 +12,7 @@ pub fn Fix.suits(self, recording: Recording) -> Bool {
       and host.usual_setup > 0
       and host.name != cache_host
       and id != recording.downloads.get(recording.page)?.host
+    :shrink(file, bytes) => 0 < bytes < (recording.files.get(file)?.bytes else 0)
   }
 }
 
@@ -25,4 +26,23 @@ pub fn preconnected_hosts(all: [Fix]) -> List<HostId> {
   claim every host: HostId { result.has(host) == all.has(:preconnect(host)) }
 
   all.filter_map(fix => if fix is :preconnect(host) { host } else { none })
+}
+
+// The size that a file is shrunk to, if it is.
+pub fn new_size(all: [Fix], id: FileId) -> Size? {
+  claim if result is some(bytes) {
+    all.has(:shrink(id, bytes))
+  } else {
+    every bytes: Size { not all.has(:shrink(id, bytes)) }
+  }
+
+  for fix in all {
+    if fix is :shrink(file, bytes) and file == id { return bytes }
+  }
+
+  none
+}
+
+pub fn size_with(all: [Fix], recording: Recording, id: FileId) -> Size {
+  new_size(all, id) else recording.files[id].bytes
 }

@@ -1,4 +1,4 @@
-import ./examples { late_font, script_chain, three_hosts }
+import ./examples { heavy_pair, late_font, script_chain, three_hosts }
 import ./load { read_load }
 import ./timeline { Timeline, estimate }
 
@@ -140,4 +140,42 @@ test "a preconnected connection that the first download didn't need is idle once
 
 test "a preloaded file on a preconnected host waits out the whole setup" {
   expect setups(fixed(three_hosts, [:preload(4), :preconnect(2)]))[3..] == [0, 120]
+}
+
+test "a shrunk file ends sooner, and the part that's cut off frees its bandwidth" {
+  hero = Fix.shrink(1, 200_000)
+  expect runs(fixed(heavy_pair, [hero])) == ["0-100", "100-600", "100-900"]
+  expect fixed(heavy_pair, [hero]).bytes == 710_000
+  expect runs(fixed(heavy_pair, [hero, :shrink(2, 400_000)])) == ["0-100", "100-600", "100-800"]
+  expect runs(fixed(heavy_pair, [hero], struck: [2])) == ["0-100", "100-400"]
+}
+
+test "a shrunk file that's struck out frees its bandwidth only once" {
+  expect fixed(heavy_pair, [:shrink(1, 200_000)], struck: [1]) == fixed(heavy_pair, [], struck: [1])
+}
+
+test "with no first byte, a cut is at most the time that the saved bytes take on the line" {
+  table = "url,asked by,size,start,end\n/,,100 kB,0,100\nslow.json,/,10 kB,100,1100"
+  expect runs(fixed(table, [:shrink(1, 5000)]))[1] == "100-1095"
+}
+
+test "a cut is rounded to the nearest millisecond, and leaves one" {
+  (bytes, end) = each((951, 10), (950, 9), (851, 9), (850, 8), (1, 1))
+  expect fixed("url,size,start,first byte,end\n/,1000,0,0,10", [:shrink(0, bytes)]).finish == end
+}
+
+test "the largest file and the longest transfer can be shrunk" {
+  table = "url,size,start,first byte,end\n/,100000 MB,0,0,86400 s"
+  expect fixed(table, [:shrink(0, 1)]).finish == 1
+}
+
+// The line runs at 1,000 bytes a ms. a.json loses 10 ms, and its 10 kB take 10 more.
+test "what's left of a row with no first byte has the cap of its new size" {
+  table = "url,size,start,end\n/,0,0,100\na.json,20 kB,100,1100\nfilm.mp4,980 kB,100,1100"
+  expect runs(fixed(table, [:shrink(1, 10_000)], struck: [2]))[1] == "100-1080"
+}
+
+test "shrinking a page with no first byte brings the hint time forward" {
+  table = "url,asked by,size,start,end\n/,,100 kB,0,100\na.js,/,,300,400"
+  expect runs(fixed(table, [:shrink(0, 40_000), :preload(1)])) == ["0-40", "40-140"]
 }

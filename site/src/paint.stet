@@ -1,5 +1,6 @@
 // When the page first shows something.
 import ./download { Arrival, FileId, Ms, arrivals_of }
+import ./fixes { Fix }
 import ./recording { Recording }
 
 // The paint comes as long after its last blocker as it did in the recording. If none was recorded,
@@ -8,9 +9,9 @@ pub fn first_paint(
   recording: Recording,
   recorded_paint: Ms?,
   arrivals: [Arrival],
-  preloaded: [FileId],
+  fixes: [Fix],
 ) -> Ms? {
-  claim if preloaded.is_empty()
+  claim if fixes.is_empty()
       and arrivals == arrivals_of(recording.downloads)
       and recording.page < arrivals.size
       and recorded_paint is not none {
@@ -24,7 +25,7 @@ pub fn first_paint(
   spec was_due = last_needed(recording.page, recorded, blockers(recording, recorded))
   claim if result is some(painted) and has_one_page(recording.page, arrivals) {
     painted == max(
-      last_preload_needed(recording, arrivals, preloaded),
+      last_preload_needed(recording, arrivals, fixes),
       last_needed(recording.page, arrivals, blockers(recording, arrivals))
         + (recorded_paint else was_due)
         - was_due,
@@ -37,23 +38,26 @@ pub fn first_paint(
 
   // A paint that was before its page's first byte stays as far ahead of what it needs, but no
   // preload may take it ahead of the need itself.
-  max(last_preload_needed(recording, arrivals, preloaded), (recorded_paint else then) + now - then)
+  max(last_preload_needed(recording, arrivals, fixes), (recorded_paint else then) + now - then)
 }
 
 // When the last of the preloaded files that block the paint is needed, or 0 if there are none.
-pub fn last_preload_needed(recording: Recording, arrivals: [Arrival], preloaded: [FileId]) -> Ms {
+pub fn last_preload_needed(recording: Recording, arrivals: [Arrival], fixes: [Fix]) -> Ms {
   spec ids = blockers(recording, arrivals)
   claim every it in arrivals {
-    if preloaded.has(it.file) and ids.has(it.file) { it.needed <= result }
+    if fixes.has(:preload(it.file)) and ids.has(it.file) { it.needed <= result }
   }
 
   claim result == 0
     or (any it in arrivals {
-      preloaded.has(it.file) and ids.has(it.file) and it.needed == result
+      fixes.has(:preload(it.file)) and ids.has(it.file) and it.needed == result
     })
 
   blocking = blockers(recording, arrivals)
-  arrivals.filter(it => preloaded.has(it.file) and blocking.has(it.file)).map(it => it.needed).max()
+  arrivals
+      .filter(it => fixes.has(:preload(it.file)) and blocking.has(it.file))
+      .map(it => it.needed)
+      .max()
     else 0
 }
 

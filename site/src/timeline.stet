@@ -1,8 +1,8 @@
 // A whole load with its headline figures, as it was recorded or as it's estimated.
-import ./bandwidth { may_gain, removed_beside }
+import ./bandwidth { may_save }
 import ./discovery { has_all_that_is_asked_for, has_only_what_is_asked_for }
 import ./download { Arrival, Download, FileId, Ms, arrivals_of, finish }
-import ./fixes { Fix, preconnected_hosts }
+import ./fixes { Fix, preconnected_hosts, size_with }
 import ./load { Load }
 import ./paint
 import ./recording { Recording, keeps_limits, waits_only_when_full }
@@ -95,12 +95,13 @@ pub fn estimate(load: Load, struck: [FileId], fixes: [Fix] = []) -> Timeline {
       or it.transfer() == load.recording.downloads[it.file].transfer()
   }
 
-  // A transfer gains only from the removed downloads beside it, and never more than its cap.
+  // A transfer loses its cut. It gains only from what was freed beside it, and never more than its
+  // cap.
   spec rate = bandwidth.usual_rate(bandwidth.flows(load.recording.files, load.recording.downloads))
+  spec staying = result.arrivals.map(it => it.file)
   claim every it in result.downloads {
     was = load.recording.downloads[it.file]
-    beside = removed_beside(load.recording, was, result.downloads.map(left => left.file))
-    may_gain(load.recording.files[it.file], was.transfer() - it.transfer(), beside, rate)
+    may_save(load.recording, was, was.transfer() - it.transfer(), staying, fixes, rate)
   }
 
   // The paint moves just as the last thing that it needs does, and there's none without the page.
@@ -117,7 +118,7 @@ pub fn estimate(load: Load, struck: [FileId], fixes: [Fix] = []) -> Timeline {
 
   claim if result.first_paint is some(painted) {
     painted == max(
-      paint.last_preload_needed(load.recording, result.arrivals, preloads),
+      paint.last_preload_needed(load.recording, result.arrivals, fixes),
       paint.last_needed(page, result.arrivals, blocking) + delay,
     )
   }
@@ -152,33 +153,25 @@ pub fn estimate(load: Load, struck: [FileId], fixes: [Fix] = []) -> Timeline {
   kept = first.arrivals.map(it => it.file)
   preloaded = kept.filter(file => fixes.has(:preload(file)))
   preconnected = preconnected_hosts(fixes)
-  second = replay(recording, struck, preloaded, preconnected, bandwidth.time_freed(recording, kept))
+  savings = bandwidth.time_freed(recording, kept, fixes: fixes)
+  second = replay(recording, struck, preloaded, preconnected, savings)
   proof setup.setups_are_bounded(second.downloads, recording, preconnected)
   proof setup.first_download_connects(second.downloads, recording, preconnected)
   proof page_stays_unless_struck(second.arrivals, recording, struck)
   proof discovery.askers_come_first(second.arrivals, recording, struck)
   proof discovery.same_files_stay(first.arrivals, second.arrivals, recording, struck)
   proof discovery.same_files_stay(second.arrivals, first.arrivals, recording, struck)
-  prove every file: FileId {
-    kept.has(file) == second.downloads.map(left => left.file).has(file)
-  }
-
-  prove every was in recording.downloads {
-    removed_beside(recording, was, kept)
-      == removed_beside(recording, was, second.downloads.map(left => left.file))
-  }
-
-  timeline(load, second, preloaded)
+  timeline(load, second, fixes)
 }
 
-fn timeline(load: Load, played: Played, preloaded: [FileId]) -> Timeline {
+fn timeline(load: Load, played: Played, fixes: [Fix]) -> Timeline {
   Played { downloads, arrivals } = played
   Timeline {
     downloads,
     arrivals,
-    first_paint: paint.first_paint(load.recording, load.recorded_paint, arrivals, preloaded),
+    first_paint: paint.first_paint(load.recording, load.recorded_paint, arrivals, fixes),
     finish: finish(downloads),
-    bytes: downloads.sum(it => load.recording.files[it.file].bytes),
+    bytes: downloads.sum(it => size_with(fixes, load.recording, it.file)),
   }
 }
 
