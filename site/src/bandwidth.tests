@@ -1,4 +1,5 @@
 import ./entry { Entry, Sheet }
+import ./fixes { Fix }
 import ./load { Load, assemble, read_load }
 import ./timeline { estimate }
 
@@ -79,14 +80,18 @@ fn steady_rate(transfers: [Steady], moment: Int) -> Int {
   transfers.filter(it => it.from <= moment / 10 <= it.from + it.length).sum(it => Int(it.rate))
 }
 
-test "the usual rate and the gains agree with a count of each millisecond" (drawn: Steadies) {
-  transfers = drawn.sorted_by(it => it.from)
+fn steady_recording(transfers: [Steady]) -> Recording {
   entries = transfers.map(it => {
     (start, length) = (10 * Int(it.from), 10 * Int(it.length) + 10)
     Entry { url: "a", bytes: length * it.rate, start, first_byte: start, end: start + length }
   })
 
-  recording = assemble(Sheet { entries }).recording
+  assemble(Sheet { entries }).recording
+}
+
+test "the usual rate and the gains agree with a count of each millisecond" (drawn: Steadies) {
+  transfers = drawn.sorted_by(it => it.from)
+  recording = steady_recording(transfers)
 
   rates = List.filled_by(130, moment => steady_rate(transfers, moment))
   usual = rates.filter(rate => 2 * rates.filter(it => it <= rate).sum() >= rates.sum()).min() else 0
@@ -97,13 +102,47 @@ test "the usual rate and the gains agree with a count of each millisecond" (draw
   removed = transfers.filter(it => not it.is_kept)
   for id in kept {
     var due = 0.0
-    for moment in entries[id].start..entries[id].end {
+    for moment in recording.downloads[id].start..recording.downloads[id].end {
       if transfers[id].rate > 0 and 100 * rates[moment] >= 70 * usual {
         due += F64(steady_rate(removed, moment)) / F64(rates[moment])
       }
     }
 
     // A sum that ends in exactly a half may round either way.
+    expect (F64(freed[id]) - due).abs() <= 0.500001
+  }
+}
+
+// A transfer of `length` ms at a whole rate loses a millisecond for each `rate` bytes that it
+// sheds.
+test "the cuts and their gains agree with a count of each millisecond" (
+  drawn: Steadies,
+  shed: [u8],
+) {
+  transfers = drawn.sorted_by(it => it.from)
+  recording = steady_recording(transfers)
+  kept = recording.downloads.map(it => it.file).filter(id => transfers[id].is_kept)
+  var cuts = List.filled(transfers.size, 0), shrinks = List<Fix>()
+  for id, it in recording.downloads {
+    if transfers[id].rate > 0 { cuts[id] = Int(shed.get(id) else 0) % it.transfer() }
+    if cuts[id] > 0 {
+      shrinks.push(:shrink(id, (it.transfer() - cuts[id]) * transfers[id].rate))
+    }
+  }
+
+  usual = usual_rate(flows(recording.files, recording.downloads))
+  freed = time_freed(recording, kept, fixes: shrinks)
+  for id in kept {
+    var due = F64(cuts[id])
+    for moment in recording.downloads[id].start..recording.downloads[id].end - cuts[id] {
+      rate = F64(steady_rate(transfers, moment))
+      if transfers[id].rate == 0 or 100.0 * rate < 70.0 * usual { continue }
+      for other, it in recording.downloads {
+        is_gone = not kept.has(other) or moment >= it.end - cuts[other]
+        if is_gone and it.start <= moment < it.end { due += F64(transfers[other].rate) / rate }
+      }
+    }
+
     expect (F64(freed[id]) - due).abs() <= 0.500001
   }
 }
