@@ -1,5 +1,6 @@
 // Says in words why a download waited, and what would shorten that.
 import ./download { Download, FileId }
+import ./fixes { Fix }
 import ./recording { Recording }
 import ./timeline { Timeline }
 import ./units { ms }
@@ -126,11 +127,32 @@ pub fn explain_fate(
   download = estimate.download_of(id)
     else return "It's gone from the estimate, since nothing that's left asks for it."
   change = units.time_change(recording.downloads[id].end, download.end)
-  arrival = "In the estimate it arrives at {ms(download.end)} ({change})."
+  var arrival = "In the estimate it arrives at {ms(download.end)} ({change})."
+  if estimate.arrivals.first_where(it => it.file == id) is some(it) and it.needed > download.end {
+    arrival += " That's early, since it's needed at {ms(it.needed)}."
+  }
 
   askers = recording.files[id].askers
   survivor =
     askers.first_where(asker => estimate.download_of(asker) is not none) else return arrival
   if survivor == askers[0] { return arrival }
   "It stays, since {recording.files[survivor].name} still asks for it. {arrival}"
+}
+
+// A fix as something to do.
+pub fn fix_name(recording: Recording, fix: Fix) -> Text {
+  match fix {
+    :preload(file) => "Preload {recording.files[file].name}"
+    :preconnect(host) => "Preconnect to {recording.hosts[host].name}"
+    :shrink(file, bytes) => "Shrink {recording.files[file].name} to {units.size(bytes)}"
+  }
+}
+
+// A fix as something that's been done.
+pub fn fix_outcome(recording: Recording, fix: Fix) -> Text {
+  match fix {
+    :preload(file) => "{recording.files[file].name} preloaded"
+    :preconnect(host) => "{recording.hosts[host].name} preconnected"
+    :shrink(file, bytes) => "{recording.files[file].name} shrunk to {units.size(bytes)}"
+  }
 }

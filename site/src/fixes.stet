@@ -16,6 +16,13 @@ pub fn Fix.suits(self, recording: Recording) -> Bool {
   }
 }
 
+pub fn Fix.applies_to(self, download: Download) -> Bool {
+  match self {
+    :preload(file) | :shrink(file, _) => file == download.file
+    :preconnect(host) => host == download.host
+  }
+}
+
 // When preloads and preconnects begin. It's none unless the page is one of `downloads`.
 pub fn hint_time(recording: Recording, downloads: [Download]) -> Ms? {
   page = try downloads.first_where(it => it.file == recording.page)

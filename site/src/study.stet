@@ -1,6 +1,7 @@
-// The load that's open, and what has been struck out of it.
+// The load that's open, what has been struck out of it, and its fixes.
 import ./download { FileId }
 import ./entry { Problem }
+import ./fixes { Fix }
 import ./load { Load, read_load }
 import ./samples { Sample }
 import ./suggestions { Suggestion }
@@ -16,6 +17,7 @@ type Opened { sample: Sample?, load: Load }
 pub var own_table = Storage.get(:local, storage_key) else ""
 var opened = own_or_sample(@own_table)
 pub var struck = List<FileId>()
+pub var fixes = List<Fix>()
 pub var selected: FileId? = none
 
 // This is none while the files are still being tried.
@@ -29,8 +31,11 @@ pub live earliest_discovery = waits.earliest_discovery(@recording)
 
 pub live first_paint = @recorded.first_paint else panic("a recording has its page")
 
-pub live is_estimating = not @struck.is_empty()
-pub live estimate = timeline.estimate(@current, @struck)
+pub live is_estimating = not (@struck.is_empty() and @fixes.is_empty())
+pub live estimate = timeline.estimate(@current, @struck, fixes: @fixes)
+
+// A preload isn't taken to slow other transfers.
+pub live is_best_case = @fixes.any(fix => fix is :preload(_))
 
 pub fn select(id: FileId?) { @selected = id }
 
@@ -42,7 +47,14 @@ pub fn toggle_strike(id: FileId) {
   if @struck.has(id) { @struck.retain(other => other != id) } else { @struck.push(id) }
 }
 
-pub fn put_all_back() { @struck.clear() }
+pub fn toggle_fix(fix: Fix) {
+  if @fixes.has(fix) { @fixes.retain(other => other != fix) } else { @fixes.push(fix) }
+}
+
+pub fn undo_all() {
+  @struck.clear()
+  @fixes.clear()
+}
 
 pub fn open_sample(choice: Sample) { open(read_sample(choice)) }
 
@@ -71,7 +83,7 @@ pub fn forget_own_table() {
 fn open(take next: Opened) {
   @opened = next
   @selected = none
-  @struck.clear()
+  undo_all()
   suggest()
 }
 

@@ -31,6 +31,8 @@
 .file .name { overflow: hidden; text-overflow: ellipsis; white-space: nowrap }
 .file .size { margin-left: auto; color: var(--muted-foreground); font-size: 11px; white-space: nowrap }
 .blocker { flex: none; width: 6px; height: 6px; background: var(--paint); rotate: 45deg }
+.fix-mark { display: inline-flex; flex: none }
+.app .fix-mark svg { width: 13px; height: 13px; color: var(--estimate) }
 .strike { display: grid; flex: none; place-items: center; width: 24px; height: 22px; min-height: 0; padding: 0; border: 1px solid var(--border); border-radius: 5px }
 .strike:hover { border-color: var(--foreground) }
 .strike[aria-pressed=true] { border-color: transparent; background: var(--foreground) }

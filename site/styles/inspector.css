@@ -13,6 +13,10 @@
 .explained p { padding-left: 28px }
 .fate { padding: 8px 10px; border-radius: 6px; background: color-mix(in srgb, var(--estimate) 14%, transparent) }
 
+.fixes .row { --gap: 6px }
+.fixes .row button { max-width: 100%; height: auto; text-align: start; white-space: normal }
+.fixes [aria-pressed=true] { border-color: var(--estimate); background: color-mix(in srgb, var(--estimate) 14%, transparent) }
+
 .file-list { display: flex; flex-wrap: wrap; gap: 2px 12px; padding: 0; list-style: none }
 .file-list li { margin: 0 }
 .chain { column-gap: 5px }

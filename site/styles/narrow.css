@@ -20,7 +20,7 @@
   .figure dd { font-size: 17px }
   .figure .was { font-size: 12px }
   .chart { --gutter: 8.5rem }
-  .file .size, .file .choose svg, .ruler .gutter :last-child { display: none }
+  .file .size, .file .choose > svg, .ruler .gutter :last-child { display: none }
   .zoom { flex: initial; flex-wrap: wrap; margin-left: 0 }
   .column-guide { grid-template-columns: 1fr }
 }

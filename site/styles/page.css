@@ -5,7 +5,7 @@
 .top h1 { display: flex; align-items: center; gap: 8px; margin: 0; font-size: 1rem; white-space: nowrap }
 .top h1 svg { box-sizing: content-box; padding: 5px; border-radius: 7px; background: var(--transfer); color: var(--background) }
 
-.summary { display: flex; align-items: center; gap: 8px 32px; padding: 10px 16px; border-bottom: 1px solid var(--border) }
+.summary { display: flex; align-items: center; gap: 8px 32px; padding: 10px 16px; border-bottom: 1px solid var(--border); outline: none }
 .summary dl { display: flex; flex-wrap: wrap; gap: 8px 36px; margin: 0 }
 .figure { white-space: nowrap }
 .figure dt { margin: 0; color: var(--muted-foreground); font-size: 12px }
@@ -16,6 +16,11 @@
 .worse .change { color: var(--destructive) }
 .struck-files { display: flex; flex: 1 1 12rem; flex-wrap: wrap; align-items: center; justify-content: end; gap: 4px 6px; min-height: 32px; max-height: 4.5rem; overflow: auto; font-size: 13px }
 .struck-files s { max-width: 12rem; overflow: hidden; text-overflow: ellipsis }
+.struck-files strong { color: var(--warning) }
+.fix { max-width: 100% }
+.fix span { overflow: hidden; text-overflow: ellipsis; white-space: nowrap }
+.fix svg:first-child { color: var(--estimate) }
+.fix.gone, .fix.gone svg { border-style: dashed; color: var(--muted-foreground) }
 
 .stage { display: flex; flex-direction: column; height: 100%; min-width: 0 }
 .top > p { flex: 1; min-width: 0; margin: 0; overflow: hidden; color: var(--muted-foreground); font-size: 13px; text-overflow: ellipsis; white-space: nowrap }
@@ -44,3 +49,4 @@
 .numbers td { padding-block: 4px; font-size: 13px }
 .numbers .link { display: block; max-width: 14rem; overflow: hidden; text-overflow: ellipsis }
 .numbers small { display: block; font-size: 11px; color: var(--muted-foreground) }
+.numbers .fix-mark { margin-left: 4px; vertical-align: -2px }

@@ -111,6 +111,11 @@ pub view Legend() {
     <li><span class="swatch server"></span>"Server"</li>
     <li><span class="swatch transfer"></span>"Download"</li>
     <li><span class="blocker"></span>"Blocks the paint"</li>
-    if study.is_estimating { <li><span class="swatch estimated"></span>"Estimate"</li> }
+    if study.is_estimating {
+      <li>
+        <span class="swatch estimated"></span>
+        if study.is_best_case { "Estimate (best case)" } else { "Estimate" }
+      </li>
+    }
   </ul>
 }

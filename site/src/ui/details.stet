@@ -5,6 +5,7 @@ import /site/src/explain { chain_to, explain, explain_fate }
 import /site/src/study
 import /site/src/units { ms }
 import /site/src/waits { Wait, waits_of }
+import ./fixing { FixControls }
 import ./measuring
 
 pub view Details(id: FileId) {
@@ -33,6 +34,7 @@ pub view Details(id: FileId) {
       </button>
     }
   </div>
+  <FixControls download={download}/>
   if study.is_estimating {
     <p class="fate">{explain_fate(study.recording, id, study.struck, study.estimate)}</p>
   }

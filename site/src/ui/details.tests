@@ -31,8 +31,11 @@ test "a click on a row explains its waits" {
   tab.pointer_down()
   tab.pointer_up()
   expect heading(tab) == "site.css"
-  expect tab.texts(css(".inspector h3"))[..2]
-    == ["Before its request went out, at 550 ms", "Until it had arrived, at 700 ms"]
+  expect tab.texts(css(".inspector h3"))[..3] == [
+    "Keep it, and try a fix",
+    "Before its request went out, at 550 ms",
+    "Until it had arrived, at 700 ms",
+  ]
   expect tab.texts(css(".phase")) == [
     "Late discovery 100 ms",
     "Waiting for a free connection 350 ms",

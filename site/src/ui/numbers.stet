@@ -6,6 +6,7 @@ import /site/src/study
 import /site/src/units
 import /site/src/waits { Cause, waits_of }
 import ./details { FileLink }
+import ./fixing { FixMarks }
 
 data Figures {
   id: Int,
@@ -42,7 +43,11 @@ pub view Numbers() {
         match field {
           "name" => {
             <FileLink id={row.id}/>
-            <small>{row.host}</small>
+            <small>
+              {row.host} if study.recorded.downloads.get(row.id) is some(it) {
+                <FixMarks download={it}/>
+              }
+            </small>
           }
           "bytes" => "{units.size(row.bytes)}"
           "discovery" => "{units.ms(row.discovery)}"

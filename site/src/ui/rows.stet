@@ -6,6 +6,7 @@ import /site/src/study
 import /site/src/units
 import /site/src/viewport
 import /site/src/waits { Wait, waits_of }
+import ./fixing { FixMarks }
 
 const pixels_per_letter = 5.8
 
@@ -43,6 +44,7 @@ pub view FileName(id: FileId) {
           data-tip="Blocks the first paint"
         ></span>
       }
+      <FixMarks download={study.recorded.downloads[id]}/>
       <span class="size">{units.size(file.bytes)}</span>
     </button>
   </li>

@@ -1,13 +1,17 @@
 // The load's headline figures, and how the estimate changes them.
 import icons { Icon }
+import /site/src/explain { fix_outcome }
+import /site/src/fixes { Fix }
 import /site/src/study
 import /site/src/units
+import ./fixing { FixIcon }
 
 pub view Summary() {
   (recorded, estimate) = (study.recorded, study.estimate)
   removed = recorded.downloads.size - estimate.downloads.size
+  saved = recorded.bytes - estimate.bytes
 
-  <section class="summary" aria-label="Summary">
+  <section class="summary" aria-label="Summary" tabindex="-1">
     <dl aria-live="polite">
       <TimeFigure
         label={
@@ -25,19 +29,19 @@ pub view Summary() {
         label="Size"
         recorded={units.size(recorded.bytes)}
         estimated={units.size(estimate.bytes)}
-        change="{units.size(recorded.bytes - estimate.bytes)} less"
-        gain={recorded.bytes - estimate.bytes}
+        change={if saved == 0 and removed == 0 { "no change" } else { "{units.size(saved)} less" }}
+        gain={saved}
       />
       <Figure
         label="Downloads"
         recorded="{recorded.downloads.size}"
         estimated="{estimate.downloads.size}"
-        change="{removed} fewer"
+        change={if removed == 0 { "no change" } else { "{removed} fewer" }}
         gain={removed}
       />
     </dl>
     if study.is_estimating {
-      <StruckFiles/>
+      <Changes/>
     } else {
       <div class="struck-files muted">
         "Press "<Icon name={icons.strikethrough}/>" beside a file to strike it out."
@@ -83,17 +87,44 @@ view Figure(label: Str, recorded: Str, estimated: Str, change: Str, gain: Int) {
   </div>
 }
 
-view StruckFiles() {
+view Changes() {
   <div class="struck-files">
-    <span class="muted">"Estimated without"</span>
+    <span class="muted">
+      if study.is_best_case {
+        <strong data-tip="A preload isn't taken to slow other transfers">"Best case"</strong>
+      } else {
+        "Estimated"
+      }
+      if study.struck.is_empty() { " with" } else { " without" }
+    </span>
     for id in study.struck {
       name = study.recording.files[id].name
       <button class="small" aria-label="Put back {name}" on.click={study.toggle_strike(id)}>
         <s>{name}</s><Icon name={icons.x}/>
       </button>
     }
-    if study.struck.size > 1 {
-      <button class="small ghost" on.click={study.put_all_back()}>"Put all back"</button>
+    if not study.struck.is_empty() and not study.fixes.is_empty() {
+      <span class="muted">"and with"</span>
+    }
+    for fix in study.fixes key fix { <ListedFix fix={fix}/> }
+    if study.struck.size + study.fixes.size > 1 {
+      <button class="small ghost" on.click={study.undo_all()}>
+        if study.fixes.is_empty() { "Put all back" } else { "Undo all" }
+      </button>
     }
   </div>
+}
+
+view ListedFix(fix: Fix) {
+  outcome = fix_outcome(study.recording, fix)
+  is_gone = not study.estimate.downloads.any(it => fix.applies_to(it))
+
+  <button
+    class="small fix"
+    class.gone={is_gone}
+    aria-label="Undo {outcome}"
+    on.click={study.toggle_fix(fix)}
+  >
+    <FixIcon fix={fix}/><span>{outcome}</span> if is_gone { " (gone)" } <Icon name={icons.x}/>
+  </button>
 }
