@@ -1,6 +1,6 @@
 // Says in words why a download waited, and what would shorten that.
 import ./download { Download, FileId }
-import ./fixes { Fix }
+import ./fixes { Fix, Refusal }
 import ./recording { Recording }
 import ./timeline { Timeline }
 import ./units { ms }
@@ -154,5 +154,13 @@ pub fn fix_outcome(recording: Recording, fix: Fix) -> Text {
     :preload(file) => "{recording.files[file].name} preloaded"
     :preconnect(host) => "{recording.hosts[host].name} preconnected"
     :shrink(file, bytes) => "{recording.files[file].name} shrunk to {units.size(bytes)}"
+  }
+}
+
+pub fn explain_refusal(refusal: Refusal, recorded_bytes: Size) -> Text {
+  match refusal {
+    :not_a_size => "That isn't a size, such as 5120 or 48 kB."
+    :empty => "The size has to be above 0. To do without the file, strike it out."
+    :no_smaller => "The size has to be below the recorded {recorded_bytes.with_commas()} B."
   }
 }

@@ -1,6 +1,7 @@
 // The changes to a load that keep all of its files.
+import ./cells
 import ./download { Download, FileId, HostId, Ms }
-import ./recording { Recording, cache_host }
+import ./recording { Recording, Resource, cache_host }
 
 pub type Fix = preload(FileId) | preconnect(HostId) | shrink(file: FileId, bytes: Size)
 
@@ -14,6 +15,23 @@ pub fn Fix.suits(self, recording: Recording) -> Bool {
       and id != recording.downloads.get(recording.page)?.host
     :shrink(file, bytes) => 0 < bytes < (recording.files.get(file)?.bytes else 0)
   }
+}
+
+pub type Refusal = not_a_size | empty | no_smaller
+
+// The fix that shrinks a file to a size that was typed.
+pub fn read_shrink(recording: Recording, id: FileId, typed: Str) -> Fix fails Refusal {
+  require id < recording.files.size
+  spec size = cells.read_bytes(typed)
+  claim succeeds == (size is some(stated) and 0 < stated < recording.files[id].bytes)
+  claim if succeeds {
+    result.suits(recording) and result == :shrink(id, size else 0)
+  }
+
+  bytes = cells.read_bytes(typed) else fail Refusal.not_a_size
+  if bytes == 0 { fail Refusal.empty }
+  if bytes >= recording.files[id].bytes { fail Refusal.no_smaller }
+  :shrink(id, bytes)
 }
 
 pub fn Fix.applies_to(self, download: Download) -> Bool {
@@ -52,4 +70,10 @@ pub fn new_size(all: [Fix], id: FileId) -> Size? {
 
 pub fn size_with(all: [Fix], recording: Recording, id: FileId) -> Size {
   new_size(all, id) else recording.files[id].bytes
+}
+
+// The recording's files at their new sizes.
+pub fn resized(all: [Fix], recording: Recording) -> List<Resource> {
+  files = recording.files
+  List.filled_by(files.size, id => Resource { ..files[id], bytes: size_with(all, recording, id) })
 }

@@ -179,3 +179,12 @@ test "shrinking a page with no first byte brings the hint time forward" {
   table = "url,asked by,size,start,end\n/,,100 kB,0,100\na.js,/,,300,400"
   expect runs(fixed(table, [:shrink(0, 40_000), :preload(1)])) == ["0-40", "40-140"]
 }
+
+test "a new size is read as a table's is, and has to be above 0 and below the recorded one" {
+  recording = read_load(heavy_pair).recording
+  expect read_shrink(recording, 1, each("200 kB", " 0.2MB ", "200,000")) == :shrink(1, 200_000)
+  expect read_shrink(recording, 1, "499999") == :shrink(1, 499_999)
+  expect read_shrink(recording, 1, each("0", "0.4", "(disk cache)")) fails Refusal.empty
+  expect read_shrink(recording, 1, each("500 kB", "2 MB")) fails Refusal.no_smaller
+  expect read_shrink(recording, 1, each("small", "", "-5", "50%")) fails Refusal.not_a_size
+}

@@ -1,7 +1,7 @@
 // The load that's open, what has been struck out of it, and its fixes.
 import ./download { FileId }
 import ./entry { Problem }
-import ./fixes { Fix }
+import ./fixes { Fix, Refusal, read_shrink }
 import ./load { Load, read_load }
 import ./samples { Sample }
 import ./suggestions { Suggestion }
@@ -49,6 +49,13 @@ pub fn toggle_strike(id: FileId) {
 
 pub fn toggle_fix(fix: Fix) {
   if @fixes.has(fix) { @fixes.retain(other => other != fix) } else { @fixes.push(fix) }
+}
+
+// A file has only one new size, so this replaces any other.
+pub fn shrink(id: FileId, typed: Str) fails Refusal {
+  fix = read_shrink(@recording, id, typed)
+  @fixes.retain(other => not (other is :shrink(file, _) and file == id))
+  @fixes.push(fix)
 }
 
 pub fn undo_all() {

@@ -16,6 +16,8 @@
 .fixes .row { --gap: 6px }
 .fixes .row button { max-width: 100%; height: auto; text-align: start; white-space: normal }
 .fixes [aria-pressed=true] { border-color: var(--estimate); background: color-mix(in srgb, var(--estimate) 14%, transparent) }
+.shrink { display: grid; grid-template-columns: minmax(0, 1fr) auto; align-items: center; gap: 6px }
+.shrink p { grid-column: 1 / -1 }
 
 .file-list { display: flex; flex-wrap: wrap; gap: 2px 12px; padding: 0; list-style: none }
 .file-list li { margin: 0 }

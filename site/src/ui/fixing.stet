@@ -1,9 +1,10 @@
 // The controls that apply a fix, and the marks that show one.
 import icons { Icon }
-import /site/src/download { Download }
-import /site/src/explain { fix_name }
+import /site/src/download { Download, FileId }
+import /site/src/explain { explain_refusal, fix_name, fix_outcome }
 import /site/src/fixes { Fix }
 import /site/src/study
+import /site/src/units
 
 pub view FixIcon(fix: Fix) {
   match fix {
@@ -16,7 +17,7 @@ pub view FixIcon(fix: Fix) {
 // The fixes that apply to a download's row.
 pub view FixMarks(download: Download) {
   for i, fix in study.fixes.filter(it => it.applies_to(download)) key i {
-    label = explain.fix_outcome(study.recording, fix)
+    label = fix_outcome(study.recording, fix)
     <span class="fix-mark" role="img" aria-label={label} data-tip={label}>
       <FixIcon fix={fix}/>
     </span>
@@ -27,11 +28,12 @@ pub view FixControls(download: Download) {
   offered = [Fix.preload(download.file), Fix.preconnect(download.host)].filter(
     fix => fix.suits(study.recording)
   )
+  bytes = study.recording.files.get(download.file)?.bytes else 0
 
-  if offered.is_empty() { return }
+  if offered.is_empty() and bytes == 0 { return }
   <section class="fixes">
     <h3>"Keep it, and try a fix"</h3>
-    <div class="row">
+    <div class="row" hidden={offered.is_empty()}>
       for i, fix in offered key i {
         <button class="small" aria-pressed={study.fixes.has(fix)} on.click={study.toggle_fix(fix)}>
           <FixIcon fix={fix}/>
@@ -39,5 +41,31 @@ pub view FixControls(download: Download) {
         </button>
       }
     </div>
+    if bytes > 0 {
+      <ShrinkForm key={download.file} id={download.file} recorded_bytes={bytes}/>
+    }
   </section>
+}
+
+view ShrinkForm(id: FileId, recorded_bytes: Size) {
+  var typed = ""
+  var problem: Text? = none
+
+  fn submit() {
+    @problem = none
+    study.shrink(id, @typed) catch refusal { @problem = explain_refusal(refusal, recorded_bytes) }
+  }
+
+  <form class="shrink" on.submit={submit()}>
+    <input
+      aria-label="New size"
+      aria-invalid={@problem is not none}
+      autocomplete="off"
+      placeholder="New size, under {units.size(recorded_bytes)}"
+      value={edit @typed}
+      on.input={@problem = none}
+    />
+    <button class="small"><Icon name={icons.shrink}/>"Shrink"</button>
+    if @problem is some(message) { <p class="danger" role="alert">{message}</p> }
+  </form>
 }

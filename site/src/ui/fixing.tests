@@ -1,5 +1,5 @@
 import test_tabs { BrowserTab, css, wait }
-import /site/src/examples { late_font, script_chain, three_hosts }
+import /site/src/examples { heavy_pair, late_font, script_chain, three_hosts }
 import ./steps { open_with, replace_with, times_of }
 
 with test_tabs
@@ -16,6 +16,11 @@ fn estimated(tab: BrowserTab, row: Int) -> List<Int> {
 fn preload(tab: BrowserTab, name: Str) {
   tab.click("Explain {name}")
   tab.click("Preload")
+}
+
+fn shrink(tab: BrowserTab, size: Str) {
+  tab.type("New size", size)
+  tab.press("enter")
 }
 
 test "preloads are drawn, called a best case, and undone one at a time" {
@@ -99,4 +104,66 @@ test "a fix can be applied and undone by keyboard" {
   tab.focus("Undo view.js preloaded")
   tab.press("enter")
   expect marked(tab).is_empty() and tab.is_focused(css(".summary"))
+}
+
+test "a shrunk file is drawn at its new size, with other shrinks and with strikes" {
+  tab = open_with(heavy_pair)
+  tab.click("Explain hero.jpg")
+  shrink(tab, "300 kB")
+  shrink(tab, "200 kB")
+  expect listed(tab) == ["Estimated with", "hero.jpg shrunk to 200 kB"]
+    and marked(tab) == ["hero.jpg"]
+  expect estimated(tab, 1) == [100, 600] and estimated(tab, 2) == [100, 900]
+  expect figures(tab)[2..] == ["Size 300 kB less 1.01 MB → 710 kB", "Downloads no change 3 → 3"]
+
+  tab.click("Explain app.js")
+  expect tab.value("New size") == ""
+  shrink(tab, "400 kB")
+  expect estimated(tab, 1) == [100, 600] and estimated(tab, 2) == [100, 800]
+  tab.click("Strike out app.js")
+  expect estimated(tab, 1) == [100, 400]
+}
+
+test "a size that's refused gets its reason, and changes nothing" {
+  tab = open_with(heavy_pair)
+  tab.click("Explain hero.jpg")
+  shrink(tab, "200 kB")
+  before = (figures(tab), listed(tab))
+  for (size, reason) in [
+    ("0", "The size has to be above 0. To do without the file, strike it out."),
+    ("500 kB", "The size has to be below the recorded 500,000 B."),
+    ("2 MB", "The size has to be below the recorded 500,000 B."),
+    ("small", "That isn't a size, such as 5120 or 48 kB."),
+  ] {
+    shrink(tab, size)
+    expect tab.texts(css(".shrink [role=alert]")) == [reason]
+      and (figures(tab), listed(tab)) == before
+  }
+}
+
+test "only a file with bytes can be shrunk, and the strip draws its new size" {
+  tab = open_with("url,size,start,first byte,end\na,52 kB,0,480,1000\nb,,0,480,490")
+  tab.click("Explain b")
+  expect tab.count(css(".shrink")) == 0
+  tab.click("Explain a")
+  shrink(tab, "4 kB")
+
+  // What's left comes at the recorded rate, for 40 of the 520 ms.
+  expect tab.attribute(css("#strip .estimated"), "points")
+    == "46.15,100 46.15,0.0 47.12,0.0 47.12,0.0 50,0.0 50,100"
+}
+
+test "the fixes fit a phone" {
+  host = "{"long-name.".repeat(8)}example"
+  tab = open_with("url,size,start,setup,end\n/,,0,0,100\n//{host}/app.js,500 kB,300,50,900")
+  tab.resize(360, 740)
+  wait(100ms)
+  preload(tab, "app.js")
+  shrink(tab, "100 kB")
+  tab.click("Preconnect to {host}")
+  expect tab.count(css(".file .fix-mark")) == 3
+  expect tab.is_visible(css(".file [aria-label='app.js preloaded'] svg"))
+  for part in ["html", ".inspector", ".struck-files"] {
+    expect not tab.overflows_horizontally(css(part))
+  }
 }

@@ -1,12 +1,13 @@
 // The bandwidth strip, which shows how fast bytes were arriving at each moment.
 import /site/src/bandwidth { Flow, flows }
+import /site/src/fixes { resized }
 import /site/src/frame { Frame }
 import /site/src/study
 import /site/src/units
 import /site/src/viewport
 
 live recorded = flows(study.recording.files, study.recorded.downloads)
-live estimated = flows(study.recording.files, study.estimate.downloads)
+live estimated = flows(resized(study.fixes, study.recording), study.estimate.downloads)
 
 pub view StripCaption() {
   <strong>"Bandwidth"</strong>
