@@ -4,7 +4,7 @@ import ./entry { Problem }
 import ./fixes { Fix, Refusal, read_shrink }
 import ./load { Load, read_load }
 import ./samples { Sample }
-import ./suggestions { Suggestion }
+import ./suggestions { SuggestedFix, Suggestion }
 import ./timeline
 import ./waits
 
@@ -20,8 +20,9 @@ pub var struck = List<FileId>()
 pub var fixes = List<Fix>()
 pub var selected: FileId? = none
 
-// This is none while the files are still being tried.
+// Each is none while its candidates are still being tried.
 pub var suggested: List<Suggestion>? = none
+pub var suggested_fixes: List<SuggestedFix>? = none
 
 pub live sample = @opened.sample
 pub live current = @opened.load
@@ -100,6 +101,7 @@ action suggest() {
   restart if running
 
   @suggested = none
+  @suggested_fixes = none
   var tried = List<Suggestion>()
   for file in suggestions.candidates(@recording) {
     // The page stays responsive between tries.
@@ -108,6 +110,13 @@ action suggest() {
   }
 
   @suggested = suggestions.best(tried)
+  var tried_fixes = List<SuggestedFix>()
+  for fix in suggestions.candidate_fixes(@recording) {
+    await sleep(1ms)
+    tried_fixes.push(suggestions.try_fix(@current, fix))
+  }
+
+  @suggested_fixes = suggestions.best_fixes(tried_fixes)
 }
 
 fn own_or_sample(text: Str) -> Opened {

@@ -1,11 +1,12 @@
 // What stands out in a load. It's shown while no file is selected.
 import icons { Icon }
-import /site/src/explain { chain_to }
+import /site/src/explain { chain_to, fix_name }
 import /site/src/paint
 import /site/src/study
 import /site/src/units
 import /site/src/waits { Cause }
 import ./details { FileLink, FileList, Phase }
+import ./fixing { FixIcon }
 
 pub view Overview() {
   <header>
@@ -25,9 +26,36 @@ pub view Overview() {
     for cause in Cause.all { <LongestWait cause={cause}/> }
   </section>
   <section>
+    <h3>"Worth fixing, each by itself"</h3>
+    <SuggestedFixes/>
+  </section>
+  <section>
     <h3>"Worth striking out, each by itself"</h3>
     <Suggestions/>
   </section>
+}
+
+view SuggestedFixes() {
+  if study.suggested_fixes is some(found) {
+    for it in found {
+      name = fix_name(study.recording, it.fix)
+      <button
+        class="plain suggested-fix"
+        aria-label={name}
+        aria-pressed={study.fixes.has(it.fix)}
+        on.click={study.toggle_fix(it.fix)}
+      >
+        <strong>{name}<FixIcon fix={it.fix}/></strong>
+        <Gain label="Paint" gain={it.paint_gain}/>
+        <Gain label="Loaded" gain={it.finish_gain}/>
+      </button>
+    }
+    if found.is_empty() {
+      <p class="muted">"No one preload or preconnect seems to bring the paint forward."</p>
+    }
+  } else {
+    <p class="muted">"Trying the likeliest fixes…"</p>
+  }
 }
 
 view Suggestions() {

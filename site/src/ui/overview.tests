@@ -1,4 +1,4 @@
-import test_tabs { css, wait }
+import test_tabs { css, open_tab, wait }
 import ./steps { open_with, replace_with }
 
 // Each file has a host of its own and no bytes, so only the chains decide what's gained.
@@ -27,4 +27,23 @@ test "the files that are worth striking out are ranked, and can be struck from t
   replace_with(tab, "url,start,end\na,0,9")
   wait(1s)
   expect tab.is_visible("No one file seems to make a difference.")
+}
+
+test "fixes are suggested above the strikes, and a press applies one" with test_tabs {
+  tab = open_tab("/")
+  tab.click("Choose a load")
+  tab.click("Dashboard app")
+  wait(1s)
+  expect tab.texts(css(".inspector h3"))[2..]
+    == ["Worth fixing, each by itself", "Worth striking out, each by itself"]
+  expect tab.texts(css(".suggested-fix strong"))
+    == ["Preload session.json", "Preload dashboard.js", "Preconnect to api.tally.example"]
+  expect tab.texts(css(".suggested-fix span:first-of-type .change"))
+    == ["311 ms sooner", "249 ms sooner", "160 ms sooner"]
+  tab.click("Preload session.json")
+  expect tab.texts(css(".figure"))[0] == "First paint 311 ms sooner 2,123 ms → 1,812 ms"
+
+  tab.paste(css("h1"), "url,start,end\na,0,9")
+  wait(1s)
+  expect tab.is_visible("No one preload or preconnect seems to bring the paint forward.")
 }
