@@ -5,7 +5,7 @@
   .top h1 { margin-right: auto }
   .top > p { display: none }
   .toolbar { row-gap: 12px }
-  .struck-files { justify-content: start }
+  .struck-files { justify-content: start; max-height: 30dvh }
   .chart { flex: none; max-height: 80dvh }
   .readout { order: 1; width: 100%; height: 32px }
   .inspector { height: auto }
@@ -21,6 +21,7 @@
   .figure .was { font-size: 12px }
   .chart { --gutter: 8.5rem }
   .file .size, .file .choose > svg, .ruler .gutter :last-child { display: none }
+  .file .choose:has(.fix-mark) { gap: 2px }
   .zoom { flex: initial; flex-wrap: wrap; margin-left: 0 }
   .column-guide { grid-template-columns: 1fr }
 }

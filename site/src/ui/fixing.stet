@@ -25,9 +25,9 @@ pub view FixMarks(download: Download) {
 }
 
 pub view FixControls(download: Download) {
-  offered = [Fix.preload(download.file), Fix.preconnect(download.host)].filter(
-    fix => fix.suits(study.recording)
-  )
+  hints = [Fix.preload(download.file), Fix.preconnect(download.host)]
+  shrunk = study.fixes.filter(fix => fix is :shrink(_, _) and fix.applies_to(download))
+  offered = hints.filter(fix => fix.suits(study.recording)) + shrunk
   bytes = study.recording.files.get(download.file)?.bytes else 0
 
   if offered.is_empty() and bytes == 0 { return }
@@ -37,7 +37,12 @@ pub view FixControls(download: Download) {
       for i, fix in offered key i {
         <button class="small" aria-pressed={study.fixes.has(fix)} on.click={study.toggle_fix(fix)}>
           <FixIcon fix={fix}/>
-          if fix is :preload(_) { "Preload" } else { {fix_name(study.recording, fix)} }
+          match fix {
+            :preload(_) => "Preload"
+            :preconnect(_) => "{fix_name(study.recording, fix)}"
+            :shrink(_, size) => "Shrink to {units.size(size)}"
+          }
+          if study.fixes.has(fix) { <Icon name={icons.check}/> }
         </button>
       }
     </div>
@@ -65,7 +70,7 @@ view ShrinkForm(id: FileId, recorded_bytes: Size) {
       value={edit @typed}
       on.input={@problem = none}
     />
-    <button class="small"><Icon name={icons.shrink}/>"Shrink"</button>
+    <button><Icon name={icons.shrink}/>"Shrink"</button>
     if @problem is some(message) { <p class="danger" role="alert">{message}</p> }
   </form>
 }

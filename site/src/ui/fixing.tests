@@ -122,6 +122,8 @@ test "a shrunk file is drawn at its new size, with other shrinks and with strike
   expect estimated(tab, 1) == [100, 600] and estimated(tab, 2) == [100, 800]
   tab.click("Strike out app.js")
   expect estimated(tab, 1) == [100, 400]
+  tab.click("Shrink to 400 kB")
+  expect marked(tab) == ["hero.jpg"]
 }
 
 test "a size that's refused gets its reason, and changes nothing" {
