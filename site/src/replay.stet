@@ -1,5 +1,5 @@
 // Plays a recording again without some of its files, or with fixes, in a model of a browser.
-import ./discovery { Needs }
+import ./discovery { Needs, Status }
 import ./download {
   Arrival, Download, FileId, HostId, Ms, arrivals_of, in_use, is_in_order, use_only_falls,
 }
@@ -86,6 +86,7 @@ type Browser {
   needs: Needs,
   started: List<Download> = [],
   by_file: List<Download?>,
+  ready: List<Ms?>,  // It's none unless the file has been found and hasn't started.
   hint: Ms? = none,
   now: Ms = 0,
 }
@@ -112,8 +113,13 @@ fn Browser.new(
   claim identical(result.recording, recording) and result.needs.struck == struck
   claim if struck.is_empty() { result.is_on_track() }
 
+  needs = Needs(recording, struck)
   by_file = List<Download?>.filled(recording.files.size, none)
-  Browser { recording, preloaded, preconnected, needs: Needs(recording, struck), by_file }
+  ready = List.filled_by(
+    recording.files.size,
+    file => ready_at(recording.downloads[file], needs.statuses[file], none),
+  )
+  Browser { recording, preloaded, preconnected, needs, by_file, ready }
 }
 
 // So far it has done just what was recorded.
@@ -125,32 +131,34 @@ spec fn Browser.is_on_track(self) -> Bool {
     and (done == recorded.size or @now <= recorded[done].start)
 }
 
-// When the file is discovered, as far as is known by now.
-fn Browser.found_at(self, file: FileId) -> Ms? {
-  hint = if @preloaded.has(file) { @hint } else { none }
-  match @needs.statuses[file] {
-    :struck_out => none
-    :unasked => hint
+// When a file is ready, as far as is known. `hint` is the hint time, if it's preloaded.
+fn ready_at(recorded: Download, status: Status, hint: Ms?) -> Ms? {
+  found = match status {
+    :struck_out => return none
+    :unasked => try hint
     :needed(moment) | :used(moment) => min(moment, hint else moment)
   }
-}
 
-// It's none unless the file has been found and hasn't started.
-fn Browser.ready_at(self, file: FileId) -> Ms? {
-  if @by_file[file] is not none { return none }
-  (try @found_at(file)) + @recording.downloads[file].held()
+  found + recorded.held()
 }
 
 fn Browser.can_use(self, file: FileId) -> Bool {
   @by_file[file] is not none and @needs.statuses[file] is :needed(moment) and moment <= @now
 }
 
-fn Browser.use(edit self, file: FileId) { @needs.use(@by_file[file] else panic("it has started")) }
+fn Browser.use(edit self, file: FileId) {
+  @needs.use(@by_file[file] else never)
+  for asked in @recording.asks_for[file] {
+    if @by_file[asked] is not none { continue }
+    hint = if @preloaded.has(asked) { @hint } else { none }
+    @ready[asked] = ready_at(@recording.downloads[asked], @needs.statuses[asked], hint)
+  }
+}
 
 spec fn Browser.can_start(self, file: FileId) -> Bool {
   if file >= @needs.statuses.size { return false }
   recorded = @recording.downloads[file]
-  @ready_at(file) is some(ready)
+  @ready[file] is some(ready)
     and ready <= @now
     and in_use(@started, recorded.host, @now) < @recording.hosts[recorded.host].limit
 }
@@ -167,7 +175,7 @@ fn Browser.next_to_start(self) -> FileId? {
       if full_hosts.has(host) { in_use(@started, host, @now) >= @recording.hosts[host].limit }
     }
 
-    ready = @ready_at(file) else continue
+    ready = @ready[file] else continue
     host = @recording.downloads[file].host
     if ready > @now or full_hosts.has(host) { continue }
     if in_use(@started, host, @now) < @recording.hosts[host].limit { return file }
@@ -188,8 +196,8 @@ fn Browser.start(edit self, file: FileId, saving: Ms) {
   claim if (old self).is_on_track() and saving == 0 { @is_on_track() }
 
   proof starts_as_recorded(self, file)
-  found = @found_at(file) else never
   recorded = @recording.downloads[file]
+  found = (@ready[file] else never) - recorded.held()
   hint = if @preconnected.has(recorded.host) { @hint } else { none }
   setup = estimated_setup(@recording, recorded, @started, @now, hint)
   download = recorded.moved(found, @now, setup, saving)
@@ -197,7 +205,14 @@ fn Browser.start(edit self, file: FileId, saving: Ms) {
   proof use_only_falls(@started, download.host, @now)
   @started.push(download)
   @by_file[file] = download
-  if file == @recording.page { @hint = hint_time(@recording, @started) }
+  @ready[file] = none
+  if file != @recording.page { return }
+  @hint = hint_time(@recording, @started)
+  for id in @preloaded {
+    if @by_file[id] is none {
+      @ready[id] = ready_at(@recording.downloads[id], @needs.statuses[id], @hint)
+    }
+  }
 }
 
 // Moves on to when a file is next ready, a preloaded one is next needed or a connection is next
@@ -260,7 +275,7 @@ fn Browser.next_change(self) -> Ms? {
   }
 
   for file in 0..@needs.statuses.size {
-    if @ready_at(file) is some(ready) and ready > @now { next = min(ready, next else ready) }
+    if @ready[file] is some(ready) and ready > @now { next = min(ready, next else ready) }
   }
 
   for file in @preloaded {
