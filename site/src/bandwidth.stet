@@ -62,41 +62,107 @@ pub fn time_freed(recording: Recording, kept: [FileId], fixes: [Fix] = []) -> Li
 
   all = flows(recording.files, recording.downloads)
   usual = usual_rate(all)
-  cuts = recording.downloads.map(
-    it => cut(recording.files[it.file], it, size_with(fixes, recording, it.file), usual)
-  )
-  freed = recording.downloads
-    .map(it => Flow {
-      from: if kept.has(it.file) { it.end - cuts[it.file] } else { it.first_byte },
-      to: it.end,
-      rate: F64(recording.files[it.file].bytes) / F64(it.transfer()),
-    })
-    .filter(part => part.from < part.to)
-
+  parts = recording.downloads.map(it => freed_part(recording, it, kept, fixes, usual))
+  freed = parts.filter(part => part.from < part.to)
   var busy = all.filter(flow => flow.rate > 0.0 and flow.rate >= busy_share * usual)
   for it in recording.downloads {
-    if cuts[it.file] > 0 { busy = split_at(busy, it.end - cuts[it.file]) }
+    lost = cut(recording, it, fixes, usual)
+    if lost > 0 { busy = split_at(busy, it.end - lost) }
   }
 
   shares = busy.map(flow => (flow, rate_of(freed, flow.from) / flow.rate))
   recording.downloads.map(it => {
-    left = Download { ..it, end: it.end - cuts[it.file] }
+    lost = cut(recording, it, fixes, usual)
+    left = Download { ..it, end: it.end - lost }
     beside = freed.count(part => part.from < left.end and left.first_byte < part.to)
-    bytes = size_with(fixes, recording, it.file)
-    if beside == 0 or bytes == 0 { return cuts[it.file] }
-    ms = gain(left, shares)
-    cuts[it.file]
-      + if recording.files[it.file].has_first_byte {
-        ms
-      } else {
-        min(ms, cap(bytes, beside, usual))
-      }
+    proof counts_freed_parts(recording, it, kept, fixes, usual, parts, left.end)
+    prove beside == freed_beside(recording, it, kept, fixes, rate)
+    lost + capped_gain(
+      recording.files[it.file],
+      size_with(fixes, recording, it.file),
+      left,
+      shares,
+      beside,
+      usual,
+    )
   })
 }
 
-// What's cut from the end of a file's transfer if it's shrunk to `bytes`. With no first byte, most
-// of that transfer may have been a wait for the server, which a smaller file has too.
-fn cut(file: Resource, recorded: Download, bytes: Size, rate: F64) -> Ms {
+// What `left` gains, if it now has `bytes` and ran beside that many freed parts.
+fn capped_gain(
+  file: Resource,
+  bytes: Size,
+  left: Download,
+  shares: [(Flow, F64)],
+  beside: Size,
+  rate: F64,
+) -> Ms {
+  claim may_gain(file, bytes, result, beside, rate)
+
+  if beside == 0 or bytes == 0 { return 0 }
+  ms = gain(left, shares)
+  if file.has_first_byte { ms } else { min(ms, cap(bytes, beside, rate)) }
+}
+
+// All of a transfer that's removed, or the end that's cut off one that's kept, at its recorded
+// rate.
+fn freed_part(
+  recording: Recording,
+  recorded: Download,
+  kept: [FileId],
+  fixes: [Fix],
+  rate: F64,
+) -> Flow {
+  claim result.from == freed_from(recording, recorded, kept, fixes, rate)
+    and result.to == recorded.end
+
+  lost = if kept.has(recorded.file) {
+    cut(recording, recorded, fixes, rate)
+  } else {
+    recorded.transfer()
+  }
+
+  Flow {
+    from: recorded.end - lost,
+    to: recorded.end,
+    rate: F64(recording.files[recorded.file].bytes) / F64(recorded.transfer()),
+  }
+}
+
+proof fn counts_freed_parts(
+  recording: Recording,
+  recorded: Download,
+  kept: [FileId],
+  fixes: [Fix],
+  rate: F64,
+  parts: [Flow],
+  end: Ms,
+) {
+  require recorded.first_byte < end and parts.size <= recording.downloads.size
+  require every id, part in parts {
+    part.from == freed_from(recording, recording.downloads[id], kept, fixes, rate)
+      and part.to == recording.downloads[id].end
+  }
+
+  claim parts
+      .filter(part => part.from < part.to)
+      .count(part => part.from < end and recorded.first_byte < part.to)
+    == recording.downloads[..parts.size].count(
+      it => max(freed_from(recording, it, kept, fixes, rate), recorded.first_byte)
+        < min(it.end, end)
+    )
+
+  if parts.size > 0 {
+    counts_freed_parts(recording, recorded, kept, fixes, rate, parts[..parts.size - 1], end)
+  }
+}
+
+// What's cut from the end of a file's transfer if it's shrunk. With no first byte, most of that
+// transfer may have been a wait for the server, which a smaller file has too.
+fn cut(recording: Recording, recorded: Download, fixes: [Fix], rate: F64) -> Ms {
+  claim result == cut_due(recording, recorded, fixes, rate) and result < recorded.transfer()
+
+  (file, bytes) = (recording.files[recorded.file], size_with(fixes, recording, recorded.file))
   if bytes >= file.bytes { return 0 }
   saved = file.bytes - bytes
   share = min((recorded.transfer() * saved + file.bytes / 2) / file.bytes, recorded.transfer() - 1)
@@ -128,20 +194,26 @@ pub spec fn freed_beside(
   rate: F64,
 ) -> Size {
   end = recorded.end - cut_due(recording, recorded, fixes, rate)
-  recording.downloads.count(it => {
-    from = if kept.has(it.file) {
-      it.end - cut_due(recording, it, fixes, rate)
-    } else {
-      it.first_byte
-    }
-
-    max(from, recorded.first_byte) < min(it.end, end)
-  })
+  recording.downloads.count(
+    it => max(freed_from(recording, it, kept, fixes, rate), recorded.first_byte) < min(it.end, end)
+  )
 }
 
-// A file saves its cut, and gains nothing more unless it has bytes and some were freed beside it.
-// If its row has no first byte, it gains no more for each download that freed them than the time
-// that its own bytes now take at `rate`, rounded last.
+spec fn freed_from(
+  recording: Recording,
+  recorded: Download,
+  kept: [FileId],
+  fixes: [Fix],
+  rate: F64,
+) -> Int {
+  if kept.has(recorded.file) {
+    recorded.end - cut_due(recording, recorded, fixes, rate)
+  } else {
+    recorded.first_byte
+  }
+}
+
+// A file saves its cut, and whatever it may gain at its new size.
 pub spec fn may_save(
   recording: Recording,
   recorded: Download,
@@ -153,10 +225,15 @@ pub spec fn may_save(
   file = recording.files.get(recorded.file) else return false
   bytes = new_size(fixes, recorded.file) else file.bytes
   gained = ms - cut_due(recording, recorded, fixes, rate)
-  beside = freed_beside(recording, recorded, kept, fixes, rate)
-  if beside == 0 or bytes == 0 { return gained == 0 }
-  gained >= 0
-    and (file.has_first_byte or gained <= (F64(bytes * beside) / rate).round().to_int_clamped(0))
+  may_gain(file, bytes, gained, freed_beside(recording, recorded, kept, fixes, rate), rate)
+}
+
+// A file gains nothing unless it has bytes and some were freed beside it. If its row has no first
+// byte, it gains no more for each download that freed them than the time that its own bytes take at
+// `rate`, rounded last.
+pub spec fn may_gain(file: Resource, bytes: Size, ms: Int, beside: Size, rate: F64) -> Bool {
+  if beside == 0 or bytes == 0 { return ms == 0 }
+  ms >= 0 and (file.has_first_byte or ms <= (F64(bytes * beside) / rate).round().to_int_clamped(0))
 }
 
 fn split_at(all: [Flow], moment: Ms) -> List<Flow> {

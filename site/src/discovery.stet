@@ -73,7 +73,28 @@ pub spec fn Needs.is_on_track(self) -> Bool {
 
 // The download's file is needed, and asks for each of its own files.
 pub fn Needs.use(edit self, download: Download) {
-  proved require download.file < @statuses.size and @statuses[download.file] is :needed(_)
+  proved require download.file < @statuses.size
+    and @statuses[download.file] is :needed(due)
+    and (every it in @arrivals { it.needed <= max(due, download.first_byte) })
+  claim identical(@recording, old @recording) and @struck == old @struck
+  claim (old @statuses)[download.file] is :needed(due)
+    and @statuses[download.file] == :used(due)
+    and @arrivals == old @arrivals + [download.arrival(due)]
+
+  // Any other change is to a file that it asks for, which is needed sooner, but not before its ask.
+  claim every id, was in old @statuses {
+    id == download.file
+      or @statuses[id] == was
+      or (@recording.asks_for[download.file].has(id)
+        and @statuses[id] is :needed(sooner)
+        and (old @statuses)[download.file] is :needed(due)
+        and sooner >= max(due, download.first_byte)
+        and (was is :unasked or (was is :needed(later) and sooner < later)))
+  }
+
+  claim if (old self).is_on_track() and @recording.downloads.get((old @arrivals).size) == download {
+    @is_on_track()
+  }
 
   :needed(moment) = @statuses[download.file] else never
   arrival = download.arrival(moment)
@@ -211,6 +232,14 @@ pub proof fn same_files_stay(
 
   if one.size > 0 {
     same_files_stay(one[..one.size - 1], other, recording, struck)
+  }
+}
+
+pub proof fn arrive_once(arrivals: [Arrival], recording: Recording, struck: [FileId]) {
+  require has_only_what_is_asked_for(arrivals, recording, struck)
+  require has_all_that_is_asked_for(arrivals, recording, struck)
+  claim every file: FileId {
+    arrivals.count(it => it.file == file) == Int(any it in arrivals { it.file == file })
   }
 }
 

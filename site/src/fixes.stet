@@ -43,12 +43,32 @@ pub fn Fix.applies_to(self, download: Download) -> Bool {
 
 // When preloads and preconnects begin. It's none unless the page is one of `downloads`.
 pub fn hint_time(recording: Recording, downloads: [Download]) -> Ms? {
+  claim if result is some(hint) {
+    any it in downloads {
+      it.file == recording.page
+        and hint == if recording.files[it.file].has_first_byte { it.first_byte } else { it.end }
+    }
+  } else {
+    recording.files.is_empty() or (every it in downloads { it.file != recording.page })
+  }
+
   page = try downloads.first_where(it => it.file == recording.page)
   if (try recording.files.get(page.file)).has_first_byte { page.first_byte } else { page.end }
 }
 
+pub fn preloaded_among(all: [Fix], files: [FileId]) -> List<FileId> {
+  claim every file: FileId {
+    result.has(file) == (files.has(file) and all.has(:preload(file)))
+  }
+
+  claim if all.is_empty() { result.is_empty() }
+
+  files.filter(file => all.has(:preload(file)))
+}
+
 pub fn preconnected_hosts(all: [Fix]) -> List<HostId> {
   claim every host: HostId { result.has(host) == all.has(:preconnect(host)) }
+  claim if all.is_empty() { result.is_empty() }
 
   all.filter_map(fix => if fix is :preconnect(host) { host } else { none })
 }

@@ -45,8 +45,9 @@ pub fn replay(
 
   var browser = Browser(recording, struck, preloaded, preconnected)
   loop {
-    decreases (browser.unstarted(), max(0, browser.last_change() - browser.now))
-    invariant identical(browser.recording, recording) and browser.needs.struck == struck
+    decreases (browser.unstarted(), browser.unused(), max(0, browser.last_change() - browser.now))
+    invariant browser.plays(recording, struck, preloaded, preconnected)
+    invariant browser.uses_at_once()
     invariant every it in browser.started {
       it.is_move_of(recording.downloads[it.file], savings[it.file])
     }
@@ -91,18 +92,81 @@ type Browser {
   now: Ms = 0,
 }
   claim identical(@needs.recording, @recording)
-  claim every it in @started { it.start <= @now }
+  claim @by_file.size == @recording.files.size and @ready.size == @recording.files.size
+  claim every file in @preloaded { file < @recording.files.size }
+  claim @hint == hint_time(@recording, @started)
+  claim every it in @started {
+    it.start <= @now and it.file < @by_file.size and @by_file[it.file] == it
+  }
+  claim every file, begun in @by_file {
+    @started.count(it => it.file == file) == Int(begun is not none)
+  }
+  claim every file, begun in @by_file {
+    is_in_step(
+      @recording.downloads[file],
+      @needs.statuses[file],
+      if @preloaded.has(file) { @hint } else { none },
+      begun,
+      @ready[file],
+      @now,
+    )
+  }
+  claim every it in @needs.arrivals {
+    it.needed <= @now and @by_file[it.file] is some(download) and it == download.arrival(it.needed)
+  }
   claim discovery.keeps_hosts_and_holds(@started, @recording)
   claim is_in_order(@started) and has_due_setups(@started, @recording, @preconnected)
   claim keeps_limits(@started, @recording.hosts)
   claim waits_only_when_full(@started, @recording.hosts)
-  claim every file, status in @needs.statuses {
-    recorded = @recording.downloads[file]
-    limit = @recording.hosts[recorded.host].limit
-    if status is :needed(moment) {
-      is_full(@started, recorded.host, limit, moment + recorded.held(), @now)
+  claim every file, due in @ready {
+    host = @recording.downloads[file].host
+    if due is some(moment) {
+      is_full(@started, host, @recording.hosts[host].limit, moment, @now)
     }
   }
+
+// What a file's status and hint say of when it's ready agrees with its download, or else with its
+// place in the queue. The clock hasn't passed the moment at which it could ask for other files.
+spec fn is_in_step(
+  recorded: Download,
+  status: Status,
+  hint: Ms?,
+  begun: Download?,
+  ready: Ms?,
+  now: Ms,
+) -> Bool {
+  it = begun else return is_ready_at(recorded, status, hint, ready) and status is not :used(_)
+  ready is none
+    and is_ready_at(recorded, status, hint, it.ready)
+    and it.file == recorded.file
+    and it.held() == recorded.held()
+    and it.start <= now
+    and (if status is :needed(moment) { now <= max(moment, it.first_byte) } else { true })
+}
+
+spec fn Browser.plays(
+  self,
+  recording: Recording,
+  struck: [FileId],
+  preloaded: [FileId],
+  preconnected: [HostId],
+) -> Bool {
+  identical(@recording, recording)
+    and @needs.struck == struck
+    and @preloaded == preloaded
+    and @preconnected == preconnected
+}
+
+spec fn Browser.plays_as(self, other: Browser) -> Bool {
+  @plays(other.recording, other.needs.struck, other.preloaded, other.preconnected)
+}
+
+// Only a preloaded file can have started and not yet be used.
+spec fn Browser.uses_at_once(self) -> Bool {
+  every file, begun in @by_file {
+    begun is none or @needs.statuses[file] is :used(_) or @preloaded.has(file)
+  }
+}
 
 fn Browser.new(
   recording: Recording,
@@ -110,8 +174,12 @@ fn Browser.new(
   preloaded: [FileId],
   preconnected: [HostId],
 ) -> Browser {
-  claim identical(result.recording, recording) and result.needs.struck == struck
-  claim if struck.is_empty() { result.is_on_track() }
+  proved require every file in preloaded { file < recording.files.size }
+  claim result.plays(recording, struck, preloaded, preconnected) and result.started.is_empty()
+  claim result.uses_at_once()
+  claim if struck.is_empty() and preloaded.is_empty() and preconnected.is_empty() {
+    result.is_on_track()
+  }
 
   needs = Needs(recording, struck)
   by_file = List<Download?>.filled(recording.files.size, none)
@@ -123,16 +191,24 @@ fn Browser.new(
 }
 
 // So far it has done just what was recorded.
-spec fn Browser.is_on_track(self) -> Bool {
+spec fn Browser.is_on_track(self) -> Bool { @is_on_track_but_for(0) }
+
+// The same, though it has yet to use the last `unused` downloads.
+spec fn Browser.is_on_track_but_for(self, unused: Int) -> Bool {
   (done, recorded) = (@started.size, @recording.downloads)
   @needs.is_on_track()
-    and done == @needs.arrivals.size
+    and @preloaded.is_empty()
+    and @preconnected.is_empty()
+    and done == @needs.arrivals.size + unused
+    and done <= recorded.size
     and @started == recorded[..done]
     and (done == recorded.size or @now <= recorded[done].start)
 }
 
 // When a file is ready, as far as is known. `hint` is the hint time, if it's preloaded.
 fn ready_at(recorded: Download, status: Status, hint: Ms?) -> Ms? {
+  claim is_ready_at(recorded, status, hint, result)
+
   found = match status {
     :struck_out => return none
     :unasked => try hint
@@ -142,13 +218,47 @@ fn ready_at(recorded: Download, status: Status, hint: Ms?) -> Ms? {
   found + recorded.held()
 }
 
+spec fn is_ready_at(recorded: Download, status: Status, hint: Ms?, ready: Ms?) -> Bool {
+  moment = ready else return status is :struck_out or (status is :unasked and hint is none)
+  found = moment - recorded.held()
+  match status {
+    :struck_out => false
+    :unasked => hint is some(hinted) and found == hinted
+    :needed(asked) | :used(asked) => found == min(asked, hint else asked)
+  }
+}
+
 fn Browser.can_use(self, file: FileId) -> Bool {
   @by_file[file] is not none and @needs.statuses[file] is :needed(moment) and moment <= @now
 }
 
 fn Browser.use(edit self, file: FileId) {
+  proved require file < @by_file.size and @can_use(file)
+  claim @plays_as(old self) and @started == old @started and @by_file == old @by_file
+  claim every id, was in old @needs.statuses {
+    (@needs.statuses[id] is :used(_)) == (id == file or was is :used(_))
+  }
+
+  claim @unused() < (old self).unused()
+  claim if (old self).is_on_track_but_for(1) { @is_on_track() }
+
   @needs.use(@by_file[file] else never)
-  for asked in @recording.asks_for[file] {
+  asked_for = @recording.asks_for[file]
+  for at, asked in asked_for {
+    invariant @ready.size == @by_file.size
+    invariant every id, was in old @ready {
+      if asked_for[..at].has(id) and @by_file[id] is none {
+        is_ready_at(
+          @recording.downloads[id],
+          @needs.statuses[id],
+          if @preloaded.has(id) { @hint } else { none },
+          @ready[id],
+        )
+      } else {
+        @ready[id] == was
+      }
+    }
+
     if @by_file[asked] is not none { continue }
     hint = if @preloaded.has(asked) { @hint } else { none }
     @ready[asked] = ready_at(@recording.downloads[asked], @needs.statuses[asked], hint)
@@ -187,13 +297,15 @@ fn Browser.next_to_start(self) -> FileId? {
 
 fn Browser.start(edit self, file: FileId, saving: Ms) {
   proved require @can_start(file) and (every earlier in 0..file { not @can_start(earlier) })
-  claim identical(@recording, old @recording) and @needs.struck == old @needs.struck
+  claim @plays_as(old self) and identical(@needs, old @needs)
   claim @started.last() is some(it)
     and @started == old @started + [it]
+    and @by_file == (old @by_file).with_item_at(file, it)
     and it.file == file
     and it.is_move_of(@recording.downloads[file], saving)
+  claim @preloaded.has(file) or @can_use(file)
   claim @unstarted() < (old self).unstarted()
-  claim if (old self).is_on_track() and saving == 0 { @is_on_track() }
+  claim if (old self).is_on_track() and saving == 0 { @is_on_track_but_for(1) }
 
   proof starts_as_recorded(self, file)
   recorded = @recording.downloads[file]
@@ -208,7 +320,17 @@ fn Browser.start(edit self, file: FileId, saving: Ms) {
   @ready[file] = none
   if file != @recording.page { return }
   @hint = hint_time(@recording, @started)
-  for id in @preloaded {
+  spec before = @ready
+  for at, id in @preloaded {
+    invariant @ready.size == before.size
+    invariant every other, was in before {
+      if @preloaded[..at].has(other) and @by_file[other] is none {
+        is_ready_at(@recording.downloads[other], @needs.statuses[other], @hint, @ready[other])
+      } else {
+        @ready[other] == was
+      }
+    }
+
     if @by_file[id] is none {
       @ready[id] = ready_at(@recording.downloads[id], @needs.statuses[id], @hint)
     }
@@ -219,13 +341,14 @@ fn Browser.start(edit self, file: FileId, saving: Ms) {
 // freed. Returns false if none of those will happen again.
 fn Browser.wait(edit self) -> Bool {
   proved require every file in 0..@needs.statuses.size { not @can_start(file) }
-  claim identical(@recording, old @recording) and @needs.struck == old @needs.struck
+  proved require @uses_at_once() and (every file in @preloaded { not @can_use(file) })
+  claim @plays_as(old self) and identical(@needs, old @needs)
+  claim @started == old @started and @by_file == old @by_file and @ready == old @ready
   claim if not result {
-    every status in @needs.statuses { status is not :needed(_) }
+    every file, status in @needs.statuses { status is not :needed(_) and @ready[file] is none }
   }
 
   claim if (old self).is_on_track() { @is_on_track() }
-  claim @needs.statuses == old @needs.statuses and @started == old @started
   claim if result { old @now < @now <= @last_change() }
 
   next = @next_change() else return false
@@ -234,35 +357,35 @@ fn Browser.wait(edit self) -> Bool {
   true
 }
 
-spec fn Browser.unstarted(self) -> Size { @needs.statuses.count(status => status is not :used(_)) }
+spec fn Browser.unstarted(self) -> Size { @by_file.count(begun => begun is none) }
+spec fn Browser.unused(self) -> Size { @needs.statuses.count(status => status is not :used(_)) }
 
-// Unless another download starts, nothing happens after this.
+// Unless another download starts or is used, nothing happens after this.
 spec fn Browser.last_change(self) -> Int {
   claim every it in @started { it.released <= result }
-  claim every file, status in @needs.statuses {
-    if status is :needed(moment) { moment + @recording.downloads[file].held() <= result }
+  claim every due in @ready { (due else 0) <= result }
+  claim every status in @needs.statuses {
+    if status is :needed(moment) { moment <= result }
   }
 
-  found = @needs.statuses
+  needed = @needs.statuses
       .map(status => if status is :needed(moment) { moment } else { Ms(0) })
       .max()
     else 0
-  held = @recording.downloads.map(it => it.held()).max() else 0
-  max(found + held, @started.map(it => it.released).max() else 0)
+  ready = @ready.map(due => due else Ms(0)).max() else 0
+  max(max(needed, ready), @started.map(it => it.released).max() else 0)
 }
 
 spec fn Browser.is_quiet_before(self, next: Ms?) -> Bool {
-  (every it in @started {
-    it.released <= @now or (next is some(then) and then <= it.released)
-  })
-    and (every file, status in @needs.statuses {
-      if status is :needed(moment) {
-        ready = moment + @recording.downloads[file].held()
-        ready <= @now or (next is some(then) and then <= ready)
-      } else {
-        true
-      }
+  (every it in @started { not is_between(@now, it.released, next) })
+    and (every due in @ready { not (due is some(moment) and is_between(@now, moment, next)) })
+    and (every file in @preloaded {
+      not (@needs.statuses[file] is :needed(moment) and is_between(@now, moment, next))
     })
+}
+
+spec fn is_between(now: Ms, moment: Ms, next: Ms?) -> Bool {
+  now < moment and (next is none or (next is some(then) and moment < then))
 }
 
 fn Browser.next_change(self) -> Ms? {
@@ -287,10 +410,34 @@ fn Browser.next_change(self) -> Ms? {
   next
 }
 
+// The next file is ready just when it was, and no other is ready sooner than it was.
+proof fn queues_as_recorded(browser: Browser) {
+  require browser.is_on_track()
+
+  spec (done, recorded) = (browser.started.size, browser.recording.downloads)
+  claim every file, due in browser.ready {
+    if due is some(moment) { file >= done and moment >= recorded[file].ready }
+  }
+
+  claim done == recorded.size or browser.ready[done] == recorded[done].ready
+
+  prove every file, begun in browser.by_file { (begun is none) == (file >= done) }
+}
+
 proof fn starts_as_recorded(browser: Browser, file: FileId) {
   require browser.can_start(file) and (every earlier in 0..file { not browser.can_start(earlier) })
   claim if browser.is_on_track() {
     file == browser.started.size and browser.now == browser.recording.downloads[file].start
+  }
+
+  (started, recorded) = (browser.started, browser.recording.downloads)
+  if browser.is_on_track() {
+    queues_as_recorded(browser)
+    due = recorded[started.size]
+    (host, now) = (recorded[file].host, browser.now)
+    prove if now < due.start { in_use(started, host, now) == in_use(recorded, host, now) }
+    prove browser.now == due.start
+    prove in_use(started, due.host, due.start) < in_use(recorded, due.host, due.start)
   }
 }
 
@@ -304,6 +451,7 @@ proof fn waits_as_recorded(browser: Browser, next: Ms) {
 
   (started, recorded) = (browser.started, browser.recording.downloads)
   if browser.is_on_track() and recorded.get(started.size) is some(due) {
+    queues_as_recorded(browser)
     prove in_use(started, due.host, due.start) < in_use(recorded, due.host, due.start)
   }
 }

@@ -2,12 +2,14 @@
 import ./bandwidth { may_save }
 import ./discovery { has_all_that_is_asked_for, has_only_what_is_asked_for }
 import ./download { Arrival, Download, FileId, Ms, arrivals_of, finish }
-import ./fixes { Fix, preconnected_hosts, size_with }
+import ./fixes { Fix, preconnected_hosts, preloaded_among, size_with }
 import ./load { Load }
 import ./paint
 import ./recording { Recording, keeps_limits, waits_only_when_full }
 import ./replay { Played, replay }
 import ./setup
+
+part proofs/timeline
 
 pub data Timeline {
   downloads: List<Download>,
@@ -30,7 +32,8 @@ pub fn estimate(load: Load, struck: [FileId], fixes: [Fix] = []) -> Timeline {
   claim has_only_what_is_asked_for(result.arrivals, load.recording, struck)
   claim has_all_that_is_asked_for(result.arrivals, load.recording, struck)
   claim discovery.needs_each_at_first_asking(result.arrivals, load.recording)
-  spec preloads = result.arrivals.map(it => it.file).filter(file => fixes.has(:preload(file)))
+  spec staying = result.arrivals.map(it => it.file)
+  spec preloads = preloaded_among(fixes, staying)
   claim discovery.finds_each_in_time(result.downloads, result.arrivals, load.recording, preloads)
   claim discovery.keeps_hosts_and_holds(result.downloads, load.recording)
   claim discovery.are_paired(result.downloads, result.arrivals)
@@ -43,17 +46,8 @@ pub fn estimate(load: Load, struck: [FileId], fixes: [Fix] = []) -> Timeline {
   // However discovery is modeled, a file never starts before one that asks for it is needed and a
   // byte of that has come, unless it's preloaded and a byte of the page has.
   claim every it in result.downloads {
-    askers = load.recording.files[it.file].askers
-    askers.is_empty()
-      or (any asker in result.downloads {
-        askers.has(asker.file)
-          and asker.first_byte <= it.start
-          and (any used in result.arrivals { used.file == asker.file and used.needed <= it.start })
-      })
-      or (fixes.has(:preload(it.file))
-        and (any page in result.downloads {
-          page.file == load.recording.page and page.first_byte <= it.start
-        }))
+    follows_asker(it, result.downloads, result.arrivals, load.recording)
+      or (fixes.has(:preload(it.file)) and follows_page(it, result.downloads, load.recording))
   }
 
   // Nor is any file needed before one that asks for it, so a preloaded one asks for nothing early.
@@ -98,7 +92,6 @@ pub fn estimate(load: Load, struck: [FileId], fixes: [Fix] = []) -> Timeline {
   // A transfer loses its cut. It gains only from what was freed beside it, and never more than its
   // cap.
   spec rate = bandwidth.usual_rate(bandwidth.flows(load.recording.files, load.recording.downloads))
-  spec staying = result.arrivals.map(it => it.file)
   claim every it in result.downloads {
     was = load.recording.downloads[it.file]
     may_save(load.recording, was, was.transfer() - it.transfer(), staying, fixes, rate)
@@ -151,7 +144,7 @@ pub fn estimate(load: Load, struck: [FileId], fixes: [Fix] = []) -> Timeline {
   recording = load.recording
   first = replay(recording, struck, [], [], List.filled(recording.files.size, Ms(0)))
   kept = first.arrivals.map(it => it.file)
-  preloaded = kept.filter(file => fixes.has(:preload(file)))
+  preloaded = preloaded_among(fixes, kept)
   preconnected = preconnected_hosts(fixes)
   savings = bandwidth.time_freed(recording, kept, fixes: fixes)
   second = replay(recording, struck, preloaded, preconnected, savings)
@@ -161,7 +154,66 @@ pub fn estimate(load: Load, struck: [FileId], fixes: [Fix] = []) -> Timeline {
   proof discovery.askers_come_first(second.arrivals, recording, struck)
   proof discovery.same_files_stay(first.arrivals, second.arrivals, recording, struck)
   proof discovery.same_files_stay(second.arrivals, first.arrivals, recording, struck)
+  prove every file: FileId {
+    kept.has(file) == second.arrivals.map(it => it.file).has(file)
+  }
+
+  proof each_download_arrives(second)
+  proof downloads_follow_askers(second, recording, struck, preloaded)
+  proof last_need_bounds_downloads(
+    second,
+    recording,
+    preloaded,
+    paint.blockers(recording, second.arrivals),
+  )
+  proof transfers_keep_savings(
+    second.downloads,
+    recording,
+    savings,
+    kept,
+    second.arrivals.map(it => it.file),
+    fixes,
+    rate,
+  )
   timeline(load, second, fixes)
+}
+
+spec fn follows_asker(
+  it: Download,
+  downloads: [Download],
+  arrivals: [Arrival],
+  recording: Recording,
+) -> Bool {
+  file = recording.files.get(it.file) else return false
+  file.askers.is_empty()
+    or (any asker in downloads {
+      file.askers.has(asker.file)
+        and asker.first_byte <= it.start
+        and (any used in arrivals { used.file == asker.file and used.needed <= it.start })
+    })
+}
+
+spec fn follows_page(it: Download, downloads: [Download], recording: Recording) -> Bool {
+  any page in downloads { page.file == recording.page and page.first_byte <= it.start }
+}
+
+// Fixes never add or remove a download.
+pub proof fn strikes_alone_decide(load: Load, struck: [FileId], fixes: [Fix]) {
+  require every fix in fixes { fix.suits(load.recording) }
+
+  claim if estimate(load, struck) returns plain
+      and estimate(load, struck, fixes: fixes) returns fixed {
+    every file: FileId {
+      fixed.downloads.count(it => it.file == file) == plain.downloads.count(it => it.file == file)
+    }
+  }
+
+  if estimate(load, struck) returns plain and estimate(load, struck, fixes: fixes) returns fixed {
+    discovery.same_files_stay(plain.arrivals, fixed.arrivals, load.recording, struck)
+    discovery.same_files_stay(fixed.arrivals, plain.arrivals, load.recording, struck)
+    discovery.arrive_once(plain.arrivals, load.recording, struck)
+    discovery.arrive_once(fixed.arrivals, load.recording, struck)
+  }
 }
 
 fn timeline(load: Load, played: Played, fixes: [Fix]) -> Timeline {
