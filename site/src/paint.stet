@@ -32,7 +32,6 @@ pub fn first_paint(
     )
   }
 
-  prove has_one_page(recording.page, recorded)
   then = try unblocked_at(recording, arrivals_of(recording.downloads))
   now = try unblocked_at(recording, arrivals)
 

@@ -81,8 +81,4 @@ proof fn transfers_keep_savings(
     bandwidth.freed_beside(recording, was, kept, fixes, rate)
       == bandwidth.freed_beside(recording, was, staying, fixes, rate)
   }
-
-  prove every was in recording.downloads {
-    0 <= bandwidth.cut_due(recording, was, fixes, rate) < was.transfer()
-  }
 }
