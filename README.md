@@ -23,7 +23,7 @@ reload painted 228 ms later, where the estimate said 239 ms sooner.
   taken to slow other transfers, though on a busy line it would.
 - **The keyboard measures only up to the recorded paint,** from 0 or from a file's discovery.
 - **A table has at most 3,000 rows.** 300 open at once. With 3,000, an estimate takes up to 4 seconds,
-  and the suggestions make the page stutter for up to half a minute.
+  and the suggestions make the page stutter for up to a minute.
 - **A HAR redirect is taken to be the only asker of one download of its target.** If the page asked
   for that same download too, it still goes with the redirect.
 
@@ -70,8 +70,8 @@ other columns.
 
 ## The rules
 
-These are proved for all rows and any files struck out, whenever the code returns an answer. "What
-it assumes" defines their terms.
+These are proved for all rows and any mix of strikes and fixes, whenever the code returns an answer.
+"What it assumes" defines their terms.
 
 **A recording says what its table's rows do.** These are the claims on `assemble` in
 site/src/load.stet, which site/src/faithful.stet spells out.
@@ -87,31 +87,37 @@ site/src/load.stet, which site/src/faithful.stet spells out.
    many at once. A connection stays taken for at most 20 ms after a download's end, and only up to
    another's start.
 
-**An estimate follows from its recording.** These are the claims on `estimate` in
-site/src/timeline.stet, which is also proved never to run forever.
+**An estimate follows from its recording.** These are the claims on `estimate` and
+`strikes_alone_decide` in site/src/timeline.stet. `estimate` is also proved never to run forever.
 
 4. **Striking out removes exactly the downloads that nothing else asked for.** A file that isn't
    struck out stays if it loads by itself or a remaining file asks for it, and goes otherwise. Files
-   that only ask for each other go together.
-5. **No download starts before it's discovered,** or before the first byte of some file that asks
-   for it, if it has askers. It's discovered as soon as any remaining file asks for it.
+   that only ask for each other go together. **Fixes never add or remove a download.**
+5. **No download starts before it's discovered.** A file is needed as soon as any remaining file asks
+   for it, and is discovered then, or at the hint time if it's preloaded and that's sooner. Unless
+   it's preloaded or has no askers, it doesn't start before the first byte of some file that asks for
+   it. **A preloaded file asks for nothing before it's needed.**
 6. **No host has more downloads under way than its limit.** And once a file is discovered, it's held
    back only as long as it was in the recording, and then only while its host is full.
-7. **With nothing struck out, the estimate matches the recording** in every time of every download.
+7. **With no strikes or fixes, the estimate matches the recording** in every time of every download.
    That's no special case in the code. The same replay runs, and comes out the same.
 8. **A setup follows the rule below,** and is at most the longer of the download's recorded setup and
    its host's usual one, which was itself recorded. If a download found a connection open and its
    host idle, and is now the first on that host, it pays the usual setup, unless the host was
    already connected. On a host that was, a download that runs alone never pays more than it did.
-9. **A download with no bytes keeps its transfer time,** and a row with no first byte never gains
-   more from freed bandwidth than its cap. No row gains anything unless a removed download's transfer
-   overlapped its own. A transfer never gets longer, and a server takes just as long as it did.
+   A preconnect lets that first download count its usual setup from the hint time, and no sooner.
+9. **A shrunk file's transfer loses its cut, and a download with no bytes keeps its transfer time.**
+   Beyond its cut, no row gains anything unless a removed transfer or a part that's cut off overlapped
+   what's left of its own, and one with no first byte never gains more than its cap. A transfer never
+   gets longer, and a server takes just as long as it did.
 10. **The first paint moves just as the last thing that it needs does,** though not to before 0, and
     there's none just if the page is gone. It never comes before the page's first byte or a
-    remaining blocker's end, unless the recorded paint came before one of those.
+    remaining blocker's end, unless the recorded paint came before one of those. Even then, **it
+    never comes before a preloaded blocker is needed,** and waits for that if it has to.
 
 And in both, **each moment that a file waits,** from the load's first byte until its request goes
-out, has exactly one of the three labels (site/src/waits.stet).
+out, has exactly one of the three labels (site/src/waits.stet). A new size is accepted just if
+it's read as above 0 and below the recorded one (site/src/fixes.stet).
 
 ### Where the proofs stop
 
@@ -129,13 +135,13 @@ These are only tested, with examples and against plain models on generated loads
 - How many unseen connections a host has. Rule 8 is proved for the number that was found.
 - Which connections change hands, within rule 3's bound.
 - That the usual setup is the median, on a host that isn't on HTTP/2 or HTTP/3.
-- The line's usual rate, and how much a transfer gains within rule 9's bounds. The cap is proved for
-  the rate that the code found.
+- The line's usual rate, and how much a transfer gains within rule 9's bounds. The cap and the
+  cut are proved for the rate that the code found.
 
 These are only tested too: that nothing panics; reading a HAR file; guessing which files block the
-paint; the notes, explanations and suggestions; and all that's drawn. Rule 10 starts from the
-recording's blockers. Of those, it's proved just that a row which ends after the paint isn't one, and
-that any other row's yes or no is believed.
+paint; which fixes are offered; reading a typed size; the total size; the notes, explanations and
+suggestions; and all that's drawn. Rule 10 starts from the recording's blockers. Of those, it's proved
+just that a row which ends after the paint isn't one, and that any other row's yes or no is believed.
 
 The page tests read the bars back against the ruler. HAR files are tested with made-up entries and
 one real export from Chromium, but none from another browser or from a site with a service worker.
@@ -144,7 +150,8 @@ Zooming by Ctrl and the wheel was tried only outside the tests, which can't send
 Estimates have been compared with very few real second loads. Without its largest picture, one small
 local site finished at 972 ms, and the estimate said 962. Without its script, it painted about 100 ms
 sooner, as estimated, and finished about 70 ms sooner, which the estimate missed. "Limits" has a
-reload for which the estimate pointed the wrong way.
+reload for which the estimate pointed the wrong way. No estimate with a fix has been compared with a
+real load.
 
 ## What it assumes
 
@@ -292,8 +299,8 @@ The spec leaves these open, so they're this page's choices.
 
 site/src has the rules, which have no vars or views, apart from the state in `study` and `viewport`
 and the page in `app`. A text goes through `har`, `sheet` and `load` to become a `Recording`.
-`replay` plays that again, with `discovery`, `setup` and `bandwidth`, and `paint` places the first
-paint. `faithful` and site/src/proofs are only for the proofs. site/src/ui has the views.
+`replay` plays that again, with `fixes`, `discovery`, `setup` and `bandwidth`, and `paint` places the
+first paint. `faithful` and site/src/proofs are only for the proofs. site/src/ui has the views.
 
 It uses Stet's look, data_table, panes, code_view, gestures, uploads, icons, dialog, menus, tabs,
 toasts, tooltips and shortcuts. It leaves out these, which might have fitted:
