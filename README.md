@@ -2,7 +2,8 @@
 
 A waterfall of a web page's downloads. It labels each wait before a request as late discovery,
 waiting for a free connection or connection setup. It previews the load with files struck out,
-preloaded or shrunk, and with hosts preconnected. It runs in the browser, and sends nothing anywhere.
+preloaded, shrunk or loaded lazily, and with hosts preconnected. It runs in the browser, and sends
+nothing anywhere.
 
 It's written in Stet, whose pages are experimental. It has been tried only in Chromium.
 
@@ -19,8 +20,8 @@ reload painted 228 ms later, where the estimate said 239 ms sooner.
   come, and an estimate keeps that wait when the script is struck out.
 - **An estimate may exceed the line's peak.** Downloads that move aren't slowed by those that they now
   overlap, so on the pottery shop the peak can be 19% above the recorded one.
-- **An estimate with a preload is a best case,** and the page calls it one. A preloaded file isn't
-  taken to slow other transfers, though on a busy line it would.
+- **An estimate with a preload or a lazy file is a best case,** and the page calls it one. Such a file
+  isn't taken to slow the transfers that it now overlaps, though on a busy line it would.
 - **The keyboard measures only up to the recorded paint,** from 0 or from a file's discovery.
 - **A table has at most 3,000 rows.** 300 open at once. With 3,000, an estimate takes up to 4 seconds,
   and the suggestions make the page stutter for up to a minute.
@@ -53,10 +54,11 @@ These are the limits of the guesses that "What it assumes" describes.
 - **Zoom** with the buttons, a pinch, or Ctrl and the wheel. The keyboard button lists the keys.
 - **Strike out** a file with the button beside its name. The estimate is drawn in green behind the
   recording, and the side panel suggests files to try.
-- **Preload, preconnect or shrink** from a file's details. These fixes combine with each other and
-  with strikes, in any order. Each is marked on its rows and listed with the struck files, where it
-  can be undone. One whose file or host is gone stays listed, and works again when that's put back.
-  Opening another load clears them. The side panel suggests up to three.
+- **Preload, preconnect, shrink or load lazily** from a file's details. These fixes combine with each
+  other and with strikes, in any order, except that preloading a file and loading it lazily each take
+  the other off. Each is marked on its rows and listed with the struck files, where it can be undone.
+  One whose file or host is gone stays listed, and works again when that's put back. Opening another
+  load clears them. The side panel suggests up to three preloads and preconnects.
 
 A table needs `url`, `start` and `end`, and may have up to 3,000 rows. "Paste a table" lists the
 other columns.
@@ -265,9 +267,10 @@ The spec leaves these open, so they're this page's choices.
   without it.
 
 **Of a fix**
-- Three things always hold. A preloaded file asks for nothing before it's needed, and a paint that it
-  blocks doesn't come before then. Fixes never add or remove a download. And with any mix of fixes
-  and strikes, no download starts before it's discovered or exceeds its host's limit.
+- Four things always hold. A preloaded file asks for nothing before it's needed, and a paint that it
+  blocks doesn't come before then. A lazy file never starts before the estimate's first paint. Fixes
+  never add or remove a download. And with any mix of fixes and strikes, no download starts before
+  it's discovered or exceeds its host's limit.
 - Preloads and preconnects begin at the **hint time**: the page's first byte in the estimate, or its
   end if its row gives no first byte. Without the page, they do nothing.
 - Any file but the page and its redirects can be **preloaded**. It's discovered at the hint time,
@@ -290,6 +293,20 @@ The spec leaves these open, so they're this page's choices.
   take at the line's usual rate, rounded likewise.
 - The part that's cut off frees bandwidth like a removed download that ran for that time at the
   file's recorded rate. What's left gains like any transfer, as a file of the new size.
+- A file can be **loaded lazily** unless it's the page, a redirect to it or a blocker, or the paint
+  could be left waiting for it. That's so if it asks, directly or through other files, for the page,
+  or for a blocker that the page doesn't ask for and whose finder isn't a blocker. Such a blocker
+  holds up the paint whoever asks for it, so each would wait for the other. This goes by the recording,
+  so that no later strike or fix can bring that about. The details say why a file can't be lazy.
+- A lazy file is discovered at the estimate's first paint, or when it's needed if that's later. Its
+  hold, its setup and its place in a queue are as for any file. What it asks for follows it, unless
+  that's preloaded or another file asks sooner. Without the page there's no paint, and it does nothing.
+- If a table's paint is before its page's first byte, an estimate's can come before a blocker has even
+  started. Lazy files then wait on, until the page and every blocker have started and are needed.
+- The part of a lazy file's recorded transfer that came before the recorded or guessed paint frees
+  bandwidth like a removed download. If it's shrunk too, the part that's cut off does as well, but no
+  moment is freed twice, and it counts as one download in a cap. It gains nothing but its cut. The
+  files that follow it free nothing, and gain like any other.
 - The **suggested fixes** come from preloading each file that blocks the paint, and preconnecting to
   each of their hosts. They're the three that by themselves bring the paint forward most, if they do
   at all. In a tie, preloads come first, and then the recorded order. A large load gets fewer tries,
