@@ -118,7 +118,7 @@ pub fn blockers(recording: Recording, arrivals: [Arrival]) -> List<FileId> {
   found
 }
 
-fn is_for_another(recording: Recording, id: FileId) -> Bool {
+pub fn is_for_another(recording: Recording, id: FileId) -> Bool {
   recording.files[id].askers.first() is some(finder) and recording.files[finder].blocks_paint
 }
 
