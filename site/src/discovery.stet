@@ -253,22 +253,30 @@ pub proof fn askers_come_first(arrivals: [Arrival], recording: Recording, struck
 }
 
 // Each download is found when it's needed, or at the hint time if it's preloaded and that's sooner.
+// A lazy one is found no earlier than `lazy_from`.
 pub spec fn finds_each_in_time(
   downloads: [Download],
   arrivals: [Arrival],
   recording: Recording,
   preloaded: [FileId],
+  lazy: [FileId],
+  lazy_from: Ms?,
 ) -> Bool {
   every it in downloads {
     every arrival in arrivals {
       if arrival.file == it.file {
+        due = if preloaded.has(it.file) and hint_time(recording, downloads) is some(hint) {
+          min(hint, arrival.needed)
+        } else {
+          arrival.needed
+        }
+
         arrival == it.arrival(arrival.needed)
-          and it.found
-            == if preloaded.has(it.file) and hint_time(recording, downloads) is some(hint) {
-              min(hint, arrival.needed)
-            } else {
-              arrival.needed
-            }
+          and if lazy.has(it.file) {
+            lazy_from is some(moment) and it.found == max(due, moment)
+          } else {
+            it.found == due
+          }
       }
     }
   }

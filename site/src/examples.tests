@@ -45,6 +45,24 @@ pub const heavy_pair = """
   app.js,/,500 kB,100,200,1200
   """
 
+pub const photo_first = """
+  url,asked by,found,start,first byte,end,blocking,limit
+  /,,0,0,60,200,yes,2
+  photo.jpg,/,80,80,150,700,no
+  app.js,/,90,200,250,500,yes
+  site.css,/,100,500,550,600,yes
+  first paint,620
+  """
+
+pub const chat_widget = """
+  url,asked by,start,setup,end,blocking
+  //shop.example/,,0,0,100,yes
+  //shop.example/site.css,shop.example,100,0,500,yes
+  //chat.example/chat.js,shop.example,100,80,300,no
+  //chat.example/face.png,chat.js,330,0,400,no
+  first paint,550
+  """
+
 type Few = u8 where it <= 3
 type Brief = u8 where it <= 12
 

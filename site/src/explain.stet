@@ -145,6 +145,7 @@ pub fn fix_name(recording: Recording, fix: Fix) -> Text {
     :preload(file) => "Preload {recording.files[file].name}"
     :preconnect(host) => "Preconnect to {recording.hosts[host].name}"
     :shrink(file, bytes) => "Shrink {recording.files[file].name} to {units.size(bytes)}"
+    :lazy(file) => "Load {recording.files[file].name} lazily"
   }
 }
 
@@ -154,6 +155,7 @@ pub fn fix_outcome(recording: Recording, fix: Fix) -> Text {
     :preload(file) => "{recording.files[file].name} preloaded"
     :preconnect(host) => "{recording.hosts[host].name} preconnected"
     :shrink(file, bytes) => "{recording.files[file].name} shrunk to {units.size(bytes)}"
+    :lazy(file) => "{recording.files[file].name} loaded lazily"
   }
 }
 

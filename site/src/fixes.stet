@@ -1,9 +1,14 @@
 // The changes to a load that keep all of its files.
 import ./cells
 import ./download { Download, FileId, HostId, Ms }
+import ./lazy
 import ./recording { Recording, Resource, cache_host }
 
-pub type Fix = preload(FileId) | preconnect(HostId) | shrink(file: FileId, bytes: Size)
+pub type Fix =
+  | preload(FileId)
+  | preconnect(HostId)
+  | shrink(file: FileId, bytes: Size)
+  | lazy(FileId)
 
 // Whether this load can take the fix.
 pub fn Fix.suits(self, recording: Recording) -> Bool {
@@ -14,6 +19,7 @@ pub fn Fix.suits(self, recording: Recording) -> Bool {
       and host.name != cache_host
       and id != recording.downloads.get(recording.page)?.host
     :shrink(file, bytes) => 0 < bytes < (recording.files.get(file)?.bytes else 0)
+    :lazy(file) => file < recording.files.size and lazy.obstacle(recording, file) is none
   }
 }
 
@@ -36,7 +42,7 @@ pub fn read_shrink(recording: Recording, id: FileId, typed: Str) -> Fix fails Re
 
 pub fn Fix.applies_to(self, download: Download) -> Bool {
   match self {
-    :preload(file) | :shrink(file, _) => file == download.file
+    :preload(file) | :shrink(file, _) | :lazy(file) => file == download.file
     :preconnect(host) => host == download.host
   }
 }
@@ -71,6 +77,17 @@ pub fn preconnected_hosts(all: [Fix]) -> List<HostId> {
   claim if all.is_empty() { result.is_empty() }
 
   all.filter_map(fix => if fix is :preconnect(host) { host } else { none })
+}
+
+// The lazy ones of `files`. Without the page, there's no paint to put them off until.
+pub fn lazy_among(all: [Fix], files: [FileId], page: FileId) -> List<FileId> {
+  claim every file: FileId {
+    result.has(file) == (files.has(file) and all.has(:lazy(file)) and files.has(page))
+  }
+
+  claim if all.is_empty() { result.is_empty() }
+
+  files.filter(file => all.has(:lazy(file)) and files.has(page))
 }
 
 // The size that a file is shrunk to, if it is.

@@ -1,7 +1,24 @@
-// Which files can be put off until the first paint. The paint mustn't be left waiting for one.
-import ./download { FileId }
+// Putting files off until the first paint. The paint mustn't be left waiting for one of them.
+import ./download { Arrival, FileId, Ms }
 import ./paint { is_for_another }
 import ./recording { Recording }
+
+// The lazy files, and what they wait for: the paint, which comes `delay` after the page has begun
+// to arrive and all of `blocking` have arrived.
+pub data Deferral { files: List<FileId> = [], blocking: List<FileId> = [], delay: Int = 0 }
+
+// `arrivals` has the page and all of the blockers, though it may not yet have the rest.
+pub fn Deferral.paint(self, page: FileId, arrivals: [Arrival]) -> Int {
+  claim result == paint.last_needed(page, arrivals, @blocking) + @delay
+
+  var last: Ms = 0
+  for it in arrivals {
+    if it.file == page { last = max(last, it.first_byte) }
+    if @blocking.has(it.file) { last = max(last, it.end) }
+  }
+
+  last + @delay
+}
 
 // `leads_to` has the page or a blocker, which the file asks for directly or through others.
 pub type Obstacle = redirect | page | blocker | leads_to(FileId)

@@ -32,12 +32,19 @@ pub fn first_paint(
     )
   }
 
-  then = try unblocked_at(recording, arrivals_of(recording.downloads))
+  delay = try recorded_delay(recording, recorded_paint)
   now = try unblocked_at(recording, arrivals)
 
   // A paint that was before its page's first byte stays as far ahead of what it needs, but no
   // preload may take it ahead of the need itself.
-  max(last_preload_needed(recording, arrivals, fixes), (recorded_paint else then) + now - then)
+  max(last_preload_needed(recording, arrivals, fixes), now + delay)
+}
+
+// How long the recorded paint came after the last thing that it needed. It's below 0 if the paint
+// was before the page's first byte.
+pub fn recorded_delay(recording: Recording, recorded_paint: Ms?) -> Int? {
+  then = try unblocked_at(recording, arrivals_of(recording.downloads))
+  (recorded_paint else then) - then
 }
 
 // When the last of the preloaded files that block the paint is needed, or 0 if there are none.

@@ -4,11 +4,13 @@ import ./download {
   Arrival, Download, FileId, HostId, Ms, arrivals_of, in_use, is_in_order, use_only_falls,
 }
 import ./fixes { hint_time }
+import ./lazy { Deferral }
 import ./recording { Recording, is_full, keeps_limits, waits_only_when_full }
 import ./setup { estimated_setup, has_due_setups }
 
 // The downloads are in the order that they start, and the arrivals in the order that they're used.
-pub data Played { downloads: List<Download>, arrivals: List<Arrival> }
+// `lazy_from` is when the lazy files were let go, if there are any.
+pub data Played { downloads: List<Download>, arrivals: List<Arrival>, lazy_from: Ms? = none }
 
 // `savings` has the time that's taken off each file's transfer. A preloaded file is downloaded even
 // if nothing asks for it, and then has no arrival.
@@ -17,14 +19,18 @@ pub fn replay(
   struck: [FileId],
   preloaded: [FileId],
   preconnected: [HostId],
+  deferral: Deferral,
   savings: [Ms],
 ) -> Played {
   require savings.size == recording.files.size
   require every file in preloaded { file < recording.files.size }
+  require every file in deferral.files { file < recording.files.size }
   claim discovery.has_only_what_is_asked_for(result.arrivals, recording, struck)
   claim discovery.has_all_that_is_asked_for(result.arrivals, recording, struck)
   claim discovery.needs_each_at_first_asking(result.arrivals, recording)
-  claim discovery.finds_each_in_time(result.downloads, result.arrivals, recording, preloaded)
+  claim discovery.finds_each_in_time(
+    result.downloads, result.arrivals, recording, preloaded, deferral.files, result.lazy_from,
+  )
   claim discovery.keeps_hosts_and_holds(result.downloads, recording)
   claim if (every file in preloaded {
     any it in result.arrivals { it.file == file }
@@ -39,30 +45,43 @@ pub fn replay(
     it.is_move_of(recording.downloads[it.file], savings[it.file])
   }
 
-  claim if changes_nothing(struck, preloaded, preconnected, savings) {
+  claim if changes_nothing(struck, preloaded, preconnected, deferral, savings) {
     result.downloads == recording.downloads and result.arrivals == arrivals_of(recording.downloads)
   }
 
-  var browser = Browser(recording, struck, preloaded, preconnected)
+  var browser = Browser(recording, struck, preloaded, preconnected, deferral)
   loop {
-    decreases (browser.unstarted(), browser.unused(), max(0, browser.last_change() - browser.now))
-    invariant browser.plays(recording, struck, preloaded, preconnected)
+    decreases (
+      browser.unstarted(),
+      browser.unused(),
+      Int(browser.lazy_from is none),
+      max(0, browser.last_change() - browser.now),
+    )
+    invariant browser.plays(recording, struck, preloaded, preconnected, deferral)
     invariant browser.uses_at_once()
     invariant every it in browser.started {
       it.is_move_of(recording.downloads[it.file], savings[it.file])
     }
 
-    invariant if changes_nothing(struck, preloaded, preconnected, savings) { browser.is_on_track() }
+    invariant if changes_nothing(struck, preloaded, preconnected, deferral, savings) {
+      browser.is_on_track()
+    }
 
     if preloaded.first_where(file => browser.can_use(file)) is some(file) {
       browser.use(file)
+    } else if browser.can_let_go() {
+      browser.let_go()
     } else if browser.next_to_start() is some(file) {
       browser.start(file, savings[file])
 
       // Any other file was found because it's needed.
       if not preloaded.has(file) { browser.use(file) }
     } else if not browser.wait() {
-      return Played { downloads: browser.started, arrivals: browser.needs.arrivals }
+      return Played {
+        downloads: browser.started,
+        arrivals: browser.needs.arrivals,
+        lazy_from: browser.lazy_from,
+      }
     }
   }
 }
@@ -71,11 +90,13 @@ spec fn changes_nothing(
   struck: [FileId],
   preloaded: [FileId],
   preconnected: [HostId],
+  deferral: Deferral,
   savings: [Ms],
 ) -> Bool {
   struck.is_empty()
     and preloaded.is_empty()
     and preconnected.is_empty()
+    and deferral.files.is_empty()
     and (every ms in savings { ms == 0 })
 }
 
@@ -84,16 +105,19 @@ type Browser {
   recording: read Recording,
   preloaded: [FileId],
   preconnected: [HostId],
+  deferral: read Deferral,
   needs: Needs,
   started: List<Download> = [],
   by_file: List<Download?>,
   ready: List<Ms?>,  // It's none unless the file has been found and hasn't started.
   hint: Ms? = none,
+  lazy_from: Ms? = none,  // It's none until the paint's time is known.
   now: Ms = 0,
 }
   claim identical(@needs.recording, @recording)
   claim @by_file.size == @recording.files.size and @ready.size == @recording.files.size
   claim every file in @preloaded { file < @recording.files.size }
+  claim every file in @deferral.files { file < @recording.files.size }
   claim @hint == hint_time(@recording, @started)
   claim every it in @started {
     it.start <= @now and it.file < @by_file.size and @by_file[it.file] == it
@@ -106,6 +130,7 @@ type Browser {
       @recording.downloads[file],
       @needs.statuses[file],
       if @preloaded.has(file) { @hint } else { none },
+      not_before(@deferral, @lazy_from, file),
       begun,
       @ready[file],
       @now,
@@ -131,13 +156,15 @@ spec fn is_in_step(
   recorded: Download,
   status: Status,
   hint: Ms?,
+  earliest: Ms?,
   begun: Download?,
   ready: Ms?,
   now: Ms,
 ) -> Bool {
-  it = begun else return is_ready_at(recorded, status, hint, ready) and status is not :used(_)
+  it = begun
+    else return is_ready_at(recorded, status, hint, earliest, ready) and status is not :used(_)
   ready is none
-    and is_ready_at(recorded, status, hint, it.ready)
+    and is_ready_at(recorded, status, hint, earliest, it.ready)
     and it.file == recorded.file
     and it.held() == recorded.held()
     and it.start <= now
@@ -150,15 +177,17 @@ spec fn Browser.plays(
   struck: [FileId],
   preloaded: [FileId],
   preconnected: [HostId],
+  deferral: Deferral,
 ) -> Bool {
   identical(@recording, recording)
     and @needs.struck == struck
     and @preloaded == preloaded
     and @preconnected == preconnected
+    and identical(@deferral, deferral)
 }
 
 spec fn Browser.plays_as(self, other: Browser) -> Bool {
-  @plays(other.recording, other.needs.struck, other.preloaded, other.preconnected)
+  @plays(other.recording, other.needs.struck, other.preloaded, other.preconnected, other.deferral)
 }
 
 // Only a preloaded file can have started and not yet be used.
@@ -173,11 +202,17 @@ fn Browser.new(
   struck: [FileId],
   preloaded: [FileId],
   preconnected: [HostId],
+  deferral: Deferral,
 ) -> Browser {
   proved require every file in preloaded { file < recording.files.size }
-  claim result.plays(recording, struck, preloaded, preconnected) and result.started.is_empty()
+  proved require every file in deferral.files { file < recording.files.size }
+  claim result.plays(recording, struck, preloaded, preconnected, deferral)
+    and result.started.is_empty()
   claim result.uses_at_once()
-  claim if struck.is_empty() and preloaded.is_empty() and preconnected.is_empty() {
+  claim if struck.is_empty()
+      and preloaded.is_empty()
+      and preconnected.is_empty()
+      and deferral.files.is_empty() {
     result.is_on_track()
   }
 
@@ -185,9 +220,14 @@ fn Browser.new(
   by_file = List<Download?>.filled(recording.files.size, none)
   ready = List.filled_by(
     recording.files.size,
-    file => ready_at(recording.downloads[file], needs.statuses[file], none),
+    file => ready_at(
+      recording.downloads[file],
+      needs.statuses[file],
+      none,
+      not_before(deferral, none, file),
+    ),
   )
-  Browser { recording, preloaded, preconnected, needs, by_file, ready }
+  Browser { recording, preloaded, preconnected, deferral, needs, by_file, ready }
 }
 
 // So far it has done just what was recorded.
@@ -199,15 +239,21 @@ spec fn Browser.is_on_track_but_for(self, unused: Int) -> Bool {
   @needs.is_on_track()
     and @preloaded.is_empty()
     and @preconnected.is_empty()
+    and @deferral.files.is_empty()
     and done == @needs.arrivals.size + unused
     and done <= recorded.size
     and @started == recorded[..done]
     and (done == recorded.size or @now <= recorded[done].start)
 }
 
+// The soonest that a file may be found. For a lazy one, that's none until it's let go.
+fn not_before(deferral: Deferral, lazy_from: Ms?, file: FileId) -> Ms? {
+  if deferral.files.has(file) { lazy_from } else { 0 }
+}
+
 // When a file is ready, as far as is known. `hint` is the hint time, if it's preloaded.
-fn ready_at(recorded: Download, status: Status, hint: Ms?) -> Ms? {
-  claim is_ready_at(recorded, status, hint, result)
+fn ready_at(recorded: Download, status: Status, hint: Ms?, earliest: Ms?) -> Ms? {
+  claim is_ready_at(recorded, status, hint, earliest, result)
 
   found = match status {
     :struck_out => return none
@@ -215,16 +261,23 @@ fn ready_at(recorded: Download, status: Status, hint: Ms?) -> Ms? {
     :needed(moment) | :used(moment) => min(moment, hint else moment)
   }
 
-  found + recorded.held()
+  max(found, try earliest) + recorded.held()
 }
 
-spec fn is_ready_at(recorded: Download, status: Status, hint: Ms?, ready: Ms?) -> Bool {
+spec fn is_ready_at(
+  recorded: Download,
+  status: Status,
+  hint: Ms?,
+  earliest: Ms?,
+  ready: Ms?,
+) -> Bool {
+  least = earliest else return ready is none
   moment = ready else return status is :struck_out or (status is :unasked and hint is none)
   found = moment - recorded.held()
   match status {
     :struck_out => false
-    :unasked => hint is some(hinted) and found == hinted
-    :needed(asked) | :used(asked) => found == min(asked, hint else asked)
+    :unasked => hint is some(hinted) and found == max(least, hinted)
+    :needed(asked) | :used(asked) => found == max(least, min(asked, hint else asked))
   }
 }
 
@@ -252,6 +305,7 @@ fn Browser.use(edit self, file: FileId) {
           @recording.downloads[id],
           @needs.statuses[id],
           if @preloaded.has(id) { @hint } else { none },
+          not_before(@deferral, @lazy_from, id),
           @ready[id],
         )
       } else {
@@ -261,7 +315,31 @@ fn Browser.use(edit self, file: FileId) {
 
     if @by_file[asked] is not none { continue }
     hint = if @preloaded.has(asked) { @hint } else { none }
-    @ready[asked] = ready_at(@recording.downloads[asked], @needs.statuses[asked], hint)
+    @ready[asked] = ready_at(
+      @recording.downloads[asked],
+      @needs.statuses[asked],
+      hint,
+      not_before(@deferral, @lazy_from, asked),
+    )
+  }
+}
+
+// There are lazy files to let go, and nothing that's still to come can move the paint.
+fn Browser.can_let_go(self) -> Bool {
+  @lazy_from is none
+    and not @deferral.files.is_empty()
+    and @needs.statuses.get(@recording.page) is some(:used(_))
+    and @deferral.blocking.all(file => @needs.statuses.get(file) is some(:used(_)))
+}
+
+fn Browser.let_go(edit self) {
+  proved require @can_let_go()
+
+  // The paint is already past only if the table's was before its page's first byte.
+  @lazy_from = max(@now, @deferral.paint(@recording.page, @needs.arrivals))
+  for id in @deferral.files {
+    hint = if @preloaded.has(id) { @hint } else { none }
+    @ready[id] = ready_at(@recording.downloads[id], @needs.statuses[id], hint, @lazy_from)
   }
 }
 
@@ -325,14 +403,25 @@ fn Browser.start(edit self, file: FileId, saving: Ms) {
     invariant @ready.size == before.size
     invariant every other, was in before {
       if @preloaded[..at].has(other) and @by_file[other] is none {
-        is_ready_at(@recording.downloads[other], @needs.statuses[other], @hint, @ready[other])
+        is_ready_at(
+          @recording.downloads[other],
+          @needs.statuses[other],
+          @hint,
+          not_before(@deferral, @lazy_from, other),
+          @ready[other],
+        )
       } else {
         @ready[other] == was
       }
     }
 
     if @by_file[id] is none {
-      @ready[id] = ready_at(@recording.downloads[id], @needs.statuses[id], @hint)
+      @ready[id] = ready_at(
+        @recording.downloads[id],
+        @needs.statuses[id],
+        @hint,
+        not_before(@deferral, @lazy_from, id),
+      )
     }
   }
 }

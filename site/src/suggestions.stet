@@ -90,5 +90,6 @@ fn place_in_tie(fix: Fix) -> (Int, Int) {
     :preload(file) => (0, file)
     :preconnect(host) => (1, host)
     :shrink(file, _) => (2, file)
+    :lazy(file) => (3, file)
   }
 }

@@ -2,7 +2,8 @@
 import ./bandwidth { may_save }
 import ./discovery { has_all_that_is_asked_for, has_only_what_is_asked_for }
 import ./download { Arrival, Download, FileId, Ms, arrivals_of, finish }
-import ./fixes { Fix, preconnected_hosts, preloaded_among, size_with }
+import ./fixes { Fix, lazy_among, preconnected_hosts, preloaded_among, size_with }
+import ./lazy { Deferral }
 import ./load { Load }
 import ./paint
 import ./recording { Recording, keeps_limits, waits_only_when_full }
@@ -15,6 +16,7 @@ pub data Timeline {
   downloads: List<Download>,
   arrivals: List<Arrival>,
   first_paint: Ms?,
+  lazy_from: Ms?,  // When the lazy files were let go, if any are left.
   finish: Ms,
   bytes: Int,
 }
@@ -34,7 +36,10 @@ pub fn estimate(load: Load, struck: [FileId], fixes: [Fix] = []) -> Timeline {
   claim discovery.needs_each_at_first_asking(result.arrivals, load.recording)
   spec staying = result.arrivals.map(it => it.file)
   spec preloads = preloaded_among(fixes, staying)
-  claim discovery.finds_each_in_time(result.downloads, result.arrivals, load.recording, preloads)
+  spec put_off = lazy_among(fixes, staying, load.recording.page)
+  claim discovery.finds_each_in_time(
+    result.downloads, result.arrivals, load.recording, preloads, put_off, result.lazy_from,
+  )
   claim discovery.keeps_hosts_and_holds(result.downloads, load.recording)
   claim discovery.are_paired(result.downloads, result.arrivals)
   claim keeps_limits(result.downloads, load.recording.hosts)
@@ -139,15 +144,32 @@ pub fn estimate(load: Load, struck: [FileId], fixes: [Fix] = []) -> Timeline {
     }
   }
 
+  // A lazy file never starts before the paint.
+  claim every it in result.downloads {
+    if fixes.has(:lazy(it.file)) and result.first_paint is some(painted) { painted <= it.start }
+  }
+
+  // Nor is it put off any longer, unless the table's paint came before what it needs. Then it's put
+  // off no longer than that takes.
+  claim if result.lazy_from is some(moment) {
+    result.first_paint is some(painted)
+      and if delay >= 0 {
+        moment == painted
+      } else {
+        painted <= moment <= paint.last_needed(page, result.arrivals, blocking)
+      }
+  }
+
   // The first replay shows which files go. The second gives their bandwidth to the rest, and has
   // the fixes.
   recording = load.recording
-  first = replay(recording, struck, [], [], List.filled(recording.files.size, Ms(0)))
+  first = replay(recording, struck, [], [], Deferral {}, List.filled(recording.files.size, Ms(0)))
   kept = first.arrivals.map(it => it.file)
   preloaded = preloaded_among(fixes, kept)
   preconnected = preconnected_hosts(fixes)
+  deferral = defer(load, lazy_among(fixes, kept, recording.page), first.arrivals)
   savings = bandwidth.time_freed(recording, kept, fixes: fixes)
-  second = replay(recording, struck, preloaded, preconnected, savings)
+  second = replay(recording, struck, preloaded, preconnected, deferral, savings)
   proof setup.setups_are_bounded(second.downloads, recording, preconnected)
   proof setup.first_download_connects(second.downloads, recording, preconnected)
   proof page_stays_unless_struck(second.arrivals, recording, struck)
@@ -159,11 +181,12 @@ pub fn estimate(load: Load, struck: [FileId], fixes: [Fix] = []) -> Timeline {
   }
 
   proof each_download_arrives(second)
-  proof downloads_follow_askers(second, recording, struck, preloaded)
+  proof downloads_follow_askers(second, recording, struck, preloaded, deferral.files)
   proof last_need_bounds_downloads(
     second,
     recording,
     preloaded,
+    deferral.files,
     paint.blockers(recording, second.arrivals),
   )
   proof transfers_keep_savings(
@@ -176,6 +199,13 @@ pub fn estimate(load: Load, struck: [FileId], fixes: [Fix] = []) -> Timeline {
     rate,
   )
   timeline(load, second, fixes)
+}
+
+// Which files block the paint depends on which of them stay, and not on their times.
+fn defer(load: Load, files: [FileId], staying: [Arrival]) -> Deferral {
+  if files.is_empty() { return Deferral {} }
+  delay = paint.recorded_delay(load.recording, load.recorded_paint) else panic("a file stays")
+  Deferral { files, blocking: paint.blockers(load.recording, staying), delay }
 }
 
 spec fn follows_asker(
@@ -217,11 +247,12 @@ pub proof fn strikes_alone_decide(load: Load, struck: [FileId], fixes: [Fix]) {
 }
 
 fn timeline(load: Load, played: Played, fixes: [Fix]) -> Timeline {
-  Played { downloads, arrivals } = played
+  Played { downloads, arrivals, lazy_from } = played
   Timeline {
     downloads,
     arrivals,
     first_paint: paint.first_paint(load.recording, load.recorded_paint, arrivals, fixes),
+    lazy_from,
     finish: finish(downloads),
     bytes: downloads.sum(it => size_with(fixes, load.recording, it.file)),
   }

@@ -17,9 +17,12 @@ proof fn downloads_follow_askers(
   recording: Recording,
   struck: [FileId],
   preloaded: [FileId],
+  lazy: [FileId],
 ) {
   require has_only_what_is_asked_for(played.arrivals, recording, struck)
-  require discovery.finds_each_in_time(played.downloads, played.arrivals, recording, preloaded)
+  require discovery.finds_each_in_time(
+    played.downloads, played.arrivals, recording, preloaded, lazy, played.lazy_from,
+  )
   require discovery.are_paired(played.downloads, played.arrivals)
   claim every it in played.downloads {
     follows_asker(it, played.downloads, played.arrivals, recording)
@@ -34,9 +37,12 @@ proof fn last_need_bounds_downloads(
   played: Played,
   recording: Recording,
   preloaded: [FileId],
+  lazy: [FileId],
   blocking: [FileId],
 ) {
-  require discovery.finds_each_in_time(played.downloads, played.arrivals, recording, preloaded)
+  require discovery.finds_each_in_time(
+    played.downloads, played.arrivals, recording, preloaded, lazy, played.lazy_from,
+  )
   require discovery.are_paired(played.downloads, played.arrivals)
 
   spec last = paint.last_needed(recording.page, played.arrivals, blocking)

@@ -11,6 +11,7 @@ pub view FixIcon(fix: Fix) {
     :preload(_) => <Icon name={icons.zap}/>
     :preconnect(_) => <Icon name={icons.plug}/>
     :shrink(_, _) => <Icon name={icons.shrink}/>
+    :lazy(_) => <Icon name={icons.hourglass}/>
   }
 }
 
@@ -41,6 +42,7 @@ pub view FixControls(download: Download) {
             :preload(_) => "Preload"
             :preconnect(_) => "{fix_name(study.recording, fix)}"
             :shrink(_, size) => "Shrink to {units.size(size)}"
+            :lazy(_) => "Load lazily"
           }
           if study.fixes.has(fix) { <Icon name={icons.check}/> }
         </button>
