@@ -1,11 +1,15 @@
 // How fast bytes arrived. A table doesn't say how a file's bytes were spread between its first and
 // its last, so they're taken to come evenly.
 import ./download { Download, FileId, Ms }
-import ./fixes { Fix, new_size, size_with }
+import ./fixes { Fix, lazy_among, new_size, size_with }
 import ./recording { Recording, Resource }
 
 // A stretch of time in which `rate` bytes arrive each millisecond.
 pub data Flow { from: Ms, to: Ms, rate: F64 }
+
+// The parts of a recorded transfer that leave the line. Either may be empty, and they don't
+// overlap.
+data Freed { head: Flow, tail: Flow }
 
 // The line counts as busy from this share of its usual rate.
 const busy_share = 0.7
@@ -41,10 +45,15 @@ pub fn bytes_between(files: [Resource], downloads: [Download], from: Ms, to: Ms)
 }
 
 // For each file, how much sooner it would arrive if only `kept` were downloaded, at their new
-// sizes. A shrunk file has the end of its transfer cut off. While the line was busy, the share that
-// those ends and the other files had goes to what's left. At other times something else was the
-// limit, so nothing is gained.
-pub fn time_freed(recording: Recording, kept: [FileId], fixes: [Fix] = []) -> List<Ms> {
+// sizes. A shrunk file has the end of its transfer cut off, and a lazy one gives up what came
+// before the recorded `paint`. While the line was busy, the share that those parts and the other
+// files had goes to what's left. At other times something else was the limit, so nothing is gained.
+pub fn time_freed(
+  recording: Recording,
+  kept: [FileId],
+  fixes: [Fix] = [],
+  paint: Ms = 0,
+) -> List<Ms> {
   require every fix in fixes { fix.suits(recording) }
   claim result.size == recording.downloads.size
   claim if fixes.is_empty() and (every it in recording.downloads { kept.has(it.file) }) {
@@ -53,30 +62,35 @@ pub fn time_freed(recording: Recording, kept: [FileId], fixes: [Fix] = []) -> Li
 
   spec rate = usual_rate(flows(recording.files, recording.downloads))
   claim every id, it in recording.downloads {
-    may_save(recording, it, result[id], kept, fixes, rate)
+    may_save(recording, it, result[id], kept, fixes, paint, rate)
   }
 
-  if recording.downloads.all(it => kept.has(it.file) and new_size(fixes, it.file) is none) {
+  lazy = lazy_among(fixes, kept, recording.page)
+  if lazy.is_empty()
+      and recording.downloads.all(it => kept.has(it.file) and new_size(fixes, it.file) is none) {
     return List.filled(recording.downloads.size, Ms(0))
   }
 
   all = flows(recording.files, recording.downloads)
   usual = usual_rate(all)
-  parts = recording.downloads.map(it => freed_part(recording, it, kept, fixes, usual))
-  freed = parts.filter(part => part.from < part.to)
+  parts = recording.downloads.map(it => freed_parts(recording, it, kept, fixes, paint, usual))
+  freeing = parts.filter(it => it.head.from < it.head.to or it.tail.from < it.tail.to)
+  freed = freeing.flat_map(it => [it.head, it.tail]).filter(part => part.from < part.to)
   var busy = all.filter(flow => flow.rate > 0.0 and flow.rate >= busy_share * usual)
   for it in recording.downloads {
     lost = cut(recording, it, fixes, usual)
     if lost > 0 { busy = split_at(busy, it.end - lost) }
   }
 
+  if not lazy.is_empty() { busy = split_at(busy, paint) }
   shares = busy.map(flow => (flow, rate_of(freed, flow.from) / flow.rate))
   recording.downloads.map(it => {
     lost = cut(recording, it, fixes, usual)
+    if lazy.has(it.file) { return lost }
     left = Download { ..it, end: it.end - lost }
-    beside = freed.count(part => part.from < left.end and left.first_byte < part.to)
-    proof counts_freed_parts(recording, it, kept, fixes, usual, parts, left.end)
-    prove beside == freed_beside(recording, it, kept, fixes, rate)
+    beside = freeing.count(other => other.overlaps(left.first_byte, left.end))
+    proof counts_freed_parts(recording, it, kept, fixes, paint, usual, parts, left.end)
+    prove beside == freed_beside(recording, it, kept, fixes, paint, rate)
     lost + capped_gain(
       recording.files[it.file],
       size_with(fixes, recording, it.file),
@@ -88,7 +102,7 @@ pub fn time_freed(recording: Recording, kept: [FileId], fixes: [Fix] = []) -> Li
   })
 }
 
-// What `left` gains, if it now has `bytes` and ran beside that many freed parts.
+// What `left` gains, if it now has `bytes` and ran beside the freed parts of that many downloads.
 fn capped_gain(
   file: Resource,
   bytes: Size,
@@ -104,17 +118,17 @@ fn capped_gain(
   if file.has_first_byte { ms } else { min(ms, cap(bytes, beside, rate)) }
 }
 
-// All of a transfer that's removed, or the end that's cut off one that's kept, at its recorded
-// rate.
-fn freed_part(
+// The tail is all of a transfer that's removed, or the end that's cut off one that's kept. The head
+// is as much of the rest of a lazy one as came before the paint. Both have its recorded rate.
+fn freed_parts(
   recording: Recording,
   recorded: Download,
   kept: [FileId],
   fixes: [Fix],
+  paint: Ms,
   rate: F64,
-) -> Flow {
-  claim result.from == freed_from(recording, recorded, kept, fixes, rate)
-    and result.to == recorded.end
+) -> Freed {
+  claim are_freed_parts(result, recording, recorded, kept, fixes, paint, rate)
 
   lost = if kept.has(recorded.file) {
     cut(recording, recorded, fixes, rate)
@@ -122,11 +136,44 @@ fn freed_part(
     recorded.transfer()
   }
 
-  Flow {
+  tail = Flow {
     from: recorded.end - lost,
     to: recorded.end,
     rate: F64(recording.files[recorded.file].bytes) / F64(recorded.transfer()),
   }
+
+  is_lazy = fixes.has(:lazy(recorded.file)) and kept.has(recording.page)
+  head = Flow {
+    ..tail,
+    from: recorded.first_byte,
+    to: if is_lazy { min(paint, tail.from) } else { 0 },
+  }
+
+  Freed { head, tail }
+}
+
+fn Freed.overlaps(self, from: Ms, to: Ms) -> Bool {
+  max(@head.from, from) < min(@head.to, to) or max(@tail.from, from) < min(@tail.to, to)
+}
+
+spec fn are_freed_parts(
+  parts: Freed,
+  recording: Recording,
+  recorded: Download,
+  kept: [FileId],
+  fixes: [Fix],
+  paint: Ms,
+  rate: F64,
+) -> Bool {
+  parts.tail.from == freed_from(recording, recorded, kept, fixes, rate)
+    and parts.tail.to == recorded.end
+    and parts.head.from == recorded.first_byte
+    and parts.head.to
+      == if is_put_off(recording, recorded.file, kept, fixes) {
+        min(paint, parts.tail.from)
+      } else {
+        0
+      }
 }
 
 proof fn counts_freed_parts(
@@ -134,26 +181,25 @@ proof fn counts_freed_parts(
   recorded: Download,
   kept: [FileId],
   fixes: [Fix],
+  paint: Ms,
   rate: F64,
-  parts: [Flow],
+  parts: [Freed],
   end: Ms,
 ) {
   require recorded.first_byte < end and parts.size <= recording.downloads.size
-  require every id, part in parts {
-    part.from == freed_from(recording, recording.downloads[id], kept, fixes, rate)
-      and part.to == recording.downloads[id].end
+  require every id, it in parts {
+    are_freed_parts(it, recording, recording.downloads[id], kept, fixes, paint, rate)
   }
 
   claim parts
-      .filter(part => part.from < part.to)
-      .count(part => part.from < end and recorded.first_byte < part.to)
+      .filter(it => it.head.from < it.head.to or it.tail.from < it.tail.to)
+      .count(other => other.overlaps(recorded.first_byte, end))
     == recording.downloads[..parts.size].count(
-      it => max(freed_from(recording, it, kept, fixes, rate), recorded.first_byte)
-        < min(it.end, end)
+      it => frees_between(recording, it, kept, fixes, paint, rate, recorded.first_byte, end)
     )
 
   if parts.size > 0 {
-    counts_freed_parts(recording, recorded, kept, fixes, rate, parts[..parts.size - 1], end)
+    counts_freed_parts(recording, recorded, kept, fixes, paint, rate, parts[..parts.size - 1], end)
   }
 }
 
@@ -184,19 +230,40 @@ pub spec fn cut_due(recording: Recording, recorded: Download, fixes: [Fix], rate
   }
 }
 
-// How many downloads that aren't kept, or ends that are cut off, overlapped what's left of this
-// one's transfer in the recording.
+// How many downloads free a part that overlapped what's left of this one's transfer in the
+// recording.
 pub spec fn freed_beside(
   recording: Recording,
   recorded: Download,
   kept: [FileId],
   fixes: [Fix],
+  paint: Ms,
   rate: F64,
 ) -> Size {
   end = recorded.end - cut_due(recording, recorded, fixes, rate)
   recording.downloads.count(
-    it => max(freed_from(recording, it, kept, fixes, rate), recorded.first_byte) < min(it.end, end)
+    it => frees_between(recording, it, kept, fixes, paint, rate, recorded.first_byte, end)
   )
+}
+
+// Some of the transfer between those moments is removed, cut off, or lazy and before the paint.
+spec fn frees_between(
+  recording: Recording,
+  recorded: Download,
+  kept: [FileId],
+  fixes: [Fix],
+  paint: Ms,
+  rate: F64,
+  from: Int,
+  to: Int,
+) -> Bool {
+  max(freed_from(recording, recorded, kept, fixes, rate), from) < min(recorded.end, to)
+    or (is_put_off(recording, recorded.file, kept, fixes)
+      and max(recorded.first_byte, from) < min(min(recorded.end, paint), to))
+}
+
+spec fn is_put_off(recording: Recording, id: FileId, kept: [FileId], fixes: [Fix]) -> Bool {
+  fixes.has(:lazy(id)) and kept.has(recording.page)
 }
 
 spec fn freed_from(
@@ -213,19 +280,24 @@ spec fn freed_from(
   }
 }
 
-// A file saves its cut, and whatever it may gain at its new size.
+// A file saves its cut, and unless it's lazy, whatever it may gain at its new size.
 pub spec fn may_save(
   recording: Recording,
   recorded: Download,
   ms: Int,
   kept: [FileId],
   fixes: [Fix],
+  paint: Ms,
   rate: F64,
 ) -> Bool {
   file = recording.files.get(recorded.file) else return false
   bytes = new_size(fixes, recorded.file) else file.bytes
   gained = ms - cut_due(recording, recorded, fixes, rate)
-  may_gain(file, bytes, gained, freed_beside(recording, recorded, kept, fixes, rate), rate)
+  if kept.has(recorded.file) and is_put_off(recording, recorded.file, kept, fixes) {
+    return gained == 0
+  }
+
+  may_gain(file, bytes, gained, freed_beside(recording, recorded, kept, fixes, paint, rate), rate)
 }
 
 // A file gains nothing unless it has bytes and some were freed beside it. If its row has no first

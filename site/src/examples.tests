@@ -63,6 +63,15 @@ pub const chat_widget = """
   first paint,550
   """
 
+pub const heavy_three = """
+  url,asked by,size,start,first byte,end,blocking
+  /,,10 kB,0,50,100,yes
+  app.js,/,300 kB,100,200,800,yes
+  news.json,/,500 kB,100,200,1200,no
+  hero.jpg,/,500 kB,100,200,1200,no
+  first paint,830
+  """
+
 type Few = u8 where it <= 3
 type Brief = u8 where it <= 12
 

@@ -1,5 +1,8 @@
-import ./examples { chat_widget, heavy_pair, late_font, photo_first, script_chain, three_hosts }
+import ./examples {
+  chat_widget, heavy_pair, heavy_three, late_font, photo_first, script_chain, three_hosts,
+}
 import ./load { read_load }
+import ./samples { Sample }
 import ./timeline { Timeline, estimate }
 
 fn fixed(table: Str, fixes: [Fix], struck: [FileId] = []) -> Timeline {
@@ -258,4 +261,45 @@ test "after a paint that was before the page's first byte, a lazy file waits for
 
   late = fixed(table, [:lazy(3)], struck: [1])
   expect late.first_paint == 760 and runs(late)[2..] == ["900-1000", "900-910"]
+}
+
+test "a lazy file frees the bandwidth that it had before the paint, and gains none" {
+  hero = fixed(heavy_three, [:lazy(3)])
+  expect runs(hero) == ["0-100", "100-600", "100-1000", "630-1730"] and hero.first_paint == 630
+
+  both = fixed(heavy_three, [:lazy(3), :lazy(2)])
+  expect runs(both) == ["0-100", "100-400", "430-1530", "430-1530"] and both.first_paint == 430
+}
+
+test "a lazy file that's shrunk is still cut, and frees no moment twice" {
+  hero = fixed(heavy_three, [:lazy(3), :shrink(3, 100_000)])
+  expect runs(hero) == ["0-100", "100-600", "100-1000", "630-930"]
+  expect hero.first_paint == 630 and hero.finish == 1000
+}
+
+test "what a lazy file had after the recorded or guessed paint stays taken, unless it's cut off" {
+  table = """
+    url,asked by,size,start,first byte,end,blocking
+    /,,0,0,50,100,yes
+    site.css,/,0,100,100,500,yes
+    news.json,/,500 kB,100,200,1200,no
+    hero.jpg,/,500 kB,100,200,1200,no
+    {each("first paint,500", "")}
+    """
+  expect runs(fixed(table, [:lazy(3)]))[2] == "100-1050"
+  expect runs(fixed(table, [:lazy(3), :shrink(3, 400_000)]))[2] == "100-950"
+  expect fixed(table, [:lazy(3)], struck: [3]) == fixed(table, [], struck: [3])
+}
+
+// The line runs at 1,000 bytes a ms, so a.json's cap is 10 ms for each download.
+test "a lazy file counts as one download in a cap, even if it's shrunk too" {
+  table = "url,size,start,end\n/,0,0,100\na.json,10 kB,100,1100\nfilm.mp4,990 kB,100,1100\nfirst paint,300"
+  expect runs(fixed(table, [:lazy(2)]))[1] == "100-1090"
+  expect runs(fixed(table, [:lazy(2), :shrink(2, 500_000)]))[1] == "100-1090"
+  expect fixed(table, [:lazy(2)], struck: [0]) == fixed(table, [], struck: [0])
+}
+
+test "the pottery shop paints sooner with its video lazy, and finishes later" {
+  video = fixed(Sample.shop.text, [:lazy(3)])
+  expect video.first_paint == 1437 and video.finish == 3660
 }

@@ -94,12 +94,13 @@ pub fn estimate(load: Load, struck: [FileId], fixes: [Fix] = []) -> Timeline {
       or it.transfer() == load.recording.downloads[it.file].transfer()
   }
 
-  // A transfer loses its cut. It gains only from what was freed beside it, and never more than its
-  // cap.
+  // A transfer loses its cut. It gains only from what was freed beside it, never more than its cap,
+  // and not at all if it's lazy.
+  spec was_painted = paint_as_recorded(load)
   spec rate = bandwidth.usual_rate(bandwidth.flows(load.recording.files, load.recording.downloads))
   claim every it in result.downloads {
     was = load.recording.downloads[it.file]
-    may_save(load.recording, was, was.transfer() - it.transfer(), staying, fixes, rate)
+    may_save(load.recording, was, was.transfer() - it.transfer(), staying, fixes, was_painted, rate)
   }
 
   // The paint moves just as the last thing that it needs does, and there's none without the page.
@@ -168,7 +169,7 @@ pub fn estimate(load: Load, struck: [FileId], fixes: [Fix] = []) -> Timeline {
   preloaded = preloaded_among(fixes, kept)
   preconnected = preconnected_hosts(fixes)
   deferral = defer(load, lazy_among(fixes, kept, recording.page), first.arrivals)
-  savings = bandwidth.time_freed(recording, kept, fixes: fixes)
+  savings = bandwidth.time_freed(recording, kept, fixes: fixes, paint: paint_as_recorded(load))
   second = replay(recording, struck, preloaded, preconnected, deferral, savings)
   proof setup.setups_are_bounded(second.downloads, recording, preconnected)
   proof setup.first_download_connects(second.downloads, recording, preconnected)
@@ -196,9 +197,15 @@ pub fn estimate(load: Load, struck: [FileId], fixes: [Fix] = []) -> Timeline {
     kept,
     second.arrivals.map(it => it.file),
     fixes,
+    was_painted,
     rate,
   )
   timeline(load, second, fixes)
+}
+
+// It's guessed if the table has none, and 0 if there are no rows.
+fn paint_as_recorded(load: Load) -> Ms {
+  load.recorded_paint else (recorded(load).first_paint else 0)
 }
 
 // Which files block the paint depends on which of them stay, and not on their times.

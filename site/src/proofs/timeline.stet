@@ -64,13 +64,14 @@ proof fn transfers_keep_savings(
   kept: [FileId],
   staying: [FileId],
   fixes: [Fix],
+  painted: Ms,
   rate: F64,
 ) {
   require every file: FileId { kept.has(file) == staying.has(file) }
   require every fix in fixes { fix.suits(recording) }
   require savings.size == recording.downloads.size
   require every id, it in recording.downloads {
-    may_save(recording, it, savings[id], kept, fixes, rate)
+    may_save(recording, it, savings[id], kept, fixes, painted, rate)
   }
 
   require every it in downloads {
@@ -79,12 +80,12 @@ proof fn transfers_keep_savings(
 
   claim every it in downloads {
     was = recording.downloads[it.file]
-    may_save(recording, was, was.transfer() - it.transfer(), staying, fixes, rate)
+    may_save(recording, was, was.transfer() - it.transfer(), staying, fixes, painted, rate)
       and (recording.files[it.file].bytes > 0 or it.transfer() == was.transfer())
   }
 
   prove every was in recording.downloads {
-    bandwidth.freed_beside(recording, was, kept, fixes, rate)
-      == bandwidth.freed_beside(recording, was, staying, fixes, rate)
+    bandwidth.freed_beside(recording, was, kept, fixes, painted, rate)
+      == bandwidth.freed_beside(recording, was, staying, fixes, painted, rate)
   }
 }
