@@ -147,6 +147,44 @@ test "the cuts and their gains agree with a count of each millisecond" (
   }
 }
 
+test "what lazy files free, shrunk or not, agrees with a count of each millisecond" (
+  drawn: Steadies,
+  shed: [u8],
+  is_lazy: [Bool],
+  paint: u8,
+) {
+  transfers = drawn.sorted_by(it => it.from)
+  recording = steady_recording(transfers)
+  kept = recording.downloads.map(it => it.file).filter(id => id == 0 or transfers[id].is_kept)
+  lazy = kept.filter(id => (is_lazy.get(id) else true) and Fix.lazy(id).suits(recording))
+  var cuts = List.filled(transfers.size, 0), all = lazy.map(id => Fix.lazy(id))
+  for id, it in recording.downloads {
+    if transfers[id].rate > 0 { cuts[id] = Int(shed.get(id) else 0) % it.transfer() }
+    if cuts[id] > 0 {
+      all.push(:shrink(id, (it.transfer() - cuts[id]) * transfers[id].rate))
+    }
+  }
+
+  usual = usual_rate(flows(recording.files, recording.downloads))
+  painted = Int(paint) / 2
+  freed = time_freed(recording, kept, fixes: all, paint: painted)
+  for id in kept {
+    var due = F64(cuts[id])
+    for moment in recording.downloads[id].start..recording.downloads[id].end - cuts[id] {
+      rate = F64(steady_rate(transfers, moment))
+      if lazy.has(id) or transfers[id].rate == 0 or 100.0 * rate < 70.0 * usual { continue }
+      for other, it in recording.downloads {
+        is_gone = not kept.has(other)
+          or moment >= it.end - cuts[other]
+          or (lazy.has(other) and moment < painted)
+        if is_gone and it.start <= moment < it.end { due += F64(transfers[other].rate) / rate }
+      }
+    }
+
+    expect (F64(freed[id]) - due).abs() <= 0.500001
+  }
+}
+
 test "the line is busy from exactly 70% of its usual rate" {
   (size, freed) = each(("35000", 50), ("34999", 0))
   recording = read_load(stages.replace("40 kB", size)).recording

@@ -1,4 +1,5 @@
 // Loads that several files' tests share.
+import ./download { Ms }
 import ./entry { Entry, Sheet }
 import ./load { Load, assemble }
 
@@ -87,7 +88,8 @@ pub data Sketch {
   kilobytes: u8,
 }
 
-pub fn sketched(sketches: [Sketch]) -> Load {
+// With no `blocking`, it's guessed which of them block the paint.
+pub fn sketched(sketches: [Sketch], blocking: [Bool] = [], paint: Ms? = none) -> Load {
   var entries = [Entry { url: "//a/0", start: 0, first_byte: 1, end: 4 }].list(), start = 1
   for i, sketch in sketches {
     start += sketch.gap / 2
@@ -102,12 +104,13 @@ pub fn sketched(sketches: [Sketch]) -> Load {
       first_byte,
       end: first_byte + sketch.transfer,
       kind: :style,
+      blocks_paint: blocking.get(i),
       is_multiplexed: sketch.host and sketches.size % 2 == 0,
       limit: 1,
     })
   }
 
-  assemble(Sheet { entries })
+  assemble(Sheet { entries, first_paint: paint })
 }
 
 // A download in a HAR file that has no sizes and no paint time. The page's path is empty.

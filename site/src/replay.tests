@@ -1,7 +1,9 @@
 import ./bandwidth { time_freed }
 import ./examples { Sketch, sketched }
 import ./fixes { Fix }
-import ./timeline { estimate }
+import ./load { Load }
+import ./paint { blockers }
+import ./timeline { estimate, recorded }
 
 // A file and its fixes. `fate` now and then strikes out the file before it, which may be the page.
 data Choice { sketch: Sketch, is_preloaded: Bool, is_preconnected: Bool, kilobytes: u8?, fate: u8 }
@@ -48,15 +50,44 @@ fn plain_needs(recording: Recording, started: [Download]) -> List<Int?> {
   needs
 }
 
+// When the paint will be, once the page and all of `blocking` have started and are needed.
+fn plain_paint(
+  load: Load,
+  blocking: [FileId],
+  started: [Download],
+  needs: [Int?],
+  now: Int,
+) -> Int? {
+  (recording, page) = (load.recording, load.recording.page)
+  var last = 0
+  for id in blocking + [page] {
+    (it, need) = (try started.first_where(it => it.file == id), try needs[id])
+    if need > now { return none }
+    last = max(last, max(need, if blocking.has(id) { it.end } else { it.first_byte }))
+  }
+
+  ends = recording.downloads.filter(it => recording.files[it.file].blocks_paint).map(it => it.end)
+  then = max(recording.downloads[page].first_byte, ends.max() else 0)
+  last + (load.recorded_paint else then) - then
+}
+
 // Looks at every file in every millisecond. Setups and savings have models of their own.
-fn plain_downloads(recording: Recording, kept: [FileId], fixes: [Fix]) -> List<Download> {
-  savings = time_freed(recording, kept, fixes: fixes)
+fn plain_downloads(load: Load, kept: [FileId], fixes: [Fix]) -> List<Download> {
+  recording = load.recording
+  savings = time_freed(recording, kept, fixes: fixes, paint: recorded(load).first_paint else 0)
+  blocking = blockers(recording, recorded(load).arrivals.filter(it => kept.has(it.file)))
+  var painted: Int? = if kept.has(recording.page) { none } else { 0 }
   var started = List<Download>(), needs = plain_needs(recording, []), hint: Ms? = none, now = 0
   while started.size < kept.size {
+    if painted is none {
+      painted = plain_paint(load, blocking, started, needs, now).map(it => max(it, now))
+    }
+
     next = recording.downloads.filter_map(was => {
       if not kept.has(was.file) or started.any(it => it.file == was.file) { return none }
       hinted: Int? = if fixes.has(:preload(was.file)) { hint.map(it => Int(it)) } else { none }
-      found = try [needs[was.file], hinted].filter_map(it => it).min()
+      var found = try [needs[was.file], hinted].filter_map(it => it).min()
+      if fixes.has(:lazy(was.file)) { found = max(found, try painted) }
       has_room = in_use(started, was.host, now) < recording.hosts[was.host].limit
       if has_room and found + was.held() <= now { (was, found) } else { none }
     })
@@ -93,10 +124,40 @@ test "any mix of fixes and strikes agrees with a browser that's stepped by the m
   all = fixes_of(choices, recording)
   kept = estimate(load, struck).downloads.map(it => it.file)
   fixed = estimate(load, struck, fixes: all)
-  expect fixed.downloads == plain_downloads(recording, kept, all)
+  expect fixed.downloads == plain_downloads(load, kept, all)
   expect fixed == estimate(load, struck.reversed(), fixes: all.reversed())
 
   needs = plain_needs(recording, fixed.downloads)
   expect fixed.arrivals.map(it => it.file).sorted() == kept.sorted()
   for it in fixed.arrivals { expect needs[it.file] == it.needed }
+}
+
+// Few files block the paint, and most of those that can be lazy are.
+data Putting { choice: Choice, role: u8 }
+type Puttings = List<Putting> where it.size <= 8
+
+test "so does any mix with lazy files, which never start before the paint" (
+  drawn: Puttings,
+  paint: u8?,
+) {
+  choices = drawn.map(it => it.choice)
+  load = sketched(
+    choices.map(it => it.sketch),
+    blocking: drawn.map(it => it.role % 4 == 1),
+    paint: paint.map(ms => Ms(ms % 48)),
+  )
+  recording = load.recording
+  ids = recording.downloads.map(it => it.file)
+  struck = ids.filter(id => (choices.get(id)?.fate else 0) % 8 == 3)
+  lazy = ids[1..].filter(id => drawn[id - 1].role % 4 != 3 and Fix.lazy(id).suits(recording))
+  all = fixes_of(choices, recording).filter(fix => not (fix is :preload(id) and lazy.has(id)))
+    + lazy.map(id => Fix.lazy(id))
+  kept = estimate(load, struck).downloads.map(it => it.file)
+  fixed = estimate(load, struck, fixes: all)
+  expect fixed.downloads.map(it => it.file).sorted() == kept.sorted()
+  expect fixed.downloads == plain_downloads(load, kept, all)
+  expect fixed == estimate(load, struck.reversed(), fixes: all.reversed())
+  for it in fixed.downloads {
+    expect not lazy.has(it.file) or it.start >= (fixed.first_paint else 0)
+  }
 }
