@@ -1,6 +1,7 @@
 // Says in words why a download waited, and what would shorten that.
 import ./download { Download, FileId }
 import ./fixes { Fix, Refusal }
+import ./lazy { Obstacle }
 import ./recording { Recording }
 import ./timeline { Timeline }
 import ./units { ms }
@@ -122,6 +123,7 @@ pub fn explain_fate(
   id: FileId,
   struck: [FileId],
   estimate: Timeline,
+  fixes: [Fix] = [],
 ) -> Text {
   if struck.has(id) { return "It's struck out of the estimate." }
   download = estimate.download_of(id)
@@ -132,11 +134,37 @@ pub fn explain_fate(
     arrival += " That's early, since it's needed at {ms(it.needed)}."
   }
 
+  if fixes.has(:lazy(id)) {
+    arrival = "{explain_putting_off(download, estimate)} {arrival}"
+  }
+
   askers = recording.files[id].askers
   survivor =
     askers.first_where(asker => estimate.download_of(asker) is not none) else return arrival
   if survivor == askers[0] { return arrival }
   "It stays, since {recording.files[survivor].name} still asks for it. {arrival}"
+}
+
+fn explain_putting_off(download: Download, estimate: Timeline) -> Text {
+  painted =
+    estimate.first_paint else return "Without the page, there's no paint to put it off until."
+  put_off = "It was put off until the first paint, at {ms(painted)}"
+  if download.found > (estimate.lazy_from else painted) {
+    "{put_off}, though it isn't needed until {ms(download.found)} anyway."
+  } else {
+    "{put_off}."
+  }
+}
+
+pub fn explain_obstacle(recording: Recording, obstacle: Obstacle) -> Text {
+  reason = match obstacle {
+    :redirect => "it's a redirect on the way to the page"
+    :page => "it's the page itself"
+    :blocker => "it blocks the first paint"
+    :leads_to(file) => "it leads to {recording.files[file].name}, which the first paint waits for"
+  }
+
+  "It can't be loaded lazily, since {reason}."
 }
 
 // A fix as something to do.

@@ -47,6 +47,31 @@ pub fn Fix.applies_to(self, download: Download) -> Bool {
   }
 }
 
+// Takes a fix off if it's on, and otherwise puts it on. No file is left both lazy and preloaded.
+pub fn toggled(all: [Fix], fix: Fix) -> List<Fix> {
+  claim result.has(fix) == not all.has(fix)
+  claim every other: Fix {
+    other == fix or result.has(other) == (all.has(other) and (all.has(fix) or fix.rival() != other))
+  }
+
+  claim if not has_both(all) { not has_both(result) }
+
+  if all.has(fix) { return all.filter(other => other != fix) }
+  all.filter(other => fix.rival() != other) + [fix]
+}
+
+fn Fix.rival(self) -> Fix? {
+  match self {
+    :preload(file) => :lazy(file)
+    :lazy(file) => :preload(file)
+    :preconnect(_) | :shrink(_, _) => none
+  }
+}
+
+spec fn has_both(all: [Fix]) -> Bool {
+  any file: FileId { all.has(:lazy(file)) and all.has(:preload(file)) }
+}
+
 // When preloads and preconnects begin. It's none unless the page is one of `downloads`.
 pub fn hint_time(recording: Recording, downloads: [Download]) -> Ms? {
   claim if result is some(hint) {

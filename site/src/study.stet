@@ -1,7 +1,7 @@
 // The load that's open, what has been struck out of it, and its fixes.
 import ./download { FileId }
 import ./entry { Problem }
-import ./fixes { Fix, Refusal, read_shrink }
+import ./fixes { Fix, Refusal, read_shrink, toggled }
 import ./load { Load, read_load }
 import ./samples { Sample }
 import ./suggestions { SuggestedFix, Suggestion }
@@ -35,8 +35,8 @@ pub live first_paint = @recorded.first_paint else panic("a recording has its pag
 pub live is_estimating = not (@struck.is_empty() and @fixes.is_empty())
 pub live estimate = timeline.estimate(@current, @struck, fixes: @fixes)
 
-// A preload isn't taken to slow other transfers.
-pub live is_best_case = @fixes.any(fix => fix is :preload(_))
+// A preloaded or lazy file isn't taken to slow other transfers.
+pub live is_best_case = @fixes.any(fix => fix is :preload(_) | :lazy(_))
 
 pub fn select(id: FileId?) { @selected = id }
 
@@ -48,9 +48,7 @@ pub fn toggle_strike(id: FileId) {
   if @struck.has(id) { @struck.retain(other => other != id) } else { @struck.push(id) }
 }
 
-pub fn toggle_fix(fix: Fix) {
-  if @fixes.has(fix) { @fixes.retain(other => other != fix) } else { @fixes.push(fix) }
-}
+pub fn toggle_fix(fix: Fix) { @fixes = toggled(@fixes, fix) }
 
 // A file has only one new size, so this replaces any other.
 pub fn shrink(id: FileId, typed: Str) fails Refusal {

@@ -36,7 +36,9 @@ pub view Details(id: FileId) {
   </div>
   <FixControls download={download}/>
   if study.is_estimating {
-    <p class="fate">{explain_fate(study.recording, id, study.struck, study.estimate)}</p>
+    <p class="fate">
+      {explain_fate(study.recording, id, study.struck, study.estimate, fixes: study.fixes)}
+    </p>
   }
   <section>
     <h3>"Before its request went out, at {ms(download.sent)}"</h3>

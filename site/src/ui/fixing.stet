@@ -1,8 +1,9 @@
 // The controls that apply a fix, and the marks that show one.
 import icons { Icon }
 import /site/src/download { Download, FileId }
-import /site/src/explain { explain_refusal, fix_name, fix_outcome }
+import /site/src/explain { explain_obstacle, explain_refusal, fix_name, fix_outcome }
 import /site/src/fixes { Fix }
+import /site/src/lazy
 import /site/src/study
 import /site/src/units
 
@@ -26,12 +27,11 @@ pub view FixMarks(download: Download) {
 }
 
 pub view FixControls(download: Download) {
-  hints = [Fix.preload(download.file), Fix.preconnect(download.host)]
+  toggles = [Fix.preload(download.file), Fix.preconnect(download.host), Fix.lazy(download.file)]
   shrunk = study.fixes.filter(fix => fix is :shrink(_, _) and fix.applies_to(download))
-  offered = hints.filter(fix => fix.suits(study.recording)) + shrunk
-  bytes = study.recording.files.get(download.file)?.bytes else 0
+  offered = toggles.filter(fix => fix.suits(study.recording)) + shrunk
+  bytes = study.recording.files.get(download.file)?.bytes else return
 
-  if offered.is_empty() and bytes == 0 { return }
   <section class="fixes">
     <h3>"Keep it, and try a fix"</h3>
     <div class="row" hidden={offered.is_empty()}>
@@ -50,6 +50,9 @@ pub view FixControls(download: Download) {
     </div>
     if bytes > 0 {
       <ShrinkForm key={download.file} id={download.file} recorded_bytes={bytes}/>
+    }
+    if lazy.obstacle(study.recording, download.file) is some(obstacle) {
+      <p class="muted not-lazy">{explain_obstacle(study.recording, obstacle)}</p>
     }
   </section>
 }

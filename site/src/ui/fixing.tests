@@ -1,5 +1,7 @@
 import test_tabs { BrowserTab, css, wait }
-import /site/src/examples { heavy_pair, late_font, script_chain, three_hosts }
+import /site/src/examples {
+  chat_widget, heavy_pair, heavy_three, late_font, photo_first, script_chain, three_hosts,
+}
 import ./steps { open_with, replace_with, times_of }
 
 with test_tabs
@@ -16,6 +18,11 @@ fn estimated(tab: BrowserTab, row: Int) -> List<Int> {
 fn preload(tab: BrowserTab, name: Str) {
   tab.click("Explain {name}")
   tab.click("Preload")
+}
+
+fn load_lazily(tab: BrowserTab, name: Str) {
+  tab.click("Explain {name}")
+  tab.click("Load lazily")
 }
 
 fn shrink(tab: BrowserTab, size: Str) {
@@ -168,4 +175,104 @@ test "the fixes fit a phone" {
   for part in ["html", ".inspector", ".struck-files"] {
     expect not tab.overflows_horizontally(css(part))
   }
+}
+
+test "a lazy file is drawn from the paint, explained, and called a best case" {
+  tab = open_with(photo_first)
+  load_lazily(tab, "photo.jpg")
+  expect [1, 2, 3].map(row => estimated(tab, row)) == [[410, 1030], [90, 390], [200, 300]]
+  expect figures(tab)[..2]
+    == ["First paint 210 ms sooner 620 ms → 410 ms", "Fully loaded 330 ms later 700 ms → 1,030 ms"]
+  expect listed(tab) == ["Best case with", "photo.jpg loaded lazily"]
+    and marked(tab) == ["photo.jpg"]
+  expect tab.is_visible("Estimate (best case)")
+  expect tab.texts(css(".fate")) == [
+    "It was put off until the first paint, at 410 ms. In the estimate it arrives at 1,030 ms (330 ms later).",
+  ]
+
+  tab.click("Strike out app.js")
+  expect estimated(tab, 1) == [220, 840] and tab.has_text(css(".fate"), "paint, at 220 ms.")
+  tab.click("Strike out /")
+  expect listed(tab).has("photo.jpg loaded lazily (gone)")
+
+  replace_with(tab, "url,start,end\na,0,10")
+  expect figures(tab)[3] == "Downloads 1" and tab.count(css(".fix-mark, .fix")) == 0
+}
+
+test "preloading a file and loading it lazily each take the other off" {
+  tab = open_with(photo_first)
+  load_lazily(tab, "photo.jpg")
+  tab.click("Strike out app.js")
+  tab.click("Put back app.js")
+  tab.click("Preload")
+  expect listed(tab) == ["Best case with", "photo.jpg preloaded"]
+  expect estimated(tab, 1) == [60, 680]
+    and figures(tab)[0] == "First paint no change 620 ms → 620 ms"
+
+  preload(tab, "site.css")
+  load_lazily(tab, "photo.jpg")
+  expect listed(tab)
+    == ["Best case with", "site.css preloaded", "photo.jpg loaded lazily", "Undo all"]
+}
+
+test "the details say why a file can't be loaded lazily" {
+  tab = open_with("""
+    url,asked by,start,end,blocking
+    /,,0,50
+    en.html,/,50,100
+    tags.js,en.html,100,200
+    site.css,tags.js,200,300,yes
+    photo.jpg,en.html,200,400
+    """)
+  for (name, reason) in [
+    ("/", "it's a redirect on the way to the page"),
+    ("en.html", "it's the page itself"),
+    ("tags.js", "it leads to site.css, which the first paint waits for"),
+    ("site.css", "it blocks the first paint"),
+  ] {
+    tab.click("Explain {name}")
+    expect tab.texts(css(".not-lazy")) == ["It can't be loaded lazily, since {reason}."]
+    expect not offered(tab).has("Load lazily")
+  }
+
+  tab.click("Explain photo.jpg")
+  expect offered(tab) == ["Preload", "Load lazily"] and tab.count(css(".not-lazy")) == 0
+}
+
+test "a lazy file combines with a preconnect and a shrink, and all can be undone" {
+  tab = open_with(chat_widget)
+  load_lazily(tab, "chat.js")
+  expect estimated(tab, 2) == [550, 750] and estimated(tab, 3) == [780, 850]
+  tab.click("Preconnect to chat.example")
+  expect estimated(tab, 2) == [550, 670] and estimated(tab, 3) == [700, 770]
+
+  replace_with(tab, heavy_three)
+  recorded = figures(tab)
+  load_lazily(tab, "hero.jpg")
+  shrink(tab, "100 kB")
+  expect estimated(tab, 3) == [630, 930]
+  expect figures(tab)[..2] == [
+    "First paint 200 ms sooner 830 ms → 630 ms",
+    "Fully loaded 200 ms sooner 1,200 ms → 1,000 ms",
+  ]
+  tab.click("Undo all")
+  expect figures(tab) == recorded and tab.count(css(".estimated, .fix-mark, .fix")) == 0
+}
+
+test "a file can be loaded lazily and put back by keyboard, on a phone" {
+  tab = open_with(heavy_three)
+  tab.resize(360, 740)
+  wait(100ms)
+  for key in ["j", "j", "j"] { tab.press(key) }
+  tab.focus("Load lazily")
+  tab.press("enter")
+  expect marked(tab) == ["news.json"] and tab.is_focused("Load lazily")
+  expect tab.is_visible(css(".file [aria-label='news.json loaded lazily'] svg"))
+  for part in ["html", ".inspector", ".struck-files"] {
+    expect not tab.overflows_horizontally(css(part))
+  }
+
+  tab.focus("Undo news.json loaded lazily")
+  tab.press("enter")
+  expect marked(tab).is_empty() and tab.is_focused(css(".summary"))
 }

@@ -91,7 +91,9 @@ view Changes() {
   <div class="struck-files">
     <span class="muted">
       if study.is_best_case {
-        <strong data-tip="A preload isn't taken to slow other transfers">"Best case"</strong>
+        <strong data-tip="A preloaded or lazy file isn't taken to slow other transfers">
+          "Best case"
+        </strong>
       } else {
         "Estimated"
       }
