@@ -20,7 +20,7 @@
 .ruler .flipped .flag { right: 0; left: auto; border-radius: 4px 0 0 4px }
 
 /* The rows. Their height is also `row_pixels` in plot_pointers.stet. */
-.downloads { flex: 1 0 auto }
+.downloads { --bar-top: 4px; flex: 1 0 auto }
 .file, .track { height: 26px; margin: 0; background: var(--row) }
 .file { display: flex; align-items: center; gap: 6px; padding: 0 10px 0 8px; font-size: 12.5px }
 .file .choose { display: flex; flex: 1; align-items: center; justify-content: start; gap: 6px; min-width: 0; height: 100%; min-height: 0; padding: 0; background: none; outline-offset: -2px }
@@ -40,7 +40,7 @@
 .file.removed :is(.name, .size) { color: var(--muted-foreground); text-decoration: line-through }
 
 .track { position: relative }
-.bar { position: absolute; top: 4px; height: 15px; min-width: 1px }
+.bar { position: absolute; top: var(--bar-top); height: 15px; min-width: 1px }
 .wait { display: flex; align-items: center; justify-content: center; overflow: hidden; font-size: 10.5px; line-height: 1; white-space: nowrap }
 
 .discovery { --cause: var(--discovery); --ink: var(--discovery-ink) }
@@ -55,9 +55,11 @@
 :is(.bar, .swatch).server { background: var(--server) }
 :is(.bar, .swatch).transfer { border-radius: 0 3px 3px 0; background: var(--transfer) }
 
-/* The estimate is drawn first and a little lower, so that it shows from behind the recorded bar. */
+/* The estimate is drawn first and lower, so that it shows from behind the recorded bar. That moves up
+   to make room, so that its labels end above the estimate. */
+.downloads.estimating { --bar-top: 1px }
 :is(.bar, .swatch).estimated { border: 1px solid var(--estimate); border-radius: 3px; background: color-mix(in srgb, var(--estimate) 28%, var(--background)) }
-.bar.estimated { top: 12px; height: 13px }
+.bar.estimated { top: 15px; height: 10px }
 .track.removed .bar { opacity: 0.3; filter: grayscale(1) }
 .line.estimated-paint { --line: var(--estimate); border-left-style: dashed }
 .ruler .estimated-paint { top: 19px }
@@ -66,7 +68,7 @@
 /* A bar that goes on past the edge mustn't look as if it ended there. */
 .track .bar.runs-on { border-right: 0; border-radius: 0 }
 
-.connector { position: absolute; margin: 11px 0 0 -2px; border-left: 2px solid var(--discovery); pointer-events: none }
+.connector { position: absolute; margin: calc(var(--bar-top) + 7px) 0 0 -2px; border-left: 2px solid var(--discovery); pointer-events: none }
 .connector::before { content: ""; position: absolute; top: -4px; left: -5px; width: 8px; height: 8px; border-radius: 50%; background: var(--discovery) }
 .bar.measured { top: 0; height: 100%; border-inline: 1px solid var(--transfer); background: color-mix(in srgb, var(--transfer) 13%, transparent); pointer-events: none }
 

@@ -33,7 +33,7 @@ pub view Chart() {
         }
       </Plot>
     </div>
-    <div class="band downloads">
+    <div class="band downloads" class.estimating={study.is_estimating}>
       <ul class="gutter" aria-label="Files">
         for download in study.recorded.downloads row_height 26 { <FileName id={download.file}/> }
       </ul>

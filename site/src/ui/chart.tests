@@ -1,4 +1,5 @@
-import test_tabs { css }
+import test_tabs { css, wait }
+import /site/src/samples { Sample }
 import ./steps { open_with, small_site, times_of }
 
 with test_tabs
@@ -29,4 +30,27 @@ test "the strip adds up the files that arrive together" {
 test "a table with no sizes says why the strip is empty" {
   expect open_with("url,start,end\na,0,0")
     .is_visible("Give the table a size column to see the bandwidth.")
+}
+
+test "no label lies over a green bar, or is cut off" {
+  tab = open_with(Sample.app.text)
+  tab.click("Explain session.json")
+  tab.click("Preload")
+  wait(100ms)
+  var labels = 0
+  for row in 0..17 {
+    green = tab.bounding_box(css("[data-file='{row}'] .estimated"))
+    track = tab.bounding_box(css("[data-file='{row}']"))
+    expect green.height >= 10.0 and green.y + green.height <= track.y + track.height
+    for cause in ["discovery", "setup"] {
+      if tab.count(css("[data-file='{row}'] .{cause} span")) == 0 { continue }
+      label = tab.bounding_box(css("[data-file='{row}'] .{cause} span"))
+      bar = tab.bounding_box(css("[data-file='{row}'] .{cause}"))
+      expect label.y + label.height <= green.y
+      expect track.y <= bar.y <= label.y and label.y + label.height <= bar.y + bar.height
+      labels += 1
+    }
+  }
+
+  expect labels == 18
 }
