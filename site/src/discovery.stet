@@ -217,7 +217,21 @@ pub spec fn has_all_that_is_asked_for(
   }
 }
 
-// The two rules above settle which files stay, whatever their times.
+// The same, though some of `excepted` may be missing.
+pub spec fn has_all_but(
+  arrivals: [Arrival],
+  recording: Recording,
+  struck: [FileId],
+  excepted: [FileId],
+) -> Bool {
+  every file in 0..recording.files.size {
+    if not struck.has(file) and not excepted.has(file) and is_wanted(recording, file, arrivals) {
+      any it in arrivals { it.file == file }
+    }
+  }
+}
+
+// Having only and having all that's asked for settle which files stay, whatever their times.
 pub proof fn same_files_stay(
   one: [Arrival],
   other: [Arrival],

@@ -1,7 +1,10 @@
 // Putting files off until the first paint. The paint mustn't be left waiting for one of them.
+import ./discovery
 import ./download { Arrival, FileId, Ms }
 import ./paint { is_for_another }
 import ./recording { Recording }
+
+part proofs/lazy
 
 // The lazy files, and what they wait for: the paint, which comes `delay` after the page has begun
 // to arrive and all of `blocking` have arrived.
@@ -12,12 +15,39 @@ pub fn Deferral.paint(self, page: FileId, arrivals: [Arrival]) -> Int {
   claim result == paint.last_needed(page, arrivals, @blocking) + @delay
 
   var last: Ms = 0
-  for it in arrivals {
+  for at, it in arrivals {
+    invariant last == paint.last_needed(page, arrivals[..at], @blocking)
+
     if it.file == page { last = max(last, it.first_byte) }
     if @blocking.has(it.file) { last = max(last, it.end) }
   }
 
   last + @delay
+}
+
+pub spec fn Deferral.awaits(self, page: FileId, file: FileId) -> Bool {
+  file == page or @blocking.has(file)
+}
+
+pub spec fn Deferral.has_all_it_awaits(self, page: FileId, arrivals: [Arrival]) -> Bool {
+  (any it in arrivals { it.file == page })
+    and (every file in @blocking {
+      any it in arrivals { it.file == file }
+    })
+}
+
+// The moment is the paint's. If that's before something that it needs, it's between the two.
+pub spec fn Deferral.ends_at(self, page: FileId, arrivals: [Arrival], moment: Ms) -> Bool {
+  (every it in arrivals {
+    if @awaits(page, it.file) { it.needed <= moment and @met_at(it) + @delay <= moment }
+  })
+    and (any it in arrivals {
+      @awaits(page, it.file) and moment <= @met_at(it) + max(0, @delay)
+    })
+}
+
+spec fn Deferral.met_at(self, it: Arrival) -> Ms {
+  if @blocking.has(it.file) { it.end } else { it.first_byte }
 }
 
 // `leads_to` has the page or a blocker, which the file asks for directly or through others.
@@ -36,6 +66,10 @@ pub fn obstacle(recording: Recording, id: FileId) -> Obstacle? {
 // For each file, one that the paint waits for and that, after some strikes, might come only through
 // it.
 fn awaited_through(recording: Recording) -> List<FileId?> {
+  claim never panics
+  claim terminates
+  claim covers_every_way(result, recording, [])
+
   files = recording.files
   var awaited = List<FileId?>.filled_by(
     files.size,
@@ -43,7 +77,17 @@ fn awaited_through(recording: Recording) -> List<FileId?> {
   )
   var to_visit = awaited.filter_map(id => id)
   while to_visit.pop() is some(id) {
-    for asker in files[id].askers {
+    decreases awaited.count(it => it is none) + to_visit.size
+    invariant covers_every_way(awaited, recording, to_visit)
+    invariant awaited.count(it => it is none) + to_visit.size <= files.size
+
+    spec (before, waiting) = (awaited, to_visit)
+    for at, asker in files[id].askers {
+      invariant covers_every_way(awaited, recording, to_visit + [id])
+      invariant every done in files[id].askers[..at] { awaited[done] is not none }
+      invariant awaited.count(it => it is none) + to_visit.size
+        == before.count(it => it is none) + waiting.size
+
       if awaited[asker] is not none { continue }
       awaited[asker] = awaited[id]
       to_visit.push(asker)
@@ -51,6 +95,21 @@ fn awaited_through(recording: Recording) -> List<FileId?> {
   }
 
   awaited
+}
+
+// Each file that's awaited from any asker is marked, and so are the askers of each that's marked,
+// apart from those still to visit.
+spec fn covers_every_way(awaited: [FileId?], recording: Recording, to_visit: [FileId]) -> Bool {
+  awaited.size == recording.files.size
+    and (every id in to_visit { id < awaited.size and awaited[id] is not none })
+    and (every id, mark in awaited {
+      if mark is none {
+        not is_awaited_from_any_asker(recording, id)
+      } else {
+        to_visit.has(id)
+          or (every asker in recording.files[id].askers { awaited[asker] is not none })
+      }
+    })
 }
 
 // Any other blocker holds up the paint only while the page or a blocker asks for it, and neither of

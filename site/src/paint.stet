@@ -200,3 +200,22 @@ pub proof fn all_block_in_the_recording(recording: Recording, blocking: [FileId]
 
   prove every id in 0..recording.files.size { blocking.has(id) == recording.files[id].blocks_paint }
 }
+
+// Which files block the paint doesn't depend on their times, or on the order that they arrive in.
+pub proof fn same_files_block(
+  one: [FileId],
+  other: [FileId],
+  arrivals: [Arrival],
+  recording: Recording,
+) {
+  require are_the_blockers(other, recording, arrivals)
+  require every i, id in one {
+    is_needed(recording, id, one[..i]) and (any it in arrivals { it.file == id })
+  }
+
+  claim every id in one { other.has(id) }
+
+  if one.size > 0 {
+    same_files_block(one[..one.size - 1], other, arrivals, recording)
+  }
+}

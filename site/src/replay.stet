@@ -26,7 +26,16 @@ pub fn replay(
   require every file in preloaded { file < recording.files.size }
   require every file in deferral.files { file < recording.files.size }
   claim discovery.has_only_what_is_asked_for(result.arrivals, recording, struck)
-  claim discovery.has_all_that_is_asked_for(result.arrivals, recording, struck)
+  claim discovery.has_all_but(result.arrivals, recording, struck, deferral.files)
+  claim if deferral.files.is_empty()
+      or deferral.has_all_it_awaits(recording.page, result.arrivals) {
+    discovery.has_all_that_is_asked_for(result.arrivals, recording, struck)
+  }
+
+  claim if result.lazy_from is some(moment) {
+    not deferral.files.is_empty() and deferral.ends_at(recording.page, result.arrivals, moment)
+  }
+
   claim discovery.needs_each_at_first_asking(result.arrivals, recording)
   claim discovery.finds_each_in_time(
     result.downloads, result.arrivals, recording, preloaded, deferral.files, result.lazy_from,
@@ -58,7 +67,7 @@ pub fn replay(
       max(0, browser.last_change() - browser.now),
     )
     invariant browser.plays(recording, struck, preloaded, preconnected, deferral)
-    invariant browser.uses_at_once()
+    invariant browser.uses_at_once() and browser.lets_go_at_once()
     invariant every it in browser.started {
       it.is_move_of(recording.downloads[it.file], savings[it.file])
     }
@@ -119,6 +128,11 @@ type Browser {
   claim every file in @preloaded { file < @recording.files.size }
   claim every file in @deferral.files { file < @recording.files.size }
   claim @hint == hint_time(@recording, @started)
+  claim if @lazy_from is some(moment) {
+    not @deferral.files.is_empty()
+      and @deferral.has_all_it_awaits(@recording.page, @needs.arrivals)
+      and @deferral.ends_at(@recording.page, @needs.arrivals, moment)
+  }
   claim every it in @started {
     it.start <= @now and it.file < @by_file.size and @by_file[it.file] == it
   }
@@ -197,6 +211,14 @@ spec fn Browser.uses_at_once(self) -> Bool {
   }
 }
 
+// The clock doesn't move on between the last thing that the paint awaits and the letting go.
+spec fn Browser.lets_go_at_once(self) -> Bool {
+  not @can_let_go()
+    or (any it in @needs.arrivals {
+      @deferral.awaits(@recording.page, it.file) and @now <= it.first_byte
+    })
+}
+
 fn Browser.new(
   recording: Recording,
   struck: [FileId],
@@ -208,7 +230,7 @@ fn Browser.new(
   proved require every file in deferral.files { file < recording.files.size }
   claim result.plays(recording, struck, preloaded, preconnected, deferral)
     and result.started.is_empty()
-  claim result.uses_at_once()
+  claim result.uses_at_once() and not result.can_let_go()
   claim if struck.is_empty()
       and preloaded.is_empty()
       and preconnected.is_empty()
@@ -293,6 +315,7 @@ fn Browser.use(edit self, file: FileId) {
   }
 
   claim @unused() < (old self).unused()
+  claim if (old self).lets_go_at_once() { @lets_go_at_once() }
   claim if (old self).is_on_track_but_for(1) { @is_on_track() }
 
   @needs.use(@by_file[file] else never)
@@ -333,11 +356,28 @@ fn Browser.can_let_go(self) -> Bool {
 }
 
 fn Browser.let_go(edit self) {
-  proved require @can_let_go()
+  proved require @can_let_go() and @lets_go_at_once()
+  claim @plays_as(old self) and identical(@needs, old @needs)
+  claim @started == old @started and @by_file == old @by_file and @lazy_from is not none
 
   // The paint is already past only if the table's was before its page's first byte.
   @lazy_from = max(@now, @deferral.paint(@recording.page, @needs.arrivals))
-  for id in @deferral.files {
+  for at, id in @deferral.files {
+    invariant @ready.size == @by_file.size
+    invariant every other, was in old @ready {
+      if @deferral.files[..at].has(other) {
+        is_ready_at(
+          @recording.downloads[other],
+          @needs.statuses[other],
+          if @preloaded.has(other) { @hint } else { none },
+          @lazy_from,
+          @ready[other],
+        )
+      } else {
+        @ready[other] == was
+      }
+    }
+
     hint = if @preloaded.has(id) { @hint } else { none }
     @ready[id] = ready_at(@recording.downloads[id], @needs.statuses[id], hint, @lazy_from)
   }
@@ -375,7 +415,7 @@ fn Browser.next_to_start(self) -> FileId? {
 
 fn Browser.start(edit self, file: FileId, saving: Ms) {
   proved require @can_start(file) and (every earlier in 0..file { not @can_start(earlier) })
-  claim @plays_as(old self) and identical(@needs, old @needs)
+  claim @plays_as(old self) and identical(@needs, old @needs) and @lazy_from == old @lazy_from
   claim @started.last() is some(it)
     and @started == old @started + [it]
     and @by_file == (old @by_file).with_item_at(file, it)
@@ -431,10 +471,13 @@ fn Browser.start(edit self, file: FileId, saving: Ms) {
 fn Browser.wait(edit self) -> Bool {
   proved require every file in 0..@needs.statuses.size { not @can_start(file) }
   proved require @uses_at_once() and (every file in @preloaded { not @can_use(file) })
-  claim @plays_as(old self) and identical(@needs, old @needs)
+  claim @plays_as(old self) and identical(@needs, old @needs) and @lazy_from == old @lazy_from
   claim @started == old @started and @by_file == old @by_file and @ready == old @ready
   claim if not result {
-    every file, status in @needs.statuses { status is not :needed(_) and @ready[file] is none }
+    every file, status in @needs.statuses {
+      @ready[file] is none
+        and (status is not :needed(_) or not_before(@deferral, @lazy_from, file) is none)
+    }
   }
 
   claim if (old self).is_on_track() { @is_on_track() }

@@ -171,6 +171,7 @@ pub fn estimate(load: Load, struck: [FileId], fixes: [Fix] = []) -> Timeline {
   deferral = defer(load, lazy_among(fixes, kept, recording.page), first.arrivals)
   savings = bandwidth.time_freed(recording, kept, fixes: fixes, paint: paint_as_recorded(load))
   second = replay(recording, struck, preloaded, preconnected, deferral, savings)
+  proof lazy_files_are_let_go(deferral, first.arrivals, second.arrivals, recording, struck)
   proof setup.setups_are_bounded(second.downloads, recording, preconnected)
   proof setup.first_download_connects(second.downloads, recording, preconnected)
   proof page_stays_unless_struck(second.arrivals, recording, struck)
@@ -181,7 +182,16 @@ pub fn estimate(load: Load, struck: [FileId], fixes: [Fix] = []) -> Timeline {
     kept.has(file) == second.arrivals.map(it => it.file).has(file)
   }
 
+  proof lets_go_at_the_paint(
+    deferral,
+    first.arrivals,
+    second,
+    recording,
+    paint.blockers(recording, second.arrivals),
+  )
+  prove deferral.files.is_empty() or deferral.delay == delay
   proof each_download_arrives(second)
+  proof lazy_files_wait(second, recording, preloaded, deferral.files)
   proof downloads_follow_askers(second, recording, struck, preloaded, deferral.files)
   proof last_need_bounds_downloads(
     second,
@@ -200,6 +210,12 @@ pub fn estimate(load: Load, struck: [FileId], fixes: [Fix] = []) -> Timeline {
     was_painted,
     rate,
   )
+  prove if struck.is_empty() and fixes.is_empty() {
+    second.downloads == recording.downloads
+      and second.arrivals == as_recorded
+      and second.lazy_from is none
+  }
+
   timeline(load, second, fixes)
 }
 

@@ -17,11 +17,11 @@ proof fn downloads_follow_askers(
   recording: Recording,
   struck: [FileId],
   preloaded: [FileId],
-  lazy: [FileId],
+  put_off: [FileId],
 ) {
   require has_only_what_is_asked_for(played.arrivals, recording, struck)
   require discovery.finds_each_in_time(
-    played.downloads, played.arrivals, recording, preloaded, lazy, played.lazy_from,
+    played.downloads, played.arrivals, recording, preloaded, put_off, played.lazy_from,
   )
   require discovery.are_paired(played.downloads, played.arrivals)
   claim every it in played.downloads {
@@ -37,11 +37,11 @@ proof fn last_need_bounds_downloads(
   played: Played,
   recording: Recording,
   preloaded: [FileId],
-  lazy: [FileId],
+  put_off: [FileId],
   blocking: [FileId],
 ) {
   require discovery.finds_each_in_time(
-    played.downloads, played.arrivals, recording, preloaded, lazy, played.lazy_from,
+    played.downloads, played.arrivals, recording, preloaded, put_off, played.lazy_from,
   )
   require discovery.are_paired(played.downloads, played.arrivals)
 
@@ -88,4 +88,75 @@ proof fn transfers_keep_savings(
     bandwidth.freed_beside(recording, was, kept, fixes, painted, rate)
       == bandwidth.freed_beside(recording, was, staying, fixes, painted, rate)
   }
+}
+
+proof fn lazy_files_are_let_go(
+  deferral: Deferral,
+  all: [Arrival],
+  early: [Arrival],
+  recording: Recording,
+  struck: [FileId],
+) {
+  require every id in deferral.files { Fix.lazy(id).suits(recording) }
+  require has_only_what_is_asked_for(all, recording, struck)
+  require discovery.has_all_but(early, recording, struck, deferral.files)
+  require deferral.files.is_empty()
+    or (paint.are_the_blockers(deferral.blocking, recording, all)
+      and (any it in all { it.file == recording.page }))
+  claim deferral.files.is_empty() or deferral.has_all_it_awaits(recording.page, early)
+
+  if not deferral.files.is_empty() {
+    lazy.paint_comes_without(deferral, all, early, recording, struck)
+  }
+}
+
+// The deferral's blockers were found among `first`, which has the same files at other times.
+proof fn lets_go_at_the_paint(
+  deferral: Deferral,
+  first: [Arrival],
+  played: Played,
+  recording: Recording,
+  blocking: [FileId],
+) {
+  require paint.are_the_blockers(blocking, recording, played.arrivals)
+  require every it in first {
+    any same in played.arrivals { same.file == it.file }
+  }
+
+  require every it in played.arrivals {
+    any same in first { same.file == it.file }
+  }
+
+  require if played.lazy_from is some(moment) {
+    paint.are_the_blockers(deferral.blocking, recording, first)
+      and deferral.ends_at(recording.page, played.arrivals, moment)
+  }
+
+  spec last = paint.last_needed(recording.page, played.arrivals, blocking)
+  claim if played.lazy_from is some(moment) {
+    last + deferral.delay <= moment <= last + max(0, deferral.delay)
+      and (every it in played.arrivals { not blocking.has(it.file) or it.needed <= moment })
+  }
+
+  if played.lazy_from is not none {
+    paint.same_files_block(deferral.blocking, blocking, played.arrivals, recording)
+    paint.same_files_block(blocking, deferral.blocking, first, recording)
+  }
+}
+
+proof fn lazy_files_wait(
+  played: Played,
+  recording: Recording,
+  preloaded: [FileId],
+  put_off: [FileId],
+) {
+  require discovery.finds_each_in_time(
+    played.downloads, played.arrivals, recording, preloaded, put_off, played.lazy_from,
+  )
+  require discovery.are_paired(played.downloads, played.arrivals)
+  claim every it in played.downloads {
+    if put_off.has(it.file) { played.lazy_from is some(moment) and moment <= it.start }
+  }
+
+  each_download_arrives(played)
 }
