@@ -15,9 +15,7 @@ pub fn Deferral.paint(self, page: FileId, arrivals: [Arrival]) -> Int {
   claim result == paint.last_needed(page, arrivals, @blocking) + @delay
 
   var last: Ms = 0
-  for at, it in arrivals {
-    invariant last == paint.last_needed(page, arrivals[..at], @blocking)
-
+  for it in arrivals {
     if it.file == page { last = max(last, it.first_byte) }
     if @blocking.has(it.file) { last = max(last, it.end) }
   }

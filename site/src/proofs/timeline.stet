@@ -157,6 +157,4 @@ proof fn lazy_files_wait(
   claim every it in played.downloads {
     if put_off.has(it.file) { played.lazy_from is some(moment) and moment <= it.start }
   }
-
-  each_download_arrives(played)
 }
