@@ -96,7 +96,10 @@ pub fn estimate(load: Load, struck: [FileId], fixes: [Fix] = []) -> Timeline {
 
   // A transfer loses its cut. It gains only from what was freed beside it, never more than its cap,
   // and not at all if it's lazy.
-  spec was_painted = paint_as_recorded(load)
+  spec page = load.recording.page
+  spec as_recorded = arrivals_of(load.recording.downloads)
+  spec then = paint.last_needed(page, as_recorded, paint.blockers(load.recording, as_recorded))
+  spec was_painted = load.recorded_paint else then
   spec rate = bandwidth.usual_rate(bandwidth.flows(load.recording.files, load.recording.downloads))
   claim every it in result.downloads {
     was = load.recording.downloads[it.file]
@@ -105,10 +108,7 @@ pub fn estimate(load: Load, struck: [FileId], fixes: [Fix] = []) -> Timeline {
 
   // The paint moves just as the last thing that it needs does, and there's none without the page.
   spec blocking = paint.blockers(load.recording, result.arrivals)
-  spec page = load.recording.page
-  spec as_recorded = arrivals_of(load.recording.downloads)
-  spec then = paint.last_needed(page, as_recorded, paint.blockers(load.recording, as_recorded))
-  spec delay = (load.recorded_paint else then) - then
+  spec delay = was_painted - then
   claim (result.first_paint is none) == (every it in result.downloads { it.file != page })
   claim if struck.has(page) { result.first_paint is none }
   claim if result.first_paint is none {
@@ -221,6 +221,11 @@ pub fn estimate(load: Load, struck: [FileId], fixes: [Fix] = []) -> Timeline {
 
 // It's guessed if the table has none, and 0 if there are no rows.
 fn paint_as_recorded(load: Load) -> Ms {
+  spec arrivals = arrivals_of(load.recording.downloads)
+  spec guessed =
+    paint.last_needed(load.recording.page, arrivals, paint.blockers(load.recording, arrivals))
+  claim result == (load.recorded_paint else guessed)
+
   load.recorded_paint else (recorded(load).first_paint else 0)
 }
 
