@@ -22,6 +22,8 @@ reload painted 228 ms later, where the estimate said 239 ms sooner.
   overlap, so on the pottery shop the peak can be 19% above the recorded one.
 - **An estimate with a preload or a lazy file is a best case,** and the page calls it one. Such a file
   isn't taken to slow the transfers that it now overlaps, though on a busy line it would.
+- **A file that leads to a blocker often can't be loaded lazily,** though it doesn't block the paint
+  itself, and even if another file would ask for that blocker in time. "What it assumes" says when.
 - **The keyboard measures only up to the recorded paint,** from 0 or from a file's discovery.
 - **A table has at most 3,000 rows.** 300 open at once. With 3,000, an estimate takes up to 4 seconds,
   and the suggestions make the page stutter for up to a minute.
@@ -96,9 +98,9 @@ site/src/load.stet, which site/src/faithful.stet spells out.
    struck out stays if it loads by itself or a remaining file asks for it, and goes otherwise. Files
    that only ask for each other go together. **Fixes never add or remove a download.**
 5. **No download starts before it's discovered.** A file is needed as soon as any remaining file asks
-   for it, and is discovered then, or at the hint time if it's preloaded and that's sooner. Unless
-   it's preloaded or has no askers, it doesn't start before the first byte of some file that asks for
-   it. **A preloaded file asks for nothing before it's needed.**
+   for it, and is discovered then, or at the hint time if it's preloaded and that's sooner, or as rule
+   11 says if it's lazy. Unless it's preloaded or has no askers, it doesn't start before the first byte
+   of some file that asks for it. **A preloaded file asks for nothing before it's needed.**
 6. **No host has more downloads under way than its limit.** And once a file is discovered, it's held
    back only as long as it was in the recording, and then only while its host is full.
 7. **With no strikes or fixes, the estimate matches the recording** in every time of every download.
@@ -109,17 +111,23 @@ site/src/load.stet, which site/src/faithful.stet spells out.
    already connected. On a host that was, a download that runs alone never pays more than it did.
    A preconnect lets that first download count its usual setup from the hint time, and no sooner.
 9. **A shrunk file's transfer loses its cut, and a download with no bytes keeps its transfer time.**
-   Beyond its cut, no row gains anything unless a removed transfer or a part that's cut off overlapped
-   what's left of its own, and one with no first byte never gains more than its cap. A transfer never
-   gets longer, and a server takes just as long as it did.
+   Beyond its cut, a lazy file gains nothing. Nor does any row, unless what's left of its transfer
+   overlapped a removed one, a part that's cut off, or a lazy one before the recorded paint. One with
+   no first byte never gains more than its cap. A transfer never gets longer, and a server takes just
+   as long as it did.
 10. **The first paint moves just as the last thing that it needs does,** though not to before 0, and
     there's none just if the page is gone. It never comes before the page's first byte or a
     remaining blocker's end, unless the recorded paint came before one of those. Even then, **it
     never comes before a preloaded blocker is needed,** and waits for that if it has to.
+11. **A lazy file never starts before the estimate's first paint.** It's discovered at that paint, or
+    when it's needed if that's later. Only if the recorded paint came before something that it needs
+    can it be put off longer, and then no later than the last thing that the estimate's paint needs.
+    **The paint is never left waiting for a lazy file,** so rules 4 and 10 hold as they stand.
 
 And in both, **each moment that a file waits,** from the load's first byte until its request goes
 out, has exactly one of the three labels (site/src/waits.stet). A new size is accepted just if
-it's read as above 0 and below the recorded one (site/src/fixes.stet).
+it's read as above 0 and below the recorded one, and turning a fix on or off never leaves a file
+both lazy and preloaded (site/src/fixes.stet).
 
 ### Where the proofs stop
 
@@ -144,6 +152,8 @@ These are only tested too: that nothing panics; reading a HAR file; guessing whi
 paint; which fixes are offered; reading a typed size; the total size; the notes, explanations and
 suggestions; and all that's drawn. Rule 10 starts from the recording's blockers. Of those, it's proved
 just that a row which ends after the paint isn't one, and that any other row's yes or no is believed.
+Rule 11 is proved for whichever files can be lazy. That no more are refused than "What it assumes"
+says is only tested.
 
 The page tests read the bars back against the ruler. HAR files are tested with made-up entries and
 one real export from Chromium, but none from another browser or from a site with a service worker.
@@ -316,8 +326,9 @@ The spec leaves these open, so they're this page's choices.
 
 site/src has the rules, which have no vars or views, apart from the state in `study` and `viewport`
 and the page in `app`. A text goes through `har`, `sheet` and `load` to become a `Recording`.
-`replay` plays that again, with `fixes`, `discovery`, `setup` and `bandwidth`, and `paint` places the
-first paint. `faithful` and site/src/proofs are only for the proofs. site/src/ui has the views.
+`replay` plays that again, with `fixes`, `lazy`, `discovery`, `setup` and `bandwidth`, and `paint`
+places the first paint. `faithful` and site/src/proofs are only for the proofs. site/src/ui has the
+views.
 
 It uses Stet's look, data_table, panes, code_view, gestures, uploads, icons, dialog, menus, tabs,
 toasts, tooltips and shortcuts. It leaves out these, which might have fitted:
