@@ -224,6 +224,7 @@ pub spec fn has_all_but(
   struck: [FileId],
   excepted: [FileId],
 ) -> Bool {
+  opaque
   every file in 0..recording.files.size {
     if not struck.has(file) and not excepted.has(file) and is_wanted(recording, file, arrivals) {
       any it in arrivals { it.file == file }

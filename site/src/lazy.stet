@@ -36,6 +36,7 @@ pub spec fn Deferral.has_all_it_awaits(self, page: FileId, arrivals: [Arrival]) 
 
 // The moment is the paint's. If that's before something that it needs, it's between the two.
 pub spec fn Deferral.ends_at(self, page: FileId, arrivals: [Arrival], moment: Ms) -> Bool {
+  opaque
   (every it in arrivals {
     if @awaits(page, it.file) { it.needed <= moment and @met_at(it) + @delay <= moment }
   })

@@ -171,7 +171,7 @@ pub fn estimate(load: Load, struck: [FileId], fixes: [Fix] = []) -> Timeline {
   deferral = defer(load, lazy_among(fixes, kept, recording.page), first.arrivals)
   savings = bandwidth.time_freed(recording, kept, fixes: fixes, paint: paint_as_recorded(load))
   second = replay(recording, struck, preloaded, preconnected, deferral, savings)
-  proof lazy_files_are_let_go(deferral, first.arrivals, second.arrivals, recording, struck)
+  proof lazy_files_are_let_go(deferral, first.arrivals, second.arrivals, recording, struck, fixes)
   proof setup.setups_are_bounded(second.downloads, recording, preconnected)
   proof setup.first_download_connects(second.downloads, recording, preconnected)
   proof page_stays_unless_struck(second.arrivals, recording, struck)
@@ -188,8 +188,8 @@ pub fn estimate(load: Load, struck: [FileId], fixes: [Fix] = []) -> Timeline {
     second,
     recording,
     paint.blockers(recording, second.arrivals),
+    delay,
   )
-  prove deferral.files.is_empty() or deferral.delay == delay
   proof each_download_arrives(second)
   proof lazy_files_wait(second, recording, preloaded, deferral.files)
   proof downloads_follow_askers(second, recording, struck, preloaded, deferral.files)
@@ -231,6 +231,13 @@ fn paint_as_recorded(load: Load) -> Ms {
 
 // Which files block the paint depends on which of them stay, and not on their times.
 fn defer(load: Load, files: [FileId], staying: [Arrival]) -> Deferral {
+  claim result.files == files
+  claim files.is_empty() or paint.are_the_blockers(result.blocking, load.recording, staying)
+  spec arrivals = arrivals_of(load.recording.downloads)
+  spec then =
+    paint.last_needed(load.recording.page, arrivals, paint.blockers(load.recording, arrivals))
+  claim files.is_empty() or result.delay == (load.recorded_paint else then) - then
+
   if files.is_empty() { return Deferral {} }
   delay = paint.recorded_delay(load.recording, load.recorded_paint) else panic("a file stays")
   Deferral { files, blocking: paint.blockers(load.recording, staying), delay }

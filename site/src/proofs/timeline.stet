@@ -96,13 +96,15 @@ proof fn lazy_files_are_let_go(
   early: [Arrival],
   recording: Recording,
   struck: [FileId],
+  fixes: [Fix],
 ) {
-  require every id in deferral.files { Fix.lazy(id).suits(recording) }
+  require every fix in fixes { fix.suits(recording) }
+  require every id in deferral.files { fixes.has(:lazy(id)) }
   require has_only_what_is_asked_for(all, recording, struck)
   require discovery.has_all_but(early, recording, struck, deferral.files)
   require deferral.files.is_empty()
     or (paint.are_the_blockers(deferral.blocking, recording, all)
-      and (any it in all { it.file == recording.page }))
+      and all.map(it => it.file).has(recording.page))
   claim deferral.files.is_empty() or deferral.has_all_it_awaits(recording.page, early)
 
   if not deferral.files.is_empty() {
@@ -117,6 +119,7 @@ proof fn lets_go_at_the_paint(
   played: Played,
   recording: Recording,
   blocking: [FileId],
+  delay: Int,
 ) {
   require paint.are_the_blockers(blocking, recording, played.arrivals)
   require every it in first {
@@ -129,12 +132,13 @@ proof fn lets_go_at_the_paint(
 
   require if played.lazy_from is some(moment) {
     paint.are_the_blockers(deferral.blocking, recording, first)
+      and deferral.delay == delay
       and deferral.ends_at(recording.page, played.arrivals, moment)
   }
 
   spec last = paint.last_needed(recording.page, played.arrivals, blocking)
   claim if played.lazy_from is some(moment) {
-    last + deferral.delay <= moment <= last + max(0, deferral.delay)
+    last + delay <= moment <= last + max(0, delay)
       and (every it in played.arrivals { not blocking.has(it.file) or it.needed <= moment })
   }
 
