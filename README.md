@@ -77,6 +77,11 @@ other columns.
 These are proved for all rows and any mix of strikes and fixes, whenever the code returns an answer.
 "What it assumes" defines their terms.
 
+**They start from what the page made of your table: which file is the page, which files asked for
+which, and which block the paint. Working those out is only tested.** Where it goes wrong, every rule
+still holds, but the guessed paint and the files that a strike removes can be far off. REVIEWS.md has
+ordinary HAR files on which it does.
+
 **A recording says what its table's rows do.** These are the claims on `assemble` in
 site/src/load.stet, which site/src/faithful.stet spells out.
 
@@ -98,36 +103,43 @@ site/src/load.stet, which site/src/faithful.stet spells out.
    struck out stays if it loads by itself or a remaining file asks for it, and goes otherwise. Files
    that only ask for each other go together. **Fixes never add or remove a download.**
 5. **No download starts before it's discovered.** A file is needed as soon as any remaining file asks
-   for it, and is discovered then, or at the hint time if it's preloaded and that's sooner, or as rule
-   11 says if it's lazy. Unless it's preloaded or has no askers, it doesn't start before the first byte
-   of some file that asks for it. **A preloaded file asks for nothing before it's needed.**
-6. **No host has more downloads under way than its limit.** And once a file is discovered, it's held
-   back only as long as it was in the recording, and then only while its host is full.
+   for it, and is discovered then. A preloaded one is discovered at the hint time if that's sooner, and
+   a lazy one as rule 11 says. Unless a file is preloaded or has no askers, it doesn't start before the
+   first byte of one that asks for it. **A preloaded file asks for nothing before it's needed.**
+6. **No host has more downloads under way than its limit.** Once a file is discovered, the browser
+   holds it back for just as long as it did in the recording, even if it's now preloaded or lazy. After
+   that, it waits only while its host is full.
 7. **With no strikes or fixes, the estimate matches the recording** in every time of every download.
    That's no special case in the code. The same replay runs, and comes out the same.
-8. **A setup follows the rule below,** and is at most the longer of the download's recorded setup and
-   its host's usual one, which was itself recorded. If a download found a connection open and its
-   host idle, and is now the first on that host, it pays the usual setup, unless the host was
-   already connected. On a host that was, a download that runs alone never pays more than it did.
-   A preconnect lets that first download count its usual setup from the hint time, and no sooner.
-9. **A shrunk file's transfer loses its cut, and a download with no bytes keeps its transfer time.**
-   Beyond its cut, a lazy file gains nothing. Nor does any row, unless what's left of its transfer
-   overlapped a removed one, a part that's cut off, or a lazy one before the recorded paint. One with
-   no first byte never gains more than its cap. A transfer never gets longer, and a server takes just
-   as long as it did.
-10. **The first paint moves just as the last thing that it needs does,** though not to before 0, and
-    there's none just if the page is gone. It never comes before the page's first byte or a
-    remaining blocker's end, unless the recorded paint came before one of those. Even then, **it
-    never comes before a preloaded blocker is needed,** and waits for that if it has to.
+8. **Each connection's setup is as "What it assumes" says.** It's at most the download's recorded setup
+   or its host's usual one, whichever is longer, and the usual one was itself recorded.
+   - A download that reused a connection on an idle host, and is now the first there, pays the usual
+     setup. A preconnect lets that begin at the hint time, and no sooner.
+   - The exception is a host that was already connected. There, a download that runs alone never
+     pays more than it did.
+9. **A transfer never gets longer, and a server takes just as long as it did.**
+   - A shrunk file's transfer loses its cut.
+   - Beyond any cut, a transfer gains only if what's left of it overlapped freed bandwidth in the
+     recording. That's a removed download, a part that's cut off, or a lazy file's transfer before the
+     recorded paint.
+   - A lazy file gains nothing but its cut, and a download with no bytes keeps its transfer time. A row
+     with no first byte never gains more than its cap.
+10. **The first paint moves by as much as the last thing that it needs,** which is the page's first
+    byte or a remaining blocker's end. So it never comes before one of those, unless the recorded paint
+    did. Even then, it's never before 0, and **never before a preloaded blocker is needed.** There's a
+    paint as long as the page stays, and none without it.
 11. **A lazy file never starts before the estimate's first paint.** It's discovered at that paint, or
-    when it's needed if that's later. Only if the recorded paint came before something that it needs
-    can it be put off longer, and then no later than the last thing that the estimate's paint needs.
-    **The paint is never left waiting for a lazy file,** so rules 4 and 10 hold as they stand.
+    when it's needed if that's later. If the recorded paint came before something that it needs, lazy
+    files may wait longer, but only until all that the estimate's paint needs has come.
+    **The paint is never left waiting for a lazy file.**
 
-And in both, **each moment that a file waits,** from the load's first byte until its request goes
-out, has exactly one of the three labels (site/src/waits.stet). A new size is accepted just if
-it's read as above 0 and below the recorded one, and turning a fix on or off never leaves a file
-both lazy and preloaded (site/src/fixes.stet).
+Three smaller rules are proved too, in site/src/waits.stet and site/src/fixes.stet.
+
+- **Each moment that a file waits has exactly one of the three labels,** from the load's first byte
+  until its request goes out. The label goes by the times alone, so any wait between a file's discovery
+  and its start is "Waiting for a free connection", even if its host had room.
+- A new size is accepted just if it's read as above 0 and below the recorded one.
+- Turning a fix on or off never leaves a file both lazy and preloaded.
 
 ### Where the proofs stop
 
@@ -138,22 +150,23 @@ These are only tested, with examples and against plain models on generated loads
 - Reading a table's text into rows, such as a blank size into no bytes, and reading a host's name and
   scheme from an address.
 - Which rows an asker's name means, their copies, and that an unknown asker makes a file load by
-  itself. Rules 2, 4 and 5 are about the askers that were found.
+  itself.
 - Which asker is the finder, if there's a tie or none had begun to arrive in time.
-- The order of rows that start together, and which file is the page after a redirect. Rules 3 and 10
-  are about the page that was found.
+- The order of rows that start together, and which file is the page after a redirect.
 - How many unseen connections a host has. Rule 8 is proved for the number that was found.
 - Which connections change hands, within rule 3's bound.
 - That the usual setup is the median, on a host that isn't on HTTP/2 or HTTP/3.
-- The line's usual rate, and how much a transfer gains within rule 9's bounds. The cap and the
-  cut are proved for the rate that the code found.
+- The line's usual rate, from which the cap and the cut are worked out.
+- How much a transfer gains from freed bandwidth. Rule 9 only limits that. No gain at all would meet
+  it, and for a row with a first byte, so would a transfer of 1 ms.
 
-These are only tested too: that nothing panics; reading a HAR file; guessing which files block the
-paint; which fixes are offered; reading a typed size; the total size; the notes, explanations and
-suggestions; and all that's drawn. Rule 10 starts from the recording's blockers. Of those, it's proved
-just that a row which ends after the paint isn't one, and that any other row's yes or no is believed.
-Rule 11 is proved for whichever files can be lazy. That no more are refused than "What it assumes"
-says is only tested.
+These are only tested too:
+
+- Reading a HAR file, and reading a typed size.
+- Guessing which files block the paint. It's proved just that a row which ends after the paint doesn't,
+  and that any other row's yes or no is believed.
+- Which fixes are offered. Rule 11 is about the files that can be lazy, and would hold if none could.
+- The total size, the notes, explanations and suggestions, all that's drawn, and that nothing panics.
 
 The page tests read the bars back against the ruler. HAR files are tested with made-up entries and
 one real export from Chromium, but none from another browser or from a site with a service worker.
