@@ -133,3 +133,128 @@ These follow README.md, but could mislead.
    explained from the redirect's end, and striking out the page removed none of them.
 5. **Should a column that isn't understood get a note?** Under the header `url,referer,size_kb,start,end`,
    the askers and sizes are dropped without one, so striking out a script leaves what it asked for.
+
+## 2027-01-08, a second review, at 144948b
+
+Four more bugs, each seen in Chromium. None breaks a proved rule. The code hasn't changed since the
+review above, so its bugs still stand.
+
+**Tried.** Real DevTools exports with requests that fail or time out, a wrapped `fetch`, a service
+worker, a warm cache, throttling, HTTP/2, a lone frame and odd addresses. Suggestions and scrolled rows
+on loads of 100 to 300 files. Sorting the Numbers tab, and changing the load under it. Markdown, tabs,
+German numbers and Resource Timing's columns. Declining and accepting a replacement, and forgetting a
+table in another tab. About 1,200 random clicks, keys, drags, pastes and resizes, with no panic. One
+preload was compared with a real second load, and both painted 288 ms sooner.
+
+### 1. A request that hangs and then fails is left out, with no note
+
+A third party's script blocks the page. Its server takes the request, says nothing for 3 seconds and
+hangs up. Chromium exports all of that time as `blocked`:
+
+    {"log":{"entries":[
+    {"startedDateTime":"2027-01-08T10:00:00.000Z","timings":{"wait":50},"_resourceType":"document",
+     "request":{"url":"http://shop.example/"}},
+    {"startedDateTime":"2027-01-08T10:00:00.060Z","timings":{"wait":140},"_resourceType":"stylesheet",
+     "request":{"url":"http://shop.example/site.css"},"_initiator":{"url":"http://shop.example/"}},
+    {"startedDateTime":"2027-01-08T10:00:00.060Z","time":3000,"_resourceType":"script","_priority":"High",
+     "timings":{"blocked":3000,"dns":-1,"connect":-1,"send":0,"wait":0,"receive":0,"_blocked_queueing":3},
+     "request":{"url":"http://tags.example/tag.js"},"_initiator":{"url":"http://shop.example/"},
+     "response":{"status":0,"_error":"net::ERR_EMPTY_RESPONSE"}}]}}
+
+**Right:** tag.js has a row that ends at 3,060 ms, and the paint is guessed there. At the least, a note
+says that it was left out. README.md leaves out only requests that were "canceled unsent". This one
+was sent, wasn't canceled, and is the whole reason that the page is slow.
+
+**Seen:** there are two downloads, and the page is painted and fully loaded at 200 ms. The real export
+gave 216 ms where Chromium painted at 3,120, and blamed site.css. In another, six fetches held all of a
+host's connections until they timed out. They vanished too, and a seventh's wait was explained as "For
+1,500 ms the host had room", with the advice to raise its fetchpriority.
+
+### 2. A script that wraps `fetch` is taken to ask for every other script's requests
+
+monitor.js wraps `window.fetch`, as error and performance monitors do, and app.js fetches products.json:
+
+    {"log":{"entries":[
+    {"startedDateTime":"2027-01-08T10:00:00.000Z","timings":{"wait":50},
+     "request":{"url":"http://shop.example/"}},
+    {"startedDateTime":"2027-01-08T10:00:00.060Z","timings":{"wait":140},
+     "request":{"url":"http://shop.example/monitor.js"},"_initiator":{"url":"http://shop.example/"}},
+    {"startedDateTime":"2027-01-08T10:00:00.060Z","timings":{"wait":200},
+     "request":{"url":"http://shop.example/app.js"},"_initiator":{"url":"http://shop.example/"}},
+    {"startedDateTime":"2027-01-08T10:00:00.270Z","timings":{"wait":830},
+     "request":{"url":"http://shop.example/products.json"},"_initiator":{"type":"script","stack":
+      {"callFrames":[{"functionName":"window.fetch","url":"http://shop.example/monitor.js"},
+       {"functionName":"","url":"http://shop.example/app.js"}]}}}]}}
+
+**Right:** striking out monitor.js leaves products.json, and the load still ends at 1,100 ms. The file
+shows that app.js asked for it, and SPEC.md removes only what nothing else asked for. A real load
+without monitor.js still fetched it. Striking out app.js should remove it.
+
+**Seen:** both are the wrong way round, with no note. Striking out monitor.js removes products.json, and
+the load ends "840 ms sooner". Striking out app.js leaves it, and the load's end has "no change". The real
+export lost and kept the same files.
+
+### 3. On a site with a service worker, no script or style sheet blocks the paint
+
+The worker only passes requests on, with `onfetch = e => e.respondWith(fetch(e.request))`. On a second
+visit, the export has the page, and also the worker's own fetch of it:
+
+    {"log":{"entries":[
+    {"startedDateTime":"2027-01-08T10:00:00.000Z","timings":{"wait":55,"receive":5},
+     "_resourceType":"document","request":{"url":"https://shop.example/"},
+     "response":{"_fetchedViaServiceWorker":true}},
+    {"startedDateTime":"2027-01-08T10:00:00.002Z","timings":{"wait":50},"_resourceType":"fetch",
+     "request":{"url":"https://shop.example/"},"_initiator":{"url":"https://shop.example/sw.js"}},
+    {"startedDateTime":"2027-01-08T10:00:00.070Z","timings":{"wait":1000},"_resourceType":"stylesheet",
+     "request":{"url":"https://shop.example/site.css"},"_initiator":{"url":"https://shop.example/"}}]}}
+
+**Right:** site.css blocks the paint, which is guessed at 1,070 ms, as it is without the second entry.
+README.md says that the page's style sheets block it.
+
+**Seen:** the paint is guessed at 60 ms. site.css is offered Load lazily, and striking it out leaves the
+paint with "no change". The one note is that sw.js isn't in the table. The real export gave 63 ms where
+Chromium painted at 1,160, and suggested striking out only the favicon. Question 4 above has a copy of
+the page too, but this one comes after the page, and isn't a redirect.
+
+### 4. With 200 files, the suggestions miss the one that the paint waited for
+
+One small script is slow, and 25 larger ones are quick. Paste what this Python prints:
+
+    print("url,asked by,size,start,end\n/,,10 kB,0,100\n//tags.example/tag.js,/,1 kB,100,3000")
+    for i in range(25): print(f"s{i}.js,/,20 kB,{100+i*10},{110+i*10}")
+    for i in range(173): print(f"p{i}.jpg,/,10 kB,{400+i*10},{410+i*10}")
+
+**Right:** tag.js is first under "Worth striking out", as it is with only 100 of the pictures. Striking it
+out by hand paints 2,650 ms sooner, and the same panel says that the paint waited for it.
+
+**Seen:** it's not there. Five other scripts are, each for "1 ms sooner". When those gain nothing, the
+panel says "No one file seems to make a difference", and 11 of them are enough in a load of 300.
+Nothing says that only some files were tried. README.md gives such a limit only for the suggested
+fixes, and tries the paint's chain first there.
+
+### For the owner to decide
+
+These don't go against README.md, but could mislead.
+
+1. **Should the favicon count toward "Fully loaded"?** Chromium asks for it once the rest has loaded, but
+   an estimate keeps its delay after the page. So where it's last, as in most of my exports, other
+   strikes and fixes give "no change", and striking out the favicon is suggested. A real preload ended
+   the load 287 ms sooner, where the estimate said "no change". Here, strike out app.js:
+
+       url,asked by,start,end
+       /,,0,100
+       app.js,/,100,2000
+       favicon.ico,/,2010,2050
+
+2. **Should a dot separate thousands where a comma is the decimal mark?** This is read without a note as a
+   paint at 2 ms, a load of 397 ms and 235 B in all. It means 2,400 ms, 2,345 ms and 235 kB.
+
+       url;size;start;duration
+       /;24.500;0;380,5
+       app.js;210.000;395;1.950
+       first paint;2.400
+
+3. **Should a HAR entry with status 200 ever be taken for a redirect?** A page with inline styles, an
+   inline icon and one frame is. The frame then counts as the page, and its script as a blocker. A real
+   export's paint was guessed at 1,413 ms where Chromium painted at 120, with the advice to "Link
+   straight to the page, so that there's no redirect".
