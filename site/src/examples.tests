@@ -137,3 +137,6 @@ pub const deferred_script: List<Fetch> = [
   Fetch { path: "print.css", priority: "VeryLow", end: 1500 },
   Fetch { path: "app.js", priority: "Low", end: 2900 },
 ]
+
+// monitor.js wraps `fetch`, and app.js fetches products.json through it.
+pub const wrapped_fetch: Str = embed "made_up/wrapped_fetch.har"

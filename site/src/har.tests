@@ -1,5 +1,5 @@
 import ./download { FileId }
-import ./examples { Fetch, deferred_script, har_of }
+import ./examples { Fetch, deferred_script, har_of, wrapped_fetch }
 import ./load { read_load }
 import ./timeline { estimate }
 
@@ -353,4 +353,32 @@ test "a damaged export is refused or estimated, and nothing panics" (at: u16, in
   damaged[Int(at) % parts.size] = each(instead, "9", "-", "1e9") + parts[Int(at) % parts.size]
   load = read_load(to_table(damaged.join(":"))) catch _ { return }
   expect estimate(load, []).downloads == load.recording.downloads
+}
+
+// How many downloads are left, and when the page is painted and fully loaded.
+fn outcome(har: Str, struck: [FileId]) -> List<Int> {
+  left = estimate(read_load(to_table(har)), struck)
+  [left.downloads.size, left.first_paint else panic("the page stays"), left.finish]
+}
+
+test "a script that wraps fetch doesn't ask for another script's request" {
+  expect read_load(to_table(wrapped_fetch)).recording.files[3].askers == [2]
+  expect outcome(wrapped_fetch, [1]) == [3, 260, 1100]
+  expect outcome(wrapped_fetch, [2]) == [2, 200, 200]
+}
+
+fn stack_of(urls: [Text], parent: Str = "null") -> Text {
+  frames = urls.map(it => "\{\"url\": \"{it}\"}")
+  "\{\"callFrames\": [{frames.join(",")}], \"parent\": {parent}}"
+}
+
+test "of scripts that began together, the asker is the later in the file, wherever its frame is" {
+  (monitor, app) = ("http://shop.example/monitor.js", "http://shop.example/app.js")
+  (stack, asker) = each(
+    (stack_of([app, monitor]), 2),
+    (stack_of([monitor, app, monitor]), 2),
+    (stack_of([monitor, "http://other.example/x.js"]), 1),
+  )
+  har = wrapped_fetch.cut_text(`{"callFrames"`).0 + stack + "}}]}}"
+  expect read_load(to_table(har)).recording.files[3].askers == [asker]
 }
