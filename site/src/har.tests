@@ -382,3 +382,46 @@ test "of scripts that began together, the asker is the later in the file, wherev
   har = wrapped_fetch.cut_text(`{"callFrames"`).0 + stack + "}}]}}"
   expect read_load(to_table(har)).recording.files[3].askers == [asker]
 }
+
+type Script = a | b | c | d
+type Soon = u8 where it <= 3
+data ScriptEntry { script: Script, began: Soon, is_canceled: Bool }
+type ScriptEntries = List<ScriptEntry> where it.size <= 6
+type Frames = List<Script> where it.size <= 4
+
+fn Script.url(self) -> Text { "https://a/{@name}.js" }
+
+test "a request goes with the script in its stack that began last, and with no other" (
+  drawn: ScriptEntries,
+  frames: Frames,
+  parent: Frames,
+) {
+  fragment = each("", "#main")
+  stack =
+    stack_of(frames.map(it => it.url() + fragment), parent: stack_of(parent.map(it => it.url())))
+  var entries: List<Text> = [
+    entry("000", "https://a/", `"wait": 50`),
+    entry("500", "https://a/data", `"wait": 50`, more: "\"_initiator\": \{\"stack\": {stack}},"),
+  ]
+  for it in drawn {
+    (timings, response) = if it.is_canceled { ("", `"status": 0,`) } else { (`"wait": 50`, "") }
+    entries.push(entry("10{it.began}", it.script.url(), timings, response: response))
+  }
+
+  var loaded = List<Script>()
+  for moment in 0..=3 {
+    for it in drawn {
+      if it.began == moment and not it.is_canceled and not loaded.has(it.script) {
+        loaded.push(it.script)
+      }
+    }
+  }
+
+  asker = loaded.last_where(it => frames.has(it)) else frames.first() else parent.first()
+  files = read_load(table_of(entries)).recording.files
+  for script in loaded {
+    copies =
+      List.filled_by(files.size, id => FileId(id)).filter(id => files[id].url == script.url())
+    expect left_without(copies, entries).has(files.size - 1) == (asker != script)
+  }
+}
