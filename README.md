@@ -34,6 +34,9 @@ These are the limits of the guesses that "What it assumes" describes.
 
 - **An unknown asker keeps a file,** even if it's a misspelling of a struck one. An asker's scheme has
   to match, so `cdn.example/a.js` is unknown if its row has `https://`. The page notes each of these.
+- **A stack can't always say which script asked.** A wrapper of `fetch` gets the request if it began
+  to load after its caller, or if the caller is only in a parent stack. So does a late script that
+  only called the one that asked. Correct the row's `asked by` under "Paste a table".
 - **A download with no size gains no bandwidth,** and frees none, though it may really have been large.
 - **A script or style sheet that loads by itself is guessed to block the paint,** though it may have
   been async, or added by another script. A `blocking` column or a low priority corrects that.
@@ -231,6 +234,9 @@ The spec leaves these open, so they're this page's choices.
 - A file can't come before its finder's first byte. An earlier `found` time is moved up to that
   byte. If the file even started before it, the byte is moved back to that start, with a note if
   that's by more than 2 ms.
+- In a HAR file, a request's initiator may give a stack in place of an address. Of the scripts in its
+  `callFrames` that have rows, the asker is the one whose first entry began last, or the later in the
+  file in a tie. If none has a row, it's the top frame's script, or with none, that of a parent stack.
 - In a HAR file, a redirect is the asker of one download of its target, the one that began nearest
   to its end. Where there's a choice, that's not one that began before it or that another redirect
   led to. Other downloads of that address keep their own askers.

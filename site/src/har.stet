@@ -12,6 +12,8 @@ import ./entry { Problem }
 data Request {
   url: Text,
   asked_by: Text,
+  // The scripts that were on the stack when it was made.
+  callers: List<Text>,
   redirects_to: Text,
   size: Text,
   found: F64,
@@ -42,6 +44,7 @@ pub fn to_table(text: Str) -> Text fails Problem {
 
   log = file.at("log")
   var requests = read_requests(log)
+  choose_among_callers(edit requests)
   follow_redirects(edit requests)
   share_setups(edit requests)
   end_before_reuse(edit requests)
@@ -82,6 +85,7 @@ fn read_request(entry: json.Node, found: F64) -> Request {
   Request {
     url: url_of(entry),
     asked_by: initiator_of(entry),
+    callers: callers_of(entry),
     redirects_to: redirect_of(entry),
     size: size_of(entry),
     found,
@@ -129,6 +133,17 @@ fn redirect_of(entry: json.Node) -> Text {
   }
 }
 
+// A script that wraps `fetch` is on the stack of others' requests. To do that, it has to have come
+// before them, so the asker is the caller that began to load last.
+fn choose_among_callers(edit requests: List<Request>) {
+  var ranks = Map<Text, Size>()
+  for rank, it in requests.sorted_by(it => it.found) { _ = ranks.get_or_insert(it.url, rank) }
+  for edit request in requests {
+    loaded = request.callers.filter(it => ranks.has(it))
+    if loaded.max_by(it => ranks[it]) is some(last) { request.asked_by = last }
+  }
+}
+
 // A redirect led to one request for its target, and any others had askers of their own. That's the
 // nearest to its end, preferring those that didn't begin before it and that no other led to.
 fn follow_redirects(edit requests: List<Request>) {
@@ -169,6 +184,14 @@ fn initiator_of(entry: json.Node) -> Text {
   }
 
   ""
+}
+
+// An initiator that has an address has named the asker, whatever its stack says.
+fn callers_of(entry: json.Node) -> List<Text> {
+  initiator = entry.at("_initiator")
+  if initiator.at("url").as_text() is not none { return [] }
+  frames = initiator.at("stack").at("callFrames").as_list() else return []
+  frames.map(frame => address.normal(text_at(frame, "url")))
 }
 
 // A HAR file calls a request blocked while another is opening the connection that they'll share.
