@@ -140,3 +140,6 @@ pub const deferred_script: List<Fetch> = [
 
 // monitor.js wraps `fetch`, and app.js fetches products.json through it.
 pub const wrapped_fetch: Str = embed "made_up/wrapped_fetch.har"
+
+// tag.js blocks the page for 3 seconds, and then fails.
+pub const hung_script: Str = embed "made_up/hung_script.har"

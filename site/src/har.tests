@@ -1,5 +1,5 @@
 import ./download { FileId }
-import ./examples { Fetch, deferred_script, har_of, wrapped_fetch }
+import ./examples { Fetch, deferred_script, har_of, hung_script, wrapped_fetch }
 import ./load { read_load }
 import ./timeline { estimate }
 
@@ -424,4 +424,18 @@ test "a request goes with the script in its stack that began last, and with no o
       List.filled_by(files.size, id => FileId(id)).filter(id => files[id].url == script.url())
     expect left_without(copies, entries).has(files.size - 1) == (asker != script)
   }
+}
+
+test "a script that hangs and then fails holds up the paint, with a note" {
+  (blocked, end) = each((3000, 3060), (500, 560))
+  har = hung_script.replace("3000", "{blocked}")
+  load = read_load(to_table(har))
+  expect load.recording.downloads.map(it => (it.start, it.end)) == [(0, 50), (60, 200), (60, end)]
+  expect load.notes == ["tag.js got no response."]
+  expect outcome(har, []) == [3, end, end] and outcome(har, [2]) == [2, 200, 200]
+}
+
+test "a request that fails unsent in under 500 ms is left out" {
+  har = hung_script.replace("3000", each("499", "499.9"))
+  expect outcome(har, []) == [2, 200, 200] and read_load(to_table(har)).notes == []
 }
