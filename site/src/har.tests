@@ -1,6 +1,7 @@
 import ./download { FileId }
 import ./examples { Fetch, deferred_script, har_of, hung_script, wrapped_fetch }
 import ./load { read_load }
+import ./sheet
 import ./timeline { estimate }
 
 fn entry(
@@ -438,4 +439,51 @@ test "a script that hangs and then fails holds up the paint, with a note" {
 test "a request that fails unsent in under 500 ms is left out" {
   har = hung_script.replace("3000", each("499", "499.9"))
   expect outcome(har, []) == [2, 200, 200] and read_load(to_table(har)).notes == []
+}
+
+table Failure | fields: Str             | response: Str {
+  plain       | ""                      | ""
+  aborted     | `"_connectionId": "1",` | `"_error": "net::ERR_ABORTED",`
+  timed_out   | `"_connectionId": "2",` | `"_error": "net::ERR_TIMED_OUT", "_transferSize": 90,`
+  from_cache  | `"_fromCache": "disk",` | `"_error": "net::ERR_FAILED",`
+}
+
+type Blocked = Int where 0 <= it <= 1000
+type Failures = List<(Failure, u8, Blocked)> where it.size <= 5
+
+test "no long wait for a response is lost, and none changes another download's row" (
+  pictures: Pictures,
+  failures: Failures,
+) {
+  protocol = each("http/1.1", "h2")
+  sent = over_six_connections(pictures) + [
+    entry("005", "https://b/opener", `"connect": 150`),
+    entry("010", "https://b/sharer", `"blocked": 146, "wait": 5`),
+  ]
+  var failed = List<Text>(), expected = List<(Text, List<Int>)>()
+  for id, (it, began, blocked) in failures {
+    link = "https://{if id % 2 == 0 { "b" } else { "a" }}/lost{id}"
+    response = "\"status\": 0, {it.response}"
+    failed.push(
+      entry(began.zero_pad(3), link, "\"blocked\": {blocked}", more: it.fields, response: response)
+        .replace("h2", protocol)
+    )
+    if blocked >= 500 {
+      expected.push(("lost{id}", [began, began, began + blocked, 0]))
+    }
+  }
+
+  table = table_of(sent + failed)
+  expect sheet.read_sheet(table).entries[..sent.size] == sheet.read_sheet(table_of(sent)).entries
+
+  load = read_load(table)
+  lost = load.recording.downloads.filter_map(it => {
+    file = load.recording.files[it.file]
+    figures: List<Int> = [it.found, it.start, it.end, file.bytes]
+    if file.name.starts_with("lost") { (file.name, figures) } else { none }
+  })
+
+  expect lost.sorted() == expected
+  expect load.notes.filter(it => it.contains("no response")).sorted()
+    == expected.map(it => "{it.0} got no response.")
 }
