@@ -37,6 +37,9 @@ These are the limits of the guesses that "What it assumes" describes.
 - **A stack can't always say which script asked.** A wrapper of `fetch` gets the request if it began
   to load after its caller, or if the caller is only in a parent stack. So does a late script that
   only called the one that asked. Correct the row's `asked by` under "Paste a table".
+- **A failed request is judged by its length alone.** One that hung for under 500 ms vanishes with no
+  note. One that only queued for longer is taken to have had a connection, which can raise its host's
+  limit, and if it's the first to start, it's taken for the page. Add or delete its row.
 - **A download with no size gains no bandwidth,** and frees none, though it may really have been large.
 - **A script or style sheet that loads by itself is guessed to block the paint,** though it may have
   been async, or added by another script. A `blocking` column or a low priority corrects that.
@@ -215,8 +218,11 @@ The spec leaves these open, so they're this page's choices.
   give a `limit`, it has the largest of those instead. If the recording ran more at once, that's the
   limit, and the page says so.
 - A row with "cache" in its size takes no connection. It's on a host of its own, "browser cache",
-  which has no limit. A HAR file's cached entries become such rows. Those that were canceled unsent
-  are left out, and so are those of any page but its first.
+  which has no limit. A HAR file's cached entries become such rows. The entries of any page but its
+  first are left out.
+- A HAR entry with status 0 and all its time under `blocked` is left out if that's under **500 ms,**
+  whatever its error. Otherwise it's a download with no bytes, which waits for its server from when it
+  began until that time is over. It has a yes under `no response`, for which the page gives a note.
 - A connection can take up to **20 ms to change hands.** If a download starts that soon after another
   on its host ended, the connection counts as taken in between, so a queue isn't broken by the gap.
   Of several such connections, it takes the one that came free first, and each is taken only once.

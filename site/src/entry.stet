@@ -16,6 +16,7 @@ pub data Entry {
   kind: Kind? = none,
   blocks_paint: Bool? = none,
   is_low_priority: Bool = false,
+  is_unanswered: Bool = false,
   is_multiplexed: Bool = false,
   limit: Limit? = none,
 }

@@ -25,15 +25,19 @@ data Request {
   protocol: Text,
   priority: Text,
   connection: Text,
+  is_unanswered: Bool,
 }
 
 const header: List<Text> = [
   "url", "asked by", "size", "found", "start", "setup", "first byte", "end", "type", "protocol",
-  "browser priority",
+  "browser priority", "no response",
 ]
 
 // A request that starts later than this after its connection opened was waiting for something else.
 const sharing_ms = 20.0
+
+// A request that failed sooner than this, with no sign of being sent, was canceled or blocked.
+const hang_ms = 500.0
 
 pub fn is_har(text: Str) -> Bool { text.trim().starts_with("\{") }
 
@@ -49,8 +53,12 @@ pub fn to_table(text: Str) -> Text fails Problem {
   share_setups(edit requests)
   end_before_reuse(edit requests)
 
-  // Not every browser gives priorities, and then the last column is left out.
-  width = if requests.all(it => it.priority.is_empty()) { header.size - 1 } else { header.size }
+  // The last two columns are left off while they're blank.
+  var width = header.size
+  if not requests.any(it => it.is_unanswered) {
+    width -= if requests.all(it => it.priority.is_empty()) { 2 } else { 1 }
+  }
+
   var writer = csv.Writer.for_programs(',', line_ending: :lf)
   writer.write_row(header[..width])
   for request in requests { writer.write_row(request.cells()[..width]) }
@@ -79,9 +87,15 @@ fn read_requests(log: json.Node) -> List<Request> fails Problem {
 
 fn read_request(entry: json.Node, found: F64) -> Request {
   response = entry.at("response")
-  start = found + phase(entry, "blocked")
+  (blocked, hung) = if is_unanswered(entry) {
+    (0.0, phase(entry, "blocked"))
+  } else {
+    (phase(entry, "blocked"), 0.0)
+  }
+
+  start = found + blocked
   sent = start + phase(entry, "dns") + phase(entry, "connect")
-  first_byte = sent + phase(entry, "send") + phase(entry, "wait")
+  first_byte = sent + phase(entry, "send") + phase(entry, "wait") + hung
   Request {
     url: url_of(entry),
     asked_by: initiator_of(entry),
@@ -98,21 +112,27 @@ fn read_request(entry: json.Node, found: F64) -> Request {
     priority: text_at(entry, "_priority"),
     // The standard field, "connection", often has just the server's port.
     connection: text_at(entry, "_connectionId"),
+    is_unanswered: is_unanswered(entry),
   }
 }
 
 fn size_of(entry: json.Node) -> Text {
+  if is_unanswered(entry) { return "0" }
   if entry.at("_fromCache").as_text() is some(cache) { return "({cache} cache)" }
   response = entry.at("response")
   bytes = response.at("_transferSize").as_int() else response.at("bodySize").as_int() else 0
   "{max(0, bytes)}"
 }
 
-// A request that was canceled or blocked before it had a connection isn't one.
 fn is_download(entry: json.Node) -> Bool {
-  is_unsent = entry.at("response").at("status").as_int() == 0
-    and ["dns", "connect", "send", "wait", "receive"].all(name => phase(entry, name) == 0.0)
+  is_unsent = is_unanswered(entry) and phase(entry, "blocked") < hang_ms
   url_of(entry).starts_with("http") and not is_unsent
+}
+
+// Chromium calls all of a request's time blocked if no response came, whether or not it was sent.
+fn is_unanswered(entry: json.Node) -> Bool {
+  entry.at("response").at("status").as_int() == 0
+    and ["dns", "connect", "send", "wait", "receive"].all(name => phase(entry, name) == 0.0)
 }
 
 // A phase that didn't happen is written as -1.
@@ -223,11 +243,12 @@ fn end_before_reuse(edit requests: List<Request>) {
   }
 }
 
-// The positions of the requests that took a connection, in the order that they did.
+// The positions of the requests that are known to have taken a connection, in the order that they
+// did.
 fn connected_in_order(requests: [Request]) -> List<Int> {
   List
     .filled_by(requests.size, id => Int(id))
-    .filter(id => not cells.is_cached(requests[id].size))
+    .filter(id => not (cells.is_cached(requests[id].size) or requests[id].is_unanswered))
     .sorted_by(id => requests[id].start)
 }
 
@@ -240,5 +261,6 @@ fn Request.host(self) -> Origin? { address.origin(@url) }
 fn Request.cells(self) -> List<Text> {
   setup = @sent.round() - @start.round()
   times = [@found, @start, setup, @first_byte, @end].map(ms => ms.round().to_fixed(0))
-  [@url, @asked_by, @size] + times + [@kind, @protocol, @priority]
+  no_response: Text = if @is_unanswered { "yes" } else { "" }
+  [@url, @asked_by, @size] + times + [@kind, @protocol, @priority, no_response]
 }

@@ -47,7 +47,7 @@ pub fn assemble(table: Sheet) -> Load {
   claim faithful.has_brief_handovers(result.recording.downloads)
 
   entries = table.in_order()
-  var notes = List<Text>(), downloads = time_entries(entries)
+  var notes = note_unanswered(entries), downloads = time_entries(entries)
   all_askers = find_askers(entries, edit downloads, edit notes)
   page = find_page(entries.map(known_kind), all_askers)
   host_names = place_on_hosts(edit downloads, entries, page)
@@ -69,6 +69,10 @@ pub fn assemble(table: Sheet) -> Load {
   made = Recording(files, described, downloads, page: page)
   proof hosts.same_connections(downloads, made.downloads)
   Load { recording: made, recorded_paint: table.first_paint, notes }
+}
+
+fn note_unanswered(entries: [Entry]) -> List<Text> {
+  entries.filter(it => it.is_unanswered).map(it => "{address.short_name(it.url)} got no response.")
 }
 
 // Every download takes at least a millisecond. Its host has to wait until the page is known.

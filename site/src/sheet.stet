@@ -18,6 +18,7 @@ type Column =
   | kind
   | blocking
   | priority
+  | no_response
   | protocol
   | limit
 
@@ -34,6 +35,7 @@ table column_named(heading: Str) -> Column? {
   "type" or "kind"                          => :kind
   "blocking" or "renderblocking"            => :blocking
   "browserpriority"                         => :priority
+  "noresponse"                              => :no_response
   "protocol"                                => :protocol
   "limit" or "connections"                  => :limit
   else                                      => none
@@ -182,6 +184,7 @@ fn Row.entry(self) -> Entry fails Problem {
       (cell, _) => cells.read_yes_or_no(cell.lower_ascii()),
     ),
     is_low_priority: cells.is_low_priority(@cell(:priority) else ""),
+    is_unanswered: cells.read_yes_or_no((@cell(:no_response) else "").lower_ascii()) == true,
     is_multiplexed: cells.is_multiplexed(@cell(:protocol) else ""),
     limit: @value(:limit, "a whole number above 0", (cell, _) => Limit.of(try cell.to_int())),
   }
