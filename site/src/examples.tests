@@ -143,3 +143,6 @@ pub const wrapped_fetch: Str = embed "made_up/wrapped_fetch.har"
 
 // tag.js blocks the page for 3 seconds, and then fails.
 pub const hung_script: Str = embed "made_up/hung_script.har"
+
+// app.js fetches from another host, and the browser sends a preflight first.
+pub const preflight: Str = embed "made_up/preflight.har"

@@ -1,3 +1,5 @@
+import ./examples { preflight }
+import ./har
 import ./load { read_load }
 import ./samples { Sample }
 import ./waits { earliest_discovery, waits_of }
@@ -119,4 +121,13 @@ test "a lazy file's fate says if it would have come after the paint anyway, or t
     timeline.estimate(load, struck, fixes: lazy),
     fixes: lazy,
   ) == "{put_off} In the estimate it arrives at 600 ms (no change)."
+}
+
+test "a request that waited for its preflight isn't told to raise its fetchpriority" {
+  recording = read_load(har.to_table(preflight)).recording
+  expect recording.downloads[3].start == 611
+  expect explain(recording, 3, :queue) == Explanation {
+    reason: "It waited for its CORS preflight, which ended at 611 ms.",
+    advice: "Serve it from the page's own origin, or let the preflight be cached with Access-Control-Max-Age.",
+  }
 }

@@ -1,5 +1,5 @@
 import ./download { FileId }
-import ./examples { Fetch, deferred_script, har_of, hung_script, wrapped_fetch }
+import ./examples { Fetch, deferred_script, har_of, hung_script, preflight, wrapped_fetch }
 import ./load { read_load }
 import ./sheet
 import ./timeline { estimate }
@@ -486,4 +486,23 @@ test "no long wait for a response is lost, and none changes another download's r
   expect lost.sorted() == expected
   expect load.notes.filter(it => it.contains("no response")).sorted()
     == expected.map(it => "{it.0} got no response.")
+}
+
+test "a preflight goes with the script that made its request" {
+  expect read_load(to_table(preflight)).notes == []
+  expect outcome(preflight, []) == [4, 300, 911] and outcome(preflight, [1]) == [1, 50, 50]
+}
+
+// Chromium's export of a page whose tag.js hangs. Through monitor.js's wrapper, app.js fetches
+// a.js, and two addresses on another host. One of those preflights refuses, so its request is never
+// sent.
+const third_parties: Str = embed "recorded/third_parties.har"
+
+test "a real export's fetches and preflights go with their script, and not with a wrapper" {
+  load = read_load(to_table(third_parties))
+  names = load.recording.files.map(it => it.name)
+  expect names == ["api", "tag.js", "monitor.js", "app.js", "cart", "a.js", "refused", "cart"]
+  expect load.notes == ["tag.js got no response."]
+  expect outcome(third_parties, [2]) == [7, 1574, 1574]
+  expect estimate(load, [3]).downloads.map(it => it.file) == [0, 1, 2]
 }
