@@ -131,3 +131,40 @@ test "a request that waited for its preflight isn't told to raise its fetchprior
     advice: "Serve it from the page's own origin, or let the preflight be cached with Access-Control-Max-Age.",
   }
 }
+
+type Tick = u8 where it <= 6
+data Call { is_preflight: Bool, is_cart: Bool, found: Tick, held: Tick, setup: Tick }
+type Calls = List<Call> where 1 <= it.size <= 6
+
+fn Call.sent(self) -> Int { Int(@found) + @held + @setup }
+
+test "a request's waits name its preflight, and not fetchpriority, just if that ran during them" (
+  calls: Calls,
+) {
+  limit = each(1, 6)
+  var text = "url,size,found,start,setup,end,type,limit"
+  for id, it in calls {
+    (link, kind) =
+      (if it.is_cart { "cart" } else { "user" }, if it.is_preflight { "preflight" } else { "" })
+    text += "\n{link},{id},{it.found},{it.found + it.held},{it.setup},{it.sent() + 3},{kind},{limit}"
+  }
+
+  recording = read_load(text).recording
+  rows = recording.files.map(it => calls[it.bytes])
+  for id, it in rows {
+    has_waited = it.found < it.sent() and rows.any(other => {
+      requests = List
+        .filled_by(rows.size, at => FileId(at))
+        .filter(at => not rows[at].is_preflight and rows[at].is_cart == other.is_cart)
+        .sorted_by(at => rows[at].found)
+      other.is_preflight
+        and requests.min_by(at => (Int(rows[at].found) - other.found).abs()) == id
+        and other.found < it.sent()
+        and it.found < other.sent() + 3
+    })
+
+    words = waits_of(recording.downloads[id], 0).map(wait => explain(recording, id, wait.cause))
+    expect words.count(said => said.reason.contains("preflight")) == Int(has_waited)
+    expect not (has_waited and words.any(said => said.advice.contains("fetchpriority")))
+  }
+}

@@ -506,3 +506,72 @@ test "a real export's fetches and preflights go with their script, and not with 
   expect outcome(third_parties, [2]) == [7, 1574, 1574]
   expect estimate(load, [3]).downloads.map(it => it.file) == [0, 1, 2]
 }
+
+type Role = sent | redirected | canceled | preflight
+type Tick = u8 where it <= 6
+data Call { role: Role, is_cart: Bool, began: Tick }
+type Calls = List<Call> where it.size <= 7
+
+// Each call has a script of its own, which has a redirect on the way if the call was redirected.
+fn entries_of(calls: [Call]) -> List<Text> {
+  var entries: List<Text> = [entry("000", "https://a/", `"wait": 5`)]
+  for id, it in calls {
+    link = if it.is_cart { "https://b/cart" } else { "https://b/user" }
+    by_script = "\"_initiator\": \"https://a/{id}.js\","
+    entries.push(entry("010", "https://a/{id}.js", `"wait": 5`))
+    entries.push(match it.role {
+      :sent | :redirected =>
+        entry("10{it.began}", link, `"blocked": 20, "wait": 5`, more: by_script)
+      :canceled => entry("10{it.began}", link, "", more: by_script, response: `"status": 0,`)
+      :preflight => entry(
+        "10{it.began}",
+        link,
+        `"wait": 5`,
+        more: "\"_resourceType\": \"preflight\", \"_initiator\": \{\"url\": \"{link}\"},",
+        response: "\"_transferSize\": {1000 + id},",
+      )
+    })
+
+    if it.role == :redirected {
+      target = "\"redirectURL\": \"{link}\","
+      entries.push(
+        entry("090", "https://a/old{id}", `"wait": 9`, more: by_script, response: target)
+      )
+    }
+  }
+
+  entries
+}
+
+test "a preflight has the asker of the nearest request for its address, and changes no other's" (
+  calls: Calls,
+) {
+  rows = sheet.read_sheet(table_of(entries_of(calls))).entries
+  requests =
+    calls.map(it => if it.role == :preflight { Call { ..it, role: :canceled } } else { it })
+  expect rows.filter(it => it.bytes == 0)
+    == sheet.read_sheet(table_of(entries_of(requests))).entries
+
+  for id, it in calls {
+    if it.role != :preflight { continue }
+    var nearest = List<Size>()
+    for gap in 0..=6 {
+      for moment in [Int(it.began) - gap, Int(it.began) + gap] {
+        for other, call in calls {
+          if call.role != :preflight and call.is_cart == it.is_cart and call.began == moment {
+            nearest.push(other)
+          }
+        }
+      }
+    }
+
+    own = rows.first_where(row => row.bytes == 1000 + id) else panic("a preflight has a row")
+    expect own.asked_by == match nearest.first() {
+      none => [own.url].list()
+      some(other) if calls[other].role == :canceled => [Text("https://a/{other}.js")].list()
+      some(other) => rows.filter(row => row.url.starts_with("https://b/"))[
+        calls[..other].count(call => call.role != :canceled)
+      ].asked_by
+    }
+  }
+}
