@@ -40,6 +40,9 @@ These are the limits of the guesses that "What it assumes" describes.
 - **A failed request is judged by its length alone.** One that hung for under 500 ms vanishes with no
   note. One that only queued for longer is taken to have had a connection, which can raise its host's
   limit, and if it's the first to start, it's taken for the page. Add or delete its row.
+- **A preflight is tied to its request's asker, and not to the request.** Striking out either leaves
+  the other, so strike out both, and a request keeps its wait even without its preflight. Requests for
+  one address are told apart by their times alone, so correct `asked by` if two began together.
 - **A download with no size gains no bandwidth,** and frees none, though it may really have been large.
 - **A script or style sheet that loads by itself is guessed to block the paint,** though it may have
   been async, or added by another script. A `blocking` column or a low priority corrects that.
@@ -244,8 +247,12 @@ The spec leaves these open, so they're this page's choices.
   `callFrames` that have rows, the asker is the one whose first entry began last, or the later in the
   file in a tie. If none has a row, it's the top frame's script, or with none, that of a parent stack.
 - In a HAR file, a redirect is the asker of one download of its target, the one that began nearest
-  to its end. Where there's a choice, that's not one that began before it or that another redirect
-  led to. Other downloads of that address keep their own askers.
+  to its end. Where there's a choice, that's not a preflight, one that began before it or one that
+  another redirect led to. Other downloads of that address keep their own askers.
+- A HAR entry whose `_resourceType` is `preflight` has the same asker as its **request.** That's the
+  entry with its address, not a preflight, that began nearest to it, or the earlier in a tie, even if
+  that entry is left out. With none, it keeps its own initiator. If a row of type `preflight` ran
+  between its request's discovery and its going out, the request's details say that it waited for it.
 - A file **loads by itself** if it has no askers, if it started before all of them, or if one of
   those that are joined by ` + ` names no row, as in `chat.js + parser`. The page notes the last two.
   Stray words beside a known name, as in `chat.js:12 (fetch)`, aren't another asker, and nor is the

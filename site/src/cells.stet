@@ -66,6 +66,8 @@ pub fn is_low_priority(priority: Str) -> Bool {
   priority.lower_ascii() is "low" | "verylow" | "lowest"
 }
 
+pub fn is_preflight(kind: Str) -> Bool { kind.lower_ascii() == "preflight" }
+
 const number_bytes = ascii_set("0123456789.,")
 
 fn read_amount(cell: Str, usual_unit: Str, comma: Comma) -> (F64, Text)? {

@@ -14,6 +14,7 @@ pub data Entry {
   first_byte: Ms? = none,
   end: Ms,
   kind: Kind? = none,
+  is_preflight: Bool = false,
   blocks_paint: Bool? = none,
   is_low_priority: Bool = false,
   is_unanswered: Bool = false,

@@ -1,4 +1,5 @@
 // Says in words why a download waited, and what would shorten that.
+import ./address
 import ./download { Download, FileId }
 import ./fixes { Fix, Refusal }
 import ./lazy { Obstacle }
@@ -11,11 +12,39 @@ pub data Explanation { reason: Text, advice: Text }
 
 pub fn explain(recording: Recording, id: FileId, cause: Cause) -> Explanation {
   download = recording.downloads[id]
-  match cause {
+  usual = match cause {
     :discovery => explain_discovery(recording, download)
     :queue => explain_queue(recording, download)
     :setup => explain_setup(recording, download)
   }
+
+  // A preflight is named once, in the first wait after the file was found.
+  first_wait: Cause = if download.found < download.start { :queue } else { :setup }
+  if cause != first_wait { return usual }
+  preflight = awaited_preflight(recording, download) else return usual
+  waited = "It waited for its CORS preflight, which ended at {ms(preflight.end)}."
+  if cause == :setup or download.ready < download.start {
+    return Explanation { ..usual, reason: "{waited} {usual.reason}" }
+  }
+
+  Explanation {
+    reason: waited,
+    advice: "Serve it from the page's own origin, or let the preflight be cached with Access-Control-Max-Age.",
+  }
+}
+
+// A preflight for this request that was under way between its discovery and its going out.
+fn awaited_preflight(recording: Recording, request: Download) -> Download? {
+  url = address.normal(recording.files[request.file].url)
+  alike = recording.downloads.filter(it => address.normal(recording.files[it.file].url) == url)
+  requests = alike.filter(it => not recording.files[it.file].is_preflight)
+  alike
+    .filter(it => recording.files[it.file].is_preflight)
+    .filter(it => it.found < request.sent and request.found < it.end)
+    .filter(
+      it => requests.min_by(other => ((other.found - it.found).abs(), other.found)) == request
+    )
+    .max_by(it => it.end)
 }
 
 // The files through which this one was discovered, from the first down to itself.

@@ -26,6 +26,8 @@ data Request {
   priority: Text,
   connection: Text,
   is_unanswered: Bool,
+  // It gets no row, though its preflight may.
+  is_unsent: Bool,
 }
 
 const header: List<Text> = [
@@ -50,6 +52,8 @@ pub fn to_table(text: Str) -> Text fails Problem {
   var requests = read_requests(log)
   choose_among_callers(edit requests)
   follow_redirects(edit requests)
+  follow_preflights(edit requests)
+  requests.retain(it => not it.is_unsent)
   share_setups(edit requests)
   end_before_reuse(edit requests)
 
@@ -78,10 +82,10 @@ fn read_requests(log: json.Node) -> List<Request> fails Problem {
   for entry in log.at("entries").as_list() else fail none_found {
     began = time.parse(text_at(entry, "startedDateTime")) else continue
     is_on_page = page is none or (entry.at("pageref").as_text() else page) == page
-    if is_on_page and is_download(entry) { entries.push((entry, began)) }
+    if is_on_page and url_of(entry).starts_with("http") { entries.push((entry, began)) }
   }
 
-  origin = entries.map(it => it.1).min() else fail none_found
+  origin = entries.filter(it => not is_unsent(it.0)).map(it => it.1).min() else fail none_found
   entries.map(((entry, began)) => read_request(entry, F64((began - origin).ms())))
 }
 
@@ -113,6 +117,7 @@ fn read_request(entry: json.Node, found: F64) -> Request {
     // The standard field, "connection", often has just the server's port.
     connection: text_at(entry, "_connectionId"),
     is_unanswered: is_unanswered(entry),
+    is_unsent: is_unsent(entry),
   }
 }
 
@@ -124,9 +129,8 @@ fn size_of(entry: json.Node) -> Text {
   "{max(0, bytes)}"
 }
 
-fn is_download(entry: json.Node) -> Bool {
-  is_unsent = is_unanswered(entry) and phase(entry, "blocked") < hang_ms
-  url_of(entry).starts_with("http") and not is_unsent
+fn is_unsent(entry: json.Node) -> Bool {
+  is_unanswered(entry) and phase(entry, "blocked") < hang_ms
 }
 
 // Chromium calls all of a request's time blocked if no response came, whether or not it was sent.
@@ -157,7 +161,10 @@ fn redirect_of(entry: json.Node) -> Text {
 // before them, so the asker is the caller that began to load last.
 fn choose_among_callers(edit requests: List<Request>) {
   var ranks = Map<Text, Size>()
-  for rank, it in requests.sorted_by(it => it.found) { _ = ranks.get_or_insert(it.url, rank) }
+  for rank, it in requests.sorted_by(it => it.found) {
+    if not it.is_unsent and not ranks.has(it.url) { ranks[it.url] = rank }
+  }
+
   for edit request in requests {
     loaded = request.callers.filter(it => ranks.has(it))
     if loaded.max_by(it => ranks[it]) is some(last) { request.asked_by = last }
@@ -165,25 +172,45 @@ fn choose_among_callers(edit requests: List<Request>) {
 }
 
 // A redirect led to one request for its target, and any others had askers of their own. That's the
-// nearest to its end, preferring those that didn't begin before it and that no other led to.
+// nearest to its end, preferring those that aren't preflights, were sent, didn't begin before it
+// and that no other led to.
 fn follow_redirects(edit requests: List<Request>) {
   var led_by = Map<Size, List<Text>>()
   for from, redirect in requests {
-    if redirect.redirects_to.is_empty() { continue }
+    if redirect.redirects_to.is_empty() or redirect.is_unsent { continue }
     var targets = List<Size>()
     for id, it in requests {
       if id != from and it.url == redirect.redirects_to { targets.push(id) }
     }
 
     next = targets.min_by(id => {
-      began = requests[id].found
-      (began < redirect.found, led_by.has(id), (began - redirect.end).abs())
+      it = requests[id]
+      gap = (it.found - redirect.end).abs()
+      (it.is_preflight(), it.is_unsent, it.found < redirect.found, led_by.has(id), gap)
     }) else continue
 
     led_by.get_or_insert(next, []).push(redirect.url)
   }
 
   for id, urls in led_by { requests[id].asked_by = urls.join(" + ") }
+}
+
+// Chromium names a preflight's own address as its initiator, but it's needed just if its request
+// is.
+fn follow_preflights(edit requests: List<Request>) {
+  var made_for = Map<Text, List<Size>>()
+  for id, it in requests {
+    if not it.is_preflight() { made_for.get_or_insert(it.url, []).push(id) }
+  }
+
+  for id in 0..requests.size {
+    if not requests[id].is_preflight() { continue }
+    began = requests[id].found
+    candidates = made_for.get(requests[id].url) else continue
+    nearest = candidates.min_by(it => ((requests[it].found - began).abs(), requests[it].found))
+      else panic("an address is listed with its first request")
+    requests[id].asked_by = requests[nearest].asked_by
+  }
 }
 
 // WebPageTest gives an address, and Chrome gives one or a script's stack. Others have only a
@@ -255,6 +282,8 @@ fn connected_in_order(requests: [Request]) -> List<Int> {
 fn Request.end_by(edit self, moment: F64) {
   (@sent, @first_byte, @end) = (min(@sent, moment), min(@first_byte, moment), min(@end, moment))
 }
+
+fn Request.is_preflight(self) -> Bool { cells.is_preflight(@kind) }
 
 fn Request.host(self) -> Origin? { address.origin(@url) }
 

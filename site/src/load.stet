@@ -195,6 +195,7 @@ fn describe_file(id: FileId, entry: Entry, askers: [FileId], page: FileId) -> Re
     url: entry.url,
     name: address.short_name(entry.url),
     kind: known_kind(entry) else likely_kind,
+    is_preflight: entry.is_preflight,
     bytes: entry.bytes,
     askers,
     blocks_paint: false,

@@ -7,6 +7,8 @@ pub data Resource {
   url: Text,
   name: Text,
   kind: Kind,
+  // It only asks another origin's leave for a request with the same address.
+  is_preflight: Bool = false,
   bytes: Size,
   // The files that asked for this one. The first is the one through which it was discovered.
   askers: List<FileId>,

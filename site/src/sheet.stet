@@ -178,6 +178,7 @@ fn Row.entry(self) -> Entry fails Problem {
     first_byte: @time(:first_byte),
     end,
     kind: address.kind_named((@cell(:kind) else "").lower_ascii()),
+    is_preflight: cells.is_preflight(@cell(:kind) else ""),
     blocks_paint: @value(
       :blocking,
       "yes or no",
