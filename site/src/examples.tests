@@ -146,3 +146,6 @@ pub const hung_script: Str = embed "made_up/hung_script.har"
 
 // app.js fetches from another host, and the browser sends a preflight first.
 pub const preflight: Str = embed "made_up/preflight.har"
+
+// A service worker's own fetch of the page is listed too, and ends first.
+pub const service_worker: Str = embed "made_up/service_worker.har"

@@ -1,5 +1,8 @@
 import ./download { FileId }
-import ./examples { Fetch, deferred_script, har_of, hung_script, preflight, wrapped_fetch }
+import ./examples {
+  Fetch, deferred_script, har_of, hung_script, preflight, service_worker, wrapped_fetch,
+}
+import ./lazy
 import ./load { read_load }
 import ./sheet
 import ./timeline { estimate }
@@ -574,4 +577,25 @@ test "a preflight has the asker of the nearest request for its address, and chan
       ].asked_by
     }
   }
+}
+
+test "a style sheet blocks the paint, though it's found through a worker's copy of the page" {
+  recording = read_load(to_table(service_worker)).recording
+  expect recording.files.map(it => it.blocks_paint) == [true, false, true]
+  expect lazy.obstacle(recording, 2) == :blocker
+  expect outcome(service_worker, [])[1] == 1070 and outcome(service_worker, [2])[1] == 60
+
+  low = service_worker.replace(`"stylesheet",`, `"stylesheet","_priority":"Low",`)
+  expect blockers(to_table(low)) == ["shop.example"] and outcome(low, [])[1] == 60
+}
+
+// Chromium's export of a second visit to a site whose service worker passes every request on.
+const through_worker: Str = embed "recorded/worker.har"
+
+test "a real export's script, style sheet and import block the paint, and its worker's copies don't" {
+  files = read_load(to_table(through_worker)).recording.files
+  expect files.filter(it => it.blocks_paint).map(it => it.name)
+    == ["sw", "site.css", "a.js", "more.css"]
+  expect files.filter(it => not it.blocks_paint).map(it => it.kind) == [:data, :data, :data, :data]
+  expect outcome(through_worker, [])[1] == 701
 }
