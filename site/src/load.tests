@@ -193,3 +193,45 @@ test "a file from the cache doesn't take one of its host's connections" {
   expect load.recording.hosts[0].limit == 1 and load.notes == []
   expect load.recording.downloads[3].found == 100
 }
+
+type Extension = js | css | png | html
+
+// A worker's copy of a file starts just after it, and may end before or after it.
+data Asset { extension: Extension, asker: u8, is_low: Bool, copy_length: u8? }
+type Assets = List<Asset> where it.size <= 8
+
+// A picture comes first, so that the page isn't taken for a redirect.
+fn site_of(assets: [Asset], page_copy: u8?, has_worker: Bool) -> Load {
+  all = [
+    Asset { extension: :html, asker: 0, is_low: false, copy_length: page_copy },
+    Asset { extension: :png, asker: 0, is_low: false, copy_length: none },
+  ].list() + assets
+  var table = "url,asked by,size,start,duration,type,browser priority"
+  for id, it in all {
+    (url, asker) = ("//shop/{id}", if id == 0 { "" } else { "//shop/{Int(it.asker) % id}" })
+    table += "\n{url},{asker},1,{id * 300},100,{it.extension.name},{if it.is_low { "Low" } else { "" }}"
+    if has_worker and it.copy_length is some(length) {
+      table += "\n{url}#copy,sw.js,0,{id * 300 + 1},{length},fetch"
+    }
+  }
+
+  read_load(table)
+}
+
+test "a worker's copies neither block the paint nor change which other files do" (
+  assets: Assets,
+  page_copy: u8?,
+) {
+  blocking = [true, false].map(has_worker => {
+    site_of(assets, page_copy, has_worker).recording.files
+      .filter(it => it.blocks_paint)
+      .map(it => it.url)
+  })
+
+  expect blocking[0] == blocking[1]
+}
+
+test "a script isn't guessed to block the paint for an asker that it wasn't discovered through" {
+  load = read_load("url,asked by,start,end\n/,,0,900\na.js,/,50,100\nb.js,a.js + /,100,200")
+  expect names(load, it => it.blocks_paint) == ["/", "a.js"]
+}
