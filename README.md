@@ -43,6 +43,10 @@ These are the limits of the guesses that "What it assumes" describes.
 - **A preflight is tied to its request's asker, and not to the request.** Striking out either leaves
   the other, so strike out both, and a request keeps its wait even without its preflight. Requests for
   one address are told apart by their times alone, so correct `asked by` if two began together.
+- **A service worker's copies are downloads of their own.** One stays when the page's copy is struck
+  out, and keeps what that asked for, so strike out both. One that's typed as a script or a style sheet
+  blocks the paint. If one starts before the page, as a redirect's does, the wrong download is taken for
+  the page. Delete the worker's rows, or record the load with "Bypass for network".
 - **A download with no size gains no bandwidth,** and frees none, though it may really have been large.
 - **A script or style sheet that loads by itself is guessed to block the paint,** though it may have
   been async, or added by another script. A `blocking` column or a low priority corrects that.
@@ -261,6 +265,8 @@ The spec leaves these open, so they're this page's choices.
   and their imports block the paint, if they arrived by then. A script or style sheet that loads by
   itself counts as the page's. Once any row says yes or no, the blank ones don't block it, apart from
   the page. With no `first paint` row, the paint is guessed to come as the last blocker arrives.
+- That guess is the same whichever copy of its asker a file is discovered through. A service worker's
+  own copies have the type `fetch`, so they don't block the paint.
 - A script or style sheet whose HAR entry has a `_priority` of Low, VeryLow or Lowest, in any letter
   case, is never guessed to block the paint, and so nor is an import that's found through it. That's
   a guess too: async and deferred scripts usually get those priorities. They're kept in the table's

@@ -219,6 +219,7 @@ fn mark_blockers(
   }
 
   is_marked = entries.any(entry => entry.blocks_paint is not none)
+  addresses = entries.map(entry => address.normal(entry.url))
   for id, entry in entries {
     is_in_time = paint.map(painted => entry.start < painted and entry.end <= painted) else true
     if entry.blocks_paint == true and not is_in_time {
@@ -227,22 +228,25 @@ fn mark_blockers(
 
     // Browsers give a low priority to async and deferred scripts, and to style sheets for print.
     is_deferred = entry.is_low_priority and files[id].kind is :script | :style
-    is_likely =
-      not is_deferred and (id <= page or (not is_marked and usually_blocks(id, files, page)))
+    is_likely = not is_deferred
+      and (id <= page or (not is_marked and usually_blocks(id, files, addresses, page)))
     files[id].blocks_paint = is_in_time and (entry.blocks_paint else is_likely)
   }
 }
 
 // These are the scripts and style sheets that the page names, and those style sheets' imports. One
 // that loads by itself counts as the page's.
-fn usually_blocks(id: FileId, files: [Resource], page: FileId) -> Bool {
-  finder_id = files[id].askers.first() else page
-  finder = files[finder_id]
+fn usually_blocks(id: FileId, files: [Resource], addresses: [Text], page: FileId) -> Bool {
+  // Which copy of an asker is the finder goes by the times, and it may be a service worker's fetch.
+  copies = match files[id].askers.first() {
+    some(finder) => files[id].askers.filter(it => addresses[it] == addresses[finder])
+    none => [page].list()
+  }
 
   // A long page may be painted before its own end, but not before its style sheets.
-  (finder_id <= page or finder.blocks_paint) and match files[id].kind {
-    :script => finder.kind == :document
-    :style => finder.kind is :document | :style
+  copies.any(it => it <= page or files[it].blocks_paint) and match files[id].kind {
+    :script => copies.any(it => files[it].kind == :document)
+    :style => copies.any(it => files[it].kind is :document | :style)
     :document | :font | :image | :media | :data => false
   }
 }
