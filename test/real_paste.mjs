@@ -1,0 +1,112 @@
+#!/usr/bin/env node
+// Pastes into the built page with a real Ctrl+V. The page tests' `paste` leaves out what the browser
+// does next, which is to put the text in whichever field has the focus by then.
+import assert from "node:assert/strict"
+import { spawn } from "node:child_process"
+import { once } from "node:events"
+import fs from "node:fs"
+import http from "node:http"
+import os from "node:os"
+import path from "node:path"
+import { setTimeout as sleep } from "node:timers/promises"
+
+const { SITE, PORT, CHROME, CHROME_PATH } = process.env
+const types = { ".html": "text/html", ".js": "text/javascript", ".css": "text/css" }
+const server = http.createServer((request, response) => {
+  const file = path.join(SITE, request.url === "/" ? "index.html" : request.url)
+  fs.readFile(file, (error, body) => {
+    response.writeHead(error ? 404 : 200, { "content-type": types[path.extname(file)] ?? "" })
+    response.end(body)
+  })
+}).listen(PORT, "127.0.0.1")
+
+// Chromium has no sandbox for root, and it only opens this project's page.
+const profile = fs.mkdtempSync(path.join(os.tmpdir(), "paste-"))
+const chromium = spawn(
+  CHROME ?? CHROME_PATH ?? "chromium",
+  ["--headless", "--no-sandbox", "--remote-debugging-pipe", `--user-data-dir=${profile}`],
+  { stdio: ["ignore", "ignore", "ignore", "pipe", "pipe"], timeout: 300_000 },
+)
+
+const replies = []
+let unread = ""
+chromium.stdio[4].setEncoding("utf8").on("data", chunk => {
+  const messages = (unread + chunk).split("\0")
+  unread = messages.pop()
+  for (const message of messages.map(text => JSON.parse(text))) replies[message.id]?.(message)
+})
+
+async function send(method, params, sessionId) {
+  const { result, error } = await new Promise(resolve => {
+    const id = replies.push(resolve) - 1
+    chromium.stdio[3].write(JSON.stringify({ id, method, params, sessionId }) + "\0")
+  })
+  assert.ifError(error)
+  return result
+}
+
+// Each tab starts with nothing stored.
+async function openTab() {
+  const { browserContextId } = await send("Target.createBrowserContext")
+  const url = `http://127.0.0.1:${PORT}/`
+  await send("Browser.grantPermissions", { browserContextId, permissions: ["clipboardSanitizedWrite"] })
+  const { targetId } = await send("Target.createTarget", { url, browserContextId, width: 1400, height: 900 })
+  const { sessionId } = await send("Target.attachToTarget", { targetId, flatten: true })
+  await send("Emulation.setFocusEmulationEnabled", { enabled: true }, sessionId)
+
+  async function run(expression) {
+    const options = { expression, awaitPromise: true, returnByValue: true, userGesture: true }
+    const { result, exceptionDetails } = await send("Runtime.evaluate", options, sessionId)
+    assert.equal(exceptionDetails, undefined)
+    return result.value
+  }
+
+  const find = selector => `document.querySelector(${JSON.stringify(selector)})`
+  async function waitFor(selector) {
+    for (const deadline = Date.now() + 30_000; !(await run(`${find(selector)} != null`)); await sleep(50)) {
+      assert(Date.now() < deadline, `${selector} never appeared`)
+    }
+  }
+
+  async function use(selector, member) {
+    await waitFor(selector)
+    return run(`${find(selector)}.${member}`)
+  }
+
+  async function paste(text) {
+    await run(`navigator.clipboard.writeText(${JSON.stringify(text)})`)
+    const key = { key: "v", code: "KeyV", modifiers: 2 }
+    await send("Input.dispatchKeyEvent", { ...key, type: "keyDown", commands: ["paste"] }, sessionId)
+    await send("Input.dispatchKeyEvent", { ...key, type: "keyUp" }, sessionId)
+  }
+
+  // The suggestions come once the page's script is running.
+  await waitFor(".suggestion")
+  return { run, waitFor, use, paste, type: text => send("Input.insertText", { text }, sessionId) }
+}
+
+const field = ".editor textarea"
+const headless = "/,,0,100\napp.js,/,100,200\n"
+
+async function aFirstTableWithNoHeaderCanBeMended() {
+  const tab = await openTab()
+  await tab.paste(headless)
+  assert.equal(await tab.use(field, "value"), headless)
+  assert.match(await tab.use(".editor .alert", "textContent"), /The first row has to name the columns/)
+
+  await tab.use(field, "setSelectionRange(0, 0)")
+  await tab.type("url,asked by,start,end\n")
+  await tab.use(".editor .primary", "click()")
+  await tab.waitFor("[aria-label='Explain /']")
+  assert.equal(await tab.run(`document.querySelectorAll(".file").length`), 2)
+}
+
+try {
+  await aFirstTableWithNoHeaderCanBeMended()
+} finally {
+  server.close()
+  server.closeAllConnections()
+  chromium.kill()
+  await once(chromium, "exit")
+  fs.rmSync(profile, { recursive: true, force: true, maxRetries: 10 })
+}
