@@ -82,7 +82,9 @@ async function openTab() {
 
   // The suggestions come once the page's script is running.
   await waitFor(".suggestion")
-  return { run, waitFor, use, paste, type: text => send("Input.insertText", { text }, sessionId) }
+  const type = text => send("Input.insertText", { text }, sessionId)
+  const close = () => send("Target.disposeBrowserContext", { browserContextId })
+  return { run, waitFor, use, paste, type, close }
 }
 
 const field = ".editor textarea"
@@ -99,10 +101,77 @@ async function aFirstTableWithNoHeaderCanBeMended() {
   await tab.use(".editor .primary", "click()")
   await tab.waitFor("[aria-label='Explain /']")
   assert.equal(await tab.run(`document.querySelectorAll(".file").length`), 2)
+  await tab.close()
+}
+
+const sizeField = "[aria-label='New size']"
+const good = "url,start,end\na.js,0,100\n"
+const texts = [good, headless, "url,start,end\na.js,9,0", '{"log": ']
+
+async function focusOnSize(tab) {
+  await tab.use(".file .choose", "click()")
+  await tab.use(sizeField, "focus()")
+}
+
+// Each of these pastes a text from a different state of the page.
+const ways = {
+  async "with nothing focused"(tab, text) {
+    await tab.paste(text)
+  },
+  async "in another field"(tab, text) {
+    await focusOnSize(tab)
+    await tab.paste(text)
+  },
+  async "in the editor"(tab, text) {
+    await tab.use(".top .primary", "click()")
+    await tab.waitFor(`${field}:focus`)
+    await tab.paste(text)
+    await tab.use(".editor .primary", "click()")
+  },
+  async "over another table"(tab, text) {
+    await tab.paste("url,start,end\nold.js,0,100")
+    await tab.waitFor("[aria-label='Explain old.js']")
+    await tab.paste(text)
+    await tab.use("dialog[open] button.danger", "click()")
+  },
+}
+
+async function aPasteIsInTheEditorOnce(way, text) {
+  const tab = await openTab()
+  await ways[way](tab, text)
+  if (text === good) {
+    await tab.waitFor("[aria-label='Explain a.js']")
+    await tab.use(".top .primary", "click()")
+  }
+
+  assert.equal(await tab.use(field, "value"), text)
+  if (text !== good) await tab.waitFor(".editor .alert")
+  await tab.close()
+}
+
+async function aFieldStillTakesAPasteThatIsNoTable() {
+  const tab = await openTab()
+  await focusOnSize(tab)
+  await tab.paste("4 kB")
+  assert.equal(await tab.use(sizeField, "value"), "4 kB")
+  await tab.close()
+}
+
+async function check(title, test) {
+  await test().catch(error => {
+    console.error(`failed: ${title}: ${error.message}`)
+    process.exitCode = 1
+  })
 }
 
 try {
-  await aFirstTableWithNoHeaderCanBeMended()
+  await check("a first table with no header", aFirstTableWithNoHeaderCanBeMended)
+  await check("a size", aFieldStillTakesAPasteThatIsNoTable)
+  for (const way in ways) {
+    for (const text of texts) {
+      await check(`${JSON.stringify(text)} ${way}`, () => aPasteIsInTheEditorOnce(way, text))
+    }
+  }
 } finally {
   server.close()
   server.closeAllConnections()
