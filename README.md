@@ -9,7 +9,7 @@ It's written in Stet, whose pages are experimental. It has been tried only in Ch
 
     stet run --watch                  # serves it at http://127.0.0.1:8080
     stet prove --thorough
-    stet test --thorough --scripts    # the page tests need Chromium
+    stet test --thorough --scripts    # the page tests and test/ need Chromium
 
 ## Limits
 
@@ -63,7 +63,7 @@ These are the limits of the guesses that "What it assumes" describes.
 
 - **Open** one of three made-up samples, or paste a table or a HAR file anywhere on the page. Your
   table is kept in this browser until you forget it, edit it or agree to replace it. An edit that
-  you haven't drawn yet is kept until its tab closes.
+  you haven't drawn yet is kept until its tab closes. A paste puts its text in the editor at most once.
 - **Choose a row** to read why it waited, and to trace how it was discovered.
 - **Drag** across the chart to measure. The ends snap to the row's edges and to the first paint.
 - **Zoom** with the buttons, a pinch, or Ctrl and the wheel. The keyboard button lists the keys.

@@ -13,7 +13,7 @@ view Page() {
 
   <div
     class="app"
-    on.paste={sources.take_paste(event.text)}
+    on.paste={sources.take_paste(event)}
     on.keydown={if @keys.press(event, commands.all) is some(action) { commands.run(action) }}
   >
     <header class="top">

@@ -30,7 +30,10 @@ const columns: List<(Text, Text)> = [
     "browser priority",
     "From a HAR file. A script or style sheet that's Low, VeryLow or Lowest isn't guessed to block the paint.",
   ),
-  ("no response", "From a HAR file. Yes for a request that hung and then failed, which gets a note."),
+  (
+    "no response",
+    "From a HAR file. Yes for a request that hung and then failed, which gets a note.",
+  ),
   (
     "protocol, limit",
     "A host has 6 connections, or 100 streams on h2 and h3, unless you give its limit.",

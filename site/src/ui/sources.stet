@@ -28,8 +28,12 @@ task keep_draft {
 }
 
 // A table that's pasted anywhere on the page is opened, or else shows what's wrong with it.
-pub fn take_paste(text: Str) {
-  if not @is_editing and (text.trim().has('\n') or har.is_har(text)) { offer(text) }
+pub fn take_paste(paste: TextEvent) {
+  if @is_editing or not (paste.text.trim().has('\n') or har.is_har(paste.text)) { return }
+
+  // The editor may open and take the focus, and the browser would then paste into it too.
+  paste.prevent_default()
+  offer(paste.text)
 }
 
 // Any text from outside the editor's field comes this way, since it may replace the person's work.
