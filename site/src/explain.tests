@@ -168,3 +168,15 @@ test "a request's waits name its preflight, and not fetchpriority, just if that 
     expect not (has_waited and words.any(said => said.advice.contains("fetchpriority")))
   }
 }
+
+test "a page that came by a redirect isn't told to preconnect to its own host" {
+  recording = read_load("""
+    url,asked by,start,setup,end
+    https://shop.example/,,0,40,100
+    https://www.shop.example/,https://shop.example/,100,120,400
+    app.js,https://www.shop.example/,400,0,500
+    """).recording
+  expect recording.page == 1 and recording.downloads[1].setup() == 120
+  expect explain(recording, 1, :setup).advice
+    == "A server that's nearer to the reader would connect sooner."
+}
