@@ -180,3 +180,31 @@ test "a page that came by a redirect isn't told to preconnect to its own host" {
   expect explain(recording, 1, :setup).advice
     == "A server that's nearer to the reader would connect sooner."
 }
+
+type Site = shop | www | cdn
+data Hop { site: Site, gap: Tick, setup: Tick, is_document: Bool, is_asked_for: Bool }
+type Hops = List<Hop> where 1 <= it.size <= 5
+
+// Each is asked for by the one before it or by nothing, so the first few are often redirects.
+fn recording_of(hops: [Hop]) -> Recording {
+  var text = "url,asked by,start,setup,duration,type,protocol", start = 0
+  for id, it in hops {
+    start += it.gap
+    asker = if it.is_asked_for { "f{id - 1}" } else { "" }
+    kind = if it.is_document { "document" } else { "image" }
+    protocol = if it.site == :www { "http/1.1" } else { "h2" }
+    text += "\n//{it.site.name}/f{id},{asker},{start},{it.setup},9,{kind},{protocol}"
+  }
+
+  read_load(text).recording
+}
+
+test "a preconnect is advised just where the page could send one in time" (hops: Hops) {
+  recording = recording_of(hops)
+  for it in recording.downloads.filter(it => it.setup() > 0) {
+    said = explain(recording, it.file, :setup)
+    is_possible = it.file > recording.page and it.host != recording.downloads[recording.page].host
+    expect said.advice.lower_ascii().contains("preconnect")
+      == (is_possible and not said.reason.contains("another connection"))
+  }
+}
