@@ -119,20 +119,24 @@ fn explain_queue(recording: Recording, download: Download) -> Explanation {
 
 fn explain_setup(recording: Recording, download: Download) -> Explanation {
   host = recording.hosts[download.host]
+
+  // Only the page can ask for a preconnect, so that comes too late for its own host and redirects.
+  can_preconnect = download.file > recording.page and Fix.preconnect(download.host).suits(recording)
+  nearer = "A server that's nearer to the reader would connect sooner."
   opener = recording.downloads[..download.file].first_where(it => it.host == download.host)
     else return Explanation {
       reason: "It's the first download from {host.name}, so the browser had to look that up and connect.",
-      advice: if download.file == 0 {
-        "A server that's nearer to the reader would connect sooner."
-      } else {
+      advice: if can_preconnect {
         "Preconnect to this host, or serve the file from one that's already connected."
+      } else {
+        nearer
       },
     }
 
   if host.is_multiplexed and download.start < opener.sent {
     return Explanation {
       reason: "It shares the connection that was still being opened for {recording.files[opener.file].name}.",
-      advice: "Preconnect to {host.name}.",
+      advice: if can_preconnect { "Preconnect to {host.name}." } else { nearer },
     }
   }
 
