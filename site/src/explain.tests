@@ -71,7 +71,7 @@ test "a queue moves up through handovers of 20 ms, and a longer gap is the brows
   (start, reason, moved) = each(
     (
       920,
-      "this site was at its limit of 1 connection for 820 ms, until b.jpg finished.",
+      "This site was at its limit of 1 connection for 820 ms, until b.jpg finished.",
       [512, 892],
     ),
     (921, "For 821 ms the host had room, so the browser itself was holding it back.", [921, 1300]),
@@ -207,4 +207,15 @@ test "a preconnect is advised just where the page could send one in time" (hops:
     expect said.advice.lower_ascii().contains("preconnect")
       == (is_possible and not said.reason.contains("another connection"))
   }
+}
+
+test "a host with no name has a capital at the start of a sentence" {
+  recording = read_load("""
+    url,asked by,found,start,end,limit
+    /,,0,0,100,1
+    a.jpg,/,100,100,500
+    b.jpg,/,100,500,900
+    """).recording
+  expect explain(recording, 2, :queue).reason
+    == "This site was at its limit of 1 connection for 400 ms, until a.jpg finished."
 }
