@@ -1,6 +1,6 @@
 import ./examples { preflight }
 import ./har
-import ./load { read_load }
+import ./load { Load, read_load }
 import ./samples { Sample }
 import ./waits { earliest_discovery, waits_of }
 
@@ -138,10 +138,8 @@ type Calls = List<Call> where 1 <= it.size <= 6
 
 fn Call.sent(self) -> Int { Int(@found) + @held + @setup }
 
-test "a request's waits name its preflight, and not fetchpriority, just if that ran during them" (
-  calls: Calls,
-) {
-  limit = each(1, 6)
+// Each row's size is its position in `calls`.
+fn load_of(calls: [Call], limit: Int) -> Load {
   var text = "url,size,found,start,setup,end,type,limit"
   for id, it in calls {
     (link, kind) =
@@ -149,7 +147,13 @@ test "a request's waits name its preflight, and not fetchpriority, just if that 
     text += "\n{link},{id},{it.found},{it.found + it.held},{it.setup},{it.sent() + 3},{kind},{limit}"
   }
 
-  recording = read_load(text).recording
+  read_load(text)
+}
+
+test "a request's waits name its preflight, and not fetchpriority, just if that ran during them" (
+  calls: Calls,
+) {
+  recording = load_of(calls, each(1, 6)).recording
   rows = recording.files.map(it => calls[it.bytes])
   for id, it in rows {
     has_waited = it.found < it.sent() and rows.any(other => {
@@ -218,4 +222,15 @@ test "a host with no name has a capital at the start of a sentence" {
     """).recording
   expect explain(recording, 2, :queue).reason
     == "This site was at its limit of 1 connection for 400 ms, until a.jpg finished."
+}
+
+test "a host with no name has a capital just where it begins a sentence" (calls: Calls) {
+  load = load_of(calls, 1)
+  said = load.recording.downloads.flat_map(it => waits_of(it, 0).map(wait => {
+    explanation = explain(load.recording, it.file, wait.cause)
+    "{explanation.reason} {explanation.advice}"
+  }))
+
+  text = ". {(load.notes + said).join(" ")}"
+  expect not text.contains(". this site") and not text.replace(". This", "").contains("This site")
 }
