@@ -3,7 +3,7 @@ import ./address
 import ./download { Download, FileId }
 import ./fixes { Fix, Refusal }
 import ./lazy { Obstacle }
-import ./recording { Recording }
+import ./recording { Recording, opening_name }
 import ./timeline { Timeline }
 import ./units { ms }
 import ./waits { Cause }
@@ -100,15 +100,19 @@ fn explain_queue(recording: Recording, download: Download) -> Explanation {
     host.limit.with_noun("connection", "connections")
   }
 
-  var reason = "{host.name} was at its limit of {slots} for {ms(download.start - download.ready)}"
+  var was_full = "was at its limit of {slots} for {ms(download.start - download.ready)}"
   if recording.downloads.first_where(
     it => it.host == download.host and it.released == download.start
   ) is some(previous) {
-    reason += ", until {recording.files[previous.file].name} finished"
+    was_full += ", until {recording.files[previous.file].name} finished"
   }
 
   Explanation {
-    reason: if download.held() > 0 { "{held} Then {reason}." } else { "{reason}." },
+    reason: if download.held() > 0 {
+      "{held} Then {host.name} {was_full}."
+    } else {
+      "{opening_name(host.name)} {was_full}."
+    },
     advice: if host.is_multiplexed {
       "Ask this host for fewer files at once."
     } else {

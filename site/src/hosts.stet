@@ -2,7 +2,7 @@
 import ./download { Download, HostId, Ms, in_use, is_in_order, under_way, was_as_busy }
 import ./entry { Entry }
 import ./faithful
-import ./recording { Host, cache_host, has_seen_setup }
+import ./recording { Host, cache_host, has_seen_setup, opening_name }
 
 part proofs/hosts
 
@@ -114,7 +114,7 @@ pub fn describe_host(
   prove is_multiplexed == (any i, row in entries { downloads[i].host == id and row.is_multiplexed })
   if peak > expected {
     notes.push(
-      "{name} ran {peak} downloads at once, so its limit is taken to be {peak} and not {expected}."
+      "{opening_name(name)} ran {peak} downloads at once, so its limit is taken to be {peak} and not {expected}."
     )
   }
 

@@ -6,7 +6,7 @@ import ./entry { Entry, Problem, Sheet }
 import ./faithful
 import ./hosts
 import ./landing { find_page }
-import ./recording { Recording, Resource, cache_host }
+import ./recording { Recording, Resource, cache_host, unnamed_host }
 import ./sheet
 
 // `notes` tells the reader where the table was odd, and what was made of that.
@@ -149,7 +149,7 @@ fn page_origin(entries: [Entry], page: FileId) -> Origin {
     if entries.get(id) is some(entry) and address.origin(entry.url) is some(named) { return named }
   }
 
-  Origin { name: "this site" }
+  Origin { name: unnamed_host }
 }
 
 fn time_discoveries(edit downloads: List<Download>, entries: [Entry], all_askers: [List<FileId>]) {
