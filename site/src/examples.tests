@@ -149,3 +149,12 @@ pub const preflight: Str = embed "made_up/preflight.har"
 
 // A service worker's own fetch of the page is listed too, and ends first.
 pub const service_worker: Str = embed "made_up/service_worker.har"
+
+// It has no sizes, and the browser held hero.jpg back until app.js had come.
+pub const held_picture = """
+  url,asked by,found,start,end,blocking
+  /,,0,0,100,yes
+  app.js,/,100,100,1000,yes
+  hero.jpg,/,100,1000,1200,no
+  first paint,1020
+  """

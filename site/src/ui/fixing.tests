@@ -1,6 +1,7 @@
 import test_tabs { BrowserTab, css, wait }
 import /site/src/examples {
-  chat_widget, heavy_pair, heavy_three, late_font, photo_first, script_chain, three_hosts,
+  chat_widget, heavy_pair, heavy_three, held_picture, late_font, photo_first, script_chain,
+  three_hosts,
 }
 import ./steps { open_with, replace_with, times_of }
 
@@ -275,4 +276,16 @@ test "a file can be loaded lazily and put back by keyboard, on a phone" {
   tab.focus("Undo news.json loaded lazily")
   tab.press("enter")
   expect marked(tab).is_empty() and tab.is_focused(css(".summary"))
+}
+
+const may_be_sooner = "Fully loaded may come sooner than this."
+
+test "the summary says that a lazy file may make Fully loaded too late, and a preload doesn't" {
+  tab = open_with(held_picture)
+  load_lazily(tab, "hero.jpg")
+  expect figures(tab)[1] == "Fully loaded 920 ms later 1,200 ms → 2,120 ms"
+  expect tab.has_text(css(".summary"), may_be_sooner)
+  tab.click("Preload")
+  expect listed(tab) == ["Best case with", "hero.jpg preloaded"]
+  expect not tab.has_text(css(".summary"), may_be_sooner)
 }
