@@ -289,3 +289,15 @@ test "the summary says that a lazy file may make Fully loaded too late, and a pr
   expect listed(tab) == ["Best case with", "hero.jpg preloaded"]
   expect not tab.has_text(css(".summary"), may_be_sooner)
 }
+
+test "whatever else changes, that's said just while a lazy file is listed" {
+  tab = open_with(heavy_three)
+  for label in [
+    "Strike out app.js", "Explain hero.jpg", "Load lazily", "Explain news.json", "Preload",
+    "Strike out hero.jpg", "Strike out /", "Load lazily", "Undo hero.jpg loaded lazily", "Preload",
+    "Load lazily", "Undo all",
+  ] {
+    tab.click(label)
+    expect tab.is_visible(may_be_sooner) == listed(tab).any(it => it.contains("loaded lazily"))
+  }
+}
