@@ -22,6 +22,9 @@ reload painted 228 ms later, where the estimate said 239 ms sooner.
   overlap, so on the pottery shop the peak can be 19% above the recorded one.
 - **An estimate with a preload or a lazy file is a best case,** and the page calls it one. Such a file
   isn't taken to slow the transfers that it now overlaps, though on a busy line it would.
+- **A lazy file's cost may be overstated, so Fully loaded isn't a best case then,** and the summary says
+  so. It keeps the hold and the transfer time that it had on a busy line. One estimate said 3,657 ms, and
+  the real reload took 3,053. Go by the paint, or record the load again.
 - **A file that leads to a blocker often can't be loaded lazily,** though it doesn't block the paint
   itself, and even if another file would ask for that blocker in time. "What it assumes" says when.
 - **The keyboard measures only up to the recorded paint,** from 0 or from a file's discovery.
@@ -188,8 +191,8 @@ Zooming by Ctrl and the wheel was tried only outside the tests, which can't send
 Estimates have been compared with very few real second loads. Without its largest picture, one small
 local site finished at 972 ms, and the estimate said 962. Without its script, it painted about 100 ms
 sooner, as estimated, and finished about 70 ms sooner, which the estimate missed. "Limits" has a
-reload for which the estimate pointed the wrong way. No estimate with a fix has been compared with a
-real load.
+reload for which the estimate pointed the wrong way. One preload was compared with a real load, and
+both painted 288 ms sooner. One lazy file was too, as "Limits" says, but no preconnect or shrink.
 
 ## What it assumes
 

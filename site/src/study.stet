@@ -38,6 +38,9 @@ pub live estimate = timeline.estimate(@current, @struck, fixes: @fixes)
 // A preloaded or lazy file isn't taken to slow other transfers.
 pub live is_best_case = @fixes.any(fix => fix is :preload(_) | :lazy(_))
 
+// A lazy file keeps its recorded hold and transfer, though the line may be idle after the paint.
+pub live has_lazy_file = @fixes.any(fix => fix is :lazy(_))
+
 pub fn select(id: FileId?) { @selected = id }
 
 pub fn toggle_selection(id: FileId) {

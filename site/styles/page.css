@@ -7,6 +7,8 @@
 
 .summary { display: flex; align-items: center; gap: 8px 32px; padding: 10px 16px; border-bottom: 1px solid var(--border); outline: none }
 .summary dl { display: flex; flex-wrap: wrap; gap: 8px 36px; margin: 0 }
+.summary:has(.caveat) { flex-wrap: wrap }
+.caveat { width: 100%; max-width: none; margin: -4px 0 0; font-size: 12px }
 .figure { white-space: nowrap }
 .figure dt { margin: 0; color: var(--muted-foreground); font-size: 12px }
 .figure dd { margin: 0; font-size: 22px; font-weight: 650; line-height: 28px }

@@ -47,6 +47,7 @@ pub view Summary() {
         "Press "<Icon name={icons.strikethrough}/>" beside a file to strike it out."
       </div>
     }
+    if study.has_lazy_file { <p class="caveat muted">"Fully loaded may come sooner than this."</p> }
   </section>
 }
 
