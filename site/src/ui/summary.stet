@@ -47,7 +47,9 @@ pub view Summary() {
         "Press "<Icon name={icons.strikethrough}/>" beside a file to strike it out."
       </div>
     }
-    if study.has_lazy_file { <p class="caveat muted">"Fully loaded may come sooner than this."</p> }
+    if study.has_lazy_file {
+      <p class="caveat muted">"Fully loaded may come sooner than this."</p>
+    }
   </section>
 }
 

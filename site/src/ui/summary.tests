@@ -1,5 +1,5 @@
 import test_tabs { BrowserTab, css }
-import /site/src/examples { Fetch, deferred_script, har_of, library_twice }
+import /site/src/examples { Fetch, deferred_script, har_of, held_picture, library_twice }
 import ./steps { open_with, replace_with, small_site, times_of }
 
 with test_tabs
@@ -113,4 +113,17 @@ test "a file with an unknown asker and no size is left as it was" {
   expect tab.texts(css(".file.removed .name")) == ["chat.js"]
   expect times_of(tab, "[data-file='2'] .estimated") == [200, 1100]
   expect tab.has_text(css(".notes li"), "so it's taken to load by itself.")
+}
+
+test "a load with no sizes has no Size figure, and its files aren't said to be 0 B" {
+  tab = open_with(held_picture)
+  tab.click("Explain hero.jpg")
+  tab.click("Strike out app.js")
+  expect figures(tab) == [
+    "First paint 900 ms sooner 1,020 ms → 120 ms",
+    "Fully loaded no change 1,200 ms → 1,200 ms",
+    "Downloads 1 fewer 3 → 2",
+  ]
+  expect tab.texts(css(".phase")).last() == "Downloading 200 ms"
+  expect not tab.has_text(css(".summary"), "0 B") and not tab.has_text(css(".inspector"), "0 B")
 }
