@@ -127,3 +127,17 @@ test "a load with no sizes has no Size figure, and its files aren't said to be 0
   expect tab.texts(css(".phase")).last() == "Downloading 200 ms"
   expect not tab.has_text(css(".summary"), "0 B") and not tab.has_text(css(".inspector"), "0 B")
 }
+
+test "a size is given just where there are bytes, even if the estimate has none left" {
+  (page, script, has_size, phase) = each(
+    ("0", "(disk cache)", false, "Downloading 50 ms"),
+    ("9 kB", "", true, "Downloading 50 ms"),
+    ("", "1", true, "Downloading 1 B 50 ms"),
+  )
+  tab = open_with("url,size,start,end\n/,{page},0,100\napp.js,{script},100,150")
+  for label in ["Explain app.js", "Strike out app.js"] {
+    tab.click(label)
+    expect figures(tab).any(it => it.starts_with("Size")) == has_size
+    expect tab.texts(css(".phase")).last() == phase
+  }
+}
