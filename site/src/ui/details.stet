@@ -52,7 +52,7 @@ pub view Details(id: FileId) {
       <Phase class="server" time={download.server_time()}>"Waiting for the server"</Phase>
     }
     <Phase class="transfer" time={download.transfer()}>
-      "Downloading {units.size(file.bytes)}"
+      if file.bytes > 0 { "Downloading {units.size(file.bytes)}" } else { "Downloading" }
     </Phase>
   </section>
   <Relatives id={id}/>

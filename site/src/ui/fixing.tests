@@ -41,7 +41,6 @@ test "preloads are drawn, called a best case, and undone one at a time" {
   expect figures(tab) == [
     "First paint 190 ms sooner 750 ms → 560 ms",
     "Fully loaded 190 ms sooner 700 ms → 510 ms",
-    "Size no change 0 B → 0 B",
     "Downloads no change 4 → 4",
   ]
   expect listed(tab) == ["Best case with", "view.js preloaded"] and marked(tab) == ["view.js"]
@@ -82,7 +81,7 @@ test "a preload that delays the paint says so, and another load clears it" {
   expect figures(tab)[0] == "First paint 120 ms later 320 ms → 440 ms"
 
   replace_with(tab, "url,start,end\na,0,10")
-  expect figures(tab)[3] == "Downloads 1" and tab.count(css(".fix-mark, .fix")) == 0
+  expect figures(tab)[2] == "Downloads 1" and tab.count(css(".fix-mark, .fix")) == 0
 }
 
 test "a preconnect is offered for each host but the page's, and shows on all of its rows" {
@@ -197,7 +196,7 @@ test "a lazy file is drawn from the paint, explained, and called a best case" {
   expect listed(tab).has("photo.jpg loaded lazily (gone)")
 
   replace_with(tab, "url,start,end\na,0,10")
-  expect figures(tab)[3] == "Downloads 1" and tab.count(css(".fix-mark, .fix")) == 0
+  expect figures(tab)[2] == "Downloads 1" and tab.count(css(".fix-mark, .fix")) == 0
 }
 
 test "preloading a file and loading it lazily each take the other off" {

@@ -25,13 +25,17 @@ pub view Summary() {
         recorded={recorded.finish}
         estimated={if estimate.downloads.is_empty() { none } else { estimate.finish }}
       />
-      <Figure
-        label="Size"
-        recorded={units.size(recorded.bytes)}
-        estimated={units.size(estimate.bytes)}
-        change={if saved == 0 and removed == 0 { "no change" } else { "{units.size(saved)} less" }}
-        gain={saved}
-      />
+      if recorded.bytes > 0 {
+        <Figure
+          label="Size"
+          recorded={units.size(recorded.bytes)}
+          estimated={units.size(estimate.bytes)}
+          change={
+            if saved == 0 and removed == 0 { "no change" } else { "{units.size(saved)} less" }
+          }
+          gain={saved}
+        />
+      }
       <Figure
         label="Downloads"
         recorded="{recorded.downloads.size}"

@@ -53,7 +53,7 @@ test "one copy of an asker is enough to keep what it asks for" {
   tab = open_with(library_twice)
   tab.click("Strike out chat.js")
   expect tab.texts(css(".file.removed .name")) == ["chat.js", "lib.js"]
-  expect figures(tab)[3] == "Downloads 2 fewer 6 → 4"
+  expect figures(tab)[2] == "Downloads 2 fewer 6 → 4"
   expect times_of(tab, "[data-file='5'] .estimated") == [710, 800]
 }
 
@@ -77,7 +77,7 @@ test "what's struck out doesn't carry over to another load" {
   tab = open_with(small_site)
   tab.click("Strike out late.js")
   replace_with(tab, "url,start,end\na,0,10")
-  expect figures(tab)[3] == "Downloads 1"
+  expect figures(tab)[2] == "Downloads 1"
 }
 
 test "a HAR file's guessed paint doesn't wait for a deferred script, even after a reload" {
