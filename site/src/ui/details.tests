@@ -1,4 +1,5 @@
 import test_tabs { BrowserTab, css, wait }
+import /site/src/examples { hung_script, preflight, service_worker, wrapped_fetch }
 import ./steps { open_with, point_to, replace_with, small_site, times_of }
 
 with test_tabs
@@ -93,4 +94,28 @@ test "the page fits a phone" {
   tab.click("Strike out app.js")
   tab.click("Explain film.mp4")
   expect heading(tab) == "film.mp4" and not tab.overflows_horizontally(css("html"))
+}
+
+test "a request that got no response is drawn, and its note outlasts a reload" {
+  tab = open_with(hung_script)
+  expect times_of(tab, "[data-file='2'] .server") == [60, 3060]
+  tab.reload()
+  expect tab.texts(css(".notes li")) == ["tag.js got no response."]
+  expect tab.texts(css(".figure"))[0] == "First paint (guessed) 3,060 ms"
+}
+
+test "the details of a HAR file's request give its asker, its preflight, and whether it blocks" {
+  tab = open_with(wrapped_fetch)
+  tab.click("Explain products.json")
+  expect listed(tab, "Discovered through") == ["shop.example", "app.js"]
+
+  replace_with(tab, preflight)
+  for _ in 0..4 { tab.press("j") }
+  expect tab.has_text(css(".inspector"), "It waited for its CORS preflight, which ended at 611 ms.")
+  expect not tab.has_text(css(".inspector"), "fetchpriority")
+
+  replace_with(tab, service_worker)
+  tab.click("Explain site.css")
+  expect tab.texts(css(".not-lazy"))
+    == ["It can't be loaded lazily, since it blocks the first paint."]
 }
