@@ -23,23 +23,36 @@ reload painted 228 ms later, where the estimate said 239 ms sooner.
 - **An estimate with a preload or a lazy file is a best case,** and the page calls it one. Such a file
   isn't taken to slow the transfers that it now overlaps, though on a busy line it would.
 - **A lazy file's cost may be overstated, so Fully loaded isn't a best case then,** and the summary says
-  so. It keeps the hold and the transfer time that it had on a busy line. One estimate said 3,657 ms, and
-  the real reload took 3,053. Go by the paint, or record the load again.
+  so. The file keeps the transfer time that it had on a busy line. One estimate said 3,657 ms, and the
+  real reload took 3,053. Go by the paint, or record the load again.
+- **A lazy file serves its browser's hold again after the paint,** even on an idle line. Set its `found`
+  time to its start to leave that out.
+- **The files that follow a lazy one free no bandwidth.** Load the large ones lazily too.
 - **A file that leads to a blocker often can't be loaded lazily,** though it doesn't block the paint
   itself, and even if another file would ask for that blocker in time. "What it assumes" says when.
+  Take the file out of that blocker's `asked by` to try it.
+- **The favicon counts toward Fully loaded,** and keeps its delay after the page. Where it's last, other
+  strikes and fixes show "no change", so strike it out first.
+- **With over 100 files, "Worth striking out" tries only some,** the heaviest blockers first, and doesn't
+  say so. It can miss a small, slow script, so try the files in the paint's chain by hand.
 - **The keyboard measures only up to the recorded paint,** from 0 or from a file's discovery.
 - **A table has at most 3,000 rows.** 300 open at once. With 3,000, an estimate takes up to 4 seconds,
   and the suggestions make the page stutter for up to a minute.
 - **A HAR redirect is taken to be the only asker of one download of its target.** If the page asked
   for that same download too, it still goes with the redirect.
+- **A column that isn't understood is dropped with no note,** such as `referer` or `size_kb`. Use the
+  headings that "Paste a table" lists.
+- **A dot is always a decimal mark,** even beside decimal commas, so `2.400` is 2 ms. Take out the dots
+  that separate thousands.
 
-These are the limits of the guesses that "What it assumes" describes.
+These are the limits of the guesses that "What it assumes" describes. A HAR file becomes a table, which
+you can edit under "Paste a table".
 
 - **An unknown asker keeps a file,** even if it's a misspelling of a struck one. An asker's scheme has
   to match, so `cdn.example/a.js` is unknown if its row has `https://`. The page notes each of these.
 - **A stack can't always say which script asked.** A wrapper of `fetch` gets the request if it began
   to load after its caller, or if the caller is only in a parent stack. So does a late script that
-  only called the one that asked. Correct the row's `asked by` under "Paste a table".
+  only called the one that asked. Correct the row's `asked by`.
 - **A failed request is judged by its length alone.** One that hung for under 500 ms vanishes with no
   note. One that only queued for longer is taken to have had a connection, which can raise its host's
   limit, and if it's the first to start, it's taken for the page. Add or delete its row.
@@ -50,6 +63,14 @@ These are the limits of the guesses that "What it assumes" describes.
   out, and keeps what that asked for, so strike out both. One that's typed as a script or a style sheet
   blocks the paint. If one starts before the page, as a redirect's does, the wrong download is taken for
   the page. Delete the worker's rows, or record the load with "Bypass for network".
+- **A favicon on another host can make a redirect count as the page,** since its referrer is just the
+  site's origin. The paint is then guessed far too early. Put the page under the icon's `asked by`.
+- **A script that comes through a redirect isn't guessed to block the paint,** though its redirect is.
+  Put the page under its `asked by`, or add a `blocking` column.
+- **A redirect to the page's own address counts as a copy of the page,** so it's taken to ask for all of
+  the page's files. Delete its row.
+- **A page that asks only for a frame is taken for a redirect,** even with status 200, and the frame for
+  the page. Change the frame's `type` to `data`.
 - **A download with no size gains no bandwidth,** and frees none, though it may really have been large.
 - **A script or style sheet that loads by itself is guessed to block the paint,** though it may have
   been async, or added by another script. A `blocking` column or a low priority corrects that.
@@ -95,8 +116,8 @@ These are proved for all rows and any mix of strikes and fixes, whenever the cod
 
 **They start from what the page made of your table: which file is the page, which files asked for
 which, and which block the paint. Working those out is only tested.** Where it goes wrong, every rule
-still holds, but the guessed paint and the files that a strike removes can be far off. REVIEWS.md has
-ordinary HAR files on which it does.
+still holds, but the guessed paint and the files that a strike removes can be far off. "Limits" says
+when, and REVIEWS.md has ordinary HAR files on which it has.
 
 **A recording says what its table's rows do.** These are the claims on `assemble` in
 site/src/load.stet, which site/src/faithful.stet spells out.
@@ -178,14 +199,16 @@ These are only tested, with examples and against plain models on generated loads
 
 These are only tested too:
 
-- Reading a HAR file, and reading a typed size.
+- Reading a HAR file, which includes a stack's asker, a preflight's, and which failed requests are kept.
+- Reading a typed size, and that a paste reaches the editor only once.
 - Guessing which files block the paint. It's proved just that a row which ends after the paint doesn't,
   and that any other row's yes or no is believed.
 - Which fixes are offered. Rule 11 is about the files that can be lazy, and would hold if none could.
 - The total size, the notes, explanations and suggestions, all that's drawn, and that nothing panics.
 
 The page tests read the bars back against the ruler. HAR files are tested with made-up entries and
-one real export from Chromium, but none from another browser or from a site with a service worker.
+three real exports from Chromium, but none from another browser. Those have a service worker, a wrapped
+`fetch`, preflights and a script that hangs. test/real_paste.mjs pastes with a real Ctrl+V.
 Zooming by Ctrl and the wheel was tried only outside the tests, which can't send it.
 
 Estimates have been compared with very few real second loads. Without its largest picture, one small
