@@ -20,7 +20,7 @@ reload painted 228 ms later, where the estimate said 239 ms sooner.
   come, and an estimate keeps that wait when the script is struck out.
 - **An estimate may exceed the line's peak.** Downloads that move aren't slowed by those that they now
   overlap, so on the pottery shop the peak can be 19% above the recorded one.
-- **An estimate with a preload or a lazy file is a best case,** and the page calls it one. Such a file
+- **An estimate with a preload or a lazy file is called a best case.** That's because such a file
   isn't taken to slow the transfers that it now overlaps, though on a busy line it would.
 - **A lazy file's cost may be overstated, so Fully loaded isn't a best case then,** and the summary says
   so. The file keeps the transfer time that it had on a busy line. One estimate said 3,657 ms, and the
@@ -207,15 +207,16 @@ These are only tested too:
 - The total size, the notes, explanations and suggestions, all that's drawn, and that nothing panics.
 
 The page tests read the bars back against the ruler. HAR files are tested with made-up entries and
-three real exports from Chromium, but none from another browser. Those have a service worker, a wrapped
-`fetch`, preflights and a script that hangs. test/real_paste.mjs pastes with a real Ctrl+V.
+three real exports from Chromium, but none from another browser. Among them are a service worker, a
+wrapped `fetch`, preflights and a script that hangs. test/real_paste.mjs pastes with a real Ctrl+V.
 Zooming by Ctrl and the wheel was tried only outside the tests, which can't send it.
 
 Estimates have been compared with very few real second loads. Without its largest picture, one small
 local site finished at 972 ms, and the estimate said 962. Without its script, it painted about 100 ms
 sooner, as estimated, and finished about 70 ms sooner, which the estimate missed. "Limits" has a
 reload for which the estimate pointed the wrong way. One preload was compared with a real load, and
-both painted 288 ms sooner. One lazy file was too, as "Limits" says, but no preconnect or shrink.
+both painted 288 ms sooner. "Limits" has a reload with a lazy file. No estimate with a preconnect or a
+shrink has been compared with one.
 
 ## What it assumes
 
@@ -291,8 +292,8 @@ The spec leaves these open, so they're this page's choices.
   and their imports block the paint, if they arrived by then. A script or style sheet that loads by
   itself counts as the page's. Once any row says yes or no, the blank ones don't block it, apart from
   the page. With no `first paint` row, the paint is guessed to come as the last blocker arrives.
-- That guess is the same whichever copy of its asker a file is discovered through. A service worker's
-  own copies have the type `fetch`, so they don't block the paint.
+- That guess is the same whichever copy of its asker a file is discovered through. Chromium gives a
+  service worker's own copies the type `fetch`, so they don't block the paint.
 - A script or style sheet whose HAR entry has a `_priority` of Low, VeryLow or Lowest, in any letter
   case, is never guessed to block the paint, and so nor is an import that's found through it. That's
   a guess too: async and deferred scripts usually get those priorities. They're kept in the table's

@@ -7,7 +7,7 @@ pub data Resource {
   url: Text,
   name: Text,
   kind: Kind,
-  // It only asks another origin's leave for a request with the same address.
+  // It only asks another origin whether a request for the same address is allowed.
   is_preflight: Bool = false,
   bytes: Size,
   // The files that asked for this one. The first is the one through which it was discovered.
