@@ -10,7 +10,7 @@ import os from "node:os"
 import path from "node:path"
 import { setTimeout as sleep } from "node:timers/promises"
 
-const { SITE, PORT, CHROME, CHROME_PATH } = process.env
+const { SITE, CHROME, CHROME_PATH } = process.env
 const types = { ".html": "text/html", ".js": "text/javascript", ".css": "text/css" }
 const server = http.createServer((request, response) => {
   const file = path.join(SITE, request.url === "/" ? "index.html" : request.url)
@@ -18,7 +18,8 @@ const server = http.createServer((request, response) => {
     response.writeHead(error ? 404 : 200, { "content-type": types[path.extname(file)] ?? "" })
     response.end(body)
   })
-}).listen(PORT, "127.0.0.1")
+})
+await once(server.listen(0, "127.0.0.1"), "listening")
 
 // Chromium has no sandbox for root, and it only opens this project's page.
 const profile = fs.mkdtempSync(path.join(os.tmpdir(), "paste-"))
@@ -28,6 +29,8 @@ const chromium = spawn(
   { stdio: ["ignore", "ignore", "ignore", "pipe", "pipe"], timeout: 300_000 },
 )
 
+// Otherwise a call would wait forever for its reply.
+const ended = once(chromium, "exit").then(() => ({ error: new Error("Chromium has ended") }))
 const replies = []
 let unread = ""
 chromium.stdio[4].setEncoding("utf8").on("data", chunk => {
@@ -37,10 +40,11 @@ chromium.stdio[4].setEncoding("utf8").on("data", chunk => {
 })
 
 async function send(method, params, sessionId) {
-  const { result, error } = await new Promise(resolve => {
+  const reply = new Promise(resolve => {
     const id = replies.push(resolve) - 1
     chromium.stdio[3].write(JSON.stringify({ id, method, params, sessionId }) + "\0")
   })
+  const { result, error } = await Promise.race([reply, ended])
   assert.ifError(error)
   return result
 }
@@ -48,7 +52,7 @@ async function send(method, params, sessionId) {
 // Each tab starts with nothing stored.
 async function openTab() {
   const { browserContextId } = await send("Target.createBrowserContext")
-  const url = `http://127.0.0.1:${PORT}/`
+  const url = `http://127.0.0.1:${server.address().port}/`
   await send("Browser.grantPermissions", { browserContextId, permissions: ["clipboardSanitizedWrite"] })
   const { targetId } = await send("Target.createTarget", { url, browserContextId, width: 1400, height: 900 })
   const { sessionId } = await send("Target.attachToTarget", { targetId, flatten: true })
@@ -176,6 +180,6 @@ try {
   server.close()
   server.closeAllConnections()
   chromium.kill()
-  await once(chromium, "exit")
+  await ended
   fs.rmSync(profile, { recursive: true, force: true, maxRetries: 10 })
 }
