@@ -27,7 +27,9 @@ pub const cache_host = "browser cache"
 pub const unnamed_host = "this site"
 
 // A host's name as a sentence begins with it. A real one is left as it's spelled.
-pub fn opening_name(host: Str) -> Text { if host == unnamed_host { "This site" } else { host } }
+pub fn opening_name(host: Str) -> Text {
+  if host == unnamed_host { "This site" } else { host }
+}
 
 pub data Host {
   name: Text,
