@@ -62,7 +62,8 @@ you can edit under "Paste a table".
 - **A service worker's copies are downloads of their own.** One stays when the page's copy is struck
   out, and keeps what that asked for, so strike out both. One that's typed as a script or a style sheet
   blocks the paint. If one starts before the page, as a redirect's does, the wrong download is taken for
-  the page. Delete the worker's rows, or record the load with "Bypass for network".
+  the page. A file's details may take the worker's copy of the page for another file, and advise a
+  preload that it doesn't need, as for site.css in site/src/recorded/worker.har. Delete the worker's rows, or record the load with "Bypass for network".
 - **A favicon on another host can make a redirect count as the page,** since its referrer is just the
   site's origin. The paint is then guessed far too early. Put the page under the icon's `asked by`.
 - **A script that comes through a redirect isn't guessed to block the paint,** though its redirect is.
@@ -117,7 +118,7 @@ These are proved for all rows and any mix of strikes and fixes, whenever the cod
 **They start from what the page made of your table: which file is the page, which files asked for
 which, and which block the paint. Working those out is only tested.** Where it goes wrong, every rule
 still holds, but the guessed paint and the files that a strike removes can be far off. "Limits" says
-when, and REVIEWS.md has ordinary HAR files on which it has.
+when, and it has happened with ordinary HAR files.
 
 **A recording says what its table's rows do.** These are the claims on `assemble` in
 site/src/load.stet, which site/src/faithful.stet spells out.
@@ -215,8 +216,9 @@ Estimates have been compared with very few real second loads. Without its larges
 local site finished at 972 ms, and the estimate said 962. Without its script, it painted about 100 ms
 sooner, as estimated, and finished about 70 ms sooner, which the estimate missed. "Limits" has a
 reload for which the estimate pointed the wrong way. One preload was compared with a real load, and
-both painted 288 ms sooner. "Limits" has a reload with a lazy file. No estimate with a preconnect or a
-shrink has been compared with one.
+both painted 288 ms sooner. "Limits" has a reload with a lazy file. Two shrinks were compared with real
+loads of a small local site. Each painted within 10 ms of what the rules give, and finished 46 ms
+sooner. No estimate with a preconnect has been compared with one.
 
 ## What it assumes
 
