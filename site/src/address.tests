@@ -1,4 +1,4 @@
-import ./har
+import ./har_files { Fetch }
 import ./load { read_load }
 import ./timeline
 
@@ -55,15 +55,11 @@ test "a redirect leads to its target, however that's spelled" (
   target: Spelling,
   request: Spelling,
 ) {
-  table = har.to_table("""
-    \{"log": \{"entries": [
-      \{"startedDateTime": "2027-01-08T10:00:00Z", "request": \{"url": "https://old.example/"},
-        "response": \{"redirectURL": "{target.of(place, is_secure)}"}},
-      \{"startedDateTime": "2027-01-08T10:00:01Z",
-        "request": \{"url": "{request.of(place, is_secure)}"}}
-    ]}}
-    """)
-  expect read_load(table).recording.files.map(it => it.askers) == [[], [0]]
+  load = har_files.load_of([
+    Fetch { url: "https://old.example/", redirects_to: target.of(place, is_secure) },
+    Fetch { url: request.of(place, is_secure), began: 1000 },
+  ])
+  expect load.recording.files.map(it => it.askers) == [[], [0]]
 }
 
 fn host_names(table: Str) -> List<Text> {

@@ -113,43 +113,6 @@ pub fn sketched(sketches: [Sketch], blocking: [Bool] = [], paint: Ms? = none) ->
   assemble(Sheet { entries, first_paint: paint })
 }
 
-// A download in a HAR file that has no sizes and no paint time. The page's path is empty.
-pub data Fetch { path: Text, priority: Text?, end: Int, start: Int = 100, asker: Text? = "" }
-
-pub fn har_of(fetches: [Fetch]) -> Text {
-  entries = fetches.map(it => {
-    priority = it.priority.map(name => "\"_priority\": \"{name}\",") else ""
-    initiator = it.asker.map(path => "\"_initiator\": \"https://shop/{path}\",") else ""
-    """
-      \{{priority} {initiator} "request": \{"url": "https://shop/{it.path}"},
-      "startedDateTime": "2027-01-08T10:00:00.{it.start.zero_pad(3)}Z",
-      "timings": \{"receive": {it.end - it.start}}}
-      """
-  })
-
-  "\{\"log\": \{\"entries\": [{entries.join(",")}]}}"
-}
-
-pub const deferred_script: List<Fetch> = [
-  Fetch { path: "", priority: "VeryHigh", start: 0, end: 100, asker: none },
-  Fetch { path: "theme.css", priority: "VeryHigh", end: 500 },
-  Fetch { path: "ab.js", priority: "High", end: 800 },
-  Fetch { path: "print.css", priority: "VeryLow", end: 1500 },
-  Fetch { path: "app.js", priority: "Low", end: 2900 },
-]
-
-// monitor.js wraps `fetch`, and app.js fetches products.json through it.
-pub const wrapped_fetch: Str = embed "made_up/wrapped_fetch.har"
-
-// tag.js blocks the page for 3 seconds, and then fails.
-pub const hung_script: Str = embed "made_up/hung_script.har"
-
-// app.js fetches from another host, and the browser sends a preflight first.
-pub const preflight: Str = embed "made_up/preflight.har"
-
-// A service worker's own fetch of the page is listed too, and ends first.
-pub const service_worker: Str = embed "made_up/service_worker.har"
-
 // It has no sizes, and the browser held hero.jpg back until app.js had come.
 pub const held_picture = """
   url,asked by,found,start,end,blocking

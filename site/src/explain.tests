@@ -1,5 +1,4 @@
-import ./examples { preflight }
-import ./har
+import ./har_files { preflight }
 import ./load { Load, read_load }
 import ./samples { Sample }
 import ./waits { earliest_discovery, waits_of }
@@ -124,7 +123,7 @@ test "a lazy file's fate says if it would have come after the paint anyway, or t
 }
 
 test "a request that waited for its preflight isn't told to raise its fetchpriority" {
-  recording = read_load(har.to_table(preflight)).recording
+  recording = har_files.load_of(preflight).recording
   expect recording.downloads[3].start == 611
   expect explain(recording, 3, :queue) == Explanation {
     reason: "It waited for its CORS preflight, which ended at 611 ms.",

@@ -1,65 +1,62 @@
 import ./download { FileId }
-import ./examples {
-  Fetch, deferred_script, har_of, hung_script, preflight, service_worker, wrapped_fetch,
+import ./har_files {
+  Fetch, deferred_script, har_of, hung_script, load_of, over, preflight, service_worker, table_of,
+  wrapped_fetch,
 }
 import ./lazy
-import ./load { read_load }
+import ./load { Load, read_load }
 import ./sheet
 import ./timeline { estimate }
 
-fn entry(
-  ms: Str,
-  link: Str,
-  timings: Str,
-  more: Str = "",
-  response: Str = "",
-  headers: Str = "",
-) -> Text {
-  """
-    \{{more} "startedDateTime": "2027-01-08T10:00:00.{ms}+01:00", "timings": \{{timings}},
-    "request": \{"url": "{link}", "headers": [{headers}]},
-    "response": \{{response} "httpVersion": "h2", "bodySize": -1}}
-    """
-}
-
 test "a browser's export becomes a table" {
-  entries = [
-    entry(
-      "100",
-      "https://a/",
-      `"blocked": 2, "dns": 10, "connect": 30, "ssl": 20, "wait": 8`,
-      response: `"redirectURL": "/en",`,
-    ),
-    entry(
-      "150",
-      "https://a/en",
-      `"dns": -1, "send": 0.4, "wait": 49.4, "receive": 20`,
-      more: `"_resourceType": "document",`,
-      response: `"_transferSize": 900,`,
-    ),
-    entry(
-      "210",
-      "https://b/x,y.js",
-      `"connect": 50, "wait": 10, "receive": 10`,
-      more: `"_initiator": {"url": "https://a/en"},`,
-    ),
-    entry(
-      "215",
-      "https://b/z.css",
-      `"blocked": 46, "wait": 9, "receive": 5`,
-      headers: `{"name": "Referer", "value": "https://a/en"}`,
-    ),
-    entry(
-      "300",
-      "https://b/api",
-      `"blocked": 7, "wait": 3`,
-      more: `"_initiator": {"stack": {"callFrames": [], "parent": {"callFrames": [{"url": "https://b/x,y.js"}]}}},`,
-    ),
-    entry("310", "data:image/png,", ""),
-    entry("900", "https://a/next", "", more: `"pageref": "two",`),
+  fetches = [
+    Fetch {
+      url: "https://a/",
+      began: 100,
+      blocked: 2,
+      dns: 10,
+      connect: 30,
+      ssl: 20,
+      wait: 8,
+      redirects_to: "/en",
+    },
+    Fetch {
+      url: "https://a/en",
+      began: 150,
+      dns: -1,
+      send: 0.4,
+      wait: 49.4,
+      receive: 20,
+      kind: "document",
+      transfer_size: 900,
+    },
+    Fetch {
+      url: "https://b/x,y.js",
+      began: 210,
+      connect: 50,
+      wait: 10,
+      receive: 10,
+      asked_by: "https://a/en",
+    },
+    Fetch {
+      url: "https://b/z.css",
+      began: 215,
+      blocked: 46,
+      wait: 9,
+      receive: 5,
+      referrer: "https://a/en",
+    },
+    Fetch {
+      url: "https://b/api",
+      began: 300,
+      blocked: 7,
+      wait: 3,
+      stack: [[], ["https://b/x,y.js"]],
+    },
+    Fetch { url: "data:image/png,", began: 310 },
+    Fetch { url: "https://a/next", began: 900, page: "two" },
   ]
-  pages = `[{"id": "one", "pageTimings": {"_startRender": 190}}]`
-  table = to_table("\{\"log\": \{\"pages\": {pages}, \"entries\": [{entries.join(",")}]}}")
+  table = to_table(har_of(over("h2", fetches).map(it => Fetch { ..it, body_size: -1 }), paint: 190))
   expect table.lines()[1..] == [
     "https://a/,,0,0,2,40,50,50,,h2",
     "https://a/en,https://a/,900,50,50,0,100,120,document,h2",
@@ -72,98 +69,89 @@ test "a browser's export becomes a table" {
 }
 
 test "a request that's blocked long after its connection has opened isn't waiting for setup" {
-  first = entry("000", "https://a/1", `"connect": 50`)
-  second = entry("010", "https://a/2", `"blocked": 300`)
-  table = to_table("\{\"log\": \{\"entries\": [{first}, {second}]}}")
-  expect table.lines()[2] == "https://a/2,,0,10,310,0,310,310,,h2"
+  fetches = [
+    Fetch { url: "https://a/1", connect: 50 },
+    Fetch { url: "https://a/2", began: 10, blocked: 300 },
+  ]
+  expect table_of(over("h2", fetches)).lines()[2] == "https://a/2,,0,10,310,0,310,310,,h2"
 }
 
 test "two redirects to one address each ask for their own download of it, or share the only one" {
-  redirect = `"redirectURL": "/lib.js",`
-  entries = [
-    entry("000", "https://a/", `"wait": 50`),
-    entry("100", "https://a/old.js", `"wait": 50`, response: redirect),
-    entry("150", "https://a/lib.js", `"wait": 50`),
-    entry("300", "https://a/latest.js", `"wait": 50`, response: redirect),
-    entry("350", "https://a/lib.js", `"wait": 50`),
+  fetches = [
+    Fetch { url: "https://a/", wait: 50 },
+    Fetch { url: "https://a/old.js", began: 100, wait: 50, redirects_to: "/lib.js" },
+    Fetch { url: "https://a/lib.js", began: 150, wait: 50 },
+    Fetch { url: "https://a/latest.js", began: 300, wait: 50, redirects_to: "/lib.js" },
+    Fetch { url: "https://a/lib.js", began: 350, wait: 50 },
   ]
-  expect left_without([1], entries) == [0, 3, 4]
-  expect left_without([3], entries) == [0, 1, 2]
-  expect left_without([1], entries[..4]) == [0, 3, 2]
-  expect left_without([1, 3], entries) == [0]
+  expect left_without([1], fetches) == [0, 3, 4]
+  expect left_without([3], fetches) == [0, 1, 2]
+  expect left_without([1], fetches[..4]) == [0, 3, 2]
+  expect left_without([1, 3], fetches) == [0]
 }
 
 test "a file that the page asks for itself stays without a redirect to it" {
-  by_page = `"_initiator": "https://a/",`
-  entries = [
-    entry("000", "https://a/", `"wait": 50`),
-    entry(
-      "100",
-      "https://a/old.js",
-      `"wait": 50`,
-      more: by_page,
-      response: `"redirectURL": "/lib.js",`,
-    ),
-    entry("150", "https://a/lib.js", `"wait": 50`, more: by_page),
-    entry("300", "https://a/lib.js", `"wait": 50`, more: by_page),
+  by_page = Fetch { url: "https://a/lib.js", wait: 50, bare_initiator: "https://a/" }
+  fetches = [
+    Fetch { url: "https://a/", wait: 50 },
+    Fetch { ..by_page, url: "https://a/old.js", began: 100, redirects_to: "/lib.js" },
+    Fetch { ..by_page, began: 150 },
+    Fetch { ..by_page, began: 300 },
   ]
-  expect left_without([1], entries) == [0, 3]
-  expect left_without([1], entries[..3]) == [0]
+  expect left_without([1], fetches) == [0, 3]
+  expect left_without([1], fetches[..3]) == [0]
 }
 
 test "redirects that end together don't take the same download, or one that began before them" {
-  redirect = `"redirectURL": "/lib.js",`
-  entries = [
-    entry("095", "https://a/lib.js", `"wait": 50`),
-    entry("100", "https://a/old.js", `"wait": 5`, response: redirect),
-    entry("100", "https://a/latest.js", `"wait": 5`, response: redirect),
-    entry("900", "https://a/lib.js", `"wait": 50`),
-    entry("150", "https://a/lib.js", `"wait": 50`),
-    entry("160", "https://a/lib.js", `"wait": 50`),
+  fetches = [
+    Fetch { url: "https://a/lib.js", began: 95, wait: 50 },
+    Fetch { url: "https://a/old.js", began: 100, wait: 5, redirects_to: "/lib.js" },
+    Fetch { url: "https://a/latest.js", began: 100, wait: 5, redirects_to: "/lib.js" },
+    Fetch { url: "https://a/lib.js", began: 900, wait: 50 },
+    Fetch { url: "https://a/lib.js", began: 150, wait: 50 },
+    Fetch { url: "https://a/lib.js", began: 160, wait: 50 },
   ]
-  expect left_without([1], entries) == [0, 2, 4, 5]
-  expect left_without([1, 2], entries) == [0, 5]
+  expect left_without([1], fetches) == [0, 2, 4, 5]
+  expect left_without([1, 2], fetches) == [0, 5]
 }
 
-fn left_without(struck: [FileId], entries: [Text]) -> List<FileId> {
-  estimate(read_load(table_of(entries)), struck).downloads.map(it => it.file)
-}
-
-fn table_of(entries: [Text]) -> Text {
-  to_table("\{\"log\": \{\"entries\": [{entries.join(",")}]}}")
+fn left_without(struck: [FileId], fetches: [Fetch]) -> List<FileId> {
+  estimate(load_of(fetches), struck).downloads.map(it => it.file)
 }
 
 test "a request shares a setup if it's let go within 20 ms of that, on a shared connection" {
   (protocol, blocked, start, setup) =
-    each(("h2", 60, 10, 60), ("h2", 61, 71, 0), ("http/1.1", 60, 70, 0))
-  entries = [
-    entry("000", "https://a/1", `"connect": 50`),
-    entry("010", "https://a/2", "\"blocked\": {blocked}, \"receive\": 5"),
+    each(("h2", 60.0, 10, 60), ("h2", 61.0, 71, 0), ("http/1.1", 60.0, 70, 0))
+  fetches = [
+    Fetch { url: "https://a/1", connect: 50 },
+    Fetch { url: "https://a/2", began: 10, blocked, receive: 5 },
   ]
-  second = read_load(table_of(entries.map(it => it.replace("h2", protocol)))).recording.downloads[1]
+  second = load_of(over(protocol, fetches)).recording.downloads[1]
   expect second.start == start and second.setup() == setup
 }
 
 test "a request over http shares no setup and no connection with one over https" {
-  (protocol, first_timings) = each(("h2", `"connect": 50`), ("http/1.1", `"wait": 90`))
-  entries = [
-    entry("000", "http://a/1", first_timings, more: `"_connectionId": "7",`),
-    entry("010", "https://a/2", `"blocked": 45, "wait": 5`, more: `"_connectionId": "7",`),
+  (protocol, connect, wait) = each(("h2", 50.0, 0.0), ("http/1.1", 0.0, 90.0))
+  fetches = [
+    Fetch { url: "http://a/1", connect, wait, connection_id: "7" },
+    Fetch { url: "https://a/2", began: 10, blocked: 45, wait: 5, connection_id: "7" },
   ]
-  downloads = read_load(table_of(entries.map(it => it.replace("h2", protocol)))).recording.downloads
+  downloads = load_of(over(protocol, fetches)).recording.downloads
   expect downloads[0].end == (if protocol == "h2" { 50 } else { 90 }) and downloads[1].start == 55
 }
 
 test "times count from the earliest request, wherever that is in the file" {
-  table =
-    table_of([entry("300", "https://a/2", `"wait": 5`), entry("100", "https://a/1", `"wait": 5`)])
-  expect read_load(table).recording.downloads.map(it => it.start) == [0, 200]
+  load = load_of([
+    Fetch { url: "https://a/2", began: 300, wait: 5 },
+    Fetch { url: "https://a/1", began: 100, wait: 5 },
+  ])
+  expect load.recording.downloads.map(it => it.start) == [0, 200]
 }
 
 test "a size is what was transferred, or else the body's" {
-  (response, bytes) = each(("", 700), (`"_transferSize": 900,`, 900))
-  table = table_of([entry("000", "https://a/", "", response: response).replace(": -1", ": 700")])
-  expect read_load(table).recording.files[0].bytes == bytes
+  page = Fetch { url: "https://a/", body_size: 700 }
+  expect load_of([page]).recording.files[0].bytes == 700
+  expect load_of([Fetch { ..page, transfer_size: 900 }]).recording.files[0].bytes == 900
 }
 
 expect to_table(each(`{"log": `, `{}`, `{"log": {"entries": [3]}}`)) fails Problem { .. }
@@ -173,7 +161,7 @@ fn blockers(table: Str) -> List<Text> {
 }
 
 test "scripts and style sheets of low priority aren't guessed to block the paint" {
-  table = to_table(har_of(deferred_script)) + each("", "first paint,3000")
+  table = table_of(deferred_script) + each("", "first paint,3000")
   expect blockers(table) == ["shop", "theme.css", "ab.js"]
 }
 
@@ -201,18 +189,18 @@ test "priorities take away just the low scripts and style sheets, and what block
   var fetches = List<Fetch>()
   for id, it in drawn {
     fetches.push(Fetch {
-      path: "{id}.{it.extension.name}",
+      url: "https://shop/{id}.{it.extension.name}",
+      began: id * 10,
+      receive: 10,
+      bare_initiator: if id == 0 { none } else { fetches[Int(it.asker) % id].url },
       priority: it.priority.written.map(name => Text(name)),
-      start: id * 10,
-      end: id * 10 + 10,
-      asker: if id == 0 { none } else { fetches[Int(it.asker) % id].path },
     })
   }
 
   if fetches.is_empty() { return }
   paint_row = paint.map(ms => "first paint,{ms}") else ""
-  files = read_load(to_table(har_of(fetches)) + paint_row).recording.files
-  usual = blockers(to_table(har_of(fetches.map(it => Fetch { ..it, priority: none }))) + paint_row)
+  files = read_load(table_of(fetches) + paint_row).recording.files
+  usual = blockers(table_of(fetches.map(it => Fetch { ..it, priority: none })) + paint_row)
   for id, file in files {
     is_deferred = drawn[id].priority.is_low and drawn[id].extension is :js | :css
     finder = file.askers.first() else 0
@@ -247,24 +235,29 @@ data Picture { length: Length, lag: Lag }
 type Pictures = List<Picture> where 7 <= it.size <= 30
 
 // What a browser exports after fetching them over six connections.
-fn over_six_connections(pictures: [Picture]) -> List<Text> {
-  var free_at = List.filled(6, 0), entries = List<Text>()
+fn over_six_connections(pictures: [Picture]) -> List<Fetch> {
+  var free_at = List.filled(6, 0), fetches = List<Fetch>()
   for id, it in pictures {
     start = free_at.min() else panic("there are six")
     connection = free_at.find(start) else panic("it's one of them")
     free_at[connection] = start + it.length
-    timings = "\"blocked\": {start}, \"wait\": {it.length - 5}, \"receive\": {5 + it.lag}"
-    more = "\"_connectionId\": \"{connection + 1}\","
-    entries.push(entry("000", "https://a/{id}.png", timings, more: more).replace("h2", "http/1.1"))
+    fetches.push(Fetch {
+      url: "https://a/{id}.png",
+      blocked: F64(start),
+      wait: F64(it.length - 5),
+      receive: F64(5 + it.lag),
+      protocol: "http/1.1",
+      connection_id: "{connection + 1}",
+    })
   }
 
-  entries
+  fetches
 }
 
 test "a queue for six connections is seen as that, however late the ends are reported" (
   pictures: Pictures,
 ) {
-  load = read_load(table_of(over_six_connections(pictures)))
+  load = load_of(over_six_connections(pictures))
   expect load.recording.hosts[0].limit == 6 and load.notes == []
   for id, it in load.recording.downloads {
     expect it.held() == 0 and 0 <= it.end - it.start - pictures[id].length <= pictures[id].lag
@@ -272,35 +265,37 @@ test "a queue for six connections is seen as that, however late the ends are rep
 }
 
 test "downloads that share a connection, or don't name one, keep their ends" (pictures: Pictures) {
-  (written, instead) = each(
-    ("http/1.1", "h2"),
-    ("_connectionId", "connection"),
-    ("_connectionId", `_connectionId": "0", "connection`),
-  )
-  entries = over_six_connections(pictures).map(it => it.replace(written, instead))
-  expect read_load(table_of(entries)).recording.downloads.map(it => it.end - it.start)
+  sent = over_six_connections(pictures)
+  unnamed =
+    sent.map(it => Fetch { ..it, connection_id: none, standard_connection: it.connection_id })
+  fetches = each(over("h2", sent), unnamed, unnamed.map(it => Fetch { ..it, connection_id: "0" }))
+  expect load_of(fetches).recording.downloads.map(it => it.end - it.start)
     == pictures.map(it => Int(it.length + it.lag))
 }
 
 test "downloads whose connection is 0 don't cut each other short" {
-  entries = [
-    entry("000", "https://a/", `"wait": 100`, more: `"_connectionId": "7",`),
-    entry("100", "https://a/a.js", `"wait": 400`, more: `"_connectionId": "0",`),
-    entry("200", "https://a/b.js", `"wait": 100`, more: `"_connectionId": "0",`),
+  fetches = [
+    Fetch { url: "https://a/", wait: 100, connection_id: "7" },
+    Fetch { url: "https://a/a.js", began: 100, wait: 400, connection_id: "0" },
+    Fetch { url: "https://a/b.js", began: 200, wait: 100, connection_id: "0" },
   ]
-  recording = read_load(table_of(entries.map(it => it.replace("h2", "http/1.1")))).recording
-  expect recording.downloads.map(it => it.end) == [100, 500, 300]
+  expect load_of(over("http/1.1", fetches)).recording.downloads.map(it => it.end) == [100, 500, 300]
 }
 
 // An entry that never reached the network.
-table Bypass | fields: Str               | response: Str                        | phase: Str {
-  memory     | `"_fromCache": "memory",` | `"status": 200,`                     | "receive"
-  disk       | `"_fromCache": "disk", "_connectionId": "1",` | `"status": 200,` | "wait"
-  canceled   | ""                        | `"status": 0,`                       | "blocked"
+type Bypass = memory | disk | canceled
+
+fn Bypass.fetch(self, began: Int, length: F64) -> Fetch {
+  icon = Fetch { url: "https://a/icon", began, protocol: "http/1.1", status: 200 }
+  match self {
+    :memory => Fetch { ..icon, receive: length, cache: "memory" }
+    :disk => Fetch { ..icon, wait: length, cache: "disk", connection_id: "1" }
+    :canceled => Fetch { ..icon, blocked: length, status: 0 }
+  }
 }
 
-fn network_part(entries: [Text]) -> List<(Text, Size, List<Int>)> {
-  recording = read_load(table_of(entries)).recording
+fn network_part(fetches: [Fetch]) -> List<(Text, Size, List<Int>)> {
+  recording = load_of(fetches).recording
   recording.downloads.filter(it => recording.files[it.file].name.ends_with(".png")).map(it => {
     times: List<Int> = [it.found, it.ready, it.start, it.sent, it.end]
     (recording.files[it.file].name, recording.hosts[it.host].limit, times)
@@ -312,24 +307,20 @@ test "what never reached the network changes no other download's waits or limit"
   others: List<(Bypass, u8, Lag)>,
 ) {
   sent = over_six_connections(pictures)
-  unsent = others.map(((it, began, length)) => {
-    timings = "\"{it.phase}\": {length}"
-    entry(began.zero_pad(3), "https://a/icon", timings, more: it.fields, response: it.response)
-      .replace("h2", "http/1.1")
-  })
-
+  unsent = others.map(((it, began, length)) => it.fetch(began, F64(length)))
   expect network_part(unsent + sent) == network_part(sent)
-  expect read_load(table_of(unsent + sent)).notes == []
-  expect read_load(table_of(unsent + sent)).recording.files.size
+  expect load_of(unsent + sent).notes == []
+  expect load_of(unsent + sent).recording.files.size
     == pictures.size + others.count(it => it.0 != :canceled)
 }
 
 test "a request shares a setup, though an earlier one came from the cache" {
-  recording = read_load(table_of([
-    entry("000", "https://a/1", "", more: `"_fromCache": "memory",`),
-    entry("005", "https://a/2", `"connect": 150`),
-    entry("010", "https://a/3", `"blocked": 146, "wait": 5`),
-  ])).recording
+  fetches = [
+    Fetch { url: "https://a/1", cache: "memory" },
+    Fetch { url: "https://a/2", began: 5, connect: 150 },
+    Fetch { url: "https://a/3", began: 10, blocked: 146, wait: 5 },
+  ]
+  recording = load_of(over("h2", fetches)).recording
   expect recording.downloads[2].start == 10 and recording.downloads[2].setup() == 146
 }
 
@@ -337,14 +328,15 @@ test "all who wait for a shared connection wait for setup, wherever its opener i
   others: List<(Length, Bool)>,
   place: u8,
 ) {
-  var entries = others.map(((began, is_cached)) => if is_cached {
-    entry((began - 20).zero_pad(3), "https://a/kept", "", more: `"_fromCache": "disk",`)
+  var fetches = others.map(((began, is_cached)) => if is_cached {
+    Fetch { url: "https://a/kept", began: began - 20, cache: "disk" }
   } else {
-    entry(began.zero_pad(3), "https://a/new", "\"blocked\": {101 - began}")
+    Fetch { url: "https://a/new", began, blocked: F64(101 - began) }
   })
 
-  entries.insert(Int(place) % (others.size + 1), entry("010", "https://a/new", `"connect": 90`))
-  recording = read_load(table_of(entries)).recording
+  opener = Fetch { url: "https://a/new", began: 10, connect: 90 }
+  fetches.insert(Int(place) % (others.size + 1), opener)
+  recording = load_of(over("h2", fetches)).recording
   for it in recording.downloads {
     expect it.start == it.found
     expect (it.setup() > 0) == (recording.files[it.file].name == "new")
@@ -360,31 +352,27 @@ test "a damaged export is refused or estimated, and nothing panics" (at: u16, in
 }
 
 // How many downloads are left, and when the page is painted and fully loaded.
-fn outcome(har: Str, struck: [FileId]) -> List<Int> {
-  left = estimate(read_load(to_table(har)), struck)
+fn outcome(load: Load, struck: [FileId]) -> List<Int> {
+  left = estimate(load, struck)
   [left.downloads.size, left.first_paint else panic("the page stays"), left.finish]
 }
 
 test "a script that wraps fetch doesn't ask for another script's request" {
-  expect read_load(to_table(wrapped_fetch)).recording.files[3].askers == [2]
-  expect outcome(wrapped_fetch, [1]) == [3, 260, 1100]
-  expect outcome(wrapped_fetch, [2]) == [2, 200, 200]
-}
-
-fn stack_of(urls: [Text], parent: Str = "null") -> Text {
-  frames = urls.map(it => "\{\"url\": \"{it}\"}")
-  "\{\"callFrames\": [{frames.join(",")}], \"parent\": {parent}}"
+  load = load_of(wrapped_fetch)
+  expect load.recording.files[3].askers == [2]
+  expect outcome(load, [1]) == [3, 260, 1100]
+  expect outcome(load, [2]) == [2, 200, 200]
 }
 
 test "of scripts that began together, the asker is the later in the file, wherever its frame is" {
-  (monitor, app) = ("http://shop.example/monitor.js", "http://shop.example/app.js")
-  (stack, asker) = each(
-    (stack_of([app, monitor]), 2),
-    (stack_of([monitor, app, monitor]), 2),
-    (stack_of([monitor, "http://other.example/x.js"]), 1),
+  (monitor, app) = (wrapped_fetch[1].url, wrapped_fetch[2].url)
+  (frames, asker) = each(
+    ([app, monitor].list(), 2),
+    ([monitor, app, monitor].list(), 2),
+    ([monitor, "http://other.example/x.js"].list(), 1),
   )
-  har = wrapped_fetch.cut_text(`{"callFrames"`).0 + stack + "}}]}}"
-  expect read_load(to_table(har)).recording.files[3].askers == [asker]
+  load = load_of(wrapped_fetch[..3] + [Fetch { ..wrapped_fetch[3], stack: [frames] }])
+  expect load.recording.files[3].askers == [asker]
 }
 
 type Script = a | b | c | d
@@ -401,15 +389,16 @@ test "a request goes with the script in its stack that began last, and with no o
   parent: Frames,
 ) {
   fragment = each("", "#main")
-  stack =
-    stack_of(frames.map(it => it.url() + fragment), parent: stack_of(parent.map(it => it.url())))
-  var entries: List<Text> = [
-    entry("000", "https://a/", `"wait": 50`),
-    entry("500", "https://a/data", `"wait": 50`, more: "\"_initiator\": \{\"stack\": {stack}},"),
+  stack = [frames.map(it => it.url() + fragment), parent.map(it => it.url())]
+  var fetches: List<Fetch> = [
+    Fetch { url: "https://a/", wait: 50 },
+    Fetch { url: "https://a/data", began: 500, wait: 50, stack },
   ]
   for it in drawn {
-    (timings, response) = if it.is_canceled { ("", `"status": 0,`) } else { (`"wait": 50`, "") }
-    entries.push(entry("10{it.began}", it.script.url(), timings, response: response))
+    script = Fetch { url: it.script.url(), began: 100 + it.began }
+    fetches.push(
+      if it.is_canceled { Fetch { ..script, status: 0 } } else { Fetch { ..script, wait: 50 } }
+    )
   }
 
   var loaded = List<Script>()
@@ -422,33 +411,42 @@ test "a request goes with the script in its stack that began last, and with no o
   }
 
   asker = loaded.last_where(it => frames.has(it)) else frames.first() else parent.first()
-  files = read_load(table_of(entries)).recording.files
+  files = load_of(fetches).recording.files
   for script in loaded {
     copies =
       List.filled_by(files.size, id => FileId(id)).filter(id => files[id].url == script.url())
-    expect left_without(copies, entries).has(files.size - 1) == (asker != script)
+    expect left_without(copies, fetches).has(files.size - 1) == (asker != script)
   }
 }
 
 test "a script that hangs and then fails holds up the paint, with a note" {
-  (blocked, end) = each((3000, 3060), (500, 560))
-  har = hung_script.replace("3000", "{blocked}")
-  load = read_load(to_table(har))
+  (blocked, end) = each((3000.0, 3060), (500.0, 560))
+  load = load_of(hung_script(blocked))
   expect load.recording.downloads.map(it => (it.start, it.end)) == [(0, 50), (60, 200), (60, end)]
   expect load.notes == ["tag.js got no response."]
-  expect outcome(har, []) == [3, end, end] and outcome(har, [2]) == [2, 200, 200]
+  expect outcome(load, []) == [3, end, end] and outcome(load, [2]) == [2, 200, 200]
 }
 
 test "a request that fails unsent in under 500 ms is left out" {
-  har = hung_script.replace("3000", each("499", "499.9"))
-  expect outcome(har, []) == [2, 200, 200] and read_load(to_table(har)).notes == []
+  load = load_of(hung_script(each(499.0, 499.9)))
+  expect outcome(load, []) == [2, 200, 200] and load.notes == []
 }
 
-table Failure | fields: Str             | response: Str {
-  plain       | ""                      | ""
-  aborted     | `"_connectionId": "1",` | `"_error": "net::ERR_ABORTED",`
-  timed_out   | `"_connectionId": "2",` | `"_error": "net::ERR_TIMED_OUT", "_transferSize": 90,`
-  from_cache  | `"_fromCache": "disk",` | `"_error": "net::ERR_FAILED",`
+type Failure = plain | aborted | timed_out | from_cache
+
+fn Failure.of(self, fetch: Fetch) -> Fetch {
+  failed = Fetch { ..fetch, status: 0 }
+  match self {
+    :plain => failed
+    :aborted => Fetch { ..failed, connection_id: "1", error: "net::ERR_ABORTED" }
+    :timed_out => Fetch {
+      ..failed,
+      connection_id: "2",
+      error: "net::ERR_TIMED_OUT",
+      transfer_size: 90,
+    }
+    :from_cache => Fetch { ..failed, cache: "disk", error: "net::ERR_FAILED" }
+  }
 }
 
 type Blocked = Int where 0 <= it <= 1000
@@ -460,17 +458,13 @@ test "no long wait for a response is lost, and none changes another download's r
 ) {
   protocol = each("http/1.1", "h2")
   sent = over_six_connections(pictures) + [
-    entry("005", "https://b/opener", `"connect": 150`),
-    entry("010", "https://b/sharer", `"blocked": 146, "wait": 5`),
+    Fetch { url: "https://b/opener", began: 5, connect: 150, protocol: "h2" },
+    Fetch { url: "https://b/sharer", began: 10, blocked: 146, wait: 5, protocol: "h2" },
   ]
-  var failed = List<Text>(), expected = List<(Text, List<Int>)>()
+  var failed = List<Fetch>(), expected = List<(Text, List<Int>)>()
   for id, (it, began, blocked) in failures {
-    link = "https://{if id % 2 == 0 { "b" } else { "a" }}/lost{id}"
-    response = "\"status\": 0, {it.response}"
-    failed.push(
-      entry(began.zero_pad(3), link, "\"blocked\": {blocked}", more: it.fields, response: response)
-        .replace("h2", protocol)
-    )
+    url = "https://{if id % 2 == 0 { "b" } else { "a" }}/lost{id}"
+    failed.push(it.of(Fetch { url, began, blocked: F64(blocked), protocol }))
     if blocked >= 500 {
       expected.push(("lost{id}", [began, began, began + blocked, 0]))
     }
@@ -492,8 +486,9 @@ test "no long wait for a response is lost, and none changes another download's r
 }
 
 test "a preflight goes with the script that made its request" {
-  expect read_load(to_table(preflight)).notes == []
-  expect outcome(preflight, []) == [4, 300, 911] and outcome(preflight, [1]) == [1, 50, 50]
+  load = load_of(preflight)
+  expect load.notes == []
+  expect outcome(load, []) == [4, 300, 911] and outcome(load, [1]) == [1, 50, 50]
 }
 
 // Chromium's export of a page whose tag.js hangs. Through monitor.js's wrapper, app.js fetches
@@ -506,7 +501,7 @@ test "a real export's fetches and preflights go with their script, and not with 
   names = load.recording.files.map(it => it.name)
   expect names == ["api", "tag.js", "monitor.js", "app.js", "cart", "a.js", "refused", "cart"]
   expect load.notes == ["tag.js got no response."]
-  expect outcome(third_parties, [2]) == [7, 1574, 1574]
+  expect outcome(load, [2]) == [7, 1574, 1574]
   expect estimate(load, [3]).downloads.map(it => it.file) == [0, 1, 2]
 }
 
@@ -516,44 +511,48 @@ data Call { role: Role, is_cart: Bool, began: Tick }
 type Calls = List<Call> where it.size <= 7
 
 // Each call has a script of its own, which has a redirect on the way if the call was redirected.
-fn entries_of(calls: [Call]) -> List<Text> {
-  var entries: List<Text> = [entry("000", "https://a/", `"wait": 5`)]
+fn fetches_of(calls: [Call]) -> List<Fetch> {
+  var fetches: List<Fetch> = [Fetch { url: "https://a/", wait: 5 }]
   for id, it in calls {
-    link = if it.is_cart { "https://b/cart" } else { "https://b/user" }
-    by_script = "\"_initiator\": \"https://a/{id}.js\","
-    entries.push(entry("010", "https://a/{id}.js", `"wait": 5`))
-    entries.push(match it.role {
-      :sent | :redirected =>
-        entry("10{it.began}", link, `"blocked": 20, "wait": 5`, more: by_script)
-      :canceled => entry("10{it.began}", link, "", more: by_script, response: `"status": 0,`)
-      :preflight => entry(
-        "10{it.began}",
-        link,
-        `"wait": 5`,
-        more: "\"_resourceType\": \"preflight\", \"_initiator\": \{\"url\": \"{link}\"},",
-        response: "\"_transferSize\": {1000 + id},",
-      )
+    url = if it.is_cart { "https://b/cart" } else { "https://b/user" }
+    (script, began) = ("https://a/{id}.js", 100 + Int(it.began))
+    fetches.push(Fetch { url: script, began: 10, wait: 5 })
+    fetches.push(match it.role {
+      :sent | :redirected => Fetch { url, began, blocked: 20, wait: 5, bare_initiator: script }
+      :canceled => Fetch { url, began, bare_initiator: script, status: 0 }
+      :preflight => Fetch {
+        url,
+        began,
+        wait: 5,
+        asked_by: url,
+        kind: "preflight",
+        transfer_size: 1000 + id,
+      }
     })
 
     if it.role == :redirected {
-      target = "\"redirectURL\": \"{link}\","
-      entries.push(
-        entry("090", "https://a/old{id}", `"wait": 9`, more: by_script, response: target)
-      )
+      old_url = "https://a/old{id}"
+      fetches.push(Fetch {
+        url: old_url,
+        began: 90,
+        wait: 9,
+        bare_initiator: script,
+        redirects_to: url,
+      })
     }
   }
 
-  entries
+  fetches
 }
 
 test "a preflight has the asker of the nearest request for its address, and changes no other's" (
   calls: Calls,
 ) {
-  rows = sheet.read_sheet(table_of(entries_of(calls))).entries
+  rows = sheet.read_sheet(table_of(fetches_of(calls))).entries
   requests =
     calls.map(it => if it.role == :preflight { Call { ..it, role: :canceled } } else { it })
   expect rows.filter(it => it.bytes == 0)
-    == sheet.read_sheet(table_of(entries_of(requests))).entries
+    == sheet.read_sheet(table_of(fetches_of(requests))).entries
 
   for id, it in calls {
     if it.role != :preflight { continue }
@@ -580,22 +579,23 @@ test "a preflight has the asker of the nearest request for its address, and chan
 }
 
 test "a style sheet blocks the paint, though it's found through a worker's copy of the page" {
-  recording = read_load(to_table(service_worker)).recording
-  expect recording.files.map(it => it.blocks_paint) == [true, false, true]
-  expect lazy.obstacle(recording, 2) == :blocker
-  expect outcome(service_worker, [])[1] == 1070 and outcome(service_worker, [2])[1] == 60
+  load = load_of(service_worker)
+  expect load.recording.files.map(it => it.blocks_paint) == [true, false, true]
+  expect lazy.obstacle(load.recording, 2) == :blocker
+  expect outcome(load, [])[1] == 1070 and outcome(load, [2])[1] == 60
 
-  low = service_worker.replace(`"stylesheet",`, `"stylesheet","_priority":"Low",`)
-  expect blockers(to_table(low)) == ["shop.example"] and outcome(low, [])[1] == 60
+  low = service_worker[..2] + [Fetch { ..service_worker[2], priority: "Low" }]
+  expect blockers(table_of(low)) == ["shop.example"] and outcome(load_of(low), [])[1] == 60
 }
 
 // Chromium's export of a second visit to a site whose service worker passes every request on.
 const through_worker: Str = embed "recorded/worker.har"
 
 test "a real export's script, style sheet and import block the paint, and its worker's copies don't" {
-  files = read_load(to_table(through_worker)).recording.files
+  load = read_load(to_table(through_worker))
+  files = load.recording.files
   expect files.filter(it => it.blocks_paint).map(it => it.name)
     == ["sw", "site.css", "a.js", "more.css"]
   expect files.filter(it => not it.blocks_paint).map(it => it.kind) == [:data, :data, :data, :data]
-  expect outcome(through_worker, [])[1] == 701
+  expect outcome(load, [])[1] == 701
 }

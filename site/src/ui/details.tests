@@ -1,5 +1,5 @@
 import test_tabs { BrowserTab, css, wait }
-import /site/src/examples { hung_script, preflight, service_worker, wrapped_fetch }
+import /site/src/har_files { har_of, hung_script, preflight, service_worker, wrapped_fetch }
 import ./steps { open_with, point_to, replace_with, small_site, times_of }
 
 with test_tabs
@@ -97,7 +97,7 @@ test "the page fits a phone" {
 }
 
 test "a request that got no response is drawn, and its note outlasts a reload" {
-  tab = open_with(hung_script)
+  tab = open_with(har_of(hung_script(3000)))
   expect times_of(tab, "[data-file='2'] .server") == [60, 3060]
   tab.reload()
   expect tab.texts(css(".notes li")) == ["tag.js got no response."]
@@ -105,16 +105,16 @@ test "a request that got no response is drawn, and its note outlasts a reload" {
 }
 
 test "the details of a HAR file's request give its asker, its preflight, and whether it blocks" {
-  tab = open_with(wrapped_fetch)
+  tab = open_with(har_of(wrapped_fetch))
   tab.click("Explain products.json")
   expect listed(tab, "Discovered through") == ["shop.example", "app.js"]
 
-  replace_with(tab, preflight)
+  replace_with(tab, har_of(preflight))
   for _ in 0..4 { tab.press("j") }
   expect tab.has_text(css(".inspector"), "It waited for its CORS preflight, which ended at 611 ms.")
   expect not tab.has_text(css(".inspector"), "fetchpriority")
 
-  replace_with(tab, service_worker)
+  replace_with(tab, har_of(service_worker))
   tab.click("Explain site.css")
   expect tab.texts(css(".not-lazy"))
     == ["It can't be loaded lazily, since it blocks the first paint."]

@@ -1,4 +1,5 @@
 import test_tabs { css, open_tab, role }
+import /site/src/har_files { Fetch, har_of }
 import ./steps { file_names, open_with, small_site }
 
 with test_tabs
@@ -72,11 +73,7 @@ test "a dropped file is opened, unless it isn't text" {
 }
 
 test "a HAR file is drawn, and only its table is kept" {
-  request = `"request": {"url": "https://a/b.js", "cookies": [{"value": "secret"}]}`
-  began = `"startedDateTime": "2027-01-08T10:00:00Z"`
-  tab = open_with(
-    `{"log": {"entries": [{` + "{request}, {began}" + `, "timings": {"receive": 40}}]}}`
-  )
+  tab = open_with(har_of([Fetch { url: "https://a/b.js", receive: 40, cookie: "secret" }]))
   expect file_names(tab) == ["b.js"]
   expect (tab.stored(:local, "table") else "").lines()[1..] == ["https://a/b.js,,0,0,0,0,0,40,,"]
 }

@@ -1,5 +1,6 @@
 import test_tabs { BrowserTab, css }
-import /site/src/examples { Fetch, deferred_script, har_of, held_picture, library_twice }
+import /site/src/examples { held_picture, library_twice }
+import /site/src/har_files { Fetch, deferred_script, har_of }
 import ./steps { open_with, replace_with, small_site, times_of }
 
 with test_tabs
