@@ -1,7 +1,9 @@
 // The HAR files that tests share. Every made-up one is a list of Fetch, which `har_of` writes out.
 import json
+import ./download { FileId }
 import ./har
 import ./load { Load, read_load }
+import ./timeline { estimate }
 
 // An entry of a HAR file. Whatever is none is left out of it. Times are in milliseconds.
 pub data Fetch {
@@ -46,6 +48,12 @@ pub fn har_of(fetches: [Fetch], paint: Int? = none) -> Text {
 
 pub fn table_of(fetches: [Fetch]) -> Text { har.to_table(har_of(fetches)) }
 pub fn load_of(fetches: [Fetch]) -> Load { read_load(table_of(fetches)) }
+
+// How many downloads are left, and when the page is painted and fully loaded.
+pub fn outcome(load: Load, struck: [FileId]) -> List<Int> {
+  left = estimate(load, struck)
+  [left.downloads.size, left.first_paint else panic("the page stays"), left.finish]
+}
 
 fn Fetch.written(self) -> Text {
   fraction = if @began % 1000 == 0 { "" } else { ".{(@began % 1000).zero_pad(3)}" }
@@ -165,3 +173,15 @@ pub const service_worker: List<Fetch> = [
   Fetch { url: shop, began: 2, wait: 50, kind: "fetch", asked_by: "{shop}sw.js" },
   Fetch { url: "{shop}site.css", began: 70, wait: 1000, kind: "stylesheet", asked_by: shop },
 ]
+
+// Chromium's own export of a small HTTP/1.1 site, less most headers and its server's address. The
+// first request is redirected to /en/#top. The page was painted at 368 ms, soon after app.js came.
+pub const real_export: Str = embed "recorded/chromium.har"
+
+// Chromium's export of a page whose tag.js hangs. Through monitor.js's wrapper, app.js fetches
+// a.js, and two addresses on another host. One of those preflights refuses, so its request is never
+// sent.
+pub const third_parties: Str = embed "recorded/third_parties.har"
+
+// Chromium's export of a second visit to a site whose service worker passes every request on.
+pub const through_worker: Str = embed "recorded/worker.har"
