@@ -1,6 +1,5 @@
 import ./har_files { preflight }
 import ./load { Load, read_load }
-import ./samples { Sample }
 import ./waits { earliest_discovery, waits_of }
 
 const table = """
@@ -39,14 +38,7 @@ test "each wait has its cause and its reason" {
   ]
 }
 
-test "a host that had room isn't blamed" {
-  expect story(6)[1]
-    == "queue 310-330: For 20 ms the host had room, so the browser itself was holding it back."
-  expect story(7) == [
-    "discovery 50-320: The table doesn't show what asked for it at 320 ms.",
-    "queue 320-400: For 10 ms the host had room, so the browser itself was holding it back. Then shop was at its limit of 2 connections for 70 ms, until b.png finished.",
-  ]
-}
+expect chain_to(read_load(table).recording, 6) == [0, 1, 4, 6]
 
 test "a time of discovery that was inferred isn't stated as a fact" {
   recording = read_load("url,asked by,start,end\na,,0,10\nb,a,30,40").recording
@@ -54,16 +46,19 @@ test "a time of discovery that was inferred isn't stated as a fact" {
     .ends_with("seems to have asked for it 20 ms later.")
 }
 
-expect chain_to(read_load(table).recording, 6) == [0, 1, 4, 6]
-
-test "the samples read with nothing odd in them" {
-  for sample in Sample.all { expect read_load(sample.text).notes.is_empty() }
-}
-
 test "a page that came by a redirect isn't told to preload itself" {
   recording = read_load("url,asked by,start,end\n/,,0,9\na.html,/,10,20\nb,a.html,30,40").recording
   expect explain(recording, 1, :discovery).advice.ends_with("so that there's no redirect.")
   expect explain(recording, 2, :discovery).advice.ends_with("nearer the top of the page.")
+}
+
+test "a host that had room isn't blamed" {
+  expect story(6)[1]
+    == "queue 310-330: For 20 ms the host had room, so the browser itself was holding it back."
+  expect story(7) == [
+    "discovery 50-320: The table doesn't show what asked for it at 320 ms.",
+    "queue 320-400: For 10 ms the host had room, so the browser itself was holding it back. Then shop was at its limit of 2 connections for 70 ms, until b.png finished.",
+  ]
 }
 
 test "a queue moves up through handovers of 20 ms, and a longer gap is the browser's" {
@@ -87,50 +82,6 @@ test "a queue moves up through handovers of 20 ms, and a longer gap is the brows
     == [[0, 100], [100, 492], moved]
 }
 
-test "a redirect to https leads to another host, whose setup is its first" {
-  recording = read_load("""
-    url,asked by,start,setup,end,protocol
-    http://shop.example/,,0,40,100,http/1.1
-    https://shop.example/en,http://shop.example/,100,120,400,h2
-    //shop.example/app.js,https://shop.example/en,400,0,500,h2
-    """).recording
-  expect recording.hosts.map(it => "{it.name} {it.limit}")
-    == ["http://shop.example 6", "shop.example 100"]
-  expect recording.downloads.map(it => it.host) == [0, 1, 1]
-
-  explanation = explain(recording, 1, :setup)
-  expect explanation.reason.starts_with("It's the first download from shop.example,")
-  expect recording.downloads[1].setup() == 120 and not explanation.advice.contains("crossorigin")
-}
-
-test "a lazy file's fate says if it would have come after the paint anyway, or there's no paint" {
-  load = read_load("url,start,end\n/,0,100\na.png,500,600\nfirst paint,200")
-  lazy: List<Fix> = [:lazy(1)]
-  (struck, put_off) = each(
-    (
-      List<FileId>(),
-      "It was put off until the first paint, at 200 ms, though it isn't needed until 500 ms anyway.",
-    ),
-    ([FileId(0)].list(), "Without the page, there's no paint to put it off until."),
-  )
-  expect explain_fate(
-    load.recording,
-    1,
-    struck,
-    timeline.estimate(load, struck, fixes: lazy),
-    fixes: lazy,
-  ) == "{put_off} In the estimate it arrives at 600 ms (no change)."
-}
-
-test "a request that waited for its preflight isn't told to raise its fetchpriority" {
-  recording = har_files.load_of(preflight).recording
-  expect recording.downloads[3].start == 611
-  expect explain(recording, 3, :queue) == Explanation {
-    reason: "It waited for its CORS preflight, which ended at 611 ms.",
-    advice: "Serve it from the page's own origin, or let the preflight be cached with Access-Control-Max-Age.",
-  }
-}
-
 type Tick = u8 where it <= 6
 data Call { is_preflight: Bool, is_cart: Bool, found: Tick, held: Tick, setup: Tick }
 type Calls = List<Call> where 1 <= it.size <= 6
@@ -147,6 +98,37 @@ fn load_of(calls: [Call], limit: Int) -> Load {
   }
 
   read_load(text)
+}
+
+test "a host with no name has a capital at the start of a sentence" {
+  recording = read_load("""
+    url,asked by,found,start,end,limit
+    /,,0,0,100,1
+    a.jpg,/,100,100,500
+    b.jpg,/,100,500,900
+    """).recording
+  expect explain(recording, 2, :queue).reason
+    == "This site was at its limit of 1 connection for 400 ms, until a.jpg finished."
+}
+
+test "a host with no name has a capital just where it begins a sentence" (calls: Calls) {
+  load = load_of(calls, 1)
+  said = load.recording.downloads.flat_map(it => waits_of(it, 0).map(wait => {
+    explanation = explain(load.recording, it.file, wait.cause)
+    "{explanation.reason} {explanation.advice}"
+  }))
+
+  text = ". {(load.notes + said).join(" ")}"
+  expect not text.contains(". this site") and not text.replace(". This", "").contains("This site")
+}
+
+test "a request that waited for its preflight isn't told to raise its fetchpriority" {
+  recording = har_files.load_of(preflight).recording
+  expect recording.downloads[3].start == 611
+  expect explain(recording, 3, :queue) == Explanation {
+    reason: "It waited for its CORS preflight, which ended at 611 ms.",
+    advice: "Serve it from the page's own origin, or let the preflight be cached with Access-Control-Max-Age.",
+  }
 }
 
 test "a request's waits name its preflight, and not fetchpriority, just if that ran during them" (
@@ -170,6 +152,22 @@ test "a request's waits name its preflight, and not fetchpriority, just if that 
     expect words.count(said => said.reason.contains("preflight")) == Int(has_waited)
     expect not (has_waited and words.any(said => said.advice.contains("fetchpriority")))
   }
+}
+
+test "a redirect to https leads to another host, whose setup is its first" {
+  recording = read_load("""
+    url,asked by,start,setup,end,protocol
+    http://shop.example/,,0,40,100,http/1.1
+    https://shop.example/en,http://shop.example/,100,120,400,h2
+    //shop.example/app.js,https://shop.example/en,400,0,500,h2
+    """).recording
+  expect recording.hosts.map(it => "{it.name} {it.limit}")
+    == ["http://shop.example 6", "shop.example 100"]
+  expect recording.downloads.map(it => it.host) == [0, 1, 1]
+
+  explanation = explain(recording, 1, :setup)
+  expect explanation.reason.starts_with("It's the first download from shop.example,")
+  expect recording.downloads[1].setup() == 120 and not explanation.advice.contains("crossorigin")
 }
 
 test "a page that came by a redirect isn't told to preconnect to its own host" {
@@ -212,24 +210,21 @@ test "a preconnect is advised just where the page could send one in time" (hops:
   }
 }
 
-test "a host with no name has a capital at the start of a sentence" {
-  recording = read_load("""
-    url,asked by,found,start,end,limit
-    /,,0,0,100,1
-    a.jpg,/,100,100,500
-    b.jpg,/,100,500,900
-    """).recording
-  expect explain(recording, 2, :queue).reason
-    == "This site was at its limit of 1 connection for 400 ms, until a.jpg finished."
-}
-
-test "a host with no name has a capital just where it begins a sentence" (calls: Calls) {
-  load = load_of(calls, 1)
-  said = load.recording.downloads.flat_map(it => waits_of(it, 0).map(wait => {
-    explanation = explain(load.recording, it.file, wait.cause)
-    "{explanation.reason} {explanation.advice}"
-  }))
-
-  text = ". {(load.notes + said).join(" ")}"
-  expect not text.contains(". this site") and not text.replace(". This", "").contains("This site")
+test "a lazy file's fate says if it would have come after the paint anyway, or there's no paint" {
+  load = read_load("url,start,end\n/,0,100\na.png,500,600\nfirst paint,200")
+  lazy: List<Fix> = [:lazy(1)]
+  (struck, put_off) = each(
+    (
+      List<FileId>(),
+      "It was put off until the first paint, at 200 ms, though it isn't needed until 500 ms anyway.",
+    ),
+    ([FileId(0)].list(), "Without the page, there's no paint to put it off until."),
+  )
+  expect explain_fate(
+    load.recording,
+    1,
+    struck,
+    timeline.estimate(load, struck, fixes: lazy),
+    fixes: lazy,
+  ) == "{put_off} In the estimate it arrives at 600 ms (no change)."
 }

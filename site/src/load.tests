@@ -1,4 +1,5 @@
 import ./examples { Sketch, sketched }
+import ./samples { Sample }
 
 fn names(load: Load, is_wanted: fn(Resource) -> Bool) -> List<Text> {
   load.recording.files.filter(is_wanted).map(file => file.name)
@@ -234,4 +235,8 @@ test "a worker's copies neither block the paint nor change which other files do"
 test "a script isn't guessed to block the paint for an asker that it wasn't discovered through" {
   load = read_load("url,asked by,start,end\n/,,0,900\na.js,/,50,100\nb.js,a.js + /,100,200")
   expect names(load, it => it.blocks_paint) == ["/", "a.js"]
+}
+
+test "the samples read with nothing odd in them" {
+  for sample in Sample.all { expect read_load(sample.text).notes.is_empty() }
 }

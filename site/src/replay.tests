@@ -136,7 +136,7 @@ test "any mix of fixes and strikes agrees with a browser that's stepped by the m
 data Putting { choice: Choice, role: u8 }
 type Puttings = List<Putting> where it.size <= 8
 
-test "so does any mix with lazy files, which never start before the paint" (
+test "a mix with lazy files agrees with the stepped browser, and none starts before the paint" (
   drawn: Puttings,
   paint: u8?,
 ) {
