@@ -1,5 +1,5 @@
 import test_tabs { css, open_tab, wait }
-import ./ui/steps { file_names, open_with, replace_with }
+import ./ui/steps { figures, file_names, open_with, replace_with }
 
 test "the page opens on a sample, with its waits labeled" with test_tabs {
   tab = open_tab("/")
@@ -26,7 +26,7 @@ test "a long load is estimated, and scrolls to the file that's chosen" with test
   set_time_limit(120s)
   tab = open_with(long_queue(601))
   tab.click("Strike out 0.png")
-  expect tab.texts(css(".figure"))[1] == "Fully loaded 50 ms sooner 5,150 ms → 5,100 ms"
+  expect figures(tab)[1] == "Fully loaded 50 ms sooner 5,150 ms → 5,100 ms"
 
   tab.click(css(".explained button", text: "600.png"))
   wait(100ms)

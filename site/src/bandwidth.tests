@@ -22,6 +22,12 @@ test "the line is busy near its usual rate, which a spike doesn't move" {
   expect time_freed(recording, [0, 1, 3, 5])[3] == 0
 }
 
+test "the line is busy from exactly 70% of its usual rate" {
+  (size, freed) = each(("35000", 50), ("34999", 0))
+  recording = read_load(stages.replace("40 kB", size)).recording
+  expect time_freed(recording, [0, 1, 3, 5])[1] == freed
+}
+
 // Coarse times make transfers that only touch as common as those that overlap.
 type Ticks = u8 where it <= 6
 
@@ -89,22 +95,41 @@ fn steady_recording(transfers: [Steady]) -> Recording {
   assemble(Sheet { entries }).recording
 }
 
-test "the usual rate and the gains agree with a count of each millisecond" (drawn: Steadies) {
-  transfers = drawn.sorted_by(it => it.from)
-  recording = steady_recording(transfers)
-
+fn counted_usual_rate(transfers: [Steady]) -> Int {
   rates = List.filled_by(130, moment => steady_rate(transfers, moment))
-  usual = rates.filter(rate => 2 * rates.filter(it => it <= rate).sum() >= rates.sum()).min() else 0
-  expect usual_rate(flows(recording.files, recording.downloads)) == F64(usual)
+  rates.filter(rate => 2 * rates.filter(it => it <= rate).sum() >= rates.sum()).min() else 0
+}
 
-  kept = recording.downloads.map(it => it.file).filter(id => transfers[id].is_kept)
-  freed = time_freed(recording, kept)
-  removed = transfers.filter(it => not it.is_kept)
+// Compares what each kept file saves with a count of each millisecond. A transfer at a whole rate
+// loses a millisecond for each `rate` bytes that it sheds, so `shed` is in milliseconds.
+fn check_savings(
+  transfers: [Steady],
+  kept: [FileId],
+  shed: [u8] = [],
+  lazy: [FileId] = [],
+  painted: Ms = 0,
+) {
+  recording = steady_recording(transfers)
+  var cuts = List.filled(transfers.size, 0), all = lazy.map(id => Fix.lazy(id))
+  for id, it in recording.downloads {
+    if transfers[id].rate > 0 { cuts[id] = Int(shed.get(id) else 0) % it.transfer() }
+    if cuts[id] > 0 {
+      all.push(:shrink(id, (it.transfer() - cuts[id]) * transfers[id].rate))
+    }
+  }
+
+  usual = counted_usual_rate(transfers)
+  freed = time_freed(recording, kept, fixes: all, paint: painted)
   for id in kept {
-    var due = 0.0
-    for moment in recording.downloads[id].start..recording.downloads[id].end {
-      if transfers[id].rate > 0 and 100 * rates[moment] >= 70 * usual {
-        due += F64(steady_rate(removed, moment)) / F64(rates[moment])
+    var due = F64(cuts[id])
+    for moment in recording.downloads[id].start..recording.downloads[id].end - cuts[id] {
+      rate = steady_rate(transfers, moment)
+      if lazy.has(id) or transfers[id].rate == 0 or 100 * rate < 70 * usual { continue }
+      for other, it in recording.downloads {
+        is_gone = not kept.has(other)
+          or moment >= it.end - cuts[other]
+          or (lazy.has(other) and moment < painted)
+        if is_gone and it.start <= moment < it.end { due += F64(transfers[other].rate) / F64(rate) }
       }
     }
 
@@ -113,38 +138,24 @@ test "the usual rate and the gains agree with a count of each millisecond" (draw
   }
 }
 
-// A transfer of `length` ms at a whole rate loses a millisecond for each `rate` bytes that it
-// sheds.
+fn kept_of(transfers: [Steady]) -> List<FileId> {
+  List.filled_by(transfers.size, id => FileId(id)).filter(id => transfers[id].is_kept)
+}
+
+test "the usual rate and the gains agree with a count of each millisecond" (drawn: Steadies) {
+  transfers = drawn.sorted_by(it => it.from)
+  recording = steady_recording(transfers)
+  expect usual_rate(flows(recording.files, recording.downloads))
+    == F64(counted_usual_rate(transfers))
+  check_savings(transfers, kept_of(transfers))
+}
+
 test "the cuts and their gains agree with a count of each millisecond" (
   drawn: Steadies,
   shed: [u8],
 ) {
   transfers = drawn.sorted_by(it => it.from)
-  recording = steady_recording(transfers)
-  kept = recording.downloads.map(it => it.file).filter(id => transfers[id].is_kept)
-  var cuts = List.filled(transfers.size, 0), shrinks = List<Fix>()
-  for id, it in recording.downloads {
-    if transfers[id].rate > 0 { cuts[id] = Int(shed.get(id) else 0) % it.transfer() }
-    if cuts[id] > 0 {
-      shrinks.push(:shrink(id, (it.transfer() - cuts[id]) * transfers[id].rate))
-    }
-  }
-
-  usual = usual_rate(flows(recording.files, recording.downloads))
-  freed = time_freed(recording, kept, fixes: shrinks)
-  for id in kept {
-    var due = F64(cuts[id])
-    for moment in recording.downloads[id].start..recording.downloads[id].end - cuts[id] {
-      rate = F64(steady_rate(transfers, moment))
-      if transfers[id].rate == 0 or 100.0 * rate < 70.0 * usual { continue }
-      for other, it in recording.downloads {
-        is_gone = not kept.has(other) or moment >= it.end - cuts[other]
-        if is_gone and it.start <= moment < it.end { due += F64(transfers[other].rate) / rate }
-      }
-    }
-
-    expect (F64(freed[id]) - due).abs() <= 0.500001
-  }
+  check_savings(transfers, kept_of(transfers), shed: shed)
 }
 
 test "what lazy files free, shrunk or not, agrees with a count of each millisecond" (
@@ -157,38 +168,7 @@ test "what lazy files free, shrunk or not, agrees with a count of each milliseco
   recording = steady_recording(transfers)
   kept = recording.downloads.map(it => it.file).filter(id => id == 0 or transfers[id].is_kept)
   lazy = kept.filter(id => (is_lazy.get(id) else true) and Fix.lazy(id).suits(recording))
-  var cuts = List.filled(transfers.size, 0), all = lazy.map(id => Fix.lazy(id))
-  for id, it in recording.downloads {
-    if transfers[id].rate > 0 { cuts[id] = Int(shed.get(id) else 0) % it.transfer() }
-    if cuts[id] > 0 {
-      all.push(:shrink(id, (it.transfer() - cuts[id]) * transfers[id].rate))
-    }
-  }
-
-  usual = usual_rate(flows(recording.files, recording.downloads))
-  painted = Int(paint) / 2
-  freed = time_freed(recording, kept, fixes: all, paint: painted)
-  for id in kept {
-    var due = F64(cuts[id])
-    for moment in recording.downloads[id].start..recording.downloads[id].end - cuts[id] {
-      rate = F64(steady_rate(transfers, moment))
-      if lazy.has(id) or transfers[id].rate == 0 or 100.0 * rate < 70.0 * usual { continue }
-      for other, it in recording.downloads {
-        is_gone = not kept.has(other)
-          or moment >= it.end - cuts[other]
-          or (lazy.has(other) and moment < painted)
-        if is_gone and it.start <= moment < it.end { due += F64(transfers[other].rate) / rate }
-      }
-    }
-
-    expect (F64(freed[id]) - due).abs() <= 0.500001
-  }
-}
-
-test "the line is busy from exactly 70% of its usual rate" {
-  (size, freed) = each(("35000", 50), ("34999", 0))
-  recording = read_load(stages.replace("40 kB", size)).recording
-  expect time_freed(recording, [0, 1, 3, 5])[1] == freed
+  check_savings(transfers, kept, shed: shed, lazy: lazy, painted: paint / 2)
 }
 
 test "a download with no size gains nothing, though it has a first byte" {

@@ -1,10 +1,10 @@
 import test_tabs { BrowserTab, css, wait }
 import /site/src/har_files { har_of, hung_script, preflight, service_worker, wrapped_fetch }
-import ./steps { open_with, point_to, replace_with, small_site, times_of }
+import ./steps { figures, open_with, point_to, replace_with, small_site, times_of }
 
 with test_tabs
 
-fn listed(tab: BrowserTab, title: Str) -> List<Text> {
+fn files_under(tab: BrowserTab, title: Str) -> List<Text> {
   tab.texts(css("[aria-label='{title}'] button"))
 }
 
@@ -12,18 +12,18 @@ fn heading(tab: BrowserTab) -> Text { tab.texts(css(".inspector h2"))[0] }
 
 test "the overview has the paint's chain and the longest waits, and leads to their files" {
   tab = open_with(small_site)
-  expect listed(tab, "The first paint waited for this chain") == ["shop", "site.css"]
+  expect files_under(tab, "The first paint waited for this chain") == ["shop", "site.css"]
   expect tab.texts(css(".explained")) == [
     "Late discovery 750 ms late.js",
     "Waiting for a free connection 350 ms site.css",
     "Connection setup 100 ms lib.js",
   ]
   tab.click(css(".explained button", text: "lib.js"))
-  expect listed(tab, "Discovered through") == ["shop", "app.js"]
-    and listed(tab, "Also asked for by") == ["late.js"]
+  expect files_under(tab, "Discovered through") == ["shop", "app.js"]
+    and files_under(tab, "Also asked for by") == ["late.js"]
   expect tab.count(css(".connector")) == 2 and times_of(tab, ".connector:last-child")[1] == 600
   tab.click(css(".chain button", text: "app.js"))
-  expect listed(tab, "Asks for") == ["lib.js", "ad.png"]
+  expect files_under(tab, "Asks for") == ["lib.js", "ad.png"]
 }
 
 test "a click on a row explains its waits" {
@@ -101,13 +101,13 @@ test "a request that got no response is drawn, and its note outlasts a reload" {
   expect times_of(tab, "[data-file='2'] .server") == [60, 3060]
   tab.reload()
   expect tab.texts(css(".notes li")) == ["tag.js got no response."]
-  expect tab.texts(css(".figure"))[0] == "First paint (guessed) 3,060 ms"
+  expect figures(tab)[0] == "First paint (guessed) 3,060 ms"
 }
 
 test "the details of a HAR file's request give its asker, its preflight, and whether it blocks" {
   tab = open_with(har_of(wrapped_fetch))
   tab.click("Explain products.json")
-  expect listed(tab, "Discovered through") == ["shop.example", "app.js"]
+  expect files_under(tab, "Discovered through") == ["shop.example", "app.js"]
 
   replace_with(tab, har_of(preflight))
   for _ in 0..4 { tab.press("j") }

@@ -3,12 +3,11 @@ import /site/src/examples {
   chat_widget, heavy_pair, heavy_three, held_picture, late_font, photo_first, script_chain,
   three_hosts,
 }
-import ./steps { open_with, replace_with, times_of }
+import ./steps { figures, open_with, replace_with, times_of }
 
 with test_tabs
 
-fn figures(tab: BrowserTab) -> List<Text> { tab.texts(css(".figure")) }
-fn listed(tab: BrowserTab) -> List<Text> { tab.texts(css(".struck-files > *")) }
+fn changes(tab: BrowserTab) -> List<Text> { tab.texts(css(".struck-files > *")) }
 fn offered(tab: BrowserTab) -> List<Text> { tab.texts(css(".fixes button")) }
 fn marked(tab: BrowserTab) -> List<Text> { tab.texts(css(".file:has(.fix-mark) .name")) }
 
@@ -43,7 +42,7 @@ test "preloads are drawn, called a best case, and undone one at a time" {
     "Fully loaded 190 ms sooner 700 ms → 510 ms",
     "Downloads no change 4 → 4",
   ]
-  expect listed(tab) == ["Best case with", "view.js preloaded"] and marked(tab) == ["view.js"]
+  expect changes(tab) == ["Best case with", "view.js preloaded"] and marked(tab) == ["view.js"]
   expect tab.is_visible("Estimate (best case)")
 
   preload(tab, "data.json")
@@ -63,7 +62,7 @@ test "a fix whose file is gone stays listed, and works again when that's put bac
   tab.click("Strike out main.js")
   expect tab.texts(css(".file:not(.removed) .name")) == ["/"]
   expect figures(tab)[0] == "First paint 600 ms sooner 750 ms → 150 ms"
-  expect listed(tab)
+  expect changes(tab)
     == ["Best case without", "main.js", "and with", "view.js preloaded (gone)", "Undo all"]
 
   tab.click("Put back main.js")
@@ -93,7 +92,7 @@ test "a preconnect is offered for each host but the page's, and shows on all of 
   tab.click("Preconnect to cdn.example")
   expect estimated(tab, 1) == [160, 340] and estimated(tab, 2) == [200, 440]
   expect figures(tab)[1] == "Fully loaded 60 ms sooner 800 ms → 740 ms"
-  expect listed(tab) == ["Estimated with", "cdn.example preconnected"]
+  expect changes(tab) == ["Estimated with", "cdn.example preconnected"]
   expect marked(tab) == ["a.js", "b.js"]
 
   tab.click("Numbers")
@@ -118,7 +117,7 @@ test "a shrunk file is drawn at its new size, with other shrinks and with strike
   tab.click("Explain hero.jpg")
   shrink(tab, "300 kB")
   shrink(tab, "200 kB")
-  expect listed(tab) == ["Estimated with", "hero.jpg shrunk to 200 kB"]
+  expect changes(tab) == ["Estimated with", "hero.jpg shrunk to 200 kB"]
     and marked(tab) == ["hero.jpg"]
   expect estimated(tab, 1) == [100, 600] and estimated(tab, 2) == [100, 900]
   expect figures(tab)[2..] == ["Size 300 kB less 1.01 MB → 710 kB", "Downloads no change 3 → 3"]
@@ -137,7 +136,7 @@ test "a size that's refused gets its reason, and changes nothing" {
   tab = open_with(heavy_pair)
   tab.click("Explain hero.jpg")
   shrink(tab, "200 kB")
-  before = (figures(tab), listed(tab))
+  before = (figures(tab), changes(tab))
   for (size, reason) in [
     ("0", "The size has to be above 0. To do without the file, strike it out."),
     ("500 kB", "The size has to be below the recorded 500,000 B."),
@@ -146,7 +145,7 @@ test "a size that's refused gets its reason, and changes nothing" {
   ] {
     shrink(tab, size)
     expect tab.texts(css(".shrink [role=alert]")) == [reason]
-      and (figures(tab), listed(tab)) == before
+      and (figures(tab), changes(tab)) == before
   }
 }
 
@@ -183,7 +182,7 @@ test "a lazy file is drawn from the paint, explained, and called a best case" {
   expect [1, 2, 3].map(row => estimated(tab, row)) == [[410, 1030], [90, 390], [200, 300]]
   expect figures(tab)[..2]
     == ["First paint 210 ms sooner 620 ms → 410 ms", "Fully loaded 330 ms later 700 ms → 1,030 ms"]
-  expect listed(tab) == ["Best case with", "photo.jpg loaded lazily"]
+  expect changes(tab) == ["Best case with", "photo.jpg loaded lazily"]
     and marked(tab) == ["photo.jpg"]
   expect tab.is_visible("Estimate (best case)")
   expect tab.texts(css(".fate")) == [
@@ -193,7 +192,7 @@ test "a lazy file is drawn from the paint, explained, and called a best case" {
   tab.click("Strike out app.js")
   expect estimated(tab, 1) == [220, 840] and tab.has_text(css(".fate"), "paint, at 220 ms.")
   tab.click("Strike out /")
-  expect listed(tab).has("photo.jpg loaded lazily (gone)")
+  expect changes(tab).has("photo.jpg loaded lazily (gone)")
 
   replace_with(tab, "url,start,end\na,0,10")
   expect figures(tab)[2] == "Downloads 1" and tab.count(css(".fix-mark, .fix")) == 0
@@ -205,13 +204,13 @@ test "preloading a file and loading it lazily each take the other off" {
   tab.click("Strike out app.js")
   tab.click("Put back app.js")
   tab.click("Preload")
-  expect listed(tab) == ["Best case with", "photo.jpg preloaded"]
+  expect changes(tab) == ["Best case with", "photo.jpg preloaded"]
   expect estimated(tab, 1) == [60, 680]
     and figures(tab)[0] == "First paint no change 620 ms → 620 ms"
 
   preload(tab, "site.css")
   load_lazily(tab, "photo.jpg")
-  expect listed(tab)
+  expect changes(tab)
     == ["Best case with", "site.css preloaded", "photo.jpg loaded lazily", "Undo all"]
 }
 
@@ -285,7 +284,7 @@ test "the summary says that a lazy file may make Fully loaded too late, and a pr
   expect figures(tab)[1] == "Fully loaded 920 ms later 1,200 ms → 2,120 ms"
   expect tab.has_text(css(".summary"), may_be_sooner)
   tab.click("Preload")
-  expect listed(tab) == ["Best case with", "hero.jpg preloaded"]
+  expect changes(tab) == ["Best case with", "hero.jpg preloaded"]
   expect not tab.has_text(css(".summary"), may_be_sooner)
 }
 
@@ -297,6 +296,6 @@ test "whatever else changes, that's said just while a lazy file is listed" {
     "Load lazily", "Undo all",
   ] {
     tab.click(label)
-    expect tab.is_visible(may_be_sooner) == listed(tab).any(it => it.contains("loaded lazily"))
+    expect tab.is_visible(may_be_sooner) == changes(tab).any(it => it.contains("loaded lazily"))
   }
 }

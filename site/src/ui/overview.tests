@@ -1,5 +1,5 @@
 import test_tabs { css, open_tab, wait }
-import ./steps { open_with, replace_with }
+import ./steps { figures, open_with, replace_with }
 
 // Each file has a host of its own and no bytes, so only the chains decide what's gained.
 const chains = """
@@ -41,7 +41,7 @@ test "fixes are suggested above the strikes, and a press applies one" with test_
   expect tab.texts(css(".suggested-fix span:first-of-type .change"))
     == ["311 ms sooner", "249 ms sooner", "160 ms sooner"]
   tab.click("Preload session.json")
-  expect tab.texts(css(".figure"))[0] == "First paint 311 ms sooner 2,123 ms → 1,812 ms"
+  expect figures(tab)[0] == "First paint 311 ms sooner 2,123 ms → 1,812 ms"
 
   tab.paste(css("h1"), "url,start,end\na,0,9")
   wait(1s)

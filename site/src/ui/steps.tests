@@ -28,6 +28,7 @@ pub fn replace_with(tab: BrowserTab, table: Str) {
 }
 
 pub fn file_names(tab: BrowserTab) -> List<Text> { tab.texts(css(".file .name")) }
+pub fn figures(tab: BrowserTab) -> List<Text> { tab.texts(css(".figure")) }
 
 // The ruler's first tick, where that is on the screen, and how many pixels a millisecond takes.
 fn scale(tab: BrowserTab) -> (F64, F64, F64) {

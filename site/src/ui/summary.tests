@@ -1,11 +1,9 @@
-import test_tabs { BrowserTab, css }
+import test_tabs { css }
 import /site/src/examples { held_picture, library_twice }
 import /site/src/har_files { Fetch, deferred_script, har_of }
-import ./steps { open_with, replace_with, small_site, times_of }
+import ./steps { figures, open_with, replace_with, small_site, times_of }
 
 with test_tabs
-
-fn figures(tab: BrowserTab) -> List<Text> { tab.texts(css(".figure")) }
 
 const as_recorded: List<Text> = [
   "First paint 750 ms",
