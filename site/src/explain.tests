@@ -52,6 +52,27 @@ test "a page that came by a redirect isn't told to preload itself" {
   expect explain(recording, 2, :discovery).advice.ends_with("nearer the top of the page.")
 }
 
+const few_streams = """
+  url,asked by,found,start,setup,end,protocol,limit
+  //shop/,,0,0,0,100
+  //cdn/a.js,shop,100,100,50,300,h2,2
+  //cdn/b.js,shop,100,100,50,400,h2
+  //cdn/c.js,shop,100,300,0,500,h2
+  //cdn/d.woff2,a.js,600,600,50,700,h2
+  """
+
+test "a file that's found through a script is told to be preloaded" {
+  expect explain(read_load(few_streams).recording, 4, :discovery).advice
+    == "If it matters, preload it from the page, so that it needn't wait for a.js."
+}
+
+test "a queue on a shared connection is put down to its streams" {
+  expect explain(read_load(few_streams).recording, 3, :queue) == Explanation {
+    reason: "cdn was at its limit of 2 streams for 200 ms, until a.js finished.",
+    advice: "Ask this host for fewer files at once.",
+  }
+}
+
 test "a host that had room isn't blamed" {
   expect story(6)[1]
     == "queue 310-330: For 20 ms the host had room, so the browser itself was holding it back."
@@ -131,6 +152,32 @@ test "a request that waited for its preflight isn't told to raise its fetchprior
   }
 }
 
+test "a request that waited for its preflight and for a setup is told of both" {
+  recording = read_load("""
+    url,asked by,found,start,setup,end,type
+    //shop/,,0,0,0,100
+    //api/cart,shop,100,100,50,200,preflight
+    //api/cart,shop,100,100,120,400,fetch
+    """).recording
+  expect explain(recording, 2, :setup) == Explanation {
+    reason: "It waited for its CORS preflight, which ended at 200 ms. The browser opened another connection to api for it.",
+    advice: "Over HTTP/2, this host's files would share one connection.",
+  }
+}
+
+test "a request that waited for its preflight and for a full host is told of both" {
+  recording = read_load("""
+    url,asked by,found,start,end,type,limit
+    //shop/,,0,0,100
+    //api/cart,shop,100,100,300,preflight,1
+    //api/cart,shop,100,300,400,fetch
+    """).recording
+  expect explain(recording, 2, :queue) == Explanation {
+    reason: "It waited for its CORS preflight, which ended at 300 ms. api was at its limit of 1 connection for 200 ms, until cart finished.",
+    advice: "Serve this host over HTTP/2, or load the files ahead of it lazily.",
+  }
+}
+
 test "a request's waits name its preflight, and not fetchpriority, just if that ran during them" (
   calls: Calls,
 ) {
@@ -151,6 +198,13 @@ test "a request's waits name its preflight, and not fetchpriority, just if that 
     words = waits_of(recording.downloads[id], 0).map(wait => explain(recording, id, wait.cause))
     expect words.count(said => said.reason.contains("preflight")) == Int(has_waited)
     expect not (has_waited and words.any(said => said.advice.contains("fetchpriority")))
+  }
+}
+
+test "a second connection to a host that shares one is put down to crossorigin" {
+  expect explain(read_load(few_streams).recording, 4, :setup) == Explanation {
+    reason: "The browser opened another connection to cdn for it.",
+    advice: "Check whether a crossorigin setting keeps it off the first connection.",
   }
 }
 

@@ -65,6 +65,24 @@ test "a script that wraps fetch doesn't ask for another script's request" {
   expect outcome(load, [2]) == [2, 200, 200]
 }
 
+test "an initiator's own address wins over its stack" {
+  shop = "http://shop.example/"
+  load = load_of([
+    Fetch { url: shop, wait: 50 },
+    Fetch { url: "{shop}a.js", began: 60, wait: 100, asked_by: shop },
+    Fetch { url: "{shop}b.js", began: 70, wait: 100, asked_by: shop },
+    Fetch {
+      url: "{shop}c.json",
+      began: 200,
+      wait: 100,
+      asked_by: "{shop}a.js",
+      stack: [["{shop}b.js"]],
+    },
+  ])
+  expect outcome(load, [2]) == [3, 160, 300]
+  expect outcome(load, [1]) == [2, 170, 170]
+}
+
 test "of scripts that began together, the asker is the later in the file, wherever its frame is" {
   (monitor, app) = (wrapped_fetch[1].url, wrapped_fetch[2].url)
   (frames, asker) = each(

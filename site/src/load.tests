@@ -36,6 +36,21 @@ test "an asker that's unknown, unclear or too late gets a note" {
   ]
 }
 
+test "only a yes under no response gets a note, and other words there aren't refused" {
+  table = """
+    url,asked by,start,end,no response
+    /,,0,100
+    a.js,/,100,900,Y
+    b.js,/,100,200,maybe
+    c.js,/,100,200,no
+    """
+  expect read_load(table).notes == ["a.js got no response."]
+  expect read_load(table.replace("no response", "blocking")) fails Problem {
+    line: some(4),
+    message: "“maybe” under “blocking” should be yes or no.",
+  }
+}
+
 test "a file that started before its asker's first byte still depends on it" {
   load = read_load("url,asked by,start,setup,first byte,end\n/,,0,60,80,100\na.css,/,50,0,90,95")
   expect load.recording.files[1].askers == [0] and load.recording.downloads[0].first_byte == 50

@@ -1,7 +1,7 @@
 test "every column is read" {
   sheet = read_sheet("""
-    url,asked by,size,found,start,setup,first byte,end,type,blocking,protocol,limit,browser priority
-    /a,/ + b c.js,4 kB,10,20,30,60,1.5 s,Script,Yes,h2,9,Low
+    url,asked by,size,found,start,setup,first byte,end,type,blocking,protocol,limit,browser priority,no response
+    /a,/ + b c.js,4 kB,10,20,30,60,1.5 s,Script,Yes,h2,9,Low,yes
     First paint,700
     """)
   expect sheet.first_paint == 700
@@ -18,6 +18,7 @@ test "every column is read" {
       kind: :script,
       blocks_paint: true,
       is_low_priority: true,
+      is_unanswered: true,
       is_multiplexed: true,
       limit: 9,
     },

@@ -1,5 +1,5 @@
 import test_tabs { BrowserTab, css }
-import ./steps { open_with, point_to, replace_with, small_site, times_of }
+import ./steps { figures, open_with, point_to, replace_with, small_site, times_of }
 
 with test_tabs
 
@@ -25,6 +25,20 @@ test "a drag either way snaps to its row's edges and to the first paint" {
   expect times_of(tab, "#tracks") == [540, 760] and times_of(tab, "#strip .measured") == [550, 750]
   tab.click("Clear the measurement")
   expect readout(tab) == hint and tab.count(css(".measured")) == 0
+}
+
+test "a drag snaps to the estimated paint too" {
+  tab = open_with("""
+    url,asked by,start,end,blocking
+    /,,0,100,yes
+    site.css,/,100,400,yes
+    app.js,/,100,900,yes
+    first paint,950
+    """)
+  tab.click("Strike out app.js")
+  expect figures(tab)[0] == "First paint 500 ms sooner 950 ms → 450 ms"
+  drag(tab, 102, 448, row: 1)
+  expect readout(tab).starts_with("350 ms from 100 ms to the estimated paint")
 }
 
 test "a zoomed chart measures what it shows, and a drag stops at its edge" {

@@ -1,5 +1,5 @@
 import test_tabs { css }
-import ./steps { open_with, replace_with, small_site, times_of }
+import ./steps { figures, open_with, replace_with, small_site, times_of }
 
 test "the numbers match the table, and can be searched and sorted" with test_tabs {
   tab = open_with(small_site)
@@ -39,4 +39,21 @@ test "the numbers give each file's host, and a queue with a slow handover" with 
     == ["http://shop.example", "shop.example", "cdn.example", "shop.example"]
   tab.click(css("tbody button", text: "app.js"))
   expect tab.has_text(css(".explained"), "shop.example was at its limit of 1 connection for 220 ms")
+}
+
+test "a table with other headings and units is read, with a file from the cache" with test_tabs {
+  tab = open_with("""
+    Resource,Requested by,Transfer size (KiB),Start time (s),Response end (s)
+    /,,2,0,0.1
+    app.js,/,1024,0.1,0.6
+    logo.png,/,(disk cache),0.1,0.1
+    """)
+  expect tab.count(css(".notes")) == 0
+  expect figures(tab)[..3]
+    == ["First paint (guessed) 600 ms", "Fully loaded 600 ms", "Size 1.05 MB"]
+  tab.click("Numbers")
+  expect tab.texts(css("tbody tr:has(button)"))[1..] == [
+    "app.js this site 1.05 MB 100 ms 0 ms 0 ms 600 ms 600 ms",
+    "logo.png browser cache 0 B 100 ms 0 ms 0 ms 101 ms 101 ms",
+  ]
 }

@@ -47,3 +47,17 @@ test "fixes are suggested above the strikes, and a press applies one" with test_
   wait(1s)
   expect tab.is_visible("No one preload or preconnect seems to bring the paint forward.")
 }
+
+test "the notes are counted, and folded if there are more than three" with test_tabs {
+  three = """
+    url,asked by,start,end
+    /,,0,100
+    a.js,w,100,200
+    b.js,x,100,200
+    c.js,y,100,200
+    """
+  tab = open_with("{three}\nd.js,z,100,200")
+  expect tab.is_visible("4 things to check in the table") and tab.count(css(".notes[open]")) == 0
+  replace_with(tab, three)
+  expect tab.is_visible("3 things to check in the table") and tab.count(css(".notes[open]")) == 1
+}

@@ -38,6 +38,39 @@ test "striking out a file draws the estimate, and putting it back takes that awa
     and tab.count(css(".estimated, .estimated-paint, .removed")) == 0
 }
 
+test "README.md's example has the figures that it says" {
+  tab = open_with("""
+    url,       asked by,          size,   start, setup, end
+    /,         ,                  20 kB,  0,     120,   380
+    app.js,    /,                 210 kB, 395,   0,     1100
+    chat.js,   /,                 60 kB,  400,   120,   760
+    shared.js, chat.js + app.js,  90 kB,  780,   0,     1250
+    first paint, 1160
+    """)
+  expect figures(tab)
+    == ["First paint 1,160 ms", "Fully loaded 1,250 ms", "Size 380 kB", "Downloads 4"]
+  tab.click("Explain shared.js")
+  expect tab.texts(css(".explained")) == [
+    "Late discovery 660 ms chat.js had to arrive first, at 760 ms, and seems to have asked for it 20 ms later. If it matters, preload it from the page, so that it needn't wait for chat.js.",
+  ]
+
+  tab.click("Strike out chat.js")
+  expect figures(tab) == [
+    "First paint 110 ms sooner 1,160 ms → 1,050 ms",
+    "Fully loaded 210 ms later 1,250 ms → 1,460 ms",
+    "Size 60 kB less 380 kB → 320 kB",
+    "Downloads 1 fewer 4 → 3",
+  ]
+  expect tab.has_text(css(".fate"), "It stays, since app.js still asks for it.")
+
+  tab.click("Put back chat.js")
+  tab.click("Strike out app.js")
+  expect figures(tab)[..2] == [
+    "First paint 583 ms sooner 1,160 ms → 577 ms",
+    "Fully loaded 427 ms sooner 1,250 ms → 823 ms",
+  ]
+}
+
 test "a shared file goes once all of its askers have" {
   tab = open_with(small_site)
   tab.click("Strike out late.js")
