@@ -142,11 +142,11 @@ fn freed_parts(
     rate: F64(recording.files[recorded.file].bytes) / F64(recorded.transfer()),
   }
 
-  is_lazy = fixes.has(:lazy(recorded.file)) and kept.has(recording.page)
+  has_head = fixes.has(:lazy(recorded.file)) and kept.has(recording.page)
   head = Flow {
     ..tail,
     from: recorded.first_byte,
-    to: if is_lazy { min(paint, tail.from) } else { 0 },
+    to: if has_head { min(paint, tail.from) } else { 0 },
   }
 
   Freed { head, tail }
@@ -169,7 +169,7 @@ spec fn are_freed_parts(
     and parts.tail.to == recorded.end
     and parts.head.from == recorded.first_byte
     and parts.head.to
-      == if is_put_off(recording, recorded.file, kept, fixes) {
+      == if is_lazy(recording, recorded.file, kept, fixes) {
         min(paint, parts.tail.from)
       } else {
         0
@@ -258,11 +258,11 @@ spec fn frees_between(
   to: Int,
 ) -> Bool {
   max(freed_from(recording, recorded, kept, fixes, rate), from) < min(recorded.end, to)
-    or (is_put_off(recording, recorded.file, kept, fixes)
+    or (is_lazy(recording, recorded.file, kept, fixes)
       and max(recorded.first_byte, from) < min(min(recorded.end, paint), to))
 }
 
-spec fn is_put_off(recording: Recording, id: FileId, kept: [FileId], fixes: [Fix]) -> Bool {
+spec fn is_lazy(recording: Recording, id: FileId, kept: [FileId], fixes: [Fix]) -> Bool {
   fixes.has(:lazy(id)) and kept.has(recording.page)
 }
 
@@ -293,7 +293,7 @@ pub spec fn may_save(
   file = recording.files.get(recorded.file) else return false
   bytes = new_size(fixes, recorded.file) else file.bytes
   gained = ms - cut_due(recording, recorded, fixes, rate)
-  if kept.has(recorded.file) and is_put_off(recording, recorded.file, kept, fixes) {
+  if kept.has(recorded.file) and is_lazy(recording, recorded.file, kept, fixes) {
     return gained == 0
   }
 

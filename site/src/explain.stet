@@ -171,9 +171,7 @@ pub fn explain_fate(
     arrival += " That's early, since it's needed at {ms(it.needed)}."
   }
 
-  if fixes.has(:lazy(id)) {
-    arrival = "{explain_putting_off(download, estimate)} {arrival}"
-  }
+  if fixes.has(:lazy(id)) { arrival = "{explain_laziness(download, estimate)} {arrival}" }
 
   askers = recording.files[id].askers
   survivor =
@@ -182,14 +180,14 @@ pub fn explain_fate(
   "It stays, since {recording.files[survivor].name} still asks for it. {arrival}"
 }
 
-fn explain_putting_off(download: Download, estimate: Timeline) -> Text {
+fn explain_laziness(download: Download, estimate: Timeline) -> Text {
   painted =
     estimate.first_paint else return "Without the page, there's no paint to put it off until."
-  put_off = "It was put off until the first paint, at {ms(painted)}"
+  opening = "It was put off until the first paint, at {ms(painted)}"
   if download.found > (estimate.lazy_from else painted) {
-    "{put_off}, though it isn't needed until {ms(download.found)} anyway."
+    "{opening}, though it isn't needed until {ms(download.found)} anyway."
   } else {
-    "{put_off}."
+    "{opening}."
   }
 }
 

@@ -267,7 +267,7 @@ test "a preconnect is advised just where the page could send one in time" (hops:
 test "a lazy file's fate says if it would have come after the paint anyway, or there's no paint" {
   load = read_load("url,start,end\n/,0,100\na.png,500,600\nfirst paint,200")
   lazy: List<Fix> = [:lazy(1)]
-  (struck, put_off) = each(
+  (struck, opening) = each(
     (
       List<FileId>(),
       "It was put off until the first paint, at 200 ms, though it isn't needed until 500 ms anyway.",
@@ -280,5 +280,5 @@ test "a lazy file's fate says if it would have come after the paint anyway, or t
     struck,
     timeline.estimate(load, struck, fixes: lazy),
     fixes: lazy,
-  ) == "{put_off} In the estimate it arrives at 600 ms (no change)."
+  ) == "{opening} In the estimate it arrives at 600 ms (no change)."
 }

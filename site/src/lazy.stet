@@ -8,11 +8,11 @@ part proofs/lazy
 
 // The lazy files, and what they wait for: the paint, which comes `delay` after the page has begun
 // to arrive and all of `blocking` have arrived.
-pub data Deferral { files: List<FileId> = [], blocking: List<FileId> = [], delay: Int = 0 }
+pub data LazyFiles { ids: List<FileId> = [], blocking: List<FileId> = [], delay: Int = 0 }
 
 // `arrivals` has the page and all of the blockers, though it may not yet have the rest.
-pub fn Deferral.paint(self, page: FileId, arrivals: [Arrival]) -> Int {
-  claim result == paint.last_needed(page, arrivals, @blocking) + @delay
+pub fn LazyFiles.paint(self, page: FileId, arrivals: [Arrival]) -> Int {
+  claim result == paint.last_awaited(page, arrivals, @blocking) + @delay
 
   var last: Ms = 0
   for it in arrivals {
@@ -23,11 +23,11 @@ pub fn Deferral.paint(self, page: FileId, arrivals: [Arrival]) -> Int {
   last + @delay
 }
 
-pub spec fn Deferral.awaits(self, page: FileId, file: FileId) -> Bool {
+pub spec fn LazyFiles.awaits(self, page: FileId, file: FileId) -> Bool {
   file == page or @blocking.has(file)
 }
 
-pub spec fn Deferral.has_all_it_awaits(self, page: FileId, arrivals: [Arrival]) -> Bool {
+pub spec fn LazyFiles.has_all_it_awaits(self, page: FileId, arrivals: [Arrival]) -> Bool {
   (any it in arrivals { it.file == page })
     and (every file in @blocking {
       any it in arrivals { it.file == file }
@@ -35,7 +35,7 @@ pub spec fn Deferral.has_all_it_awaits(self, page: FileId, arrivals: [Arrival]) 
 }
 
 // The moment is the paint's. If that's before something that it needs, it's between the two.
-pub spec fn Deferral.ends_at(self, page: FileId, arrivals: [Arrival], moment: Ms) -> Bool {
+pub spec fn LazyFiles.ends_at(self, page: FileId, arrivals: [Arrival], moment: Ms) -> Bool {
   opaque
   (every it in arrivals {
     if @awaits(page, it.file) { it.needed <= moment and @met_at(it) + @delay <= moment }
@@ -45,7 +45,7 @@ pub spec fn Deferral.ends_at(self, page: FileId, arrivals: [Arrival], moment: Ms
     })
 }
 
-spec fn Deferral.met_at(self, it: Arrival) -> Ms {
+spec fn LazyFiles.met_at(self, it: Arrival) -> Ms {
   if @blocking.has(it.file) { it.end } else { it.first_byte }
 }
 

@@ -22,11 +22,11 @@ pub fn first_paint(
     == (recording.page >= recording.files.size
       or (every it in arrivals { it.file != recording.page }))
   spec recorded = arrivals_of(recording.downloads)
-  spec was_due = last_needed(recording.page, recorded, blockers(recording, recorded))
+  spec was_due = last_awaited(recording.page, recorded, blockers(recording, recorded))
   claim if result is some(painted) and has_one_page(recording.page, arrivals) {
     painted == max(
       last_preload_needed(recording, arrivals, fixes),
-      last_needed(recording.page, arrivals, blockers(recording, arrivals))
+      last_awaited(recording.page, arrivals, blockers(recording, arrivals))
         + (recorded_paint else was_due)
         - was_due,
     )
@@ -70,7 +70,7 @@ pub fn last_preload_needed(recording: Recording, arrivals: [Arrival], fixes: [Fi
 fn unblocked_at(recording: Recording, arrivals: [Arrival]) -> Ms? {
   claim (result is none) == (every it in arrivals { it.file != recording.page })
   claim if result is some(moment) and has_one_page(recording.page, arrivals) {
-    moment == last_needed(recording.page, arrivals, blockers(recording, arrivals))
+    moment == last_awaited(recording.page, arrivals, blockers(recording, arrivals))
   }
 
   page = try arrivals.first_where(it => it.file == recording.page)
@@ -130,7 +130,7 @@ pub fn is_for_another(recording: Recording, id: FileId) -> Bool {
 }
 
 // The file blocked the recorded paint, either in its own right or for one of `blocking`.
-spec fn is_needed(recording: Recording, id: FileId, blocking: [FileId]) -> Bool {
+spec fn blocks(recording: Recording, id: FileId, blocking: [FileId]) -> Bool {
   file = recording.files.get(id) else return false
   finder = file.askers.first() else return file.blocks_paint
   file.blocks_paint
@@ -138,21 +138,21 @@ spec fn is_needed(recording: Recording, id: FileId, blocking: [FileId]) -> Bool 
       or (any asker in blocking { file.askers.has(asker) }))
 }
 
-// They're exactly the files that are needed, and they don't keep each other in by a cycle.
+// They're exactly the files that block it, and they don't keep each other in by a cycle.
 pub spec fn are_the_blockers(
   blocking: [FileId],
   recording: Recording,
   arrivals: [Arrival],
 ) -> Bool {
   (every i, id in blocking {
-    is_needed(recording, id, blocking[..i]) and (any it in arrivals { it.file == id })
+    blocks(recording, id, blocking[..i]) and (any it in arrivals { it.file == id })
   })
     and (every it in arrivals {
-      blocking.has(it.file) or not is_needed(recording, it.file, blocking)
+      blocking.has(it.file) or not blocks(recording, it.file, blocking)
     })
 }
 
-// Each marked file has been found to be needed, or else waits for a blocker to ask for it.
+// Each marked file has been found to block the paint, or else waits for a blocker to ask for it.
 spec fn is_split(
   marked: [FileId],
   found: [FileId],
@@ -160,12 +160,12 @@ spec fn is_split(
   recording: Recording,
 ) -> Bool {
   (every id: FileId { marked.has(id) == (found.has(id) or unasked.has(id)) })
-    and (every id in marked { not (unasked.has(id) and is_needed(recording, id, [])) })
-    and (every i, id in found { is_needed(recording, id, found[..i]) })
+    and (every id in marked { not (unasked.has(id) and blocks(recording, id, [])) })
+    and (every i, id in found { blocks(recording, id, found[..i]) })
 }
 
 // When the page had begun to arrive, and all of `blocking` had arrived.
-pub spec fn last_needed(page: FileId, arrivals: [Arrival], blocking: [FileId]) -> Ms {
+pub spec fn last_awaited(page: FileId, arrivals: [Arrival], blocking: [FileId]) -> Ms {
   claim every it in arrivals {
     (it.file != page or it.first_byte <= result) and (not blocking.has(it.file) or it.end <= result)
   }
@@ -210,7 +210,7 @@ pub proof fn same_files_block(
 ) {
   require are_the_blockers(other, recording, arrivals)
   require every i, id in one {
-    is_needed(recording, id, one[..i]) and (any it in arrivals { it.file == id })
+    blocks(recording, id, one[..i]) and (any it in arrivals { it.file == id })
   }
 
   claim every id in one { other.has(id) }

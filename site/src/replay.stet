@@ -4,7 +4,7 @@ import ./download {
   Arrival, Download, FileId, HostId, Ms, arrivals_of, in_use, is_in_order, use_only_falls,
 }
 import ./fixes { hint_time }
-import ./lazy { Deferral }
+import ./lazy { LazyFiles }
 import ./recording { Recording, is_full, keeps_limits, waits_only_when_full }
 import ./setup { estimated_setup, has_due_setups }
 
@@ -19,26 +19,25 @@ pub fn replay(
   struck: [FileId],
   preloaded: [FileId],
   preconnected: [HostId],
-  deferral: Deferral,
+  lazy: LazyFiles,
   savings: [Ms],
 ) -> Played {
   require savings.size == recording.files.size
   require every file in preloaded { file < recording.files.size }
-  require every file in deferral.files { file < recording.files.size }
+  require every file in lazy.ids { file < recording.files.size }
   claim discovery.has_only_what_is_asked_for(result.arrivals, recording, struck)
-  claim discovery.has_all_but(result.arrivals, recording, struck, deferral.files)
-  claim if deferral.files.is_empty()
-      or deferral.has_all_it_awaits(recording.page, result.arrivals) {
+  claim discovery.has_all_but(result.arrivals, recording, struck, lazy.ids)
+  claim if lazy.ids.is_empty() or lazy.has_all_it_awaits(recording.page, result.arrivals) {
     discovery.has_all_that_is_asked_for(result.arrivals, recording, struck)
   }
 
   claim if result.lazy_from is some(moment) {
-    not deferral.files.is_empty() and deferral.ends_at(recording.page, result.arrivals, moment)
+    not lazy.ids.is_empty() and lazy.ends_at(recording.page, result.arrivals, moment)
   }
 
   claim discovery.needs_each_at_first_asking(result.arrivals, recording)
   claim discovery.finds_each_in_time(
-    result.downloads, result.arrivals, recording, preloaded, deferral.files, result.lazy_from,
+    result.downloads, result.arrivals, recording, preloaded, lazy.ids, result.lazy_from,
   )
   claim discovery.keeps_hosts_and_holds(result.downloads, recording)
   claim if (every file in preloaded {
@@ -54,11 +53,11 @@ pub fn replay(
     it.is_move_of(recording.downloads[it.file], savings[it.file])
   }
 
-  claim if changes_nothing(struck, preloaded, preconnected, deferral, savings) {
+  claim if changes_nothing(struck, preloaded, preconnected, lazy, savings) {
     result.downloads == recording.downloads and result.arrivals == arrivals_of(recording.downloads)
   }
 
-  var browser = Browser(recording, struck, preloaded, preconnected, deferral)
+  var browser = Browser(recording, struck, preloaded, preconnected, lazy)
   loop {
     decreases (
       browser.unstarted(),
@@ -66,13 +65,13 @@ pub fn replay(
       Int(browser.lazy_from is none),
       max(0, browser.last_change() - browser.now),
     )
-    invariant browser.plays(recording, struck, preloaded, preconnected, deferral)
+    invariant browser.plays(recording, struck, preloaded, preconnected, lazy)
     invariant browser.uses_at_once() and browser.lets_go_at_once()
     invariant every it in browser.started {
       it.is_move_of(recording.downloads[it.file], savings[it.file])
     }
 
-    invariant if changes_nothing(struck, preloaded, preconnected, deferral, savings) {
+    invariant if changes_nothing(struck, preloaded, preconnected, lazy, savings) {
       browser.is_on_track()
     }
 
@@ -99,13 +98,13 @@ spec fn changes_nothing(
   struck: [FileId],
   preloaded: [FileId],
   preconnected: [HostId],
-  deferral: Deferral,
+  lazy: LazyFiles,
   savings: [Ms],
 ) -> Bool {
   struck.is_empty()
     and preloaded.is_empty()
     and preconnected.is_empty()
-    and deferral.files.is_empty()
+    and lazy.ids.is_empty()
     and (every ms in savings { ms == 0 })
 }
 
@@ -114,7 +113,7 @@ type Browser {
   recording: read Recording,
   preloaded: [FileId],
   preconnected: [HostId],
-  deferral: read Deferral,
+  lazy: read LazyFiles,
   needs: Needs,
   started: List<Download> = [],
   by_file: List<Download?>,
@@ -126,12 +125,12 @@ type Browser {
   claim identical(@needs.recording, @recording)
   claim @by_file.size == @recording.files.size and @ready.size == @recording.files.size
   claim every file in @preloaded { file < @recording.files.size }
-  claim every file in @deferral.files { file < @recording.files.size }
+  claim every file in @lazy.ids { file < @recording.files.size }
   claim @hint == hint_time(@recording, @started)
   claim if @lazy_from is some(moment) {
-    not @deferral.files.is_empty()
-      and @deferral.has_all_it_awaits(@recording.page, @needs.arrivals)
-      and @deferral.ends_at(@recording.page, @needs.arrivals, moment)
+    not @lazy.ids.is_empty()
+      and @lazy.has_all_it_awaits(@recording.page, @needs.arrivals)
+      and @lazy.ends_at(@recording.page, @needs.arrivals, moment)
   }
   claim every it in @started {
     it.start <= @now and it.file < @by_file.size and @by_file[it.file] == it
@@ -144,7 +143,7 @@ type Browser {
       @recording.downloads[file],
       @needs.statuses[file],
       if @preloaded.has(file) { @hint } else { none },
-      not_before(@deferral, @lazy_from, file),
+      not_before(@lazy, @lazy_from, file),
       begun,
       @ready[file],
       @now,
@@ -191,17 +190,17 @@ spec fn Browser.plays(
   struck: [FileId],
   preloaded: [FileId],
   preconnected: [HostId],
-  deferral: Deferral,
+  lazy: LazyFiles,
 ) -> Bool {
   identical(@recording, recording)
     and @needs.struck == struck
     and @preloaded == preloaded
     and @preconnected == preconnected
-    and identical(@deferral, deferral)
+    and identical(@lazy, lazy)
 }
 
 spec fn Browser.plays_as(self, other: Browser) -> Bool {
-  @plays(other.recording, other.needs.struck, other.preloaded, other.preconnected, other.deferral)
+  @plays(other.recording, other.needs.struck, other.preloaded, other.preconnected, other.lazy)
 }
 
 // Only a preloaded file can have started and not yet be used.
@@ -215,7 +214,7 @@ spec fn Browser.uses_at_once(self) -> Bool {
 spec fn Browser.lets_go_at_once(self) -> Bool {
   not @can_let_go()
     or (any it in @needs.arrivals {
-      @deferral.awaits(@recording.page, it.file) and @now <= it.first_byte
+      @lazy.awaits(@recording.page, it.file) and @now <= it.first_byte
     })
 }
 
@@ -224,17 +223,16 @@ fn Browser.new(
   struck: [FileId],
   preloaded: [FileId],
   preconnected: [HostId],
-  deferral: Deferral,
+  lazy: LazyFiles,
 ) -> Browser {
   proved require every file in preloaded { file < recording.files.size }
-  proved require every file in deferral.files { file < recording.files.size }
-  claim result.plays(recording, struck, preloaded, preconnected, deferral)
-    and result.started.is_empty()
+  proved require every file in lazy.ids { file < recording.files.size }
+  claim result.plays(recording, struck, preloaded, preconnected, lazy) and result.started.is_empty()
   claim result.uses_at_once() and not result.can_let_go()
   claim if struck.is_empty()
       and preloaded.is_empty()
       and preconnected.is_empty()
-      and deferral.files.is_empty() {
+      and lazy.ids.is_empty() {
     result.is_on_track()
   }
 
@@ -246,10 +244,10 @@ fn Browser.new(
       recording.downloads[file],
       needs.statuses[file],
       none,
-      not_before(deferral, none, file),
+      not_before(lazy, none, file),
     ),
   )
-  Browser { recording, preloaded, preconnected, deferral, needs, by_file, ready }
+  Browser { recording, preloaded, preconnected, lazy, needs, by_file, ready }
 }
 
 // So far it has done just what was recorded.
@@ -261,7 +259,7 @@ spec fn Browser.is_on_track_but_for(self, unused: Int) -> Bool {
   @needs.is_on_track()
     and @preloaded.is_empty()
     and @preconnected.is_empty()
-    and @deferral.files.is_empty()
+    and @lazy.ids.is_empty()
     and done == @needs.arrivals.size + unused
     and done <= recorded.size
     and @started == recorded[..done]
@@ -269,8 +267,8 @@ spec fn Browser.is_on_track_but_for(self, unused: Int) -> Bool {
 }
 
 // The soonest that a file may be found. For a lazy one, that's none until it's let go.
-fn not_before(deferral: Deferral, lazy_from: Ms?, file: FileId) -> Ms? {
-  if deferral.files.has(file) { lazy_from } else { 0 }
+fn not_before(lazy: LazyFiles, lazy_from: Ms?, file: FileId) -> Ms? {
+  if lazy.ids.has(file) { lazy_from } else { 0 }
 }
 
 // When a file is ready, as far as is known. `hint` is the hint time, if it's preloaded.
@@ -328,7 +326,7 @@ fn Browser.use(edit self, file: FileId) {
           @recording.downloads[id],
           @needs.statuses[id],
           if @preloaded.has(id) { @hint } else { none },
-          not_before(@deferral, @lazy_from, id),
+          not_before(@lazy, @lazy_from, id),
           @ready[id],
         )
       } else {
@@ -342,7 +340,7 @@ fn Browser.use(edit self, file: FileId) {
       @recording.downloads[asked],
       @needs.statuses[asked],
       hint,
-      not_before(@deferral, @lazy_from, asked),
+      not_before(@lazy, @lazy_from, asked),
     )
   }
 }
@@ -350,9 +348,9 @@ fn Browser.use(edit self, file: FileId) {
 // There are lazy files to let go, and nothing that's still to come can move the paint.
 fn Browser.can_let_go(self) -> Bool {
   @lazy_from is none
-    and not @deferral.files.is_empty()
+    and not @lazy.ids.is_empty()
     and @needs.statuses.get(@recording.page) is some(:used(_))
-    and @deferral.blocking.all(file => @needs.statuses.get(file) is some(:used(_)))
+    and @lazy.blocking.all(file => @needs.statuses.get(file) is some(:used(_)))
 }
 
 fn Browser.let_go(edit self) {
@@ -361,11 +359,11 @@ fn Browser.let_go(edit self) {
   claim @started == old @started and @by_file == old @by_file and @lazy_from is not none
 
   // The paint is already past only if the table's was before its page's first byte.
-  @lazy_from = max(@now, @deferral.paint(@recording.page, @needs.arrivals))
-  for at, id in @deferral.files {
+  @lazy_from = max(@now, @lazy.paint(@recording.page, @needs.arrivals))
+  for at, id in @lazy.ids {
     invariant @ready.size == @by_file.size
     invariant every other, was in old @ready {
-      if @deferral.files[..at].has(other) {
+      if @lazy.ids[..at].has(other) {
         is_ready_at(
           @recording.downloads[other],
           @needs.statuses[other],
@@ -447,7 +445,7 @@ fn Browser.start(edit self, file: FileId, saving: Ms) {
           @recording.downloads[other],
           @needs.statuses[other],
           @hint,
-          not_before(@deferral, @lazy_from, other),
+          not_before(@lazy, @lazy_from, other),
           @ready[other],
         )
       } else {
@@ -460,7 +458,7 @@ fn Browser.start(edit self, file: FileId, saving: Ms) {
         @recording.downloads[id],
         @needs.statuses[id],
         @hint,
-        not_before(@deferral, @lazy_from, id),
+        not_before(@lazy, @lazy_from, id),
       )
     }
   }
@@ -476,7 +474,7 @@ fn Browser.wait(edit self) -> Bool {
   claim if not result {
     every file, status in @needs.statuses {
       @ready[file] is none
-        and (status is not :needed(_) or not_before(@deferral, @lazy_from, file) is none)
+        and (status is not :needed(_) or not_before(@lazy, @lazy_from, file) is none)
     }
   }
 

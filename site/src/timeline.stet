@@ -3,7 +3,7 @@ import ./bandwidth { may_save }
 import ./discovery { has_all_that_is_asked_for, has_only_what_is_asked_for }
 import ./download { Arrival, Download, FileId, Ms, arrivals_of, finish }
 import ./fixes { Fix, lazy_among, preconnected_hosts, preloaded_among, size_with }
-import ./lazy { Deferral }
+import ./lazy { LazyFiles, paint_comes_without }
 import ./load { Load }
 import ./paint
 import ./recording { Recording, keeps_limits, waits_only_when_full }
@@ -36,9 +36,9 @@ pub fn estimate(load: Load, struck: [FileId], fixes: [Fix] = []) -> Timeline {
   claim discovery.needs_each_at_first_asking(result.arrivals, load.recording)
   spec staying = result.arrivals.map(it => it.file)
   spec preloads = preloaded_among(fixes, staying)
-  spec put_off = lazy_among(fixes, staying, load.recording.page)
+  spec lazy_ids = lazy_among(fixes, staying, load.recording.page)
   claim discovery.finds_each_in_time(
-    result.downloads, result.arrivals, load.recording, preloads, put_off, result.lazy_from,
+    result.downloads, result.arrivals, load.recording, preloads, lazy_ids, result.lazy_from,
   )
   claim discovery.keeps_hosts_and_holds(result.downloads, load.recording)
   claim discovery.are_paired(result.downloads, result.arrivals)
@@ -98,7 +98,7 @@ pub fn estimate(load: Load, struck: [FileId], fixes: [Fix] = []) -> Timeline {
   // and not at all if it's lazy.
   spec page = load.recording.page
   spec as_recorded = arrivals_of(load.recording.downloads)
-  spec then = paint.last_needed(page, as_recorded, paint.blockers(load.recording, as_recorded))
+  spec then = paint.last_awaited(page, as_recorded, paint.blockers(load.recording, as_recorded))
   spec was_painted = load.recorded_paint else then
   spec rate = bandwidth.usual_rate(bandwidth.flows(load.recording.files, load.recording.downloads))
   claim every it in result.downloads {
@@ -118,7 +118,7 @@ pub fn estimate(load: Load, struck: [FileId], fixes: [Fix] = []) -> Timeline {
   claim if result.first_paint is some(painted) {
     painted == max(
       paint.last_preload_needed(load.recording, result.arrivals, fixes),
-      paint.last_needed(page, result.arrivals, blocking) + delay,
+      paint.last_awaited(page, result.arrivals, blocking) + delay,
     )
   }
 
@@ -157,21 +157,21 @@ pub fn estimate(load: Load, struck: [FileId], fixes: [Fix] = []) -> Timeline {
       and if delay >= 0 {
         moment == painted
       } else {
-        painted <= moment <= paint.last_needed(page, result.arrivals, blocking)
+        painted <= moment <= paint.last_awaited(page, result.arrivals, blocking)
       }
   }
 
   // The first replay shows which files go. The second gives their bandwidth to the rest, and has
   // the fixes.
   recording = load.recording
-  first = replay(recording, struck, [], [], Deferral {}, List.filled(recording.files.size, Ms(0)))
+  first = replay(recording, struck, [], [], LazyFiles {}, List.filled(recording.files.size, Ms(0)))
   kept = first.arrivals.map(it => it.file)
   preloaded = preloaded_among(fixes, kept)
   preconnected = preconnected_hosts(fixes)
-  deferral = defer(load, lazy_among(fixes, kept, recording.page), first.arrivals)
+  lazy = lazy_files(load, lazy_among(fixes, kept, recording.page), first.arrivals)
   savings = bandwidth.time_freed(recording, kept, fixes: fixes, paint: paint_as_recorded(load))
-  second = replay(recording, struck, preloaded, preconnected, deferral, savings)
-  proof lazy_files_are_let_go(deferral, first.arrivals, second.arrivals, recording, struck, fixes)
+  second = replay(recording, struck, preloaded, preconnected, lazy, savings)
+  proof lazy_files_are_let_go(lazy, first.arrivals, second.arrivals, recording, struck, fixes)
   proof setup.setups_are_bounded(second.downloads, recording, preconnected)
   proof setup.first_download_connects(second.downloads, recording, preconnected)
   proof page_stays_unless_struck(second.arrivals, recording, struck)
@@ -183,7 +183,7 @@ pub fn estimate(load: Load, struck: [FileId], fixes: [Fix] = []) -> Timeline {
   }
 
   proof lets_go_at_the_paint(
-    deferral,
+    lazy,
     first.arrivals,
     second,
     recording,
@@ -191,13 +191,13 @@ pub fn estimate(load: Load, struck: [FileId], fixes: [Fix] = []) -> Timeline {
     delay,
   )
   proof each_download_arrives(second)
-  proof lazy_files_wait(second, recording, preloaded, deferral.files)
-  proof downloads_follow_askers(second, recording, struck, preloaded, deferral.files)
-  proof last_need_bounds_downloads(
+  proof lazy_files_wait(second, recording, preloaded, lazy.ids)
+  proof downloads_follow_askers(second, recording, struck, preloaded, lazy.ids)
+  proof last_awaited_bounds_downloads(
     second,
     recording,
     preloaded,
-    deferral.files,
+    lazy.ids,
     paint.blockers(recording, second.arrivals),
   )
   proof transfers_keep_savings(
@@ -223,24 +223,24 @@ pub fn estimate(load: Load, struck: [FileId], fixes: [Fix] = []) -> Timeline {
 fn paint_as_recorded(load: Load) -> Ms {
   spec arrivals = arrivals_of(load.recording.downloads)
   spec guessed =
-    paint.last_needed(load.recording.page, arrivals, paint.blockers(load.recording, arrivals))
+    paint.last_awaited(load.recording.page, arrivals, paint.blockers(load.recording, arrivals))
   claim result == (load.recorded_paint else guessed)
 
   load.recorded_paint else (recorded(load).first_paint else 0)
 }
 
 // Which files block the paint depends on which of them stay, and not on their times.
-fn defer(load: Load, files: [FileId], staying: [Arrival]) -> Deferral {
-  claim result.files == files
-  claim files.is_empty() or paint.are_the_blockers(result.blocking, load.recording, staying)
+fn lazy_files(load: Load, ids: [FileId], staying: [Arrival]) -> LazyFiles {
+  claim result.ids == ids
+  claim ids.is_empty() or paint.are_the_blockers(result.blocking, load.recording, staying)
   spec arrivals = arrivals_of(load.recording.downloads)
   spec then =
-    paint.last_needed(load.recording.page, arrivals, paint.blockers(load.recording, arrivals))
-  claim files.is_empty() or result.delay == (load.recorded_paint else then) - then
+    paint.last_awaited(load.recording.page, arrivals, paint.blockers(load.recording, arrivals))
+  claim ids.is_empty() or result.delay == (load.recorded_paint else then) - then
 
-  if files.is_empty() { return Deferral {} }
+  if ids.is_empty() { return LazyFiles {} }
   delay = paint.recorded_delay(load.recording, load.recorded_paint) else panic("a file stays")
-  Deferral { files, blocking: paint.blockers(load.recording, staying), delay }
+  LazyFiles { ids, blocking: paint.blockers(load.recording, staying), delay }
 }
 
 spec fn follows_asker(

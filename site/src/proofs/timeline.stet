@@ -17,11 +17,11 @@ proof fn downloads_follow_askers(
   recording: Recording,
   struck: [FileId],
   preloaded: [FileId],
-  put_off: [FileId],
+  lazy_ids: [FileId],
 ) {
   require has_only_what_is_asked_for(played.arrivals, recording, struck)
   require discovery.finds_each_in_time(
-    played.downloads, played.arrivals, recording, preloaded, put_off, played.lazy_from,
+    played.downloads, played.arrivals, recording, preloaded, lazy_ids, played.lazy_from,
   )
   require discovery.are_paired(played.downloads, played.arrivals)
   claim every it in played.downloads {
@@ -33,19 +33,19 @@ proof fn downloads_follow_askers(
   discovery.askers_come_first(played.arrivals, recording, struck)
 }
 
-proof fn last_need_bounds_downloads(
+proof fn last_awaited_bounds_downloads(
   played: Played,
   recording: Recording,
   preloaded: [FileId],
-  put_off: [FileId],
+  lazy_ids: [FileId],
   blocking: [FileId],
 ) {
   require discovery.finds_each_in_time(
-    played.downloads, played.arrivals, recording, preloaded, put_off, played.lazy_from,
+    played.downloads, played.arrivals, recording, preloaded, lazy_ids, played.lazy_from,
   )
   require discovery.are_paired(played.downloads, played.arrivals)
 
-  spec last = paint.last_needed(recording.page, played.arrivals, blocking)
+  spec last = paint.last_awaited(recording.page, played.arrivals, blocking)
   claim every it in played.downloads {
     (it.file != recording.page or it.first_byte <= last)
       and (not blocking.has(it.file) or it.end <= last)
@@ -91,7 +91,7 @@ proof fn transfers_keep_savings(
 }
 
 proof fn lazy_files_are_let_go(
-  deferral: Deferral,
+  lazy: LazyFiles,
   all: [Arrival],
   early: [Arrival],
   recording: Recording,
@@ -99,22 +99,20 @@ proof fn lazy_files_are_let_go(
   fixes: [Fix],
 ) {
   require every fix in fixes { fix.suits(recording) }
-  require every id in deferral.files { fixes.has(:lazy(id)) }
+  require every id in lazy.ids { fixes.has(:lazy(id)) }
   require has_only_what_is_asked_for(all, recording, struck)
-  require discovery.has_all_but(early, recording, struck, deferral.files)
-  require deferral.files.is_empty()
-    or (paint.are_the_blockers(deferral.blocking, recording, all)
+  require discovery.has_all_but(early, recording, struck, lazy.ids)
+  require lazy.ids.is_empty()
+    or (paint.are_the_blockers(lazy.blocking, recording, all)
       and all.map(it => it.file).has(recording.page))
-  claim deferral.files.is_empty() or deferral.has_all_it_awaits(recording.page, early)
+  claim lazy.ids.is_empty() or lazy.has_all_it_awaits(recording.page, early)
 
-  if not deferral.files.is_empty() {
-    lazy.paint_comes_without(deferral, all, early, recording, struck)
-  }
+  if not lazy.ids.is_empty() { paint_comes_without(lazy, all, early, recording, struck) }
 }
 
-// The deferral's blockers were found among `first`, which has the same files at other times.
+// The lazy files' blockers were found among `first`, which has the same files at other times.
 proof fn lets_go_at_the_paint(
-  deferral: Deferral,
+  lazy: LazyFiles,
   first: [Arrival],
   played: Played,
   recording: Recording,
@@ -131,20 +129,20 @@ proof fn lets_go_at_the_paint(
   }
 
   require if played.lazy_from is some(moment) {
-    paint.are_the_blockers(deferral.blocking, recording, first)
-      and deferral.delay == delay
-      and deferral.ends_at(recording.page, played.arrivals, moment)
+    paint.are_the_blockers(lazy.blocking, recording, first)
+      and lazy.delay == delay
+      and lazy.ends_at(recording.page, played.arrivals, moment)
   }
 
-  spec last = paint.last_needed(recording.page, played.arrivals, blocking)
+  spec last = paint.last_awaited(recording.page, played.arrivals, blocking)
   claim if played.lazy_from is some(moment) {
     last + delay <= moment <= last + max(0, delay)
       and (every it in played.arrivals { not blocking.has(it.file) or it.needed <= moment })
   }
 
   if played.lazy_from is not none {
-    paint.same_files_block(deferral.blocking, blocking, played.arrivals, recording)
-    paint.same_files_block(blocking, deferral.blocking, first, recording)
+    paint.same_files_block(lazy.blocking, blocking, played.arrivals, recording)
+    paint.same_files_block(blocking, lazy.blocking, first, recording)
   }
 }
 
@@ -152,13 +150,13 @@ proof fn lazy_files_wait(
   played: Played,
   recording: Recording,
   preloaded: [FileId],
-  put_off: [FileId],
+  lazy_ids: [FileId],
 ) {
   require discovery.finds_each_in_time(
-    played.downloads, played.arrivals, recording, preloaded, put_off, played.lazy_from,
+    played.downloads, played.arrivals, recording, preloaded, lazy_ids, played.lazy_from,
   )
   require discovery.are_paired(played.downloads, played.arrivals)
   claim every it in played.downloads {
-    if put_off.has(it.file) { played.lazy_from is some(moment) and moment <= it.start }
+    if lazy_ids.has(it.file) { played.lazy_from is some(moment) and moment <= it.start }
   }
 }
