@@ -8,74 +8,82 @@ import ./lazy { LazyFiles }
 import ./recording { Recording, is_full, keeps_limits, waits_only_when_full }
 import ./setup { estimated_setup, has_due_setups }
 
+// What a replay does differently from the recording.
+pub data Plan {
+  struck: List<FileId> = [],
+  preloaded: List<FileId> = [],
+  preconnected: List<HostId> = [],
+  lazy: LazyFiles = LazyFiles {},
+}
+
+spec fn Plan.is_empty(self) -> Bool {
+  @struck.is_empty() and @preloaded.is_empty() and @preconnected.is_empty() and @lazy.ids.is_empty()
+}
+
+fn Plan.suits(self, recording: Recording) -> Bool {
+  (@preloaded.all(file => file < recording.files.size))
+    and (@lazy.ids.all(file => file < recording.files.size))
+}
+
 // The downloads are in the order that they start, and the arrivals in the order that they're used.
 // `lazy_from` is when the lazy files were let go, if there are any.
 pub data Played { downloads: List<Download>, arrivals: List<Arrival>, lazy_from: Ms? = none }
 
 // `savings` has the time that's taken off each file's transfer. A preloaded file is downloaded even
 // if nothing asks for it, and then has no arrival.
-pub fn replay(
-  recording: Recording,
-  struck: [FileId],
-  preloaded: [FileId],
-  preconnected: [HostId],
-  lazy: LazyFiles,
-  savings: [Ms],
-) -> Played {
-  require savings.size == recording.files.size
-  require every file in preloaded { file < recording.files.size }
-  require every file in lazy.ids { file < recording.files.size }
-  claim discovery.has_only_what_is_asked_for(result.arrivals, recording, struck)
-  claim discovery.has_all_but(result.arrivals, recording, struck, lazy.ids)
-  claim if lazy.ids.is_empty() or lazy.has_all_it_awaits(recording.page, result.arrivals) {
-    discovery.has_all_that_is_asked_for(result.arrivals, recording, struck)
+pub fn replay(recording: Recording, plan: Plan, savings: [Ms]) -> Played {
+  require savings.size == recording.files.size and plan.suits(recording)
+  claim discovery.has_only_what_is_asked_for(result.arrivals, recording, plan.struck)
+  claim discovery.has_all_but(result.arrivals, recording, plan.struck, plan.lazy.ids)
+  claim if plan.lazy.ids.is_empty()
+      or plan.lazy.has_all_it_awaits(recording.page, result.arrivals) {
+    discovery.has_all_that_is_asked_for(result.arrivals, recording, plan.struck)
   }
 
   claim if result.lazy_from is some(moment) {
-    not lazy.ids.is_empty() and lazy.ends_at(recording.page, result.arrivals, moment)
+    not plan.lazy.ids.is_empty() and plan.lazy.ends_at(recording.page, result.arrivals, moment)
   }
 
   claim discovery.needs_each_at_first_asking(result.arrivals, recording)
   claim discovery.finds_each_in_time(
-    result.downloads, result.arrivals, recording, preloaded, lazy.ids, result.lazy_from,
+    result.downloads, result.arrivals, recording, plan.preloaded, plan.lazy.ids, result.lazy_from,
   )
   claim discovery.keeps_hosts_and_holds(result.downloads, recording)
-  claim if (every file in preloaded {
+  claim if (every file in plan.preloaded {
     any it in result.arrivals { it.file == file }
   }) {
     discovery.are_paired(result.downloads, result.arrivals)
   }
 
-  claim is_in_order(result.downloads) and has_due_setups(result.downloads, recording, preconnected)
+  claim is_in_order(result.downloads)
+    and has_due_setups(result.downloads, recording, plan.preconnected)
   claim keeps_limits(result.downloads, recording.hosts)
     and waits_only_when_full(result.downloads, recording.hosts)
   claim every it in result.downloads {
     it.is_move_of(recording.downloads[it.file], savings[it.file])
   }
 
-  claim if changes_nothing(struck, preloaded, preconnected, lazy, savings) {
+  claim if changes_nothing(plan, savings) {
     result.downloads == recording.downloads and result.arrivals == arrivals_of(recording.downloads)
   }
 
-  var browser = Browser(recording, struck, preloaded, preconnected, lazy)
+  var browser = Browser(recording, plan)
   loop {
     decreases (
       browser.unstarted(),
       browser.unused(),
-      Int(browser.lazy_from is none),
+      Int(browser.cues.lazy_from is none),
       max(0, browser.last_change() - browser.now),
     )
-    invariant browser.plays(recording, struck, preloaded, preconnected, lazy)
+    invariant browser.plays(recording, plan)
     invariant browser.uses_at_once() and browser.lets_go_at_once()
     invariant every it in browser.started {
       it.is_move_of(recording.downloads[it.file], savings[it.file])
     }
 
-    invariant if changes_nothing(struck, preloaded, preconnected, lazy, savings) {
-      browser.is_on_track()
-    }
+    invariant if changes_nothing(plan, savings) { browser.is_on_track() }
 
-    if preloaded.first_where(file => browser.can_use(file)) is some(file) {
+    if plan.preloaded.first_where(file => browser.can_use(file)) is some(file) {
       browser.use(file)
     } else if browser.can_let_go() {
       browser.let_go()
@@ -83,54 +91,43 @@ pub fn replay(
       browser.start(file, savings[file])
 
       // Any other file was found because it's needed.
-      if not preloaded.has(file) { browser.use(file) }
+      if not plan.preloaded.has(file) { browser.use(file) }
     } else if not browser.wait() {
       return Played {
         downloads: browser.started,
         arrivals: browser.needs.arrivals,
-        lazy_from: browser.lazy_from,
+        lazy_from: browser.cues.lazy_from,
       }
     }
   }
 }
 
-spec fn changes_nothing(
-  struck: [FileId],
-  preloaded: [FileId],
-  preconnected: [HostId],
-  lazy: LazyFiles,
-  savings: [Ms],
-) -> Bool {
-  struck.is_empty()
-    and preloaded.is_empty()
-    and preconnected.is_empty()
-    and lazy.ids.is_empty()
-    and (every ms in savings { ms == 0 })
+spec fn changes_nothing(plan: Plan, savings: [Ms]) -> Bool {
+  plan.is_empty() and (every ms in savings { ms == 0 })
 }
+
+// The moments that the fixes go by. Each is none until the replay has got far enough to know it.
+data Cues { hint: Ms? = none, lazy_from: Ms? = none }
 
 // Its clock only moves forward, and each download starts at `now`.
 type Browser {
   recording: read Recording,
-  preloaded: [FileId],
-  preconnected: [HostId],
-  lazy: read LazyFiles,
+  plan: read Plan,
   needs: Needs,
   started: List<Download> = [],
   by_file: List<Download?>,
   ready: List<Ms?>,  // It's none unless the file has been found and hasn't started.
-  hint: Ms? = none,
-  lazy_from: Ms? = none,  // It's none until the paint's time is known.
+  cues: Cues = Cues {},
   now: Ms = 0,
 }
-  claim identical(@needs.recording, @recording)
+  claim identical(@needs.recording, @recording) and @needs.struck == @plan.struck
   claim @by_file.size == @recording.files.size and @ready.size == @recording.files.size
-  claim every file in @preloaded { file < @recording.files.size }
-  claim every file in @lazy.ids { file < @recording.files.size }
-  claim @hint == hint_time(@recording, @started)
-  claim if @lazy_from is some(moment) {
-    not @lazy.ids.is_empty()
-      and @lazy.has_all_it_awaits(@recording.page, @needs.arrivals)
-      and @lazy.ends_at(@recording.page, @needs.arrivals, moment)
+  claim @plan.suits(@recording)
+  claim @cues.hint == hint_time(@recording, @started)
+  claim if @cues.lazy_from is some(moment) {
+    not @plan.lazy.ids.is_empty()
+      and @plan.lazy.has_all_it_awaits(@recording.page, @needs.arrivals)
+      and @plan.lazy.ends_at(@recording.page, @needs.arrivals, moment)
   }
   claim every it in @started {
     it.start <= @now and it.file < @by_file.size and @by_file[it.file] == it
@@ -142,8 +139,8 @@ type Browser {
     is_in_step(
       @recording.downloads[file],
       @needs.statuses[file],
-      if @preloaded.has(file) { @hint } else { none },
-      not_before(@lazy, @lazy_from, file),
+      @plan.hint_for(file, @cues),
+      @plan.not_before(file, @cues),
       begun,
       @ready[file],
       @now,
@@ -153,7 +150,7 @@ type Browser {
     it.needed <= @now and @by_file[it.file] is some(download) and it == download.arrival(it.needed)
   }
   claim discovery.keeps_hosts_and_holds(@started, @recording)
-  claim is_in_order(@started) and has_due_setups(@started, @recording, @preconnected)
+  claim is_in_order(@started) and has_due_setups(@started, @recording, @plan.preconnected)
   claim keeps_limits(@started, @recording.hosts)
   claim waits_only_when_full(@started, @recording.hosts)
   claim every file, due in @ready {
@@ -184,29 +181,16 @@ spec fn is_in_step(
     and (if status is :needed(moment) { now <= max(moment, it.first_byte) } else { true })
 }
 
-spec fn Browser.plays(
-  self,
-  recording: Recording,
-  struck: [FileId],
-  preloaded: [FileId],
-  preconnected: [HostId],
-  lazy: LazyFiles,
-) -> Bool {
-  identical(@recording, recording)
-    and @needs.struck == struck
-    and @preloaded == preloaded
-    and @preconnected == preconnected
-    and identical(@lazy, lazy)
+spec fn Browser.plays(self, recording: Recording, plan: Plan) -> Bool {
+  identical(@recording, recording) and identical(@plan, plan)
 }
 
-spec fn Browser.plays_as(self, other: Browser) -> Bool {
-  @plays(other.recording, other.needs.struck, other.preloaded, other.preconnected, other.lazy)
-}
+spec fn Browser.plays_as(self, other: Browser) -> Bool { @plays(other.recording, other.plan) }
 
 // Only a preloaded file can have started and not yet be used.
 spec fn Browser.uses_at_once(self) -> Bool {
   every file, begun in @by_file {
-    begun is none or @needs.statuses[file] is :used(_) or @preloaded.has(file)
+    begun is none or @needs.statuses[file] is :used(_) or @plan.preloaded.has(file)
   }
 }
 
@@ -214,40 +198,20 @@ spec fn Browser.uses_at_once(self) -> Bool {
 spec fn Browser.lets_go_at_once(self) -> Bool {
   not @can_let_go()
     or (any it in @needs.arrivals {
-      @lazy.awaits(@recording.page, it.file) and @now <= it.first_byte
+      @plan.lazy.awaits(@recording.page, it.file) and @now <= it.first_byte
     })
 }
 
-fn Browser.new(
-  recording: Recording,
-  struck: [FileId],
-  preloaded: [FileId],
-  preconnected: [HostId],
-  lazy: LazyFiles,
-) -> Browser {
-  proved require every file in preloaded { file < recording.files.size }
-  proved require every file in lazy.ids { file < recording.files.size }
-  claim result.plays(recording, struck, preloaded, preconnected, lazy) and result.started.is_empty()
+fn Browser.new(recording: Recording, plan: Plan) -> Browser {
+  proved require plan.suits(recording)
+  claim result.plays(recording, plan) and result.started.is_empty()
   claim result.uses_at_once() and not result.can_let_go()
-  claim if struck.is_empty()
-      and preloaded.is_empty()
-      and preconnected.is_empty()
-      and lazy.ids.is_empty() {
-    result.is_on_track()
-  }
+  claim if plan.is_empty() { result.is_on_track() }
 
-  needs = Needs(recording, struck)
+  needs = Needs(recording, plan.struck)
   by_file = List<Download?>.filled(recording.files.size, none)
-  ready = List.filled_by(
-    recording.files.size,
-    file => ready_at(
-      recording.downloads[file],
-      needs.statuses[file],
-      none,
-      not_before(lazy, none, file),
-    ),
-  )
-  Browser { recording, preloaded, preconnected, lazy, needs, by_file, ready }
+  ready = List.filled_by(recording.files.size, file => ready_at(file, needs, plan, Cues {}))
+  Browser { recording, plan, needs, by_file, ready }
 }
 
 // So far it has done just what was recorded.
@@ -257,31 +221,72 @@ spec fn Browser.is_on_track(self) -> Bool { @is_on_track_but_for(0) }
 spec fn Browser.is_on_track_but_for(self, unused: Int) -> Bool {
   (done, recorded) = (@started.size, @recording.downloads)
   @needs.is_on_track()
-    and @preloaded.is_empty()
-    and @preconnected.is_empty()
-    and @lazy.ids.is_empty()
+    and @plan.is_empty()
     and done == @needs.arrivals.size + unused
     and done <= recorded.size
     and @started == recorded[..done]
     and (done == recorded.size or @now <= recorded[done].start)
 }
 
-// The soonest that a file may be found. For a lazy one, that's none until it's let go.
-fn not_before(lazy: LazyFiles, lazy_from: Ms?, file: FileId) -> Ms? {
-  if lazy.ids.has(file) { lazy_from } else { 0 }
+// The hint time, if the file is preloaded.
+fn Plan.hint_for(self, file: FileId, cues: Cues) -> Ms? {
+  if @preloaded.has(file) { cues.hint } else { none }
 }
 
-// When a file is ready, as far as is known. `hint` is the hint time, if it's preloaded.
-fn ready_at(recorded: Download, status: Status, hint: Ms?, earliest: Ms?) -> Ms? {
-  claim is_ready_at(recorded, status, hint, earliest, result)
+// The soonest that a file may be found. For a lazy one, that's none until it's let go.
+fn Plan.not_before(self, file: FileId, cues: Cues) -> Ms? {
+  if @lazy.ids.has(file) { cues.lazy_from } else { 0 }
+}
 
-  found = match status {
+// When a file is ready, as far as is known.
+fn ready_at(file: FileId, needs: Needs, plan: Plan, cues: Cues) -> Ms? {
+  claim is_up_to_date(result, file, needs, plan, cues)
+
+  hint = plan.hint_for(file, cues)
+  found = match needs.statuses[file] {
     :struck_out => return none
     :unasked => try hint
     :needed(moment) | :used(moment) => min(moment, hint else moment)
   }
 
-  max(found, try earliest) + recorded.held()
+  max(found, try plan.not_before(file, cues)) + needs.recording.downloads[file].held()
+}
+
+// Works out again when each of `files` is ready, unless it has started. A Browser's claims don't
+// hold until this is done, so it can't be a method.
+fn update_ready(
+  edit ready: List<Ms?>,
+  files: [FileId],
+  by_file: [Download?],
+  needs: Needs,
+  plan: Plan,
+  cues: Cues,
+) {
+  proved require ready.size == by_file.size
+
+  for at, file in files {
+    invariant ready.size == by_file.size
+    invariant every id, was in old ready {
+      if files[..at].has(id) and by_file[id] is none {
+        is_up_to_date(ready[id], id, needs, plan, cues)
+      } else {
+        ready[id] == was
+      }
+    }
+
+    if by_file[file] is none { ready[file] = ready_at(file, needs, plan, cues) }
+  }
+}
+
+spec fn is_up_to_date(ready: Ms?, file: FileId, needs: Needs, plan: Plan, cues: Cues) -> Bool {
+  file < needs.statuses.size
+    and is_ready_at(
+      needs.recording.downloads[file],
+      needs.statuses[file],
+      plan.hint_for(file, cues),
+      plan.not_before(file, cues),
+      ready,
+    )
 }
 
 spec fn is_ready_at(
@@ -317,68 +322,25 @@ fn Browser.use(edit self, file: FileId) {
   claim if (old self).is_on_track_but_for(1) { @is_on_track() }
 
   @needs.use(@by_file[file] else never)
-  asked_for = @recording.asks_for[file]
-  for at, asked in asked_for {
-    invariant @ready.size == @by_file.size
-    invariant every id, was in old @ready {
-      if asked_for[..at].has(id) and @by_file[id] is none {
-        is_ready_at(
-          @recording.downloads[id],
-          @needs.statuses[id],
-          if @preloaded.has(id) { @hint } else { none },
-          not_before(@lazy, @lazy_from, id),
-          @ready[id],
-        )
-      } else {
-        @ready[id] == was
-      }
-    }
-
-    if @by_file[asked] is not none { continue }
-    hint = if @preloaded.has(asked) { @hint } else { none }
-    @ready[asked] = ready_at(
-      @recording.downloads[asked],
-      @needs.statuses[asked],
-      hint,
-      not_before(@lazy, @lazy_from, asked),
-    )
-  }
+  update_ready(edit @ready, @recording.asks_for[file], @by_file, @needs, @plan, @cues)
 }
 
 // There are lazy files to let go, and nothing that's still to come can move the paint.
 fn Browser.can_let_go(self) -> Bool {
-  @lazy_from is none
-    and not @lazy.ids.is_empty()
+  @cues.lazy_from is none
+    and not @plan.lazy.ids.is_empty()
     and @needs.statuses.get(@recording.page) is some(:used(_))
-    and @lazy.blocking.all(file => @needs.statuses.get(file) is some(:used(_)))
+    and @plan.lazy.blocking.all(file => @needs.statuses.get(file) is some(:used(_)))
 }
 
 fn Browser.let_go(edit self) {
   proved require @can_let_go() and @lets_go_at_once()
   claim @plays_as(old self) and identical(@needs, old @needs)
-  claim @started == old @started and @by_file == old @by_file and @lazy_from is not none
+  claim @started == old @started and @by_file == old @by_file and @cues.lazy_from is not none
 
   // The paint is already past only if the table's was before its page's first byte.
-  @lazy_from = max(@now, @lazy.paint(@recording.page, @needs.arrivals))
-  for at, id in @lazy.ids {
-    invariant @ready.size == @by_file.size
-    invariant every other, was in old @ready {
-      if @lazy.ids[..at].has(other) {
-        is_ready_at(
-          @recording.downloads[other],
-          @needs.statuses[other],
-          if @preloaded.has(other) { @hint } else { none },
-          @lazy_from,
-          @ready[other],
-        )
-      } else {
-        @ready[other] == was
-      }
-    }
-
-    hint = if @preloaded.has(id) { @hint } else { none }
-    @ready[id] = ready_at(@recording.downloads[id], @needs.statuses[id], hint, @lazy_from)
-  }
+  @cues.lazy_from = max(@now, @plan.lazy.paint(@recording.page, @needs.arrivals))
+  update_ready(edit @ready, @plan.lazy.ids, @by_file, @needs, @plan, @cues)
 }
 
 spec fn Browser.can_start(self, file: FileId) -> Bool {
@@ -413,20 +375,22 @@ fn Browser.next_to_start(self) -> FileId? {
 
 fn Browser.start(edit self, file: FileId, saving: Ms) {
   proved require @can_start(file) and (every earlier in 0..file { not @can_start(earlier) })
-  claim @plays_as(old self) and identical(@needs, old @needs) and @lazy_from == old @lazy_from
+  claim @plays_as(old self)
+    and identical(@needs, old @needs)
+    and @cues.lazy_from == old @cues.lazy_from
   claim @started.last() is some(it)
     and @started == old @started + [it]
     and @by_file == (old @by_file).with_item_at(file, it)
     and it.file == file
     and it.is_move_of(@recording.downloads[file], saving)
-  claim @preloaded.has(file) or @can_use(file)
+  claim @plan.preloaded.has(file) or @can_use(file)
   claim @unstarted() < (old self).unstarted()
   claim if (old self).is_on_track() and saving == 0 { @is_on_track_but_for(1) }
 
   proof starts_as_recorded(self, file)
   recorded = @recording.downloads[file]
   found = (@ready[file] else never) - recorded.held()
-  hint = if @preconnected.has(recorded.host) { @hint } else { none }
+  hint = if @plan.preconnected.has(recorded.host) { @cues.hint } else { none }
   setup = estimated_setup(@recording, recorded, @started, @now, hint)
   download = recorded.moved(found, @now, setup, saving)
 
@@ -434,33 +398,11 @@ fn Browser.start(edit self, file: FileId, saving: Ms) {
   @started.push(download)
   @by_file[file] = download
   @ready[file] = none
-  if file != @recording.page { return }
-  @hint = hint_time(@recording, @started)
-  spec before = @ready
-  for at, id in @preloaded {
-    invariant @ready.size == before.size
-    invariant every other, was in before {
-      if @preloaded[..at].has(other) and @by_file[other] is none {
-        is_ready_at(
-          @recording.downloads[other],
-          @needs.statuses[other],
-          @hint,
-          not_before(@lazy, @lazy_from, other),
-          @ready[other],
-        )
-      } else {
-        @ready[other] == was
-      }
-    }
 
-    if @by_file[id] is none {
-      @ready[id] = ready_at(
-        @recording.downloads[id],
-        @needs.statuses[id],
-        @hint,
-        not_before(@lazy, @lazy_from, id),
-      )
-    }
+  // The page's own times settle the hint time, which the preloaded files were waiting for.
+  if file == @recording.page {
+    @cues.hint = hint_time(@recording, @started)
+    update_ready(edit @ready, @plan.preloaded, @by_file, @needs, @plan, @cues)
   }
 }
 
@@ -468,13 +410,12 @@ fn Browser.start(edit self, file: FileId, saving: Ms) {
 // freed. Returns false if none of those will happen again.
 fn Browser.wait(edit self) -> Bool {
   proved require every file in 0..@needs.statuses.size { not @can_start(file) }
-  proved require @uses_at_once() and (every file in @preloaded { not @can_use(file) })
-  claim @plays_as(old self) and identical(@needs, old @needs) and @lazy_from == old @lazy_from
+  proved require @uses_at_once() and (every file in @plan.preloaded { not @can_use(file) })
+  claim @plays_as(old self) and identical(@needs, old @needs) and @cues == old @cues
   claim @started == old @started and @by_file == old @by_file and @ready == old @ready
   claim if not result {
     every file, status in @needs.statuses {
-      @ready[file] is none
-        and (status is not :needed(_) or not_before(@lazy, @lazy_from, file) is none)
+      @ready[file] is none and (status is not :needed(_) or @plan.not_before(file, @cues) is none)
     }
   }
 
@@ -509,7 +450,7 @@ spec fn Browser.last_change(self) -> Int {
 spec fn Browser.is_quiet_before(self, next: Ms?) -> Bool {
   (every it in @started { not is_between(@now, it.released, next) })
     and (every due in @ready { not (due is some(moment) and is_between(@now, moment, next)) })
-    and (every file in @preloaded {
+    and (every file in @plan.preloaded {
       not (@needs.statuses[file] is :needed(moment) and is_between(@now, moment, next))
     })
 }
@@ -531,7 +472,7 @@ fn Browser.next_change(self) -> Ms? {
     if @ready[file] is some(ready) and ready > @now { next = min(ready, next else ready) }
   }
 
-  for file in @preloaded {
+  for file in @plan.preloaded {
     if @needs.statuses[file] is :needed(moment) and moment > @now {
       next = min(moment, next else moment)
     }

@@ -7,7 +7,7 @@ import ./lazy { LazyFiles, paint_comes_without }
 import ./load { Load }
 import ./paint
 import ./recording { Recording, keeps_limits, waits_only_when_full }
-import ./replay { Played, replay }
+import ./replay { Plan, Played, replay }
 import ./setup
 
 part proofs/timeline
@@ -164,16 +164,20 @@ pub fn estimate(load: Load, struck: [FileId], fixes: [Fix] = []) -> Timeline {
   // The first replay shows which files go. The second gives their bandwidth to the rest, and has
   // the fixes.
   recording = load.recording
-  first = replay(recording, struck, [], [], LazyFiles {}, List.filled(recording.files.size, Ms(0)))
+  first = replay(recording, Plan { struck }, List.filled(recording.files.size, Ms(0)))
   kept = first.arrivals.map(it => it.file)
-  preloaded = preloaded_among(fixes, kept)
-  preconnected = preconnected_hosts(fixes)
-  lazy = lazy_files(load, lazy_among(fixes, kept, recording.page), first.arrivals)
+  plan = Plan {
+    struck,
+    preloaded: preloaded_among(fixes, kept),
+    preconnected: preconnected_hosts(fixes),
+    lazy: lazy_files(load, lazy_among(fixes, kept, recording.page), first.arrivals),
+  }
+
   savings = bandwidth.time_freed(recording, kept, fixes: fixes, paint: paint_as_recorded(load))
-  second = replay(recording, struck, preloaded, preconnected, lazy, savings)
-  proof lazy_files_are_let_go(lazy, first.arrivals, second.arrivals, recording, struck, fixes)
-  proof setup.setups_are_bounded(second.downloads, recording, preconnected)
-  proof setup.first_download_connects(second.downloads, recording, preconnected)
+  second = replay(recording, plan, savings)
+  proof lazy_files_are_let_go(plan.lazy, first.arrivals, second.arrivals, recording, struck, fixes)
+  proof setup.setups_are_bounded(second.downloads, recording, plan.preconnected)
+  proof setup.first_download_connects(second.downloads, recording, plan.preconnected)
   proof page_stays_unless_struck(second.arrivals, recording, struck)
   proof discovery.askers_come_first(second.arrivals, recording, struck)
   proof discovery.same_files_stay(first.arrivals, second.arrivals, recording, struck)
@@ -183,7 +187,7 @@ pub fn estimate(load: Load, struck: [FileId], fixes: [Fix] = []) -> Timeline {
   }
 
   proof lets_go_at_the_paint(
-    lazy,
+    plan.lazy,
     first.arrivals,
     second,
     recording,
@@ -191,13 +195,13 @@ pub fn estimate(load: Load, struck: [FileId], fixes: [Fix] = []) -> Timeline {
     delay,
   )
   proof each_download_arrives(second)
-  proof lazy_files_wait(second, recording, preloaded, lazy.ids)
-  proof downloads_follow_askers(second, recording, struck, preloaded, lazy.ids)
+  proof lazy_files_wait(second, recording, plan.preloaded, plan.lazy.ids)
+  proof downloads_follow_askers(second, recording, struck, plan.preloaded, plan.lazy.ids)
   proof last_awaited_bounds_downloads(
     second,
     recording,
-    preloaded,
-    lazy.ids,
+    plan.preloaded,
+    plan.lazy.ids,
     paint.blockers(recording, second.arrivals),
   )
   proof transfers_keep_savings(
