@@ -10,19 +10,6 @@ part proofs/lazy
 // to arrive and all of `blocking` have arrived.
 pub data LazyFiles { ids: List<FileId> = [], blocking: List<FileId> = [], delay: Int = 0 }
 
-// `arrivals` has the page and all of the blockers, though it may not yet have the rest.
-pub fn LazyFiles.paint(self, page: FileId, arrivals: [Arrival]) -> Int {
-  claim result == paint.last_awaited(page, arrivals, @blocking) + @delay
-
-  var last: Ms = 0
-  for it in arrivals {
-    if it.file == page { last = max(last, it.first_byte) }
-    if @blocking.has(it.file) { last = max(last, it.end) }
-  }
-
-  last + @delay
-}
-
 pub spec fn LazyFiles.awaits(self, page: FileId, file: FileId) -> Bool {
   file == page or @blocking.has(file)
 }

@@ -21,30 +21,59 @@ pub fn first_paint(
   claim (result is none)
     == (recording.page >= recording.files.size
       or (every it in arrivals { it.file != recording.page }))
-  spec recorded = arrivals_of(recording.downloads)
-  spec was_due = last_awaited(recording.page, recorded, blockers(recording, recorded))
-  claim if result is some(painted) and has_one_page(recording.page, arrivals) {
+  claim if result is some(painted) {
     painted == max(
       last_preload_needed(recording, arrivals, fixes),
       last_awaited(recording.page, arrivals, blockers(recording, arrivals))
-        + (recorded_paint else was_due)
-        - was_due,
+        + delay_due(recording, recorded_paint),
     )
   }
 
-  delay = try recorded_delay(recording, recorded_paint)
-  now = try unblocked_at(recording, arrivals)
+  if not arrivals.any(it => it.file == recording.page) { return none }
+  unblocked = unblocked_at(recording.page, arrivals, blockers(recording, arrivals))
 
   // A paint that was before its page's first byte stays as far ahead of what it needs, but no
   // preload may take it ahead of the need itself.
-  max(last_preload_needed(recording, arrivals, fixes), now + delay)
+  max(
+    last_preload_needed(recording, arrivals, fixes),
+    unblocked + recorded_delay(recording, recorded_paint),
+  )
 }
 
-// How long the recorded paint came after the last thing that it needed. It's below 0 if the paint
+// The recording's own paint. It's guessed if the table has none, and 0 if there are no rows.
+pub fn as_recorded(recording: Recording, recorded_paint: Ms?) -> Ms {
+  claim result == time_due(recording, recorded_paint)
+
+  recorded_paint else unblocked_in(recording)
+}
+
+// How long the recorded paint came after the last thing that it awaited. It's below 0 if the paint
 // was before the page's first byte.
-pub fn recorded_delay(recording: Recording, recorded_paint: Ms?) -> Int? {
-  then = try unblocked_at(recording, arrivals_of(recording.downloads))
-  (recorded_paint else then) - then
+pub fn recorded_delay(recording: Recording, recorded_paint: Ms?) -> Int {
+  claim result == delay_due(recording, recorded_paint)
+
+  unblocked = unblocked_in(recording)
+  (recorded_paint else unblocked) - unblocked
+}
+
+fn unblocked_in(recording: Recording) -> Ms {
+  arrivals = arrivals_of(recording.downloads)
+  unblocked_at(recording.page, arrivals, blockers(recording, arrivals))
+}
+
+// When the page had begun to arrive, and all of `blocking` had arrived. During a replay, the other
+// files may not yet be among `arrivals`.
+pub fn unblocked_at(page: FileId, arrivals: [Arrival], blocking: [FileId]) -> Ms {
+  claim result == last_awaited(page, arrivals, blocking)
+
+  awaited = Set.of(blocking)
+  var last: Ms = 0
+  for it in arrivals {
+    if it.file == page { last = max(last, it.first_byte) }
+    if awaited.has(it.file) { last = max(last, it.end) }
+  }
+
+  last
 }
 
 // When the last of the preloaded files that block the paint is needed, or 0 if there are none.
@@ -65,16 +94,6 @@ pub fn last_preload_needed(recording: Recording, arrivals: [Arrival], fixes: [Fi
       .map(it => it.needed)
       .max()
     else 0
-}
-
-fn unblocked_at(recording: Recording, arrivals: [Arrival]) -> Ms? {
-  claim (result is none) == (every it in arrivals { it.file != recording.page })
-  claim if result is some(moment) and has_one_page(recording.page, arrivals) {
-    moment == last_awaited(recording.page, arrivals, blockers(recording, arrivals))
-  }
-
-  page = try arrivals.first_where(it => it.file == recording.page)
-  max(page.first_byte, last_blocker(recording, arrivals)?.end else 0)
 }
 
 // The file that the paint had to wait for longest.
@@ -187,10 +206,19 @@ pub spec fn last_awaited(page: FileId, arrivals: [Arrival], blocking: [FileId]) 
     else 0
 }
 
-pub spec fn has_one_page(page: FileId, arrivals: [Arrival]) -> Bool {
-  every i, it in arrivals {
-    every earlier in 0..i { it.file != page or arrivals[earlier].file != page }
-  }
+// The table's paint, or else the moment at which the recording had all that a paint awaits.
+pub spec fn time_due(recording: Recording, recorded_paint: Ms?) -> Ms {
+  recorded_paint else last_awaited_in(recording)
+}
+
+// How long after that moment the recorded paint came.
+pub spec fn delay_due(recording: Recording, recorded_paint: Ms?) -> Int {
+  time_due(recording, recorded_paint) - last_awaited_in(recording)
+}
+
+spec fn last_awaited_in(recording: Recording) -> Ms {
+  arrivals = arrivals_of(recording.downloads)
+  last_awaited(recording.page, arrivals, blockers(recording, arrivals))
 }
 
 // The recorded paint is measured from the last of all the files that block it.

@@ -5,6 +5,7 @@ import ./download {
 }
 import ./fixes { hint_time }
 import ./lazy { LazyFiles }
+import ./paint
 import ./recording { Recording, is_full, keeps_limits, waits_only_when_full }
 import ./setup { estimated_setup, has_due_setups }
 
@@ -338,8 +339,10 @@ fn Browser.let_go(edit self) {
   claim @plays_as(old self) and identical(@needs, old @needs)
   claim @started == old @started and @by_file == old @by_file and @cues.lazy_from is not none
 
+  unblocked = paint.unblocked_at(@recording.page, @needs.arrivals, @plan.lazy.blocking)
+
   // The paint is already past only if the table's was before its page's first byte.
-  @cues.lazy_from = max(@now, @plan.lazy.paint(@recording.page, @needs.arrivals))
+  @cues.lazy_from = max(@now, unblocked + @plan.lazy.delay)
   update_ready(edit @ready, @plan.lazy.ids, @by_file, @needs, @plan, @cues)
 }
 

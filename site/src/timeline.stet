@@ -98,8 +98,7 @@ pub fn estimate(load: Load, struck: [FileId], fixes: [Fix] = []) -> Timeline {
   // and not at all if it's lazy.
   spec page = load.recording.page
   spec as_recorded = arrivals_of(load.recording.downloads)
-  spec then = paint.last_awaited(page, as_recorded, paint.blockers(load.recording, as_recorded))
-  spec was_painted = load.recorded_paint else then
+  spec was_painted = paint.time_due(load.recording, load.recorded_paint)
   spec rate = bandwidth.usual_rate(bandwidth.flows(load.recording.files, load.recording.downloads))
   claim every it in result.downloads {
     was = load.recording.downloads[it.file]
@@ -108,7 +107,7 @@ pub fn estimate(load: Load, struck: [FileId], fixes: [Fix] = []) -> Timeline {
 
   // The paint moves just as the last thing that it needs does, and there's none without the page.
   spec blocking = paint.blockers(load.recording, result.arrivals)
-  spec delay = was_painted - then
+  spec delay = paint.delay_due(load.recording, load.recorded_paint)
   claim (result.first_paint is none) == (every it in result.downloads { it.file != page })
   claim if struck.has(page) { result.first_paint is none }
   claim if result.first_paint is none {
@@ -173,7 +172,12 @@ pub fn estimate(load: Load, struck: [FileId], fixes: [Fix] = []) -> Timeline {
     lazy: lazy_files(load, lazy_among(fixes, kept, recording.page), first.arrivals),
   }
 
-  savings = bandwidth.time_freed(recording, kept, fixes: fixes, paint: paint_as_recorded(load))
+  savings = bandwidth.time_freed(
+    recording,
+    kept,
+    fixes: fixes,
+    paint: paint.as_recorded(recording, load.recorded_paint),
+  )
   second = replay(recording, plan, savings)
   proof lazy_files_are_let_go(plan.lazy, first.arrivals, second.arrivals, recording, struck, fixes)
   proof setup.setups_are_bounded(second.downloads, recording, plan.preconnected)
@@ -223,27 +227,14 @@ pub fn estimate(load: Load, struck: [FileId], fixes: [Fix] = []) -> Timeline {
   timeline(load, second, fixes)
 }
 
-// It's guessed if the table has none, and 0 if there are no rows.
-fn paint_as_recorded(load: Load) -> Ms {
-  spec arrivals = arrivals_of(load.recording.downloads)
-  spec guessed =
-    paint.last_awaited(load.recording.page, arrivals, paint.blockers(load.recording, arrivals))
-  claim result == (load.recorded_paint else guessed)
-
-  load.recorded_paint else (recorded(load).first_paint else 0)
-}
-
 // Which files block the paint depends on which of them stay, and not on their times.
 fn lazy_files(load: Load, ids: [FileId], staying: [Arrival]) -> LazyFiles {
   claim result.ids == ids
   claim ids.is_empty() or paint.are_the_blockers(result.blocking, load.recording, staying)
-  spec arrivals = arrivals_of(load.recording.downloads)
-  spec then =
-    paint.last_awaited(load.recording.page, arrivals, paint.blockers(load.recording, arrivals))
-  claim ids.is_empty() or result.delay == (load.recorded_paint else then) - then
+  claim ids.is_empty() or result.delay == paint.delay_due(load.recording, load.recorded_paint)
 
   if ids.is_empty() { return LazyFiles {} }
-  delay = paint.recorded_delay(load.recording, load.recorded_paint) else panic("a file stays")
+  delay = paint.recorded_delay(load.recording, load.recorded_paint)
   LazyFiles { ids, blocking: paint.blockers(load.recording, staying), delay }
 }
 
@@ -306,7 +297,6 @@ pub fn Timeline.last_moment(self) -> Ms { max(@finish, @first_paint else 0) }
 proof fn page_stays_unless_struck(arrivals: [Arrival], recording: Recording, struck: [FileId]) {
   require has_only_what_is_asked_for(arrivals, recording, struck)
   require has_all_that_is_asked_for(arrivals, recording, struck)
-  claim paint.has_one_page(recording.page, arrivals)
 
   spec is_spared = not recording.files.is_empty() and (every id in struck { id > recording.page })
   claim if is_spared {
