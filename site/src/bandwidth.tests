@@ -18,14 +18,14 @@ const stages = """
 test "the line is busy near its usual rate, which a spike doesn't move" {
   recording = read_load(stages).recording
   expect usual_rate(flows(recording.files, recording.downloads)) == 1000.0
-  expect time_freed(recording, [0, 1, 3, 5])[1] == 50
-  expect time_freed(recording, [0, 1, 3, 5])[3] == 0
+  expect time_freed(recording, [0, 1, 3, 5], [], 0)[1] == 50
+  expect time_freed(recording, [0, 1, 3, 5], [], 0)[3] == 0
 }
 
 test "the line is busy from exactly 70% of its usual rate" {
   (size, freed) = each(("35000", 50), ("34999", 0))
   recording = read_load(stages.replace("40 kB", size)).recording
-  expect time_freed(recording, [0, 1, 3, 5])[1] == freed
+  expect time_freed(recording, [0, 1, 3, 5], [], 0)[1] == freed
 }
 
 // Coarse times make transfers that only touch as common as those that overlap.
@@ -119,7 +119,7 @@ fn check_savings(
   }
 
   usual = counted_usual_rate(transfers)
-  freed = time_freed(recording, kept, fixes: all, paint: painted)
+  freed = time_freed(recording, kept, all, painted)
   for id in kept {
     var due = F64(cuts[id])
     for moment in recording.downloads[id].start..recording.downloads[id].end - cuts[id] {

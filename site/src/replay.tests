@@ -74,7 +74,7 @@ fn plain_paint(
 // Looks at every file in every millisecond. Setups and savings have models of their own.
 fn plain_downloads(load: Load, kept: [FileId], fixes: [Fix]) -> List<Download> {
   recording = load.recording
-  savings = time_freed(recording, kept, fixes: fixes, paint: recorded(load).first_paint else 0)
+  savings = time_freed(recording, kept, fixes, recorded(load).first_paint else 0)
   blocking = blockers(recording, recorded(load).arrivals.filter(it => kept.has(it.file)))
   var painted: Int? = if kept.has(recording.page) { none } else { 0 }
   var started = List<Download>(), needs = plain_needs(recording, []), hint: Ms? = none, now = 0

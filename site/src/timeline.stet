@@ -1,5 +1,5 @@
 // A whole load with its headline figures, as it was recorded or as it's estimated.
-import ./bandwidth { may_save }
+import ./bandwidth { Line }
 import ./discovery { has_all_that_is_asked_for, has_only_what_is_asked_for }
 import ./download { Arrival, Download, FileId, Ms, arrivals_of, finish }
 import ./fixes { Fix, lazy_among, preconnected_hosts, preloaded_among, size_with }
@@ -102,7 +102,10 @@ pub fn estimate(load: Load, struck: [FileId], fixes: [Fix] = []) -> Timeline {
   spec rate = bandwidth.usual_rate(bandwidth.flows(load.recording.files, load.recording.downloads))
   claim every it in result.downloads {
     was = load.recording.downloads[it.file]
-    may_save(load.recording, was, was.transfer() - it.transfer(), staying, fixes, was_painted, rate)
+    Line { recording: load.recording, kept: staying, fixes, paint: was_painted, rate }.may_save(
+      was,
+      was.transfer() - it.transfer(),
+    )
   }
 
   // The paint moves just as the last thing that it needs does, and there's none without the page.
@@ -172,12 +175,8 @@ pub fn estimate(load: Load, struck: [FileId], fixes: [Fix] = []) -> Timeline {
     lazy: lazy_files(load, lazy_among(fixes, kept, recording.page), first.arrivals),
   }
 
-  savings = bandwidth.time_freed(
-    recording,
-    kept,
-    fixes: fixes,
-    paint: paint.as_recorded(recording, load.recorded_paint),
-  )
+  savings =
+    bandwidth.time_freed(recording, kept, fixes, paint.as_recorded(recording, load.recorded_paint))
   second = replay(recording, plan, savings)
   proof lazy_files_are_let_go(plan.lazy, first.arrivals, second.arrivals, recording, struck, fixes)
   proof setup.setups_are_bounded(second.downloads, recording, plan.preconnected)

@@ -71,7 +71,7 @@ proof fn transfers_keep_savings(
   require every fix in fixes { fix.suits(recording) }
   require savings.size == recording.downloads.size
   require every id, it in recording.downloads {
-    may_save(recording, it, savings[id], kept, fixes, painted, rate)
+    Line { recording, kept, fixes, paint: painted, rate }.may_save(it, savings[id])
   }
 
   require every it in downloads {
@@ -80,13 +80,15 @@ proof fn transfers_keep_savings(
 
   claim every it in downloads {
     was = recording.downloads[it.file]
-    may_save(recording, was, was.transfer() - it.transfer(), staying, fixes, painted, rate)
-      and (recording.files[it.file].bytes > 0 or it.transfer() == was.transfer())
+    Line { recording, kept: staying, fixes, paint: painted, rate }.may_save(
+      was,
+      was.transfer() - it.transfer(),
+    ) and (recording.files[it.file].bytes > 0 or it.transfer() == was.transfer())
   }
 
   prove every was in recording.downloads {
-    bandwidth.freed_beside(recording, was, kept, fixes, painted, rate)
-      == bandwidth.freed_beside(recording, was, staying, fixes, painted, rate)
+    Line { recording, kept, fixes, paint: painted, rate }.freed_beside(was)
+      == Line { recording, kept: staying, fixes, paint: painted, rate }.freed_beside(was)
   }
 }
 
