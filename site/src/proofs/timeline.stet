@@ -1,5 +1,72 @@
-// Carries what's known of an estimate's arrivals over to its downloads.
+// Carries what the two replays claim over to an estimate's rules, in the order that `estimate`
+// does.
 part of timeline
+
+proof fn lazy_files_are_let_go(
+  first: Played,
+  second: Played,
+  recording: Recording,
+  plan: Plan,
+  fixes: [Fix],
+) {
+  require every fix in fixes { fix.suits(recording) }
+  require every id in plan.lazy.ids { fixes.has(:lazy(id)) }
+  require has_only_what_is_asked_for(first.arrivals, recording, plan.struck)
+  require discovery.has_all_but(second.arrivals, recording, plan.struck, plan.lazy.ids)
+  require plan.lazy.ids.is_empty()
+    or (paint.are_the_blockers(plan.lazy.blocking, recording, first.arrivals)
+      and first.arrivals.map(it => it.file).has(recording.page))
+  claim plan.lazy.ids.is_empty() or plan.lazy.has_all_it_awaits(recording.page, second.arrivals)
+
+  if not plan.lazy.ids.is_empty() {
+    paint_comes_without(plan.lazy, first.arrivals, second.arrivals, recording, plan.struck)
+  }
+}
+
+proof fn both_keep_the_same_files(
+  first: Played,
+  second: Played,
+  recording: Recording,
+  struck: [FileId],
+) {
+  require has_only_what_is_asked_for(first.arrivals, recording, struck)
+  require has_all_that_is_asked_for(first.arrivals, recording, struck)
+  require has_only_what_is_asked_for(second.arrivals, recording, struck)
+  require has_all_that_is_asked_for(second.arrivals, recording, struck)
+  claim have_the_same_files(first, second)
+
+  discovery.same_files_stay(first.arrivals, second.arrivals, recording, struck)
+  discovery.same_files_stay(second.arrivals, first.arrivals, recording, struck)
+}
+
+spec fn have_the_same_files(first: Played, second: Played) -> Bool {
+  every file: FileId {
+    first.arrivals.map(it => it.file).has(file) == second.arrivals.map(it => it.file).has(file)
+  }
+}
+
+proof fn page_stays_unless_struck(arrivals: [Arrival], recording: Recording, struck: [FileId]) {
+  require has_only_what_is_asked_for(arrivals, recording, struck)
+  require has_all_that_is_asked_for(arrivals, recording, struck)
+
+  spec is_spared = not recording.files.is_empty() and (every id in struck { id > recording.page })
+  claim if is_spared {
+    any it in arrivals { it.file == recording.page }
+  }
+
+  if is_spared {
+    prove every id in 0..recording.page + 1 {
+      any it in arrivals { it.file == id }
+    }
+  }
+}
+
+// Each download was found when the plan has it found, and has an arrival.
+spec fn follows_plan(played: Played, recording: Recording, plan: Plan) -> Bool {
+  discovery.finds_each_in_time(
+    played.downloads, played.arrivals, recording, plan.preloaded, plan.lazy.ids, played.lazy_from,
+  ) and discovery.are_paired(played.downloads, played.arrivals)
+}
 
 proof fn each_download_arrives(played: Played) {
   require discovery.are_paired(played.downloads, played.arrivals)
@@ -12,39 +79,53 @@ proof fn each_download_arrives(played: Played) {
   }
 }
 
-proof fn downloads_follow_askers(
-  played: Played,
-  recording: Recording,
-  struck: [FileId],
-  preloaded: [FileId],
-  lazy_ids: [FileId],
-) {
-  require has_only_what_is_asked_for(played.arrivals, recording, struck)
-  require discovery.finds_each_in_time(
-    played.downloads, played.arrivals, recording, preloaded, lazy_ids, played.lazy_from,
-  )
-  require discovery.are_paired(played.downloads, played.arrivals)
+proof fn downloads_follow_askers(played: Played, recording: Recording, plan: Plan) {
+  require has_only_what_is_asked_for(played.arrivals, recording, plan.struck)
+  require follows_plan(played, recording, plan)
   claim every it in played.downloads {
-    follows_asker(it, played.downloads, played.arrivals, recording)
-      or (preloaded.has(it.file) and follows_page(it, played.downloads, recording))
+    rules.follows_asker(it, played.downloads, played.arrivals, recording)
+      or (plan.preloaded.has(it.file) and rules.follows_page(it, played.downloads, recording))
   }
 
   each_download_arrives(played)
-  discovery.askers_come_first(played.arrivals, recording, struck)
+  discovery.askers_come_first(played.arrivals, recording, plan.struck)
 }
 
-proof fn last_awaited_bounds_downloads(
+proof fn transfers_keep_savings(
   played: Played,
-  recording: Recording,
-  preloaded: [FileId],
-  lazy_ids: [FileId],
-  blocking: [FileId],
+  load: Load,
+  kept: [FileId],
+  fixes: [Fix],
+  savings: [Ms],
 ) {
-  require discovery.finds_each_in_time(
-    played.downloads, played.arrivals, recording, preloaded, lazy_ids, played.lazy_from,
-  )
-  require discovery.are_paired(played.downloads, played.arrivals)
+  spec recording = load.recording
+  spec staying = played.arrivals.map(it => it.file)
+  spec painted = paint.time_due(recording, load.recorded_paint)
+  spec rate = bandwidth.usual_rate(bandwidth.flows(recording.files, recording.downloads))
+  spec before = Line { recording, kept, fixes, paint: painted, rate }
+  spec after = Line { recording, kept: staying, fixes, paint: painted, rate }
 
+  require every file: FileId { kept.has(file) == staying.has(file) }
+  require every fix in fixes { fix.suits(recording) }
+  require savings.size == recording.downloads.size
+  require every id, it in recording.downloads { before.may_save(it, savings[id]) }
+  require every it in played.downloads {
+    it.file < savings.size and it.is_move_of(recording.downloads[it.file], savings[it.file])
+  }
+
+  claim every it in played.downloads {
+    was = recording.downloads[it.file]
+    after.may_save(was, was.transfer() - it.transfer())
+      and (recording.files[it.file].bytes > 0 or it.transfer() == was.transfer())
+  }
+
+  prove every was in recording.downloads { before.freed_beside(was) == after.freed_beside(was) }
+}
+
+proof fn last_awaited_bounds_downloads(played: Played, recording: Recording, plan: Plan) {
+  require follows_plan(played, recording, plan)
+
+  spec blocking = paint.blockers(recording, played.arrivals)
   spec last = paint.last_awaited(recording.page, played.arrivals, blocking)
   claim every it in played.downloads {
     (it.file != recording.page or it.first_byte <= last)
@@ -52,113 +133,39 @@ proof fn last_awaited_bounds_downloads(
   }
 
   claim last <= finish(played.downloads)
-    or (any it in played.arrivals { preloaded.has(it.file) and it.needed == last })
+    or (any it in played.arrivals { plan.preloaded.has(it.file) and it.needed == last })
 
   each_download_arrives(played)
 }
 
-proof fn transfers_keep_savings(
-  downloads: [Download],
-  recording: Recording,
-  savings: [Ms],
-  kept: [FileId],
-  staying: [FileId],
-  fixes: [Fix],
-  painted: Ms,
-  rate: F64,
-) {
-  require every file: FileId { kept.has(file) == staying.has(file) }
-  require every fix in fixes { fix.suits(recording) }
-  require savings.size == recording.downloads.size
-  require every id, it in recording.downloads {
-    Line { recording, kept, fixes, paint: painted, rate }.may_save(it, savings[id])
-  }
+// The lazy files' blockers were found in `first`, which has the same files at other times.
+proof fn lets_go_at_the_paint(first: Played, second: Played, load: Load, lazy: LazyFiles) {
+  spec recording = load.recording
+  spec delay = paint.delay_due(recording, load.recorded_paint)
 
-  require every it in downloads {
-    it.file < savings.size and it.is_move_of(recording.downloads[it.file], savings[it.file])
-  }
-
-  claim every it in downloads {
-    was = recording.downloads[it.file]
-    Line { recording, kept: staying, fixes, paint: painted, rate }.may_save(
-      was,
-      was.transfer() - it.transfer(),
-    ) and (recording.files[it.file].bytes > 0 or it.transfer() == was.transfer())
-  }
-
-  prove every was in recording.downloads {
-    Line { recording, kept, fixes, paint: painted, rate }.freed_beside(was)
-      == Line { recording, kept: staying, fixes, paint: painted, rate }.freed_beside(was)
-  }
-}
-
-proof fn lazy_files_are_let_go(
-  lazy: LazyFiles,
-  all: [Arrival],
-  early: [Arrival],
-  recording: Recording,
-  struck: [FileId],
-  fixes: [Fix],
-) {
-  require every fix in fixes { fix.suits(recording) }
-  require every id in lazy.ids { fixes.has(:lazy(id)) }
-  require has_only_what_is_asked_for(all, recording, struck)
-  require discovery.has_all_but(early, recording, struck, lazy.ids)
-  require lazy.ids.is_empty()
-    or (paint.are_the_blockers(lazy.blocking, recording, all)
-      and all.map(it => it.file).has(recording.page))
-  claim lazy.ids.is_empty() or lazy.has_all_it_awaits(recording.page, early)
-
-  if not lazy.ids.is_empty() { paint_comes_without(lazy, all, early, recording, struck) }
-}
-
-// The lazy files' blockers were found among `first`, which has the same files at other times.
-proof fn lets_go_at_the_paint(
-  lazy: LazyFiles,
-  first: [Arrival],
-  played: Played,
-  recording: Recording,
-  blocking: [FileId],
-  delay: Int,
-) {
-  require paint.are_the_blockers(blocking, recording, played.arrivals)
-  require every it in first {
-    any same in played.arrivals { same.file == it.file }
-  }
-
-  require every it in played.arrivals {
-    any same in first { same.file == it.file }
-  }
-
-  require if played.lazy_from is some(moment) {
-    paint.are_the_blockers(lazy.blocking, recording, first)
+  require have_the_same_files(first, second)
+  require if second.lazy_from is some(moment) {
+    paint.are_the_blockers(lazy.blocking, recording, first.arrivals)
       and lazy.delay == delay
-      and lazy.ends_at(recording.page, played.arrivals, moment)
+      and lazy.ends_at(recording.page, second.arrivals, moment)
   }
 
-  spec last = paint.last_awaited(recording.page, played.arrivals, blocking)
-  claim if played.lazy_from is some(moment) {
+  spec blocking = paint.blockers(recording, second.arrivals)
+  spec last = paint.last_awaited(recording.page, second.arrivals, blocking)
+  claim if second.lazy_from is some(moment) {
     last + delay <= moment <= last + max(0, delay)
-      and (every it in played.arrivals { not blocking.has(it.file) or it.needed <= moment })
+      and (every it in second.arrivals { not blocking.has(it.file) or it.needed <= moment })
   }
 
-  if played.lazy_from is not none {
-    paint.same_files_block(lazy.blocking, blocking, played.arrivals, recording)
-    paint.same_files_block(blocking, lazy.blocking, first, recording)
+  if second.lazy_from is not none {
+    paint.same_files_block(lazy.blocking, blocking, second.arrivals, recording)
+    paint.same_files_block(blocking, lazy.blocking, first.arrivals, recording)
   }
 }
 
-proof fn lazy_files_wait(
-  played: Played,
-  recording: Recording,
-  preloaded: [FileId],
-  lazy_ids: [FileId],
-) {
-  require discovery.finds_each_in_time(
-    played.downloads, played.arrivals, recording, preloaded, lazy_ids, played.lazy_from,
-  )
-  require discovery.are_paired(played.downloads, played.arrivals)
+proof fn lazy_files_wait(played: Played, recording: Recording, plan: Plan) {
+  require follows_plan(played, recording, plan)
   claim every it in played.downloads {
-    if lazy_ids.has(it.file) { played.lazy_from is some(moment) and moment <= it.start }
+    if plan.lazy.ids.has(it.file) { played.lazy_from is some(moment) and moment <= it.start }
   }
 }
