@@ -190,6 +190,7 @@ fn rate_of(parts: [Flow], moment: Ms) -> F64 {
 
 // What's left of a transfer gains from the bandwidth that's freed beside it, unless it's lazy.
 fn Line.capped_gain(self, trim: Trim, freeing: [Trim], shares: [Share]) -> Ms {
+  proved require trim.left.file < @recording.files.size
   spec id = trim.left.file
   claim if trim.is_lazy {
     result == 0

@@ -94,6 +94,17 @@ pub fn replay(recording: Recording, plan: Plan, savings: [Ms]) -> Played {
       // Any other file was found because it's needed.
       if not plan.preloaded.has(file) { browser.use(file) }
     } else if not browser.wait() {
+      prove every file, status in browser.needs.statuses {
+        if status is :needed(_) { plan.lazy.ids.has(file) and browser.cues.lazy_from is none }
+      }
+
+      prove every file, begun in browser.by_file {
+        if begun is not none and browser.needs.statuses[file] is not :used(_) {
+          plan.preloaded.has(file)
+        }
+      }
+
+      proof if browser.is_on_track() { queues_as_recorded(browser) }
       return Played {
         downloads: browser.started,
         arrivals: browser.needs.arrivals,
@@ -404,8 +415,14 @@ fn Browser.start(edit self, file: FileId, saving: Ms) {
 
   // The page's own times settle the hint time, which the preloaded files were waiting for.
   if file == @recording.page {
+    prove @cues.hint is none
     @cues.hint = hint_time(@recording, @started)
+    prove @cues.hint is some(moment) and moment >= download.first_byte
+    prove is_up_to_date(download.ready, file, @needs, @plan, @cues)
     update_ready(edit @ready, @plan.preloaded, @by_file, @needs, @plan, @cues)
+    prove every id, begun in @by_file {
+      is_up_to_date(if begun is some(it) { it.ready } else { @ready[id] }, id, @needs, @plan, @cues)
+    }
   }
 }
 

@@ -98,13 +98,20 @@ pub fn estimate(load: Load, struck: [FileId], fixes: [Fix] = []) -> Timeline {
     lazy_files_are_let_go(first, second, recording, plan, fixes)
     both_keep_the_same_files(first, second, recording, struck)
     page_stays_unless_struck(second.arrivals, recording, struck)
+    each_download_arrives(second)
+    discovery.askers_come_first(second.arrivals, recording, struck)
     downloads_follow_askers(second, recording, plan)
     setup.setups_are_bounded(second.downloads, recording, plan.preconnected)
     setup.first_download_connects(second.downloads, recording, plan.preconnected)
     transfers_keep_savings(second, load, kept, fixes, savings)
-    last_awaited_bounds_downloads(second, recording, plan)
-    lets_go_at_the_paint(first, second, load, plan.lazy)
+    blocking = paint.blockers(recording, second.arrivals)
+    last_awaited_bounds_downloads(second, recording, plan, blocking)
+    lets_go_at_the_paint(first, second, load, plan.lazy, blocking)
     lazy_files_wait(second, recording, plan)
+    prove if struck.is_empty() and fixes.is_empty() {
+      second
+        == Played { downloads: recording.downloads, arrivals: arrivals_of(recording.downloads) }
+    }
   }
 
   timeline(load, second, fixes)

@@ -122,10 +122,14 @@ proof fn transfers_keep_savings(
   prove every was in recording.downloads { before.freed_beside(was) == after.freed_beside(was) }
 }
 
-proof fn last_awaited_bounds_downloads(played: Played, recording: Recording, plan: Plan) {
+proof fn last_awaited_bounds_downloads(
+  played: Played,
+  recording: Recording,
+  plan: Plan,
+  blocking: [FileId],
+) {
   require follows_plan(played, recording, plan)
 
-  spec blocking = paint.blockers(recording, played.arrivals)
   spec last = paint.last_awaited(recording.page, played.arrivals, blocking)
   claim every it in played.downloads {
     (it.file != recording.page or it.first_byte <= last)
@@ -139,18 +143,24 @@ proof fn last_awaited_bounds_downloads(played: Played, recording: Recording, pla
 }
 
 // The lazy files' blockers were found in `first`, which has the same files at other times.
-proof fn lets_go_at_the_paint(first: Played, second: Played, load: Load, lazy: LazyFiles) {
+proof fn lets_go_at_the_paint(
+  first: Played,
+  second: Played,
+  load: Load,
+  lazy: LazyFiles,
+  blocking: [FileId],
+) {
   spec recording = load.recording
   spec delay = paint.delay_due(recording, load.recorded_paint)
 
   require have_the_same_files(first, second)
+  require paint.are_the_blockers(blocking, recording, second.arrivals)
   require if second.lazy_from is some(moment) {
     paint.are_the_blockers(lazy.blocking, recording, first.arrivals)
       and lazy.delay == delay
       and lazy.ends_at(recording.page, second.arrivals, moment)
   }
 
-  spec blocking = paint.blockers(recording, second.arrivals)
   spec last = paint.last_awaited(recording.page, second.arrivals, blocking)
   claim if second.lazy_from is some(moment) {
     last + delay <= moment <= last + max(0, delay)
