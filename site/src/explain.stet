@@ -1,8 +1,8 @@
 // Says in words why a download waited, and what would shorten that.
-import ./address
 import ./download { Download, FileId }
 import ./fixes { Fix, Refusal }
 import ./lazy { Obstacle }
+import ./preflights
 import ./recording { Recording, opening_name }
 import ./timeline { Timeline }
 import ./units { ms }
@@ -12,39 +12,28 @@ pub data Explanation { reason: Text, advice: Text }
 
 pub fn explain(recording: Recording, id: FileId, cause: Cause) -> Explanation {
   download = recording.downloads[id]
-  usual = match cause {
+  preflight = preflight_named_in(cause, recording, download)
+  match cause {
     :discovery => explain_discovery(recording, download)
-    :queue => explain_queue(recording, download)
-    :setup => explain_setup(recording, download)
-  }
-
-  // A preflight is named once, in the first wait after the file was found.
-  first_wait: Cause = if download.found < download.start { :queue } else { :setup }
-  if cause != first_wait { return usual }
-  preflight = awaited_preflight(recording, download) else return usual
-  waited = "It waited for its CORS preflight, which ended at {ms(preflight.end)}."
-  if cause == :setup or download.ready < download.start {
-    return Explanation { ..usual, reason: "{waited} {usual.reason}" }
-  }
-
-  Explanation {
-    reason: waited,
-    advice: "Serve it from the page's own origin, or let the preflight be cached with Access-Control-Max-Age.",
+    :queue if download.ready == download.start => explain_hold(download, preflight)
+    :queue => explain_full_host(recording, download).after(preflight)
+    :setup => explain_setup(recording, download).after(preflight)
   }
 }
 
-// A preflight for this request that was under way between its discovery and its going out.
-fn awaited_preflight(recording: Recording, request: Download) -> Download? {
-  url = address.normal(recording.files[request.file].url)
-  alike = recording.downloads.filter(it => address.normal(recording.files[it.file].url) == url)
-  requests = alike.filter(it => not recording.files[it.file].is_preflight)
-  alike
-    .filter(it => recording.files[it.file].is_preflight)
-    .filter(it => it.found < request.sent and request.found < it.end)
-    .filter(
-      it => requests.min_by(other => ((other.found - it.found).abs(), other.found)) == request
-    )
-    .max_by(it => it.end)
+// A preflight is named once, in the first wait after its request was found.
+fn preflight_named_in(cause: Cause, recording: Recording, download: Download) -> Download? {
+  first_wait: Cause = if download.found < download.start { :queue } else { :setup }
+  if cause == first_wait { preflights.awaited_by(download, recording) } else { none }
+}
+
+fn Explanation.after(self, preflight: Download?) -> Explanation {
+  awaited = preflight else return self
+  Explanation { ..self, reason: "{preflight_reason(awaited)} {@reason}" }
+}
+
+fn preflight_reason(preflight: Download) -> Text {
+  "It waited for its CORS preflight, which ended at {ms(preflight.end)}."
 }
 
 // The files through which this one was discovered, from the first down to itself.
@@ -87,13 +76,26 @@ fn explain_discovery(recording: Recording, download: Download) -> Explanation {
   Explanation { reason, advice }
 }
 
-fn explain_queue(recording: Recording, download: Download) -> Explanation {
-  host = recording.hosts[download.host]
-  held = "For {ms(download.held())} the host had room, so the browser itself was holding it back."
-  if download.ready == download.start {
-    return Explanation { reason: held, advice: "If it matters, raise its fetchpriority." }
+// The host had room all along, so a preflight is the whole reason if there was one.
+fn explain_hold(download: Download, preflight: Download?) -> Explanation {
+  match preflight {
+    some(awaited) => Explanation {
+      reason: preflight_reason(awaited),
+      advice: "Serve it from the page's own origin, or let the preflight be cached with Access-Control-Max-Age.",
+    }
+    none => Explanation {
+      reason: hold_reason(download),
+      advice: "If it matters, raise its fetchpriority.",
+    }
   }
+}
 
+fn hold_reason(download: Download) -> Text {
+  "For {ms(download.held())} the host had room, so the browser itself was holding it back."
+}
+
+fn explain_full_host(recording: Recording, download: Download) -> Explanation {
+  host = recording.hosts[download.host]
   slots = if host.is_multiplexed {
     host.limit.with_noun("stream", "streams")
   } else {
@@ -109,7 +111,7 @@ fn explain_queue(recording: Recording, download: Download) -> Explanation {
 
   Explanation {
     reason: if download.held() > 0 {
-      "{held} Then {host.name} {was_full}."
+      "{hold_reason(download)} Then {host.name} {was_full}."
     } else {
       "{opening_name(host.name)} {was_full}."
     },

@@ -7,14 +7,21 @@ import url
 import ./address { Origin }
 import ./cells
 import ./entry { Problem }
+import ./preflights
+
+// A request that got no response is `hung` if it waited long enough to have been sent. Otherwise
+// it's `unsent`, and gets no row, though its preflight may.
+type Outcome = answered | hung | unsent
 
 // Its moments are in milliseconds from the file's earliest request.
 data Request {
   url: Text,
-  asked_by: Text,
+  initiator: Text,
   // The scripts that were on the stack when it was made.
   callers: List<Text>,
   redirects_to: Text,
+  // It's empty until `name_askers` has weighed the three above, for all of the requests.
+  asked_by: Text = "",
   size: Text,
   found: F64,
   start: F64,
@@ -25,15 +32,15 @@ data Request {
   protocol: Text,
   priority: Text,
   connection: Text,
-  is_unanswered: Bool,
-  // It gets no row, though its preflight may.
-  is_unsent: Bool,
+  outcome: Outcome,
 }
 
-const header: List<Text> = [
+const usual_columns: List<Text> = [
   "url", "asked by", "size", "found", "start", "setup", "first byte", "end", "type", "protocol",
-  "browser priority", "no response",
 ]
+
+// These come last, and are left off the table's end while they're blank.
+const rare_columns: List<Text> = ["browser priority", "no response"]
 
 // A request that starts later than this after its connection opened was waiting for something else.
 const sharing_ms = 20.0
@@ -50,28 +57,31 @@ pub fn to_table(text: Str) -> Text fails Problem {
 
   log = file.at("log")
   var requests = read_requests(log)
-  choose_among_callers(edit requests)
-  follow_redirects(edit requests)
-  follow_preflights(edit requests)
-  requests.retain(it => not it.is_unsent)
+  name_askers(edit requests)
+  requests.retain(it => it.outcome != :unsent)
   share_setups(edit requests)
   end_before_reuse(edit requests)
 
-  // The last two columns are left off while they're blank.
-  var width = header.size
-  if not requests.any(it => it.is_unanswered) {
-    width -= if requests.all(it => it.priority.is_empty()) { 2 } else { 1 }
-  }
-
+  rows = requests.map(it => it.cells())
+  header = header_for(rows)
   var writer = csv.Writer.for_programs(',', line_ending: :lf)
-  writer.write_row(header[..width])
-  for request in requests { writer.write_row(request.cells()[..width]) }
+  writer.write_row(header)
+  for row in rows { writer.write_row(row[..header.size]) }
   if log.at("pages").item(0).at("pageTimings").at("_startRender").as_float() is some(paint)
       and paint > 0.0 {
     writer.write_row(["first paint", paint.to_fixed(0)])
   }
 
   writer.take_text()
+}
+
+fn header_for(rows: [List<Text>]) -> List<Text> {
+  var header = usual_columns + rare_columns
+  while header.size > usual_columns.size and rows.all(row => row[header.size - 1].is_empty()) {
+    _ = header.pop()
+  }
+
+  header
 }
 
 // A log may go on over several pages, and only its first is read.
@@ -85,13 +95,15 @@ fn read_requests(log: json.Node) -> List<Request> fails Problem {
     if is_on_page and url_of(entry).starts_with("http") { entries.push((entry, began)) }
   }
 
-  origin = entries.filter(it => not is_unsent(it.0)).map(it => it.1).min() else fail none_found
+  origin =
+    entries.filter(it => outcome_of(it.0) != :unsent).map(it => it.1).min() else fail none_found
   entries.map(((entry, began)) => read_request(entry, F64((began - origin).ms())))
 }
 
 fn read_request(entry: json.Node, found: F64) -> Request {
   response = entry.at("response")
-  (blocked, hung) = if is_unanswered(entry) {
+  outcome = outcome_of(entry)
+  (blocked, hung) = if outcome == :hung {
     (0.0, phase(entry, "blocked"))
   } else {
     (phase(entry, "blocked"), 0.0)
@@ -102,10 +114,10 @@ fn read_request(entry: json.Node, found: F64) -> Request {
   first_byte = sent + phase(entry, "send") + phase(entry, "wait") + hung
   Request {
     url: url_of(entry),
-    asked_by: initiator_of(entry),
+    initiator: initiator_of(entry),
     callers: callers_of(entry),
     redirects_to: redirect_of(entry),
-    size: size_of(entry),
+    size: if outcome == :answered { size_of(entry) } else { "0" },
     found,
     start,
     sent,
@@ -116,27 +128,23 @@ fn read_request(entry: json.Node, found: F64) -> Request {
     priority: text_at(entry, "_priority"),
     // The standard field, "connection", often has just the server's port.
     connection: text_at(entry, "_connectionId"),
-    is_unanswered: is_unanswered(entry),
-    is_unsent: is_unsent(entry),
+    outcome,
   }
 }
 
 fn size_of(entry: json.Node) -> Text {
-  if is_unanswered(entry) { return "0" }
   if entry.at("_fromCache").as_text() is some(cache) { return "({cache} cache)" }
   response = entry.at("response")
   bytes = response.at("_transferSize").as_int() else response.at("bodySize").as_int() else 0
   "{max(0, bytes)}"
 }
 
-fn is_unsent(entry: json.Node) -> Bool {
-  is_unanswered(entry) and phase(entry, "blocked") < hang_ms
-}
-
 // Chromium calls all of a request's time blocked if no response came, whether or not it was sent.
-fn is_unanswered(entry: json.Node) -> Bool {
-  entry.at("response").at("status").as_int() == 0
+fn outcome_of(entry: json.Node) -> Outcome {
+  is_unanswered = entry.at("response").at("status").as_int() == 0
     and ["dns", "connect", "send", "wait", "receive"].all(name => phase(entry, name) == 0.0)
+  if not is_unanswered { return :answered }
+  if phase(entry, "blocked") < hang_ms { :unsent } else { :hung }
 }
 
 // A phase that didn't happen is written as -1.
@@ -154,62 +162,6 @@ fn redirect_of(entry: json.Node) -> Text {
     ""
   } else {
     address.normal(url.resolve(url_of(entry), target) else target)
-  }
-}
-
-// A script that wraps `fetch` is on the stack of others' requests. To do that, it has to have come
-// before them, so the asker is the caller that began to load last.
-fn choose_among_callers(edit requests: List<Request>) {
-  var ranks = Map<Text, Size>()
-  for rank, it in requests.sorted_by(it => it.found) {
-    if not it.is_unsent and not ranks.has(it.url) { ranks[it.url] = rank }
-  }
-
-  for edit request in requests {
-    loaded = request.callers.filter(it => ranks.has(it))
-    if loaded.max_by(it => ranks[it]) is some(last) { request.asked_by = last }
-  }
-}
-
-// A redirect led to one request for its target, and any others had askers of their own. That's the
-// nearest to its end, preferring those that aren't preflights, were sent, didn't begin before it
-// and that no other led to.
-fn follow_redirects(edit requests: List<Request>) {
-  var led_by = Map<Size, List<Text>>()
-  for from, redirect in requests {
-    if redirect.redirects_to.is_empty() or redirect.is_unsent { continue }
-    var targets = List<Size>()
-    for id, it in requests {
-      if id != from and it.url == redirect.redirects_to { targets.push(id) }
-    }
-
-    next = targets.min_by(id => {
-      it = requests[id]
-      gap = (it.found - redirect.end).abs()
-      (it.is_preflight(), it.is_unsent, it.found < redirect.found, led_by.has(id), gap)
-    }) else continue
-
-    led_by.get_or_insert(next, []).push(redirect.url)
-  }
-
-  for id, urls in led_by { requests[id].asked_by = urls.join(" + ") }
-}
-
-// Chromium names a preflight's own address as its initiator, but it's needed just if its request
-// is.
-fn follow_preflights(edit requests: List<Request>) {
-  var made_for = Map<Text, List<Size>>()
-  for id, it in requests {
-    if not it.is_preflight() { made_for.get_or_insert(it.url, []).push(id) }
-  }
-
-  for id in 0..requests.size {
-    if not requests[id].is_preflight() { continue }
-    began = requests[id].found
-    candidates = made_for.get(requests[id].url) else continue
-    nearest = candidates.min_by(it => ((requests[it].found - began).abs(), requests[it].found))
-      else panic("an address is listed with its first request")
-    requests[id].asked_by = requests[nearest].asked_by
   }
 }
 
@@ -239,6 +191,75 @@ fn callers_of(entry: json.Node) -> List<Text> {
   if initiator.at("url").as_text() is not none { return [] }
   frames = initiator.at("stack").at("callFrames").as_list() else return []
   frames.map(frame => address.normal(text_at(frame, "url")))
+}
+
+// A request's asker is the first of these that it has:
+// 1. A redirect that led to it, since a target repeats its redirect's initiator and stack.
+// 2. The script on its stack that began to load last. One that wraps `fetch` is on the stack of
+//    others' requests, but to do that it has to have come before them.
+// 3. Its initiator.
+// A preflight goes by its request's, since Chromium gives it its own address as its initiator. That
+// request may be unsent, so those have to be among `requests`.
+fn name_askers(edit requests: List<Request>) {
+  redirects = redirects_by_target(requests)
+  ranks = loading_ranks(requests)
+  served = requests_by_preflight(requests)
+  for id in 0..requests.size {
+    own = served.get(id) else id
+    requests[id].asked_by = redirects.get(own)?.join(" + ")
+      else requests[own].callers.filter(it => ranks.has(it)).max_by(it => ranks[it])
+      else requests[own].initiator
+  }
+}
+
+// The addresses of the redirects that led to each request. A redirect led to just one request for
+// its target. That's the nearest to its end, preferring those that aren't preflights, were sent,
+// didn't begin before it and that no other led to.
+fn redirects_by_target(requests: [Request]) -> Map<Size, List<Text>> {
+  var led_by = Map<Size, List<Text>>()
+  for from, redirect in requests {
+    if redirect.redirects_to.is_empty() or redirect.outcome == :unsent { continue }
+    var targets = List<Size>()
+    for id, it in requests {
+      if id != from and it.url == redirect.redirects_to { targets.push(id) }
+    }
+
+    next = targets.min_by(id => {
+      it = requests[id]
+      gap = (it.found - redirect.end).abs()
+      (it.is_preflight(), it.outcome == :unsent, it.found < redirect.found, led_by.has(id), gap)
+    }) else continue
+
+    led_by.get_or_insert(next, []).push(redirect.url)
+  }
+
+  led_by
+}
+
+// The addresses that get a row, ranked by when they first began to load.
+fn loading_ranks(requests: [Request]) -> Map<Text, Size> {
+  var ranks = Map<Text, Size>()
+  for rank, it in requests.sorted_by(it => it.found) {
+    if it.outcome != :unsent and not ranks.has(it.url) { ranks[it.url] = rank }
+  }
+
+  ranks
+}
+
+fn requests_by_preflight(requests: [Request]) -> Map<Size, Size> {
+  var by_address = Map<Text, List<Size>>(), served = Map<Size, Size>()
+  for id, it in requests {
+    if not it.is_preflight() { by_address.get_or_insert(it.url, []).push(id) }
+  }
+
+  for id, it in requests {
+    if not it.is_preflight() { continue }
+    alike = by_address.get(it.url) else continue
+    served[id] = preflights.request_of(id, alike, other => requests[other].found)
+      else panic("an address is listed with its first request")
+  }
+
+  served
 }
 
 // A HAR file calls a request blocked while another is opening the connection that they'll share.
@@ -275,7 +296,7 @@ fn end_before_reuse(edit requests: List<Request>) {
 fn connected_in_order(requests: [Request]) -> List<Int> {
   List
     .filled_by(requests.size, id => Int(id))
-    .filter(id => not (cells.is_cached(requests[id].size) or requests[id].is_unanswered))
+    .filter(id => requests[id].outcome == :answered and not cells.is_cached(requests[id].size))
     .sorted_by(id => requests[id].start)
 }
 
@@ -290,6 +311,6 @@ fn Request.host(self) -> Origin? { address.origin(@url) }
 fn Request.cells(self) -> List<Text> {
   setup = @sent.round() - @start.round()
   times = [@found, @start, setup, @first_byte, @end].map(ms => ms.round().to_fixed(0))
-  no_response: Text = if @is_unanswered { "yes" } else { "" }
+  no_response: Text = if @outcome == :hung { "yes" } else { "" }
   [@url, @asked_by, @size] + times + [@kind, @protocol, @priority, no_response]
 }
