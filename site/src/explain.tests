@@ -1,6 +1,7 @@
 import ./har_files { preflight }
 import ./load { Load, read_load }
 import ./waits { earliest_discovery, waits_of }
+import ./timeline
 
 const table = """
   url,asked by,found,start,setup,first byte,end,limit,protocol
@@ -262,23 +263,4 @@ test "a preconnect is advised just where the page could send one in time" (hops:
     expect said.advice.lower_ascii().contains("preconnect")
       == (is_possible and not said.reason.contains("another connection"))
   }
-}
-
-test "a lazy file's fate says if it would have come after the paint anyway, or there's no paint" {
-  load = read_load("url,start,end\n/,0,100\na.png,500,600\nfirst paint,200")
-  lazy: List<Fix> = [:lazy(1)]
-  (struck, opening) = each(
-    (
-      List<FileId>(),
-      "It was put off until the first paint, at 200 ms, though it isn't needed until 500 ms anyway.",
-    ),
-    ([FileId(0)].list(), "Without the page, there's no paint to put it off until."),
-  )
-  expect explain_fate(
-    load.recording,
-    1,
-    struck,
-    timeline.estimate(load, struck, fixes: lazy),
-    fixes: lazy,
-  ) == "{opening} In the estimate it arrives at 600 ms (no change)."
 }

@@ -1,5 +1,6 @@
 import ./load { read_load }
 import ./samples { Sample }
+import ./wording
 
 test "blockers are tried first, and then the files that bring in the most bytes" {
   load = read_load("""
@@ -28,7 +29,7 @@ test "the best are three for the paint, and then two others for the whole load" 
 fn suggested_for(sample: Sample) -> List<Text> {
   load = read_load(sample.text)
   best_fixes(candidate_fixes(load.recording).map(fix => try_fix(load, fix)))
-    .map(it => "{explain.fix_name(load.recording, it.fix)} {it.paint_gain}")
+    .map(it => "{wording.fix_name(load.recording, it.fix)} {it.paint_gain}")
 }
 
 test "the samples' fixes are the ones that bring the paint forward most" {

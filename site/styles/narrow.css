@@ -5,7 +5,7 @@
   .top h1 { margin-right: auto }
   .top > p { display: none }
   .toolbar { row-gap: 12px }
-  .struck-files { justify-content: start; max-height: 30dvh }
+  .change-list { justify-content: start; max-height: 30dvh }
   .chart { flex: none; max-height: 80dvh }
   .readout { order: 1; width: 100%; height: 32px }
   .inspector { height: auto }

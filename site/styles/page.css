@@ -16,9 +16,9 @@
 .figure dt .change { margin-left: 4px; font-weight: 600 }
 .better .change { color: var(--estimate) }
 .worse .change { color: var(--destructive) }
-.struck-files { display: flex; flex: 1 1 12rem; flex-wrap: wrap; align-items: center; justify-content: end; gap: 4px 6px; min-height: 32px; max-height: 6.5rem; overflow: auto; font-size: 13px }
-.struck-files s { max-width: 12rem; overflow: hidden; text-overflow: ellipsis }
-.struck-files strong { color: var(--warning) }
+.change-list { display: flex; flex: 1 1 12rem; flex-wrap: wrap; align-items: center; justify-content: end; gap: 4px 6px; min-height: 32px; max-height: 6.5rem; overflow: auto; font-size: 13px }
+.change-list s { max-width: 12rem; overflow: hidden; text-overflow: ellipsis }
+.change-list strong { color: var(--warning) }
 .fix { max-width: 100% }
 .fix span { overflow: hidden; text-overflow: ellipsis; white-space: nowrap }
 .fix svg:first-child { color: var(--estimate) }

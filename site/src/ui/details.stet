@@ -1,10 +1,11 @@
 // Everything about the selected file: why it waited, and what becomes of it in the estimate.
 import icons { Icon }
 import /site/src/download { Download, FileId }
-import /site/src/explain { chain_to, explain, explain_fate }
+import /site/src/explain { chain_to, explain }
 import /site/src/study
 import /site/src/units { ms }
 import /site/src/waits { Wait, waits_of }
+import /site/src/wording { explain_fate }
 import ./fixing { FixControls }
 import ./measuring
 

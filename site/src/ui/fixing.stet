@@ -1,11 +1,11 @@
 // The controls that apply a fix, and the marks that show one.
 import icons { Icon }
 import /site/src/download { Download, FileId }
-import /site/src/explain { explain_obstacle, explain_refusal, fix_name, fix_outcome }
 import /site/src/fixes { Fix }
 import /site/src/lazy
 import /site/src/study
 import /site/src/units
+import /site/src/wording { explain_obstacle, explain_refusal, fix_name, fix_outcome }
 
 pub view FixIcon(fix: Fix) {
   match fix {

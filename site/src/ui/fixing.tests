@@ -7,7 +7,7 @@ import ./steps { figures, open_with, replace_with, times_of }
 
 with test_tabs
 
-fn changes(tab: BrowserTab) -> List<Text> { tab.texts(css(".struck-files > *")) }
+fn changes(tab: BrowserTab) -> List<Text> { tab.texts(css(".change-list > *")) }
 fn offered(tab: BrowserTab) -> List<Text> { tab.texts(css(".fixes button")) }
 fn marked(tab: BrowserTab) -> List<Text> { tab.texts(css(".file:has(.fix-mark) .name")) }
 
@@ -171,7 +171,7 @@ test "the fixes fit a phone" {
   tab.click("Preconnect to {host}")
   expect tab.count(css(".file .fix-mark")) == 3
   expect tab.is_visible(css(".file [aria-label='app.js preloaded'] svg"))
-  for part in ["html", ".inspector", ".struck-files"] {
+  for part in ["html", ".inspector", ".change-list"] {
     expect not tab.overflows_horizontally(css(part))
   }
 }
@@ -267,7 +267,7 @@ test "a file can be loaded lazily and put back by keyboard, on a phone" {
   tab.press("enter")
   expect marked(tab) == ["news.json"] and tab.is_focused("Load lazily")
   expect tab.is_visible(css(".file [aria-label='news.json loaded lazily'] svg"))
-  for part in ["html", ".inspector", ".struck-files"] {
+  for part in ["html", ".inspector", ".change-list"] {
     expect not tab.overflows_horizontally(css(part))
   }
 

@@ -1,10 +1,11 @@
 // What stands out in a load. It's shown while no file is selected.
 import icons { Icon }
-import /site/src/explain { chain_to, fix_name }
+import /site/src/explain { chain_to }
 import /site/src/paint
 import /site/src/study
 import /site/src/units
 import /site/src/waits { Cause }
+import /site/src/wording { fix_name }
 import ./details { FileLink, FileList, Phase }
 import ./fixing { FixIcon }
 

@@ -1,9 +1,9 @@
 // The load's headline figures, and how the estimate changes them.
 import icons { Icon }
-import /site/src/explain { fix_outcome }
 import /site/src/fixes { Fix }
 import /site/src/study
 import /site/src/units
+import /site/src/wording { fix_outcome }
 import ./fixing { FixIcon }
 
 pub view Summary() {
@@ -47,7 +47,7 @@ pub view Summary() {
     if study.is_estimating {
       <Changes/>
     } else {
-      <div class="struck-files muted">
+      <div class="change-list muted">
         "Press "<Icon name={icons.strikethrough}/>" beside a file to strike it out."
       </div>
     }
@@ -95,7 +95,7 @@ view Figure(label: Str, recorded: Str, estimated: Str, change: Str, gain: Int) {
 }
 
 view Changes() {
-  <div class="struck-files">
+  <div class="change-list">
     <span class="muted">
       if study.is_best_case {
         <strong data-tip="A preloaded or lazy file isn't taken to slow other transfers">
