@@ -1,5 +1,5 @@
 import ./load { Load, read_load }
-import ./suggestions { candidates }
+import ./suggestions { candidate_strikes }
 import ./timeline { estimate }
 
 type Extension = html | js | css | png
@@ -45,7 +45,8 @@ test "redirects ahead of a page only delay its paint, whatever is struck out" (
       == estimate(direct, [id]).first_paint.map(ms => Int(ms))
   }
 
-  expect candidates(moved.recording) == candidates(direct.recording).map(id => FileId(id + hops))
+  expect candidate_strikes(moved.recording)
+    == candidate_strikes(direct.recording).map(id => FileId(id + hops))
 }
 
 test "a script that takes no time doesn't put the paint before the page's first byte" {

@@ -4,7 +4,7 @@ import ./entry { Problem }
 import ./fixes { Fix, Refusal, read_shrink, toggled }
 import ./load { Load, read_load }
 import ./samples { Sample }
-import ./suggestions { SuggestedFix, Suggestion }
+import ./suggestions { Change, Suggestion }
 import ./timeline
 import ./waits
 
@@ -21,8 +21,8 @@ pub var fixes = List<Fix>()
 pub var selected: FileId? = none
 
 // Each is none while its candidates are still being tried.
-pub var suggested: List<Suggestion>? = none
-pub var suggested_fixes: List<SuggestedFix>? = none
+pub var suggested_strikes: List<Suggestion>? = none
+pub var suggested_fixes: List<Suggestion>? = none
 
 pub live sample = @opened.sample
 pub live current = @opened.load
@@ -52,6 +52,13 @@ pub fn toggle_strike(id: FileId) {
 }
 
 pub fn toggle_fix(fix: Fix) { @fixes = toggled(@fixes, fix) }
+
+pub fn toggle(change: Change) {
+  match change {
+    :strike(id) => toggle_strike(id)
+    :fix(fix) => toggle_fix(fix)
+  }
+}
 
 // A file has only one new size, so this replaces any other.
 pub fn shrink(id: FileId, typed: Str) fails Refusal {
@@ -101,23 +108,23 @@ task suggest_at_first { suggest() }
 action suggest() {
   restart if running
 
-  @suggested = none
+  @suggested_strikes = none
   @suggested_fixes = none
+  strikes = suggestions.candidate_strikes(@recording).map(id => Change.strike(id))
+  @suggested_strikes = suggestions.best_strikes(await try_each(strikes))
+  likely_fixes = suggestions.candidate_fixes(@recording).map(fix => Change.fix(fix))
+  @suggested_fixes = suggestions.best_fixes(await try_each(likely_fixes))
+}
+
+fn try_each(changes: [Change]) -> List<Suggestion> {
   var tried = List<Suggestion>()
-  for file in suggestions.candidates(@recording) {
+  for change in changes {
     // The page stays responsive between tries.
     await sleep(1ms)
-    tried.push(suggestions.try_without(@current, file))
+    tried.push(suggestions.try_alone(@current, change))
   }
 
-  @suggested = suggestions.best(tried)
-  var tried_fixes = List<SuggestedFix>()
-  for fix in suggestions.candidate_fixes(@recording) {
-    await sleep(1ms)
-    tried_fixes.push(suggestions.try_fix(@current, fix))
-  }
-
-  @suggested_fixes = suggestions.best_fixes(tried_fixes)
+  tried
 }
 
 fn own_or_sample(text: Str) -> Opened {

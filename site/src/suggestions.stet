@@ -7,9 +7,10 @@ import ./paint
 import ./recording { Recording }
 import ./timeline
 
-// The gains are in milliseconds.
-pub data Suggestion { key file: FileId, paint_gain: Int, finish_gain: Int }
-pub data SuggestedFix { key fix: Fix, paint_gain: Int, finish_gain: Int }
+pub type Change = strike(FileId) | fix(Fix)
+
+// What a change gains by itself, in milliseconds.
+pub data Suggestion { key change: Change, paint_gain: Int, finish_gain: Int }
 
 // An estimate's work grows with the square of the number of files, so a large load gets fewer
 // tries.
@@ -21,7 +22,7 @@ fn tries_allowed(recording: Recording) -> Int {
 }
 
 // The files to try, with the likeliest first. The page and its redirects aren't among them.
-pub fn candidates(recording: Recording) -> List<FileId> {
+pub fn candidate_strikes(recording: Recording) -> List<FileId> {
   files = recording.files
 
   // A file's weight includes all that was discovered through it.
@@ -34,23 +35,6 @@ pub fn candidates(recording: Recording) -> List<FileId> {
   ids.sort_by(id => (not files[id].blocks_paint, -weights[id]))
   ids.truncate(tries_allowed(recording))
   ids
-}
-
-pub fn try_without(load: Load, file: FileId) -> Suggestion {
-  (before, after) = (timeline.recorded(load), timeline.estimate(load, [file]))
-  paint_gain = (before.first_paint else 0) - (after.first_paint else 0)
-  Suggestion { file, paint_gain, finish_gain: before.finish - after.finish }
-}
-
-// The three that help the paint most, and then the two others that help the whole load most.
-pub fn best(tried: [Suggestion]) -> List<Suggestion> {
-  var for_paint = tried.filter(it => it.paint_gain > 0).sorted_by(it => -it.paint_gain)
-  for_paint.truncate(3)
-  var for_finish = tried
-    .filter(it => it.finish_gain > 0 and not for_paint.has(it))
-    .sorted_by(it => -it.finish_gain)
-  for_finish.truncate(2)
-  for_paint + for_finish
 }
 
 // The fixes to try, with the likeliest first: those for the chain that the paint waited for, from
@@ -70,26 +54,40 @@ pub fn candidate_fixes(recording: Recording) -> List<Fix> {
   found
 }
 
-pub fn try_fix(load: Load, fix: Fix) -> SuggestedFix {
-  (before, after) = (timeline.recorded(load), timeline.estimate(load, [], fixes: [fix]))
+pub fn try_alone(load: Load, change: Change) -> Suggestion {
+  before = timeline.recorded(load)
+  after = match change {
+    :strike(file) => timeline.estimate(load, [file])
+    :fix(fix) => timeline.estimate(load, [], fixes: [fix])
+  }
+
   paint_gain = (before.first_paint else 0) - (after.first_paint else 0)
-  SuggestedFix { fix, paint_gain, finish_gain: before.finish - after.finish }
+  Suggestion { change, paint_gain, finish_gain: before.finish - after.finish }
+}
+
+// The three that help the paint most, and then the two others that help the whole load most.
+pub fn best_strikes(tried: [Suggestion]) -> List<Suggestion> {
+  for_paint = most_helpful(tried, 3, it => it.paint_gain)
+  for_paint + most_helpful(tried.filter(it => not for_paint.has(it)), 2, it => it.finish_gain)
 }
 
 // The three that help the paint most.
-pub fn best_fixes(tried: [SuggestedFix]) -> List<SuggestedFix> {
-  var helpful =
-    tried.filter(it => it.paint_gain > 0).sorted_by(it => (-it.paint_gain, place_in_tie(it.fix)))
-  helpful.truncate(3)
+pub fn best_fixes(tried: [Suggestion]) -> List<Suggestion> {
+  most_helpful(tried.sorted_by(it => place_in_tie(it.change)), 3, it => it.paint_gain)
+}
+
+// Those that gain as much keep their order.
+fn most_helpful(tried: [Suggestion], count: Size, gain: fn(Suggestion) -> Int) -> List<Suggestion> {
+  var helpful = tried.filter(it => gain(it) > 0).sorted_by(it => -gain(it))
+  helpful.truncate(count)
   helpful
 }
 
 // Files and hosts are both numbered in their recorded order.
-fn place_in_tie(fix: Fix) -> (Int, Int) {
-  match fix {
-    :preload(file) => (0, file)
-    :preconnect(host) => (1, host)
-    :shrink(file, _) => (2, file)
-    :lazy(file) => (3, file)
+fn place_in_tie(change: Change) -> (Int, Int) {
+  match change {
+    :fix(:preload(file)) => (0, file)
+    :fix(:preconnect(host)) => (1, host)
+    :fix(:shrink(file, _) | :lazy(file)) | :strike(file) => (2, file)
   }
 }

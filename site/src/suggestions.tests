@@ -11,25 +11,28 @@ test "blockers are tried first, and then the files that bring in the most bytes"
     style,/,1,2,1,yes
     film,loader,2,3,80
     """)
-  expect candidates(load.recording) == [3, 2, 4, 1]
+  expect candidate_strikes(load.recording) == [3, 2, 4, 1]
 }
 
 test "the best are three for the paint, and then two others for the whole load" {
   gains = [(10, 0), (40, 900), (20, 5), (30, 0), (0, 70), (0, 60), (-5, 80), (0, 0)]
   tried = List.filled_by(gains.size, file => Suggestion {
-    file,
+    change: :strike(file),
     paint_gain: gains[file].0,
     finish_gain: gains[file].1,
   })
 
-  expect best(tried).map(it => it.file) == [1, 3, 2, 6, 4]
-  expect best(tried[7..]).is_empty()
+  expect best_strikes(tried).map(it => it.change)
+    == [1, 3, 2, 6, 4].map(id => Change.strike(FileId(id)))
+  expect best_strikes(tried[7..]).is_empty()
 }
 
 fn suggested_for(sample: Sample) -> List<Text> {
   load = read_load(sample.text)
-  best_fixes(candidate_fixes(load.recording).map(fix => try_fix(load, fix)))
-    .map(it => "{wording.fix_name(load.recording, it.fix)} {it.paint_gain}")
+  best_fixes(candidate_fixes(load.recording).map(fix => try_alone(load, :fix(fix)))).map(it => {
+    :fix(fix) = it.change else panic("only fixes were tried")
+    "{wording.fix_name(load.recording, fix)} {it.paint_gain}"
+  })
 }
 
 test "the samples' fixes are the ones that bring the paint forward most" {
@@ -46,8 +49,10 @@ test "in a tie, preloads come first, and then the recorded order" {
     (:preconnect(2), 9), (:preconnect(1), 9), (:preload(7), 9), (:preload(3), 9), (:preload(1), 0),
     (:preload(2), -5),
   ]
-  tried = gains.map(((fix, paint_gain)) => SuggestedFix { fix, paint_gain, finish_gain: 50 })
-  expect best_fixes(tried).map(it => it.fix) == [:preload(3), :preload(7), :preconnect(1)]
+  tried =
+    gains.map(((fix, paint_gain)) => Suggestion { change: :fix(fix), paint_gain, finish_gain: 50 })
+  expect best_fixes(tried).map(it => it.change)
+    == [:fix(:preload(3)), :fix(:preload(7)), :fix(:preconnect(1))]
   expect best_fixes(tried[4..]).is_empty()
 }
 

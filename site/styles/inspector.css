@@ -28,9 +28,9 @@
 .notes summary { padding: 0; color: var(--warning) }
 .notes ul { padding: 4px 0 0 16px }
 
-:is(.suggestion, .suggested-fix) { display: flex; flex-wrap: wrap; justify-content: start; gap: 0 12px; width: 100%; padding: 6px 10px; border: 1px solid var(--border); border-radius: 7px; background: var(--card); color: var(--muted-foreground); font-size: 12px; text-align: start }
-:is(.suggestion, .suggested-fix) strong { display: flex; align-items: center; justify-content: space-between; width: 100%; color: var(--foreground); font-size: 13px; white-space: normal }
-:is(.suggestion, .suggested-fix) svg { flex: none; width: 14px; height: 14px; color: var(--muted-foreground) }
-:is(.suggestion, .suggested-fix):is(:hover, [aria-pressed=true]) { border-color: var(--estimate) }
-.suggestion[aria-pressed=true] strong { text-decoration: line-through }
+.suggestion { display: flex; flex-wrap: wrap; justify-content: start; gap: 0 12px; width: 100%; padding: 6px 10px; border: 1px solid var(--border); border-radius: 7px; background: var(--card); color: var(--muted-foreground); font-size: 12px; text-align: start }
+.suggestion strong { display: flex; align-items: center; justify-content: space-between; width: 100%; color: var(--foreground); font-size: 13px; white-space: normal }
+.suggestion svg { flex: none; width: 14px; height: 14px; color: var(--muted-foreground) }
+.suggestion:is(:hover, [aria-pressed=true]) { border-color: var(--estimate) }
+.suggested-strike[aria-pressed=true] strong { text-decoration: line-through }
 .suggested-fix[aria-pressed=true] { background: color-mix(in srgb, var(--estimate) 14%, var(--card)) }

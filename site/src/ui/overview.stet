@@ -3,6 +3,7 @@ import icons { Icon }
 import /site/src/explain { chain_to }
 import /site/src/paint
 import /site/src/study
+import /site/src/suggestions { Suggestion }
 import /site/src/units
 import /site/src/waits { Cause }
 import /site/src/wording { fix_name }
@@ -28,58 +29,54 @@ pub view Overview() {
   </section>
   <section>
     <h3>"Worth fixing, each by itself"</h3>
-    <SuggestedFixes/>
+    <Suggestions
+      found={study.suggested_fixes}
+      while_trying="Trying the likeliest fixes…"
+      if_empty="No one preload or preconnect seems to bring the paint forward."
+    />
   </section>
   <section>
     <h3>"Worth striking out, each by itself"</h3>
-    <Suggestions/>
+    <Suggestions
+      found={study.suggested_strikes}
+      while_trying="Trying the likeliest files…"
+      if_empty="No one file seems to make a difference."
+    />
   </section>
 }
 
-view SuggestedFixes() {
-  if study.suggested_fixes is some(found) {
-    for it in found {
-      name = fix_name(study.recording, it.fix)
-      <button
-        class="plain suggested-fix"
-        aria-label={name}
-        aria-pressed={study.fixes.has(it.fix)}
-        on.click={study.toggle_fix(it.fix)}
-      >
-        <strong>{name}<FixIcon fix={it.fix}/></strong>
-        <Gain label="Paint" gain={it.paint_gain}/>
-        <Gain label="Loaded" gain={it.finish_gain}/>
-      </button>
-    }
-    if found.is_empty() {
-      <p class="muted">"No one preload or preconnect seems to bring the paint forward."</p>
-    }
+view Suggestions(found: List<Suggestion>?, while_trying: Str, if_empty: Str) {
+  if found is some(best) {
+    for it in best { <Suggested it={it}/> }
+    if best.is_empty() { <p class="muted">{if_empty}</p> }
   } else {
-    <p class="muted">"Trying the likeliest fixes…"</p>
+    <p class="muted">{while_trying}</p>
   }
 }
 
-view Suggestions() {
-  if study.suggested is some(found) {
-    for it in found {
-      name = study.recording.files[it.file].name
-      <button
-        class="plain suggestion"
-        aria-label="Try without {name}"
-        aria-pressed={study.struck.has(it.file)}
-        on.click={study.toggle_strike(it.file)}
-      >
-        <strong>{name}<Icon name={icons.strikethrough}/></strong>
-        <Gain label="Paint" gain={it.paint_gain}/>
-        <Gain label="Loaded" gain={it.finish_gain}/>
-      </button>
-    }
-    if found.is_empty() {
-      <p class="muted">"No one file seems to make a difference."</p>
-    }
-  } else {
-    <p class="muted">"Trying the likeliest files…"</p>
+view Suggested(it: Suggestion) {
+  (name, is_on) = match it.change {
+    :strike(id) => (study.recording.files[id].name, study.struck.has(id))
+    :fix(fix) => (fix_name(study.recording, fix), study.fixes.has(fix))
   }
+
+  is_strike = it.change is :strike(_)
+
+  <button
+    class="plain suggestion"
+    class.suggested-strike={is_strike}
+    class.suggested-fix={not is_strike}
+    aria-label={if is_strike { "Try without {name}" } else { name }}
+    aria-pressed={is_on}
+    on.click={study.toggle(it.change)}
+  >
+    <strong>
+      {name}
+      if it.change is :fix(fix) { <FixIcon fix={fix}/> } else { <Icon name={icons.strikethrough}/> }
+    </strong>
+    <Gain label="Paint" gain={it.paint_gain}/>
+    <Gain label="Loaded" gain={it.finish_gain}/>
+  </button>
 }
 
 view Gain(label: Str, gain: Int) {

@@ -16,7 +16,7 @@ test "the files that are worth striking out are ranked, and can be struck from t
     with test_tabs {
   tab = open_with(chains)
   wait(1s)
-  expect tab.texts(css(".suggestion")) == [
+  expect tab.texts(css(".suggested-strike")) == [
     "c.js Paint: 300 ms sooner Loaded: no change",
     "d.js Paint: 100 ms sooner Loaded: no change",
     "f.png Paint: no change Loaded: 300 ms sooner",
