@@ -76,12 +76,14 @@ pub fn replay(recording: Recording, plan: Plan, savings: [Ms]) -> Played {
       Int(browser.cues.lazy_from is none),
       max(0, browser.last_change() - browser.now),
     )
+
+    // The browser keeps to the plan, and only moves the recorded downloads.
     invariant browser.plays(recording, plan)
-    invariant browser.uses_at_once() and browser.lets_go_at_once()
     invariant every it in browser.started {
       it.is_move_of(recording.downloads[it.file], savings[it.file])
     }
 
+    invariant browser.uses_at_once() and browser.lets_go_at_once()
     invariant if changes_nothing(plan, savings) { browser.is_on_track() }
 
     if plan.preloaded.first_where(file => browser.can_use(file)) is some(file) {
@@ -94,6 +96,7 @@ pub fn replay(recording: Recording, plan: Plan, savings: [Ms]) -> Played {
       // Any other file was found because it's needed.
       if not plan.preloaded.has(file) { browser.use(file) }
     } else if not browser.wait() {
+      // All that's left over is lazy files that were never let go, and preloaded ones never needed.
       prove every file, status in browser.needs.statuses {
         if status is :needed(_) { plan.lazy.ids.has(file) and browser.cues.lazy_from is none }
       }
@@ -104,7 +107,6 @@ pub fn replay(recording: Recording, plan: Plan, savings: [Ms]) -> Played {
         }
       }
 
-      proof if browser.is_on_track() { queues_as_recorded(browser) }
       return Played {
         downloads: browser.started,
         arrivals: browser.needs.arrivals,
@@ -418,11 +420,12 @@ fn Browser.start(edit self, file: FileId, saving: Ms) {
     prove @cues.hint is none
     @cues.hint = hint_time(@recording, @started)
     prove @cues.hint is some(moment) and moment >= download.first_byte
-    prove is_up_to_date(download.ready, file, @needs, @plan, @cues)
     update_ready(edit @ready, @plan.preloaded, @by_file, @needs, @plan, @cues)
-    prove every id, begun in @by_file {
-      is_up_to_date(if begun is some(it) { it.ready } else { @ready[id] }, id, @needs, @plan, @cues)
-    }
+  }
+
+  prove is_up_to_date(download.ready, file, @needs, @plan, @cues)
+  prove every id, begun in @by_file {
+    is_up_to_date(if begun is some(it) { it.ready } else { @ready[id] }, id, @needs, @plan, @cues)
   }
 }
 
