@@ -77,8 +77,7 @@ fn Flow.bytes(self) -> F64 { @rate * F64(@to - @from) }
 
 // For each file, how much sooner it would arrive if only `kept` were downloaded, at their new
 // sizes. A shrunk file has the end of its transfer cut off, and a lazy one gives up what came
-// before the recorded `paint`. The bandwidth of those parts and of the other files goes to what's
-// left.
+// before the recorded `paint`. That bandwidth and the removed files' goes to what's left.
 pub fn time_freed(recording: Recording, kept: [FileId], fixes: [Fix], paint: Ms) -> List<Ms> {
   require every fix in fixes { fix.suits(recording) }
   claim result.size == recording.downloads.size

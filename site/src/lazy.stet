@@ -21,7 +21,7 @@ pub spec fn LazyFiles.has_all_it_awaits(self, page: FileId, arrivals: [Arrival])
     })
 }
 
-// The moment is the paint's. If that's before something that it needs, it's between the two.
+// The moment is the paint's. If that's before something that it awaits, it's between the two.
 pub spec fn LazyFiles.ends_at(self, page: FileId, arrivals: [Arrival], moment: Ms) -> Bool {
   opaque
   (every it in arrivals {

@@ -32,8 +32,8 @@ pub fn first_paint(
   if not arrivals.any(it => it.file == recording.page) { return none }
   unblocked = unblocked_at(recording.page, arrivals, blockers(recording, arrivals))
 
-  // A paint that was before its page's first byte stays as far ahead of what it needs, but no
-  // preload may take it ahead of the need itself.
+  // A paint that was before its page's first byte stays as far ahead of what it awaits, but no
+  // preload may take it ahead of that file's need.
   max(
     last_preload_needed(recording, arrivals, fixes),
     unblocked + recorded_delay(recording, recorded_paint),

@@ -22,8 +22,8 @@ spec fn Plan.is_empty(self) -> Bool {
 }
 
 fn Plan.suits(self, recording: Recording) -> Bool {
-  (@preloaded.all(file => file < recording.files.size))
-    and (@lazy.ids.all(file => file < recording.files.size))
+  @preloaded.all(file => file < recording.files.size)
+    and @lazy.ids.all(file => file < recording.files.size)
 }
 
 // The downloads are in the order that they start, and the arrivals in the order that they're used.

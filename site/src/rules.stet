@@ -1,5 +1,5 @@
-// Spells out those of `timeline.estimate`'s claims that no one module of the replay could. It's
-// only for the proofs, and is in the order of README.md's rules.
+// Spells out the longer claims of `timeline.estimate`, in the order of README.md's rules. It's only
+// for the proofs.
 import ./bandwidth { Line }
 import ./discovery
 import ./download { Arrival, Download, Ms }

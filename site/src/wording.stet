@@ -1,5 +1,4 @@
-// The words for an estimate: what becomes of each file, what a fix is called, and why one is
-// refused.
+// The words for an estimate: what becomes of each file, and a fix's name or why it's refused.
 import ./download { Download, FileId }
 import ./fixes { Fix, Refusal }
 import ./lazy { Obstacle }

@@ -1,5 +1,4 @@
-// Carries what the two replays claim over to an estimate's rules, in the order that `estimate`
-// does.
+// Carries what the two replays claim over to an estimate's rules.
 part of timeline
 
 proof fn lazy_files_are_let_go(
